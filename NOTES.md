@@ -1,0 +1,48 @@
+# Notes
+
+## Open questions for the owner
+1. **Should a teammate's drawing lower what an owner is worth?** Read to the letter, the brief counts every acknowledged drawing for that owner. But a team could then doodle for each other until every drawing by their opponents paid 1. So a drawing for a teammate is a *gift*: it earns nothing, lowers nothing, and leaves its owner on the waiting list.
+2. **How much is a drawing worth?** The brief gives no figures. An owner's first five drawings pay 10, 8, 6, 4 and 2 as finished pieces, or 5, 4, 3, 2 and 1 as sketches. Every later one pays 1.
+3. **May the host play?** Not in the battle that they host, since they'd be ruling on their own team's points. They may play in any other.
+
+## Rules that always hold
+
+### Who sees what
+- A visitor sees only the sign-in screen.
+- Anyone who is signed in sees every battle, with its teams, characters, drawings and scores.
+- Only its artist, its character's owner and the battle's host see a drawing that was withdrawn or turned down.
+- Only those three read or write the messages about a drawing. A message is never changed.
+- Only hosts and admins see email addresses.
+
+### Battles
+- Only someone whom an admin has made a host, or an admin, opens a battle. They are then its host.
+- Only its host changes a battle. The host or an admin can hand it to another host.
+- The host never plays in their own battle.
+- A closing date is never set in the past.
+- Once a battle has closed, nobody joins it, changes team, writes a character or logs a drawing.
+- The result is announced only after the battle has closed and every drawing is settled. No score changes after that.
+
+### Teams and characters
+- An illustrator chooses their own team, and is on just one in each battle.
+- Nobody changes team or leaves while they have a character or a drawing in the battle.
+- An illustrator has at most five characters in play in a battle.
+- Only its owner writes a character. The owner or the host can take it out of play.
+- A character that has been drawn is never deleted.
+
+### Drawings
+- Only someone on a team logs a drawing, in their own name, of someone else's character that's in play.
+- Only the character's owner or the host acknowledges a drawing. Nobody acknowledges their own.
+- An owner can dispute a drawing, but only the host turns one down, changes its kind or reverses a decision.
+- Only its artist withdraws a drawing, and only before it's settled.
+- A logged drawing is never deleted, and its link and its place in the order never change.
+
+### Points
+- Only an acknowledged drawing earns points, and a drawing for a teammate earns none.
+- A drawing's value depends only on its kind, and on how many acknowledged drawings from opponents were logged before it for the same owner. It's never below 1.
+- The order in which drawings are acknowledged makes no difference to the scores.
+
+## Other rules that you'd notice
+- A drawing's points go down if one that was logged before it is acknowledged later, and up if the host turns an earlier one down.
+- "Still waiting" lists everyone who has a character in play and no acknowledged drawing from an opponent.
+- Drawings that were logged in time can still be acknowledged, disputed and settled after the closing date.
+- The host can reopen a closed battle by setting a later date, until the result is announced.
