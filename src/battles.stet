@@ -1,26 +1,57 @@
 // The battles, as everyone sees them.
 import server/backend { Now, User }
-import ../share/contest { Phase, Setup }
+import ../share/contest { Phase, Setup, Team }
 import ./access
 import ./account
 import ./rows { Battle }
 import ./state { State }
 
-pub data Summary { key id: Text, setup: Setup, host: Text, phase: Phase }
+pub data Side { players: Int }
+
+// The user's own part in a battle.
+pub data You { team: Team?, is_host: Bool, may_choose_team: Bool }
+
+pub data Summary {
+  key id: Text,
+  setup: Setup,
+  host: Text,
+  phase: Phase,
+  red: Side,
+  blue: Side,
+  you: You,
+}
+
 pub data Lobby { battles: List<Summary>, may_open: Bool }
 
-fn summarize(db: State, now: Moment, id: Str, battle: Battle) -> Summary {
+fn your_part(db: State, user: User, now: Moment, id: Str) -> You {
+  You {
+    team: db.team_of(id, user.id),
+    is_host: db.is_host(id, user.id),
+    may_choose_team: access.team_choice_refusal(db, user, now, id) is none,
+  }
+}
+
+fn summarize(db: State, user: User, now: Moment, id: Str, battle: Battle) -> Summary {
+  players = access.players(db, user, id)
   Summary {
     id,
     setup: battle.setup,
     host: account.name_of(db, battle.host_id),
     phase: battle.phase(now),
+    red: Side { players: players.count(((_, player)) => player.team == :red) },
+    blue: Side { players: players.count(((_, player)) => player.team == :blue) },
+    you: your_part(db, user, now, id),
   }
 }
 
 export query lobby(user: User, db: State, now: Now) -> Lobby {
   Lobby {
-    battles: access.newest_battles(db, user).map(((id, battle)) => summarize(db, now, id, battle)),
+    battles: access.newest_battles(db, user)
+      .map(((id, battle)) => summarize(db, user, now, id, battle)),
     may_open: access.may_open_battles(user),
   }
+}
+
+export query one(user: User, db: State, now: Now, id: Text) -> Summary {
+  summarize(db, user, now, id, access.battle(db, user, id))
 }

@@ -1,5 +1,5 @@
 // The rows that the server saves, and the indexes that find them.
-import ../share/contest { Phase, Setup }
+import ../share/contest { Phase, Setup, Team }
 
 pub data Battle { host_id: Text, setup: Setup, is_decided: Bool = false }
 
@@ -10,3 +10,5 @@ pub fn Battle.phase(self, now: Moment) -> Phase {
 
   if @is_decided { :decided } else if now < @setup.closes_at { :open } else { :closed }
 }
+
+pub data Player { team: Team }

@@ -1,6 +1,11 @@
 // What the scenes share. A scene starts on Monday 2027-03-01, just after 09:00 UTC.
 import time
-import ../share/contest { Setup }
+import server/scenarios { TestClient }
+import ../share/contest { Setup, Team }
+import ./account { joined }
+import ./hosting
+import ./people { invited }
+import ./teams
 
 pub fn moment(text: Str) -> Moment { time.parse(text) else panic("not a time") }
 
@@ -13,4 +18,20 @@ pub fn spring_swap() -> Setup {
     blue_name: "Herons",
     closes_at: moment("2027-03-03T09:00:00Z"),
   }
+}
+
+// Hana hosts a battle in which Ann is a Fox and Bo is a Heron.
+pub data Cast { battle: Text, hana: TestClient, ann: TestClient, bo: TestClient }
+
+pub fn gather() -> Cast {
+  (hana, _) = invited("Hana", :host)
+  battle = hana.send(Server.hosting.open(spring_swap()))
+  (ann, bo) = (player("Ann", battle, :red), player("Bo", battle, :blue))
+  Cast { battle, hana, ann, bo }
+}
+
+pub fn player(name: Str, battle: Str, team: Team) -> TestClient {
+  member = joined(name)
+  member.send(Server.teams.join(battle, team))
+  member
 }

@@ -3,9 +3,11 @@
 import server/members
 import server/saved_state
 import server/store
+import ../share/contest { Team }
 import ./roles { Role }
-import ./rows { Battle }
+import ./rows { Battle, Player }
 import ./rules/battle_rules
+import ./rules/team_rules
 
 // A form shows the message that follows each `where`.
 pub type UserName = Text
@@ -14,7 +16,8 @@ pub type UserName = Text
 pub type State {
   // By user id. Show these to others, and not email addresses.
   pub names: store.Table<Text, UserName> = store.Table(),
-  pub battles: store.Table<Text, Battle> = store.Table(),  // by id
+  pub battles: store.Table<Text, Battle> = store.Table(),          // by id
+  pub players: store.Table<(Text, Text), Player> = store.Table(),  // by battle id and user id
 }
 
 pub State is store.Tables
@@ -41,7 +44,7 @@ pub State is saved_state.Stored {
   // nothing is saved. `proved require` has the prover show that no mutation can break one.
   fn rules(before: State, after: State, edit tx: saved_state.Tx) {
     // A new table won't compile until it's listed here. Give it a rule, or write `name: _`.
-    State { names, battles: _ } = after
+    State { names, battles: _, players: _ } = after
 
     only_own_name = names.all_changes(before.names, (member_id, _, _) => member_id == tx.user_id)
     tx.guard_rule(
@@ -60,5 +63,28 @@ pub State is saved_state.Stored {
       battle_rules.never_backdated(before, after, tx),
     )
     proved require kept_dates
+
+    kept_teams = tx.keeps_rule(
+      "people choose their own team, while the battle is open",
+      team_rules.chosen_in_time(before, after, tx),
+    )
+    proved require kept_teams
+
+    kept_neutral = tx.keeps_rule("the host never plays", team_rules.host_never_plays(before, after))
+    proved require kept_neutral
   }
+}
+
+// ## Facts that the rules and the mutations both go by
+
+pub fn State.is_open(self, battle_id: Str, now: Moment) -> Bool {
+  @battles.get(battle_id) is some(battle) and battle.phase(now) == :open
+}
+
+pub fn State.is_host(self, battle_id: Str, user_id: Str) -> Bool {
+  @battles.get(battle_id) is some(battle) and battle.host_id == user_id
+}
+
+pub fn State.team_of(self, battle_id: Str, user_id: Str) -> Team? {
+  @players.get((battle_id, user_id))?.team
 }

@@ -2,10 +2,12 @@
 // nothing else would notice if a rule were weakened or removed.
 import ./scenes { spring_swap }
 
-// Hana hosts the battle "spring".
+// Hana hosts the battle "spring". Ann and Di are on the red team, and Bo is on the blue.
 pub fn sample() -> State {
   var db = State {}
   db.battles.insert("spring", Battle { host_id: "hana", setup: spring_swap() })
+  for id in ["ann", "di"] { db.players.insert(("spring", id), Player { team: :red }) }
+  db.players.insert(("spring", "bo"), Player { team: :blue })
   db
 }
 

@@ -1,8 +1,8 @@
 // The pieces of a battle that several screens draw.
 import editing { Draft }
 import locale
-import ../../share/contest { Setup }
-import ../../src/battles { Summary }
+import ../../share/contest { Setup, Team }
+import ../../src/battles { Side, Summary }
 import ./layout { Field, TextArea }
 
 pub view Deadline(battle: Summary) {
@@ -37,4 +37,28 @@ pub view SetupFields(edit setup: Draft<Setup>) {
   </div>
   <Field label="Closing date" type="datetime-local" value={edit @setup.closes_at} required/>
   <small class="muted">"That's in your time zone. Everyone else sees it in theirs."</small>
+}
+
+pub view YourPart(battle: Summary) {
+  if battle.you.is_host {
+    <span class="badge">"You're hosting"</span>
+  } else if battle.you.team is some(team) {
+    <span class="badge tinted team-{team.name}">"You're on {battle.setup.team_name(team)}"</span>
+  }
+}
+
+// The two teams, face to face.
+pub view Versus(battle: Summary) {
+  <div class="versus">
+    <Corner team={:red} name={battle.setup.red_name} side={battle.red}/>
+    <span class="vs" aria-hidden="true">"vs"</span>
+    <Corner team={:blue} name={battle.setup.blue_name} side={battle.blue}/>
+  </div>
+}
+
+view Corner(team: Team, name: Str, side: Side) {
+  <div class="corner team-{team.name}">
+    <strong>{name}</strong>
+    <small>{side.players.with_noun("illustrator", "illustrators")}</small>
+  </div>
 }

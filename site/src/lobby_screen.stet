@@ -5,7 +5,7 @@ import router
 import ../../share/contest { Setup }
 import ../../src/battles { Summary }
 import ../../src/hosting
-import ./battle_parts { Deadline, SetupFields }
+import ./battle_parts { Deadline, SetupFields, Versus, YourPart }
 import ./layout { Empty, Shell }
 
 view LobbyScreen() at "/" in Shell {
@@ -31,10 +31,12 @@ view LobbyScreen() at "/" in Shell {
 
 view BattleCard(battle: Summary) {
   <li class="card stack tile">
-    <hgroup>
-      <h2>{battle.setup.title}</h2>
-      <Deadline battle={battle}/>
-    </hgroup>
+    <div class="row spread">
+      <h2><a class="tile-link" href="/battles/{battle.id}">{battle.setup.title}</a></h2>
+      <YourPart battle={battle}/>
+    </div>
+    <Versus battle={battle}/>
+    <Deadline battle={battle}/>
   </li>
 }
 
@@ -51,8 +53,8 @@ view NewBattleScreen() at "/new-battle" in Shell {
     edits={edit @draft}
     key={1}
     on.submit={
-      _ = await Server.hosting.open(form)
-      router.push("/")
+      id = await Server.hosting.open(form)
+      router.push("/battles/{id}")
     }
   >
     <SetupFields setup={edit @draft}/>

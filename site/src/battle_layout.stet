@@ -1,0 +1,31 @@
+// Goes around each of a battle's screens.
+import icons { Icon }
+import router
+import ../../src/battles
+import ./battle_parts { Deadline, YourPart }
+import ./layout { Shell }
+
+pub view BattleLayout(battle_id: Text, children: view()) at "/battles/{battle_id}" in Shell {
+  live battle = await Server.battles.one(battle_id)
+
+  <title>{@battle.setup.title}</title>
+  <header>
+    <hgroup><h1>{@battle.setup.title}</h1><Deadline battle={@battle}/></hgroup>
+    <YourPart battle={@battle}/>
+  </header>
+  <nav class="sections" aria-label="This battle">
+    <SectionLink href="/battles/{battle_id}" section="">
+      <Icon name={icons.swords}/>"Scoreboard"
+    </SectionLink>
+  </nav>
+  children()
+}
+
+// `section` is what follows the battle's id in the addresses of this link's screens.
+view SectionLink(section: Str, children: view(), ...a) {
+  live is_current = (router.segments().get(2) else "") == section
+
+  <a aria-current={if @is_current { "page" }} ...>
+    children()
+  </a>
+}

@@ -1,0 +1,26 @@
+// How the teams may change. `State.rules` gives each of these its name.
+import server/saved_state { Tx }
+import ../state { State }
+
+pub fn chosen_in_time(before: State, after: State, tx: Tx) -> Bool {
+  after.players.all_changes(before.players, (key, _, _) => {
+    (battle_id, user_id) = key
+    user_id == tx.user_id and before.is_open(battle_id, tx.now)
+  })
+}
+
+// A host could come to play by joining a team, or by being handed a battle that they play in. A new
+// battle has no players, since only an open one can be joined.
+pub fn host_never_plays(before: State, after: State) -> Bool {
+  no_host_joins = after.players.all_changes(before.players, (key, _, player) => {
+    (battle_id, user_id) = key
+    player is none or not after.is_host(battle_id, user_id)
+  })
+
+  no_player_takes_over = after.battles.all_changes(before.battles, (id, old_battle, new_battle) => {
+    (some(was), some(battle)) = (old_battle, new_battle) else return true
+    was.host_id == battle.host_id or after.team_of(id, battle.host_id) is none
+  })
+
+  no_host_joins and no_player_takes_over
+}

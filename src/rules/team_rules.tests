@@ -1,0 +1,20 @@
+import ../rows { Player }
+import ../state { is_allowed }
+
+fn join_blue(edit db: State, user_id: Str) {
+  db.players.put(("spring", user_id), Player { team: :blue })
+}
+
+test "people choose their own team, while the battle is open" {
+  expect is_allowed("ed", db => join_blue(edit db, "ed"))
+  expect not is_allowed("ed", is_late: true, db => join_blue(edit db, "ed"))
+  expect not is_allowed("hana", db => join_blue(edit db, "ed"))
+  expect not is_allowed("bo", db => db.players.remove(("spring", "di")))
+}
+
+test "the host never plays" {
+  expect not is_allowed("hana", db => join_blue(edit db, "hana"))
+  expect not is_allowed("hana", db => {
+    _ = db.battles.update("spring", it => { it.host_id = "ann" })
+  })
+}
