@@ -2,8 +2,9 @@
 // test the user themselves.
 import calls
 import server/backend { User }
+import ../share/sheet { max_characters }
 import ./roles { Role }
-import ./rows { Battle, Player }
+import ./rows { Battle, Character, Player }
 import ./state { State }
 
 const closed = "This battle has closed."
@@ -38,6 +39,10 @@ pub fn check_may_open_battles(user: User) {
 pub fn team_choice_refusal(db: State, user: User, now: Moment, battle_id: Str) -> Str? {
   if db.is_host(battle_id, user.id) { return "You're the host, so you can't take a side." }
   if not db.is_open(battle_id, now) { return closed }
+  if db.is_committed(battle_id, user.id) {
+    return "Your team is settled, since you have a character or a drawing in this battle."
+  }
+
   none
 }
 
@@ -49,4 +54,58 @@ pub fn check_may_choose_team(db: State, user: User, now: Moment, battle_id: Str)
 // The players, by user id.
 pub fn players(db: State, _: User, battle_id: Str) -> List<(Text, Player)> {
   db.players.all().under(battle_id).map(row => (row.key().1, row.value()))
+}
+
+// ## Characters
+// Everyone who is signed in may see every character.
+
+// A battle's characters by id, the oldest first.
+pub fn characters(db: State, _: User, battle_id: Str) -> List<(Text, Character)> {
+  db.characters.all_with_key(it => it.battle, battle_id).to_list()
+}
+
+pub fn new_character_refusal(db: State, user: User, now: Moment, battle_id: Str) -> Str? {
+  if db.team_of(battle_id, user.id) is none { return "Join a team first." }
+  if not db.is_open(battle_id, now) { return closed }
+  if db.characters_in_play(battle_id, user.id) >= max_characters {
+    return "You already have five characters in play. Remove one first."
+  }
+
+  none
+}
+
+pub fn check_may_add_character(db: State, user: User, now: Moment, battle_id: Str) {
+  forbid(new_character_refusal(db, user, now, battle_id))
+}
+
+pub type CharacterAction = update | remove
+
+pub fn character_refusal(
+  db: State,
+  user: User,
+  now: Moment,
+  saved: Character,
+  action: CharacterAction,
+) -> Str? {
+  if saved.is_retired { return "That character is no longer in play." }
+  if action is :remove and db.is_host(saved.battle_id, user.id) { return none }
+  if saved.owner_id != user.id { return "That isn't your character." }
+  if action is :update and not db.is_open(saved.battle_id, now) { return closed }
+  none
+}
+
+pub fn character(db: State, _: User, id: Str) -> Character {
+  db.characters.get(id) else fail calls.not_found("That character has been removed.")
+}
+
+pub fn character_to(
+  action: CharacterAction,
+  db: State,
+  user: User,
+  now: Moment,
+  id: Str,
+) -> Character {
+  saved = character(db, user, id)
+  forbid(character_refusal(db, user, now, saved, action))
+  saved
 }

@@ -5,7 +5,8 @@ import ./account { joined, signed_in }
 import ./hosting
 import ./main { play }
 import ./people { invited }
-import ./scenes { spring_swap }
+import ./scenes { invent, spring_swap }
+import ./teams
 
 // This fails if a user can see or change what's another's, or use what's only for staff. It finds
 // each export by itself, so whatever the app means to share is listed here.
@@ -16,6 +17,8 @@ test "each route keeps users apart" with scenarios {
     :shared("/_calls/reset/*"),
     :shared("/_calls/battles/*"),
     :shared_input("/_calls/teams/*", "battle_id"),
+    :shared("/_calls/characters/in_play /_calls/characters/one"),
+    :shared_input("/_calls/characters/add", "battle_id"),
   ])
 }
 
@@ -48,7 +51,12 @@ fn set_up_users(name: Str) -> Customer {
   expect signed_out.post("/_calls/sign_out", "").status() == 204
   ((clerk, _), (leaver, leaver_id)) =
     (invited("clerk-{name}", :host), invited("left-{name}", :host))
-  _ = clerk.send(Server.hosting.open(spring_swap()))
+  battle = clerk.send(Server.hosting.open(spring_swap()))
+  spare_battle = clerk.send(Server.hosting.open(spring_swap()))
+  user.send(Server.teams.join(spare_battle, :blue))
+  user.send(Server.teams.leave(spare_battle))
+  user.send(Server.teams.join(battle, :red))
+  _ = invent(user, battle, "Moss of {name}")
   Customer {
     people: [user],
     staff: [copy admin, copy clerk],  // They may see every user's data.

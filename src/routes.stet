@@ -4,6 +4,7 @@ import server/http
 import ./account
 import ./account_mail
 import ./battles
+import ./characters
 import ./hosting
 import ./people
 import ./reset
@@ -21,6 +22,7 @@ pub fn config() -> http.Config {
 pub fn add(edit router: backend.Router) {
   account.add_routes(edit router)
   battles.add_routes(edit router)
+  characters.add_routes(edit router)
   hosting.add_routes(edit router)
   people.add_routes(edit router)
   reset.add_routes(edit router)

@@ -1,5 +1,7 @@
 // The rows that the server saves, and the indexes that find them.
+import server/store
 import ../share/contest { Phase, Setup, Team }
+import ../share/sheet { Sheet }
 
 pub data Battle { host_id: Text, setup: Setup, is_decided: Bool = false }
 
@@ -12,3 +14,22 @@ pub fn Battle.phase(self, now: Moment) -> Phase {
 }
 
 pub data Player { team: Team }
+
+// A character that has been drawn is retired, and not deleted, so that its drawings still make
+// sense.
+pub data Character { battle_id: Text, owner_id: Text, sheet: Sheet, is_retired: Bool = false }
+
+// `owner` and `in_play` go by the battle's id and the owner's.
+pub data CharacterIndexes {
+  battle: store.Index<Text>,
+  owner: store.Index<(Text, Text)>,
+  in_play: store.Index<(Text, Text)>,
+}
+
+pub CharacterIndexes is store.Indexes<Text, Character> {
+  fn add_keys(edit self, _id: Text, character: Character) {
+    @battle.add(character.battle_id)
+    @owner.add((character.battle_id, character.owner_id))
+    if not character.is_retired { @in_play.add((character.battle_id, character.owner_id)) }
+  }
+}

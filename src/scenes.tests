@@ -2,7 +2,9 @@
 import time
 import server/scenarios { TestClient }
 import ../share/contest { Setup, Team }
+import ../share/sheet { Sheet }
 import ./account { joined }
+import ./characters
 import ./hosting
 import ./people { invited }
 import ./teams
@@ -34,4 +36,18 @@ pub fn player(name: Str, battle: Str, team: Team) -> TestClient {
   member = joined(name)
   member.send(Server.teams.join(battle, team))
   member
+}
+
+pub fn sheet_for(name: Str) -> Sheet {
+  Sheet {
+    name,
+    hook: "A small, damp knight",
+    looks: "Green, with an acorn for a helmet.",
+    palette: ["#4a7c3a"],
+  }
+}
+
+// Returns the character's id.
+pub fn invent(owner: TestClient, battle: Str, name: Str) -> Text {
+  owner.send(Server.characters.add(battle, sheet_for(name)))
 }

@@ -5,8 +5,9 @@ import server/saved_state
 import server/store
 import ../share/contest { Team }
 import ./roles { Role }
-import ./rows { Battle, Player }
+import ./rows { Battle, Character, CharacterIndexes, Player }
 import ./rules/battle_rules
+import ./rules/character_rules
 import ./rules/team_rules
 
 // A form shows the message that follows each `where`.
@@ -18,6 +19,7 @@ pub type State {
   pub names: store.Table<Text, UserName> = store.Table(),
   pub battles: store.Table<Text, Battle> = store.Table(),          // by id
   pub players: store.Table<(Text, Text), Player> = store.Table(),  // by battle id and user id
+  pub characters: store.Table<Text, Character, store.InMemory, CharacterIndexes> = store.Table(),
 }
 
 pub State is store.Tables
@@ -44,7 +46,7 @@ pub State is saved_state.Stored {
   // nothing is saved. `proved require` has the prover show that no mutation can break one.
   fn rules(before: State, after: State, edit tx: saved_state.Tx) {
     // A new table won't compile until it's listed here. Give it a rule, or write `name: _`.
-    State { names, battles: _, players: _ } = after
+    State { names, battles: _, players: _, characters: _ } = after
 
     only_own_name = names.all_changes(before.names, (member_id, _, _) => member_id == tx.user_id)
     tx.guard_rule(
@@ -72,6 +74,30 @@ pub State is saved_state.Stored {
 
     kept_neutral = tx.keeps_rule("the host never plays", team_rules.host_never_plays(before, after))
     proved require kept_neutral
+
+    kept_loyal = tx.keeps_rule(
+      "someone who has a character stays on their team",
+      team_rules.committed_players_stay(before, after),
+    )
+    proved require kept_loyal
+
+    kept_authors = tx.keeps_rule(
+      "only its owner writes a character, while they play in an open battle",
+      character_rules.written_by_its_owner(before, after, tx),
+    )
+    proved require kept_authors
+
+    kept_removals = tx.keeps_rule(
+      "only its owner or the host takes a character out of play",
+      character_rules.removed_by_owner_or_host(before, after, tx),
+    )
+    proved require kept_removals
+
+    kept_few = tx.keeps_rule(
+      "nobody has more than five characters in play",
+      character_rules.only_a_few(before, after),
+    )
+    proved require kept_few
   }
 }
 
@@ -87,4 +113,13 @@ pub fn State.is_host(self, battle_id: Str, user_id: Str) -> Bool {
 
 pub fn State.team_of(self, battle_id: Str, user_id: Str) -> Team? {
   @players.get((battle_id, user_id))?.team
+}
+
+pub fn State.characters_in_play(self, battle_id: Str, owner_id: Str) -> Int {
+  @characters.count_by(it => it.in_play, (battle_id, owner_id))
+}
+
+// Whether others may have come to rely on which team someone is on.
+pub fn State.is_committed(self, battle_id: Str, user_id: Str) -> Bool {
+  @characters.count_by(it => it.owner, (battle_id, user_id)) > 0
 }

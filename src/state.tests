@@ -1,14 +1,20 @@
 // The tests in rules/ break each rule on purpose, with these helpers. The mutations never do, so
 // nothing else would notice if a rule were weakened or removed.
-import ./scenes { spring_swap }
+import ./scenes { sheet_for, spring_swap }
 
-// Hana hosts the battle "spring". Ann and Di are on the red team, and Bo is on the blue.
+// Hana hosts the battle "spring". Ann and Di are on the red team, and Bo is on the blue. Ann has
+// the character "moss".
 pub fn sample() -> State {
   var db = State {}
   db.battles.insert("spring", Battle { host_id: "hana", setup: spring_swap() })
   for id in ["ann", "di"] { db.players.insert(("spring", id), Player { team: :red }) }
   db.players.insert(("spring", "bo"), Player { team: :blue })
+  db.characters.insert("moss", character_of("ann"))
   db
+}
+
+pub fn character_of(owner_id: Str) -> Character {
+  Character { battle_id: "spring", owner_id, sheet: sheet_for("Moss") }
 }
 
 pub fn closing_time() -> Moment { spring_swap().closes_at }

@@ -7,6 +7,7 @@ import ./state { State }
 
 // This also moves someone to the other team.
 export mutation join(user: User, edit db: State, now: Now, battle_id: Text, team: Team) {
+  if db.team_of(battle_id, user.id) == team { return }
   access.check_may_choose_team(db, user, now, battle_id)
   db.players.put((battle_id, user.id), Player { team })
 }

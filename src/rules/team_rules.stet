@@ -24,3 +24,10 @@ pub fn host_never_plays(before: State, after: State) -> Bool {
 
   no_host_joins and no_player_takes_over
 }
+
+pub fn committed_players_stay(before: State, after: State) -> Bool {
+  after.players.all_changes(before.players, (key, old_player, _) => {
+    (battle_id, user_id) = key
+    old_player is none or not after.is_committed(battle_id, user_id)
+  })
+}

@@ -18,3 +18,9 @@ test "the host never plays" {
     _ = db.battles.update("spring", it => { it.host_id = "ann" })
   })
 }
+
+test "someone who has a character stays on their team" {
+  expect is_allowed("di", db => join_blue(edit db, "di"))
+  expect not is_allowed("ann", db => join_blue(edit db, "ann"))
+  expect not is_allowed("ann", db => db.players.remove(("spring", "ann")))
+}

@@ -1,0 +1,96 @@
+// The characters that illustrators bring to a battle.
+import calls { Edit, Seen }
+import server/backend { Now, Tx, User }
+import ../share/contest { Team }
+import ../share/sheet { Palette, Sheet }
+import ./access
+import ./account
+import ./rows { Character }
+import ./state { State }
+
+// What a character's owner is to the user. To someone who has no team, everyone is `other`.
+pub type Relation = own | teammate | opponent | other
+
+// A character as it's listed.
+pub data Card {
+  key id: Text,
+  battle_id: Text,
+  name: Text,
+  hook: Text,
+  palette: Palette,
+  owner_id: Text,
+  owner: Text,
+  team: Team,
+  relation: Relation,
+}
+
+pub data Reference { card: Card, sheet: Sheet, is_retired: Bool, may_edit: Bool, may_remove: Bool }
+
+fn card(db: State, user: User, id: Str, character: Character) -> Card {
+  Character { battle_id, owner_id, sheet, .. } = character
+  team = db.team_of(battle_id, owner_id) else panic("an owner can't leave their team")
+  Card {
+    id,
+    battle_id,
+    name: sheet.name,
+    hook: sheet.hook,
+    palette: sheet.palette,
+    owner_id,
+    owner: account.name_of(db, owner_id),
+    team,
+    relation: match db.team_of(battle_id, user.id) {
+      none => :other
+      some(_) if owner_id == user.id => :own
+      some(own_team) => if own_team == team { :teammate } else { :opponent }
+    },
+  }
+}
+
+export query in_play(user: User, db: State, battle_id: Text) -> List<Card> {
+  access.characters(db, user, battle_id)
+    .filter(((_, character)) => not character.is_retired)
+    .map(((id, character)) => card(db, user, id, character))
+}
+
+export query one(user: User, db: State, now: Now, id: Text) -> Reference {
+  character = access.character(db, user, id)
+  Reference {
+    card: card(db, user, id, character),
+    sheet: character.sheet,
+    is_retired: character.is_retired,
+    may_edit: access.character_refusal(db, user, now, character, :update) is none,
+    may_remove: access.character_refusal(db, user, now, character, :remove) is none,
+  }
+}
+
+export mutation add(
+  user: User,
+  edit db: State,
+  edit tx: Tx,
+  battle_id: Text,
+  sheet: Sheet,
+) -> Text {
+  access.check_may_add_character(db, user, tx.now, battle_id)
+  id = tx.new_id()
+  db.characters.insert(id, Character { battle_id, owner_id: user.id, sheet })
+  id
+}
+
+export mutation update(
+  user: User,
+  edit db: State,
+  now: Now,
+  id: Text,
+  change: Edit<Sheet>,
+) -> Sheet {
+  var character = access.character_to(:update, db, user, now, id)
+  character.sheet = change.over(character.sheet)
+  db.characters.put(id, character)
+  character.sheet
+}
+
+export mutation remove(user: User, edit db: State, now: Now, id: Text, seen: Seen<Sheet>) {
+  character = access.character_to(:remove, db, user, now, id)
+  seen.check_unchanged(character.sheet)
+  db.characters.remove(id)
+}

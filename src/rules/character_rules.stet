@@ -1,0 +1,34 @@
+// How a character may change. `State.rules` gives each of these its name.
+import server/saved_state { Tx }
+import ../../share/sheet { max_characters }
+import ../state { State }
+
+// Any change but taking a character out of play counts as writing it.
+pub fn written_by_its_owner(before: State, after: State, tx: Tx) -> Bool {
+  after.characters.all_changes(before.characters, (_, old_character, new_character) => {
+    character = new_character else return true
+    if old_character is some(was) {
+      if was.owner_id != character.owner_id or was.battle_id != character.battle_id { return false }
+      if character.is_retired and character.sheet == was.sheet { return true }
+    } else if after.team_of(character.battle_id, character.owner_id) is none {
+      return false
+    }
+
+    character.owner_id == tx.user_id and before.is_open(character.battle_id, tx.now)
+  })
+}
+
+pub fn removed_by_owner_or_host(before: State, after: State, tx: Tx) -> Bool {
+  after.characters.all_old_rows(before.characters, character => {
+    character.owner_id == tx.user_id or before.is_host(character.battle_id, tx.user_id)
+  })
+}
+
+pub fn only_a_few(before: State, after: State) -> Bool {
+  after.characters.all_changes(before.characters, (_, old_character, new_character) => {
+    character = new_character else return true
+    comes_into_play = not character.is_retired and old_character?.is_retired != false
+    not comes_into_play
+      or after.characters_in_play(character.battle_id, character.owner_id) <= max_characters
+  })
+}
