@@ -3,6 +3,11 @@
 // The host gives each team a name of its own. These are their colors.
 pub type Team = red | blue
 
+pub table Team.rival(self) -> Team {
+  :red  => :blue
+  :blue => :red
+}
+
 // A battle is open until its closing date. What was logged is then settled, and the battle is
 // decided once the host has announced the result.
 pub type Phase = open | closed | decided

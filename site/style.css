@@ -13,6 +13,7 @@
 body, .shell { background: var(--paper) }
 h1 { font-size: clamp(1.9rem, 5vw, 2.6rem); line-height: 1.1 }
 h2 { font-size: 1.45rem }
+h2, h3 { font-family: var(--font-heading) }
 h1, h2, h3, p, dd { overflow-wrap: anywhere }
 
 /* Forms */
@@ -54,6 +55,34 @@ h1, h2, h3, p, dd { overflow-wrap: anywhere }
 .spread { justify-content: space-between }
 .eyebrow { margin-bottom: .3rem; color: var(--muted-foreground); font: 700 .75rem var(--font-sans); letter-spacing: .08em; text-transform: uppercase }
 .prose { max-width: 68ch; white-space: pre-line; line-height: 1.6 }
+[role=tablist] { gap: .4rem; border: 0; box-shadow: none }
+[role=tab] { padding: .4rem 1rem; border: 1px solid var(--border); border-radius: 2rem; box-shadow: none; font-weight: 600 }
+[role=tab][aria-selected=true] { color: var(--background); background: var(--foreground) }
+.search { width: 17rem; max-width: 100% }
+.with-aside { display: grid; align-items: start; gap: 1.5rem 2rem; grid-template-columns: minmax(0, 1fr) }
+@media (min-width: 56rem) { .with-aside { grid-template-columns: minmax(0, 1fr) 23rem } }
+
+/* The teams' marks differ in shape too, for those who can't tell the colors apart. */
+.who { color: var(--team-text); font-weight: 600 }
+.who::before { content: ""; display: inline-block; width: .55em; height: .55em; margin-inline-end: .4em; vertical-align: .08em; background: currentColor }
+.who.team-red::before { border-radius: 50% }
+.who.team-blue::before { rotate: 45deg; scale: .9 }
+
+/* Characters */
+.character { --pad: 1rem; display: flex; flex-direction: column; gap: .4rem; padding: var(--pad); overflow: hidden }
+.character > * { margin-block: 0 }
+.character h3 { font-size: 1.3rem }
+.character > p { flex: 1; margin-bottom: .4rem; color: var(--muted-foreground) }
+.reference { --pad: clamp(1rem, 3vw, 1.75rem); --dab: clamp(4rem, 14vw, 6.5rem); gap: 1rem }
+.reference h2 { font-size: 2.1rem }
+.dabs { display: flex; align-items: center; justify-content: center; margin: calc(-1 * var(--pad)) calc(-1 * var(--pad)) .4rem; padding: 1.3rem 0; background: radial-gradient(#8884 1px, transparent 1.2px) 0 0 / 12px 12px, light-dark(#f4eee2, #35302b) }
+.dab { flex: none; width: var(--dab, 3.4rem); aspect-ratio: 1; border-radius: 62% 38% 55% 45% / 48% 60% 40% 52%; box-shadow: inset -2px -3px 0 #0002, inset 2px 2px 0 #fff4 }
+.dabs .dab { margin-inline: -.45rem }
+.dabs .dab:nth-child(2n) { rotate: 50deg; translate: 0 14%; scale: .88 }
+.dabs .dab:nth-child(3n) { rotate: -35deg; translate: 0 -12% }
+.dabs .dab:first-child { scale: 1.15 }
+.dab.unpainted { border: 2px dashed var(--muted-foreground); box-shadow: none; opacity: .5 }
+.swatch { --dab: 1.4rem; display: flex; align-items: center; gap: .35rem; margin-inline-end: .5rem; font: .85rem ui-monospace, monospace; user-select: all }
 
 /* Signing in */
 .sign-in { width: 100%; max-width: 24rem; margin-inline: auto }

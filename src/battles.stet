@@ -9,7 +9,7 @@ import ./state { State }
 pub data Side { players: Int }
 
 // The user's own part in a battle.
-pub data You { team: Team?, is_host: Bool, may_choose_team: Bool }
+pub data You { team: Team?, is_host: Bool, may_choose_team: Bool, may_add_character: Bool }
 
 pub data Summary {
   key id: Text,
@@ -28,6 +28,7 @@ fn your_part(db: State, user: User, now: Moment, id: Str) -> You {
     team: db.team_of(id, user.id),
     is_host: db.is_host(id, user.id),
     may_choose_team: access.team_choice_refusal(db, user, now, id) is none,
+    may_add_character: access.new_character_refusal(db, user, now, id) is none,
   }
 }
 

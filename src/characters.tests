@@ -1,4 +1,5 @@
 import tasks
+import test_tabs { css }
 import server/scenarios { wait }
 import ./account { joined }
 import ./main { play }
@@ -64,5 +65,53 @@ test "no character is written once the battle has closed" {
     expect ann.send(
       Server.characters.update(moss, Edit.of(sheet_for("Moss"), sheet_for("Mud")))
     ) fails e and e.message == "This battle has closed."
+  })
+}
+
+// ## Through the page
+
+test "an owner adds, edits and removes a character" with test_tabs {
+  play(() => {
+    Cast { battle, ann, .. } = gather()
+    tab = ann.open_tab("/battles/{battle}")
+    tab.click("Add a character")
+    tab.type("Name", "Moss")
+    tab.type("In one line", "A damp knight")
+    tab.type("Looks", " ")
+    tab.click("Add a color")
+    tab.type("Color 1", "#4a7c3a")
+    tab.click("Put them in play")
+    expect tab.is_visible("Describe them in up to 2,000 characters.")
+    tab.type("Looks", "Green.")
+    tab.click("Put them in play")
+    expect tab.texts(css(".reference dd")) == ["Green.", "#4a7c3a"]
+
+    tab.click("Edit")
+    tab.type("Please avoid (optional)", "Fire.")
+    tab.click("Remove the last")
+    tab.click("Save")
+    expect tab.texts(css(".reference dd")) == ["Green.", "Fire."]
+
+    tab.click("Remove")
+    tab.click("Remove them")
+    expect tab.is_visible("No characters yet") and tab.is_visible("Foxes (0)")
+  })
+}
+
+test "a player browses the other team's characters first, and can't change them" with test_tabs {
+  play(() => {
+    Cast { battle, ann, bo, .. } = gather()
+    _ = (invent(ann, battle, "Moss"), invent(bo, battle, "Pike"), invent(bo, battle, "Reed"))
+    tab = ann.open_tab("/battles/{battle}/characters")
+    expect tab.texts(css(".character h3")) == ["Pike", "Reed"]
+    tab.click("Foxes (1)")
+    expect tab.texts(css(".character h3")) == ["Moss"]
+
+    tab.type("Search characters", "ree")
+    expect tab.is_visible("Nobody matches")
+    tab.click("Herons (1)")
+    tab.click("Reed")
+    expect tab.is_visible("Green, with an acorn for a helmet.")
+    expect not tab.is_visible("Edit") and not tab.is_visible("Remove")
   })
 }

@@ -2,6 +2,9 @@
 // import that file here.
 import calls { CallError }
 import site
+import ./character_forms
+import ./character_screen
+import ./characters_screen
 import ./layout { Layout }
 import ./account_screen
 import ./lobby_screen

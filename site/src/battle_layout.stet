@@ -17,6 +17,9 @@ pub view BattleLayout(battle_id: Text, children: view()) at "/battles/{battle_id
     <SectionLink href="/battles/{battle_id}" section="">
       <Icon name={icons.swords}/>"Scoreboard"
     </SectionLink>
+    <SectionLink href="/battles/{battle_id}/characters" section="characters">
+      <Icon name={icons.drama}/>"Characters"
+    </SectionLink>
   </nav>
   children()
 }

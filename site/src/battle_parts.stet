@@ -62,3 +62,6 @@ view Corner(team: Team, name: Str, side: Side) {
     <small>{side.players.with_noun("illustrator", "illustrators")}</small>
   </div>
 }
+
+// Someone's name, with a mark that has their team's color and shape.
+pub view Who(name: Str, team: Team) { <span class="who team-{team.name}">{name}</span> }

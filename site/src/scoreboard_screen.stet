@@ -46,6 +46,7 @@ view TeamChoice(battle: Summary) {
       }
       if battle.you.team is not none {
         <button class="ghost" on.click={await Server.teams.leave(battle.id)}>"Leave"</button>
+        <a class="button primary" href="/battles/{battle.id}/characters/new">"Add a character"</a>
       }
     </div>
   </div>

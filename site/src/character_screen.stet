@@ -1,0 +1,87 @@
+// One character's reference sheet.
+import calls
+import icons { Icon }
+import router
+import widgets/dialog
+import ../../share/sheet { Sheet }
+import ../../src/characters { Reference }
+import ./battle_layout { BattleLayout }
+import ./battle_parts { Who }
+import ./character_parts { Dab, PaintDabs }
+
+view CharacterScreen(
+  battle_id: Text,
+  id: Text,
+) at "/battles/{battle_id}/characters/{id}" in BattleLayout {
+  live character = await Server.characters.one(id)
+  live card = @character.card
+
+  <title>{@card.name}</title>
+  <div class="with-aside">
+    <article class="card character reference">
+      <PaintDabs palette={@card.palette}/>
+      <hgroup><h2>{@card.name}</h2><p>{@card.hook}</p></hgroup>
+      <div class="row">
+        <Who name={@card.owner} team={@card.team}/>
+        if @character.is_retired { <span class="badge">"No longer in play"</span> }
+        <Buttons character={@character}/>
+      </div>
+      <Description sheet={@character.sheet}/>
+    </article>
+  </div>
+}
+
+view Description(sheet: Sheet) {
+  <dl class="stack">
+    <Passage heading="Looks" text={sheet.looks}/>
+    <Passage heading="Personality" text={sheet.personality}/>
+    <Passage heading="Please avoid" text={sheet.please_avoid}/>
+    if not sheet.palette.is_empty() {
+      <div>
+        <dt class="eyebrow">"Palette"</dt>
+        <dd class="row">
+          for i, color in sheet.palette key i {
+            <span class="swatch"><Dab color={color}/>{color}</span>
+          }
+        </dd>
+      </div>
+    }
+  </dl>
+}
+
+view Passage(heading: Str, text: Str) {
+  if not text.is_blank() {
+    <div><dt class="eyebrow">{heading}</dt><dd class="prose">{text}</dd></div>
+  }
+}
+
+view Buttons(character: Reference) {
+  live card = character.card
+  live decision = calls.deciding_on(character.sheet)
+
+  action remove() {
+    skip if running
+
+    detail = "Nobody will be able to log a new drawing of them. Drawings that are already logged still count."
+    if await dialog.confirm(
+      "Remove {@card.name}?",
+      detail: detail,
+      accept: "Remove them",
+      is_destructive: true,
+    ) {
+      await Server.characters.remove(@card.id, @decision.seen)
+      router.replace("/battles/{@card.battle_id}/characters?team={@card.team.name}")
+    }
+  }
+
+  <div class="row end">
+    if character.may_edit {
+      <a class="button small" href="/battles/{@card.battle_id}/characters/{@card.id}/edit">
+        <Icon name={icons.pencil}/>"Edit"
+      </a>
+    }
+    if character.may_remove {
+      <button class="ghost small" on.click={remove()}>"Remove"</button>
+    }
+  </div>
+}
