@@ -8,6 +8,7 @@ import ./rows { Battle, Character, Player }
 import ./state { State }
 
 const closed = "This battle has closed."
+const no_team = "Join a team first."
 
 fn forbid(refusal: Str?) {
   if refusal is some(reason) { fail calls.forbidden(reason) }
@@ -65,7 +66,7 @@ pub fn characters(db: State, _: User, battle_id: Str) -> List<(Text, Character)>
 }
 
 pub fn new_character_refusal(db: State, user: User, now: Moment, battle_id: Str) -> Str? {
-  if db.team_of(battle_id, user.id) is none { return "Join a team first." }
+  if db.team_of(battle_id, user.id) is none { return no_team }
   if not db.is_open(battle_id, now) { return closed }
   if db.characters_in_play(battle_id, user.id) >= max_characters {
     return "You already have five characters in play. Remove one first."
@@ -78,7 +79,7 @@ pub fn check_may_add_character(db: State, user: User, now: Moment, battle_id: St
   forbid(new_character_refusal(db, user, now, battle_id))
 }
 
-pub type CharacterAction = update | remove
+pub type CharacterAction = draw | update | remove
 
 pub fn character_refusal(
   db: State,
@@ -88,10 +89,15 @@ pub fn character_refusal(
   action: CharacterAction,
 ) -> Str? {
   if saved.is_retired { return "That character is no longer in play." }
-  if action is :remove and db.is_host(saved.battle_id, user.id) { return none }
-  if saved.owner_id != user.id { return "That isn't your character." }
-  if action is :update and not db.is_open(saved.battle_id, now) { return closed }
-  none
+  if action is not :remove and not db.is_open(saved.battle_id, now) { return closed }
+  is_owner = saved.owner_id == user.id
+  match action {
+    :draw if is_owner => "You can't log a drawing of your own character."
+    :draw if db.team_of(saved.battle_id, user.id) is none => no_team
+    :draw => none
+    :remove if db.is_host(saved.battle_id, user.id) => none
+    :update | :remove => if is_owner { none } else { "That isn't your character." }
+  }
 }
 
 pub fn character(db: State, _: User, id: Str) -> Character {

@@ -5,7 +5,7 @@ import ./account { joined, signed_in }
 import ./hosting
 import ./main { play }
 import ./people { invited }
-import ./scenes { invent, spring_swap }
+import ./scenes { draw, invent, player, spring_swap }
 import ./teams
 
 // This fails if a user can see or change what's another's, or use what's only for staff. It finds
@@ -19,6 +19,7 @@ test "each route keeps users apart" with scenarios {
     :shared_input("/_calls/teams/*", "battle_id"),
     :shared("/_calls/characters/in_play /_calls/characters/one"),
     :shared_input("/_calls/characters/add", "battle_id"),
+    :shared_input("/_calls/drawings/log", "character_id"),
   ])
 }
 
@@ -56,9 +57,11 @@ fn set_up_users(name: Str) -> Customer {
   user.send(Server.teams.join(spare_battle, :blue))
   user.send(Server.teams.leave(spare_battle))
   user.send(Server.teams.join(battle, :red))
-  _ = invent(user, battle, "Moss of {name}")
+  moss = invent(user, battle, "Moss of {name}")
+  rival = player("rival-{name}", battle, :blue)
+  _ = draw(rival, moss, :sketch, title: name)
   Customer {
-    people: [user],
+    people: [user, rival],
     staff: [copy admin, copy clerk],  // They may see every user's data.
     staff_only: ["/_calls/people/*", "/_calls/hosting/*"],
     refused: [(signed_out, "/_calls/account/my_name"), (clerk, only_for_admins)],

@@ -92,5 +92,9 @@ export mutation update(
 export mutation remove(user: User, edit db: State, now: Now, id: Text, seen: Seen<Sheet>) {
   character = access.character_to(:remove, db, user, now, id)
   seen.check_unchanged(character.sheet)
-  db.characters.remove(id)
+  if db.has_been_drawn(id) {
+    db.characters.put(id, Character { ..character, is_retired: true })
+  } else {
+    db.characters.remove(id)
+  }
 }

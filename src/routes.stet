@@ -5,6 +5,7 @@ import ./account
 import ./account_mail
 import ./battles
 import ./characters
+import ./drawings
 import ./hosting
 import ./people
 import ./reset
@@ -23,6 +24,7 @@ pub fn add(edit router: backend.Router) {
   account.add_routes(edit router)
   battles.add_routes(edit router)
   characters.add_routes(edit router)
+  drawings.add_routes(edit router)
   hosting.add_routes(edit router)
   people.add_routes(edit router)
   reset.add_routes(edit router)

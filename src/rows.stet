@@ -1,5 +1,6 @@
 // The rows that the server saves, and the indexes that find them.
 import server/store
+import ../share/artwork { Caption, Kind, Link, Status }
 import ../share/contest { Phase, Setup, Team }
 import ../share/sheet { Sheet }
 
@@ -31,5 +32,38 @@ pub CharacterIndexes is store.Indexes<Text, Character> {
     @battle.add(character.battle_id)
     @owner.add((character.battle_id, character.owner_id))
     if not character.is_retired { @in_play.add((character.battle_id, character.owner_id)) }
+  }
+}
+
+// Only `kind` and `status` ever change. A drawing's points aren't saved, since they depend on what
+// becomes of the drawings before it.
+pub data Drawing {
+  battle_id: Text,
+  character_id: Text,
+  owner_id: Text,
+  owner_team: Team,
+  artist_id: Text,
+  artist_team: Team,
+  link: Link,
+  caption: Caption,
+  logged_at: Moment,
+  kind: Kind,
+  status: Status = :pending,
+} where artist_id != owner_id
+
+pub fn Drawing.is_gift(self) -> Bool { @artist_team == @owner_team }
+
+// `artist` goes by the battle's id and the artist's, and leaves out what they've withdrawn.
+pub data DrawingIndexes {
+  battle: store.Index<Text>,
+  character: store.Index<Text>,
+  artist: store.Index<(Text, Text)>,
+}
+
+pub DrawingIndexes is store.Indexes<Text, Drawing> {
+  fn add_keys(edit self, _id: Text, drawing: Drawing) {
+    @battle.add(drawing.battle_id)
+    @character.add(drawing.character_id)
+    if drawing.status != :withdrawn { @artist.add((drawing.battle_id, drawing.artist_id)) }
   }
 }

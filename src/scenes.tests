@@ -1,10 +1,12 @@
 // What the scenes share. A scene starts on Monday 2027-03-01, just after 09:00 UTC.
 import time
 import server/scenarios { TestClient }
+import ../share/artwork { Kind }
 import ../share/contest { Setup, Team }
 import ../share/sheet { Sheet }
 import ./account { joined }
 import ./characters
+import ./drawings
 import ./hosting
 import ./people { invited }
 import ./teams
@@ -50,4 +52,9 @@ pub fn sheet_for(name: Str) -> Sheet {
 // Returns the character's id.
 pub fn invent(owner: TestClient, battle: Str, name: Str) -> Text {
   owner.send(Server.characters.add(battle, sheet_for(name)))
+}
+
+// Returns the drawing's id. Each picture of a character needs a title of its own.
+pub fn draw(artist: TestClient, character: Str, kind: Kind, title: Str = "one") -> Text {
+  artist.send(Server.drawings.log(character, kind, "https://gallery.example/{title}", title))
 }

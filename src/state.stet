@@ -5,9 +5,10 @@ import server/saved_state
 import server/store
 import ../share/contest { Team }
 import ./roles { Role }
-import ./rows { Battle, Character, CharacterIndexes, Player }
+import ./rows { Battle, Character, CharacterIndexes, Drawing, DrawingIndexes, Player }
 import ./rules/battle_rules
 import ./rules/character_rules
+import ./rules/drawing_rules
 import ./rules/team_rules
 
 // A form shows the message that follows each `where`.
@@ -20,6 +21,7 @@ pub type State {
   pub battles: store.Table<Text, Battle> = store.Table(),          // by id
   pub players: store.Table<(Text, Text), Player> = store.Table(),  // by battle id and user id
   pub characters: store.Table<Text, Character, store.InMemory, CharacterIndexes> = store.Table(),
+  pub drawings: store.Table<Text, Drawing, store.InMemory, DrawingIndexes> = store.Table(),
 }
 
 pub State is store.Tables
@@ -46,7 +48,7 @@ pub State is saved_state.Stored {
   // nothing is saved. `proved require` has the prover show that no mutation can break one.
   fn rules(before: State, after: State, edit tx: saved_state.Tx) {
     // A new table won't compile until it's listed here. Give it a rule, or write `name: _`.
-    State { names, battles: _, players: _, characters: _ } = after
+    State { names, battles: _, players: _, characters: _, drawings: _ } = after
 
     only_own_name = names.all_changes(before.names, (member_id, _, _) => member_id == tx.user_id)
     tx.guard_rule(
@@ -76,7 +78,7 @@ pub State is saved_state.Stored {
     proved require kept_neutral
 
     kept_loyal = tx.keeps_rule(
-      "someone who has a character stays on their team",
+      "someone who has a character or a drawing stays on their team",
       team_rules.committed_players_stay(before, after),
     )
     proved require kept_loyal
@@ -98,6 +100,24 @@ pub State is saved_state.Stored {
       character_rules.only_a_few(before, after),
     )
     proved require kept_few
+
+    kept_drawn = tx.keeps_rule(
+      "a character that has been drawn is never deleted",
+      character_rules.kept_once_drawn(before, after),
+    )
+    proved require kept_drawn
+
+    kept_logging = tx.keeps_rule(
+      "a player logs their own drawing, of a character in play, while the battle is open",
+      drawing_rules.logged_honestly(before, after, tx),
+    )
+    proved require kept_logging
+
+    kept_log = tx.keeps_rule(
+      "a drawing is never deleted, and only its kind and status change",
+      drawing_rules.log_is_kept(before, after),
+    )
+    proved require kept_log
   }
 }
 
@@ -122,4 +142,9 @@ pub fn State.characters_in_play(self, battle_id: Str, owner_id: Str) -> Int {
 // Whether others may have come to rely on which team someone is on.
 pub fn State.is_committed(self, battle_id: Str, user_id: Str) -> Bool {
   @characters.count_by(it => it.owner, (battle_id, user_id)) > 0
+    or @drawings.count_by(it => it.artist, (battle_id, user_id)) > 0
+}
+
+pub fn State.has_been_drawn(self, character_id: Str) -> Bool {
+  @drawings.count_by(it => it.character, character_id) > 0
 }

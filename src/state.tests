@@ -3,18 +3,34 @@
 import ./scenes { sheet_for, spring_swap }
 
 // Hana hosts the battle "spring". Ann and Di are on the red team, and Bo is on the blue. Ann has
-// the character "moss".
+// the character "moss", which Bo has drawn in "sketch".
 pub fn sample() -> State {
   var db = State {}
   db.battles.insert("spring", Battle { host_id: "hana", setup: spring_swap() })
   for id in ["ann", "di"] { db.players.insert(("spring", id), Player { team: :red }) }
   db.players.insert(("spring", "bo"), Player { team: :blue })
   db.characters.insert("moss", character_of("ann"))
+  db.drawings.insert("sketch", bos_sketch())
   db
 }
 
 pub fn character_of(owner_id: Str) -> Character {
   Character { battle_id: "spring", owner_id, sheet: sheet_for("Moss") }
+}
+
+pub fn bos_sketch() -> Drawing {
+  Drawing {
+    battle_id: "spring",
+    character_id: "moss",
+    owner_id: "ann",
+    owner_team: :red,
+    artist_id: "bo",
+    artist_team: :blue,
+    link: "https://gallery.example/1",
+    caption: "",
+    logged_at: closing_time() - 1h,
+    kind: :sketch,
+  }
 }
 
 pub fn closing_time() -> Moment { spring_swap().closes_at }

@@ -32,3 +32,9 @@ pub fn only_a_few(before: State, after: State) -> Bool {
       or after.characters_in_play(character.battle_id, character.owner_id) <= max_characters
   })
 }
+
+pub fn kept_once_drawn(before: State, after: State) -> Bool {
+  after.characters.all_changes(before.characters, (id, _, character) => {
+    character is not none or not after.has_been_drawn(id)
+  })
+}

@@ -28,3 +28,7 @@ test "nobody has more than five characters in play" {
   expect is_allowed("ann", db => add_several(edit db, 4))
   expect not is_allowed("ann", db => add_several(edit db, 5))
 }
+
+test "a character that has been drawn is never deleted" {
+  expect not is_allowed(each("ann", "hana"), db => db.characters.remove("moss"))
+}

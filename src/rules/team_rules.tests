@@ -19,8 +19,9 @@ test "the host never plays" {
   })
 }
 
-test "someone who has a character stays on their team" {
+test "someone who has a character or a drawing stays on their team" {
   expect is_allowed("di", db => join_blue(edit db, "di"))
   expect not is_allowed("ann", db => join_blue(edit db, "ann"))
   expect not is_allowed("ann", db => db.players.remove(("spring", "ann")))
+  expect not is_allowed("bo", db => db.players.remove(("spring", "bo")))
 }

@@ -1,0 +1,39 @@
+// What's said about a drawing. The picture itself is shared somewhere else.
+import url
+
+pub table Kind | label: Str {
+  sketch       | "Sketch"
+  finished     | "Finished piece"
+}
+
+pub table Status | label: Str {
+  pending        | "Pending"
+  disputed       | "Disputed"
+  acknowledged   | "Acknowledged"
+  turned_down    | "Turned down"
+  withdrawn      | "Withdrawn"
+}
+
+pub fn Status.is_unsettled(self) -> Bool { self is :pending | :disputed }
+pub fn Status.is_dropped(self) -> Bool { self is :turned_down | :withdrawn }
+
+pub type Link = Text
+  where it.size <= 500 and site_of(it) is not none,
+    "Paste a full link, starting with https://, of up to 500 characters."
+
+pub type Caption = Text where it.char_count() <= 200, "Keep the caption to 200 characters."
+
+// Returns the name of the site that a link leads to, or none if it isn't a link to a web page.
+pub fn site_of(link: Str) -> Text? {
+  escaped = try url.repair(link)
+  parts = try url.parse(escaped)
+  scheme = try parts.normalized_scheme()
+  if scheme is not "http" | "https" or safe_href(link) is none { return none }
+  host = try parts.normalized_host()
+  Text(host.strip_prefix("www.") else host)
+}
+
+expect site_of("https://WWW.Gallery.example/ann/1?size=2#top") == "gallery.example"
+expect site_of("https://gallery.example/@zoé/狐") == "gallery.example"
+expect site_of(each("", "gallery.example/1", "https://", "javascript:alert(1)")) is none
+expect site_of("https://gallery.example@elsewhere.example/") is none
