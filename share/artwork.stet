@@ -6,6 +6,11 @@ pub table Kind | label: Str {
   finished     | "Finished piece"
 }
 
+pub table Kind.other(self) -> Kind {
+  :sketch   => :finished
+  :finished => :sketch
+}
+
 pub table Status | label: Str {
   pending        | "Pending"
   disputed       | "Disputed"
@@ -37,3 +42,6 @@ expect site_of("https://WWW.Gallery.example/ann/1?size=2#top") == "gallery.examp
 expect site_of("https://gallery.example/@zoé/狐") == "gallery.example"
 expect site_of(each("", "gallery.example/1", "https://", "javascript:alert(1)")) is none
 expect site_of("https://gallery.example@elsewhere.example/") is none
+
+// What can be done with a logged drawing. To reclassify one is to acknowledge it as the other kind.
+pub type Decision = acknowledge | reclassify | dispute | turn_down | withdraw

@@ -2,9 +2,10 @@
 // test the user themselves.
 import calls
 import server/backend { User }
+import ../share/artwork { Decision, Status }
 import ../share/sheet { max_characters }
 import ./roles { Role }
-import ./rows { Battle, Character, Player }
+import ./rows { Battle, Character, Drawing, Player }
 import ./state { State }
 
 const closed = "This battle has closed."
@@ -114,4 +115,61 @@ pub fn character_to(
   saved = character(db, user, id)
   forbid(character_refusal(db, user, now, saved, action))
   saved
+}
+
+// ## Drawings
+
+// What the user is to a drawing.
+pub type Party = artist | owner | host | onlooker
+
+pub fn party(db: State, user: User, saved: Drawing) -> Party {
+  if saved.artist_id == user.id { return :artist }
+  if saved.owner_id == user.id { return :owner }
+  if db.is_host(saved.battle_id, user.id) { :host } else { :onlooker }
+}
+
+// A drawing may have been dropped because its link is spam or worse, so it isn't left on show.
+pub fn may_see(db: State, user: User, saved: Drawing) -> Bool {
+  not saved.status.is_dropped() or party(db, user, saved) != :onlooker
+}
+
+pub fn drawing(db: State, user: User, id: Str) -> Drawing {
+  if db.drawings.get(id) is some(saved) and may_see(db, user, saved) { return saved }
+  fail calls.not_found("There's no such drawing.")
+}
+
+pub fn decision_refusal(db: State, user: User, saved: Drawing, decision: Decision) -> Str? {
+  asker = party(db, user, saved)
+  if not is_up_to(decision, asker) { return who_decides(decision) }
+  too_late(saved.status, asker, decision)
+}
+
+table is_up_to(decision: Decision, asker: Party) -> Bool {
+  :acknowledge              | :owner or :host => true
+  :reclassify or :turn_down | :host           => true
+  :dispute                  | :owner          => true
+  :withdraw                 | :artist         => true
+  _                         | _               => false
+}
+
+table who_decides(decision: Decision) -> Str {
+  :acknowledge => "Only the character's owner or the host can acknowledge a drawing."
+  :dispute     => "Only the character's owner can dispute a drawing."
+  :withdraw    => "Only its artist can withdraw a drawing."
+  else         => "Only the host can rule on a drawing."
+}
+
+// The first row that matches wins.
+table too_late(status: Status, asker: Party, decision: Decision) -> Str? {
+  :disputed             | _     | :dispute                    => "It's already disputed."
+  :pending or :disputed | _     | _                           => none
+  :acknowledged         | :host | :reclassify or :turn_down   => none
+  :acknowledged         | _     | _                           => "It's already been acknowledged."
+  :turned_down          | :host | :acknowledge or :reclassify => none
+  :turned_down          | _     | _                           => "The host has turned it down."
+  :withdrawn            | _     | _                           => "Its artist has withdrawn it."
+}
+
+pub fn check_may_decide(db: State, user: User, saved: Drawing, decision: Decision) {
+  forbid(decision_refusal(db, user, saved, decision))
 }

@@ -1,7 +1,9 @@
+import calls { Seen }
 import server/access_test { Customer }
-import server/scenarios { anonymous }
+import server/scenarios { TestClient, anonymous }
 import server/two_worlds
 import ./account { joined, signed_in }
+import ./decisions { Standing }
 import ./hosting
 import ./main { play }
 import ./people { invited }
@@ -52,14 +54,9 @@ fn set_up_users(name: Str) -> Customer {
   expect signed_out.post("/_calls/sign_out", "").status() == 204
   ((clerk, _), (leaver, leaver_id)) =
     (invited("clerk-{name}", :host), invited("left-{name}", :host))
-  battle = clerk.send(Server.hosting.open(spring_swap()))
-  spare_battle = clerk.send(Server.hosting.open(spring_swap()))
-  user.send(Server.teams.join(spare_battle, :blue))
-  user.send(Server.teams.leave(spare_battle))
-  user.send(Server.teams.join(battle, :red))
-  moss = invent(user, battle, "Moss of {name}")
-  rival = player("rival-{name}", battle, :blue)
-  _ = draw(rival, moss, :sketch, title: name)
+  admin.send(Server.people.invite("Newcomer", "new-{name}@example.com", :member))
+  rival = joined("rival-{name}")
+  play_a_battle(name, clerk, user, rival)
   Customer {
     people: [user, rival],
     staff: [copy admin, copy clerk],  // They may see every user's data.
@@ -67,4 +64,19 @@ fn set_up_users(name: Str) -> Customer {
     refused: [(signed_out, "/_calls/account/my_name"), (clerk, only_for_admins)],
     leavers: [(leaver, admin.new_call(Server.people.set_disabled(leaver_id, true)))],
   }
+}
+
+// The tests make up their calls from these.
+fn play_a_battle(name: Str, host: TestClient, owner: TestClient, artist: TestClient) {
+  spare_battle = host.send(Server.hosting.open(spring_swap()))
+  owner.send(Server.teams.join(spare_battle, :blue))
+  owner.send(Server.teams.leave(spare_battle))
+
+  battle = host.send(Server.hosting.open(spring_swap()))
+  owner.send(Server.teams.join(battle, :red))
+  artist.send(Server.teams.join(battle, :blue))
+  _ = draw(owner, invent(artist, battle, "Pike of {name}"), :finished, title: name)
+  id = draw(artist, invent(owner, battle, "Moss of {name}"), :sketch, title: name)
+  seen = Seen.of(Standing { id, kind: :sketch, status: :pending })
+  owner.send(Server.decisions.decide(seen, :dispute))
 }

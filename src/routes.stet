@@ -5,6 +5,7 @@ import ./account
 import ./account_mail
 import ./battles
 import ./characters
+import ./decisions
 import ./drawings
 import ./hosting
 import ./people
@@ -24,6 +25,7 @@ pub fn add(edit router: backend.Router) {
   account.add_routes(edit router)
   battles.add_routes(edit router)
   characters.add_routes(edit router)
+  decisions.add_routes(edit router)
   drawings.add_routes(edit router)
   hosting.add_routes(edit router)
   people.add_routes(edit router)

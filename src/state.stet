@@ -118,6 +118,24 @@ pub State is saved_state.Stored {
       drawing_rules.log_is_kept(before, after),
     )
     proved require kept_log
+
+    kept_acknowledging = tx.keeps_rule(
+      "only the character's owner or the host acknowledges a drawing",
+      drawing_rules.acknowledged_by_owner_or_host(before, after, tx),
+    )
+    proved require kept_acknowledging
+
+    kept_rulings = tx.keeps_rule(
+      "only the host turns a drawing down, changes its kind or reverses a decision",
+      drawing_rules.host_has_the_last_word(before, after, tx),
+    )
+    proved require kept_rulings
+
+    kept_withdrawals = tx.keeps_rule(
+      "only its artist withdraws a drawing, before it's settled, and for good",
+      drawing_rules.withdrawn_by_its_artist(before, after, tx),
+    )
+    proved require kept_withdrawals
   }
 }
 

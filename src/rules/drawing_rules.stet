@@ -31,3 +31,32 @@ pub fn log_is_kept(before: State, after: State) -> Bool {
     drawing == Drawing { ..was, kind: drawing.kind, status: drawing.status }
   })
 }
+
+pub fn acknowledged_by_owner_or_host(before: State, after: State, tx: Tx) -> Bool {
+  after.drawings.all_changes(before.drawings, (_, _, new_drawing) => {
+    drawing = new_drawing else return true
+    may_acknowledge =
+      drawing.owner_id == tx.user_id or before.is_host(drawing.battle_id, tx.user_id)
+    drawing.status != :acknowledged or (may_acknowledge and drawing.artist_id != tx.user_id)
+  })
+}
+
+// An owner's team gains if a drawing earns less, so an owner can hold one up, but no more.
+pub fn host_has_the_last_word(before: State, after: State, tx: Tx) -> Bool {
+  after.drawings.all_changes(before.drawings, (_, old_drawing, new_drawing) => {
+    (some(was), some(drawing)) = (old_drawing, new_drawing) else return true
+    is_ruling =
+      not was.status.is_unsettled() or drawing.status == :turned_down or drawing.kind != was.kind
+    is_involved = was.artist_id == tx.user_id or was.owner_id == tx.user_id
+    before.is_host(was.battle_id, tx.user_id) or (is_involved and not is_ruling)
+  })
+}
+
+// It has to be for good, since the artist may then change teams.
+pub fn withdrawn_by_its_artist(before: State, after: State, tx: Tx) -> Bool {
+  after.drawings.all_changes(before.drawings, (_, old_drawing, new_drawing) => {
+    (some(was), some(drawing)) = (old_drawing, new_drawing) else return true
+    may_withdraw = was.artist_id == tx.user_id and was.status.is_unsettled()
+    was.status != :withdrawn and (drawing.status != :withdrawn or may_withdraw)
+  })
+}

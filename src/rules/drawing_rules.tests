@@ -1,4 +1,5 @@
-import ../state { bos_sketch, is_allowed }
+import ../../share/artwork { Kind, Status }
+import ../state { bos_sketch, is_allowed, sample }
 
 fn log(edit db: State, make_edit: fn(edit Drawing)) {
   var drawing = bos_sketch()
@@ -26,4 +27,36 @@ test "a drawing is never deleted, and only its kind and status change" {
   anyone = each("ann", "bo", "hana")
   expect not is_allowed(anyone, db => db.drawings.remove("sketch"))
   expect not is_allowed(anyone, db => change(edit db, it => { it.link = "https://b.example/" }))
+}
+
+fn may_set(user_id: Str, was: Status, status: Status, kind: Kind = :sketch) -> Bool {
+  var start = sample()
+  change(edit start, it => { it.status = was })
+  is_allowed(user_id, starting_from: start, db => {
+    db.drawings.put("sketch", Drawing { ..bos_sketch(), kind, status })
+  })
+}
+
+test "only the character's owner or the host acknowledges a drawing" {
+  expect may_set(each("ann", "hana"), :pending, :acknowledged)
+  expect not may_set(each("bo", "di", ""), :pending, :acknowledged)
+}
+
+test "only the host turns a drawing down, changes its kind or reverses a decision" {
+  for user_id in ["ann", "bo", "di", "hana"] {
+    is_host = user_id == "hana"
+    expect may_set(user_id, :disputed, :turned_down) == is_host
+    expect may_set(user_id, :disputed, :acknowledged, kind: :finished) == is_host
+    expect may_set(user_id, :turned_down, :acknowledged) == is_host
+    expect may_set(user_id, :acknowledged, :disputed) == is_host
+  }
+
+  expect may_set("ann", :pending, :disputed) and not may_set("di", :pending, :disputed)
+}
+
+test "only its artist withdraws a drawing, before it's settled, and for good" {
+  expect may_set("bo", :disputed, :withdrawn)
+  expect not may_set(each("ann", "hana"), :pending, :withdrawn)
+  expect not may_set("bo", :acknowledged, :withdrawn)
+  expect not may_set("hana", :withdrawn, :acknowledged)
 }
