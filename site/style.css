@@ -60,6 +60,9 @@ h1, h2, h3, p, dd { overflow-wrap: anywhere }
 [role=tab][aria-selected=true] { color: var(--background); background: var(--foreground) }
 .search { width: 17rem; max-width: 100% }
 .with-aside { display: grid; align-items: start; gap: 1.5rem 2rem; grid-template-columns: minmax(0, 1fr) }
+.panels { display: grid; gap: 2rem; grid-template-columns: minmax(0, 1fr) }
+.panel { display: grid; gap: .75rem; grid-template-columns: minmax(0, 1fr) }
+.panels > *, .panel > * { margin-block: 0 }
 @media (min-width: 56rem) { .with-aside { grid-template-columns: minmax(0, 1fr) 23rem } }
 
 /* The teams' marks differ in shape too, for those who can't tell the colors apart. */
@@ -83,6 +86,19 @@ h1, h2, h3, p, dd { overflow-wrap: anywhere }
 .dabs .dab:first-child { scale: 1.15 }
 .dab.unpainted { border: 2px dashed var(--muted-foreground); box-shadow: none; opacity: .5 }
 .swatch { --dab: 1.4rem; display: flex; align-items: center; gap: .35rem; margin-inline-end: .5rem; font: .85rem ui-monospace, monospace; user-select: all }
+
+/* Drawings */
+.pieces { display: grid; gap: .5rem; padding: 0; list-style: none }
+.pieces:empty { display: none }
+.pieces li { display: flex; align-items: center; gap: .75rem; padding: .65rem .9rem; border: 1px solid var(--border); border-radius: var(--radius); background: var(--card) }
+.pieces li > div { flex: 1; display: grid; min-width: 0; overflow-wrap: anywhere }
+.pieces a { font-weight: 600 }
+.pieces small { color: var(--muted-foreground) }
+.medium { flex: none; display: grid; place-items: center; width: 2.4rem; aspect-ratio: 1; border-radius: 62% 38% 55% 45% / 48% 60% 40% 52% }
+.points { color: var(--team-text); font: 700 1.3rem / 1 var(--font-heading) }
+.kinds { display: grid; gap: .4rem }
+.kinds label { display: flex; align-items: center; gap: .6rem; width: auto; margin: 0; padding: .6rem .8rem; border: 1px solid var(--border); border-radius: var(--radius); cursor: pointer }
+.kinds label:has(:checked) { border-color: var(--foreground) }
 
 /* Signing in */
 .sign-in { width: 100%; max-width: 24rem; margin-inline: auto }

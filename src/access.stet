@@ -133,6 +133,12 @@ pub fn may_see(db: State, user: User, saved: Drawing) -> Bool {
   not saved.status.is_dropped() or party(db, user, saved) != :onlooker
 }
 
+// A battle's drawings by id, in the order in which they were logged.
+pub fn drawings(db: State, user: User, battle_id: Str) -> List<(Text, Drawing)> {
+  log = db.drawings.all_with_key(it => it.battle, battle_id).to_list()
+  log.filter(((_, saved)) => may_see(db, user, saved))
+}
+
 pub fn drawing(db: State, user: User, id: Str) -> Drawing {
   if db.drawings.get(id) is some(saved) and may_see(db, user, saved) { return saved }
   fail calls.not_found("There's no such drawing.")

@@ -24,7 +24,14 @@ pub data Card {
   relation: Relation,
 }
 
-pub data Reference { card: Card, sheet: Sheet, is_retired: Bool, may_edit: Bool, may_remove: Bool }
+pub data Reference {
+  card: Card,
+  sheet: Sheet,
+  is_retired: Bool,
+  may_draw: Bool,
+  may_edit: Bool,
+  may_remove: Bool,
+}
 
 fn card(db: State, user: User, id: Str, character: Character) -> Card {
   Character { battle_id, owner_id, sheet, .. } = character
@@ -58,6 +65,7 @@ export query one(user: User, db: State, now: Now, id: Text) -> Reference {
     card: card(db, user, id, character),
     sheet: character.sheet,
     is_retired: character.is_retired,
+    may_draw: access.character_refusal(db, user, now, character, :draw) is none,
     may_edit: access.character_refusal(db, user, now, character, :update) is none,
     may_remove: access.character_refusal(db, user, now, character, :remove) is none,
   }

@@ -1,9 +1,11 @@
 import calls { Seen }
+import test_tabs { css }
 import server/scenarios { wait }
 import ./account { joined }
 import ./characters
+import ./gallery
 import ./main { play }
-import ./scenes { Cast, draw, gather, invent, sheet_for }
+import ./scenes { Cast, draw, gather, invent, player, sheet_for }
 import ./teams
 
 with scenarios
@@ -39,5 +41,48 @@ test "a character that has been drawn is retired, which makes room for another" 
     expect draw(bo, moss, :sketch, title: "two") fails e
       and e.message == "That character is no longer in play."
     _ = invent(ann, battle, "Fern")
+  })
+}
+
+test "a drawing is logged once, even if the server crashes or its disk fails" {
+  play(() => {
+    Cast { battle, ann, bo, .. } = gather()
+    logging = Server.drawings.log(invent(ann, battle, "Moss"), :sketch, "https://a.example/", "")
+    same_call = bo.with_header("idempotency-key", "first")
+    _ = simulate(() => same_call.post_call(logging))
+    _ = same_call.send(logging)
+    expect ann.send(Server.gallery.in_battle(battle)).size == 1
+  })
+}
+
+// ## Through the page
+
+test "an artist is told of a bad link, and logs a drawing once over a bad network" with test_tabs {
+  play(() => {
+    Cast { battle, ann, bo, .. } = gather()
+    tab = bo.open_tab("/battles/{battle}/characters/{invent(ann, battle, "Moss")}")
+    tab.click("Finished piece")
+    tab.type("Link to the picture", "javascript:alert(1)")
+    tab.click("Log it")
+    expect tab.has_text(css("form"), "Paste a full link")
+
+    tab.type("Link to the picture", "https://gallery.example/moss")
+    tab.set_network(each(:lost_request(1), :lost_reply(1)))
+    tab.click("Log it")
+    wait(45s)
+    expect tab.texts(css(".pieces a")) == ["Moss, by Bo"] and tab.is_visible("Pending")
+    expect tab.has_text(css(".pieces"), "Finished piece for Ann")
+    expect tab.value("Link to the picture") == ""
+  })
+}
+
+test "a teammate is warned that it's a gift, and the owner and the host get no form"
+    with test_tabs {
+  play(() => {
+    Cast { battle, hana, ann, .. } = gather()
+    moss = "/battles/{battle}/characters/{invent(ann, battle, "Moss")}"
+    expect player("Di", battle, :red).open_tab(moss).has_text(css("form"), "earns no points")
+    expect not ann.open_tab(moss).is_visible("Log it")
+    expect not hana.open_tab(moss).is_visible("Log it")
   })
 }

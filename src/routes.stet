@@ -7,6 +7,7 @@ import ./battles
 import ./characters
 import ./decisions
 import ./drawings
+import ./gallery
 import ./hosting
 import ./people
 import ./reset
@@ -27,6 +28,7 @@ pub fn add(edit router: backend.Router) {
   characters.add_routes(edit router)
   decisions.add_routes(edit router)
   drawings.add_routes(edit router)
+  gallery.add_routes(edit router)
   hosting.add_routes(edit router)
   people.add_routes(edit router)
   reset.add_routes(edit router)

@@ -1,12 +1,15 @@
 // What the scenes share. A scene starts on Monday 2027-03-01, just after 09:00 UTC.
+import calls { Seen }
 import time
 import server/scenarios { TestClient }
-import ../share/artwork { Kind }
+import ../share/artwork { Decision, Kind }
 import ../share/contest { Setup, Team }
 import ../share/sheet { Sheet }
 import ./account { joined }
 import ./characters
+import ./decisions { Standing }
 import ./drawings
+import ./gallery
 import ./hosting
 import ./people { invited }
 import ./teams
@@ -57,4 +60,12 @@ pub fn invent(owner: TestClient, battle: Str, name: Str) -> Text {
 // Returns the drawing's id. Each picture of a character needs a title of its own.
 pub fn draw(artist: TestClient, character: Str, kind: Kind, title: Str = "one") -> Text {
   artist.send(Server.drawings.log(character, kind, "https://gallery.example/{title}", title))
+}
+
+// Decides on a drawing as it now stands.
+pub fn decide(person: TestClient, battle: Str, id: Str, decision: Decision) {
+  pieces = person.send(Server.gallery.in_battle(battle))
+  piece = pieces.first_where(it => it.id == id) else panic("they can't see it")
+  seen = Seen.of(Standing { id, kind: piece.kind, status: piece.status })
+  person.send(Server.decisions.decide(seen, decision))
 }

@@ -20,6 +20,9 @@ pub view BattleLayout(battle_id: Text, children: view()) at "/battles/{battle_id
     <SectionLink href="/battles/{battle_id}/characters" section="characters">
       <Icon name={icons.drama}/>"Characters"
     </SectionLink>
+    <SectionLink href="/battles/{battle_id}/drawings" section="drawings">
+      <Icon name={icons.images}/>"Drawings"
+    </SectionLink>
   </nav>
   children()
 }

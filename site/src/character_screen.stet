@@ -5,15 +5,20 @@ import router
 import widgets/dialog
 import ../../share/sheet { Sheet }
 import ../../src/characters { Reference }
+import ../../src/gallery
 import ./battle_layout { BattleLayout }
 import ./battle_parts { Who }
 import ./character_parts { Dab, PaintDabs }
+import ./drawing_parts { PieceList }
+import ./layout { Empty }
+import ./log_form { LogForm }
 
 view CharacterScreen(
   battle_id: Text,
   id: Text,
 ) at "/battles/{battle_id}/characters/{id}" in BattleLayout {
   live character = await Server.characters.one(id)
+  live pieces = await Server.gallery.of_character(id)
   live card = @character.card
 
   <title>{@card.name}</title>
@@ -28,6 +33,16 @@ view CharacterScreen(
       </div>
       <Description sheet={@character.sheet}/>
     </article>
+    <aside class="panels">
+      if @character.may_draw { <LogForm card={@card}/> }
+      <div class="panel">
+        <h2>"Drawn so far"</h2>
+        <PieceList pieces={@pieces}/>
+        if @pieces.is_empty() {
+          <Empty title="Only words so far">"Nobody has drawn them yet."</Empty>
+        }
+      </div>
+    </aside>
   </div>
 }
 

@@ -1,0 +1,52 @@
+// The pieces of a drawing that several screens show.
+import icons { Icon }
+import widgets/relative_time { RelativeTime }
+import ../../share/artwork { Status }
+import ../../src/gallery { Piece }
+
+pub view PieceList(pieces: [Piece]) {
+  <ul class="pieces">
+    for piece in pieces { <PieceRow piece={piece}/> }
+  </ul>
+}
+
+view PieceRow(piece: Piece) {
+  <li class="tile">
+    <span class="medium tinted team-{piece.artist_team.name}">
+      <Icon name={if piece.kind == :sketch { icons.pencil } else { icons.brush }}/>
+    </span>
+    <div>
+      <a class="tile-link" href="/battles/{piece.battle_id}/drawings/{piece.id}">
+        "{piece.character}, by {piece.artist}"
+      </a>
+      <small>
+        "{piece.kind.label} for {piece.owner} · "
+        <RelativeTime at={piece.logged_at} is_past={true}/>
+      </small>
+    </div>
+    if piece.status == :acknowledged {
+      <Points piece={piece}/>
+    } else {
+      <StatusBadge status={piece.status}/>
+    }
+  </li>
+}
+
+pub view Points(piece: Piece) {
+  if piece.is_gift {
+    <span class="muted">"Gift"</span>
+  } else if piece.points > 0 {
+    <strong class="points team-{piece.artist_team.name}">"+{piece.points}"</strong>
+  } else {
+    <span class="muted">"–"</span>
+  }
+}
+
+pub view StatusBadge(status: Status) { <span class="badge {tone(status)}">{status.label}</span> }
+
+table tone(status: Status) -> Literal {
+  :pending                   => "warning"
+  :disputed                  => "danger"
+  :acknowledged              => "success"
+  :turned_down or :withdrawn => "muted"
+}

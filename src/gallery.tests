@@ -1,0 +1,48 @@
+import test_tabs { css }
+import server/scenarios { kill, start }
+import ./account { joined }
+import ./main { play }
+import ./scenes { Cast, decide, draw, gather, invent, player }
+
+with scenarios
+
+test "points go by the order of logging and not of acknowledging, even after a restart" {
+  play(() => {
+    Cast { battle, hana, ann, bo } = gather()
+    first = draw(bo, invent(ann, battle, "Moss"), :sketch)
+    kill()
+    start([])
+    second = draw(bo, invent(ann, battle, "Fern"), :finished)
+    newest_first = Server.gallery.in_battle(battle)
+
+    decide(ann, battle, second, :acknowledge)
+    expect bo.send(newest_first).map(it => it.points) == [10, 0]
+    decide(ann, battle, first, :acknowledge)
+    expect bo.send(newest_first).map(it => it.points) == [8, 5]
+    decide(hana, battle, first, :turn_down)
+    expect bo.send(newest_first).map(it => it.points) == [10, 0]
+  })
+}
+
+test "the table has each drawing and its points, but an onlooker sees no withdrawn one"
+    with test_tabs {
+  play(() => {
+    Cast { battle, ann, bo, .. } = gather()
+    (moss, pike) = (invent(ann, battle, "Moss"), invent(bo, battle, "Pike"))
+    decide(ann, battle, draw(player("Di", battle, :red), moss, :finished), :acknowledge)
+    decide(ann, battle, draw(bo, moss, :sketch), :acknowledge)
+    decide(ann, battle, draw(ann, pike, :sketch), :withdraw)
+    _ = draw(ann, pike, :finished)
+
+    tab = joined("Cy").open_tab("/battles/{battle}/drawings")
+    rows =
+      tab.texts(css("tbody tr > *")).chunks(7).map(cells => (cells[..4] + cells[5..]).join(", "))
+    expect rows == [
+      "Pike, Bo, Ann, Finished piece, Pending, –",
+      "Moss, Ann, Bo, Sketch, Acknowledged, +5",
+      "Moss, Ann, Di, Finished piece, Acknowledged, Gift",
+    ]
+    tab.visit("/battles/{battle}/characters/{moss}")
+    expect tab.texts(css(".pieces a")) == ["Moss, by Bo", "Moss, by Di"]
+  })
+}
