@@ -96,6 +96,13 @@ h1, h2, h3, p, dd { overflow-wrap: anywhere }
 .pieces small { color: var(--muted-foreground) }
 .medium { flex: none; display: grid; place-items: center; width: 2.4rem; aspect-ratio: 1; border-radius: 62% 38% 55% 45% / 48% 60% 40% 52% }
 .points { color: var(--team-text); font: 700 1.3rem / 1 var(--font-heading) }
+.label h2 { font-size: 2.1rem }
+.label > *, .worth > * { margin-block: 0 }
+.caption { font: italic 1.25rem / 1.4 var(--font-heading) }
+.decisions { padding-top: 1rem; border-top: 1px solid var(--border) }
+.worth h2 { color: var(--team-text) }
+.ladder { display: flex; gap: .3rem }
+.ladder span { flex: 1; padding-block: .4rem; border: 1px solid var(--border); border-radius: 8px; font-weight: 700; text-align: center }
 .kinds { display: grid; gap: .4rem }
 .kinds label { display: flex; align-items: center; gap: .6rem; width: auto; margin: 0; padding: .6rem .8rem; border: 1px solid var(--border); border-radius: var(--radius); cursor: pointer }
 .kinds label:has(:checked) { border-color: var(--foreground) }

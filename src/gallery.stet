@@ -1,7 +1,7 @@
 // The drawings that have been logged, as the page shows them.
 import fields
 import server/backend { User }
-import ../share/artwork { Kind, Status }
+import ../share/artwork { Decision, Kind, Status }
 import ../share/contest { Team }
 import ./access
 import ./account
@@ -61,4 +61,31 @@ export query in_battle(user: User, db: State, battle_id: Text) -> List<Piece> {
 export query of_character(user: User, db: State, character_id: Text) -> List<Piece> {
   battle_id = access.character(db, user, character_id).battle_id
   newest_pieces(db, Ledger(db, user, battle_id), drawing => drawing.character_id == character_id)
+}
+
+// `earlier` is how many drawings count against this one, and `unsettled_earlier` is how many more
+// may yet. `decisions` is what the user may do with it.
+pub data Showing {
+  piece: Piece,
+  link: Text,
+  caption: Text,
+  earlier: Int,
+  unsettled_earlier: Int,
+  decisions: List<Decision>,
+}
+
+export query one(user: User, db: State, id: Text) -> Showing {
+  drawing = access.drawing(db, user, id)
+  entries = Ledger(db, user, drawing.battle_id).entries
+  place = entries.find_where(entry => entry.id == id) else panic("it's in its battle's log")
+  Showing {
+    piece: Piece(db, entries[place]),
+    link: drawing.link,
+    caption: drawing.caption,
+    earlier: entries[place].score.earlier,
+    unsettled_earlier: entries[..place].count(entry => {
+      entry.drawing.owner_id == drawing.owner_id and entry.drawing.may_yet_count()
+    }),
+    decisions: Decision.all.filter(it => access.decision_refusal(db, user, drawing, it) is none),
+  }
 }

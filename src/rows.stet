@@ -55,6 +55,7 @@ pub fn Drawing.is_gift(self) -> Bool { @artist_team == @owner_team }
 
 // Whether a drawing earns points, and lowers the value of later ones.
 pub fn Drawing.counts(self) -> Bool { @status == :acknowledged and not @is_gift() }
+pub fn Drawing.may_yet_count(self) -> Bool { @status.is_unsettled() and not @is_gift() }
 
 // `artist` goes by the battle's id and the artist's, and leaves out what they've withdrawn.
 pub data DrawingIndexes {

@@ -5,6 +5,7 @@ import site
 import ./character_forms
 import ./character_screen
 import ./characters_screen
+import ./drawing_screen
 import ./drawings_screen
 import ./layout { Layout }
 import ./account_screen

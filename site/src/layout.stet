@@ -52,6 +52,13 @@ pub view Empty(title: Str, children: view()) {
   <div class="empty"><strong>{title}</strong><p>children()</p></div>
 }
 
+// A link that someone typed, which opens in a tab of its own.
+pub view OutsideLink(link: Str, children: view(), ...a) {
+  <a href={safe_href(link)} target="_blank" rel="noopener noreferrer" ...>
+    children() <Icon name={icons.external_link}/>
+  </a>
+}
+
 // An input and its label. If what's typed is refused, Stet puts the reason after the label, inside
 // the div.
 pub view Field(label: Str, ...input) {<div><label>{label} <input .../></label></div>}
