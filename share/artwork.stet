@@ -45,3 +45,8 @@ expect site_of("https://gallery.example@elsewhere.example/") is none
 
 // What can be done with a logged drawing. To reclassify one is to acknowledge it as the other kind.
 pub type Decision = acknowledge | reclassify | dispute | turn_down | withdraw
+
+// An artist is always told why their drawing isn't taken as they logged it.
+pub fn Decision.needs_reason(self) -> Bool { self is :reclassify | :dispute | :turn_down }
+
+pub type Note = Text where it.char_count() <= 1_000, "Keep this to 1,000 characters."

@@ -2,10 +2,11 @@
 // test the user themselves.
 import calls
 import server/backend { User }
+import server/private_rows { Private }
 import ../share/artwork { Decision, Status }
 import ../share/sheet { max_characters }
 import ./roles { Role }
-import ./rows { Battle, Character, Drawing, Player }
+import ./rows { Battle, Character, Drawing, Message, Player }
 import ./state { State }
 
 const closed = "This battle has closed."
@@ -130,7 +131,7 @@ pub fn party(db: State, user: User, saved: Drawing) -> Party {
 
 // A drawing may have been dropped because its link is spam or worse, so it isn't left on show.
 pub fn may_see(db: State, user: User, saved: Drawing) -> Bool {
-  not saved.status.is_dropped() or party(db, user, saved) != :onlooker
+  not saved.status.is_dropped() or is_involved(db, user, saved)
 }
 
 // A battle's drawings by id, in the order in which they were logged.
@@ -178,4 +179,35 @@ table too_late(status: Status, asker: Party, decision: Decision) -> Str? {
 
 pub fn check_may_decide(db: State, user: User, saved: Drawing, decision: Decision) {
   forbid(decision_refusal(db, user, saved, decision))
+}
+
+// ## Messages
+
+pub fn is_involved(db: State, user: User, saved: Drawing) -> Bool {
+  party(db, user, saved) != :onlooker
+}
+
+pub fn check_may_talk(db: State, user: User, drawing_id: Str) {
+  if not is_involved(db, user, drawing(db, user, drawing_id)) {
+    fail calls.forbidden("That's between the artist, the character's owner and the host.")
+  }
+}
+
+// This is the only way to look inside a message, as main.stet claims.
+pub fn read_message(db: State, user: User, stored: Private<Message>) -> Message? {
+  claim if result is not none {
+    db.drawings.row(stored.owner) is some(about)
+      and (about.artist_id == user.id
+        or about.owner_id == user.id
+        or db.battles.row(about.battle_id)?.host_id == user.id)
+  }
+
+  saved = try db.drawings.get(stored.owner)
+  if not is_involved(db, user, saved) { return none }
+  stored.read(private_rows.read_as(stored.owner))
+}
+
+// The oldest comes first. An onlooker gets none.
+pub fn messages(db: State, user: User, drawing_id: Str) -> List<Message> {
+  db.messages.all().under(drawing_id).values().filter_map(stored => read_message(db, user, stored))
 }

@@ -7,7 +7,8 @@ import ./decisions { Standing }
 import ./hosting
 import ./main { play }
 import ./people { invited }
-import ./scenes { draw, invent, player, spring_swap }
+import ./scenes { Cast, draw, gather, invent, player, spring_swap }
+import ./talk
 import ./teams
 
 // This fails if a user can see or change what's another's, or use what's only for staff. It finds
@@ -22,12 +23,12 @@ test "each route keeps users apart" with scenarios {
     :shared("/_calls/characters/in_play /_calls/characters/one"),
     :shared_input("/_calls/characters/add", "battle_id"),
     :shared_input("/_calls/drawings/log", "character_id"),
+    :shared_input("/_calls/talk/about", "drawing_id"),
   ])
 }
 
 // The test above lets a `:shared` route send anything. This one plays a scene twice, changing only
-// a secret, and fails if any route then sends an outsider something different. Copy it for each
-// thing that your app hides, such as a private title or a bid.
+// a secret, and fails if any route then sends an outsider something different.
 test "only staff can tell what a member's email address is" with scenarios {
   set_time_limit(5m)
   two_worlds.run(play, worlds => {
@@ -37,6 +38,19 @@ test "only staff can tell what a member's email address is" with scenarios {
       outsiders: [bo, anonymous()],
       () => admin.post_call(Server.people.invite("Ann", "ann@example.com", :member)),
       () => admin.post_call(Server.people.invite("Ann", "amy@example.com", :member)),
+    )
+  })
+}
+
+test "another player can't tell that anything was said about a drawing" with scenarios {
+  set_time_limit(5m)
+  two_worlds.run(play, worlds => {
+    Cast { battle, ann, bo, .. } = gather()
+    (id, di) = (draw(bo, invent(ann, battle, "Moss"), :sketch), player("Di", battle, :red))
+    _ = worlds.secretly(
+      owner: ann,
+      outsiders: [di, anonymous()],
+      () => ann.post_call(Server.talk.send(id, "Is it traced?")),
     )
   })
 }
@@ -78,5 +92,5 @@ fn play_a_battle(name: Str, host: TestClient, owner: TestClient, artist: TestCli
   _ = draw(owner, invent(artist, battle, "Pike of {name}"), :finished, title: name)
   id = draw(artist, invent(owner, battle, "Moss of {name}"), :sketch, title: name)
   seen = Seen.of(Standing { id, kind: :sketch, status: :pending })
-  owner.send(Server.decisions.decide(seen, :dispute))
+  owner.send(Server.decisions.decide(seen, :dispute, "That's a toad, says {name}."))
 }

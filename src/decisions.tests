@@ -10,7 +10,7 @@ with scenarios
 
 // A decision on a finished piece that was last seen with this status.
 fn deciding(id: Str, status: Status, decision: Decision) -> ExportCall<()> {
-  Server.decisions.decide(Seen.of(Standing { id, kind: :finished, status }), decision)
+  Server.decisions.decide(Seen.of(Standing { id, kind: :finished, status }), decision, "Because.")
 }
 
 test "neither the artist, nor a teammate, nor an admin can acknowledge a drawing" {
@@ -64,6 +64,7 @@ test "when the owner, the artist and the host decide at once, just one of them s
 
 fn choose(tab: BrowserTab, button: Str) {
   tab.click(button)
+  tab.type(css("dialog textarea"), "Because.")
   tab.click("Confirm")
 }
 

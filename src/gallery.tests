@@ -15,11 +15,11 @@ test "points go by the order of logging and not of acknowledging, even after a r
     second = draw(bo, invent(ann, battle, "Fern"), :finished)
     newest_first = Server.gallery.in_battle(battle)
 
-    decide(ann, battle, second, :acknowledge)
+    decide(ann, second, :acknowledge)
     expect bo.send(newest_first).map(it => it.points) == [10, 0]
-    decide(ann, battle, first, :acknowledge)
+    decide(ann, first, :acknowledge)
     expect bo.send(newest_first).map(it => it.points) == [8, 5]
-    decide(hana, battle, first, :turn_down)
+    decide(hana, first, :turn_down)
     expect bo.send(newest_first).map(it => it.points) == [10, 0]
   })
 }
@@ -29,9 +29,9 @@ test "the table has each drawing and its points, but an onlooker sees no withdra
   play(() => {
     Cast { battle, ann, bo, .. } = gather()
     (moss, pike) = (invent(ann, battle, "Moss"), invent(bo, battle, "Pike"))
-    decide(ann, battle, draw(player("Di", battle, :red), moss, :finished), :acknowledge)
-    decide(ann, battle, draw(bo, moss, :sketch), :acknowledge)
-    decide(ann, battle, draw(ann, pike, :sketch), :withdraw)
+    decide(ann, draw(player("Di", battle, :red), moss, :finished), :acknowledge)
+    decide(ann, draw(bo, moss, :sketch), :acknowledge)
+    decide(ann, draw(ann, pike, :sketch), :withdraw)
     _ = draw(ann, pike, :finished)
 
     tab = joined("Cy").open_tab("/battles/{battle}/drawings")

@@ -1,6 +1,6 @@
 // The rows that the server saves, and the indexes that find them.
 import server/store
-import ../share/artwork { Caption, Kind, Link, Status }
+import ../share/artwork { Caption, Decision, Kind, Link, Note, Status }
 import ../share/contest { Phase, Setup, Team }
 import ../share/sheet { Sheet }
 
@@ -71,3 +71,6 @@ pub DrawingIndexes is store.Indexes<Text, Drawing> {
     if drawing.status != :withdrawn { @artist.add((drawing.battle_id, drawing.artist_id)) }
   }
 }
+
+// Something that was said about a drawing, or decided, or both.
+pub data Message { author_id: Text, sent_at: Moment, decision: Decision?, text: Note }

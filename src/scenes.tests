@@ -63,9 +63,8 @@ pub fn draw(artist: TestClient, character: Str, kind: Kind, title: Str = "one") 
 }
 
 // Decides on a drawing as it now stands.
-pub fn decide(person: TestClient, battle: Str, id: Str, decision: Decision) {
-  pieces = person.send(Server.gallery.in_battle(battle))
-  piece = pieces.first_where(it => it.id == id) else panic("they can't see it")
+pub fn decide(person: TestClient, id: Str, decision: Decision) {
+  piece = person.send(Server.gallery.one(id)).piece
   seen = Seen.of(Standing { id, kind: piece.kind, status: piece.status })
-  person.send(Server.decisions.decide(seen, decision))
+  person.send(Server.decisions.decide(seen, decision, "Because."))
 }

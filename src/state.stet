@@ -1,20 +1,23 @@
 // What the server saves, and the rules that it follows. Rows are held in memory, and each change is
 // synced to a log on disk before the reply is sent.
 import server/members
+import server/private_rows { Private }
 import server/saved_state
 import server/store
 import ../share/contest { Team }
 import ./roles { Role }
-import ./rows { Battle, Character, CharacterIndexes, Drawing, DrawingIndexes, Player }
+import ./rows { Battle, Character, CharacterIndexes, Drawing, DrawingIndexes, Message, Player }
 import ./rules/battle_rules
 import ./rules/character_rules
 import ./rules/drawing_rules
+import ./rules/message_rules
 import ./rules/team_rules
 
 // A form shows the message that follows each `where`.
 pub type UserName = Text
   where not it.is_blank() and it.char_count() <= 100, "Enter a name of up to 100 characters."
 
+// access.stet says who may see which rows.
 pub type State {
   // By user id. Show these to others, and not email addresses.
   pub names: store.Table<Text, UserName> = store.Table(),
@@ -22,6 +25,9 @@ pub type State {
   pub players: store.Table<(Text, Text), Player> = store.Table(),  // by battle id and user id
   pub characters: store.Table<Text, Character, store.InMemory, CharacterIndexes> = store.Table(),
   pub drawings: store.Table<Text, Drawing, store.InMemory, DrawingIndexes> = store.Table(),
+
+  // By the drawing's id and the message's. Each row's owner is the drawing that it's about.
+  pub messages: store.Table<(Text, Text), Private<Message>> = store.Table(),
 }
 
 pub State is store.Tables
@@ -48,7 +54,7 @@ pub State is saved_state.Stored {
   // nothing is saved. `proved require` has the prover show that no mutation can break one.
   fn rules(before: State, after: State, edit tx: saved_state.Tx) {
     // A new table won't compile until it's listed here. Give it a rule, or write `name: _`.
-    State { names, battles: _, players: _, characters: _, drawings: _ } = after
+    State { names, battles: _, players: _, characters: _, drawings: _, messages: _ } = after
 
     only_own_name = names.all_changes(before.names, (member_id, _, _) => member_id == tx.user_id)
     tx.guard_rule(
@@ -136,6 +142,12 @@ pub State is saved_state.Stored {
       drawing_rules.withdrawn_by_its_artist(before, after, tx),
     )
     proved require kept_withdrawals
+
+    kept_messages = tx.keeps_rule(
+      "only the artist, the owner and the host add messages, and nobody changes one",
+      message_rules.added_by_those_involved(before, after, tx),
+    )
+    proved require kept_messages
   }
 }
 

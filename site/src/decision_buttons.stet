@@ -4,6 +4,7 @@ import widgets/dialog
 import ../../share/artwork { Decision }
 import ../../src/decisions { Standing }
 import ../../src/gallery { Piece }
+import ./layout { TextArea }
 
 pub view DecisionButtons(piece: Piece, offered: [Decision]) {
   live standing =
@@ -23,11 +24,15 @@ pub view DecisionButtons(piece: Piece, offered: [Decision]) {
     <dialog.Dialog aria-label="Are you sure?" on.close={@asking = none}>
       <form
         on.submit={
-          await Server.decisions.decide(@standing.seen, decision)
-          @asking = none
+          await Server.decisions.decide(@standing.seen, decision, form)
+          if @asking == decision { @asking = none }
         }
       >
         <hgroup><h2>"{label(piece, decision)}?"</h2><p>{consequence(decision)}</p></hgroup>
+        <TextArea
+          label={if decision.needs_reason() { "Why?" } else { "Add a note (optional)" }}
+          name="note"
+        />
         <footer>
           <button class="primary">"Confirm"</button>
           <button type="button" class="ghost" on.click={@asking = none}>"Cancel"</button>

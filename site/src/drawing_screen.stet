@@ -4,8 +4,10 @@ import locale
 import ../../share/artwork { Kind, site_of }
 import ../../share/points { steps, value_of }
 import ../../src/gallery { Showing }
+import ../../src/talk
 import ./battle_layout { BattleLayout }
 import ./battle_parts { Who }
+import ./conversation { Conversation }
 import ./decision_buttons { DecisionButtons }
 import ./drawing_parts { StatusBadge }
 import ./layout { OutsideLink }
@@ -15,12 +17,14 @@ view DrawingScreen(
   id: Text,
 ) at "/battles/{battle_id}/drawings/{id}" in BattleLayout {
   live showing = await Server.gallery.one(id)
+  live remarks = await Server.talk.about(id)
   live piece = @showing.piece
 
   <title>"{@piece.character}, by {@piece.artist}"</title>
   <div class="with-aside">
     <div class="panels">
       <Label showing={@showing}/>
+      if @remarks is some(remarks) { <Conversation drawing_id={id} remarks={remarks}/> }
     </div>
     <Worth showing={@showing}/>
   </div>

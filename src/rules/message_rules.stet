@@ -1,0 +1,14 @@
+// How the messages about a drawing may change. `State.rules` gives this its name.
+import server/saved_state { Tx }
+import ../state { State }
+
+pub fn added_by_those_involved(before: State, after: State, tx: Tx) -> Bool {
+  after.messages.all_changes(before.messages, (key, old_message, new_message) => {
+    (none, some(message)) = (old_message, new_message) else return false
+    drawing = after.drawings.get(key.0) else return false
+    is_involved = drawing.artist_id == tx.user_id
+      or drawing.owner_id == tx.user_id
+      or after.is_host(drawing.battle_id, tx.user_id)
+    is_involved and message.owner == key.0
+  })
+}

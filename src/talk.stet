@@ -1,0 +1,33 @@
+// The private conversation about a drawing, which also records each decision on it.
+import calls
+import server/backend { Tx, User }
+import server/private_rows { Private }
+import ../share/artwork { Decision, Note }
+import ./access
+import ./account
+import ./rows { Message }
+import ./state { State }
+
+pub data Remark { author: Text, sent_at: Moment, decision: Decision?, text: Text }
+
+pub fn Remark.new(db: State, message: Message) -> Remark {
+  Message { author_id, sent_at, decision, text } = message
+  Remark { author: account.name_of(db, author_id), sent_at, decision, text }
+}
+
+// Gives none to someone who isn't part of the conversation.
+export query about(user: User, db: State, drawing_id: Text) -> List<Remark>? {
+  if not access.is_involved(db, user, access.drawing(db, user, drawing_id)) { return none }
+  access.messages(db, user, drawing_id).map(message => Remark(db, message))
+}
+
+export mutation send(user: User, edit db: State, edit tx: Tx, drawing_id: Text, text: Note) {
+  access.check_may_talk(db, user, drawing_id)
+  if text.is_blank() { fail calls.invalid("Write a message first.", field: "text") }
+  record(edit db, edit tx, drawing_id, none, text)
+}
+
+pub fn record(edit db: State, edit tx: Tx, drawing_id: Str, decision: Decision?, text: Note) {
+  message = Message { author_id: tx.user_id, sent_at: tx.now, decision, text }
+  db.messages.insert((drawing_id, tx.new_id()), Private(drawing_id, message))
+}

@@ -1,0 +1,42 @@
+import test_tabs { css }
+import server/scenarios { becomes_true }
+import ./account { signed_in }
+import ./main { play }
+import ./scenes { Cast, draw, gather, invent, player }
+
+with scenarios
+
+test "a dispute needs a reason, which the artist and the host can read and answer" with test_tabs {
+  play(() => {
+    Cast { battle, hana, ann, bo } = gather()
+    address = "/battles/{battle}/drawings/{draw(bo, invent(ann, battle, "Moss"), :finished)}"
+    owner = ann.open_tab(address)
+    owner.click("Dispute it")
+    owner.click("Confirm")
+    expect owner.is_visible("Say why, so that the artist can answer.")
+    owner.type("Why?", "That's a toad.")
+    owner.click("Confirm")
+
+    artist = bo.open_tab(address)
+    artist.click("Send")
+    expect artist.is_visible("Write a message first.")
+    artist.type("Your message", "He's slouching.")
+    artist.click("Send")
+    expect becomes_true(5s, () => owner.is_visible("He's slouching."))
+    expect hana.open_tab(address).texts(css(".remark strong, .remark p"))
+      == ["Ann disputed it", "That's a toad.", "Bo", "He's slouching."]
+  })
+}
+
+test "nobody else reads or writes the messages, not even an admin" with test_tabs {
+  play(() => {
+    Cast { battle, ann, bo, .. } = gather()
+    id = draw(bo, invent(ann, battle, "Moss"), :finished)
+    ann.send(Server.talk.send(id, "Lovely."))
+    for outsider in [player("Di", battle, :red), signed_in("admin")] {
+      expect not outsider.open_tab("/battles/{battle}/drawings/{id}").is_visible("Messages")
+      expect outsider.send(Server.talk.about(id)) is none
+      expect outsider.send(Server.talk.send(id, "Hello")) fails e and e.kind is :forbidden
+    }
+  })
+}
