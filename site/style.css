@@ -49,6 +49,11 @@ h1, h2, h3, p, dd { overflow-wrap: anywhere }
 .corner.team-blue { margin-left: -1.1rem; padding-left: 3rem; clip-path: polygon(2.6rem 0, 100% 0, 100% 100%, 0 100%); text-align: right }
 .corner strong { font: 700 clamp(1.15rem, 3cqw, 1.9rem) / 1.2 var(--font-heading); overflow-wrap: anywhere }
 .corner small { color: inherit; font-size: .9em }
+.score { font: 700 clamp(2.6rem, 8cqw, 5.5rem) / 1.05 var(--font-heading); font-variant-numeric: lining-nums }
+.rope { display: flex; gap: 4px; height: .6rem }
+.rope span { border-radius: 1rem; background: var(--team); transition: width .6s }
+.rope .team-blue { flex: 1 }
+.lead p { display: flex; align-items: center; justify-content: center; gap: .4rem; margin: .4rem 0 0; font: italic 1.15rem var(--font-heading) }
 .vs { position: absolute; inset: 50% auto auto 50%; z-index: 1; display: grid; place-items: center; width: 2.2em; aspect-ratio: 1; border-radius: 50%; background: var(--paper); font: italic 700 clamp(1rem, 2.6cqw, 1.7rem) / 1 var(--font-heading); translate: -50% -50%; rotate: -10deg }
 
 .prompt { display: flex; flex-wrap: wrap; align-items: center; justify-content: space-between; gap: 1rem }
@@ -76,6 +81,8 @@ h1, h2, h3, p, dd { overflow-wrap: anywhere }
 .character > * { margin-block: 0 }
 .character h3 { font-size: 1.3rem }
 .character > p { flex: 1; margin-bottom: .4rem; color: var(--muted-foreground) }
+.price { position: absolute; top: .6rem; right: .6rem; padding: .1rem .5rem; border-radius: 4px; background: var(--card); box-shadow: 0 1px 3px #0003; font-size: .8rem; font-weight: 700; rotate: 3deg; pointer-events: none }
+.price.top { color: #2b2000; background: #ffd84d }
 .reference { --pad: clamp(1rem, 3vw, 1.75rem); --dab: clamp(4rem, 14vw, 6.5rem); gap: 1rem }
 .reference h2 { font-size: 2.1rem }
 .dabs { display: flex; align-items: center; justify-content: center; margin: calc(-1 * var(--pad)) calc(-1 * var(--pad)) .4rem; padding: 1.3rem 0; background: radial-gradient(#8884 1px, transparent 1.2px) 0 0 / 12px 12px, light-dark(#f4eee2, #35302b) }
@@ -106,6 +113,16 @@ h1, h2, h3, p, dd { overflow-wrap: anywhere }
 .kinds { display: grid; gap: .4rem }
 .kinds label { display: flex; align-items: center; gap: .6rem; width: auto; margin: 0; padding: .6rem .8rem; border: 1px solid var(--border); border-radius: var(--radius); cursor: pointer }
 .kinds label:has(:checked) { border-color: var(--foreground) }
+
+/* The scoreboard */
+.waiting { padding: 1rem; border-radius: var(--radius); background: color-mix(in srgb, var(--team) 9%, var(--card)) }
+.waiting h3 { margin: 0; color: var(--team-text); font-size: 1.2rem }
+.waiting ul { margin: 0; padding: 0; list-style: none }
+.waiting li { --gap: .35rem; display: grid; gap: .25rem; margin-top: .8rem; overflow-wrap: anywhere }
+.name-tag { --dab: .9rem; display: flex; align-items: center; gap: .4rem; padding: .2rem .7rem; border: 1px solid var(--border); border-radius: 1rem; color: inherit; background: var(--card); text-decoration: none }
+.name-tag:hover { border-color: var(--foreground) }
+.how :is(th, td) { padding-inline: .3rem }
+.how :is(th, td):not(:first-child) { text-align: center }
 
 /* Signing in */
 .sign-in { width: 100%; max-width: 24rem; margin-inline: auto }

@@ -18,7 +18,7 @@ test "each route keeps users apart" with scenarios {
   access_test.run(play, set_up_users, [
     :shared("/_calls/account/join"),
     :shared("/_calls/reset/*"),
-    :shared("/_calls/battles/* /_calls/gallery/*"),
+    :shared("/_calls/battles/* /_calls/gallery/* /_calls/scoreboard/*"),
     :shared_input("/_calls/teams/*", "battle_id"),
     :shared("/_calls/characters/in_play /_calls/characters/one"),
     :shared_input("/_calls/characters/add", "battle_id"),

@@ -3,10 +3,11 @@ import server/backend { Now, User }
 import ../share/contest { Phase, Setup, Team }
 import ./access
 import ./account
+import ./ledger { Ledger }
 import ./rows { Battle }
 import ./state { State }
 
-pub data Side { players: Int }
+pub data Side { players: Int, points: Int }
 
 // The user's own part in a battle.
 pub data You { team: Team?, is_host: Bool, may_choose_team: Bool, may_add_character: Bool }
@@ -33,14 +34,15 @@ fn your_part(db: State, user: User, now: Moment, id: Str) -> You {
 }
 
 fn summarize(db: State, user: User, now: Moment, id: Str, battle: Battle) -> Summary {
-  players = access.players(db, user, id)
+  teams = access.players(db, user, id).map(((_, player)) => player.team)
+  ledger = Ledger(db, user, id)
   Summary {
     id,
     setup: battle.setup,
     host: account.name_of(db, battle.host_id),
     phase: battle.phase(now),
-    red: Side { players: players.count(((_, player)) => player.team == :red) },
-    blue: Side { players: players.count(((_, player)) => player.team == :blue) },
+    red: Side { players: teams.count(team => team == :red), points: ledger.team_points(:red) },
+    blue: Side { players: teams.count(team => team == :blue), points: ledger.team_points(:blue) },
     you: your_part(db, user, now, id),
   }
 }

@@ -5,6 +5,7 @@ import ../share/contest { Team }
 import ../share/sheet { Palette, Sheet }
 import ./access
 import ./account
+import ./ledger { Ledger, Tally }
 import ./rows { Character }
 import ./state { State }
 
@@ -20,6 +21,7 @@ pub data Card {
   palette: Palette,
   owner_id: Text,
   owner: Text,
+  owner_tally: Tally,
   team: Team,
   relation: Relation,
 }
@@ -33,7 +35,7 @@ pub data Reference {
   may_remove: Bool,
 }
 
-fn card(db: State, user: User, id: Str, character: Character) -> Card {
+fn card(db: State, user: User, ledger: Ledger, id: Str, character: Character) -> Card {
   Character { battle_id, owner_id, sheet, .. } = character
   team = db.team_of(battle_id, owner_id) else panic("an owner can't leave their team")
   Card {
@@ -44,6 +46,7 @@ fn card(db: State, user: User, id: Str, character: Character) -> Card {
     palette: sheet.palette,
     owner_id,
     owner: account.name_of(db, owner_id),
+    owner_tally: ledger.tally(owner_id),
     team,
     relation: match db.team_of(battle_id, user.id) {
       none => :other
@@ -53,16 +56,22 @@ fn card(db: State, user: User, id: Str, character: Character) -> Card {
   }
 }
 
-export query in_play(user: User, db: State, battle_id: Text) -> List<Card> {
+// The most neglected come first.
+pub fn cards_in_play(db: State, user: User, ledger: Ledger, battle_id: Str) -> List<Card> {
   access.characters(db, user, battle_id)
     .filter(((_, character)) => not character.is_retired)
-    .map(((id, character)) => card(db, user, id, character))
+    .map(((id, character)) => card(db, user, ledger, id, character))
+    .sorted_by(it => (it.owner_tally.received, it.owner_tally.on_the_way))
+}
+
+export query in_play(user: User, db: State, battle_id: Text) -> List<Card> {
+  cards_in_play(db, user, Ledger(db, user, battle_id), battle_id)
 }
 
 export query one(user: User, db: State, now: Now, id: Text) -> Reference {
   character = access.character(db, user, id)
   Reference {
-    card: card(db, user, id, character),
+    card: card(db, user, Ledger(db, user, character.battle_id), id, character),
     sheet: character.sheet,
     is_retired: character.is_retired,
     may_draw: access.character_refusal(db, user, now, character, :draw) is none,

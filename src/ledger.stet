@@ -1,5 +1,7 @@
 // A battle's drawings with their scores, and what those add up to.
+import fields
 import server/backend { User }
+import ../share/contest { Team }
 import ./access
 import ./rows { Drawing }
 import ./scoring { Score }
@@ -7,8 +9,14 @@ import ./state { State }
 
 pub data Entry { id: Text, drawing: Drawing, score: Score }
 
+// One illustrator's figures, which leave out gifts. `drawn` and `received` count acknowledged
+// drawings, and `on_the_way` those for them that haven't been settled.
+pub data Tally { points: Int = 0, drawn: Size = 0, received: Size = 0, on_the_way: Size = 0 }
+
+pub Tally is fields.Fields
+
 // The entries are in the order in which they were logged.
-pub type Ledger { pub readonly entries: List<Entry> }
+pub type Ledger { pub readonly entries: List<Entry>, tallies: Map<Text, Tally> }
 
 // The drawings that are hidden from a user never count, so everyone gets the same scores.
 pub fn Ledger.new(db: State, user: User, battle_id: Str) -> Ledger {
@@ -16,5 +24,27 @@ pub fn Ledger.new(db: State, user: User, battle_id: Str) -> Ledger {
   scores = scoring.score_all(log.map(((_, drawing)) => drawing))
   entries =
     List.filled_by(log.size, i => Entry { id: log[i].0, drawing: log[i].1, score: scores[i] })
-  Ledger { entries }
+  Ledger { tallies: add_up(entries), entries }
+}
+
+fn add_up(entries: [Entry]) -> Map<Text, Tally> {
+  var tallies = Map<Text, Tally>()
+  for entry in entries {
+    drawing = entry.drawing
+    if drawing.counts() {
+      tallies.get_or_insert(drawing.artist_id, Tally {}).points += entry.score.points
+      tallies.get_or_insert(drawing.artist_id, Tally {}).drawn += 1
+      tallies.get_or_insert(drawing.owner_id, Tally {}).received += 1
+    } else if drawing.may_yet_count() {
+      tallies.get_or_insert(drawing.owner_id, Tally {}).on_the_way += 1
+    }
+  }
+
+  tallies
+}
+
+pub fn Ledger.tally(self, user_id: Str) -> Tally { @tallies.get(user_id) else Tally {} }
+
+pub fn Ledger.team_points(self, team: Team) -> Int {
+  @entries.sum(entry => if entry.drawing.artist_team == team { entry.score.points } else { 0 })
 }

@@ -11,6 +11,7 @@ import ./gallery
 import ./hosting
 import ./people
 import ./reset
+import ./scoreboard
 import ./state { database }
 import ./talk
 import ./teams
@@ -33,6 +34,7 @@ pub fn add(edit router: backend.Router) {
   hosting.add_routes(edit router)
   people.add_routes(edit router)
   reset.add_routes(edit router)
+  scoreboard.add_routes(edit router)
   talk.add_routes(edit router)
   teams.add_routes(edit router)
   backend.add_sign_out(edit router, database)

@@ -1,5 +1,6 @@
 // The pieces of a battle that several screens draw.
 import editing { Draft }
+import icons { Icon }
 import locale
 import ../../share/contest { Setup, Team }
 import ../../src/battles { Side, Summary }
@@ -56,9 +57,37 @@ pub view Versus(battle: Summary) {
   </div>
 }
 
+// Who is ahead, in words and as a rope that the teams pull on.
+pub view Lead(battle: Summary) {
+  // The extra point each keeps the knot in the middle when nobody has scored.
+  live red_share = 100 * (battle.red.points + 1) / (battle.red.points + battle.blue.points + 2)
+
+  <div class="lead">
+    <div class="rope" aria-hidden="true">
+      <span class="team-red" style.width="{@red_share}%"></span><span class="team-blue"></span>
+    </div>
+    <p>
+      if battle.phase == :decided { <Icon name={icons.trophy}/> }
+      {lead_in_words(battle)}
+    </p>
+  </div>
+}
+
+fn lead_in_words(battle: Summary) -> Text {
+  gap = battle.red.points - battle.blue.points
+  is_final = battle.phase == :decided
+  if gap == 0 {
+    return if is_final { "It ended in a draw" } else { "All square" }
+  }
+
+  leader = battle.setup.team_name(if gap > 0 { :red } else { :blue })
+  "{leader} {if is_final { "won" } else { "ahead" }} by {gap.abs().with_noun("point", "points")}"
+}
+
 view Corner(team: Team, name: Str, side: Side) {
   <div class="corner team-{team.name}">
     <strong>{name}</strong>
+    <span class="score">{side.points.with_commas()}</span>
     <small>{side.players.with_noun("illustrator", "illustrators")}</small>
   </div>
 }

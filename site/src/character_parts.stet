@@ -1,24 +1,25 @@
 // The pieces of a character that several screens draw.
+import ../../share/points { value_of }
 import ../../share/sheet { Palette, rgb }
 import ../../src/characters { Card }
 import ./battle_parts { Who }
 
-pub view CharacterCards(cards: [Card]) {
+// The cards have prices while their battle is open.
+pub view CharacterCards(cards: [Card], is_open: Bool) {
   <ul class="tiles">
-    for card in cards { <CharacterCard card={card}/> }
+    for card in cards { <CharacterCard card={card} is_open={is_open}/> }
   </ul>
 }
 
-view CharacterCard(card: Card) {
+view CharacterCard(card: Card, is_open: Bool) {
   <li class="card tile character">
     <PaintDabs palette={card.palette}/>
     <h3>
       <a class="tile-link" href="/battles/{card.battle_id}/characters/{card.id}">{card.name}</a>
     </h3>
     <p>{card.hook}</p>
-    <div class="row spread">
-      <Who name={card.owner} team={card.team}/>
-    </div>
+    <Who name={card.owner} team={card.team}/>
+    if is_open { <PriceTag card={card}/> }
   </li>
 }
 
@@ -34,4 +35,15 @@ pub view Dab(color: Str) {
   (red, green, blue) = rgb(color) else return
 
   <span class="dab" style.background-color="rgb({red} {green} {blue})"></span>
+}
+
+view PriceTag(card: Card) {
+  if card.relation == :teammate {
+    <span class="price">"Teammate"</span>
+  } else {
+    most = value_of(:finished, card.owner_tally.received)
+    <span class="price" class.top={card.owner_tally.received == 0}>
+      if most == 1 { "1 point" } else { "Up to {most} points" }
+    </span>
+  }
 }

@@ -49,7 +49,7 @@ view CharactersScreen(
     }
   </div>
   <tabs.Panel id="teams">
-    <CharacterCards cards={@shown}/>
+    <CharacterCards cards={@shown} is_open={@battle.phase == :open}/>
     if @shown.is_empty() and @search.is_blank() {
       <Empty title="No characters yet">"This team hasn't described any."</Empty>
     } else if @shown.is_empty() {

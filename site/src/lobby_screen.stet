@@ -5,7 +5,7 @@ import router
 import ../../share/contest { Setup }
 import ../../src/battles { Summary }
 import ../../src/hosting
-import ./battle_parts { Deadline, SetupFields, Versus, YourPart }
+import ./battle_parts { Deadline, Lead, SetupFields, Versus, YourPart }
 import ./layout { Empty, Shell }
 
 view LobbyScreen() at "/" in Shell {
@@ -36,6 +36,7 @@ view BattleCard(battle: Summary) {
       <YourPart battle={battle}/>
     </div>
     <Versus battle={battle}/>
+    <Lead battle={battle}/>
     <Deadline battle={battle}/>
   </li>
 }

@@ -1,11 +1,15 @@
 // The form that logs a drawing of a character.
 import widgets/toasts
 import ../../share/artwork { Kind }
+import ../../share/points { steps, value_of }
 import ../../src/characters { Card }
 import ../../src/drawings
 import ./layout { Field }
 
 pub view LogForm(card: Card) {
+  live tally = card.owner_tally
+  live is_gift = card.relation == :teammate
+
   <form
     class="card"
     on.submit={
@@ -17,7 +21,7 @@ pub view LogForm(card: Card) {
     <hgroup>
       <h2>"Log a drawing"</h2><p>"Post it wherever you share your work, and link to it here."</p>
     </hgroup>
-    if card.relation == :teammate {
+    if @is_gift {
       <p class="alert warning">
         "{card.owner} is on your team, so this is a gift and earns no points."
       </p>
@@ -28,9 +32,22 @@ pub view LogForm(card: Card) {
         <label>
           <input type="radio" name="kind" value={kind.name} aria-label={kind.label} required/>
           {kind.label}
+          if not @is_gift {
+            <strong class="end">
+              {value_of(kind, @tally.received).with_noun("point", "points")}
+            </strong>
+          }
         </label>
       }
     </fieldset>
+    if not @is_gift {
+      <small class="muted">
+        "{card.owner} has received {@tally.received.with_noun("drawing", "drawings")}."
+        if @tally.on_the_way > 0 and @tally.received < steps {
+          " With {@tally.on_the_way} more on the way, yours may end up worth less."
+        }
+      </small>
+    }
     <Field label="Link to the picture" name="link" type="url" placeholder="https://" required/>
     <Field label="Caption (optional)" name="caption"/>
     <button class="primary">"Log it"</button>

@@ -1,20 +1,41 @@
 // A battle's first screen.
 import ../../share/contest { Team }
 import ../../src/battles { Summary }
+import ../../src/scoreboard
 import ../../src/teams
 import ./battle_layout { BattleLayout }
-import ./battle_parts { Versus }
+import ./battle_parts { Lead, Versus }
+import ./drawing_parts { PieceList }
+import ./layout { Empty }
+import ./scoreboard_parts { HowPointsWork, Ranking, StillWaiting }
 
 view ScoreboardScreen(battle_id: Text) at "/battles/{battle_id}" in BattleLayout {
   live battle = await Server.battles.one(battle_id)
+  live board = await Server.scoreboard.of_battle(battle_id)
 
-  <Versus battle={@battle}/>
+  <div class="panel"><Versus battle={@battle}/><Lead battle={@battle}/></div>
   if @battle.you.may_choose_team { <TeamChoice battle={@battle}/> }
-  if not @battle.setup.theme.is_blank() {
-    <div class="theme">
-      <h2 class="eyebrow">"From the host"</h2><p class="prose">{@battle.setup.theme}</p>
+  <div class="with-aside">
+    <div class="panels">
+      if not @battle.setup.theme.is_blank() {
+        <div>
+          <h2 class="eyebrow">"From the host"</h2><p class="prose">{@battle.setup.theme}</p>
+        </div>
+      }
+      <StillWaiting battle={@battle} waiting={@board.waiting}/>
+      <Ranking illustrators={@board.ranking}/>
     </div>
-  }
+    <aside class="panels">
+      <div class="panel">
+        <h2>"Fresh ink"</h2>
+        <PieceList pieces={@board.latest}/>
+        if @board.latest.is_empty() {
+          <Empty title="A blank page">"The latest drawings will be listed here."</Empty>
+        }
+      </div>
+      <HowPointsWork/>
+    </aside>
+  </div>
 }
 
 view TeamChoice(battle: Summary) {

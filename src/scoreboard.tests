@@ -1,0 +1,73 @@
+import test_tabs { css }
+import server/scenarios { becomes_true }
+import ./main { play }
+import ./scenes { Cast, decide, draw, gather, invent, player }
+
+with scenarios
+
+// Ann, Di and Flo are Foxes, and Bo, Cy and Ed are Herons. Ed has no character.
+fn busy_battle() -> Cast {
+  Cast { battle, hana, ann, bo } = gather()
+  (cy, di) = (player("Cy", battle, :blue), player("Di", battle, :red))
+  (_, flo) = (player("Ed", battle, :blue), player("Flo", battle, :red))
+  (moss, fern) = (invent(ann, battle, "Moss"), invent(ann, battle, "Fern"))
+  (pike, reed) = (invent(bo, battle, "Pike"), invent(cy, battle, "Reed"))
+  (dusk, flint) = (invent(di, battle, "Dusk"), invent(flo, battle, "Flint"))
+
+  decide(ann, draw(bo, moss, :finished), :acknowledge)    // 10 for Bo
+  decide(ann, draw(cy, fern, :sketch), :acknowledge)      // 4 for Cy
+  decide(hana, draw(bo, fern, :finished), :reclassify)    // 3 for Bo
+  decide(bo, draw(di, pike, :sketch), :acknowledge)       // 5 for Di
+  decide(flo, draw(ann, flint, :finished), :acknowledge)  // a gift
+  decide(hana, draw(ann, reed, :finished), :turn_down)
+  decide(di, draw(cy, dusk, :finished), :dispute)
+  _ = draw(cy, moss, :finished)
+  Cast { battle, hana, ann, bo }
+}
+
+test "the scoreboard has the totals, the ranking and who is waiting" with test_tabs {
+  play(() => {
+    tab = busy_battle().ann.open_tab("/")
+    expect tab.texts(css(".score")) == ["5", "17"]
+    tab.click("Spring Swap")
+    expect tab.texts(css(".score")) == ["5", "17"] and tab.is_visible("Herons ahead by 12 points")
+
+    rows = tab.texts(css(".ranking tbody tr > *")).chunks(4).map(cells => cells.join(" "))
+    expect rows == ["Bo 2 1 13", "Di 1 0 5", "Cy 1 0 4", "Ann 0 3 0", "Ed 0 0 0", "Flo 0 0 0"]
+    expect tab.texts(css(".waiting.team-red li :is(strong, small, a)"))
+      == ["Flo", "Flint", "Di", "1 on the way", "Dusk"]
+    expect tab.texts(css(".waiting.team-blue li :is(strong, small, a)")) == ["Cy", "Reed"]
+    expect tab.texts(css(".pieces a"))
+      == ["Moss, by Cy", "Dusk, by Cy", "Flint, by Ann", "Pike, by Di", "Fern, by Bo"]
+    expect tab.texts(css(".how td")).join(" ") == "10 8 6 4 2 1 5 4 3 2 1 1"
+  })
+}
+
+test "the neglected characters come first, each with what it would pay" with test_tabs {
+  play(() => {
+    Cast { battle, bo, .. } = busy_battle()
+    tab = bo.open_tab("/battles/{battle}/characters")
+    expect tab.texts(css(".character h3")) == ["Flint", "Dusk", "Moss", "Fern"]
+    expect tab.texts(css(".price"))
+      == ["Up to 10 points", "Up to 10 points", "Up to 4 points", "Up to 4 points"]
+    tab.click("Fern")
+    expect tab.texts(css(".kinds strong")) == ["2 points", "4 points"]
+    expect tab.is_visible(
+      "Ann has received 3 drawings. With 1 more on the way, yours may end up worth less."
+    )
+
+    tab.visit("/battles/{battle}/characters?team=blue")
+    expect tab.texts(css(".price")) == ["Teammate", "Up to 8 points"]
+  })
+}
+
+test "an empty scoreboard says so, and follows the battle as it goes" with test_tabs {
+  play(() => {
+    Cast { battle, hana, ann, bo } = gather()
+    tab = hana.open_tab("/battles/{battle}")
+    expect tab.texts(css(".score")) == ["0", "0"] and tab.is_visible("All square")
+    expect tab.is_visible("A blank page")
+    decide(bo, draw(ann, invent(bo, battle, "Pike"), :sketch), :acknowledge)
+    expect becomes_true(5s, () => tab.is_visible("Foxes ahead by 5 points"))
+  })
+}
