@@ -1,7 +1,11 @@
 // Who may see and do what. Queries and mutations get their rows from these functions, and don't
 // test the user themselves.
+//
+// Each `refusal` function returns why the user may not do something, or none if they may. The
+// queries ask them too, so the page offers only what the server would allow.
 import calls
 import server/backend { User }
+import server/members { Member }
 import server/private_rows { Private }
 import ../share/artwork { Decision, Status }
 import ../share/sheet { max_characters }
@@ -11,6 +15,7 @@ import ./state { State }
 
 const closed = "This battle has closed."
 const no_team = "Join a team first."
+const decided = "The result has been announced, so that can't change."
 
 fn forbid(refusal: Str?) {
   if refusal is some(reason) { fail calls.forbidden(reason) }
@@ -35,9 +40,35 @@ pub fn check_may_open_battles(user: User) {
   }
 }
 
+pub fn battle_to_run(db: State, user: User, id: Str) -> Battle {
+  saved = battle(db, user, id)
+  if saved.host_id != user.id { fail calls.forbidden("Only this battle's host can do that.") }
+  if saved.is_decided { fail calls.forbidden(decided) }
+  saved
+}
+
+// An admin can do this too, so that a battle isn't stuck if its host goes missing.
+pub fn hand_over_refusal(user: User, saved: Battle) -> Str? {
+  if saved.host_id != user.id and user.role < Role.admin.rank() {
+    return "Only its host or an admin can hand a battle over."
+  }
+
+  if saved.is_decided { decided } else { none }
+}
+
+pub fn battle_to_hand_over(db: State, user: User, id: Str) -> Battle {
+  saved = battle(db, user, id)
+  forbid(hand_over_refusal(user, saved))
+  saved
+}
+
+pub fn may_take_over(db: State, member: Member, battle_id: Str) -> Bool {
+  member.role >= Role.host.rank()
+    and not (member.disabled or member.invited)
+    and db.team_of(battle_id, member.id) is none
+}
+
 // ## Teams
-// Each `refusal` function returns why the user may not do something, or none if they may. The
-// queries ask them too, so the page offers only what the server would allow.
 
 pub fn team_choice_refusal(db: State, user: User, now: Moment, battle_id: Str) -> Str? {
   if db.is_host(battle_id, user.id) { return "You're the host, so you can't take a side." }
@@ -148,6 +179,7 @@ pub fn drawing(db: State, user: User, id: Str) -> Drawing {
 pub fn decision_refusal(db: State, user: User, saved: Drawing, decision: Decision) -> Str? {
   asker = party(db, user, saved)
   if not is_up_to(decision, asker) { return who_decides(decision) }
+  if db.is_decided(saved.battle_id) { return decided }
   too_late(saved.status, asker, decision)
 }
 

@@ -85,6 +85,8 @@ fn play_a_battle(name: Str, host: TestClient, owner: TestClient, artist: TestCli
   spare_battle = host.send(Server.hosting.open(spring_swap()))
   owner.send(Server.teams.join(spare_battle, :blue))
   owner.send(Server.teams.leave(spare_battle))
+  host.send(Server.hosting.close_now(spare_battle))
+  host.send(Server.hosting.announce(spare_battle, Seen.of(hosting.Totals { red: 0, blue: 0 })))
 
   battle = host.send(Server.hosting.open(spring_swap()))
   owner.send(Server.teams.join(battle, :red))

@@ -1,11 +1,13 @@
 // What a host does with a battle.
-import calls
+import calls { Edit, Seen }
 import unicode
-import server/backend { Tx, User }
+import server/backend { Now, Tx, User }
 import ../share/contest { Setup }
 import ./access
+import ./account
+import ./ledger { Ledger }
 import ./rows { Battle }
-import ./state { State }
+import ./state { State, database }
 
 export mutation open(user: User, edit db: State, edit tx: Tx, setup: Setup) -> Text {
   access.check_may_open_battles(user)
@@ -14,6 +16,62 @@ export mutation open(user: User, edit db: State, edit tx: Tx, setup: Setup) -> T
   id = tx.new_id()
   db.battles.insert(id, Battle { host_id: user.id, setup })
   id
+}
+
+// A later date reopens a battle that has closed.
+export mutation update(
+  user: User,
+  edit db: State,
+  now: Now,
+  id: Text,
+  change: Edit<Setup>,
+) -> Setup {
+  battle = access.battle_to_run(db, user, id)
+  setup = change.over(battle.setup)
+  check_team_names(setup)
+  if setup.closes_at != battle.setup.closes_at { check_closing_date(setup, now) }
+  db.battles.put(id, Battle { ..battle, setup })
+  setup
+}
+
+export mutation close_now(user: User, edit db: State, now: Now, id: Text) {
+  var battle = access.battle_to_run(db, user, id)
+  if battle.phase(now) != :open { return }
+  battle.setup.closes_at = now
+  db.battles.put(id, battle)
+}
+
+pub data Totals { red: Int, blue: Int }
+
+// This can't be undone, so the host announces just the score that they were shown.
+export mutation announce(user: User, edit db: State, now: Now, id: Text, seen: Seen<Totals>) {
+  battle = access.battle_to_run(db, user, id)
+  if battle.phase(now) == :open { fail calls.invalid("The battle is still open.") }
+  if db.unsettled_count(id) > 0 { fail calls.invalid("Settle every drawing first.") }
+  ledger = Ledger(db, user, id)
+  seen.check_unchanged(Totals { red: ledger.team_points(:red), blue: ledger.team_points(:blue) })
+  db.battles.put(id, Battle { ..battle, is_decided: true })
+}
+
+pub data Successor { key id: Text, name: Text }
+
+export query successors(user: User, id: Text) -> List<Successor> {
+  db = database.state()
+  battle = access.battle_to_hand_over(db, user, id)
+  database.members()
+    .list().items
+    .filter(member => member.id != battle.host_id and access.may_take_over(db, member, id))
+    .map(member => Successor { id: member.id, name: account.name_of(db, member.id) })
+}
+
+export mutation hand_over(user: User, edit db: State, edit tx: Tx, id: Text, host_id: Text) {
+  battle = access.battle_to_hand_over(db, user, id)
+  successor = tx.members.get(host_id) else fail calls.invalid("There's no such host.")
+  if not access.may_take_over(db, successor, id) {
+    fail calls.invalid("Choose a host who isn't playing in this battle.", field: "host_id")
+  }
+
+  db.battles.put(id, Battle { ..battle, host_id: successor.id })
 }
 
 fn check_team_names(setup: Setup) {

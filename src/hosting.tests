@@ -1,10 +1,12 @@
+import calls { ExportCall }
 import test_tabs { css }
-import server/scenarios { anonymous }
-import ./account { joined }
+import server/scenarios { anonymous, wait }
+import ./account { joined, signed_in }
 import ./battles
 import ./main { play }
 import ./people { invited }
-import ./scenes { moment, spring_swap }
+import ./scenes { Cast, decide, draw, gather, invent, moment, spring_swap }
+import ./teams
 
 with scenarios
 
@@ -38,5 +40,63 @@ test "a member can't open a battle, and a visitor can't see any" with test_tabs 
     expect not ann.open_tab("/").is_visible("Host a battle")
     expect ann.send(Server.hosting.open(spring_swap())) fails e and e.kind is :forbidden
     expect anonymous().send(Server.battles.lobby()) fails e and e.kind is :signed_out
+  })
+}
+
+test "only its own host changes, closes or decides a battle" {
+  play(() => {
+    Cast { battle, ann, .. } = gather()
+    (ivo, ivo_id) = invited("Ivo", :host)
+    renaming = Edit.of(spring_swap(), Setup { ..spring_swap(), title: "Mine" })
+    expect ann.send(Server.hosting.hand_over(battle, ivo_id)) fails e and e.kind is :forbidden
+    expect ivo.send(Server.hosting.hand_over(battle, ivo_id)) fails e and e.kind is :forbidden
+    for other in [ann, ivo, signed_in("admin")] {
+      expect other.send(Server.hosting.update(battle, renaming)) fails e and e.kind is :forbidden
+      expect other.send(Server.hosting.close_now(battle)) fails e and e.kind is :forbidden
+      expect other.send(announcing(battle, 0, 0)) fails e and e.kind is :forbidden
+    }
+  })
+}
+
+fn announcing(battle: Str, red: Int, blue: Int) -> ExportCall<()> {
+  Server.hosting.announce(battle, Seen.of(Totals { red, blue }))
+}
+
+test "a drawing is settled after the closing date, and then the result is final" {
+  play(() => {
+    Cast { battle, hana, ann, bo } = gather()
+    id = draw(bo, invent(ann, battle, "Moss"), :finished)
+    expect hana.send(announcing(battle, 0, 0)) fails e and e.message == "The battle is still open."
+    wait(48h)
+    expect hana.send(announcing(battle, 0, 0)) fails e
+      and e.message == "Settle every drawing first."
+    decide(ann, id, :acknowledge)
+    expect hana.send(announcing(battle, 0, 0)) fails e and e.code == "changed_elsewhere"
+    hana.send(announcing(battle, 0, 10))
+
+    later = Setup { ..spring_swap(), closes_at: moment("2027-04-01T00:00:00Z") }
+    expect hana.send(Server.hosting.update(battle, Edit.of(spring_swap(), later))) fails e
+      and e.message == "The result has been announced, so that can't change."
+    expect decide(hana, id, :turn_down) fails e and e.message.contains("has been announced")
+  })
+}
+
+test "a battle is handed only to a host who isn't playing, and the old host loses their say" {
+  play(() => {
+    Cast { battle, hana, ann, bo } = gather()
+    id = draw(bo, invent(ann, battle, "Moss"), :finished)
+    ((ivo, ivo_id), (jo, jo_id), (_, cy_id)) =
+      (invited("Ivo", :host), invited("Jo", :host), invited("Cy"))
+    jo.send(Server.teams.join(battle, :red))
+    expect hana.send(Server.hosting.successors(battle)).map(it => it.name) == ["Admin", "Ivo"]
+    for unfit in [jo_id, cy_id, "nobody"] {
+      expect hana.send(Server.hosting.hand_over(battle, unfit)) fails e and e.kind is :invalid
+    }
+
+    (if each(true, false) { copy hana } else { signed_in("admin") }).send(
+      Server.hosting.hand_over(battle, ivo_id)
+    )
+    expect decide(hana, id, :acknowledge) fails e and e.kind is :forbidden
+    decide(ivo, id, :acknowledge)
   })
 }

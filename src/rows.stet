@@ -62,6 +62,7 @@ pub data DrawingIndexes {
   battle: store.Index<Text>,
   character: store.Index<Text>,
   artist: store.Index<(Text, Text)>,
+  unsettled: store.Index<Text>,  // by battle id
 }
 
 pub DrawingIndexes is store.Indexes<Text, Drawing> {
@@ -69,6 +70,7 @@ pub DrawingIndexes is store.Indexes<Text, Drawing> {
     @battle.add(drawing.battle_id)
     @character.add(drawing.character_id)
     if drawing.status != :withdrawn { @artist.add((drawing.battle_id, drawing.artist_id)) }
+    if drawing.status.is_unsettled() { @unsettled.add(drawing.battle_id) }
   }
 }
 

@@ -148,6 +148,24 @@ pub State is saved_state.Stored {
       message_rules.added_by_those_involved(before, after, tx),
     )
     proved require kept_messages
+
+    kept_changes = tx.keeps_rule(
+      "only its host changes a battle, though an admin can hand it over",
+      battle_rules.changed_by_its_host(before, after, tx),
+    )
+    proved require kept_changes
+
+    kept_settled = tx.keeps_rule(
+      "the result waits until the battle has closed and every drawing is settled",
+      battle_rules.decided_when_settled(before, after, tx),
+    )
+    proved require kept_settled
+
+    kept_final = tx.keeps_rule(
+      "a battle and its drawings never change once the result is out",
+      battle_rules.result_is_final(before, after),
+    )
+    proved require kept_final
   }
 }
 
@@ -155,6 +173,10 @@ pub State is saved_state.Stored {
 
 pub fn State.is_open(self, battle_id: Str, now: Moment) -> Bool {
   @battles.get(battle_id) is some(battle) and battle.phase(now) == :open
+}
+
+pub fn State.is_decided(self, battle_id: Str) -> Bool {
+  @battles.get(battle_id) is some(battle) and battle.is_decided
 }
 
 pub fn State.is_host(self, battle_id: Str, user_id: Str) -> Bool {
@@ -177,4 +199,8 @@ pub fn State.is_committed(self, battle_id: Str, user_id: Str) -> Bool {
 
 pub fn State.has_been_drawn(self, character_id: Str) -> Bool {
   @drawings.count_by(it => it.character, character_id) > 0
+}
+
+pub fn State.unsettled_count(self, battle_id: Str) -> Int {
+  @drawings.count_by(it => it.unsettled, battle_id)
 }

@@ -1,6 +1,7 @@
 // How a battle may change. `State.rules` gives each of these its name.
 import server/saved_state { Tx }
 import ../roles { Role }
+import ../rows { Battle }
 import ../state { State }
 
 pub fn opened_by_a_host(before: State, after: State, tx: Tx) -> Bool {
@@ -15,4 +16,29 @@ pub fn never_backdated(before: State, after: State, tx: Tx) -> Bool {
     battle => battle.setup.closes_at,
     date => date >= tx.now,
   )
+}
+
+pub fn changed_by_its_host(before: State, after: State, tx: Tx) -> Bool {
+  after.battles.all_changes(before.battles, (_, old_battle, new_battle) => {
+    was = old_battle else return true
+    battle = new_battle else return false
+    is_hand_over = battle == Battle { ..was, host_id: battle.host_id }
+    was.host_id == tx.user_id or (is_hand_over and tx.role >= Role.admin.rank())
+  })
+}
+
+pub fn decided_when_settled(before: State, after: State, tx: Tx) -> Bool {
+  after.battles.all_changes(before.battles, (id, _, new_battle) => {
+    battle = new_battle else return true
+    not battle.is_decided or (battle.setup.closes_at <= tx.now and after.unsettled_count(id) == 0)
+  })
+}
+
+pub fn result_is_final(before: State, after: State) -> Bool {
+  drawings_stay = after.drawings.all_changes(before.drawings, (_, _, new_drawing) => {
+    drawing = new_drawing else return true
+    not before.is_decided(drawing.battle_id)
+  })
+
+  drawings_stay and after.battles.all_old_rows(before.battles, battle => not battle.is_decided)
 }
