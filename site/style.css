@@ -36,6 +36,7 @@ h1, h2, h3, p, dd { overflow-wrap: anywhere }
 .sections a { display: flex; align-items: center; gap: .45rem; padding: .6rem .85rem; border-bottom: 3px solid transparent; color: var(--muted-foreground); font-weight: 600; text-decoration: none; white-space: nowrap }
 .sections a:hover, .sections a[aria-current] { color: var(--foreground) }
 .sections a[aria-current] { border-color: currentColor }
+.count { padding: .05rem .5rem; border-radius: 1rem; color: #2b2000; background: #ffd84d; font-size: .8rem; font-weight: 700 }
 
 /* A team's class sets its colors: --team for fills behind white text, and --team-text for text. */
 .team-red { --team: #c5381f; --team-text: light-dark(#b02f18, #ff9c87) }

@@ -160,6 +160,11 @@ pub fn party(db: State, user: User, saved: Drawing) -> Party {
   if db.is_host(saved.battle_id, user.id) { :host } else { :onlooker }
 }
 
+// Whether a drawing is waiting for this user's decision.
+pub fn is_their_turn(db: State, user: User, saved: Drawing) -> Bool {
+  (saved.status, party(db, user, saved)) is (:pending, :owner) | (:disputed, :host)
+}
+
 // A drawing may have been dropped because its link is spam or worse, so it isn't left on show.
 pub fn may_see(db: State, user: User, saved: Drawing) -> Bool {
   not saved.status.is_dropped() or is_involved(db, user, saved)

@@ -9,8 +9,14 @@ import ./state { State }
 
 pub data Side { players: Int, points: Int }
 
-// The user's own part in a battle.
-pub data You { team: Team?, is_host: Bool, may_choose_team: Bool, may_add_character: Bool }
+// The user's own part in a battle. `to_do` is how many drawings are waiting for their decision.
+pub data You {
+  team: Team?,
+  is_host: Bool,
+  to_do: Int,
+  may_choose_team: Bool,
+  may_add_character: Bool,
+}
 
 pub data Summary {
   key id: Text,
@@ -24,10 +30,11 @@ pub data Summary {
 
 pub data Lobby { battles: List<Summary>, may_open: Bool }
 
-fn your_part(db: State, user: User, now: Moment, id: Str) -> You {
+fn your_part(db: State, user: User, now: Moment, id: Str, ledger: Ledger) -> You {
   You {
     team: db.team_of(id, user.id),
     is_host: db.is_host(id, user.id),
+    to_do: ledger.entries.count(entry => access.is_their_turn(db, user, entry.drawing)),
     may_choose_team: access.team_choice_refusal(db, user, now, id) is none,
     may_add_character: access.new_character_refusal(db, user, now, id) is none,
   }
@@ -43,7 +50,7 @@ fn summarize(db: State, user: User, now: Moment, id: Str, battle: Battle) -> Sum
     phase: battle.phase(now),
     red: Side { players: teams.count(team => team == :red), points: ledger.team_points(:red) },
     blue: Side { players: teams.count(team => team == :blue), points: ledger.team_points(:blue) },
-    you: your_part(db, user, now, id),
+    you: your_part(db, user, now, id, ledger),
   }
 }
 

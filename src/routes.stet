@@ -6,6 +6,7 @@ import ./account_mail
 import ./battles
 import ./characters
 import ./decisions
+import ./desks
 import ./drawings
 import ./gallery
 import ./hosting
@@ -29,6 +30,7 @@ pub fn add(edit router: backend.Router) {
   battles.add_routes(edit router)
   characters.add_routes(edit router)
   decisions.add_routes(edit router)
+  desks.add_routes(edit router)
   drawings.add_routes(edit router)
   gallery.add_routes(edit router)
   hosting.add_routes(edit router)

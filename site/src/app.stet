@@ -14,6 +14,7 @@ import ./people_screen
 import ./reset_screens
 import ./scoreboard_screen
 import ./sign_in { SignInForm }
+import ./studio_screen
 
 // The page's settings, which an ordinary app leaves as they are.
 const config = site.Config {}

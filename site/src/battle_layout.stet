@@ -23,15 +23,21 @@ pub view BattleLayout(battle_id: Text, children: view()) at "/battles/{battle_id
     <SectionLink href="/battles/{battle_id}/drawings" section="drawings">
       <Icon name={icons.images}/>"Drawings"
     </SectionLink>
+    if @battle.you.team is not none {
+      <SectionLink href="/battles/{battle_id}/studio" section="studio" count={@battle.you.to_do}>
+        <Icon name={icons.palette}/>"Your studio"
+      </SectionLink>
+    }
   </nav>
   children()
 }
 
 // `section` is what follows the battle's id in the addresses of this link's screens.
-view SectionLink(section: Str, children: view(), ...a) {
+view SectionLink(section: Str, count: Int = 0, children: view(), ...a) {
   live is_current = (router.segments().get(2) else "") == section
 
   <a aria-current={if @is_current { "page" }} ...>
     children()
+    if count > 0 { <span class="count">"{count}"</span> }
   </a>
 }

@@ -9,7 +9,7 @@ import ../../src/gallery
 import ./battle_layout { BattleLayout }
 import ./battle_parts { Who }
 import ./character_parts { Dab, PaintDabs }
-import ./drawing_parts { PieceList }
+import ./drawing_parts { PiecePanel }
 import ./layout { Empty }
 import ./log_form { LogForm }
 
@@ -35,13 +35,9 @@ view CharacterScreen(
     </article>
     <aside class="panels">
       if @character.may_draw { <LogForm card={@card}/> }
-      <div class="panel">
-        <h2>"Drawn so far"</h2>
-        <PieceList pieces={@pieces}/>
-        if @pieces.is_empty() {
-          <Empty title="Only words so far">"Nobody has drawn them yet."</Empty>
-        }
-      </div>
+      <PiecePanel title="Drawn so far" pieces={@pieces}>
+        <Empty title="Only words so far">"Nobody has drawn them yet."</Empty>
+      </PiecePanel>
     </aside>
   </div>
 }

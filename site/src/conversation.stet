@@ -3,8 +3,9 @@ import avatar { Avatar }
 import icons { Icon }
 import widgets/relative_time { RelativeTime }
 import ../../share/artwork { Decision }
+import ../../src/desks { News }
 import ../../src/talk { Remark }
-import ./layout { TextArea }
+import ./layout { Empty, TextArea }
 
 pub view Conversation(drawing_id: Text, remarks: [Remark]) {
   <div class="panel">
@@ -27,7 +28,30 @@ pub view Conversation(drawing_id: Text, remarks: [Remark]) {
   </div>
 }
 
-pub view RemarkBody(remark: Remark, children: view()) {
+pub view LatestNews(news: [News]) {
+  <div class="panel">
+    <h2>"Latest messages"</h2>
+    <ul class="pieces">
+      for i, item in news key i {
+        piece = item.piece
+        <li class="tile">
+          <RemarkBody remark={item.remark}>
+            <small>
+              <a class="tile-link" href="/battles/{piece.battle_id}/drawings/{piece.id}">
+                "{piece.character}, by {piece.artist}"
+              </a>
+            </small>
+          </RemarkBody>
+        </li>
+      }
+    </ul>
+    if news.is_empty() {
+      <Empty title="All quiet">"Notes about drawings will show up here."</Empty>
+    }
+  </div>
+}
+
+view RemarkBody(remark: Remark, children: view()) {
   <Avatar name={remark.author}/>
   <div class="remark">
     <span>

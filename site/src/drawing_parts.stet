@@ -4,10 +4,15 @@ import widgets/relative_time { RelativeTime }
 import ../../share/artwork { Status }
 import ../../src/gallery { Piece }
 
-pub view PieceList(pieces: [Piece]) {
-  <ul class="pieces">
-    for piece in pieces { <PieceRow piece={piece}/> }
-  </ul>
+// The children are drawn if there are no pieces.
+pub view PiecePanel(title: Str, pieces: [Piece], children: view(), ...div) {
+  <div class="panel" ...>
+    <h2>{title}</h2>
+    <ul class="pieces">
+      for piece in pieces { <PieceRow piece={piece}/> }
+    </ul>
+    if pieces.is_empty() { children() }
+  </div>
 }
 
 view PieceRow(piece: Piece) {

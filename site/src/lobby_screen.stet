@@ -33,7 +33,14 @@ view BattleCard(battle: Summary) {
   <li class="card stack tile">
     <div class="row spread">
       <h2><a class="tile-link" href="/battles/{battle.id}">{battle.setup.title}</a></h2>
-      <YourPart battle={battle}/>
+      <div class="row">
+        if battle.you.to_do > 0 {
+          <span class="count">
+            "{battle.you.to_do} to {if battle.you.is_host { "settle" } else { "acknowledge" }}"
+          </span>
+        }
+        <YourPart battle={battle}/>
+      </div>
     </div>
     <Versus battle={battle}/>
     <Lead battle={battle}/>

@@ -1,0 +1,50 @@
+// What needs the user's attention in a battle.
+import server/backend { User }
+import ./access
+import ./characters { Card }
+import ./gallery { Piece, newest_pieces }
+import ./ledger { Entry, Ledger }
+import ./rows { Message }
+import ./state { State }
+import ./talk { Remark }
+
+// Something that another person has said or decided, and the drawing that it's about.
+pub data News { remark: Remark, piece: Piece }
+
+const news_count = 8
+
+fn latest_news(db: State, user: User, ledger: Ledger) -> List<News> {
+  var found = List<(Message, Entry)>()
+  for entry in ledger.entries {
+    for message in access.messages(db, user, entry.id) {
+      if message.author_id != user.id { found.push((message, entry)) }
+    }
+  }
+
+  found.sort_by(((message, _)) => message.sent_at)
+  found.reverse()
+  found.truncate(news_count)
+  found.map(((message, entry)) => News { remark: Remark(db, message), piece: Piece(db, entry) })
+}
+
+// A player's own corner of a battle. What they have to acknowledge comes oldest first.
+pub data Studio {
+  to_acknowledge: List<Piece>,
+  characters: List<Card>,
+  drawn: List<Piece>,
+  received: List<Piece>,
+  news: List<News>,
+}
+
+export query studio(user: User, db: State, battle_id: Text) -> Studio {
+  ledger = Ledger(db, user, battle_id)
+  for_them = newest_pieces(db, ledger, drawing => drawing.owner_id == user.id)
+  cards = characters.cards_in_play(db, user, ledger, battle_id)
+  Studio {
+    to_acknowledge: for_them.filter(piece => piece.status == :pending).reversed(),
+    characters: cards.filter(card => card.relation == :own),
+    drawn: newest_pieces(db, ledger, drawing => drawing.artist_id == user.id),
+    received: for_them.filter(piece => piece.status != :pending),
+    news: latest_news(db, user, ledger),
+  }
+}
