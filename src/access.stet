@@ -40,9 +40,14 @@ pub fn check_may_open_battles(user: User) {
   }
 }
 
-pub fn battle_to_run(db: State, user: User, id: Str) -> Battle {
+pub fn hosted_battle(db: State, user: User, id: Str) -> Battle {
   saved = battle(db, user, id)
   if saved.host_id != user.id { fail calls.forbidden("Only this battle's host can do that.") }
+  saved
+}
+
+pub fn battle_to_run(db: State, user: User, id: Str) -> Battle {
+  saved = hosted_battle(db, user, id)
   if saved.is_decided { fail calls.forbidden(decided) }
   saved
 }

@@ -16,6 +16,7 @@ pub data You {
   to_do: Int,
   may_choose_team: Bool,
   may_add_character: Bool,
+  may_hand_over: Bool,
 }
 
 pub data Summary {
@@ -37,6 +38,7 @@ fn your_part(db: State, user: User, now: Moment, id: Str, ledger: Ledger) -> You
     to_do: ledger.entries.count(entry => access.is_their_turn(db, user, entry.drawing)),
     may_choose_team: access.team_choice_refusal(db, user, now, id) is none,
     may_add_character: access.new_character_refusal(db, user, now, id) is none,
+    may_hand_over: access.hand_over_refusal(user, access.battle(db, user, id)) is none,
   }
 }
 

@@ -48,3 +48,16 @@ export query studio(user: User, db: State, battle_id: Text) -> Studio {
     news: latest_news(db, user, ledger),
   }
 }
+
+// What the host has to settle, and what they could. The oldest come first.
+pub data HostDesk { disputed: List<Piece>, pending: List<Piece>, news: List<News> }
+
+export query host_desk(user: User, db: State, battle_id: Text) -> HostDesk {
+  _ = access.hosted_battle(db, user, battle_id)
+  ledger = Ledger(db, user, battle_id)
+  HostDesk {
+    disputed: newest_pieces(db, ledger, drawing => drawing.status == :disputed).reversed(),
+    pending: newest_pieces(db, ledger, drawing => drawing.status == :pending).reversed(),
+    news: latest_news(db, user, ledger),
+  }
+}

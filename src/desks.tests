@@ -31,3 +31,30 @@ test "a studio has what's waiting, what's theirs, and only their own messages" w
       == ["Bo", "May I print it?", "Bo acknowledged it", "Because."]
   })
 }
+
+test "the host closes early, settles what's left and announces the result" with test_tabs {
+  play(() => {
+    Cast { battle, hana, ann, bo } = gather()
+    disputed = draw(bo, invent(ann, battle, "Moss"), :finished)
+    pending = draw(ann, invent(bo, battle, "Pike"), :sketch)
+    decide(ann, disputed, :dispute)
+    expect not ann.open_tab("/battles/{battle}").is_visible("Host's desk")
+    expect ann.send(Server.desks.host_desk(battle)) fails e and e.kind is :forbidden
+
+    tab = hana.open_tab("/battles/{battle}/desk")
+    expect tab.texts(css("#disputed a")) == ["Moss, by Bo"]
+    expect tab.texts(css("#pending a")) == ["Pike, by Ann"]
+    expect tab.texts(css(".sections .count")) == ["1"]
+    tab.click("Close early")
+    tab.click("Close it")
+    expect tab.is_visible("Settle 2 more drawings first.")
+      and tab.is_disabled("Announce the result")
+
+    for id in [disputed, pending] { decide(hana, id, :acknowledge) }
+    wait(5s)
+    tab.click("Announce the result")
+    expect tab.is_visible("Foxes 5, Herons 10. This can't be undone.")
+    tab.click("Make it final")
+    expect tab.is_visible("Herons won by 5 points")
+  })
+}

@@ -100,3 +100,26 @@ test "a battle is handed only to a host who isn't playing, and the old host lose
     decide(ivo, id, :acknowledge)
   })
 }
+
+test "the host renames a closed battle, reopens it and hands it over" with test_tabs {
+  play(() => {
+    Cast { battle, hana, ann, .. } = gather()
+    wait(90s)
+    hana.send(Server.hosting.close_now(battle))
+    tab = hana.open_tab("/battles/{battle}/settings")
+    tab.type("Title", "Long Spring")
+    tab.click("Save")
+    expect tab.texts(css("h1")) == ["Long Spring"] and tab.is_visible("Pencils down")
+    tab.type("Closing date", "2027-02-01T12:00")
+    tab.click("Save")
+    expect tab.is_visible("That time has passed. Choose a later one.")
+    tab.type("Closing date", "2027-04-01T12:00")
+    tab.click("Save")
+    _ = invent(ann, battle, "Moss")
+
+    tab.type("New host", "Admin")
+    tab.click("Hand over")
+    expect tab.address() == "/battles/{battle}"
+    expect tab.is_visible("Hosted by Admin") and not tab.is_visible("Settings")
+  })
+}

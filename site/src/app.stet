@@ -7,12 +7,14 @@ import ./character_screen
 import ./characters_screen
 import ./drawing_screen
 import ./drawings_screen
+import ./host_screen
 import ./layout { Layout }
 import ./account_screen
 import ./lobby_screen
 import ./people_screen
 import ./reset_screens
 import ./scoreboard_screen
+import ./settings_screen
 import ./sign_in { SignInForm }
 import ./studio_screen
 

@@ -28,6 +28,16 @@ pub view BattleLayout(battle_id: Text, children: view()) at "/battles/{battle_id
         <Icon name={icons.palette}/>"Your studio"
       </SectionLink>
     }
+    if @battle.you.is_host {
+      <SectionLink href="/battles/{battle_id}/desk" section="desk" count={@battle.you.to_do}>
+        <Icon name={icons.gavel}/>"Host's desk"
+      </SectionLink>
+    }
+    if @battle.you.may_hand_over {
+      <SectionLink href="/battles/{battle_id}/settings" section="settings">
+        <Icon name={icons.settings}/>"Settings"
+      </SectionLink>
+    }
   </nav>
   children()
 }

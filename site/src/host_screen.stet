@@ -1,0 +1,88 @@
+// The host's desk, where they settle disputes and bring the battle to an end.
+import calls
+import router
+import widgets/dialog
+import ../../src/battles { Summary }
+import ../../src/desks
+import ../../src/hosting { Totals }
+import ./battle_layout { BattleLayout }
+import ./conversation { LatestNews }
+import ./drawing_parts { PiecePanel }
+import ./layout { Empty }
+
+view HostScreen(battle_id: Text) at "/battles/{battle_id}/desk" in BattleLayout {
+  live battle = await Server.battles.one(battle_id)
+  live desk = await Server.desks.host_desk(battle_id)
+
+  <title>"Host's desk"</title>
+  match @battle.phase {
+    :open => <CloseEarly battle_id={battle_id}/>
+    :closed => <Announce battle={@battle} unsettled={@desk.disputed.size + @desk.pending.size}/>
+    :decided => <p class="alert success">"The result is out. Thank you for hosting."</p>
+  }
+  <div class="with-aside">
+    <div class="panels">
+      <PiecePanel id="disputed" title="Disputes to settle" pieces={@desk.disputed}>
+        <Empty title="No disagreements">"A drawing comes here if its owner disputes it."</Empty>
+      </PiecePanel>
+      <PiecePanel id="pending" title="Waiting for an owner" pieces={@desk.pending}>
+        <Empty title="Nothing is pending">
+          "If an owner is slow, you can acknowledge for them."
+        </Empty>
+      </PiecePanel>
+    </div>
+    <LatestNews news={@desk.news}/>
+  </div>
+}
+
+view CloseEarly(battle_id: Text) {
+  action close() {
+    skip if running
+
+    detail = "Nobody will be able to log a drawing, unless you set a later closing date."
+    if await dialog.confirm("Close the battle now?", detail: detail, accept: "Close it") {
+      await Server.hosting.close_now(battle_id)
+    }
+  }
+
+  <div class="card prompt">
+    <hgroup>
+      <h2>"The battle is on"</h2>
+      <p>"Once it closes, you'll settle what's left and announce the result."</p>
+    </hgroup>
+    <button on.click={close()}>"Close early"</button>
+  </div>
+}
+
+view Announce(battle: Summary, unsettled: Int) {
+  action announce() {
+    skip if running
+
+    totals = Totals { red: battle.red.points, blue: battle.blue.points }
+    score = "{battle.setup.red_name} {totals.red}, {battle.setup.blue_name} {totals.blue}"
+    if await dialog.confirm(
+      "Make it final?",
+      detail: "{score}. This can't be undone.",
+      accept: "Make it final",
+    ) {
+      await Server.hosting.announce(battle.id, calls.Seen.of(totals))
+      router.push("/battles/{battle.id}")
+    }
+  }
+
+  <div class="card prompt">
+    <hgroup>
+      <h2>"Time's up"</h2>
+      <p>
+        if unsettled > 0 {
+          "Settle {unsettled.with_noun("more drawing", "more drawings")} first."
+        } else {
+          "Every drawing is settled."
+        }
+      </p>
+    </hgroup>
+    <button class="primary" disabled={unsettled > 0} on.click={announce()}>
+      "Announce the result"
+    </button>
+  </div>
+}
