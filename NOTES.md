@@ -13,6 +13,7 @@
 - Only its artist, its character's owner and the battle's host see a drawing that was withdrawn or turned down.
 - Only those three read or write the messages about a drawing. A message is never changed.
 - Only hosts and admins see email addresses.
+- People write only their own profile.
 
 ### Battles
 - Only someone whom an admin has made a host, or an admin, opens a battle. They are then its host.

@@ -73,6 +73,7 @@ h1, h2, h3, p, dd { overflow-wrap: anywhere }
 
 /* The teams' marks differ in shape too, for those who can't tell the colors apart. */
 .who { color: var(--team-text); font-weight: 600 }
+a.who:not(:hover) { text-decoration: none }
 .who::before { content: ""; display: inline-block; width: .55em; height: .55em; margin-inline-end: .4em; vertical-align: .08em; background: currentColor }
 .who.team-red::before { border-radius: 50% }
 .who.team-blue::before { rotate: 45deg; scale: .9 }

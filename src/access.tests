@@ -20,7 +20,7 @@ test "each route keeps users apart" with scenarios {
     :shared("/_calls/reset/*"),
     :shared("/_calls/battles/* /_calls/gallery/* /_calls/scoreboard/*"),
     :shared_input("/_calls/teams/* /_calls/desks/studio", "battle_id"),
-    :shared("/_calls/characters/in_play /_calls/characters/one"),
+    :shared("/_calls/characters/in_play /_calls/characters/one /_calls/profiles/of_player"),
     :shared_input("/_calls/characters/add", "battle_id"),
     :shared_input("/_calls/drawings/log", "character_id"),
     :shared_input("/_calls/talk/about", "drawing_id"),

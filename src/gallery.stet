@@ -15,8 +15,10 @@ pub data Piece {
   battle_id: Text,
   character_id: Text,
   character: Text,
+  owner_id: Text,
   owner: Text,
   owner_team: Team,
+  artist_id: Text,
   artist: Text,
   artist_team: Team,
   kind: Kind,
@@ -37,8 +39,10 @@ pub fn Piece.new(db: State, entry: Entry) -> Piece {
     battle_id: drawing.battle_id,
     character_id: drawing.character_id,
     character: character.sheet.name,
+    owner_id: drawing.owner_id,
     owner: account.name_of(db, drawing.owner_id),
     owner_team: drawing.owner_team,
+    artist_id: drawing.artist_id,
     artist: account.name_of(db, drawing.artist_id),
     artist_team: drawing.artist_team,
     kind: drawing.kind,

@@ -11,6 +11,7 @@ import ./drawings
 import ./gallery
 import ./hosting
 import ./people
+import ./profiles
 import ./reset
 import ./scoreboard
 import ./state { database }
@@ -35,6 +36,7 @@ pub fn add(edit router: backend.Router) {
   gallery.add_routes(edit router)
   hosting.add_routes(edit router)
   people.add_routes(edit router)
+  profiles.add_routes(edit router)
   reset.add_routes(edit router)
   scoreboard.add_routes(edit router)
   talk.add_routes(edit router)

@@ -2,7 +2,10 @@
 import server/store
 import ../share/artwork { Caption, Decision, Kind, Link, Note, Status }
 import ../share/contest { Phase, Setup, Team }
+import ../share/profile { Profile }
 import ../share/sheet { Sheet }
+
+pub data SavedProfile { shown: Profile }
 
 pub data Battle { host_id: Text, setup: Setup, is_decided: Bool = false }
 

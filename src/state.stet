@@ -6,7 +6,9 @@ import server/saved_state
 import server/store
 import ../share/contest { Team }
 import ./roles { Role }
-import ./rows { Battle, Character, CharacterIndexes, Drawing, DrawingIndexes, Message, Player }
+import ./rows {
+  Battle, Character, CharacterIndexes, Drawing, DrawingIndexes, Message, Player, SavedProfile,
+}
 import ./rules/battle_rules
 import ./rules/character_rules
 import ./rules/drawing_rules
@@ -21,6 +23,7 @@ pub type UserName = Text
 pub type State {
   // By user id. Show these to others, and not email addresses.
   pub names: store.Table<Text, UserName> = store.Table(),
+  pub profiles: store.Table<Text, SavedProfile> = store.Table(),   // by user id
   pub battles: store.Table<Text, Battle> = store.Table(),          // by id
   pub players: store.Table<(Text, Text), Player> = store.Table(),  // by battle id and user id
   pub characters: store.Table<Text, Character, store.InMemory, CharacterIndexes> = store.Table(),
@@ -54,13 +57,18 @@ pub State is saved_state.Stored {
   // nothing is saved. `proved require` has the prover show that no mutation can break one.
   fn rules(before: State, after: State, edit tx: saved_state.Tx) {
     // A new table won't compile until it's listed here. Give it a rule, or write `name: _`.
-    State { names, battles: _, players: _, characters: _, drawings: _, messages: _ } = after
+    State { names, profiles, battles: _, players: _, characters: _, drawings: _, messages: _ } =
+      after
 
     only_own_name = names.all_changes(before.names, (member_id, _, _) => member_id == tx.user_id)
     tx.guard_rule(
       "only staff can set someone else's name",
       only_own_name or tx.role >= Role.host.rank(),
     )
+
+    only_own_profile = profiles.all_changes(before.profiles, (id, _, _) => id == tx.user_id)
+    kept_profiles = tx.keeps_rule("people write only their own profile", only_own_profile)
+    proved require kept_profiles
 
     kept_hosts = tx.keeps_rule(
       "only a host opens a battle, in their own name",

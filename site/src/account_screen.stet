@@ -1,12 +1,18 @@
 // A user's own account.
+import editing { Draft }
+import widgets/toasts
+import ../../share/profile { Profile }
 import ../../src/account
-import ./layout { Field, Shell }
+import ../../src/profiles
+import ./layout { Field, Shell, TextArea }
 
 view AccountScreen() at "/account" in Shell {
+  live saved = await Server.profiles.mine()
   var is_changed = false
 
   <title>"Your account"</title>
   <h1>"Your account"</h1>
+  <ProfileEditor saved={@saved}/>
   <form
     class="card form-card"
     on.submit={
@@ -16,6 +22,7 @@ view AccountScreen() at "/account" in Shell {
       @is_changed = true
     }
   >
+    <h2>"Password"</h2>
     <Field
       label="Current password"
       name="old_password"
@@ -30,9 +37,34 @@ view AccountScreen() at "/account" in Shell {
       required
       autocomplete="new-password"
     />
-    <button class="primary">"Change password"</button>
+    <footer><button>"Change password"</button></footer>
     <p role="status">
       if @is_changed { "Your password has been changed." }
     </p>
+  </form>
+}
+
+view ProfileEditor(saved: Profile) {
+  var draft = Draft.of(saved)
+
+  <form
+    class="card form-card"
+    edits={edit @draft}
+    key={1}
+    on.submit={
+      await Server.profiles.update(form)
+      toasts.show("Saved.", kind: :success)
+    }
+  >
+    <hgroup>
+      <h2>"Profile"</h2><p>"Once you've joined a battle, anyone who is signed in can see this."</p>
+    </hgroup>
+    <TextArea label="About you" value={edit @draft.about}/>
+    <Field label="Portfolio" type="url" placeholder="https://" value={edit @draft.portfolio}/>
+    <label>
+      <input type="checkbox" role="switch" checked={edit @draft.takes_commissions}/>
+      "Open for commissions"
+    </label>
+    <footer><button class="primary">"Save profile"</button></footer>
   </form>
 }

@@ -8,6 +8,7 @@ import ./characters_screen
 import ./drawing_screen
 import ./drawings_screen
 import ./host_screen
+import ./illustrator_screen
 import ./layout { Layout }
 import ./account_screen
 import ./lobby_screen

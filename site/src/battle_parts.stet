@@ -94,3 +94,7 @@ view Corner(team: Team, name: Str, side: Side) {
 
 // Someone's name, with a mark that has their team's color and shape.
 pub view Who(name: Str, team: Team) { <span class="who team-{team.name}">{name}</span> }
+
+pub view WhoLink(battle_id: Text, id: Text, name: Str, team: Team) {
+  <a class="who team-{team.name}" href="/battles/{battle_id}/illustrators/{id}">{name}</a>
+}

@@ -7,7 +7,7 @@ import ../../share/sheet { Sheet }
 import ../../src/characters { Reference }
 import ../../src/gallery
 import ./battle_layout { BattleLayout }
-import ./battle_parts { Who }
+import ./battle_parts { WhoLink }
 import ./character_parts { Dab, PaintDabs }
 import ./drawing_parts { PiecePanel }
 import ./layout { Empty }
@@ -27,7 +27,12 @@ view CharacterScreen(
       <PaintDabs palette={@card.palette}/>
       <hgroup><h2>{@card.name}</h2><p>{@card.hook}</p></hgroup>
       <div class="row">
-        <Who name={@card.owner} team={@card.team}/>
+        <WhoLink
+          battle_id={@card.battle_id}
+          id={@card.owner_id}
+          name={@card.owner}
+          team={@card.team}
+        />
         if @character.is_retired { <span class="badge">"No longer in play"</span> }
         <Buttons character={@character}/>
       </div>

@@ -6,7 +6,7 @@ import ../../share/points { steps, value_of }
 import ../../src/gallery { Showing }
 import ../../src/talk
 import ./battle_layout { BattleLayout }
-import ./battle_parts { Who }
+import ./battle_parts { WhoLink }
 import ./conversation { Conversation }
 import ./decision_buttons { DecisionButtons }
 import ./drawing_parts { StatusBadge }
@@ -41,8 +41,20 @@ view Label(showing: Showing) {
     </div>
     <h2>{@piece.character}</h2>
     <p class="row">
-      "Drawn by" <Who name={@piece.artist} team={@piece.artist_team}/>
-      "for" <Who name={@piece.owner} team={@piece.owner_team}/>
+      "Drawn by"
+      <WhoLink
+        battle_id={@piece.battle_id}
+        id={@piece.artist_id}
+        name={@piece.artist}
+        team={@piece.artist_team}
+      />
+      "for"
+      <WhoLink
+        battle_id={@piece.battle_id}
+        id={@piece.owner_id}
+        name={@piece.owner}
+        team={@piece.owner_team}
+      />
     </p>
     if not showing.caption.is_blank() { <p class="caption">"“{showing.caption}”"</p> }
     <div class="row">

@@ -5,7 +5,7 @@ import ../../share/contest { Team }
 import ../../share/points { steps, value_of }
 import ../../src/battles { Summary }
 import ../../src/scoreboard { Illustrator, Waiting }
-import ./battle_parts { Who }
+import ./battle_parts { WhoLink }
 import ./character_parts { Dab }
 
 pub view StillWaiting(battle: Summary, waiting: [Waiting]) {
@@ -54,7 +54,7 @@ view WaitingRow(waiting: Waiting) {
   </li>
 }
 
-pub view Ranking(illustrators: List<Illustrator>) {
+pub view Ranking(battle_id: Text, illustrators: List<Illustrator>) {
   live columns = [
     data_table.column("name", "Illustrator", cell_class: "wrap"),
     data_table.column("tally.drawn", "Drew"),
@@ -73,7 +73,12 @@ pub view Ranking(illustrators: List<Illustrator>) {
     >
       view cell(person, field) {
         match field {
-          "name" => <Who name={person.name} team={person.team}/>
+          "name" => <WhoLink
+            battle_id={battle_id}
+            id={person.id}
+            name={person.name}
+            team={person.team}
+          />
           "tally.points" => <strong class="points team-{person.team.name}">
             "{person.tally.points}"
           </strong>

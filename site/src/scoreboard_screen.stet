@@ -23,7 +23,7 @@ view ScoreboardScreen(battle_id: Text) at "/battles/{battle_id}" in BattleLayout
         </div>
       }
       <StillWaiting battle={@battle} waiting={@board.waiting}/>
-      <Ranking illustrators={@board.ranking}/>
+      <Ranking battle_id={battle_id} illustrators={@board.ranking}/>
     </div>
     <aside class="panels">
       <PiecePanel title="Fresh ink" pieces={@board.latest}>

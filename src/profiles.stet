@@ -1,0 +1,43 @@
+// Illustrators' profiles, so that someone who likes a drawing can find its artist's other work.
+import calls { Edit }
+import server/backend { User }
+import ../share/profile { Profile }
+import ./account
+import ./characters { Card }
+import ./gallery { Piece }
+import ./ledger { Ledger }
+import ./rows { SavedProfile }
+import ./scoreboard { Illustrator }
+import ./state { State }
+
+fn profile_of(db: State, user_id: Str) -> Profile {
+  db.profiles.get(user_id)?.shown else Profile {}
+}
+
+export query mine(user: User, db: State) -> Profile { profile_of(db, user.id) }
+
+export mutation update(user: User, edit db: State, change: Edit<Profile>) -> Profile {
+  updated = change.over(profile_of(db, user.id))
+  db.profiles.put(user.id, SavedProfile { shown: updated })
+  updated
+}
+
+// Someone's profile, with what they've done in one battle.
+pub data Portrait {
+  person: Illustrator,
+  profile: Profile,
+  characters: List<Card>,
+  drawn: List<Piece>,
+}
+
+export query of_player(user: User, db: State, battle_id: Text, id: Text) -> Portrait {
+  team = db.team_of(battle_id, id) else fail calls.not_found("They aren't in this battle.")
+  ledger = Ledger(db, user, battle_id)
+  cards = characters.cards_in_play(db, user, ledger, battle_id)
+  Portrait {
+    person: Illustrator { id, name: account.name_of(db, id), team, tally: ledger.tally(id) },
+    profile: profile_of(db, id),
+    characters: cards.filter(card => card.owner_id == id),
+    drawn: gallery.newest_pieces(db, ledger, drawing => drawing.artist_id == id),
+  }
+}

@@ -1,0 +1,25 @@
+import test_tabs { css }
+import server/scenarios
+import ./main { play }
+import ./scenes { Cast, decide, draw, gather, invent }
+
+test "an owner follows a drawing to its artist's profile" with scenarios, test_tabs {
+  play(() => {
+    Cast { battle, ann, bo, .. } = gather()
+    editor = bo.open_tab("/account")
+    editor.type("About you", "I draw picture books.")
+    editor.type("Portfolio", "https://bo.example/work")
+    editor.click("Open for commissions")
+    editor.click("Save profile")
+
+    id = draw(bo, invent(ann, battle, "Moss"), :finished)
+    decide(ann, id, :acknowledge)
+    _ = draw(ann, invent(bo, battle, "Pike"), :sketch)
+    tab = ann.open_tab("/battles/{battle}/drawings/{id}")
+    tab.click("Bo")
+    expect tab.is_visible("I draw picture books.") and tab.is_visible("Open for commissions")
+    expect tab.attribute("Portfolio on bo.example", "href") == "https://bo.example/work"
+    expect tab.texts(css(".stats dd")) == ["10", "1", "0"]
+    expect tab.texts(css(".character h3, .pieces a")) == ["Pike", "Moss, by Bo"]
+  })
+}
