@@ -127,6 +127,10 @@ a.who:not(:hover) { text-decoration: none }
 .how :is(th, td):not(:first-child) { text-align: center }
 
 /* Signing in */
+.welcome { display: grid; grid-template-columns: repeat(auto-fit, minmax(min(22rem, 100%), 1fr)); align-content: center; align-items: center; gap: 2rem 3rem; max-width: 64rem; min-height: 100dvh; margin-inline: auto; padding: 1.5rem }
+.welcome > div:first-child h1 { margin: 0; font-size: clamp(2.4rem, 6vw, 3.6rem) }
+.welcome .dabs { --pad: 0px; --dab: 4.2rem; justify-content: start; padding-inline: .8rem; background: none }
+.welcome ol { display: grid; gap: .6rem; padding-inline-start: 1.3rem; font-size: 1.1rem }
 .sign-in { width: 100%; max-width: 24rem; margin-inline: auto }
 .signed-out { visibility: hidden }
 .sign-in-again { width: 26rem; border: 0; background: none; box-shadow: none }

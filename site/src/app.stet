@@ -16,8 +16,8 @@ import ./people_screen
 import ./reset_screens
 import ./scoreboard_screen
 import ./settings_screen
-import ./sign_in { SignInForm }
 import ./studio_screen
+import ./welcome { Welcome }
 
 // The page's settings, which an ordinary app leaves as they are.
 const config = site.Config {}
@@ -26,12 +26,9 @@ const config = site.Config {}
 // refused.
 view ErrorPage(error: CallError) at else in Layout {
   // If a session has just ended, the layout is already offering a sign-in.
-  <main class="flow narrow">
-    if error.kind is :signed_out and not Server.session_ended {
-      <SignInForm/>
-    } else {
-      <h1>{error.message}</h1>
-      <a href="/">"See all the battles"</a>
-    }
-  </main>
+  if error.kind is :signed_out and not Server.session_ended {
+    <Welcome/>
+  } else {
+    <main class="flow narrow"><h1>{error.message}</h1><a href="/">"See all the battles"</a></main>
+  }
 }
