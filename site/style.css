@@ -7,10 +7,9 @@
   --radius: 12px;
   --font-size: 15px;
   --font-heading: "Iowan Old Style", "Palatino Linotype", Palatino, Georgia, "Liberation Serif", serif;
-  --paper: light-dark(#faf6ee, #171513);
+  --background: light-dark(#faf6ee, #171513);
 }
 
-body, .shell { background: var(--paper) }
 h1 { font-size: clamp(1.9rem, 5vw, 2.6rem); line-height: 1.1 }
 h2 { font-size: 1.45rem }
 h2, h3 { font-family: var(--font-heading) }
@@ -23,6 +22,7 @@ h1, h2, h3, p, dd { overflow-wrap: anywhere }
 /* A grid of cards. A card's main link covers all of it. */
 .tiles { display: grid; grid-template-columns: repeat(auto-fill, minmax(min(var(--tile, 15rem), 100%), 1fr)); gap: 1rem; padding: 0; list-style: none }
 .tiles.large { --tile: 26rem }
+.tiles.large > :first-child { grid-column: 1 / -1 }
 .tiles:empty { display: none }
 .tile { position: relative; margin: 0 }
 .tile:has(.tile-link:hover) { border-color: var(--foreground) }
@@ -31,11 +31,17 @@ h1, h2, h3, p, dd { overflow-wrap: anywhere }
 
 .deadline { display: flex; flex-wrap: wrap; align-items: center; gap: .25rem .9rem; color: var(--muted-foreground) }
 
-/* A battle's own navigation, which scrolls sideways on a phone. */
-.sections { display: flex; gap: .25rem; overflow-x: auto; box-shadow: inset 0 -1px var(--border) }
+/* A battle's own navigation */
+.sections { display: flex; gap: .25rem; margin-block: -.5rem 1.5rem; overflow-x: auto; box-shadow: inset 0 -1px var(--border) }
 .sections a { display: flex; align-items: center; gap: .45rem; padding: .6rem .85rem; border-bottom: 3px solid transparent; color: var(--muted-foreground); font-weight: 600; text-decoration: none; white-space: nowrap }
 .sections a:hover, .sections a[aria-current] { color: var(--foreground) }
 .sections a[aria-current] { border-color: currentColor }
+@media (max-width: 44rem) {
+  .sections { gap: 0 }
+  .sections a { position: relative; flex: auto; flex-direction: column; gap: .2rem; padding-inline: .2rem; font-size: .72rem }
+  .sections svg { width: 1.3rem; height: 1.3rem }
+  .sections .count { position: absolute; top: .1rem; left: 58% }
+}
 .count { padding: .05rem .5rem; border-radius: 1rem; color: #2b2000; background: #ffd84d; font-size: .8rem; font-weight: 700 }
 
 /* A team's class sets its colors: --team for fills behind white text, and --team-text for text. */
@@ -54,8 +60,8 @@ h1, h2, h3, p, dd { overflow-wrap: anywhere }
 .rope { display: flex; gap: 4px; height: .6rem }
 .rope span { border-radius: 1rem; background: var(--team); transition: width .6s }
 .rope .team-blue { flex: 1 }
-.lead p { display: flex; align-items: center; justify-content: center; gap: .4rem; margin: .4rem 0 0; font: italic 1.15rem var(--font-heading) }
-.vs { position: absolute; inset: 50% auto auto 50%; z-index: 1; display: grid; place-items: center; width: 2.2em; aspect-ratio: 1; border-radius: 50%; background: var(--paper); font: italic 700 clamp(1rem, 2.6cqw, 1.7rem) / 1 var(--font-heading); translate: -50% -50%; rotate: -10deg }
+.lead p { display: flex; align-items: center; justify-content: center; gap: .4rem; max-width: none; margin: .5rem 0 0; font: italic 1.15rem var(--font-heading) }
+.vs { position: absolute; inset: 50% auto auto 50%; z-index: 1; display: grid; place-items: center; width: 2.2em; aspect-ratio: 1; border-radius: 50%; background: var(--background); font: italic 700 clamp(1rem, 2.6cqw, 1.7rem) / 1 var(--font-heading); translate: -50% -50%; rotate: -10deg }
 
 .prompt { display: flex; flex-wrap: wrap; align-items: center; justify-content: space-between; gap: 1rem }
 .spread { justify-content: space-between }
@@ -65,7 +71,8 @@ h1, h2, h3, p, dd { overflow-wrap: anywhere }
 [role=tab] { padding: .4rem 1rem; border: 1px solid var(--border); border-radius: 2rem; box-shadow: none; font-weight: 600 }
 [role=tab][aria-selected=true] { color: var(--background); background: var(--foreground) }
 .search { width: 17rem; max-width: 100% }
-.with-aside { display: grid; align-items: start; gap: 1.5rem 2rem; grid-template-columns: minmax(0, 1fr) }
+.with-aside { display: grid; margin-top: 1.5rem; align-items: start; gap: 1.5rem 2rem; grid-template-columns: minmax(0, 1fr) }
+.sections + .with-aside { margin-top: 0 }
 .panels { display: grid; gap: 2rem; grid-template-columns: minmax(0, 1fr) }
 .panel { display: grid; gap: .75rem; grid-template-columns: minmax(0, 1fr) }
 .panels > *, .panel > * { margin-block: 0 }
@@ -83,11 +90,11 @@ a.who:not(:hover) { text-decoration: none }
 .character > * { margin-block: 0 }
 .character h3 { font-size: 1.3rem }
 .character > p { flex: 1; margin-bottom: .4rem; color: var(--muted-foreground) }
-.price { position: absolute; top: .6rem; right: .6rem; padding: .1rem .5rem; border-radius: 4px; background: var(--card); box-shadow: 0 1px 3px #0003; font-size: .8rem; font-weight: 700; rotate: 3deg; pointer-events: none }
+.price { padding: .1rem .5rem; border-radius: 4px; background: var(--muted); font-size: .8rem; font-weight: 700; rotate: -2deg; pointer-events: none }
 .price.top { color: #2b2000; background: #ffd84d }
 .reference { --pad: clamp(1rem, 3vw, 1.75rem); --dab: clamp(4rem, 14vw, 6.5rem); gap: 1rem }
 .reference h2 { font-size: 2.1rem }
-.dabs { display: flex; align-items: center; justify-content: center; margin: calc(-1 * var(--pad)) calc(-1 * var(--pad)) .4rem; padding: 1.3rem 0; background: radial-gradient(#8884 1px, transparent 1.2px) 0 0 / 12px 12px, light-dark(#f4eee2, #35302b) }
+.dabs { display: flex; align-items: center; justify-content: center; margin: calc(-1 * var(--pad)) calc(-1 * var(--pad)) .4rem; padding: calc(var(--dab, 3.4rem) * .35) 0; background: radial-gradient(#8884 1px, transparent 1.2px) 0 0 / 12px 12px, light-dark(#f4eee2, #35302b) }
 .dab { flex: none; width: var(--dab, 3.4rem); aspect-ratio: 1; border-radius: 62% 38% 55% 45% / 48% 60% 40% 52%; box-shadow: inset -2px -3px 0 #0002, inset 2px 2px 0 #fff4 }
 .dabs .dab { margin-inline: -.45rem }
 .dabs .dab:nth-child(2n) { rotate: 50deg; translate: 0 14%; scale: .88 }
@@ -103,10 +110,12 @@ a.who:not(:hover) { text-decoration: none }
 .pieces li > div { flex: 1; display: grid; min-width: 0; overflow-wrap: anywhere }
 .pieces a { font-weight: 600 }
 .pieces small { color: var(--muted-foreground) }
+.pieces time { white-space: nowrap }
+.pieces li:has(.remark) { align-items: start }
 .medium { flex: none; display: grid; place-items: center; width: 2.4rem; aspect-ratio: 1; border-radius: 62% 38% 55% 45% / 48% 60% 40% 52% }
 .points { color: var(--team-text); font: 700 1.3rem / 1 var(--font-heading) }
 .label h2 { font-size: 2.1rem }
-.label > *, .worth > * { margin-block: 0 }
+.label > :not(dialog), .worth > * { margin-block: 0 }
 .caption { font: italic 1.25rem / 1.4 var(--font-heading) }
 .decisions { padding-top: 1rem; border-top: 1px solid var(--border) }
 .worth h2 { color: var(--team-text) }
@@ -123,6 +132,7 @@ a.who:not(:hover) { text-decoration: none }
 .waiting li { --gap: .35rem; display: grid; gap: .25rem; margin-top: .8rem; overflow-wrap: anywhere }
 .name-tag { --dab: .9rem; display: flex; align-items: center; gap: .4rem; padding: .2rem .7rem; border: 1px solid var(--border); border-radius: 1rem; color: inherit; background: var(--card); text-decoration: none }
 .name-tag:hover { border-color: var(--foreground) }
+.ranking :is(th, td).wrap { min-width: 0; overflow-wrap: anywhere }
 .how :is(th, td) { padding-inline: .3rem }
 .how :is(th, td):not(:first-child) { text-align: center }
 

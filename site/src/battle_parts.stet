@@ -2,6 +2,7 @@
 import editing { Draft }
 import icons { Icon }
 import locale
+import widgets/relative_time { RelativeTime }
 import ../../share/contest { Setup, Team }
 import ../../src/battles { Side, Summary }
 import ./layout { Field, TextArea }
@@ -12,7 +13,9 @@ pub view Deadline(battle: Summary) {
   <p class="deadline">
     match battle.phase {
       :open => {
-        <span class="badge success">"Open"</span> <span>"Closes {@date}"</span>
+        <span class="badge success">"Open"</span> <span>
+          "Closes " <strong><RelativeTime at={battle.setup.closes_at}/></strong> ", on {@date}"
+        </span>
       }
       :closed => {
         <span class="badge warning">"Pencils down"</span> <span>"Closed {@date}"</span>

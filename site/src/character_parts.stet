@@ -18,8 +18,10 @@ view CharacterCard(card: Card, is_open: Bool) {
       <a class="tile-link" href="/battles/{card.battle_id}/characters/{card.id}">{card.name}</a>
     </h3>
     <p>{card.hook}</p>
-    <Who name={card.owner} team={card.team}/>
-    if is_open { <PriceTag card={card}/> }
+    <div class="row spread">
+      <Who name={card.owner} team={card.team}/>
+      if is_open { <PriceTag card={card}/> }
+    </div>
   </li>
 }
 

@@ -4,6 +4,7 @@ import icons { Icon }
 import router
 import widgets/dialog
 import ../../share/sheet { Sheet }
+import ../../src/battles
 import ../../src/characters { Reference }
 import ../../src/gallery
 import ./battle_layout { BattleLayout }
@@ -17,6 +18,7 @@ view CharacterScreen(
   battle_id: Text,
   id: Text,
 ) at "/battles/{battle_id}/characters/{id}" in BattleLayout {
+  live battle = await Server.battles.one(battle_id)
   live character = await Server.characters.one(id)
   live pieces = await Server.gallery.of_character(id)
   live card = @character.card
@@ -39,7 +41,11 @@ view CharacterScreen(
       <Description sheet={@character.sheet}/>
     </article>
     <aside class="panels">
-      if @character.may_draw { <LogForm card={@card}/> }
+      if @character.may_draw {
+        <LogForm card={@card}/>
+      } else if @battle.you.team is none and @battle.you.may_choose_team {
+        <a class="button primary" href="/battles/{battle_id}">"Join a team to draw them"</a>
+      }
       <PiecePanel title="Drawn so far" pieces={@pieces}>
         <Empty title="Only words so far">"Nobody has drawn them yet."</Empty>
       </PiecePanel>

@@ -23,7 +23,7 @@ pub view Conversation(drawing_id: Text, remarks: [Remark]) {
       }
     >
       <TextArea label="Your message" name="text"/>
-      <footer><button>"Send"</button></footer>
+      <button>"Send"</button>
     </form>
   </div>
 }

@@ -65,6 +65,7 @@ view Announce(battle: Summary, unsettled: Int) {
       detail: "{score}. This can't be undone.",
       accept: "Make it final",
     ) {
+      // allow(unchecked-edit): these are the totals that the question has just shown.
       await Server.hosting.announce(battle.id, calls.Seen.of(totals))
       router.push("/battles/{battle.id}")
     }
