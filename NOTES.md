@@ -47,3 +47,4 @@
 - "Still waiting" lists everyone who has a character in play and no acknowledged drawing from an opponent.
 - Drawings that were logged in time can still be acknowledged, disputed and settled after the closing date.
 - The host can reopen a closed battle by setting a later date, until the result is announced.
+- An owner is emailed when their character is drawn, the host when a drawing is disputed, and an artist when theirs is disputed or ruled on. Anyone can turn that off.

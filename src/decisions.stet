@@ -3,6 +3,7 @@ import calls { Seen }
 import server/backend { Tx, User }
 import ../share/artwork { Decision, Kind, Note, Status }
 import ./access
+import ./notices
 import ./state { State }
 import ./talk
 
@@ -29,6 +30,14 @@ export mutation decide(
   if decision == :reclassify { drawing.kind = drawing.kind.other() }
   db.drawings.put(id, drawing)
   talk.record(edit db, edit tx, id, decision, note)
+
+  host_id = access.battle(db, user, drawing.battle_id).host_id
+  if decision == :dispute {
+    notices.tell(edit tx, host_id, :disputed, id)
+    notices.tell(edit tx, drawing.artist_id, :disputed, id)
+  } else if user.id == host_id {
+    notices.tell(edit tx, drawing.artist_id, :ruled_on, id)
+  }
 }
 
 table status_after(decision: Decision) -> Status {

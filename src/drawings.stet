@@ -3,6 +3,7 @@ import calls
 import server/backend { Tx, User }
 import ../share/artwork { Caption, Kind, Link }
 import ./access
+import ./notices
 import ./rows { Drawing }
 import ./state { State }
 
@@ -34,6 +35,7 @@ export mutation log(
   check_is_new(db, drawing)
   id = tx.new_id()
   db.drawings.insert(id, drawing)
+  notices.tell(edit tx, drawing.owner_id, :drawn, id)
   id
 }
 

@@ -10,16 +10,23 @@ import ./rows { SavedProfile }
 import ./scoreboard { Illustrator }
 import ./state { State }
 
-fn profile_of(db: State, user_id: Str) -> Profile {
-  db.profiles.get(user_id)?.shown else Profile {}
+fn saved_for(db: State, user_id: Str) -> SavedProfile {
+  db.profiles.get(user_id) else SavedProfile {}
 }
 
-export query mine(user: User, db: State) -> Profile { profile_of(db, user.id) }
+export query mine(user: User, db: State) -> Profile { saved_for(db, user.id).shown }
 
 export mutation update(user: User, edit db: State, change: Edit<Profile>) -> Profile {
-  updated = change.over(profile_of(db, user.id))
-  db.profiles.put(user.id, SavedProfile { shown: updated })
-  updated
+  var saved = saved_for(db, user.id)
+  saved.shown = change.over(saved.shown)
+  db.profiles.put(user.id, saved)
+  saved.shown
+}
+
+export query wants_mail(user: User, db: State) -> Bool { saved_for(db, user.id).wants_mail }
+
+export mutation set_wants_mail(user: User, edit db: State, is_wanted: Bool) {
+  db.profiles.put(user.id, SavedProfile { ..saved_for(db, user.id), wants_mail: is_wanted })
 }
 
 // Someone's profile, with what they've done in one battle.
@@ -36,7 +43,7 @@ export query of_player(user: User, db: State, battle_id: Text, id: Text) -> Port
   cards = characters.cards_in_play(db, user, ledger, battle_id)
   Portrait {
     person: Illustrator { id, name: account.name_of(db, id), team, tally: ledger.tally(id) },
-    profile: profile_of(db, id),
+    profile: saved_for(db, id).shown,
     characters: cards.filter(card => card.owner_id == id),
     drawn: gallery.newest_pieces(db, ledger, drawing => drawing.artist_id == id),
   }

@@ -10,6 +10,7 @@ import ./desks
 import ./drawings
 import ./gallery
 import ./hosting
+import ./notices
 import ./people
 import ./profiles
 import ./reset
@@ -44,6 +45,7 @@ pub fn add(edit router: backend.Router) {
   backend.add_sign_out(edit router, database)
   router.background(() => account_mail.send_codes(database))
   router.background(() => account_mail.send_links(database))
+  router.background(() => notices.send_all())
 }
 
 // Says who sent each request.

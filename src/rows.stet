@@ -5,7 +5,7 @@ import ../share/contest { Phase, Setup, Team }
 import ../share/profile { Profile }
 import ../share/sheet { Sheet }
 
-pub data SavedProfile { shown: Profile }
+pub data SavedProfile { shown: Profile = Profile {}, wants_mail: Bool = true }
 
 pub data Battle { host_id: Text, setup: Setup, is_decided: Bool = false }
 

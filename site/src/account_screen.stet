@@ -8,13 +8,21 @@ import ./layout { Field, Shell, TextArea }
 
 view AccountScreen() at "/account" in Shell {
   live saved = await Server.profiles.mine()
-  var is_changed = false
+  live wants_mail = await Server.profiles.wants_mail()
 
   <title>"Your account"</title>
   <h1>"Your account"</h1>
-  <ProfileEditor saved={@saved}/>
+  <div class="with-aside">
+    <div class="panels"><ProfileEditor saved={@saved}/></div>
+    <div class="panels"><MailSwitch is_on={@wants_mail}/><PasswordForm/></div>
+  </div>
+}
+
+view PasswordForm() {
+  var is_changed = false
+
   <form
-    class="card form-card"
+    class="card"
     on.submit={
       @is_changed = false
       await Server.account.change_password(form)
@@ -48,7 +56,7 @@ view ProfileEditor(saved: Profile) {
   var draft = Draft.of(saved)
 
   <form
-    class="card form-card"
+    class="card"
     edits={edit @draft}
     key={1}
     on.submit={
@@ -67,4 +75,20 @@ view ProfileEditor(saved: Profile) {
     </label>
     <footer><button class="primary">"Save profile"</button></footer>
   </form>
+}
+
+view MailSwitch(is_on: Bool) {
+  <div class="card panel">
+    <h2>"Email"</h2>
+    <label>
+      <input
+        type="checkbox"
+        role="switch"
+        checked={is_on}
+        on.change={await Server.profiles.set_wants_mail(checked)}
+      />
+      "Email me about drawings"
+    </label>
+    <p class="muted">"You'll hear when your character is drawn, and of disputes and rulings."</p>
+  </div>
 }
