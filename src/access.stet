@@ -103,6 +103,10 @@ pub fn characters(db: State, _: User, battle_id: Str) -> List<(Text, Character)>
   db.characters.all_with_key(it => it.battle, battle_id).to_list()
 }
 
+pub fn newest_own_characters(db: State, user: User) -> List<Character> {
+  db.characters.all_with_key(it => it.owner_in_any_battle, user.id).reversed().values()
+}
+
 pub fn new_character_refusal(db: State, user: User, now: Moment, battle_id: Str) -> Str? {
   if db.team_of(battle_id, user.id) is none { return no_team }
   if not db.is_open(battle_id, now) { return closed }

@@ -80,6 +80,18 @@ export query one(user: User, db: State, now: Now, id: Text) -> Reference {
   }
 }
 
+// The latest sheet of each character that the user has had in other battles, but not in this one.
+export query favorites(user: User, db: State, battle_id: Text) -> List<Sheet> {
+  own = access.newest_own_characters(db, user)
+  var names = Set.of(own.filter(it => it.battle_id == battle_id).map(it => it.sheet.name))
+  var sheets = List<Sheet>()
+  for character in own {
+    if names.add(character.sheet.name) { sheets.push(character.sheet) }
+  }
+
+  sheets
+}
+
 export mutation add(
   user: User,
   edit db: State,

@@ -2,8 +2,9 @@ import tasks
 import test_tabs { css }
 import server/scenarios { wait }
 import ./account { joined }
+import ./hosting
 import ./main { play }
-import ./scenes { Cast, gather, invent, sheet_for }
+import ./scenes { Cast, gather, invent, sheet_for, spring_swap }
 import ./teams
 
 with scenarios
@@ -113,5 +114,22 @@ test "a player browses the other team's characters first, and can't change them"
     tab.click("Reed")
     expect tab.is_visible("Green, with an acorn for a helmet.")
     expect not tab.is_visible("Edit") and not tab.is_visible("Remove")
+  })
+}
+
+test "an owner brings back their own character from an earlier battle" with test_tabs {
+  play(() => {
+    Cast { battle, hana, ann, bo } = gather()
+    _ = (invent(ann, battle, "Moss"), invent(ann, battle, "Fern"), invent(bo, battle, "Pike"))
+    rematch = hana.send(Server.hosting.open(spring_swap()))
+    ann.send(Server.teams.join(rematch, :blue))
+    _ = invent(ann, rematch, "Fern")
+
+    tab = ann.open_tab("/battles/{rematch}/characters/new")
+    expect tab.texts(css(".favorites button")) == ["Moss"]
+    tab.click("Moss")
+    expect tab.texts(css(".character h3")) == ["Moss"]
+    tab.click("Put them in play")
+    expect bo.send(Server.characters.in_play(rematch)).map(card => card.name) == ["Fern", "Moss"]
   })
 }

@@ -28,12 +28,14 @@ pub data CharacterIndexes {
   battle: store.Index<Text>,
   owner: store.Index<(Text, Text)>,
   in_play: store.Index<(Text, Text)>,
+  owner_in_any_battle: store.Index<Text>,
 }
 
 pub CharacterIndexes is store.Indexes<Text, Character> {
   fn add_keys(edit self, _id: Text, character: Character) {
     @battle.add(character.battle_id)
     @owner.add((character.battle_id, character.owner_id))
+    @owner_in_any_battle.add(character.owner_id)
     if not character.is_retired { @in_play.add((character.battle_id, character.owner_id)) }
   }
 }

@@ -6,27 +6,37 @@ import ../../share/sheet { Sheet, max_colors }
 import ../../src/characters
 import ./battle_layout { BattleLayout }
 import ./layout { Field, TextArea }
+import ./character_parts
 
 view NewCharacterScreen(battle_id: Text) at "/battles/{battle_id}/characters/new" in BattleLayout {
+  live favorites = await Server.characters.favorites(battle_id)
   var draft = Draft<Sheet>.blank()
 
   <title>"A new character"</title>
-  <form
-    class="card form-card"
-    edits={edit @draft}
-    key={battle_id}
-    on.submit={
-      id = await Server.characters.add(battle_id, form)
-      router.push("/battles/{battle_id}/characters/{id}")
-    }
-  >
-    <hgroup>
-      <h2>"A new character"</h2>
-      <p>"Words only. Seeing what others make of them is half the fun."</p>
-    </hgroup>
-    <SheetFields sheet={edit @draft}/>
-    <footer><button class="primary">"Put them in play"</button></footer>
-  </form>
+  <div class="with-aside">
+    <form
+      class="card"
+      edits={edit @draft}
+      key={battle_id}
+      on.submit={
+        id = await Server.characters.add(battle_id, form)
+        router.push("/battles/{battle_id}/characters/{id}")
+      }
+    >
+      <hgroup>
+        <h2>"A new character"</h2>
+        <p>"Words only. Seeing what others make of them is half the fun."</p>
+      </hgroup>
+      <SheetFields sheet={edit @draft}/>
+      <footer><button class="primary">"Put them in play"</button></footer>
+    </form>
+    <aside class="panels">
+      <Preview sheet={@draft}/>
+      if not @favorites.is_empty() {
+        <OldFavorites sheets={@favorites} on.pick={@draft.set(value)}/>
+      }
+    </aside>
+  </div>
 }
 
 view EditCharacterScreen(
@@ -39,22 +49,25 @@ view EditCharacterScreen(
   fn close() { router.push("/battles/{battle_id}/characters/{id}") }
 
   <title>"Edit {@character.sheet.name}"</title>
-  <form
-    class="card form-card"
-    edits={edit @draft}
-    key={id}
-    on.submit={
-      await Server.characters.update(id, form)
-      close()
-    }
-  >
-    <h2>"Edit {@character.sheet.name}"</h2>
-    <SheetFields sheet={edit @draft}/>
-    <footer>
-      <button class="primary">"Save"</button>
-      <button type="button" class="ghost" on.click={close()}>"Cancel"</button>
-    </footer>
-  </form>
+  <div class="with-aside">
+    <form
+      class="card"
+      edits={edit @draft}
+      key={id}
+      on.submit={
+        await Server.characters.update(id, form)
+        close()
+      }
+    >
+      <h2>"Edit {@character.sheet.name}"</h2>
+      <SheetFields sheet={edit @draft}/>
+      <footer>
+        <button class="primary">"Save"</button>
+        <button type="button" class="ghost" on.click={close()}>"Cancel"</button>
+      </footer>
+    </form>
+    <Preview sheet={@draft}/>
+  </div>
 }
 
 view SheetFields(edit sheet: Draft<Sheet>) {
@@ -91,4 +104,24 @@ view SheetFields(edit sheet: Draft<Sheet>) {
       }
     </div>
   </fieldset>
+}
+
+view Preview(sheet: Draft<Sheet>) {
+  <div class="wide-only">
+    <h2 class="eyebrow">"How they'll be listed"</h2>
+    <div class="card character">
+      <character_parts.PaintDabs palette={sheet.palette.value() else []}/>
+      <h3>{sheet.name.value() else "Someone new"}</h3>
+      <p>{sheet.hook.text()}</p>
+    </div>
+  </div>
+}
+
+view OldFavorites(sheets: [Sheet], on.pick: Sheet) {
+  <div class="panel">
+    <h2 class="eyebrow">"Or bring back an old favorite"</h2>
+    <div class="row favorites">
+      for sheet in sheets key sheet.name { <button on.click={on.pick(sheet)}>{sheet.name}</button> }
+    </div>
+  </div>
 }
