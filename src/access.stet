@@ -7,6 +7,7 @@ import calls
 import server/backend { User }
 import server/members { Member }
 import server/private_rows { Private }
+import server/store
 import ../share/artwork { Decision, Status }
 import ../share/sheet { max_characters }
 import ./roles { Role }
@@ -24,8 +25,8 @@ fn forbid(refusal: Str?) {
 // ## Battles
 // Everyone who is signed in may see every battle.
 
-pub fn newest_battles(db: State, _: User) -> List<(Text, Battle)> {
-  db.battles.all().reversed().to_list()
+pub fn newest_battles(db: State, _: User, cursor: Str, count: Int) -> store.Page<(Text, Battle)> {
+  db.battles.all().reversed().page(cursor, count, (id, saved) => some((copy id, copy saved)))
 }
 
 pub fn battle(db: State, _: User, id: Str) -> Battle {

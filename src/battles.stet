@@ -29,7 +29,11 @@ pub data Summary {
   you: You,
 }
 
-pub data Lobby { battles: List<Summary>, may_open: Bool }
+// `older` is what to pass as `before` for the next page, if there is one.
+pub data Lobby { battles: List<Summary>, older: Text?, may_open: Bool }
+
+// Each battle that's listed has its score worked out afresh.
+const battles_per_page = 7
 
 fn your_part(db: State, user: User, now: Moment, id: Str, ledger: Ledger) -> You {
   You {
@@ -56,10 +60,11 @@ fn summarize(db: State, user: User, now: Moment, id: Str, battle: Battle) -> Sum
   }
 }
 
-export query lobby(user: User, db: State, now: Now) -> Lobby {
+export query lobby(user: User, db: State, now: Now, before: Text? = none) -> Lobby {
+  page = access.newest_battles(db, user, before else "", battles_per_page)
   Lobby {
-    battles: access.newest_battles(db, user)
-      .map(((id, battle)) => summarize(db, user, now, id, battle)),
+    battles: page.items.map(((id, battle)) => summarize(db, user, now, id, battle)),
+    older: page.next,
     may_open: access.may_open_battles(user),
   }
 }

@@ -8,8 +8,8 @@ import ../../src/hosting
 import ./battle_parts { Deadline, Lead, SetupFields, Versus, YourPart }
 import ./layout { Empty, Shell }
 
-view LobbyScreen() at "/" in Shell {
-  live lobby = await Server.battles.lobby()
+view LobbyScreen(before: Text? = none) at "/" in Shell {
+  live lobby = await Server.battles.lobby(before)
 
   <title>"Swap Battle"</title>
   <header>
@@ -27,6 +27,10 @@ view LobbyScreen() at "/" in Shell {
   <ul class="tiles large">
     for battle in @lobby.battles { <BattleCard battle={battle}/> }
   </ul>
+  <div class="row">
+    if before is not none { <a href="/">"Newest battles"</a> }
+    if @lobby.older is some(older) { <a class="end" href="/?before={older}">"Older battles"</a> }
+  </div>
 }
 
 view BattleCard(battle: Summary) {
