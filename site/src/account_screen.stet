@@ -7,13 +7,14 @@ import ../../src/profiles
 import ./layout { Field, Shell, TextArea }
 
 view AccountScreen() at "/account" in Shell {
+  live name = await Server.account.my_name()
   live saved = await Server.profiles.mine()
   live wants_mail = await Server.profiles.wants_mail()
 
   <title>"Your account"</title>
   <h1>"Your account"</h1>
   <div class="with-aside">
-    <div class="panels"><ProfileEditor saved={@saved}/></div>
+    <div class="panels"><NameEditor name={@name}/><ProfileEditor saved={@saved}/></div>
     <div class="panels"><MailSwitch is_on={@wants_mail}/><PasswordForm/></div>
   </div>
 }
@@ -49,6 +50,23 @@ view PasswordForm() {
     <p role="status">
       if @is_changed { "Your password has been changed." }
     </p>
+  </form>
+}
+
+view NameEditor(name: account.UserName) {
+  var draft = Draft.of(name)
+
+  <form
+    class="card"
+    edits={edit @draft}
+    key={1}
+    on.submit={
+      await Server.account.rename(form)
+      toasts.show("Saved.", kind: :success)
+    }
+  >
+    <Field label="The name that you sign your work with" value={edit @draft} required/>
+    <button>"Save name"</button>
   </form>
 }
 
