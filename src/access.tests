@@ -1,13 +1,14 @@
-import calls { Seen }
+import calls { Edit, Seen }
 import server/access_test { Customer }
-import server/scenarios { TestClient, anonymous }
+import server/scenarios { Reply, TestClient, anonymous }
 import server/two_worlds
 import ./account { joined, signed_in }
+import ./characters
 import ./decisions { Standing }
 import ./hosting
 import ./main { play }
 import ./people { invited }
-import ./scenes { Cast, draw, gather, invent, player, spring_swap }
+import ./scenes { Cast, decide, draw, gather, invent, player, sheet_for, spring_swap }
 import ./talk
 import ./teams
 
@@ -32,10 +33,10 @@ test "each route keeps users apart" with scenarios {
 test "only staff can tell what a member's email address is" with scenarios {
   set_time_limit(5m)
   two_worlds.run(play, worlds => {
-    (admin, (bo, _)) = (signed_in("admin"), invited("bo"))
+    (admin, di) = (signed_in("admin"), onlooker(gather().battle))
     _ = worlds.secretly_either(
       owner: admin,
-      outsiders: [bo, anonymous()],
+      outsiders: [di, anonymous()],
       () => admin.post_call(Server.people.invite("Ann", "ann@example.com", :member)),
       () => admin.post_call(Server.people.invite("Ann", "amy@example.com", :member)),
     )
@@ -46,13 +47,40 @@ test "another player can't tell that anything was said about a drawing" with sce
   set_time_limit(5m)
   two_worlds.run(play, worlds => {
     Cast { battle, ann, bo, .. } = gather()
-    (id, di) = (draw(bo, invent(ann, battle, "Moss"), :sketch), player("Di", battle, :red))
+    (id, di) = (draw(bo, invent(ann, battle, "Moss"), :sketch), onlooker(battle))
     _ = worlds.secretly(
       owner: ann,
       outsiders: [di, anonymous()],
       () => ann.post_call(Server.talk.send(id, "Is it traced?")),
     )
   })
+}
+
+test "another player can't tell what a withdrawn drawing linked to" with scenarios {
+  set_time_limit(5m)
+  two_worlds.run(play, worlds => {
+    Cast { battle, ann, bo, .. } = gather()
+    (moss, di) = (invent(ann, battle, "Moss"), onlooker(battle))
+    _ = worlds.secretly_either(
+      owner: bo,
+      outsiders: [di],
+      () => post_withdrawal(bo, draw(bo, moss, :sketch, title: "first-try")),
+      () => post_withdrawal(bo, draw(bo, moss, :sketch, title: "other-try")),
+    )
+  })
+}
+
+fn post_withdrawal(artist: TestClient, id: Str) -> Reply {
+  seen = Seen.of(Standing { id, kind: :sketch, status: :pending })
+  artist.post_call(Server.decisions.decide(seen, :withdraw, ""))
+}
+
+// A player who has made the calls that two_worlds can't make up by itself.
+fn onlooker(battle: Str) -> TestClient {
+  di = player("Di", battle, :red)
+  renaming = Edit.of(sheet_for("Dusk"), sheet_for("Dawn"))
+  _ = di.send(Server.characters.update(invent(di, battle, "Dusk"), renaming))
+  di
 }
 
 // List what a lower role may use after `except`, so that a route that's added later is refused too.
@@ -82,17 +110,20 @@ fn set_up_users(name: Str) -> Customer {
 
 // The tests make up their calls from these.
 fn play_a_battle(name: Str, host: TestClient, owner: TestClient, artist: TestClient) {
+  battle = host.send(Server.hosting.open(spring_swap()))
+  owner.send(Server.teams.join(battle, :red))
+  artist.send(Server.teams.join(battle, :blue))
+  ruled_on = draw(owner, invent(artist, battle, "Pike of {name}"), :finished, title: name)
+  decide(host, ruled_on, :turn_down)
+  decide(host, ruled_on, :reclassify)
+  id = draw(artist, invent(owner, battle, "Moss of {name}"), :sketch, title: name)
+  seen = Seen.of(Standing { id, kind: :sketch, status: :pending })
+  owner.send(Server.decisions.decide(seen, :dispute, "That's a toad, says {name}."))
+  decide(owner, draw(owner, invent(artist, battle, "Reed of {name}"), :sketch), :withdraw)
+
   spare_battle = host.send(Server.hosting.open(spring_swap()))
   owner.send(Server.teams.join(spare_battle, :blue))
   owner.send(Server.teams.leave(spare_battle))
   host.send(Server.hosting.close_now(spare_battle))
   host.send(Server.hosting.announce(spare_battle, Seen.of(hosting.Totals { red: 0, blue: 0 })))
-
-  battle = host.send(Server.hosting.open(spring_swap()))
-  owner.send(Server.teams.join(battle, :red))
-  artist.send(Server.teams.join(battle, :blue))
-  _ = draw(owner, invent(artist, battle, "Pike of {name}"), :finished, title: name)
-  id = draw(artist, invent(owner, battle, "Moss of {name}"), :sketch, title: name)
-  seen = Seen.of(Standing { id, kind: :sketch, status: :pending })
-  owner.send(Server.decisions.decide(seen, :dispute, "That's a toad, says {name}."))
 }
