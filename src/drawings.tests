@@ -1,11 +1,13 @@
 import calls { Seen }
+import tasks
 import test_tabs { css }
-import server/scenarios { wait }
+import server/scenarios { becomes_true, wait }
 import ./account { joined }
 import ./characters
 import ./gallery
+import ./hosting
 import ./main { play }
-import ./scenes { Cast, draw, gather, invent, player, sheet_for }
+import ./scenes { Cast, decide, draw, gather, invent, player, sheet_for }
 import ./teams
 
 with scenarios
@@ -45,6 +47,7 @@ test "a character that has been drawn is retired, which makes room for another" 
 }
 
 test "a drawing is logged once, even if the server crashes or its disk fails" {
+  set_time_limit(5m)
   play(() => {
     Cast { battle, ann, bo, .. } = gather()
     logging = Server.drawings.log(invent(ann, battle, "Moss"), :sketch, "https://a.example/", "")
@@ -52,6 +55,29 @@ test "a drawing is logged once, even if the server crashes or its disk fails" {
     _ = simulate(() => same_call.post_call(logging))
     _ = same_call.send(logging)
     expect ann.send(Server.gallery.in_battle(battle)).size == 1
+  })
+}
+
+test "someone who withdraws their only drawing may change teams again" {
+  play(() => {
+    Cast { battle, ann, bo, .. } = gather()
+    decide(bo, draw(bo, invent(ann, battle, "Moss"), :sketch), :withdraw)
+    bo.send(Server.teams.join(battle, :red))
+  })
+}
+
+test "of three artists who log at once, only one is paid as the first" {
+  play(() => {
+    Cast { battle, ann, bo, .. } = gather()
+    moss = invent(ann, battle, "Moss")
+    artists = [bo, player("Cy", battle, :blue), player("Ed", battle, :blue)]
+    simulate(only: [], () => {
+      for id in tasks.map_index(3, i => draw(artists[i], moss, :finished)) {
+        decide(ann, id, :acknowledge)
+      }
+
+      expect ann.send(Server.gallery.in_battle(battle)).map(it => it.points) == [6, 8, 10]
+    })
   })
 }
 
@@ -84,5 +110,19 @@ test "a teammate is warned that it's a gift, and the owner and the host get no f
     expect player("Di", battle, :red).open_tab(moss).has_text(css("form"), "earns no points")
     expect not ann.open_tab(moss).is_visible("Log it")
     expect not hana.open_tab(moss).is_visible("Log it")
+  })
+}
+
+test "an artist whose drawing arrives just after the close is told so" with test_tabs {
+  play(() => {
+    Cast { battle, hana, ann, bo } = gather()
+    tab = bo.open_tab("/battles/{battle}/characters/{invent(ann, battle, "Moss")}")
+    tab.click("Sketch")
+    tab.type("Link to the picture", "https://gallery.example/moss")
+    tab.set_network(:late_request(2s))
+    tab.click("Log it")
+    hana.send(Server.hosting.close_now(battle))
+    expect becomes_true(10s, () => tab.has_text(css("body"), "This battle has closed."))
+    expect ann.send(Server.gallery.in_battle(battle)).is_empty()
   })
 }

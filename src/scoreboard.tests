@@ -1,5 +1,6 @@
 import test_tabs { css }
 import server/scenarios { becomes_true }
+import ./hosting
 import ./main { play }
 import ./scenes { Cast, decide, draw, gather, invent, player }
 
@@ -22,6 +23,7 @@ fn busy_battle() -> Cast {
   decide(hana, draw(ann, reed, :finished), :turn_down)
   decide(di, draw(cy, dusk, :finished), :dispute)
   _ = draw(cy, moss, :finished)
+  _ = draw(di, flint, :sketch)  // a gift, which isn't counted as on the way
   Cast { battle, hana, ann, bo }
 }
 
@@ -31,6 +33,7 @@ test "the scoreboard has the totals, the ranking and who is waiting" with test_t
     expect tab.texts(css(".score")) == ["5", "17"]
     tab.click("Spring Swap")
     expect tab.texts(css(".score")) == ["5", "17"] and tab.is_visible("Herons ahead by 12 points")
+    expect (tab.attribute(css(".rope .team-red"), "style") else "").contains("25%")
 
     rows = tab.texts(css(".ranking tbody tr > *")).chunks(4).map(cells => cells.join(" "))
     expect rows == ["Bo 2 1 13", "Di 1 0 5", "Cy 1 0 4", "Ann 0 3 0", "Ed 0 0 0", "Flo 0 0 0"]
@@ -38,14 +41,14 @@ test "the scoreboard has the totals, the ranking and who is waiting" with test_t
       == ["Flo", "Flint", "Di", "1 on the way", "Dusk"]
     expect tab.texts(css(".waiting.team-blue li :is(strong, small, a)")) == ["Cy", "Reed"]
     expect tab.texts(css(".pieces a"))
-      == ["Moss, by Cy", "Dusk, by Cy", "Flint, by Ann", "Pike, by Di", "Fern, by Bo"]
+      == ["Flint, by Di", "Moss, by Cy", "Dusk, by Cy", "Flint, by Ann", "Pike, by Di"]
     expect tab.texts(css(".how td")).join(" ") == "10 8 6 4 2 1 5 4 3 2 1 1"
   })
 }
 
 test "the neglected characters come first, each with what it would pay" with test_tabs {
   play(() => {
-    Cast { battle, bo, .. } = busy_battle()
+    Cast { battle, hana, bo, .. } = busy_battle()
     tab = bo.open_tab("/battles/{battle}/characters")
     expect tab.texts(css(".character h3")) == ["Flint", "Dusk", "Moss", "Fern"]
     expect tab.texts(css(".price"))
@@ -58,6 +61,8 @@ test "the neglected characters come first, each with what it would pay" with tes
 
     tab.visit("/battles/{battle}/characters?team=blue")
     expect tab.texts(css(".price")) == ["Teammate", "Up to 8 points"]
+    hana.send(Server.hosting.close_now(battle))
+    expect becomes_true(5s, () => tab.count(css(".price")) == 0)
   })
 }
 
@@ -69,5 +74,13 @@ test "an empty scoreboard says so, and follows the battle as it goes" with test_
     expect tab.is_visible("A blank page")
     decide(bo, draw(ann, invent(bo, battle, "Pike"), :sketch), :acknowledge)
     expect becomes_true(5s, () => tab.is_visible("Foxes ahead by 5 points"))
+  })
+}
+
+test "nothing breaks when a player or the host clicks around at random" with test_tabs {
+  set_time_limit(5m)
+  play(() => {
+    Cast { battle, hana, ann, .. } = busy_battle()
+    (if each(true, false) { ann } else { hana }).open_tab("/battles/{battle}").run_random_steps(40)
   })
 }

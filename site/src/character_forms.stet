@@ -6,7 +6,7 @@ import ../../share/sheet { Sheet, max_colors }
 import ../../src/characters
 import ./battle_layout { BattleLayout }
 import ./layout { Field, TextArea }
-import ./character_parts
+import ./character_parts { PaintDabs }
 
 view NewCharacterScreen(battle_id: Text) at "/battles/{battle_id}/characters/new" in BattleLayout {
   live favorites = await Server.characters.favorites(battle_id)
@@ -110,7 +110,7 @@ view Preview(sheet: Draft<Sheet>) {
   <div class="wide-only">
     <h2 class="eyebrow">"How they'll be listed"</h2>
     <div class="card character">
-      <character_parts.PaintDabs palette={sheet.palette.value() else []}/>
+      <PaintDabs palette={sheet.palette.value() else []}/>
       <h3>{sheet.name.value() else "Someone new"}</h3>
       <p>{sheet.hook.text()}</p>
     </div>
