@@ -43,7 +43,7 @@ pub const store_options: saved_state.Options = saved_state.Options {
     token_transport: :cookie,
     names: :confirmed_emails,
     // So that an admin who leaves can be removed by another. Any admin can then demote or disable
-    // the rest, so say that in your README.
+    // the rest.
     top_role: Role.admin.rank(),
   },
 }
@@ -81,6 +81,24 @@ pub State is saved_state.Stored {
       battle_rules.never_backdated(before, after, tx),
     )
     proved require kept_dates
+
+    kept_changes = tx.keeps_rule(
+      "only its host changes a battle, though an admin can hand it over",
+      battle_rules.changed_by_its_host(before, after, tx),
+    )
+    proved require kept_changes
+
+    kept_settled = tx.keeps_rule(
+      "the result waits until the battle has closed and every drawing is settled",
+      battle_rules.decided_when_settled(before, after, tx),
+    )
+    proved require kept_settled
+
+    kept_final = tx.keeps_rule(
+      "a battle and its drawings never change once the result is out",
+      battle_rules.result_is_final(before, after),
+    )
+    proved require kept_final
 
     kept_teams = tx.keeps_rule(
       "people choose their own team, while the battle is open",
@@ -156,24 +174,6 @@ pub State is saved_state.Stored {
       message_rules.added_by_those_involved(before, after, tx),
     )
     proved require kept_messages
-
-    kept_changes = tx.keeps_rule(
-      "only its host changes a battle, though an admin can hand it over",
-      battle_rules.changed_by_its_host(before, after, tx),
-    )
-    proved require kept_changes
-
-    kept_settled = tx.keeps_rule(
-      "the result waits until the battle has closed and every drawing is settled",
-      battle_rules.decided_when_settled(before, after, tx),
-    )
-    proved require kept_settled
-
-    kept_final = tx.keeps_rule(
-      "a battle and its drawings never change once the result is out",
-      battle_rules.result_is_final(before, after),
-    )
-    proved require kept_final
   }
 }
 
@@ -188,6 +188,9 @@ pub fn State.is_decided(self, battle_id: Str) -> Bool {
 }
 
 pub fn State.is_host(self, battle_id: Str, user_id: Str) -> Bool {
+  // Nobody has a host's say in a battle that someone else hosts.
+  claim if result { @battles.row(battle_id)?.host_id == user_id }
+
   @battles.get(battle_id) is some(battle) and battle.host_id == user_id
 }
 
