@@ -17,7 +17,7 @@
 
 ### Battles
 - Only someone whom an admin has made a host, or an admin, opens a battle. They are then its host.
-- Only its host changes a battle. The host or an admin can hand it to another host.
+- Only its host changes a battle. The host or an admin can hand it to another host, who can then read its messages.
 - The host never plays in their own battle.
 - A closing date is never set in the past.
 - Once a battle has closed, nobody joins it, changes team, writes a character or logs a drawing.
@@ -25,10 +25,10 @@
 
 ### Teams and characters
 - An illustrator chooses their own team, and is on just one in each battle.
-- Nobody changes team or leaves while they have a character or a drawing in the battle.
+- Nobody changes team or leaves while they have a character in the battle, even a retired one, or a drawing that they haven't withdrawn.
 - An illustrator has at most five characters in play in a battle.
 - Only its owner writes a character. The owner or the host can take it out of play.
-- A character that has been drawn is never deleted.
+- A character that has been drawn is retired, and never deleted.
 
 ### Drawings
 - Only someone on a team logs a drawing, in their own name, of someone else's character that's in play.
@@ -40,7 +40,7 @@
 ### Points
 - Only an acknowledged drawing earns points, and a drawing for a teammate earns none.
 - A drawing's value depends only on its kind, and on how many acknowledged drawings from opponents were logged before it for the same owner. It's never below 1.
-- The order in which drawings are acknowledged makes no difference to the scores.
+- The order in which drawings are acknowledged makes no difference to the final scores.
 
 ## Other rules that you'd notice
 - A drawing's points go down if one that was logged before it is acknowledged later, and up if the host turns an earlier one down.
@@ -48,3 +48,8 @@
 - Drawings that were logged in time can still be acknowledged, disputed and settled after the closing date.
 - The host can reopen a closed battle by setting a later date, until the result is announced.
 - An owner is emailed when their character is drawn, the host when a drawing is disputed, and an artist when theirs is disputed or ruled on. Anyone can turn that off.
+- Disputing a drawing, turning it down and changing its kind each need a reason, which goes in its messages.
+- An artist can't log the same link twice for one character, unless they withdrew it. A picture of several characters can be logged once for each.
+- The teams needn't be the same size. The smaller is suggested, and the higher total wins. Equal totals are a draw.
+- Someone who loses the role of host still hosts their battles, until those are handed over.
+- A disabled member's characters and points stay. The host can remove the characters, and acknowledge for them.
