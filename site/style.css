@@ -24,10 +24,10 @@ h1, h2, h3, p, dd { overflow-wrap: anywhere }
 .tiles.large { --tile: 26rem }
 .tiles.large > :first-child { grid-column: 1 / -1 }
 .tiles:empty { display: none }
-.tile { position: relative; margin: 0 }
+.tile { position: relative; isolation: isolate; margin: 0 }
 .tile:has(.tile-link:hover) { border-color: var(--foreground) }
 .tile-link { color: inherit; text-decoration: none }
-.tile-link::after { content: ""; position: absolute; inset: 0 }
+.tile-link::after { content: ""; position: absolute; inset: 0; z-index: 2 }
 
 .deadline { display: flex; flex-wrap: wrap; align-items: center; gap: .25rem .9rem; color: var(--muted-foreground) }
 

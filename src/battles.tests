@@ -18,3 +18,15 @@ test "the lobby lists the newest battles first, a page at a time" with scenarios
     expect tab.texts(css(".tile h2")) == ["2", "1"] and not tab.is_visible("Older battles")
   })
 }
+
+test "a click on a battle's score opens it" with scenarios, test_tabs {
+  play(() => {
+    admin = signed_in("admin")
+    battle = admin.send(Server.hosting.open(spring_swap()))
+    tab = admin.open_tab("/")
+    tab.point_at(css(".tile"), 200.0, 150.0)
+    tab.pointer_down()
+    tab.pointer_up()
+    expect tab.address() == "/battles/{battle}"
+  })
+}
