@@ -19,7 +19,12 @@ pub table Status | label: Str {
   withdrawn      | "Withdrawn"
 }
 
-pub fn Status.is_unsettled(self) -> Bool { self is :pending | :disputed }
+pub fn Status.is_unsettled(self) -> Bool {
+  claim result == (self is not :acknowledged | :turned_down | :withdrawn)
+
+  self is :pending | :disputed
+}
+
 pub fn Status.is_dropped(self) -> Bool { self is :turned_down | :withdrawn }
 
 pub type Link = Text

@@ -178,23 +178,31 @@ pub State is saved_state.Stored {
 }
 
 // ## Facts that the rules and the mutations both go by
+// A slip in one would change both alike, so the claims here say what each has to mean.
 
 pub fn State.is_open(self, battle_id: Str, now: Moment) -> Bool {
+  claim if result {
+    @battles.row(battle_id) is some(row) and now < row.setup.closes_at
+  }
+
   @battles.get(battle_id) is some(battle) and battle.phase(now) == :open
 }
 
 pub fn State.is_decided(self, battle_id: Str) -> Bool {
+  claim result == (@battles.row(battle_id)?.is_decided == true)
+
   @battles.get(battle_id) is some(battle) and battle.is_decided
 }
 
 pub fn State.is_host(self, battle_id: Str, user_id: Str) -> Bool {
-  // Nobody has a host's say in a battle that someone else hosts.
   claim if result { @battles.row(battle_id)?.host_id == user_id }
 
   @battles.get(battle_id) is some(battle) and battle.host_id == user_id
 }
 
 pub fn State.team_of(self, battle_id: Str, user_id: Str) -> Team? {
+  claim result == @players.row((battle_id, user_id))?.team
+
   @players.get((battle_id, user_id))?.team
 }
 
