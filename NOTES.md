@@ -33,7 +33,8 @@
 ### Drawings
 - Only someone on a team logs a drawing, in their own name, of someone else's character that's in play.
 - Only the character's owner or the host acknowledges a drawing. Nobody acknowledges their own.
-- An owner can dispute a drawing, but only the host turns one down, changes its kind or reverses a decision.
+- Only the character's owner disputes a drawing, and no drawing goes back to pending.
+- Only the host turns a drawing down, changes its kind or reverses a decision.
 - Only its artist withdraws a drawing, and only before it's settled.
 - A logged drawing is never deleted, and its link and its place in the order never change.
 

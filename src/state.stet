@@ -157,6 +157,12 @@ pub State is saved_state.Stored {
     )
     proved require kept_acknowledging
 
+    kept_disputes = tx.keeps_rule(
+      "only the character's owner disputes a drawing, and none goes back to pending",
+      drawing_rules.disputed_by_its_owner(before, after, tx),
+    )
+    proved require kept_disputes
+
     kept_rulings = tx.keeps_rule(
       "only the host turns a drawing down, changes its kind or reverses a decision",
       drawing_rules.host_has_the_last_word(before, after, tx),

@@ -41,6 +41,15 @@ pub fn acknowledged_by_owner_or_host(before: State, after: State, tx: Tx) -> Boo
   })
 }
 
+// A drawing that went back to pending would drop off the host's list of disputes.
+pub fn disputed_by_its_owner(before: State, after: State, tx: Tx) -> Bool {
+  after.drawings.all_changes(before.drawings, (_, old_drawing, new_drawing) => {
+    (some(was), some(drawing)) = (old_drawing, new_drawing) else return true
+    if drawing.status == was.status { return true }
+    drawing.status != :pending and (drawing.status != :disputed or was.owner_id == tx.user_id)
+  })
+}
+
 // An owner's team gains if a drawing earns less, so an owner can hold one up, but no more.
 pub fn host_has_the_last_word(before: State, after: State, tx: Tx) -> Bool {
   after.drawings.all_changes(before.drawings, (_, old_drawing, new_drawing) => {

@@ -48,7 +48,8 @@ test "only the host turns a drawing down, changes its kind or reverses a decisio
     expect may_set(user_id, :disputed, :turned_down) == is_host
     expect may_set(user_id, :disputed, :acknowledged, kind: :finished) == is_host
     expect may_set(user_id, :turned_down, :acknowledged) == is_host
-    expect may_set(user_id, :acknowledged, :disputed) == is_host
+    expect may_set(user_id, :acknowledged, :turned_down) == is_host
+    expect not may_set(user_id, :acknowledged, :disputed)
   }
 
   expect may_set("ann", :pending, :disputed) and not may_set("di", :pending, :disputed)
@@ -59,4 +60,34 @@ test "only its artist withdraws a drawing, before it's settled, and for good" {
   expect not may_set(each("ann", "hana"), :pending, :withdrawn)
   expect not may_set("bo", :acknowledged, :withdrawn)
   expect not may_set("hana", :withdrawn, :acknowledged)
+}
+
+test "only the character's owner disputes a drawing, and none goes back to pending" {
+  expect may_set("ann", :pending, :disputed)
+  expect not may_set(each("bo", "hana"), :pending, :disputed)
+  expect not may_set(each("ann", "bo", "hana"), :disputed, :pending)
+}
+
+test "the rules together allow these changes of status, and no others" {
+  var allowed = List<Text>()
+  for was in Status.all {
+    for status in Status.all.filter(it => it != was) {
+      people = ["ann", "bo", "di", "hana", ""].filter(user_id => may_set(user_id, was, status))
+      if not people.is_empty() {
+        allowed.push("{was.name} to {status.name}: {people.join(" ")}")
+      }
+    }
+  }
+
+  expect allowed == [
+    "pending to disputed: ann",
+    "pending to acknowledged: ann hana",
+    "pending to turned_down: hana",
+    "pending to withdrawn: bo",
+    "disputed to acknowledged: ann hana",
+    "disputed to turned_down: hana",
+    "disputed to withdrawn: bo",
+    "acknowledged to turned_down: hana",
+    "turned_down to acknowledged: hana",
+  ]
 }
