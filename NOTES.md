@@ -17,7 +17,7 @@
 
 ### Battles
 - Only someone whom an admin has made a host, or an admin, opens a battle. They are then its host.
-- Only its host changes a battle. The host or an admin can hand it to another host, who can then read its messages.
+- Only its host changes a battle. The host or an admin can hand it to another host, who can then read its messages. It's never handed to a member, or to someone who is disabled or hasn't accepted their invitation.
 - The host never plays in their own battle.
 - A closing date is never set in the past.
 - Once a battle has closed, nobody joins it, changes team, writes a character or logs a drawing.

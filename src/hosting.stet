@@ -71,7 +71,7 @@ export mutation hand_over(user: User, edit db: State, edit tx: Tx, id: Text, hos
     fail calls.invalid("Choose a host who isn't playing in this battle.", field: "host_id")
   }
 
-  db.battles.put(id, Battle { ..battle, host_id: successor.id })
+  db.battles.put(id, Battle { ..battle, host_id })
 }
 
 fn check_team_names(setup: Setup) {

@@ -88,6 +88,12 @@ pub State is saved_state.Stored {
     )
     proved require kept_changes
 
+    kept_successors = tx.keeps_rule(
+      "a battle is handed only to a host who can sign in",
+      battle_rules.handed_to_a_host(before, after, tx),
+    )
+    proved require kept_successors
+
     kept_settled = tx.keeps_rule(
       "the result waits until the battle has closed and every drawing is settled",
       battle_rules.decided_when_settled(before, after, tx),

@@ -27,6 +27,16 @@ pub fn changed_by_its_host(before: State, after: State, tx: Tx) -> Bool {
   })
 }
 
+// Someone who loses the role later keeps their battles, so only a change of host is tested.
+pub fn handed_to_a_host(before: State, after: State, tx: Tx) -> Bool {
+  after.battles.all_changes(before.battles, (_, old_battle, new_battle) => {
+    (some(was), some(battle)) = (old_battle, new_battle) else return true
+    if was.host_id == battle.host_id { return true }
+    successor = tx.members.get(battle.host_id) else return false
+    successor.role >= Role.host.rank() and not successor.disabled and not successor.invited
+  })
+}
+
 pub fn decided_when_settled(before: State, after: State, tx: Tx) -> Bool {
   after.battles.all_changes(before.battles, (id, _, new_battle) => {
     battle = new_battle else return true
