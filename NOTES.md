@@ -11,7 +11,7 @@
 - A visitor sees only the sign-in screen.
 - Anyone who is signed in sees every battle, with its teams, characters, drawings and scores.
 - Only its artist, its character's owner and the battle's host see a drawing that was withdrawn or turned down.
-- Only those three read or write the messages about a drawing. A message is never changed.
+- Only those three read or write the messages about a drawing. A message bears its real author's name and time, and is never changed.
 - Only hosts and admins see email addresses.
 - People write only their own profile.
 

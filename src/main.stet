@@ -15,10 +15,14 @@ import server/saved_state
 import ./access
 import ./people
 import ./routes
+import ./rules/message_rules
 import ./state { database }
 
-// Only access.read_message can look inside a saved message.
-claim never uses private_rows.read_as except [access.read_message]
+// Only access.read_message can show what's in a saved message. The rule just checks its signature.
+claim never uses private_rows.read_as except [
+  access.read_message,
+  message_rules.signed_by_its_author,
+]
 
 fn main() {
   system.private_file_modes()  // so that this machine's other users can't read what it saves

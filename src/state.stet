@@ -186,6 +186,12 @@ pub State is saved_state.Stored {
       message_rules.added_by_those_involved(before, after, tx),
     )
     proved require kept_messages
+
+    kept_signatures = tx.keeps_rule(
+      "a message bears its author's name, and the time that it was sent",
+      message_rules.signed_by_its_author(before, after, tx),
+    )
+    proved require kept_signatures
   }
 }
 

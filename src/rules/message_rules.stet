@@ -1,4 +1,5 @@
-// How the messages about a drawing may change. `State.rules` gives this its name.
+// How the messages about a drawing may change. `State.rules` gives each of these its name.
+import server/private_rows
 import server/saved_state { Tx }
 import ../state { State }
 
@@ -10,5 +11,15 @@ pub fn added_by_those_involved(before: State, after: State, tx: Tx) -> Bool {
       or drawing.owner_id == tx.user_id
       or after.is_host(drawing.battle_id, tx.user_id)
     is_involved and message.owner == key.0
+  })
+}
+
+// main.stet lets this look inside a message, so it mustn't return any part of one.
+pub fn signed_by_its_author(before: State, after: State, tx: Tx) -> Bool {
+  after.messages.all_changes(before.messages, (_, _, new_message) => {
+    stored = new_message else return true
+    stored.read(private_rows.read_as(stored.owner)) is some(message)
+      and message.author_id == tx.user_id
+      and message.sent_at == tx.now
   })
 }

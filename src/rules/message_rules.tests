@@ -1,19 +1,31 @@
 import server/private_rows { Private }
 import ../rows { Message }
-import ../state { is_allowed, sample }
+import ../state { closing_time, is_allowed, sample }
 
-fn write(edit db: State, text: Str) {
-  message = Message { author_id: "ann", sent_at: Moment.epoch(), decision: none, text }
-  db.messages.put(("sketch", "1"), Private("sketch", message))
+fn message_by(author_id: Str, text: Str = "Lovely") -> Message {
+  Message { author_id, sent_at: closing_time() - 1h, decision: none, text }
+}
+
+fn write(edit db: State, message: Message, readers_of: Str = "sketch") {
+  db.messages.put(("sketch", "1"), Private(readers_of, message))
 }
 
 test "only the artist, the owner and the host add messages, and nobody changes one" {
   involved = each("ann", "bo", "hana")
-  expect is_allowed(involved, db => write(edit db, "Lovely"))
-  expect not is_allowed("di", db => write(edit db, "Lovely"))
+  expect is_allowed(involved, db => write(edit db, message_by(involved)))
+  expect not is_allowed("di", db => write(edit db, message_by("di")))
+  expect not is_allowed(involved, db => write(edit db, message_by(involved), readers_of: "another"))
 
   var start = sample()
-  write(edit start, "Lovely")
-  expect not is_allowed(involved, starting_from: copy start, db => write(edit db, "Awful"))
+  write(edit start, message_by(involved))
+  rewritten = message_by(involved, text: "Awful")
+  expect not is_allowed(involved, starting_from: copy start, db => write(edit db, rewritten))
   expect not is_allowed(involved, starting_from: start, db => db.messages.remove(("sketch", "1")))
+}
+
+test "a message bears its author's name, and the time that it was sent" {
+  expect not is_allowed(each("bo", "hana"), db => write(edit db, message_by("ann")))
+
+  backdated = Message { ..message_by("ann"), sent_at: closing_time() - 2h }
+  expect not is_allowed("ann", db => write(edit db, backdated))
 }
