@@ -36,6 +36,7 @@
 - Only the character's owner disputes a drawing, and no drawing goes back to pending.
 - Only the host turns a drawing down, changes its kind or reverses a decision.
 - Only its artist withdraws a drawing, and only before it's settled.
+- A new drawing comes after every older one, even if the server's clock has been set back.
 - A logged drawing is never deleted, and its link and its place in the order never change.
 
 ### Points

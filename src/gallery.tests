@@ -1,5 +1,5 @@
 import test_tabs { css }
-import server/scenarios { kill, start }
+import server/scenarios { kill, move_clock, power_loss, start }
 import ./account { joined }
 import ./main { play }
 import ./scenes { Cast, decide, draw, gather, invent, player }
@@ -21,6 +21,29 @@ test "points go by the order of logging and not of acknowledging, even after a r
     expect bo.send(newest_first).map(it => it.points) == [8, 5]
     decide(hana, first, :turn_down)
     expect bo.send(newest_first).map(it => it.points) == [10, 0]
+  })
+}
+
+test "a drawing that's logged after the clock is set back still comes last" {
+  play(() => {
+    Cast { battle, ann, bo, .. } = gather()
+    moss = invent(ann, battle, "Moss")
+    move_clock(2h)
+    first = draw(bo, moss, :sketch)
+    match each("no restart", "a crash", "a power cut") {
+      "no restart" => move_clock(-1h)
+      how => {
+        if how == "a crash" { kill() } else { power_loss() }
+        move_clock(-1h)
+        start([])
+      }
+    }
+
+    second = draw(bo, moss, :finished, title: "two")
+    for id in [second, first] { decide(ann, id, :acknowledge) }
+    pieces = bo.send(Server.gallery.in_battle(battle))
+    expect pieces.map(it => it.id) == [second, first] and pieces.map(it => it.points) == [8, 5]
+    expect pieces[0].logged_at < pieces[1].logged_at
   })
 }
 

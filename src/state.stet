@@ -151,6 +151,12 @@ pub State is saved_state.Stored {
     )
     proved require kept_logging
 
+    // `tx.new_id` promises this in its documentation, but has no claim for a proof to rest on.
+    tx.guard_rule(
+      "a new drawing comes after every older one",
+      drawing_rules.logged_at_the_end(before, after),
+    )
+
     kept_log = tx.keeps_rule(
       "a drawing is never deleted, and only its kind and status change",
       drawing_rules.log_is_kept(before, after),

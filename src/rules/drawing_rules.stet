@@ -24,6 +24,21 @@ fn matches_the_battle(db: State, drawing: Drawing) -> Bool {
     and db.team_of(drawing.battle_id, drawing.artist_id) == drawing.artist_team
 }
 
+// The scores go by the order of the ids, so a lower one would take points from an earlier drawing.
+pub fn logged_at_the_end(before: State, after: State) -> Bool {
+  after.drawings.all_changes(before.drawings, (id, old_drawing, _) => {
+    old_drawing is not none or comes_last(before, id)
+  })
+}
+
+fn comes_last(db: State, id: Text) -> Bool {
+  claim every other: Text {
+    if result and db.drawings.row(other) is not none { other <= id }
+  }
+
+  db.drawings.all().after(id).keys().is_empty()
+}
+
 pub fn log_is_kept(before: State, after: State) -> Bool {
   after.drawings.all_changes(before.drawings, (_, old_drawing, new_drawing) => {
     was = old_drawing else return true

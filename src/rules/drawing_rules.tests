@@ -4,7 +4,7 @@ import ../state { bos_sketch, is_allowed, sample }
 fn log(edit db: State, make_edit: fn(edit Drawing)) {
   var drawing = bos_sketch()
   make_edit(edit drawing)
-  db.drawings.put("new", drawing)
+  db.drawings.put("sketch-2", drawing)
 }
 
 fn change(edit db: State, make_edit: fn(edit Drawing)) {
@@ -21,6 +21,15 @@ test "a player logs their own drawing, of a character in play, while the battle 
   expect not is_allowed("bo", db => log(edit db, it => { it.owner_id = "di" }))
   expect not is_allowed("bo", db => log(edit db, it => { it.owner_team = :blue }))
   expect not is_allowed("bo", db => log(edit db, it => { it.character_id = "nobody" }))
+  expect not is_allowed("bo", db => log(edit db, it => { it.logged_at = it.logged_at - 1s }))
+}
+
+test "a new drawing comes after every older one" {
+  var start = sample()
+  start.drawings.put("sketch-5", bos_sketch())
+  id = each("a-sketch", "sketch-4", "sketch-6")
+  expect is_allowed("bo", starting_from: start, db => db.drawings.put(id, bos_sketch()))
+    == (id == "sketch-6")
 }
 
 test "a drawing is never deleted, and only its kind and status change" {
