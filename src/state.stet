@@ -205,9 +205,8 @@ pub State is saved_state.Stored {
 // A slip in one would change both alike, so the claims here say what each has to mean.
 
 pub fn State.is_open(self, battle_id: Str, now: Moment) -> Bool {
-  claim if result {
-    @battles.row(battle_id) is some(row) and now < row.setup.closes_at
-  }
+  claim result
+    == (@battles.row(battle_id) is some(row) and not row.is_decided and now < row.setup.closes_at)
 
   @battles.get(battle_id) is some(battle) and battle.phase(now) == :open
 }
@@ -219,7 +218,7 @@ pub fn State.is_decided(self, battle_id: Str) -> Bool {
 }
 
 pub fn State.is_host(self, battle_id: Str, user_id: Str) -> Bool {
-  claim if result { @battles.row(battle_id)?.host_id == user_id }
+  claim result == (@battles.row(battle_id)?.host_id == user_id)
 
   @battles.get(battle_id) is some(battle) and battle.host_id == user_id
 }
@@ -230,20 +229,50 @@ pub fn State.team_of(self, battle_id: Str, user_id: Str) -> Team? {
   @players.get((battle_id, user_id))?.team
 }
 
+// An index stops counting here.
+const most_counted = 1 << 50
+
 pub fn State.characters_in_play(self, battle_id: Str, owner_id: Str) -> Int {
+  spec theirs = @characters.contents().filter((_, it) => {
+    it.battle_id == battle_id and it.owner_id == owner_id and not it.is_retired
+  })
+
+  claim result == min(theirs.size(), most_counted)
+
   @characters.count_by(it => it.in_play, (battle_id, owner_id))
 }
 
 // Whether others may have come to rely on which team someone is on.
 pub fn State.is_committed(self, battle_id: Str, user_id: Str) -> Bool {
+  spec has_character = any id: Text {
+    @characters.row(id) is some(row) and row.battle_id == battle_id and row.owner_id == user_id
+  }
+
+  spec has_drawing = any id: Text {
+    @drawings.row(id) is some(row)
+      and row.battle_id == battle_id
+      and row.artist_id == user_id
+      and row.status != :withdrawn
+  }
+
+  claim result == (has_character or has_drawing)
+
   @characters.count_by(it => it.owner, (battle_id, user_id)) > 0
     or @drawings.count_by(it => it.artist, (battle_id, user_id)) > 0
 }
 
 pub fn State.has_been_drawn(self, character_id: Str) -> Bool {
+  claim result == any id: Text { @drawings.row(id)?.character_id == character_id }
+
   @drawings.count_by(it => it.character, character_id) > 0
 }
 
 pub fn State.unsettled_count(self, battle_id: Str) -> Int {
+  spec unsettled = @drawings.contents().filter((_, it) => {
+    it.battle_id == battle_id and it.status is :pending | :disputed
+  })
+
+  claim result == min(unsettled.size(), most_counted)
+
   @drawings.count_by(it => it.unsettled, battle_id)
 }
