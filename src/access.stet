@@ -12,6 +12,7 @@ import ../share/artwork { Decision, Status }
 import ../share/sheet { max_characters }
 import ./roles { Role }
 import ./rows { Battle, Character, Drawing, Message, Player }
+import ./rulebook
 import ./state { State }
 
 const closed = "This battle has closed."
@@ -175,14 +176,31 @@ pub fn is_their_turn(db: State, user: User, saved: Drawing) -> Bool {
   (saved.status, party(db, user, saved)) is (:pending, :owner) | (:disputed, :host)
 }
 
+pub spec fn is_visible(db: State, user_id: Str, saved: Drawing) -> Bool {
+  saved.status is :pending | :disputed | :acknowledged
+    or saved.artist_id == user_id
+    or saved.owner_id == user_id
+    or db.battles.row(saved.battle_id)?.host_id == user_id
+}
+
+pub spec fn visible_part(db: State, user_id: Str, log: [(Text, Drawing)]) -> [(Text, Drawing)] {
+  log.filter(((_, saved)) => is_visible(db, user_id, saved))
+}
+
 // A drawing may have been dropped because its link is spam or worse, so it isn't left on show.
 pub fn may_see(db: State, user: User, saved: Drawing) -> Bool {
+  claim result == is_visible(db, user.id, saved)
+
   not saved.status.is_dropped() or is_involved(db, user, saved)
 }
 
 // A battle's drawings by id, in the order in which they were logged.
 pub fn drawings(db: State, user: User, battle_id: Str) -> List<(Text, Drawing)> {
+  claim result == visible_part(db, user.id, rulebook.log_of(db, battle_id))
+  claim rulebook.is_in_order(result)
+
   log = db.drawings.all_with_key(it => it.battle, battle_id).to_list()
+  proof same_members_sorted(log, rulebook.log_of(db, battle_id), (a, b) => a.0 < b.0)
   log.filter(((_, saved)) => may_see(db, user, saved))
 }
 

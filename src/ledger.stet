@@ -1,13 +1,22 @@
 // A battle's drawings with their scores, and what those add up to.
+part proofs/ledger
+
 import fields
 import server/backend { User }
 import ../share/contest { Team }
 import ./access
 import ./rows { Drawing }
+import ./rulebook
 import ./scoring { Score }
 import ./state { State }
 
 pub data Entry { id: Text, drawing: Drawing, score: Score }
+
+pub spec fn Entry.is_right(self, log: [(Text, Drawing)]) -> Bool {
+  @score.earlier == rulebook.received_before(log, @id, @drawing.owner_id)
+    and @score.worth == rulebook.worth(log, @id, @drawing)
+    and @score.points == rulebook.pay(log, @id, @drawing)
+}
 
 // One illustrator's figures, which leave out gifts. `drawn` and `received` count acknowledged
 // drawings, and `on_the_way` those for them that haven't been settled.
@@ -20,8 +29,20 @@ pub type Ledger { pub readonly entries: List<Entry>, tallies: Map<Text, Tally> }
 
 // The drawings that are hidden from a user never count, so everyone gets the same scores.
 pub fn Ledger.new(db: State, user: User, battle_id: Str) -> Ledger {
+  spec whole_log = rulebook.log_of(db, battle_id)
+  claim result.entries.map(entry => (entry.id, entry.drawing))
+    == access.visible_part(db, user.id, whole_log)
+  claim every entry in result.entries { entry.is_right(whole_log) }
+
   log = access.drawings(db, user, battle_id)
   scores = scoring.score_all(log.map(((_, drawing)) => drawing))
+  prove every i in 0..log.size {
+    scores[i].earlier == rulebook.received_before(whole_log, log[i].0, log[i].1.owner_id)
+  } by {
+    lower_ids_are_in_front(log, i, log[i].1.owner_id)
+    hidden_drawings_lower_nothing(db, user.id, whole_log, log[i].0, log[i].1.owner_id)
+  }
+
   entries =
     List.filled_by(log.size, i => Entry { id: log[i].0, drawing: log[i].1, score: scores[i] })
   Ledger { tallies: add_up(entries), entries }

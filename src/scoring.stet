@@ -1,16 +1,14 @@
 // Works out each drawing's points from a battle's log.
 import ../share/points { value_of }
 import ./rows { Drawing }
+import ./rulebook { earns, is_for_an_opponent, price }
 
 // `earlier` is how many drawings count against this one. It earns its `worth` as `points` while
 // it's acknowledged.
 pub data Score { earlier: Size, worth: Int, points: Int }
 
-// The brief's rule, in the plainest terms.
-spec fn received_by(owner_id: Str, log: [Drawing]) -> Int {
-  log.count(
-    it => it.owner_id == owner_id and it.status == :acknowledged and it.artist_team != it.owner_team
-  )
+pub spec fn received_by(owner_id: Str, log: [Drawing]) -> Int {
+  log.count(it => it.owner_id == owner_id and earns(it))
 }
 
 // Returns a score for each drawing. They have to be in the order in which they were logged.
@@ -34,11 +32,11 @@ pub fn score_all(log: [Drawing]) -> List<Score> {
 }
 
 fn score(drawing: Drawing, earlier: Size) -> Score {
-  spec earns = drawing.status == :acknowledged and drawing.artist_team != drawing.owner_team
-  claim result.points == if earns { value_of(drawing.kind, earlier) } else { 0 }
+  claim result.worth == if is_for_an_opponent(drawing) { price(drawing.kind, earlier) } else { 0 }
+  claim result.points == if earns(drawing) { price(drawing.kind, earlier) } else { 0 }
 
   // Nobody's acknowledged work for an opponent goes unpaid.
-  claim if earns { result.points >= 1 }
+  claim if earns(drawing) { result.points >= 1 }
 
   worth = if drawing.is_gift() { 0 } else { value_of(drawing.kind, earlier) }
   Score { earlier, worth, points: if drawing.status == :acknowledged { worth } else { 0 } }

@@ -1,0 +1,44 @@
+// What each figure in a battle has to be, in the plainest terms. Only claims use this file.
+//
+// It goes by every saved drawing, and has no viewer, index or running total. It shares no helper
+// with the code that it judges, so that one slip can't change both.
+import ../share/artwork { Kind }
+import ./rows { Drawing }
+import ./state { State }
+
+pub spec fn price(kind: Kind, earlier: Int) -> Int {
+  if earlier >= 5 { 1 } else if kind == :sketch { 5 - earlier } else { 10 - 2 * earlier }
+}
+
+pub spec fn is_for_an_opponent(drawing: Drawing) -> Bool {
+  drawing.artist_team != drawing.owner_team
+}
+
+pub spec fn earns(drawing: Drawing) -> Bool {
+  drawing.status == :acknowledged and is_for_an_opponent(drawing)
+}
+
+// A battle's drawings by id. One was logged before another if its id is lower.
+pub spec fn log_of(db: State, battle_id: Str) -> [(Text, Drawing)] {
+  claim is_in_order(result)
+
+  db.drawings.entries().filter(((_, it)) => it.battle_id == battle_id)
+}
+
+pub spec fn is_in_order(log: [(Text, Drawing)]) -> Bool { log.strictly_sorted((a, b) => a.0 < b.0) }
+
+// ## One drawing
+
+pub spec fn received_before(log: [(Text, Drawing)], id: Str, owner_id: Str) -> Int {
+  log.count(((other_id, it)) => other_id < id and it.owner_id == owner_id and earns(it))
+}
+
+// What a drawing would earn if it were acknowledged.
+pub spec fn worth(log: [(Text, Drawing)], id: Str, drawing: Drawing) -> Int {
+  if not is_for_an_opponent(drawing) { return 0 }
+  price(drawing.kind, received_before(log, id, drawing.owner_id))
+}
+
+pub spec fn pay(log: [(Text, Drawing)], id: Str, drawing: Drawing) -> Int {
+  if drawing.status == :acknowledged { worth(log, id, drawing) } else { 0 }
+}
