@@ -24,15 +24,28 @@ pub data Tally { points: Int = 0, drawn: Size = 0, received: Size = 0, on_the_wa
 
 pub Tally is fields.Fields
 
+pub spec fn Tally.is_right(self, log: [(Text, Drawing)], user_id: Str) -> Bool {
+  @points == rulebook.points_of(log, user_id)
+    and @drawn == rulebook.drawn_by(log, user_id)
+    and @received == rulebook.received_by(log, user_id)
+    and @on_the_way == rulebook.on_the_way_to(log, user_id)
+}
+
 // The entries are in the order in which they were logged.
 pub type Ledger { pub readonly entries: List<Entry>, tallies: Map<Text, Tally> }
+
+pub spec fn Ledger.is_right(self, log: [(Text, Drawing)]) -> Bool {
+  (every entry in @entries { entry.is_right(log) })
+    and (every user_id: Text { @tally(user_id).is_right(log, user_id) })
+    and (every team: Team { points_for(team, @entries) == rulebook.total_of(log, team) })
+}
 
 // The drawings that are hidden from a user never count, so everyone gets the same scores.
 pub fn Ledger.new(db: State, user: User, battle_id: Str) -> Ledger {
   spec whole_log = rulebook.log_of(db, battle_id)
   claim result.entries.map(entry => (entry.id, entry.drawing))
     == access.visible_part(db, user.id, whole_log)
-  claim every entry in result.entries { entry.is_right(whole_log) }
+  claim result.is_right(whole_log)
 
   log = access.drawings(db, user, battle_id)
   scores = scoring.score_all(log.map(((_, drawing)) => drawing))
@@ -45,12 +58,47 @@ pub fn Ledger.new(db: State, user: User, battle_id: Str) -> Ledger {
 
   entries =
     List.filled_by(log.size, i => Entry { id: log[i].0, drawing: log[i].1, score: scores[i] })
+  prove every entry in entries { entry.is_right(whole_log) }
+  prove every team: Team {
+    points_for(team, entries) == rulebook.total_of(whole_log, team)
+  } by {
+    total_is_right(db, user.id, whole_log, entries, team)
+  }
+
+  prove every user_id: Text {
+    every tally: Tally {
+      if tally.adds_up(entries, user_id) { tally.is_right(whole_log, user_id) }
+    }
+  } by {
+    tally_is_right(db, user.id, whole_log, entries, user_id, tally)
+  }
+
   Ledger { tallies: add_up(entries), entries }
 }
 
+spec fn Tally.adds_up(self, entries: [Entry], user_id: Str) -> Bool {
+  @points == entries.sum(it => if it.drawing.artist_id == user_id and rulebook.earns(it.drawing) {
+    it.score.points
+  } else {
+    0
+  })
+    and @drawn
+      == entries.count(it => it.drawing.artist_id == user_id and rulebook.earns(it.drawing))
+    and @received
+      == entries.count(it => it.drawing.owner_id == user_id and rulebook.earns(it.drawing))
+    and @on_the_way
+      == entries.count(it => it.drawing.owner_id == user_id and rulebook.may_yet_earn(it.drawing))
+}
+
 fn add_up(entries: [Entry]) -> Map<Text, Tally> {
+  claim every user_id: Text {
+    (result.get(user_id) else Tally {}).adds_up(entries, user_id)
+  }
+
   var tallies = Map<Text, Tally>()
-  for entry in entries {
+  for done, entry in entries {
+    invariant every id: Text { (tallies.get(id) else Tally {}).adds_up(entries[..done], id) }
+
     drawing = entry.drawing
     if drawing.counts() {
       tallies.get_or_insert(drawing.artist_id, Tally {}).points += entry.score.points
@@ -66,6 +114,12 @@ fn add_up(entries: [Entry]) -> Map<Text, Tally> {
 
 pub fn Ledger.tally(self, user_id: Str) -> Tally { @tallies.get(user_id) else Tally {} }
 
+spec fn points_for(team: Team, entries: [Entry]) -> Int {
+  entries.sum(entry => if entry.drawing.artist_team == team { entry.score.points } else { 0 })
+}
+
 pub fn Ledger.team_points(self, team: Team) -> Int {
+  claim result == points_for(team, @entries)
+
   @entries.sum(entry => if entry.drawing.artist_team == team { entry.score.points } else { 0 })
 }

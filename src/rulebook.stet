@@ -3,6 +3,7 @@
 // It goes by every saved drawing, and has no viewer, index or running total. It shares no helper
 // with the code that it judges, so that one slip can't change both.
 import ../share/artwork { Kind }
+import ../share/contest { Team }
 import ./rows { Drawing }
 import ./state { State }
 
@@ -16,6 +17,10 @@ pub spec fn is_for_an_opponent(drawing: Drawing) -> Bool {
 
 pub spec fn earns(drawing: Drawing) -> Bool {
   drawing.status == :acknowledged and is_for_an_opponent(drawing)
+}
+
+pub spec fn may_yet_earn(drawing: Drawing) -> Bool {
+  drawing.status is :pending | :disputed and is_for_an_opponent(drawing)
 }
 
 // A battle's drawings by id. One was logged before another if its id is lower.
@@ -41,4 +46,26 @@ pub spec fn worth(log: [(Text, Drawing)], id: Str, drawing: Drawing) -> Int {
 
 pub spec fn pay(log: [(Text, Drawing)], id: Str, drawing: Drawing) -> Int {
   if drawing.status == :acknowledged { worth(log, id, drawing) } else { 0 }
+}
+
+// ## An illustrator, and a team
+
+pub spec fn points_of(log: [(Text, Drawing)], artist_id: Str) -> Int {
+  log.sum(((id, it)) => if it.artist_id == artist_id { pay(log, id, it) } else { 0 })
+}
+
+pub spec fn drawn_by(log: [(Text, Drawing)], artist_id: Str) -> Int {
+  log.count(((_, it)) => it.artist_id == artist_id and earns(it))
+}
+
+pub spec fn received_by(log: [(Text, Drawing)], owner_id: Str) -> Int {
+  log.count(((_, it)) => it.owner_id == owner_id and earns(it))
+}
+
+pub spec fn on_the_way_to(log: [(Text, Drawing)], owner_id: Str) -> Int {
+  log.count(((_, it)) => it.owner_id == owner_id and may_yet_earn(it))
+}
+
+pub spec fn total_of(log: [(Text, Drawing)], team: Team) -> Int {
+  log.sum(((id, it)) => if it.artist_team == team { pay(log, id, it) } else { 0 })
 }

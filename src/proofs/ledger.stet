@@ -24,3 +24,74 @@ proof fn hidden_drawings_lower_nothing(
   claim rulebook.received_before(access.visible_part(db, user_id, log), id, owner_id)
     == rulebook.received_before(log, id, owner_id)
 }
+
+spec fn are_visible_entries(
+  db: State,
+  viewer_id: Str,
+  log: [(Text, Drawing)],
+  entries: [Entry],
+) -> Bool {
+  entries.map(entry => (entry.id, entry.drawing)) == access.visible_part(db, viewer_id, log)
+    and every entry in entries { entry.is_right(log) }
+}
+
+proof fn total_is_right(
+  db: State,
+  viewer_id: Str,
+  log: [(Text, Drawing)],
+  entries: [Entry],
+  team: Team,
+) {
+  require are_visible_entries(db, viewer_id, log, entries)
+  claim points_for(team, entries) == rulebook.total_of(log, team)
+
+  prove points_for(team, entries) == entries.sum(it => if it.drawing.artist_team == team {
+    rulebook.pay(log, it.id, it.drawing)
+  } else {
+    0
+  })
+
+  prove points_for(team, entries)
+    == entries
+      .map(entry => (entry.id, entry.drawing))
+      .sum(((id, it)) => if it.artist_team == team { rulebook.pay(log, id, it) } else { 0 })
+  prove rulebook.total_of(log, team)
+    == access.visible_part(db, viewer_id, log)
+      .sum(((id, it)) => if it.artist_team == team { rulebook.pay(log, id, it) } else { 0 })
+}
+
+proof fn tally_is_right(
+  db: State,
+  viewer_id: Str,
+  log: [(Text, Drawing)],
+  entries: [Entry],
+  user_id: Str,
+  tally: Tally,
+) {
+  require are_visible_entries(db, viewer_id, log, entries)
+  claim if tally.adds_up(entries, user_id) { tally.is_right(log, user_id) }
+
+  listed = entries.map(entry => (entry.id, entry.drawing))
+  visible = access.visible_part(db, viewer_id, log)
+  if not tally.adds_up(entries, user_id) { return }
+  prove tally.points == entries.sum(it => if it.drawing.artist_id == user_id {
+    rulebook.pay(log, it.id, it.drawing)
+  } else {
+    0
+  })
+
+  prove tally.points
+    == listed.sum(((id, it)) => if it.artist_id == user_id { rulebook.pay(log, id, it) } else { 0 })
+  prove rulebook.points_of(log, user_id) == visible.sum(((id, it)) => if it.artist_id == user_id {
+    rulebook.pay(log, id, it)
+  } else {
+    0
+  })
+
+  prove tally.drawn == rulebook.drawn_by(listed, user_id)
+  prove rulebook.drawn_by(visible, user_id) == rulebook.drawn_by(log, user_id)
+  prove tally.received == rulebook.received_by(listed, user_id)
+  prove rulebook.received_by(visible, user_id) == rulebook.received_by(log, user_id)
+  prove tally.on_the_way == rulebook.on_the_way_to(listed, user_id)
+  prove rulebook.on_the_way_to(visible, user_id) == rulebook.on_the_way_to(log, user_id)
+}
