@@ -5,6 +5,7 @@ import ./access
 import ./account
 import ./ledger { Ledger }
 import ./rows { Battle }
+import ./rulebook
 import ./state { State }
 
 pub data Side { players: Int, points: Int }
@@ -29,6 +30,11 @@ pub data Summary {
   you: You,
 }
 
+spec fn Summary.has_right_totals(self, db: State) -> Bool {
+  log = rulebook.log_of(db, @id)
+  @red.points == rulebook.total_of(log, :red) and @blue.points == rulebook.total_of(log, :blue)
+}
+
 // `older` is what to pass as `before` for the next page, if there is one.
 pub data Lobby { battles: List<Summary>, older: Text?, may_open: Bool }
 
@@ -47,6 +53,8 @@ fn your_part(db: State, user: User, now: Moment, id: Str, ledger: Ledger) -> You
 }
 
 fn summarize(db: State, user: User, now: Moment, id: Str, battle: Battle) -> Summary {
+  claim if succeeds { result.id == id and result.has_right_totals(db) }
+
   teams = access.players(db, user, id).map(((_, player)) => player.team)
   ledger = Ledger(db, user, id)
   Summary {
@@ -61,6 +69,10 @@ fn summarize(db: State, user: User, now: Moment, id: Str, battle: Battle) -> Sum
 }
 
 export query lobby(user: User, db: State, now: Now, before: Text? = none) -> Lobby {
+  claim if succeeds {
+    every battle in result.battles { battle.has_right_totals(db) }
+  }
+
   page = access.newest_battles(db, user, before else "", battles_per_page)
   Lobby {
     battles: page.items.map(((id, battle)) => summarize(db, user, now, id, battle)),
@@ -70,5 +82,7 @@ export query lobby(user: User, db: State, now: Now, before: Text? = none) -> Lob
 }
 
 export query one(user: User, db: State, now: Now, id: Text) -> Summary {
+  claim if succeeds { result.id == id and result.has_right_totals(db) }
+
   summarize(db, user, now, id, access.battle(db, user, id))
 }

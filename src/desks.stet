@@ -14,8 +14,12 @@ pub data News { remark: Remark, piece: Piece }
 const news_count = 8
 
 fn latest_news(db: State, user: User, ledger: Ledger) -> List<News> {
+  proved require every entry in ledger.entries { entry.is_saved_in(db) }
+
   var found = List<(Message, Entry)>()
   for entry in ledger.entries {
+    invariant every (_, earlier) in found { earlier.is_saved_in(db) }
+
     for message in access.messages(db, user, entry.id) {
       if message.author_id != user.id { found.push((message, entry)) }
     }

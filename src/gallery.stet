@@ -7,6 +7,7 @@ import ./access
 import ./account
 import ./ledger { Entry, Ledger }
 import ./rows { Drawing }
+import ./rulebook
 import ./state { State }
 
 // A drawing as it's listed. It earns its `worth` as `points` while it's acknowledged.
@@ -31,7 +32,21 @@ pub data Piece {
 
 pub Piece is fields.Fields
 
+pub spec fn Piece.is_right(self, db: State) -> Bool {
+  drawing = db.drawings.row(@id) else return false
+  log = rulebook.log_of(db, drawing.battle_id)
+  @kind == drawing.kind
+    and @status == drawing.status
+    and @is_gift != rulebook.is_for_an_opponent(drawing)
+    and @worth == rulebook.worth(log, @id, drawing)
+    and @points == rulebook.pay(log, @id, drawing)
+}
+
+// Every query lists its drawings through this, so each has to prove that it has the right scores.
 pub fn Piece.new(db: State, entry: Entry) -> Piece {
+  proved require entry.is_saved_in(db)
+  claim result.id == entry.id and result.is_right(db)
+
   drawing = entry.drawing
   character = db.characters.get(drawing.character_id) else panic("a drawn character is kept")
   Piece {
@@ -55,10 +70,15 @@ pub fn Piece.new(db: State, entry: Entry) -> Piece {
 }
 
 pub fn newest_pieces(db: State, ledger: Ledger, is_wanted: fn(Drawing) -> Bool) -> List<Piece> {
+  proved require every entry in ledger.entries { entry.is_saved_in(db) }
+  claim every piece in result { piece.is_right(db) }
+
   ledger.entries.filter(entry => is_wanted(entry.drawing)).reversed().map(entry => Piece(db, entry))
 }
 
 export query in_battle(user: User, db: State, battle_id: Text) -> List<Piece> {
+  claim succeeds and every piece in result { piece.is_right(db) }
+
   newest_pieces(db, Ledger(db, user, battle_id), _ => true)
 }
 
@@ -79,6 +99,8 @@ pub data Showing {
 }
 
 export query one(user: User, db: State, id: Text) -> Showing {
+  claim if succeeds { result.piece.id == id and result.piece.is_right(db) }
+
   drawing = access.drawing(db, user, id)
   entries = Ledger(db, user, drawing.battle_id).entries
   place = entries.find_where(entry => entry.id == id) else panic("it's in its battle's log")

@@ -7,6 +7,7 @@ import ./access
 import ./account
 import ./ledger { Ledger }
 import ./rows { Battle }
+import ./rulebook
 import ./state { State, database }
 
 export mutation open(user: User, edit db: State, edit tx: Tx, setup: Setup) -> Text {
@@ -45,6 +46,12 @@ pub data Totals { red: Int, blue: Int }
 
 // This can't be undone, so the host announces just the score that they were shown.
 export mutation announce(user: User, edit db: State, now: Now, id: Text, seen: Seen<Totals>) {
+  spec log = rulebook.log_of(old db, id)
+  claim if succeeds {
+    seen.value.red == rulebook.total_of(log, :red)
+      and seen.value.blue == rulebook.total_of(log, :blue)
+  }
+
   battle = access.battle_to_run(db, user, id)
   if battle.phase(now) == :open { fail calls.invalid("The battle is still open.") }
   if db.unsettled_count(id) > 0 { fail calls.invalid("Settle every drawing first.") }

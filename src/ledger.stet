@@ -40,12 +40,17 @@ pub spec fn Ledger.is_right(self, log: [(Text, Drawing)]) -> Bool {
     and (every team: Team { points_for(team, @entries) == rulebook.total_of(log, team) })
 }
 
+pub spec fn Entry.is_saved_in(self, db: State) -> Bool {
+  db.drawings.row(@id) == @drawing and @is_right(rulebook.log_of(db, @drawing.battle_id))
+}
+
 // The drawings that are hidden from a user never count, so everyone gets the same scores.
 pub fn Ledger.new(db: State, user: User, battle_id: Str) -> Ledger {
   spec whole_log = rulebook.log_of(db, battle_id)
   claim result.entries.map(entry => (entry.id, entry.drawing))
     == access.visible_part(db, user.id, whole_log)
   claim result.is_right(whole_log)
+  claim every entry in result.entries { entry.is_saved_in(db) }
 
   log = access.drawings(db, user, battle_id)
   scores = scoring.score_all(log.map(((_, drawing)) => drawing))
