@@ -94,7 +94,20 @@ pub fn check_may_choose_team(db: State, user: User, now: Moment, battle_id: Str)
 
 // The players, by user id.
 pub fn players(db: State, _: User, battle_id: Str) -> List<(Text, Player)> {
-  db.players.all().under(battle_id).map(row => (row.key().1, row.value()))
+  claim every (id, player) in result { db.players.row((battle_id, id)) == player }
+  claim every id: Text {
+    if db.players.row((battle_id, id)) is some(player) { result.has((id, player)) }
+  }
+
+  claim result.all_distinct(((id, _)) => id)
+
+  rows = db.players.all().under(battle_id).to_list()
+  prove every (key, _) in rows { key.0 == battle_id }
+  prove every id: Text {
+    if db.players.row((battle_id, id)) is some(player) { rows.has(((battle_id, id), player)) }
+  }
+
+  rows.map(((key, player)) => (key.1, player))
 }
 
 // ## Characters
@@ -102,6 +115,16 @@ pub fn players(db: State, _: User, battle_id: Str) -> List<(Text, Player)> {
 
 // A battle's characters by id, the oldest first.
 pub fn characters(db: State, _: User, battle_id: Str) -> List<(Text, Character)> {
+  claim every (id, saved) in result {
+    db.characters.row(id) == saved and saved.battle_id == battle_id
+  }
+
+  claim every id: Text {
+    if db.characters.row(id) is some(saved) and saved.battle_id == battle_id {
+      result.has((id, saved))
+    }
+  }
+
   db.characters.all_with_key(it => it.battle, battle_id).to_list()
 }
 

@@ -7,6 +7,7 @@ import ./access
 import ./account
 import ./ledger { Ledger, Tally }
 import ./rows { Character }
+import ./rulebook
 import ./state { State }
 
 // What a character's owner is to the user. To someone who has no team, everyone is `other`.
@@ -26,6 +27,18 @@ pub data Card {
   relation: Relation,
 }
 
+// The page works out a character's price from these two fields.
+pub spec fn Card.is_right(self, db: State, viewer_id: Str) -> Bool {
+  saved = db.characters.row(@id) else return false
+  are_teammates = viewer_id != @owner_id
+    and db.players.row((@battle_id, viewer_id))?.team
+      == db.players.row((@battle_id, @owner_id))?.team
+  @battle_id == saved.battle_id
+    and @owner_id == saved.owner_id
+    and @owner_tally.is_right(rulebook.log_of(db, @battle_id), @owner_id)
+    and (@relation == :teammate) == are_teammates
+}
+
 pub data Reference {
   card: Card,
   sheet: Sheet,
@@ -36,6 +49,10 @@ pub data Reference {
 }
 
 fn card(db: State, user: User, ledger: Ledger, id: Str, character: Character) -> Card {
+  proved require db.characters.row(id) == character
+  proved require ledger.is_right(rulebook.log_of(db, character.battle_id))
+  claim result.id == id and result.is_right(db, user.id)
+
   Character { battle_id, owner_id, sheet, .. } = character
   team = db.team_of(battle_id, owner_id) else panic("an owner can't leave their team")
   Card {
@@ -58,6 +75,17 @@ fn card(db: State, user: User, ledger: Ledger, id: Str, character: Character) ->
 
 // The most neglected come first.
 pub fn cards_in_play(db: State, user: User, ledger: Ledger, battle_id: Str) -> List<Card> {
+  proved require ledger.is_right(rulebook.log_of(db, battle_id))
+  claim every it in result {
+    it.is_right(db, user.id) and rulebook.is_in_play(db, battle_id, it.id)
+  }
+
+  claim every id: Text {
+    if rulebook.is_in_play(db, battle_id, id) {
+      any it in result { it.id == id }
+    }
+  }
+
   access.characters(db, user, battle_id)
     .filter(((_, character)) => not character.is_retired)
     .map(((id, character)) => card(db, user, ledger, id, character))

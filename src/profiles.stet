@@ -38,6 +38,10 @@ pub data Portrait {
 }
 
 export query of_player(user: User, db: State, battle_id: Text, id: Text) -> Portrait {
+  claim if succeeds {
+    result.person.id == id and result.person.is_right(db, battle_id)
+  }
+
   team = db.team_of(battle_id, id) else fail calls.not_found("They aren't in this battle.")
   ledger = Ledger(db, user, battle_id)
   cards = characters.cards_in_play(db, user, ledger, battle_id)

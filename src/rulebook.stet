@@ -69,3 +69,19 @@ pub spec fn on_the_way_to(log: [(Text, Drawing)], owner_id: Str) -> Int {
 pub spec fn total_of(log: [(Text, Drawing)], team: Team) -> Int {
   log.sum(((id, it)) => if it.artist_team == team { pay(log, id, it) } else { 0 })
 }
+
+// ## Who is still waiting
+
+pub spec fn is_in_play(db: State, battle_id: Str, character_id: Str) -> Bool {
+  db.characters.row(character_id) is some(it) and it.battle_id == battle_id and not it.is_retired
+}
+
+pub spec fn is_waiting(db: State, battle_id: Str, user_id: Str) -> Bool {
+  has_character = any id: Text {
+    is_in_play(db, battle_id, id) and db.characters.row(id)?.owner_id == user_id
+  }
+
+  db.players.row((battle_id, user_id)) is not none
+    and has_character
+    and received_by(log_of(db, battle_id), user_id) == 0
+}
