@@ -17,6 +17,15 @@ export mutation log(
   link: Link,
   caption: Caption,
 ) -> Text {
+  // The rules can't see the request, so they wouldn't notice if something else were saved.
+  claim if succeeds {
+    db.drawings.row(result) is some(saved)
+      and saved.character_id == character_id
+      and saved.kind == kind
+      and saved.link == link
+      and saved.caption == caption
+  }
+
   character = access.character_to(:draw, db, user, tx.now, character_id)
   battle_id = character.battle_id
   drawing = Drawing {

@@ -98,12 +98,23 @@ pub data Showing {
   decisions: List<Decision>,
 }
 
+pub spec fn Showing.is_right(self, db: State) -> Bool {
+  drawing = db.drawings.row(@piece.id) else return false
+  log = rulebook.log_of(db, drawing.battle_id)
+  @piece.is_right(db)
+    and @earlier == rulebook.received_before(log, @piece.id, drawing.owner_id)
+    and @unsettled_earlier == rulebook.on_the_way_before(log, @piece.id, drawing.owner_id)
+}
+
 export query one(user: User, db: State, id: Text) -> Showing {
-  claim if succeeds { result.piece.id == id and result.piece.is_right(db) }
+  claim if succeeds { result.piece.id == id and result.is_right(db) }
 
   drawing = access.drawing(db, user, id)
   entries = Ledger(db, user, drawing.battle_id).entries
   place = entries.find_where(entry => entry.id == id) else panic("it's in its battle's log")
+  proof ledger.unsettled_are_in_front(
+    db, user.id, drawing.battle_id, entries, place, drawing.owner_id,
+  )
   Showing {
     piece: Piece(db, entries[place]),
     link: drawing.link,

@@ -38,6 +38,10 @@ pub spec fn received_before(log: [(Text, Drawing)], id: Str, owner_id: Str) -> I
   log.count(((other_id, it)) => other_id < id and it.owner_id == owner_id and earns(it))
 }
 
+pub spec fn on_the_way_before(log: [(Text, Drawing)], id: Str, owner_id: Str) -> Int {
+  log.count(((other_id, it)) => other_id < id and it.owner_id == owner_id and may_yet_earn(it))
+}
+
 // What a drawing would earn if it were acknowledged.
 pub spec fn worth(log: [(Text, Drawing)], id: Str, drawing: Drawing) -> Int {
   if not is_for_an_opponent(drawing) { return 0 }

@@ -95,3 +95,31 @@ proof fn tally_is_right(
   prove tally.on_the_way == rulebook.on_the_way_to(listed, user_id)
   prove rulebook.on_the_way_to(visible, user_id) == rulebook.on_the_way_to(log, user_id)
 }
+
+pub proof fn unsettled_are_in_front(
+  db: State,
+  viewer_id: Str,
+  battle_id: Str,
+  entries: [Entry],
+  at: Int,
+  owner_id: Str,
+) {
+  spec log = rulebook.log_of(db, battle_id)
+
+  require are_visible_entries(db, viewer_id, log, entries), 0 <= at < entries.size
+
+  claim rulebook.on_the_way_before(log, entries[at].id, owner_id) == entries[..at].count(
+    it => it.drawing.owner_id == owner_id and rulebook.may_yet_earn(it.drawing)
+  )
+
+  (id, visible) = (entries[at].id, access.visible_part(db, viewer_id, log))
+  prove rulebook.is_in_order(visible)
+  prove visible[at].0 == id
+  prove rulebook.on_the_way_before(log, id, owner_id)
+    == rulebook.on_the_way_before(visible, id, owner_id)
+  prove visible == visible[..at] + visible[at..]
+  prove rulebook.on_the_way_before(visible[at..], id, owner_id) == 0
+  prove rulebook.on_the_way_before(visible[..at], id, owner_id)
+    == rulebook.on_the_way_to(visible[..at], owner_id)
+  prove visible[..at] == entries[..at].map(entry => (entry.id, entry.drawing))
+}
