@@ -5,6 +5,7 @@ import server/two_worlds
 import ./account { joined, signed_in }
 import ./characters
 import ./decisions { Standing }
+import ./desks
 import ./hosting
 import ./main { play }
 import ./people { invited }
@@ -120,6 +121,11 @@ fn play_a_battle(name: Str, host: TestClient, owner: TestClient, artist: TestCli
   seen = Seen.of(Standing { id, kind: :sketch, status: :pending })
   owner.send(Server.decisions.decide(seen, :dispute, "That's a toad, says {name}."))
   decide(owner, draw(owner, invent(artist, battle, "Reed of {name}"), :sketch), :withdraw)
+
+  // Each try of drawings/log first has `artist` add another character, so they need room for five.
+  for card in artist.send(Server.desks.studio(battle)).characters {
+    artist.send(Server.characters.remove(card.id, Seen.of(sheet_for(card.name))))
+  }
 
   spare_battle = host.send(Server.hosting.open(spring_swap()))
   owner.send(Server.teams.join(spare_battle, :blue))
