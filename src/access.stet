@@ -228,6 +228,14 @@ pub fn drawings(db: State, user: User, battle_id: Str) -> List<(Text, Drawing)> 
 }
 
 pub fn drawing(db: State, user: User, id: Str) -> Drawing {
+  claim succeeds == (db.drawings.row(id) is some(row) and is_visible(db, user.id, row))
+  claim if succeeds { db.drawings.row(id) == result }
+
+  // A hidden drawing can't be told from one that doesn't exist.
+  claim if fails refusal {
+    identical(refusal, calls.not_found("There's no such drawing."))
+  }
+
   if db.drawings.get(id) is some(saved) and may_see(db, user, saved) { return saved }
   fail calls.not_found("There's no such drawing.")
 }

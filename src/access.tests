@@ -2,6 +2,7 @@ import calls { Edit, Seen }
 import server/access_test { Customer }
 import server/scenarios { Reply, TestClient, anonymous }
 import server/two_worlds
+import ../share/artwork { Kind }
 import ./account { joined, signed_in }
 import ./characters
 import ./decisions { Standing }
@@ -12,6 +13,7 @@ import ./people { invited }
 import ./scenes { Cast, decide, draw, gather, invent, player, sheet_for, spring_swap }
 import ./talk
 import ./teams
+import ./drawings
 
 // This fails if a user can see or change what's another's, or use what's only for staff. It finds
 // each export by itself, so whatever the app means to share is listed here.
@@ -69,6 +71,36 @@ test "another player can't tell what a withdrawn drawing linked to" with scenari
       () => post_withdrawal(bo, draw(bo, moss, :sketch, title: "other-try")),
     )
   })
+}
+
+test "neither a player nor the last host can tell what was turned down, or why" with scenarios {
+  set_time_limit(5m)
+  two_worlds.run(play, worlds => {
+    Cast { battle, hana, ann, bo } = gather()
+    (moss, di, (ivo, ivo_id)) =
+      (invent(ann, battle, "Moss"), onlooker(battle), invited("Ivo", :host))
+    hana.send(Server.hosting.hand_over(battle, ivo_id))
+    _ = worlds.secretly_either(
+      owner: bo,
+      outsiders: [di, hana],
+      () => post_turned_down(bo, ivo, moss, :sketch, "spam"),
+      () => post_turned_down(bo, ivo, moss, :finished, "traced"),
+    )
+  })
+}
+
+// Returns the reply that has the drawing's id, so that the outsiders can ask for it.
+fn post_turned_down(
+  artist: TestClient,
+  host: TestClient,
+  character: Str,
+  kind: Kind,
+  word: Str,
+) -> Reply {
+  reply = artist.post_call(Server.drawings.log(character, kind, "https://{word}.example/", word))
+  seen = Seen.of(Standing { id: reply.text_at(""), kind, status: :pending })
+  host.send(Server.decisions.decide(seen, :turn_down, "It's {word}."))
+  reply
 }
 
 fn post_withdrawal(artist: TestClient, id: Str) -> Reply {

@@ -72,12 +72,19 @@ pub fn Piece.new(db: State, entry: Entry) -> Piece {
 pub fn newest_pieces(db: State, ledger: Ledger, is_wanted: fn(Drawing) -> Bool) -> List<Piece> {
   proved require every entry in ledger.entries { entry.is_saved_in(db) }
   claim every piece in result { piece.is_right(db) }
+  claim result.map(piece => piece.id)
+    == ledger.entries.filter(entry => is_wanted(entry.drawing)).map(entry => entry.id).reversed()
 
   ledger.entries.filter(entry => is_wanted(entry.drawing)).reversed().map(entry => Piece(db, entry))
 }
 
 export query in_battle(user: User, db: State, battle_id: Text) -> List<Piece> {
   claim succeeds and every piece in result { piece.is_right(db) }
+  claim succeeds
+    and result.map(piece => piece.id)
+      == access.visible_part(db, user.id, rulebook.log_of(db, battle_id))
+        .map(((id, _)) => id)
+        .reversed()
 
   newest_pieces(db, Ledger(db, user, battle_id), _ => true)
 }

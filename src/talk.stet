@@ -17,6 +17,12 @@ pub fn Remark.new(db: State, message: Message) -> Remark {
 
 // Gives none to someone who isn't part of the conversation.
 export query about(user: User, db: State, drawing_id: Text) -> List<Remark>? {
+  claim (succeeds and result is not none)
+    == (db.drawings.row(drawing_id) is some(row)
+      and (row.artist_id == user.id
+        or row.owner_id == user.id
+        or db.battles.row(row.battle_id)?.host_id == user.id))
+
   if not access.is_involved(db, user, access.drawing(db, user, drawing_id)) { return none }
   access.messages(db, user, drawing_id).map(message => Remark(db, message))
 }
