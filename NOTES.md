@@ -36,12 +36,15 @@
 - Only the character's owner disputes a drawing, and no drawing goes back to pending.
 - Only the host turns a drawing down, changes its kind or reverses a decision.
 - Only its artist withdraws a drawing, and only before it's settled.
+- A drawing's owner is always on the team that it was logged with, and so is its artist unless they've withdrawn it.
 - A new drawing comes after every older one, even if the server's clock has been set back.
 - A logged drawing is never deleted, and its link and its place in the order never change.
 
 ### Points
 - Only an acknowledged drawing earns points, and a drawing for a teammate earns none.
 - A drawing's value depends only on its kind, and on how many acknowledged drawings from opponents were logged before it for the same owner. It's never below 1.
+- Everyone is shown the same scores, whichever drawings are hidden from them.
+- An artist is paid the price or the worth that they were shown, unless an earlier drawing for that owner is acknowledged or turned down afterward, or the host changes their drawing's kind.
 - The order in which drawings are acknowledged makes no difference to the final scores.
 
 ## Other rules that you'd notice

@@ -198,8 +198,30 @@ pub State is saved_state.Stored {
       message_rules.signed_by_its_author(before, after, tx),
     )
     proved require kept_signatures
+
+    // Only the tests that break a rule on purpose skip their proofs.
+    if not tx.skips_proof {
+      proved require if before.has_true_teams() { after.has_true_teams() }
+    }
   }
 }
+
+// The scores go by a drawing's own copy of its owner and of both teams. If that went stale, someone
+// could earn points from a teammate, or for a team that they've left.
+spec fn State.has_true_teams(self) -> Bool {
+  every id: Text {
+    if @drawings.row(id) is some(drawing) {
+      @characters.row(drawing.character_id) is some(character)
+        and character.battle_id == drawing.battle_id
+        and character.owner_id == drawing.owner_id
+        and @players.row((drawing.battle_id, drawing.owner_id))?.team == drawing.owner_team
+        and (drawing.status == :withdrawn
+          or @players.row((drawing.battle_id, drawing.artist_id))?.team == drawing.artist_team)
+    }
+  }
+}
+
+pub proof fn a_new_server_has_true_teams() { claim State {}.has_true_teams() }
 
 // ## Facts that the rules and the mutations both go by
 // A slip in one would change both alike, so the claims here say what each has to mean.
