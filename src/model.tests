@@ -1,0 +1,271 @@
+// Plays long random games on the real exports and on a plain model, which is written from NOTES.md.
+// A server that refused everything would keep every rule, so this also tests what must be allowed.
+import calls { Seen }
+import random
+import server/backend { fake_user }
+import server/saved_state { Tx }
+import ../share/artwork { Decision, Kind, Status }
+import ../share/contest { Team }
+import ./battles
+import ./characters
+import ./decisions { Standing }
+import ./drawings
+import ./gallery
+import ./hosting { Totals }
+import ./rows { Battle }
+import ./scenes { sheet_for, spring_swap }
+import ./scoreboard
+import ./state { State, closing_time }
+import ./teams
+
+// ## The model
+// Characters and drawings go by their places in its lists.
+
+type Move =
+  | join(Team)
+  | leave
+  | invent
+  | remove(character: Int)
+  | draw(character: Int, kind: Kind, link: Int)
+  | decide(drawing: Int, decision: Decision, has_reason: Bool)
+  | close
+  | reopen
+  | announce
+
+data ModelCharacter { id: Text, owner: Text, is_in_play: Bool = true }
+
+data ModelDrawing {
+  id: Text,
+  character: Int,
+  artist: Text,
+  link: Int,
+  kind: Kind,
+  status: Status = :pending,
+}
+
+data Model {
+  id: Text,
+  host: Text,
+  teams: Map<Text, Team> = Map(),
+  characters: List<ModelCharacter> = [],
+  drawings: List<ModelDrawing> = [],
+  is_open: Bool = true,
+  is_decided: Bool = false,
+}
+
+fn Model.owner_of(self, drawing: ModelDrawing) -> Text { @characters[drawing.character].owner }
+
+fn Model.may_choose_team(self, who: Str) -> Bool {
+  has_character = @characters.any(it => it.owner == who and it.is_in_play)
+    or @drawings.any(it => @owner_of(it) == who)
+  has_drawing = @drawings.any(it => it.artist == who and it.status != :withdrawn)
+  @is_open and who != @host and not has_character and not has_drawing
+}
+
+fn Model.may_decide(self, who: Str, drawing: ModelDrawing, decision: Decision) -> Bool {
+  if @is_decided or drawing.status == :withdrawn { return false }
+  (is_owner, is_host) = (who == @owner_of(drawing), who == @host)
+  is_unsettled = drawing.status is :pending | :disputed
+  match decision {
+    :acknowledge => (is_owner and is_unsettled) or (is_host and drawing.status != :acknowledged)
+    :reclassify => is_host
+    :dispute => is_owner and drawing.status == :pending
+    :turn_down => is_host and drawing.status != :turned_down
+    :withdraw => who == drawing.artist and is_unsettled
+  }
+}
+
+fn Model.allows(self, who: Str, move: Move) -> Bool {
+  is_playing = @is_open and @teams.has(who)
+  match move {
+    :join(team) => @teams.get(who) == team or @may_choose_team(who)
+    :leave => @may_choose_team(who)
+    :invent => is_playing and @characters.count(it => it.owner == who and it.is_in_play) < 5
+    :remove(at) => @characters[at].is_in_play and (who == @characters[at].owner or who == @host)
+    :draw(at, _, link) => {
+      is_repeat = @drawings.any(it => {
+        it.character == at and it.artist == who and it.link == link and it.status != :withdrawn
+      })
+
+      is_playing and @characters[at].is_in_play and @characters[at].owner != who and not is_repeat
+    }
+    :decide(at, decision, has_reason) => @may_decide(who, @drawings[at], decision)
+      and (has_reason or decision is :acknowledge | :withdraw)
+    :close | :reopen => who == @host and not @is_decided
+    :announce => who == @host
+      and not @is_decided
+      and not @is_open
+      and not @drawings.any(it => it.status is :pending | :disputed)
+  }
+}
+
+fn Model.apply(edit self, who: Str, move: Move, new_id: Str) {
+  match move {
+    :join(team) => @teams[who] = team
+    :leave => _ = @teams.swap_remove(who)
+    :invent => @characters.push(ModelCharacter { id: new_id, owner: who })
+    :remove(at) => @characters[at].is_in_play = false
+    :draw(character, kind, link) =>
+      @drawings.push(ModelDrawing { id: new_id, character, artist: who, link, kind })
+    :decide(at, :acknowledge, _) => @drawings[at].status = :acknowledged
+    :decide(at, :dispute, _) => @drawings[at].status = :disputed
+    :decide(at, :turn_down, _) => @drawings[at].status = :turned_down
+    :decide(at, :withdraw, _) => @drawings[at].status = :withdrawn
+    :decide(at, :reclassify, _) => {
+      @drawings[at].status = :acknowledged
+      @drawings[at].kind = if @drawings[at].kind == :sketch { :finished } else { :sketch }
+    }
+    :close => @is_open = false
+    :reopen => @is_open = true
+    :announce => @is_decided = true
+  }
+}
+
+// This goes by the teams as they are now, and not as they were when the drawing was logged.
+fn Model.earns(self, drawing: ModelDrawing) -> Bool {
+  drawing.status == :acknowledged and @teams.get(drawing.artist) != @teams.get(@owner_of(drawing))
+}
+
+fn Model.points_for(self, drawing: ModelDrawing) -> Int {
+  theirs = @drawings.filter(it => @earns(it) and @owner_of(it) == @owner_of(drawing))
+  place = theirs.find(drawing) else return 0
+  values = if drawing.kind == :finished { [10, 8, 6, 4, 2, 1] } else { [5, 4, 3, 2, 1, 1] }
+  values[min(place, 5)]
+}
+
+fn Model.points_of(self, who: Str) -> Int {
+  @drawings.filter(it => it.artist == who).sum(it => @points_for(it))
+}
+
+fn Model.total(self, team: Team) -> Int {
+  @teams.keys().filter(who => @teams[who] == team).sum(who => @points_of(who))
+}
+
+fn Model.is_waiting(self, who: Str) -> Bool {
+  @characters.any(it => it.owner == who and it.is_in_play)
+    and not @drawings.any(it => @earns(it) and @owner_of(it) == who)
+}
+
+fn Model.shown_to(self, who: Str) -> List<ModelDrawing> {
+  @drawings.filter(it => {
+    it.status is not :withdrawn | :turned_down or [it.artist, @owner_of(it), @host].has(who)
+  })
+}
+
+// ## The real exports
+
+// Returns the id of the character or the drawing that was added, if any.
+fn send(edit db: State, edit tx: Tx, model: Model, who: Str, move: Move) -> Text {
+  (user, now, battle) = (fake_user(who), tx.now, model.id)
+  match move {
+    :join(team) => teams.join(user, edit db, now, battle, team)
+    :leave => teams.leave(user, edit db, now, battle)
+    :invent => return characters.add(user, edit db, edit tx, battle, sheet_for("Moss"))
+    :remove(at) =>
+      characters.remove(user, edit db, now, model.characters[at].id, Seen.of(sheet_for("Moss")))
+    :draw(at, kind, link) => {
+      character = model.characters[at].id
+      return drawings.log(user, edit db, edit tx, character, kind, "https://a.example/{link}", "")
+    }
+    :decide(at, decision, has_reason) => {
+      ModelDrawing { id, kind, status, .. } = model.drawings[at]
+      (seen, note) =
+        (Seen.of(Standing { id, kind, status }), if has_reason { "Because." } else { " " })
+      decisions.decide(user, edit db, edit tx, seen, decision, note)
+    }
+    :close => hosting.close_now(user, edit db, now, battle)
+    :reopen => {
+      change = calls.Edit.of(battles.one(user, db, now, battle).setup, spring_swap())
+      _ = hosting.update(user, edit db, now, battle, change)
+    }
+    :announce => {
+      totals = Totals { red: model.total(:red), blue: model.total(:blue) }
+      hosting.announce(user, edit db, now, battle, Seen.of(totals))
+    }
+  }
+
+  ""
+}
+
+fn compare(db: State, now: Moment, model: Model, who: Str) {
+  user = fake_user(who)
+  summary = battles.one(user, db, now, model.id)
+  expect (summary.red.points, summary.blue.points) == (model.total(:red), model.total(:blue))
+  expect gallery.in_battle(user, db, model.id).map(it => (it.id, it.kind, it.status, it.points))
+    == model.shown_to(who).reversed().map(it => (it.id, it.kind, it.status, model.points_for(it)))
+
+  (board, players) = (scoreboard.of_battle(user, db, model.id), model.teams.keys().sorted())
+  expect board.ranking.sorted_by(it => it.id).map(it => (it.id, it.team, it.tally.points))
+    == players.map(id => (id, model.teams[id], model.points_of(id)))
+  expect board.waiting.map(it => it.owner.id).sorted() == players.filter(id => model.is_waiting(id))
+}
+
+// ## Random games
+
+const people: [Str] = ["ann", "bo", "cy", "hana", "ivo"]
+
+fn pick<T: Copy>(edit rng: random.Rng, choices: [T]) -> T { choices[rng.below(choices.size)] }
+
+fn random_move(edit rng: random.Rng, model: Model) -> Move {
+  (character_count, drawing_count) = (model.characters.size, model.drawings.size)
+  match rng.below(40) {
+    0 => :close
+    1..=3 => :reopen
+    4 if drawing_count > 5 => :announce
+    5..=6 => :leave
+    7..=10 => :invent
+    11..=12 if character_count > 0 => :remove(rng.below(character_count))
+    13..=21 if character_count > 0 =>
+      :draw(rng.below(character_count), pick(edit rng, Kind.all), rng.below(2))
+    22..=36 if drawing_count > 0 =>
+      :decide(rng.below(drawing_count), pick(edit rng, Decision.all), rng.below(4) > 0)
+    else => :join(pick(edit rng, Team.all))
+  }
+}
+
+fn play_move(edit db: State, edit tx: Tx, edit model: Model, who: Str, move: Move) {
+  saved_state.act_as(edit tx, who)
+  new_id = send(edit db, edit tx, model, who, move) catch _ {
+    expect not model.allows(who, move)
+    return
+  }
+
+  expect model.allows(who, move)
+  model.apply(who, move, new_id)
+}
+
+// Each battle's host may play in the other.
+test "two battles allow, refuse and score just as the model does" (seed: Int) {
+  set_time_limit(2m)
+  var rng = random.new(seed), db = State {}, tx = saved_state.fake_tx("", closing_time() - 1h)
+  var models = [Model { id: "spring", host: "hana" }, Model { id: "spring-2", host: "ivo" }]
+  for model in models {
+    db.battles.put(model.id, Battle { host_id: model.host, setup: spring_swap() })
+  }
+
+  for turn in 0..1_000 {
+    edit model = models[rng.below(2)]
+    (who, move) = (pick(edit rng, people), random_move(edit rng, model))
+    play_move(edit db, edit tx, edit model, who, move)
+    if turn % 20 == 0 { compare(db, tx.now, model, pick(edit rng, people)) }
+  }
+
+  // Random moves seldom settle every drawing, so the host does that, and announces the result.
+  for edit model in models {
+    host = copy model.host
+    for at in 0..model.drawings.size {
+      play_move(edit db, edit tx, edit model, host, :decide(at, :acknowledge, false))
+    }
+
+    for move in [Move.close, :announce] { play_move(edit db, edit tx, edit model, host, move) }
+    expect model.is_decided
+    for who in people {
+      for _ in 0..10 {
+        move = random_move(edit rng, model)
+        play_move(edit db, edit tx, edit model, who, move)
+      }
+
+      compare(db, tx.now, model, who)
+    }
+  }
+}
