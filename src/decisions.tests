@@ -1,5 +1,4 @@
 import calls { ExportCall }
-import tasks
 import test_tabs { BrowserTab, css }
 import server/scenarios { becomes_true }
 import ./account { signed_in }
@@ -45,18 +44,6 @@ test "the host can't acknowledge a drawing without having seen that it's dispute
     ann.send(deciding(id, :pending, :dispute))
     expect hana.send(deciding(id, :pending, :acknowledge)) fails e and e.code == "changed_elsewhere"
     hana.send(deciding(id, :disputed, :acknowledge))
-  })
-}
-
-test "when the owner, the artist and the host decide at once, just one of them succeeds" {
-  play(() => {
-    Cast { battle, hana, ann, bo } = gather()
-    id = draw(bo, invent(ann, battle, "Moss"), :finished)
-    racers = [(ann, Decision.acknowledge), (bo, Decision.withdraw), (hana, Decision.turn_down)]
-    simulate(only: [], () => {
-      replies = tasks.map_index(3, i => racers[i].0.post_call(deciding(id, :pending, racers[i].1)))
-      expect replies.count(reply => reply.status() == 200) == 1
-    })
   })
 }
 

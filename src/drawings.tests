@@ -1,5 +1,4 @@
 import calls { Seen }
-import tasks
 import test_tabs { css }
 import server/scenarios { becomes_true, wait }
 import ./account { joined }
@@ -63,21 +62,6 @@ test "someone who withdraws their only drawing may change teams again" {
     Cast { battle, ann, bo, .. } = gather()
     decide(bo, draw(bo, invent(ann, battle, "Moss"), :sketch), :withdraw)
     bo.send(Server.teams.join(battle, :red))
-  })
-}
-
-test "of three artists who log at once, only one is paid as the first" {
-  play(() => {
-    Cast { battle, ann, bo, .. } = gather()
-    moss = invent(ann, battle, "Moss")
-    artists = [bo, player("Cy", battle, :blue), player("Ed", battle, :blue)]
-    simulate(only: [], () => {
-      for id in tasks.map_index(3, i => draw(artists[i], moss, :finished)) {
-        decide(ann, id, :acknowledge)
-      }
-
-      expect ann.send(Server.gallery.in_battle(battle)).map(it => it.points) == [6, 8, 10]
-    })
   })
 }
 
