@@ -1,8 +1,9 @@
 #!/usr/bin/env python3
-"""Plays a battle of 3,000 drawings on the built server, and checks the score against a plain model.
+"""Plays a battle of 3,000 drawings on the built server, and checks it against a plain model.
 
-The drawings are settled in a shuffled order, by several callers at once, and the server is killed
-and started again before the score is read.
+Owners, artists and the host decide on the drawings in a shuffled order, several at once, and the
+server is killed and started again. Then the host and each player have to be shown the model's
+totals, tallies and waiting list, and its points for every drawing that they may see.
 """
 import contextlib
 import email
@@ -18,9 +19,38 @@ import urllib.error
 import urllib.request
 from concurrent.futures import ThreadPoolExecutor
 from datetime import datetime, timedelta, timezone
+from types import SimpleNamespace
 
 PLAYERS, DRAWINGS = 8, 3_000
 VALUES = {"finished": [10, 8, 6, 4, 2], "sketch": [5, 4, 3, 2, 1]}
+STATUS_AFTER = {
+    "acknowledge": "acknowledged",
+    "reclassify": "acknowledged",
+    "dispute": "disputed",
+    "turn_down": "turned_down",
+    "withdraw": "withdrawn",
+}
+
+# What may become of a drawing, as who decides what.
+ACKNOWLEDGED_FATES = [
+    [("owner", "acknowledge")],
+    [("host", "acknowledge")],
+    [("owner", "dispute"), ("owner", "acknowledge")],
+    [("owner", "dispute"), ("host", "acknowledge")],
+    [("owner", "dispute"), ("host", "reclassify")],
+    [("owner", "acknowledge"), ("host", "reclassify"), ("host", "reclassify")],
+    [("host", "turn_down"), ("host", "acknowledge")],
+    [("host", "turn_down"), ("host", "reclassify")],
+]
+OTHER_FATES = [
+    [],
+    [("owner", "dispute")],
+    [("artist", "withdraw")],
+    [("owner", "dispute"), ("artist", "withdraw")],
+    [("owner", "dispute"), ("host", "turn_down")],
+    [("owner", "acknowledge"), ("host", "turn_down")],
+]
+
 URL, PASSWORD = os.environ["URL"].rstrip("/"), "a-long-password"
 inbox = queue.Queue()
 
@@ -89,7 +119,8 @@ def signed_in_admin():
 
 def new_player(number, battle):
     player = Person()
-    details = {"name": f"Player {number}", "email": f"p{number}@example.com", "password": PASSWORD}
+    player.name = f"Player {number}"
+    details = {"name": player.name, "email": f"p{number}@example.com", "password": PASSWORD}
     player.call("account/join", **details)
     player.call("account/join", **details, code=inbox.get(timeout=60).split()[0].decode())
     player.team = "red" if number % 2 else "blue"
@@ -104,25 +135,42 @@ def log_drawing(number, players):
     kind = random.choice(list(VALUES))
     link = f"https://gallery.example/{number}"
     drawing_id = artist.call("drawings/log", character_id=owner.character, kind=kind, link=link, caption="")
-    decision = random.choice(["acknowledge", "acknowledge", "dispute", "withdraw"])
-    return {"id": drawing_id, "artist": artist, "owner": owner, "kind": kind, "decision": decision}
+    is_gift = artist.team == owner.team
+
+    # Only gifts are acknowledged for the first two players, so they stay on the waiting list.
+    is_neglected = owner in players[:2] and not is_gift
+    fate = random.choice(OTHER_FATES if is_neglected else ACKNOWLEDGED_FATES + OTHER_FATES)
+    return SimpleNamespace(
+        id=drawing_id, artist=artist, owner=owner, is_gift=is_gift, kind=kind, status="pending", fate=fate
+    )
 
 
-def settle(drawing):
-    decider = drawing["artist" if drawing["decision"] == "withdraw" else "owner"]
-    seen = {"id": drawing["id"], "kind": drawing["kind"], "status": "pending"}
-    decider.call("decisions/decide", seen=seen, decision=drawing["decision"], note="Because.")
+def settle(drawing, host):
+    people = {"artist": drawing.artist, "owner": drawing.owner, "host": host}
+    for who, decision in drawing.fate:
+        seen = {"id": drawing.id, "kind": drawing.kind, "status": drawing.status}
+        people[who].call("decisions/decide", seen=seen, decision=decision, note="Because.")
+        drawing.status = STATUS_AFTER[decision]
+        if decision == "reclassify":
+            drawing.kind = "sketch" if drawing.kind == "finished" else "finished"
 
 
-def expected_score(drawings):
-    score, received = {"red": 0, "blue": 0}, {}
+def score(players, drawings):
+    """Gives each drawing its `points`, and each player their `tally`."""
+    for player in players:
+        player.tally = {"points": 0, "drawn": 0, "received": 0, "on_the_way": 0}
     for drawing in drawings:
-        artist, owner = drawing["artist"], drawing["owner"]
-        if drawing["decision"] == "acknowledge" and artist.team != owner.team:
-            earlier = received.get(owner, 0)
-            score[artist.team] += VALUES[drawing["kind"]][earlier] if earlier < 5 else 1
-            received[owner] = earlier + 1
-    return score
+        drawing.points = 0
+        if drawing.is_gift:
+            continue
+        if drawing.status == "acknowledged":
+            earlier = drawing.owner.tally["received"]
+            drawing.points = VALUES[drawing.kind][earlier] if earlier < 5 else 1
+            drawing.artist.tally["points"] += drawing.points
+            drawing.artist.tally["drawn"] += 1
+            drawing.owner.tally["received"] += 1
+        elif drawing.status in ("pending", "disputed"):
+            drawing.owner.tally["on_the_way"] += 1
 
 
 def play(host):
@@ -132,8 +180,8 @@ def play(host):
     players = [new_player(number, battle) for number in range(PLAYERS)]
     drawings = [log_drawing(number, players) for number in range(DRAWINGS)]
     with ThreadPoolExecutor(4) as callers:
-        list(callers.map(settle, random.sample(drawings, len(drawings))))
-    return battle, expected_score(drawings)
+        list(callers.map(lambda drawing: settle(drawing, host), random.sample(drawings, len(drawings))))
+    return battle, players, drawings
 
 
 def timed(person, export, **arguments):
@@ -143,18 +191,51 @@ def timed(person, export, **arguments):
     return result
 
 
+def expect(what, shown, expected):
+    assert shown == expected, f"{what}: the server says {shown}, and the model says {expected}"
+
+
+def check_scoreboard(viewer, battle, players):
+    summary = viewer.call("battles/one", id=battle)
+    for team in ["red", "blue"]:
+        expect(team, summary[team]["points"], sum(it.tally["points"] for it in players if it.team == team))
+
+    board = viewer.call("scoreboard/of_battle", battle_id=battle)
+    tallies = {it["name"]: it["tally"] for it in board["ranking"]}
+    expect("tallies", tallies, {it.name: it.tally for it in players})
+    ranked = [it["tally"]["points"] for it in board["ranking"]]
+    expect("ranking", ranked, sorted((it.tally["points"] for it in players), reverse=True))
+    waiting = sorted(it["owner"]["name"] for it in board["waiting"])
+    expect("waiting", waiting, [it.name for it in players[:2]])
+
+
+def check_gallery(viewer, battle, drawings, is_host):
+    visible = [
+        it
+        for it in drawings
+        if is_host or viewer in (it.artist, it.owner) or it.status not in ("withdrawn", "turned_down")
+    ]
+    pieces = viewer.call("gallery/in_battle", battle_id=battle)
+    expect("number of drawings", len(pieces), len(visible))
+    for piece, drawing in zip(pieces, reversed(visible)):
+        for field in ["id", "kind", "status", "points"]:
+            expect(f"{field} of {drawing.id}", piece[field], getattr(drawing, field))
+
+
 def main():
     random.seed(1)
     relay = socketserver.ThreadingTCPServer(("127.0.0.1", 0), MailRelay)
     threading.Thread(target=relay.serve_forever, daemon=True).start()
     with running_server(relay.server_address[1]) as host:
-        battle, expected = play(host)
+        battle, players, drawings = play(host)
+    score(players, drawings)
     with running_server(relay.server_address[1]) as host:
-        summary = timed(host, "battles/one", id=battle)
+        timed(host, "battles/one", id=battle)
         for export in ["scoreboard/of_battle", "gallery/in_battle", "desks/host_desk"]:
             timed(host, export, battle_id=battle)
-    score = {team: summary[team]["points"] for team in expected}
-    assert score == expected, f"the server says {score}, and the model says {expected}"
+        for viewer in [host, *players]:
+            check_scoreboard(viewer, battle, players)
+            check_gallery(viewer, battle, drawings, is_host=viewer is host)
 
 
 main()
