@@ -1,5 +1,5 @@
 // People who act on the same thing at the same moment.
-import calls { ExportCall, Seen }
+import calls { Edit, ExportCall, Seen }
 import tasks
 import server/scenarios { Call, Reply }
 import ../share/artwork { Decision, Status }
@@ -12,7 +12,7 @@ import ./gallery
 import ./hosting { Totals }
 import ./main { play }
 import ./people { invited }
-import ./scenes { Cast, decide, draw, gather, invent, player, sheet_for }
+import ./scenes { Cast, decide, draw, gather, invent, player, sheet_for, spring_swap }
 import ./talk
 import ./teams
 
@@ -96,26 +96,31 @@ test "someone who joins a team as they're handed the battle ends up as a player 
     won = successes(race([
       ivo.new_call(Server.teams.join(battle, :red)),
       hana.new_call(Server.hosting.hand_over(battle, ivo_id)),
+      ivo.new_call(Server.characters.add(battle, sheet_for("Ivy"))),
     ]))
 
     part = ivo.send(Server.battles.one(battle)).you
-    expect won[0] != won[1] and won == [part.team == :red, part.is_host]
+    has_character = ivo.send(Server.characters.in_play(battle)).size == 1
+    expect won == [part.team == :red, part.is_host, has_character]
+    expect (won[0], won[1], won[2]) is (true, false, _) | (false, true, false)
   })
 }
 
-test "a ruling can't slip in under the announcement of the result" {
+test "neither a ruling nor a later date slips in under the announcement of the result" {
   play(() => {
     Cast { battle, hana, ann, bo } = gather()
     id = draw(bo, invent(ann, battle, "Moss"), :finished)
     decide(ann, id, :acknowledge)
     hana.send(Server.hosting.close_now(battle))
+    reopening = Edit.of(hana.send(Server.battles.one(battle)).setup, spring_swap())
     won = successes(race([
       hana.new_call(Server.hosting.announce(battle, Seen.of(Totals { red: 0, blue: 10 }))),
       hana.new_call(deciding(id, :acknowledged, :turn_down)),
+      hana.new_call(Server.hosting.update(battle, reopening)),
     ]))
 
     summary = ann.send(Server.battles.one(battle))
-    expect (won[0], won[1], summary.phase, summary.blue.points) is (true, false, :decided, 10)
-      | (false, true, :closed, 0)
+    expect won == [true, false, false] or won == [false, true, true]
+    expect (won[0], summary.phase, summary.blue.points) is (true, :decided, 10) | (false, :open, 0)
   })
 }
