@@ -1,7 +1,11 @@
 import test_tabs
 import server/scenarios { Checkpoint, checkpoint, last_as_reply, wait }
+import ./battles
 import ./main { play }
-import ./scenes { Cast, decide, draw, gather, invent }
+import ./people { invited }
+import ./scenes { Cast, decide, draw, gather, invent, player }
+import ./talk
+import ./teams
 
 with scenarios
 
@@ -34,5 +38,41 @@ test "someone who turns email off gets none" with test_tabs {
     since = checkpoint()
     _ = draw(bo, invent(ann, battle, "Moss"), :finished)
     expect mail_counts(since) == [0, 0, 0]
+  })
+}
+
+test "no email and no log has the text of a message" {
+  play(() => {
+    Cast { battle, hana, ann, bo } = gather()
+    since = checkpoint()
+    id = draw(bo, invent(ann, battle, "Mossbeard"), :finished)
+    decide(ann, id, :dispute)
+    bo.send(Server.talk.send(id, "He is slouching"))
+    expect player("Di", battle, :red).send(Server.talk.send(id, "He is slouching")) fails e
+      and e.kind is :forbidden
+    decide(hana, id, :turn_down)
+    wait(1m)
+
+    expect since.places_reached("Mossbeard").size == 3
+    for text in ["Because.", "He is slouching"] { expect since.places_reached(text).is_empty() }
+  })
+}
+
+test "a disabled member gets no email, but keeps their points, and can still be drawn for" {
+  play(() => {
+    Cast { battle, hana, bo, .. } = gather()
+    (di, di_id) = invited("Di")
+    di.send(Server.teams.join(battle, :red))
+    dusk = invent(di, battle, "Dusk")
+    decide(bo, draw(di, invent(bo, battle, "Pike"), :sketch), :acknowledge)
+    is_disabled = each(false, true)
+    if is_disabled { hana.send(Server.people.set_disabled(di_id, true)) }
+
+    since = checkpoint()
+    decide(hana, draw(bo, dusk, :finished), :acknowledge)
+    wait(1m)
+    expect since.outgoing_calls("MAIL di@example.com").size == if is_disabled { 0 } else { 1 }
+    summary = bo.send(Server.battles.one(battle))
+    expect summary.red.points == 5 and summary.blue.points == 10
   })
 }
