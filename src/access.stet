@@ -103,9 +103,6 @@ pub fn players(db: State, _: User, battle_id: Str) -> List<(Text, Player)> {
 
   rows = db.players.all().under(battle_id).to_list()
   prove every (key, _) in rows { key.0 == battle_id }
-  prove every id: Text {
-    if db.players.row((battle_id, id)) is some(player) { rows.has(((battle_id, id), player)) }
-  }
 
   rows.map(((key, player)) => (key.1, player))
 }

@@ -3,7 +3,6 @@ import calls { Edit, ExportCall, Seen }
 import tasks
 import server/scenarios { Call, Reply }
 import ../share/artwork { Decision, Status }
-import ./account { signed_in }
 import ./battles
 import ./characters
 import ./decisions { Standing }

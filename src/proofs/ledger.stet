@@ -7,11 +7,8 @@ proof fn lower_ids_are_in_front(log: [(Text, Drawing)], at: Int, owner_id: Str) 
   claim rulebook.received_before(log, log[at].0, owner_id)
     == scoring.received_by(owner_id, log.map(((_, drawing)) => drawing)[..at])
 
-  prove log == log[..at] + log[at..]
+  // None from here on has a lower id.
   prove rulebook.received_before(log[at..], log[at].0, owner_id) == 0
-  prove rulebook.received_before(log[..at], log[at].0, owner_id)
-    == log[..at].count(((_, it)) => it.owner_id == owner_id and rulebook.earns(it))
-  prove log.map(((_, drawing)) => drawing)[..at] == log[..at].map(((_, drawing)) => drawing)
 }
 
 proof fn hidden_drawings_lower_nothing(
@@ -35,6 +32,7 @@ spec fn are_visible_entries(
     and every entry in entries { entry.is_right(log) }
 }
 
+// In this lemma and the next two, the hidden drawings add nothing, since they earn nothing.
 proof fn total_is_right(
   db: State,
   viewer_id: Str,
@@ -45,16 +43,6 @@ proof fn total_is_right(
   require are_visible_entries(db, viewer_id, log, entries)
   claim points_for(team, entries) == rulebook.total_of(log, team)
 
-  prove points_for(team, entries) == entries.sum(it => if it.drawing.artist_team == team {
-    rulebook.pay(log, it.id, it.drawing)
-  } else {
-    0
-  })
-
-  prove points_for(team, entries)
-    == entries
-      .map(entry => (entry.id, entry.drawing))
-      .sum(((id, it)) => if it.artist_team == team { rulebook.pay(log, id, it) } else { 0 })
   prove rulebook.total_of(log, team)
     == access.visible_part(db, viewer_id, log)
       .sum(((id, it)) => if it.artist_team == team { rulebook.pay(log, id, it) } else { 0 })
@@ -117,9 +105,6 @@ pub proof fn unsettled_are_in_front(
   prove visible[at].0 == id
   prove rulebook.on_the_way_before(log, id, owner_id)
     == rulebook.on_the_way_before(visible, id, owner_id)
-  prove visible == visible[..at] + visible[at..]
   prove rulebook.on_the_way_before(visible[at..], id, owner_id) == 0
-  prove rulebook.on_the_way_before(visible[..at], id, owner_id)
-    == rulebook.on_the_way_to(visible[..at], owner_id)
   prove visible[..at] == entries[..at].map(entry => (entry.id, entry.drawing))
 }

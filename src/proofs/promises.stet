@@ -18,8 +18,6 @@ proof fn none_stops_counting(then: State, later: State, id: Str, drawing: Drawin
   prove every (other, _) in fewer {
     later.drawings.row(other) is some(row) and more.has((other, row))
   } by {
-    prove rival_status(then, other, drawing) == :acknowledged
-    prove rival_status(later, other, drawing) == :acknowledged
     is_in_its_log(later, other)
   }
 
@@ -47,7 +45,6 @@ proof fn only_the_unsettled_start_counting(then: State, later: State, id: Str, d
     then.drawings.row(other) is some(row) and more.has((other, row))
   } by {
     prove rival_status(later, other, drawing) == :acknowledged
-    prove rival_status(then, other, drawing) is some(:pending | :disputed | :acknowledged)
     is_in_its_log(then, other)
   }
 
