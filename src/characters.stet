@@ -93,10 +93,14 @@ pub fn cards_in_play(db: State, user: User, ledger: Ledger, battle_id: Str) -> L
 }
 
 export query in_play(user: User, db: State, battle_id: Text) -> List<Card> {
+  claim succeeds and every it in result { it.is_right(db, user.id) }
+
   cards_in_play(db, user, Ledger(db, user, battle_id), battle_id)
 }
 
 export query one(user: User, db: State, now: Now, id: Text) -> Reference {
+  claim if succeeds { result.card.id == id and result.card.is_right(db, user.id) }
+
   character = access.character(db, user, id)
   Reference {
     card: card(db, user, Ledger(db, user, character.battle_id), id, character),

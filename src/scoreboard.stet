@@ -35,7 +35,10 @@ spec fn ranks_everyone(db: State, battle_id: Str, ranking: [Illustrator]) -> Boo
     ranking[i - 1].tally.points >= ranking[i].tally.points
   }
 
-  has_every_player and is_in_order and every it in ranking { it.is_right(db, battle_id) }
+  has_every_player
+    and ranking.all_distinct(it => it.id)
+    and is_in_order
+    and every it in ranking { it.is_right(db, battle_id) }
 }
 
 export query of_battle(user: User, db: State, battle_id: Text) -> Board {
