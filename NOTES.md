@@ -51,6 +51,7 @@
 - A drawing's points go down if one that was logged before it is acknowledged later, and up if the host turns an earlier one down.
 - "Still waiting" lists everyone who has a character in play and no acknowledged drawing from an opponent.
 - Drawings that were logged in time can still be acknowledged, disputed and settled after the closing date.
+- Closing goes by the server's clock. If that's set back to before the closing date, the battle is open again until then, unless its result is out.
 - The host can reopen a closed battle by setting a later date, until the result is announced.
 - An owner is emailed when their character is drawn, the host when a drawing is disputed, and an artist when theirs is disputed or ruled on. Anyone can turn that off.
 - Disputing a drawing, turning it down and changing its kind each need a reason, which goes in its messages.

@@ -12,25 +12,45 @@ On the People screen, an admin makes people hosts, and can demote or disable any
 ## What's proved, and what's only tested
     stet prove --thorough && stet test --thorough --scripts
 
-**Proved of every mutation,** and checked again on every save (`State.rules` in src/state.stet):
-- Only a character's owner or the host acknowledges a drawing, and never its artist.
+The proofs are about the server's code, and take the store's word for how its tables and indexes work. They cover the changes that this build makes, and not rows that another build saved.
+
+**Proved of every mutation,** and checked again on every save (`State.rules` in src/state.stet). None can opt out.
+- Only a character's owner or the host acknowledges a drawing, and never its artist. Only the owner disputes one, and none goes back to pending.
 - Only the host turns a drawing down, changes its kind or reverses a decision. Only its artist withdraws it.
 - A drawing is logged in its artist's own name, with the true owner and teams, while the battle is open. It's never deleted, and its link never changes.
-- People choose only their own team and write only their own characters, while the battle is open. The host never plays.
-- A closing date is never set in the past. Once the result is out, neither the battle nor its drawings change.
-- Nobody has over five characters in play, nobody with a character or a drawing changes team, and the result waits for every drawing to be settled. These three go by counts from the tables' indexes, and that those count the right rows is only tested.
+- People choose only their own team and write only their own characters, while the battle is open. Nobody has over five characters in play.
+- Nobody changes team while they have a character, or a drawing that they haven't withdrawn. So the teams that a drawing is scored by stay true.
+- The host never plays, and a battle is handed only to a host or an admin who can sign in.
+- A closing date is never set in the past. The result waits for every drawing to be settled, and then neither the battle nor its drawings change.
+- Only a drawing's artist, its owner and the host write messages about it, each in their own name. Nobody changes one.
 
-**Proved of the scoring** (src/scoring.stet and share/points.stet), for any log of drawings:
-- An acknowledged drawing for an opponent is paid by its kind, and by how many like it come before it for that owner. It earns from 1 to 10 points, and any other drawing earns none.
+**Proved of the scores,** for any saved drawings and whoever is asking. src/rulebook.stet says what each figure has to be, and the queries are proved to send that.
+- An acknowledged drawing for an opponent is paid the points in NOTES.md, by its kind and by how many like it have a lower id for that owner. It earns from 1 to 10, and any other drawing earns none.
 - An owner who has had fewer drawings never pays less, and a finished piece never pays less than a sketch.
+- Each illustrator's tally and each team's total add up from those drawings, so everyone gets the same figures. The host can announce only the true totals.
+- The ranking has each player once, with the most points first. "Still waiting" has every player with a character in play and no acknowledged drawing from an opponent, and nobody else.
 
-**Proved of messages:** the one function that can open a message opens it only for the drawing's artist, its owner or the host. That queries pass it the real caller is only tested.
+**Proved of what an artist is promised** (src/promises.stet). An acknowledged drawing is paid the price that its character had for that kind, or the worth that its own screen gave. If earlier drawings for that owner were still unsettled, it may fall by one step for each, but no further. That doesn't hold if someone else logs one for that owner first, or if the host reverses a decision on an earlier one or changes this one's kind. That the page prints those figures is only tested.
 
-**Only tested:** that what should be allowed is; the exact point values; that the log reaches the scoring in the order of logging; the teams' totals, the ranking and the waiting list; that withdrawn and turned-down drawings and email addresses stay hidden; email; accounts; and everything on the page. The scenes cover races, stale screens, lost replies and crashes, and test/big_battle.py checks a battle of 3,000 drawings against a plain model.
+**Proved of what's private:**
+- A withdrawn or turned-down drawing is in a battle's list of drawings only for its artist, its owner and the host. Anyone else who looks it up by its id is refused just as if it didn't exist.
+- The one function that can hand out a message does so only for those three. The only other that can open one is the rule that checks its author.
+
+**Checked on every save, but not proved:**
+- A new drawing has a higher id than every older one, which is what "logged before it" goes by. A scene tests that across a restart with the clock set back.
+- Only a host or an admin sets someone else's name.
+
+**Only tested:**
+- That what should be allowed is, and that a dispute or a ruling needs a reason. src/model.tests plays random games against a plain model.
+- That no other reply, count or refusal gives away a message, an email address or what a hidden drawing was (src/access.tests). That such a drawing once existed isn't a secret.
+- The order of the waiting list and of the characters, and which drawings the other lists pick out.
+- Races, in src/races.tests, and stale screens, lost replies and crashes.
+- Email, accounts, and everything on the page.
+- The built server. test/big_battle.py plays 3,000 drawings with disputes and rulings, and compares each person's scoreboard and list of drawings with a plain model.
 
 ## Finding your way
 - share/ has the terms that both sides use, and the point values.
-- src/ is the server. Start with rows.stet, state.stet and rules/, and then access.stet, which says who may see and do what. Points aren't saved: ledger.stet works them out from the log.
+- src/ is the server. Start with rows.stet, state.stet and rules/, and then access.stet, which says who may see and do what. Points aren't saved: ledger.stet works them out from the log, and rulebook.stet says what they have to be. The longer proofs are in src/proofs/.
 - site/src/ is the page, which starts in app.stet.
 
 The page uses Stet's look, data tables, tabs, menus, dialogs, toasts, avatars, relative times and icons. The grid of point values is a plain table and not a data_table, since it's a fixed key with nothing to sort. A battle's sections are links and not tabs, since each has an address. A new host is chosen in a plain select and not a combobox, since there are only a few. There are no tooltips, since every control has its words beside it.
