@@ -1,0 +1,114 @@
+"""What the scripts share: the built server, a mail relay for it, and people who call it."""
+import contextlib
+import email
+import json
+import os
+import queue
+import socketserver
+import subprocess
+import threading
+import time
+import urllib.error
+import urllib.request
+from datetime import datetime, timedelta, timezone
+
+URL, PASSWORD = os.environ["URL"].rstrip("/"), "a-long-password"
+inbox = queue.Queue()
+
+
+class MailRelay(socketserver.StreamRequestHandler):
+    def handle(self):
+        with contextlib.suppress(ConnectionError):
+            self.wfile.write(b"220 ready\r\n")
+            for command in self.rfile:
+                if command.startswith(b"DATA"):
+                    self.wfile.write(b"354 go on\r\n")
+                    self.read_message()
+                self.wfile.write(b"250 ok\r\n")
+
+    def read_message(self):
+        message = b""
+        for line in self.rfile:
+            if line == b".\r\n":
+                return inbox.put(email.message_from_bytes(message).get_payload(decode=True))
+            message += line
+
+
+relay = socketserver.ThreadingTCPServer(("127.0.0.1", 0), MailRelay)
+threading.Thread(target=relay.serve_forever, daemon=True).start()
+
+
+class Refused(Exception):
+    def __init__(self, export, reply):
+        super().__init__(f"{export} was refused with {reply.code}: {reply.read()}")
+        self.status = reply.code
+
+
+class Person:
+    def __init__(self):
+        self.browser = urllib.request.build_opener(
+            urllib.request.ProxyHandler({}), urllib.request.HTTPCookieProcessor()
+        )
+
+    def call(self, export, **arguments):
+        headers = {"content-type": "application/json", "origin": URL}
+        request = urllib.request.Request(f"{URL}/_calls/{export}", json.dumps(arguments).encode(), headers)
+        try:
+            return json.loads(self.browser.open(request, timeout=60).read() or "null")
+        except urllib.error.HTTPError as refusal:
+            raise Refused(export, refusal) from None
+
+
+@contextlib.contextmanager
+def running_server():
+    """Gives the admin, signed in."""
+    settings = {
+        "ADMIN_EMAIL": "admin@example.com",
+        "ADMIN_PASSWORD": PASSWORD,
+        "SMTP": f"127.0.0.1:{relay.server_address[1]}",
+        "MAIL_FROM": "app@example.com",
+        "SITE_URL": URL,
+    }
+    with open("server.log", "a") as log:
+        server = subprocess.Popen([os.environ["PROGRAM"]], env=os.environ | settings, stdout=log, stderr=log)
+    try:
+        yield signed_in_admin()
+    finally:
+        server.kill()
+        server.wait()
+
+
+def signed_in_admin():
+    admin = Person()
+    for _ in range(300):
+        with contextlib.suppress(urllib.error.URLError):
+            admin.call("account/sign_in", email="admin@example.com", password=PASSWORD)
+            return admin
+        time.sleep(0.1)
+    raise SystemExit("the server didn't start")
+
+
+def open_battle(host):
+    closes_at = (datetime.now(timezone.utc) + timedelta(days=1)).isoformat(timespec="seconds")
+    setup = {"title": "Big", "theme": "", "red_name": "A", "blue_name": "B", "closes_at": closes_at}
+    return host.call("hosting/open", setup=setup)
+
+
+def new_player(number, battle):
+    player = Person()
+    player.name = f"Player {number}"
+    details = {"name": player.name, "email": f"p{number}@example.com", "password": PASSWORD}
+    player.call("account/join", **details)
+    player.call("account/join", **details, code=inbox.get(timeout=60).split()[0].decode())
+    player.team = "red" if number % 2 else "blue"
+    player.call("teams/join", battle_id=battle, team=player.team)
+    sheet = {"name": f"Character {number}", "hook": "A knight", "looks": "🐸" * 2_000}
+    player.character = player.call("characters/add", battle_id=battle, sheet=sheet)
+    return player
+
+
+def timed(person, export, **arguments):
+    started = time.monotonic()
+    result = person.call(export, **arguments)
+    print(f"{export} took {(time.monotonic() - started) * 1000:.0f} ms")
+    return result
