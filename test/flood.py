@@ -1,0 +1,61 @@
+#!/usr/bin/env python3
+"""One member sends the built server all that it will take, with every text as long as it can be.
+
+Everyone else's screens still have to load, and the host has to be able to finish the battle.
+"""
+from concurrent.futures import ThreadPoolExecutor
+
+from built_server import Refused, new_player, open_battle, running_server, timed
+
+
+def send_until_refused(send, most):
+    """Returns what each call returned, from `most` tries at the most."""
+    replies = []
+    try:
+        while len(replies) < most:
+            replies.append(send(len(replies)))
+    except Refused as refusal:
+        assert refusal.status == 403, refusal
+    return replies
+
+
+def log_drawing(artist, owner, number):
+    link = f"https://gallery.example/{number}/".ljust(500, "x")
+    return artist.call("drawings/log", character_id=owner.character, kind="sketch", link=link, caption="🐸" * 200)
+
+
+def flood_with_messages(artist, drawing):
+    send_until_refused(lambda _: artist.call("talk/send", drawing_id=drawing, text="🐸" * 1_000), 5_000)
+
+
+def open_every_screen(battle, host, owner, drawing):
+    timed(host, "desks/host_desk", battle_id=battle)
+    timed(owner, "desks/studio", battle_id=battle)
+    for person in [host, owner]:
+        timed(person, "battles/lobby")
+        timed(person, "scoreboard/of_battle", battle_id=battle)
+        timed(person, "gallery/in_battle", battle_id=battle)
+        timed(person, "gallery/one", id=drawing)
+        timed(person, "talk/about", drawing_id=drawing)
+
+
+def finish(battle, host, drawings):
+    for drawing in drawings:
+        seen = {"id": drawing, "kind": "sketch", "status": "pending"}
+        host.call("decisions/decide", seen=seen, decision="turn_down", note="It's spam.")
+    host.call("hosting/close_now", id=battle)
+    host.call("hosting/announce", id=battle, seen={"red": 0, "blue": 0})
+
+
+def main():
+    with running_server() as host:
+        battle = open_battle(host)
+        artist, owner = new_player(0, battle), new_player(1, battle)
+        drawings = [log_drawing(artist, owner, 0)]
+        with ThreadPoolExecutor(8) as callers:
+            list(callers.map(lambda drawing: flood_with_messages(artist, drawing), drawings[:1] * 8))
+        open_every_screen(battle, host, owner, drawings[0])
+        finish(battle, host, drawings)
+
+
+main()
