@@ -1,0 +1,121 @@
+// Anyone may join, and little is ever deleted. So what one member sends mustn't pile up without
+// end, or make other people's screens need ever more memory.
+import calls { Edit, Seen }
+import tasks
+import server/backend { fake_user }
+import server/saved_state { Tx }
+import ../share/artwork { Decision }
+import ../share/profile { Profile }
+import ./characters
+import ./decisions { Standing }
+import ./desks
+import ./drawings
+import ./profiles
+import ./scenes { sheet_for }
+import ./state { State, closing_time, sample }
+import ./talk
+import ./teams
+
+// Bo does these in the sample battle, with Ann's help.
+type Step =
+  | write_profile
+  | join
+  | leave
+  | invent
+  | remove
+  | draw
+  | be_drawn
+  | withdraw
+  | be_disputed
+  | send
+  | be_answered
+
+// Each step is about Bo's latest character or drawing.
+data Flood { db: State, tx: Tx, character: Text = "", drawing: Text = "sketch" }
+
+fn Flood.new() -> Flood {
+  Flood { db: sample(), tx: saved_state.fake_tx("", closing_time() - 1h) }
+}
+
+fn Flood.decide(edit self, decision: Decision) {
+  saved = @db.drawings.get(@drawing) else panic("a drawing is never deleted")
+  seen = Seen.of(Standing { id: @drawing, kind: saved.kind, status: saved.status })
+  decisions.decide(fake_user(@tx.user_id), edit @db, edit @tx, seen, decision, "Because.")
+}
+
+fn Flood.take_step(edit self, step: Step, round: Int) {
+  who = if step is :be_drawn | :be_disputed | :be_answered { "ann" } else { "bo" }
+  saved_state.act_as(edit @tx, who)
+  (user, now, link) = (fake_user(who), @tx.now, "https://a.example/{round}")
+  match step {
+    :write_profile => {
+      change = Edit.of(profiles.mine(user, @db), Profile { about: "{round}" })
+      _ = profiles.update(user, edit @db, change)
+    }
+    :join => teams.join(user, edit @db, now, "spring", :blue)
+    :leave => teams.leave(user, edit @db, now, "spring")
+    :invent => @character = characters.add(user, edit @db, edit @tx, "spring", sheet_for("Pike"))
+    :remove => characters.remove(user, edit @db, now, @character, Seen.of(sheet_for("Pike")))
+    :draw => @drawing = drawings.log(user, edit @db, edit @tx, "moss", :sketch, link, "")
+    :be_drawn => _ = drawings.log(user, edit @db, edit @tx, @character, :sketch, link, "")
+    :withdraw => @decide(:withdraw)
+    :be_disputed => @decide(:dispute)
+    :send | :be_answered => talk.send(user, edit @db, edit @tx, @drawing, "🐸".repeat(1_000))
+  }
+}
+
+// A step that's refused is skipped.
+fn Flood.repeat(edit self, steps: [Step], first_round: Int, rounds: Int) {
+  for round in first_round..first_round + rounds {
+    for step in steps {
+      @take_step(step, round) catch _ { continue }
+    }
+  }
+}
+
+// A new table won't compile until it's counted here. Give it a step above too.
+fn row_count(db: State) -> Int {
+  State { names, profiles: shown, battles, players, characters: cast, drawings: log, messages } = db
+  names.size()
+    + shown.size()
+    + battles.size()
+    + players.size()
+    + cast.size()
+    + log.size()
+    + messages.size()
+}
+
+test "whatever a member keeps on doing, the server stops adding rows for it" {
+  set_time_limit(2m)
+  steps: List<Step> = each(
+    [:write_profile, :withdraw, :leave, :join],
+    [:invent],
+    [:invent, :be_drawn, :remove],
+    [:draw],
+    [:draw, :be_disputed, :withdraw],
+    [:send, :be_answered],
+    [:be_disputed, :withdraw, :send],
+  )
+
+  var flood = Flood()
+  flood.repeat(steps, 0, 1_200)
+  rows = row_count(flood.db)
+  flood.repeat(steps, 1_200, 10)
+  expect row_count(flood.db) == rows
+}
+
+test "a desk needs far less memory than all of its messages would" {
+  var flood = Flood()
+  for round in 0..40 {
+    flood.repeat([:draw], round, 1)
+    flood.repeat([:send], 0, 40)
+  }
+
+  // The messages take over 6 MB.
+  (db, limits) = (flood.db, tasks.Limits { memory: 2 << 20 })
+  expect tasks.isolated(limits: limits, () => {
+    desks.host_desk(fake_user("hana"), db, "spring").news.size
+      + desks.studio(fake_user("ann"), db, "spring").news.size
+      + desks.studio(fake_user("bo"), db, "spring").news.size
+  }) == 16
+}
