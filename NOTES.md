@@ -55,6 +55,7 @@
 - The host can reopen a closed battle by setting a later date, until the result is announced.
 - An owner is emailed when their character is drawn, the host when a drawing is disputed, and an artist when theirs is disputed or ruled on. Anyone can turn that off.
 - Disputing a drawing, turning it down and changing its kind each need a reason, which goes in its messages.
+- Each person can send 50 messages about one drawing. The note that goes with a decision isn't counted, and is always taken.
 - An artist can't log the same link twice for one character, unless they withdrew it. A picture of several characters can be logged once for each.
 - The teams needn't be the same size. The smaller is suggested, and the higher total wins. Equal totals are a draw.
 - Someone who loses the role of host still hosts their battles, until those are handed over.

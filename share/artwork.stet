@@ -1,6 +1,9 @@
 // What's said about a drawing. The picture itself is shared somewhere else.
 import url
 
+// Messages are never deleted, so each person may send only this many about one drawing.
+pub const max_messages = 50
+
 pub table Kind | label: Str {
   sketch       | "Sketch"
   finished     | "Finished piece"

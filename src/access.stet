@@ -8,7 +8,7 @@ import server/backend { User }
 import server/members { Member }
 import server/private_rows { Private }
 import server/store
-import ../share/artwork { Decision, Status }
+import ../share/artwork { Decision, Status, max_messages }
 import ../share/sheet { max_characters }
 import ./roles { Role }
 import ./rows { Battle, Character, Drawing, Message, Player }
@@ -283,6 +283,12 @@ pub fn is_involved(db: State, user: User, saved: Drawing) -> Bool {
 pub fn check_may_talk(db: State, user: User, drawing_id: Str) {
   if not is_involved(db, user, drawing(db, user, drawing_id)) {
     fail calls.forbidden("That's between the artist, the character's owner and the host.")
+  }
+
+  // Decisions aren't counted, and aren't held up, so a drawing can always be settled.
+  sent = messages(db, user, drawing_id).count(it => it.author_id == user.id and it.decision is none)
+  if sent >= max_messages {
+    fail calls.forbidden("You've sent {max_messages} messages about this drawing, which is the limit.")
   }
 }
 

@@ -1,8 +1,9 @@
+import tasks
 import test_tabs { css }
 import server/scenarios { becomes_true }
 import ./account { signed_in }
 import ./main { play }
-import ./scenes { Cast, draw, gather, invent, player }
+import ./scenes { Cast, decide, draw, gather, invent, player }
 
 with scenarios
 
@@ -38,5 +39,23 @@ test "nobody else reads or writes the messages, not even an admin" with test_tab
       expect outsider.send(Server.talk.about(id)) is none
       expect outsider.send(Server.talk.send(id, "Hello")) fails e and e.kind is :forbidden
     }
+  })
+}
+
+test "each person has fifty messages for each drawing, and can still decide after those" {
+  set_time_limit(2m)
+  play(() => {
+    Cast { battle, ann, bo, .. } = gather()
+    moss = invent(ann, battle, "Moss")
+    id = draw(bo, moss, :finished)
+    decide(ann, id, :dispute)
+    replies = tasks.map_index(52, i => ann.post_call(Server.talk.send(id, "{i}")))
+    expect replies.count(reply => reply.status() == 200) == 50
+    expect replies.count(reply => reply.contains("You've sent 50 messages about this")) == 2
+
+    bo.send(Server.talk.send(id, "May I answer?"))
+    ann.send(Server.talk.send(draw(bo, moss, :sketch, title: "two"), "Another!"))
+    decide(ann, id, :acknowledge)
+    expect bo.send(Server.talk.about(id))?.size == 53
   })
 }
