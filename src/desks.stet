@@ -13,22 +13,31 @@ pub data News { remark: Remark, piece: Piece }
 
 const news_count = 8
 
+// A message, and the place in the ledger of the drawing that it's about.
+data Found { id: Text, message: Message, place: Int }
+
+// A battle's messages may not fit in a request's memory, so this holds only the newest so far.
 fn latest_news(db: State, user: User, ledger: Ledger) -> List<News> {
   proved require every entry in ledger.entries { entry.is_saved_in(db) }
 
-  var found = List<(Message, Entry)>()
-  for entry in ledger.entries {
-    invariant every (_, earlier) in found { earlier.is_saved_in(db) }
-
-    for message in access.messages(db, user, entry.id) {
-      if message.author_id != user.id { found.push((message, entry)) }
+  var newest = List<Found>()
+  for place, entry in reverse ledger.entries {
+    if not access.is_involved(db, user, entry.drawing) { continue }
+    for row in db.messages.all().under(entry.id).reversed() {
+      id = row.key().1
+      rank = newest.count(it => it.id > id)
+      if rank == news_count { break }
+      message = access.read_message(db, user, row.value()) else panic("the user is involved")
+      if message.author_id == user.id { continue }
+      newest.insert(rank, Found { id, message, place })
+      newest.truncate(news_count)
     }
   }
 
-  found.sort_by(((message, _)) => message.sent_at)
-  found.reverse()
-  found.truncate(news_count)
-  found.map(((message, entry)) => News { remark: Remark(db, message), piece: Piece(db, entry) })
+  newest.map(it => News {
+    remark: Remark(db, it.message),
+    piece: Piece(db, ledger.entries[it.place]),
+  })
 }
 
 // A player's own corner of a battle. What they have to acknowledge comes oldest first.

@@ -4,7 +4,7 @@ import calls { Edit, Seen }
 import tasks
 import server/backend { fake_user }
 import server/saved_state { Tx }
-import ../share/artwork { Decision }
+import ../share/artwork { Decision, max_messages }
 import ../share/profile { Profile }
 import ./characters
 import ./decisions { Standing }
@@ -118,4 +118,26 @@ test "a desk needs far less memory than all of its messages would" {
       + desks.studio(fake_user("ann"), db, "spring").news.size
       + desks.studio(fake_user("bo"), db, "spring").news.size
   }) == 16
+}
+
+test "a desk has the last eight messages from others, whichever drawings they're about" (
+  sent: List<(u8, Bool)>,
+) {
+  var flood = Flood(), ids = List<Text>(), from_bo = List<(Text, Text)>()
+  for round in 0..4 {
+    flood.take_step(:draw, round)
+    ids.push(flood.drawing)
+  }
+
+  for i, (choice, is_from_bo) in sent[..min(sent.size, max_messages)] {
+    (who, id) = (if is_from_bo { "bo" } else { "ann" }, ids[choice % 4])
+    saved_state.act_as(edit flood.tx, who)
+    talk.send(fake_user(who), edit flood.db, edit flood.tx, id, "{i}")
+    if is_from_bo { from_bo.insert(0, (id, "{i}")) }
+  }
+
+  from_bo.truncate(8)
+  news = desks.studio(fake_user("ann"), flood.db, "spring").news
+  expect news.map(it => (it.piece.id, it.remark.text)) == from_bo
+  expect desks.studio(fake_user("di"), flood.db, "spring").news.is_empty()
 }
