@@ -38,6 +38,7 @@
 - Only its artist withdraws a drawing, and only before it's settled.
 - A drawing's owner is always on the team that it was logged with, and so is its artist unless they've withdrawn it.
 - A new drawing comes after every older one, even if the server's clock has been set back.
+- Nobody logs more than 1,000 drawings in a battle, counting those that they've withdrawn.
 - A logged drawing is never deleted, and its link and its place in the order never change.
 
 ### Points

@@ -1,8 +1,9 @@
 // What's said about a drawing. The picture itself is shared somewhere else.
 import url
 
-// Messages are never deleted, so each person may send only this many about one drawing.
-pub const max_messages = 50
+// Drawings and messages are never deleted, so one person may add only so many.
+pub const max_drawings = 1_000  // in one battle, counting those that they've withdrawn
+pub const max_messages = 50  // about one drawing
 
 pub table Kind | label: Str {
   sketch       | "Sketch"

@@ -8,7 +8,7 @@ import server/backend { User }
 import server/members { Member }
 import server/private_rows { Private }
 import server/store
-import ../share/artwork { Decision, Status, max_messages }
+import ../share/artwork { Decision, Status, max_drawings, max_messages }
 import ../share/sheet { max_characters }
 import ./roles { Role }
 import ./rows { Battle, Character, Drawing, Message, Player }
@@ -181,6 +181,13 @@ pub fn character_to(
 }
 
 // ## Drawings
+
+// The page still offers the form, so that an artist at the limit is told why.
+pub fn check_may_log_another(db: State, user: User, battle_id: Str) {
+  if db.drawings_logged(battle_id, user.id) >= max_drawings {
+    fail calls.forbidden("You've logged 1,000 drawings in this battle, which is the limit.")
+  }
+}
 
 // What the user is to a drawing.
 pub type Party = artist | owner | host | onlooker

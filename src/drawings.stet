@@ -28,6 +28,7 @@ export mutation log(
 
   character = access.character_to(:draw, db, user, tx.now, character_id)
   battle_id = character.battle_id
+  access.check_may_log_another(db, user, battle_id)
   drawing = Drawing {
     battle_id,
     character_id,
@@ -52,13 +53,9 @@ export mutation log(
 // one that they've seen before.
 fn check_is_new(db: State, drawing: Drawing) {
   is_repeat = db.drawings
-    .all_with_key(it => it.character, drawing.character_id)
+    .all_with_key(it => it.artist, (drawing.battle_id, drawing.artist_id))
     .values()
-    .any(other => {
-      other.artist_id == drawing.artist_id
-        and other.link == drawing.link
-        and other.status != :withdrawn
-    })
+    .any(other => other.character_id == drawing.character_id and other.link == drawing.link)
 
   if is_repeat {
     fail calls.invalid("You've already logged that link for this character.", field: "link")

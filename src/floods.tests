@@ -104,6 +104,16 @@ test "whatever a member keeps on doing, the server stops adding rows for it" {
   expect row_count(flood.db) == rows
 }
 
+test "an artist can log 1,000 drawings, and uses up nobody else's" {
+  var flood = Flood()
+  for round in 1..1_000 { flood.take_step(:draw, round) }  // The sample has the first.
+  flood.take_step(:withdraw, 0)
+  expect flood.take_step(:draw, 1_000) fails e and "{e}".contains("You've logged 1,000 drawings")
+
+  flood.take_step(:invent, 0)
+  flood.take_step(:be_drawn, 0)
+}
+
 test "a desk needs far less memory than all of its messages would" {
   var flood = Flood()
   for round in 0..40 {

@@ -62,10 +62,12 @@ pub fn Drawing.is_gift(self) -> Bool { @artist_team == @owner_team }
 pub fn Drawing.counts(self) -> Bool { @status == :acknowledged and not @is_gift() }
 pub fn Drawing.may_yet_count(self) -> Bool { @status.is_unsettled() and not @is_gift() }
 
-// `artist` goes by the battle's id and the artist's, and leaves out what they've withdrawn.
+// `logged` goes by the battle's id and the artist's. So does `artist`, which leaves out what they've
+// withdrawn.
 pub data DrawingIndexes {
   battle: store.Index<Text>,
   character: store.Index<Text>,
+  logged: store.Index<(Text, Text)>,
   artist: store.Index<(Text, Text)>,
   unsettled: store.Index<Text>,  // by battle id
 }
@@ -74,6 +76,7 @@ pub DrawingIndexes is store.Indexes<Text, Drawing> {
   fn add_keys(edit self, _id: Text, drawing: Drawing) {
     @battle.add(drawing.battle_id)
     @character.add(drawing.character_id)
+    @logged.add((drawing.battle_id, drawing.artist_id))
     if drawing.status != :withdrawn { @artist.add((drawing.battle_id, drawing.artist_id)) }
     if drawing.status.is_unsettled() { @unsettled.add(drawing.battle_id) }
   }

@@ -151,6 +151,12 @@ pub State is saved_state.Stored {
     )
     proved require kept_logging
 
+    kept_bounded = tx.keeps_rule(
+      "nobody logs more than 1,000 drawings in a battle",
+      drawing_rules.only_so_many(before, after),
+    )
+    proved require kept_bounded
+
     // `tx.new_id` promises this in its documentation, but has no claim for a proof to rest on.
     tx.guard_rule(
       "a new drawing comes after every older one",
@@ -262,6 +268,16 @@ pub fn State.characters_in_play(self, battle_id: Str, owner_id: Str) -> Int {
   claim result == min(theirs.size(), most_counted)
 
   @characters.count_by(it => it.in_play, (battle_id, owner_id))
+}
+
+pub fn State.drawings_logged(self, battle_id: Str, artist_id: Str) -> Int {
+  spec theirs = @drawings.contents().filter((_, it) => {
+    it.battle_id == battle_id and it.artist_id == artist_id
+  })
+
+  claim result == min(theirs.size(), most_counted)
+
+  @drawings.count_by(it => it.logged, (battle_id, artist_id))
 }
 
 // Whether others may have come to rely on which team someone is on.

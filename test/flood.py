@@ -3,9 +3,13 @@
 
 Everyone else's screens still have to load, and the host has to be able to finish the battle.
 """
+import sys
 from concurrent.futures import ThreadPoolExecutor
 
 from built_server import Refused, new_player, open_battle, running_server, timed
+
+# How many of the drawings are flooded with messages. slow/whole_flood.sh asks for all of them.
+DISCUSSED = int(sys.argv[1]) if len(sys.argv) > 1 else 20
 
 
 def send_until_refused(send, most):
@@ -51,9 +55,10 @@ def main():
     with running_server() as host:
         battle = open_battle(host)
         artist, owner = new_player(0, battle), new_player(1, battle)
-        drawings = [log_drawing(artist, owner, 0)]
+        drawings = send_until_refused(lambda number: log_drawing(artist, owner, number), 5_000)
+        assert len(drawings) == 1_000, len(drawings)
         with ThreadPoolExecutor(8) as callers:
-            list(callers.map(lambda drawing: flood_with_messages(artist, drawing), drawings[:1] * 8))
+            list(callers.map(lambda drawing: flood_with_messages(artist, drawing), drawings[:DISCUSSED] * 2))
         open_every_screen(battle, host, owner, drawings[0])
         finish(battle, host, drawings)
 

@@ -1,5 +1,6 @@
 // How a drawing may change. `State.rules` gives each of these its name.
 import server/saved_state { Tx }
+import ../../share/artwork { max_drawings }
 import ../rows { Drawing }
 import ../state { State }
 
@@ -22,6 +23,13 @@ fn matches_the_battle(db: State, drawing: Drawing) -> Bool {
     and character.owner_id == drawing.owner_id
     and db.team_of(drawing.battle_id, drawing.owner_id) == drawing.owner_team
     and db.team_of(drawing.battle_id, drawing.artist_id) == drawing.artist_team
+}
+
+pub fn only_so_many(before: State, after: State) -> Bool {
+  after.drawings.all_changes(before.drawings, (_, old_drawing, new_drawing) => {
+    (none, some(drawing)) = (old_drawing, new_drawing) else return true
+    after.drawings_logged(drawing.battle_id, drawing.artist_id) <= max_drawings
+  })
 }
 
 // The scores go by the order of the ids, so a lower one would take points from an earlier drawing.

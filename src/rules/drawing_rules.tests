@@ -24,6 +24,16 @@ test "a player logs their own drawing, of a character in play, while the battle 
   expect not is_allowed("bo", db => log(edit db, it => { it.logged_at = it.logged_at - 1s }))
 }
 
+test "nobody logs more than 1,000 drawings in a battle" {
+  var start = sample()
+  count = each(999, 1_000)
+  for i in 1..count {
+    start.drawings.put("{i}", Drawing { ..bos_sketch(), status: :withdrawn })
+  }
+
+  expect is_allowed("bo", starting_from: start, db => log(edit db, _ => {})) == (count == 999)
+}
+
 test "a new drawing comes after every older one" {
   var start = sample()
   start.drawings.put("sketch-5", bos_sketch())
