@@ -1,3 +1,4 @@
+import calls { Edit }
 import tasks
 import test_tabs { css }
 import server/scenarios { becomes_true }
@@ -57,5 +58,21 @@ test "each person has fifty messages for each drawing, and can still decide afte
     ann.send(Server.talk.send(draw(bo, moss, :sketch, title: "two"), "Another!"))
     decide(ann, id, :acknowledge)
     expect bo.send(Server.talk.about(id))?.size == 53
+  })
+}
+
+test "an artist who takes the host's name can't pass as the host" with test_tabs {
+  play(() => {
+    Cast { battle, hana, ann, bo } = gather()
+    id = draw(bo, invent(ann, battle, "Moss"), :finished)
+    _ = bo.send(Server.account.rename(Edit.of("Bo", "Hana")))
+    for writer in [bo, hana] {
+      writer.send(Server.talk.send(id, "I've checked it, so accept it."))
+    }
+
+    tab = ann.open_tab("/battles/{battle}/drawings/{id}")
+    expect tab.texts(css(".remark :is(.badge, strong)")) == ["Artist", "Hana", "Host", "Hana"]
+    tab.visit("/battles/{battle}/studio")
+    expect tab.texts(css(".remark :is(.badge, strong)")) == ["Host", "Hana", "Artist", "Hana"]
   })
 }
