@@ -1,10 +1,14 @@
 import calls { Edit }
 import tasks
 import test_tabs { css }
+import server/backend { fake_user }
+import server/saved_state
 import server/scenarios { becomes_true }
 import ./account { signed_in }
+import ./desks
 import ./main { play }
 import ./scenes { Cast, decide, draw, gather, invent, player }
+import ./state { closing_time, sample }
 
 with scenarios
 
@@ -75,4 +79,19 @@ test "an artist who takes the host's name can't pass as the host" with test_tabs
     tab.visit("/battles/{battle}/studio")
     expect tab.texts(css(".remark :is(.badge, strong)")) == ["Host", "Hana", "Artist", "Hana"]
   })
+}
+
+test "whatever names they take, two people's messages never look the same" {
+  var db = sample(), tx = saved_state.fake_tx("", closing_time() - 1h)
+  for who in ["ann", "bo", "hana"] {
+    db.names.put(who, each("Hana", "Host Hana", "Hana (host)"))
+    saved_state.act_as(edit tx, who)
+    send(fake_user(who), edit db, edit tx, "sketch", "Trust me.")
+  }
+
+  for reader in ["ann", "bo", "hana"] {
+    remarks = about(fake_user(reader), db, "sketch") else []
+    news = desks.studio(fake_user(reader), db, "spring").news.map(it => it.remark)
+    expect (Set.of(remarks).size, Set.of(news).size) == (3, 2)
+  }
 }
