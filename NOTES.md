@@ -12,6 +12,7 @@
 - Anyone who is signed in sees every battle, with its teams, characters, drawings and scores.
 - Only its artist, its character's owner and the battle's host see a drawing that was withdrawn or turned down.
 - Only those three read or write the messages about a drawing. A message bears its real author's name and time, and is never changed.
+- Names needn't be unique, so each message also says whether the artist, the owner or the host wrote it.
 - Only hosts and admins see email addresses.
 - People write only their own profile.
 

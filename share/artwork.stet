@@ -58,4 +58,11 @@ pub type Decision = acknowledge | reclassify | dispute | turn_down | withdraw
 // An artist is always told why their drawing isn't taken as they logged it.
 pub fn Decision.needs_reason(self) -> Bool { self is :reclassify | :dispute | :turn_down }
 
+// The part that a message's author has in a drawing. Anyone can take any name, but not a part.
+pub table Part | label: Str {
+  artist | "Artist"
+  owner | "Owner"
+  host | "Host"
+}
+
 pub type Note = Text where it.char_count() <= 1_000, "Keep this to 1,000 characters."

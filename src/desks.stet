@@ -34,9 +34,9 @@ fn latest_news(db: State, user: User, ledger: Ledger) -> List<News> {
     }
   }
 
-  newest.map(it => News {
-    remark: Remark(db, it.message),
-    piece: Piece(db, ledger.entries[it.place]),
+  newest.map(it => {
+    entry = ledger.entries[it.place]
+    News { remark: Remark(db, entry.drawing, it.message), piece: Piece(db, entry) }
   })
 }
 

@@ -2,17 +2,32 @@
 import calls
 import server/backend { Tx, User }
 import server/private_rows { Private }
-import ../share/artwork { Decision, Note }
+import ../share/artwork { Decision, Note, Part }
 import ./access
 import ./account
-import ./rows { Message }
+import ./rows { Drawing, Message }
 import ./state { State }
 
-pub data Remark { author: Text, sent_at: Moment, decision: Decision?, text: Text }
+pub data Remark {
+  author: Text,
+  author_part: Part,
+  sent_at: Moment,
+  decision: Decision?,
+  text: Text,
+}
 
-pub fn Remark.new(db: State, message: Message) -> Remark {
+// `State.rules` lets only three people write, so anyone else was the host at the time.
+pub fn Remark.new(db: State, drawing: Drawing, message: Message) -> Remark {
   Message { author_id, sent_at, decision, text } = message
-  Remark { author: account.name_of(db, author_id), sent_at, decision, text }
+  author_part: Part = if author_id == drawing.artist_id {
+    :artist
+  } else if author_id == drawing.owner_id {
+    :owner
+  } else {
+    :host
+  }
+
+  Remark { author: account.name_of(db, author_id), author_part, sent_at, decision, text }
 }
 
 // Gives none to someone who isn't part of the conversation.
@@ -23,8 +38,9 @@ export query about(user: User, db: State, drawing_id: Text) -> List<Remark>? {
         or row.owner_id == user.id
         or db.battles.row(row.battle_id)?.host_id == user.id))
 
-  if not access.is_involved(db, user, access.drawing(db, user, drawing_id)) { return none }
-  access.messages(db, user, drawing_id).map(message => Remark(db, message))
+  drawing = access.drawing(db, user, drawing_id)
+  if not access.is_involved(db, user, drawing) { return none }
+  access.messages(db, user, drawing_id).map(message => Remark(db, drawing, message))
 }
 
 export mutation send(user: User, edit db: State, edit tx: Tx, drawing_id: Text, text: Note) {

@@ -29,8 +29,8 @@ test "a dispute needs a reason, which the artist and the host can read and answe
     artist.type("Your message", "He's slouching.")
     artist.click("Send")
     expect becomes_true(5s, () => owner.is_visible("He's slouching."))
-    expect hana.open_tab(address).texts(css(".remark strong, .remark p"))
-      == ["Ann disputed it", "That's a toad.", "Bo", "He's slouching."]
+    expect hana.open_tab(address).texts(css(".remark :is(.badge, strong, p)"))
+      == ["Owner", "Ann disputed it", "That's a toad.", "Artist", "Bo", "He's slouching."]
   })
 }
 

@@ -55,6 +55,8 @@ view RemarkBody(remark: Remark, children: view()) {
   <Avatar name={remark.author}/>
   <div class="remark">
     <span>
+      <span class="badge">{remark.author_part.label}</span>
+      " "
       <strong>
         {remark.author}
         if remark.decision is some(decision) { " {in_the_past(decision)}" }
