@@ -1,5 +1,5 @@
 import tasks
-import test_tabs { css }
+import test_tabs { BrowserTab, css }
 import server/scenarios { wait }
 import ./account { joined }
 import ./hosting
@@ -131,5 +131,34 @@ test "an owner brings back their own character from an earlier battle" with test
     expect tab.texts(css(".character h3")) == ["Moss"]
     tab.click("Put them in play")
     expect bo.send(Server.characters.in_play(rematch)).map(card => card.name) == ["Fern", "Moss"]
+  })
+}
+
+// Ann had Moss and Fern in an earlier battle, and is about to add a character to a new one.
+fn form_with_favorites() -> BrowserTab {
+  Cast { battle, hana, ann, .. } = gather()
+  _ = (invent(ann, battle, "Moss"), invent(ann, battle, "Fern"))
+  rematch = hana.send(Server.hosting.open(spring_swap()))
+  ann.send(Server.teams.join(rematch, :blue))
+  ann.open_tab("/battles/{rematch}/characters/new")
+}
+
+test "an old favorite replaces what was typed only if its owner agrees" with test_tabs {
+  play(() => {
+    tab = form_with_favorites()
+    tab.type("Looks", "An hour of writing.")
+    if each(false, true) { tab.reload() }
+    tab.click("Moss")
+    expect tab.value("Looks") == "An hour of writing."
+    tab.click("Keep mine")
+    expect tab.value("Looks") == "An hour of writing."
+
+    tab.click("Moss")
+    tab.click("Replace it")
+    expect tab.value("Name") == "Moss" and tab.value("Looks") == sheet_for("Moss").looks
+
+    // Nothing of theirs is lost by going from one favorite to another.
+    tab.click("Fern")
+    expect tab.value("Name") == "Fern"
   })
 }
