@@ -162,3 +162,21 @@ test "an old favorite replaces what was typed only if its owner agrees" with tes
     expect tab.value("Name") == "Fern"
   })
 }
+
+// It finds the buttons by itself, so it also covers one that's added later.
+test "no single click on a new character's screen loses what was typed" with test_tabs {
+  set_time_limit(2m)
+  play(() => {
+    tab = form_with_favorites()
+    if each(false, true) { tab.click("Fern") }
+    field =
+      each("Name", "In one line", "Looks", "Personality (optional)", "Please avoid (optional)")
+    tab.type(field, "An hour of writing.")
+    tab.click("Add a color")
+    for button in tab.texts(css("main button:not(.primary)")) {
+      tab.click(button)
+      if tab.count(css("dialog[open]")) > 0 { tab.press("escape") }
+      expect tab.value(field) == "An hour of writing."
+    }
+  })
+}
