@@ -1,7 +1,9 @@
 // The screens that add a character and edit one.
 import editing { Draft }
+import form_state
 import icons { Icon }
 import router
+import widgets/dialog
 import ../../share/sheet { Sheet, max_colors }
 import ../../src/characters
 import ./battle_layout { BattleLayout }
@@ -12,9 +14,22 @@ view NewCharacterScreen(battle_id: Text) at "/battles/{battle_id}/characters/new
   live favorites = await Server.characters.favorites(battle_id)
   var draft = Draft<Sheet>.blank()
 
+  action bring_back(favorite: Sheet) {
+    skip if running
+
+    is_a_favorite = @draft.value() is some(sheet) and @favorites.has(sheet)
+    if form_state.is_dirty("new-character") and not is_a_favorite {
+      question = "Replace what you've written with {favorite.name}?"
+      if not await dialog.confirm(question, accept: "Replace it", decline: "Keep mine", is_destructive: true) { return }
+    }
+
+    @draft.set(favorite)
+  }
+
   <title>"A new character"</title>
   <div class="with-aside">
     <form
+      id="new-character"
       class="card"
       edits={edit @draft}
       key={battle_id}
@@ -33,7 +48,7 @@ view NewCharacterScreen(battle_id: Text) at "/battles/{battle_id}/characters/new
     <aside class="panels">
       <Preview sheet={@draft}/>
       if not @favorites.is_empty() {
-        <OldFavorites sheets={@favorites} on.pick={@draft.set(value)}/>
+        <OldFavorites sheets={@favorites} on.pick={bring_back(value)}/>
       }
     </aside>
   </div>
