@@ -86,6 +86,17 @@ test "an artist is told of a bad link, and logs a drawing once over a bad networ
   })
 }
 
+test "a link that's too long is refused as that, whatever its alphabet" with test_tabs {
+  play(() => {
+    Cast { battle, ann, bo, .. } = gather()
+    tab = bo.open_tab("/battles/{battle}/characters/{invent(ann, battle, "Moss")}")
+    tab.click("Sketch")
+    tab.type("Link to the picture", "https://a.example/" + each("狐".repeat(170), "x".repeat(483)))
+    tab.click("Log it")
+    expect tab.texts(css(".field-error")) == ["That link is too long. Use a shorter one."]
+  })
+}
+
 test "a teammate is warned that it's a gift, and the owner and the host get no form"
     with test_tabs {
   play(() => {
