@@ -3,7 +3,7 @@ import url
 
 // Drawings and messages are never deleted, so one person may add only so many.
 pub const max_drawings = 1_000  // in one battle, counting those that they've withdrawn
-pub const max_messages = 50  // about one drawing
+pub const max_messages = 50     // about one drawing
 
 pub table Kind | label: Str {
   sketch       | "Sketch"
@@ -32,8 +32,8 @@ pub fn Status.is_unsettled(self) -> Bool {
 pub fn Status.is_dropped(self) -> Bool { self is :turned_down | :withdrawn }
 
 pub type Link = Text
-  where it.size <= 500 and site_of(it) is not none,
-    "Paste a full link, starting with https://, of up to 500 characters."
+  where it.size <= 500, "That link is too long. Use a shorter one.",
+    site_of(it) is not none, "Paste a full link, starting with https://."
 
 pub type Caption = Text where it.char_count() <= 200, "Keep the caption to 200 characters."
 
@@ -60,9 +60,9 @@ pub fn Decision.needs_reason(self) -> Bool { self is :reclassify | :dispute | :t
 
 // The part that a message's author has in a drawing. Anyone can take any name, but not a part.
 pub table Part | label: Str {
-  artist | "Artist"
-  owner | "Owner"
-  host | "Host"
+  artist       | "Artist"
+  owner        | "Owner"
+  host         | "Host"
 }
 
 pub type Note = Text where it.char_count() <= 1_000, "Keep this to 1,000 characters."
