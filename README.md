@@ -17,12 +17,12 @@ The proofs are about the server's code, and take the store's word for how its ta
 **Proved of every mutation,** and checked again on every save (`State.rules` in src/state.stet). None can opt out.
 - Only a character's owner or the host acknowledges a drawing, and never its artist. Only the owner disputes one, and none goes back to pending.
 - Only the host turns a drawing down, changes its kind or reverses a decision. Only its artist withdraws it.
-- A drawing is logged in its artist's own name, with the true owner and teams, while the battle is open. It's never deleted, and its link never changes.
+- A drawing is logged in its artist's own name, with the true owner and teams, while the battle is open. It's never deleted, and its link never changes. Nobody logs over 1,000 in a battle.
 - People choose only their own team and write only their own characters, while the battle is open. Nobody has over five characters in play.
 - Nobody changes team while they have a character, or a drawing that they haven't withdrawn. So the teams that a drawing is scored by stay true.
 - The host never plays, and a battle is handed only to a host or an admin who can sign in.
 - A closing date is never set in the past. The result waits for every drawing to be settled, and then neither the battle nor its drawings change.
-- Only a drawing's artist, its owner and the host write messages about it, each in their own name. Nobody changes one.
+- Only a drawing's artist, its owner and the host write messages about it, each from their own account. Nobody changes one.
 
 **Proved of the scores,** for any saved drawings and whoever is asking. src/rulebook.stet says what each figure has to be, and the queries are proved to send that.
 - An acknowledged drawing for an opponent is paid the points in NOTES.md, by its kind and by how many like it have a lower id for that owner. It earns from 1 to 10, and any other drawing earns none.
@@ -43,10 +43,12 @@ The proofs are about the server's code, and take the store's word for how its ta
 **Only tested:**
 - That what should be allowed is, and that a dispute or a ruling needs a reason. src/model.tests plays random games against a plain model.
 - That no other reply, count or refusal gives away a message, an email address or what a hidden drawing was (src/access.tests). That such a drawing once existed isn't a secret.
+- The names beside each figure and message, and the mark that says whether the artist, the owner or the host wrote it.
+- The limit on messages, and that one member can't add rows without end or overload a desk (src/floods.tests). Many accounts together can, as NOTES.md says.
 - The order of the waiting list and of the characters, and which drawings the other lists pick out.
 - Races, in src/races.tests, and stale screens, lost replies and crashes.
 - Email, accounts, and everything on the page.
-- The built server. test/big_battle.py plays 3,000 drawings with disputes and rulings, and compares each person's scoreboard and list of drawings with a plain model.
+- The built server. test/big_battle.py plays 3,000 drawings with disputes and rulings, and compares each person's scoreboard and list of drawings with a plain model. test/flood.py has one member send all that the server will take, and slow/whole_flood.sh, which isn't in the command above, does so at full size.
 
 ## Finding your way
 - share/ has the terms that both sides use, and the point values.
