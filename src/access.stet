@@ -295,7 +295,9 @@ pub fn check_may_talk(db: State, user: User, drawing_id: Str) {
   // Decisions aren't counted, and aren't held up, so a drawing can always be settled.
   sent = messages(db, user, drawing_id).count(it => it.author_id == user.id and it.decision is none)
   if sent >= max_messages {
-    fail calls.forbidden("You've sent {max_messages} messages about this drawing, which is the limit.")
+    fail calls.forbidden(
+      "You've sent {max_messages} messages about this drawing, which is the limit."
+    )
   }
 }
 

@@ -62,8 +62,8 @@ pub fn Drawing.is_gift(self) -> Bool { @artist_team == @owner_team }
 pub fn Drawing.counts(self) -> Bool { @status == :acknowledged and not @is_gift() }
 pub fn Drawing.may_yet_count(self) -> Bool { @status.is_unsettled() and not @is_gift() }
 
-// `logged` goes by the battle's id and the artist's. So does `artist`, which leaves out what they've
-// withdrawn.
+// `logged` goes by the battle's id and the artist's. So does `artist`, which leaves out what
+// they've withdrawn.
 pub data DrawingIndexes {
   battle: store.Index<Text>,
   character: store.Index<Text>,

@@ -271,9 +271,8 @@ pub fn State.characters_in_play(self, battle_id: Str, owner_id: Str) -> Int {
 }
 
 pub fn State.drawings_logged(self, battle_id: Str, artist_id: Str) -> Int {
-  spec theirs = @drawings.contents().filter((_, it) => {
-    it.battle_id == battle_id and it.artist_id == artist_id
-  })
+  spec theirs = @drawings.contents()
+    .filter((_, it) => { it.battle_id == battle_id and it.artist_id == artist_id })
 
   claim result == min(theirs.size(), most_counted)
 

@@ -20,7 +20,14 @@ view NewCharacterScreen(battle_id: Text) at "/battles/{battle_id}/characters/new
     is_a_favorite = @draft.value() is some(sheet) and @favorites.has(sheet)
     if form_state.is_dirty("new-character") and not is_a_favorite {
       question = "Replace what you've written with {favorite.name}?"
-      if not await dialog.confirm(question, accept: "Replace it", decline: "Keep mine", is_destructive: true) { return }
+      if not await dialog.confirm(
+        question,
+        accept: "Replace it",
+        decline: "Keep mine",
+        is_destructive: true,
+      ) {
+        return
+      }
     }
 
     @draft.set(favorite)
