@@ -1,6 +1,6 @@
 # Swap Battle
 
-A team drawing contest for illustrators. Pick a side, describe a few characters in words, and score by drawing the other team's. The fewer drawings an owner has had, the more the next one pays, and the scoreboard lists who is still waiting. Pictures are posted elsewhere and logged here by their link. The owner acknowledges or disputes each one, and the host settles disputes and announces the result. NOTES.md has the rules, and the open questions about them.
+A team drawing contest for illustrators. Pick a side, describe a few characters in words, and score by drawing the other team's. The fewer drawings an owner has had, the more the next one pays, and the scoreboard lists who is still waiting. Pictures are posted elsewhere and logged here by their link. The owner acknowledges or disputes each one, and the host settles disputes and announces the result. NOTES.md has the rules.
 
 ## Starting it
     ADMIN_EMAIL=you@example.com ADMIN_PASSWORD=a-long-password stet run --watch
@@ -8,6 +8,13 @@ A team drawing contest for illustrators. Pick a side, describe a few characters 
 Open http://127.0.0.1:8081, sign in as that admin and choose "Host a battle". Others create their own accounts, with a code that's mailed to them, which `stet run` prints instead. It needs Node 22.15 or later. The server also starts with no settings, but then nobody can host.
 
 On the People screen, an admin makes people hosts, and can demote or disable any other admin. A host can see everyone's address, and invite or disable members. An admin can take over a battle that they aren't playing in, and can then read its messages.
+
+## Limits
+- Anyone can join, so one person with two addresses can play on both teams and acknowledge their own drawings.
+- A host or an admin keeps their powers while they play. A host can disable an opponent, and an admin can choose the host of a battle that they're playing in.
+- A drawn character that the host removes can still be read at its address, and an undrawn one is deleted for good. After the result, a bad link or caption can't be hidden.
+- Closing goes by the server's clock. If that's set back by over a minute, to before the closing date, an undecided battle takes drawings again, even one that the host closed early.
+- It's no secret that a withdrawn or turned-down drawing once existed. It was public until then, and its character is retired and not deleted.
 
 ## What's proved, and what's only tested
     stet prove --thorough && stet test --thorough --scripts
@@ -42,9 +49,9 @@ The proofs are about the server's code, and take the store's word for how its ta
 
 **Only tested:**
 - That what should be allowed is, and that a dispute or a ruling needs a reason. src/model.tests plays random games against a plain model.
-- That no other reply, count or refusal gives away a message, an email address or what a hidden drawing was (src/access.tests). That such a drawing once existed isn't a secret.
+- That no other reply, count or refusal gives away a message, an email address or what a hidden drawing was (src/access.tests).
 - The names beside each figure and message, and the mark that says whether the artist, the owner or the host wrote it.
-- The limit on messages, and that one member can't add rows without end or overload a desk (src/floods.tests). Many accounts together can, as NOTES.md says.
+- The limit on messages, and that one member can't add rows without end or overload a desk (src/floods.tests). Many accounts together can.
 - The order of the waiting list and of the characters, and which drawings the other lists pick out.
 - Races, in src/races.tests, and stale screens, lost replies and crashes.
 - Email, accounts, and everything on the page.
