@@ -1,8 +1,10 @@
 import test_tabs { css }
 import server/scenarios { kill, move_clock, power_loss, start }
+import ../share/contest { Setup }
 import ./account { joined }
+import ./hosting
 import ./main { play }
-import ./scenes { Cast, decide, draw, gather, invent, player }
+import ./scenes { Cast, decide, draw, gather, invent, player, spring_swap }
 
 with scenarios
 
@@ -67,5 +69,19 @@ test "the table has each drawing and its points, but an onlooker sees no withdra
     ]
     tab.visit("/battles/{battle}/characters/{moss}")
     expect tab.texts(css(".pieces a")) == ["Moss, by Bo", "Moss, by Di"]
+  })
+}
+
+test "a drawing and a character aren't found under another battle" with test_tabs {
+  play(() => {
+    Cast { battle, hana, ann, bo } = gather()
+    moss = invent(ann, battle, "Moss")
+    path = each("drawings/{draw(bo, moss, :sketch)}", "characters/{moss}")
+    autumn = hana.send(Server.hosting.open(Setup { ..spring_swap(), title: "Autumn Swap" }))
+
+    tab = bo.open_tab("/battles/{autumn}/{path}")
+    expect tab.has_text(css("h1"), "wasn't found in this battle.")
+    tab.visit("/battles/{battle}/{path}")
+    expect tab.texts(css("h1")) == ["Spring Swap"] and tab.texts(css("article h2")) == ["Moss"]
   })
 }
