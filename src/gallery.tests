@@ -1,7 +1,8 @@
 import test_tabs { css }
-import server/scenarios { kill, move_clock, power_loss, start }
+import server/scenarios { TestClient, kill, move_clock, power_loss, start }
 import ../share/contest { Setup }
 import ./account { joined }
+import ./characters
 import ./hosting
 import ./main { play }
 import ./scenes { Cast, decide, draw, gather, invent, player, spring_swap }
@@ -83,5 +84,39 @@ test "a drawing and a character aren't found under another battle" with test_tab
     expect tab.has_text(css("h1"), "wasn't found in this battle.")
     tab.visit("/battles/{battle}/{path}")
     expect tab.texts(css("h1")) == ["Spring Swap"] and tab.texts(css("article h2")) == ["Moss"]
+  })
+}
+
+// A new screen of a battle belongs in this list.
+test "no screen shows one battle's contents under another's id" with test_tabs {
+  set_time_limit(2m)
+  play(() => {
+    Cast { battle, hana, ann, bo } = gather()
+    moss = invent(ann, battle, "Moss")
+    id = draw(bo, moss, :sketch)
+    ann_id = ann.send(Server.characters.in_play(battle))[0].owner_id
+    autumn = hana.send(Server.hosting.open(spring_swap()))
+    screens: List<(TestClient, Text)> = [
+      (bo, ""),
+      (bo, "/characters?team=red"),
+      (bo, "/characters/{moss}"),
+      (ann, "/characters/{moss}/edit"),
+      (bo, "/drawings"),
+      (bo, "/drawings/{id}"),
+      (bo, "/illustrators/{ann_id}"),
+      (ann, "/studio"),
+      (hana, "/desk"),
+    ]
+
+    var astray = List<Text>()
+    for (person, path) in screens {
+      tab = person.open_tab("/battles/{battle}{path}")
+      expect tab.screen().contains("Moss")
+      tab.visit("/battles/{autumn}{path}")
+      if tab.screen().contains("Moss") { astray.push(path) }
+      tab.close()
+    }
+
+    expect astray == []
   })
 }
