@@ -59,6 +59,7 @@ None.
 - A drawing keeps its points even if its artist is left with no character in play.
 - An owner may rewrite a character that has been drawn. A drawing that was logged before sheets were kept has none.
 - A drawing's points go down if one that was logged before it is acknowledged later, and up if the host turns an earlier one down.
+- A drawing or a character is found only at an address that has its own battle's id.
 - "Still waiting" lists everyone who has a character in play and no acknowledged drawing from an opponent.
 - Drawings that were logged in time can still be acknowledged, disputed and settled after the closing date.
 - A character can be removed even after the result, which changes who is listed as still waiting, but no score.

@@ -168,6 +168,16 @@ pub fn character(db: State, _: User, id: Str) -> Character {
   db.characters.get(id) else fail calls.not_found("That character has been removed.")
 }
 
+// For a screen, whose address names both.
+pub fn character_in(db: State, user: User, battle_id: Str, id: Str) -> Character {
+  saved = character(db, user, id)
+  if saved.battle_id != battle_id {
+    fail calls.not_found("That character wasn't found in this battle.")
+  }
+
+  saved
+}
+
 pub fn character_to(
   action: CharacterAction,
   db: State,
@@ -242,6 +252,16 @@ pub fn drawing(db: State, user: User, id: Str) -> Drawing {
 
   if db.drawings.get(id) is some(saved) and may_see(db, user, saved) { return saved }
   fail calls.not_found("There's no such drawing.")
+}
+
+// For a screen, whose address names both.
+pub fn drawing_in(db: State, user: User, battle_id: Str, id: Str) -> Drawing {
+  saved = drawing(db, user, id)
+  if saved.battle_id != battle_id {
+    fail calls.not_found("That drawing wasn't found in this battle.")
+  }
+
+  saved
 }
 
 pub fn decision_refusal(db: State, user: User, saved: Drawing, decision: Decision) -> Str? {

@@ -14,6 +14,9 @@ import ./scenes { Cast, decide, draw, gather, invent, player, sheet_for, spring_
 import ./talk
 import ./teams
 import ./drawings
+import ./gallery
+import ./scoreboard
+import ./profiles
 
 // This fails if a user can see or change what's another's, or use what's only for staff. It finds
 // each export by itself, so whatever the app means to share is listed here.
@@ -50,12 +53,14 @@ test "another player can't tell that anything was said about a drawing" with sce
   set_time_limit(5m)
   two_worlds.run(play, worlds => {
     Cast { battle, ann, bo, .. } = gather()
-    (id, di) = (draw(bo, invent(ann, battle, "Moss"), :sketch), onlooker(battle))
+    moss = invent(ann, battle, "Moss")
+    (id, di) = (draw(bo, moss, :sketch), onlooker(battle))
     _ = worlds.secretly(
       owner: ann,
       outsiders: [di, anonymous()],
       () => ann.post_call(Server.talk.send(id, "Is it traced?")),
     )
+    look_for([di, anonymous()], battle, moss, id)
   })
 }
 
@@ -64,12 +69,13 @@ test "another player can't tell what a withdrawn drawing linked to" with scenari
   two_worlds.run(play, worlds => {
     Cast { battle, ann, bo, .. } = gather()
     (moss, di) = (invent(ann, battle, "Moss"), onlooker(battle))
-    _ = worlds.secretly_either(
+    logged = worlds.secretly_either(
       owner: bo,
       outsiders: [di],
-      () => post_withdrawal(bo, draw(bo, moss, :sketch, title: "first-try")),
-      () => post_withdrawal(bo, draw(bo, moss, :sketch, title: "other-try")),
+      () => post_withdrawn(bo, moss, "first-try"),
+      () => post_withdrawn(bo, moss, "other-try"),
     )
+    look_for([di], battle, moss, logged.text_at(""))
   })
 }
 
@@ -80,13 +86,26 @@ test "neither a player nor the last host can tell what was turned down, or why" 
     (moss, di, (ivo, ivo_id)) =
       (invent(ann, battle, "Moss"), onlooker(battle), invited("Ivo", :host))
     hana.send(Server.hosting.hand_over(battle, ivo_id))
-    _ = worlds.secretly_either(
+    logged = worlds.secretly_either(
       owner: bo,
       outsiders: [di, hana],
       () => post_turned_down(bo, ivo, moss, :sketch, "spam"),
       () => post_turned_down(bo, ivo, moss, :finished, "traced"),
     )
+    look_for([di, hana], battle, moss, logged.text_at(""))
   })
+}
+
+// These take two ids that have to agree, which makes too many pairs for two_worlds to try.
+fn look_for(outsiders: [TestClient], battle: Str, character: Str, drawing: Str) {
+  players = outsiders[0].send(Server.scoreboard.of_battle(battle)).ranking
+  for outsider in outsiders {
+    _ = outsider.post_call(Server.gallery.one(battle, drawing))
+    _ = outsider.post_call(Server.characters.one(battle, character))
+    for it in players {
+      _ = outsider.post_call(Server.profiles.of_player(battle, it.id))
+    }
+  }
 }
 
 // Returns the reply that has the drawing's id, so that the outsiders can ask for it.
@@ -103,9 +122,11 @@ fn post_turned_down(
   reply
 }
 
-fn post_withdrawal(artist: TestClient, id: Str) -> Reply {
-  seen = Seen.of(Standing { id, kind: :sketch, status: :pending })
-  artist.post_call(Server.decisions.decide(seen, :withdraw, ""))
+fn post_withdrawn(artist: TestClient, character: Str, word: Str) -> Reply {
+  reply = artist.post_call(Server.drawings.log(character, :sketch, "https://{word}.example/", word))
+  seen = Seen.of(Standing { id: reply.text_at(""), kind: :sketch, status: :pending })
+  artist.send(Server.decisions.decide(seen, :withdraw, ""))
+  reply
 }
 
 // A player who has made the calls that two_worlds can't make up by itself.
@@ -147,12 +168,12 @@ fn play_a_battle(name: Str, host: TestClient, owner: TestClient, artist: TestCli
   owner.send(Server.teams.join(battle, :red))
   artist.send(Server.teams.join(battle, :blue))
   ruled_on = draw(owner, invent(artist, battle, "Pike of {name}"), :finished, title: name)
-  decide(host, ruled_on, :turn_down)
-  decide(host, ruled_on, :reclassify)
+  decide(host, battle, ruled_on, :turn_down)
+  decide(host, battle, ruled_on, :reclassify)
   id = draw(artist, invent(owner, battle, "Moss of {name}"), :sketch, title: name)
   seen = Seen.of(Standing { id, kind: :sketch, status: :pending })
   owner.send(Server.decisions.decide(seen, :dispute, "That's a toad, says {name}."))
-  decide(owner, draw(owner, invent(artist, battle, "Reed of {name}"), :sketch), :withdraw)
+  decide(owner, battle, draw(owner, invent(artist, battle, "Reed of {name}"), :sketch), :withdraw)
 
   // Each try of drawings/log first has `artist` add another character, so they need room for five.
   for card in artist.send(Server.desks.studio(battle)).characters {

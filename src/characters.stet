@@ -98,12 +98,13 @@ export query in_play(user: User, db: State, battle_id: Text) -> List<Card> {
   cards_in_play(db, user, Ledger(db, user, battle_id), battle_id)
 }
 
-export query one(user: User, db: State, now: Now, id: Text) -> Reference {
+export query one(user: User, db: State, now: Now, battle_id: Text, id: Text) -> Reference {
   claim if succeeds { result.card.id == id and result.card.is_right(db, user.id) }
+  claim if succeeds { db.characters.row(id)?.battle_id == battle_id }
 
-  character = access.character(db, user, id)
+  character = access.character_in(db, user, battle_id, id)
   Reference {
-    card: card(db, user, Ledger(db, user, character.battle_id), id, character),
+    card: card(db, user, Ledger(db, user, battle_id), id, character),
     sheet: character.sheet,
     is_retired: character.is_retired,
     may_draw: access.character_refusal(db, user, now, character, :draw) is none,

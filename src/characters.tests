@@ -30,7 +30,7 @@ test "the host can remove a character, but not one that has changed since they r
     expect hana.send(Server.characters.remove(moss, Seen.of(sheet_for("Mud")))) fails e
       and e.code == "changed_elsewhere"
     hana.send(Server.characters.remove(moss, Seen.of(sheet_for("Moss"))))
-    expect ann.send(Server.characters.one(moss)) fails e and e.kind is :not_found
+    expect ann.send(Server.characters.one(battle, moss)) fails e and e.kind is :not_found
   })
 }
 

@@ -12,10 +12,10 @@ test "a studio has what's waiting, what's theirs, and only their own messages" w
     (moss, fern, pike) =
       (invent(ann, battle, "Moss"), invent(ann, battle, "Fern"), invent(bo, battle, "Pike"))
     _ = (draw(bo, moss, :sketch), draw(cy, fern, :sketch))
-    decide(ann, draw(cy, moss, :sketch), :dispute)
-    decide(bo, draw(di, pike, :sketch), :dispute)
+    decide(ann, battle, draw(cy, moss, :sketch), :dispute)
+    decide(bo, battle, draw(di, pike, :sketch), :dispute)
     anns = draw(ann, pike, :finished)
-    decide(bo, anns, :acknowledge)
+    decide(bo, battle, anns, :acknowledge)
     wait(1m)
     bo.send(Server.talk.send(anns, "May I print it?"))
 
@@ -37,7 +37,7 @@ test "the host closes early, settles what's left and announces the result" with 
     Cast { battle, hana, ann, bo } = gather()
     disputed = draw(bo, invent(ann, battle, "Moss"), :finished)
     pending = draw(ann, invent(bo, battle, "Pike"), :sketch)
-    decide(ann, disputed, :dispute)
+    decide(ann, battle, disputed, :dispute)
     expect not ann.open_tab("/battles/{battle}").is_visible("Host's desk")
     expect ann.send(Server.desks.host_desk(battle)) fails e and e.kind is :forbidden
 
@@ -50,7 +50,7 @@ test "the host closes early, settles what's left and announces the result" with 
     expect tab.is_visible("Settle 2 more drawings first.")
       and tab.is_disabled("Announce the result")
 
-    for id in [disputed, pending] { decide(hana, id, :acknowledge) }
+    for id in [disputed, pending] { decide(hana, battle, id, :acknowledge) }
     wait(5s)
     tab.click("Announce the result")
     expect tab.is_visible("Foxes 5, Herons 10. This can't be undone.")

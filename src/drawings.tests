@@ -37,7 +37,7 @@ test "a character that has been drawn is retired, which makes room for another" 
     _ = draw(bo, moss, :sketch)
     ann.send(Server.characters.remove(moss, Seen.of(sheet_for("Moss"))))
 
-    expect bo.send(Server.characters.one(moss)).is_retired
+    expect bo.send(Server.characters.one(battle, moss)).is_retired
     expect bo.send(Server.characters.in_play(battle)).size == 4
     expect draw(bo, moss, :sketch, title: "two") fails e
       and e.message == "That character is no longer in play."
@@ -60,7 +60,7 @@ test "a drawing is logged once, even if the server crashes or its disk fails" {
 test "someone who withdraws their only drawing may change teams again" {
   play(() => {
     Cast { battle, ann, bo, .. } = gather()
-    decide(bo, draw(bo, invent(ann, battle, "Moss"), :sketch), :withdraw)
+    decide(bo, battle, draw(bo, invent(ann, battle, "Moss"), :sketch), :withdraw)
     bo.send(Server.teams.join(battle, :red))
   })
 }

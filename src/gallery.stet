@@ -113,15 +113,14 @@ pub spec fn Showing.is_right(self, db: State) -> Bool {
     and @unsettled_earlier == rulebook.on_the_way_before(log, @piece.id, drawing.owner_id)
 }
 
-export query one(user: User, db: State, id: Text) -> Showing {
+export query one(user: User, db: State, battle_id: Text, id: Text) -> Showing {
   claim if succeeds { result.piece.id == id and result.is_right(db) }
+  claim if succeeds { db.drawings.row(id)?.battle_id == battle_id }
 
-  drawing = access.drawing(db, user, id)
-  entries = Ledger(db, user, drawing.battle_id).entries
+  drawing = access.drawing_in(db, user, battle_id, id)
+  entries = Ledger(db, user, battle_id).entries
   place = entries.find_where(entry => entry.id == id) else panic("it's in its battle's log")
-  proof ledger.unsettled_are_in_front(
-    db, user.id, drawing.battle_id, entries, place, drawing.owner_id,
-  )
+  proof ledger.unsettled_are_in_front(db, user.id, battle_id, entries, place, drawing.owner_id)
   Showing {
     piece: Piece(db, entries[place]),
     link: drawing.link,

@@ -18,11 +18,11 @@ test "points go by the order of logging and not of acknowledging, even after a r
     second = draw(bo, invent(ann, battle, "Fern"), :finished)
     newest_first = Server.gallery.in_battle(battle)
 
-    decide(ann, second, :acknowledge)
+    decide(ann, battle, second, :acknowledge)
     expect bo.send(newest_first).map(it => it.points) == [10, 0]
-    decide(ann, first, :acknowledge)
+    decide(ann, battle, first, :acknowledge)
     expect bo.send(newest_first).map(it => it.points) == [8, 5]
-    decide(hana, first, :turn_down)
+    decide(hana, battle, first, :turn_down)
     expect bo.send(newest_first).map(it => it.points) == [10, 0]
   })
 }
@@ -43,7 +43,7 @@ test "a drawing that's logged after the clock is set back still comes last" {
     }
 
     second = draw(bo, moss, :finished, title: "two")
-    for id in [second, first] { decide(ann, id, :acknowledge) }
+    for id in [second, first] { decide(ann, battle, id, :acknowledge) }
     pieces = bo.send(Server.gallery.in_battle(battle))
     expect pieces.map(it => it.id) == [second, first] and pieces.map(it => it.points) == [8, 5]
     expect pieces[0].logged_at < pieces[1].logged_at
@@ -55,9 +55,9 @@ test "the table has each drawing and its points, but an onlooker sees no withdra
   play(() => {
     Cast { battle, ann, bo, .. } = gather()
     (moss, pike) = (invent(ann, battle, "Moss"), invent(bo, battle, "Pike"))
-    decide(ann, draw(player("Di", battle, :red), moss, :finished), :acknowledge)
-    decide(ann, draw(bo, moss, :sketch), :acknowledge)
-    decide(ann, draw(ann, pike, :sketch), :withdraw)
+    decide(ann, battle, draw(player("Di", battle, :red), moss, :finished), :acknowledge)
+    decide(ann, battle, draw(bo, moss, :sketch), :acknowledge)
+    decide(ann, battle, draw(ann, pike, :sketch), :withdraw)
     _ = draw(ann, pike, :finished)
 
     tab = joined("Cy").open_tab("/battles/{battle}/drawings")

@@ -70,14 +70,14 @@ test "a drawing is settled after the closing date, and then the result is final"
     wait(48h)
     expect hana.send(announcing(battle, 0, 0)) fails e
       and e.message == "Settle every drawing first."
-    decide(ann, id, :acknowledge)
+    decide(ann, battle, id, :acknowledge)
     expect hana.send(announcing(battle, 0, 0)) fails e and e.code == "changed_elsewhere"
     hana.send(announcing(battle, 0, 10))
 
     later = Setup { ..spring_swap(), closes_at: moment("2027-04-01T00:00:00Z") }
     expect hana.send(Server.hosting.update(battle, Edit.of(spring_swap(), later))) fails e
       and e.message == "The result has been announced, so that can't change."
-    expect decide(hana, id, :turn_down) fails e and e.message.contains("has been announced")
+    expect decide(hana, battle, id, :turn_down) fails e and e.message.contains("has been announced")
   })
 }
 
@@ -96,8 +96,8 @@ test "a battle is handed only to a host who isn't playing, and the old host lose
     (if each(true, false) { copy hana } else { signed_in("admin") }).send(
       Server.hosting.hand_over(battle, ivo_id)
     )
-    expect decide(hana, id, :acknowledge) fails e and e.kind is :forbidden
-    decide(ivo, id, :acknowledge)
+    expect decide(hana, battle, id, :acknowledge) fails e and e.kind is :forbidden
+    decide(ivo, battle, id, :acknowledge)
   })
 }
 

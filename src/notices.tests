@@ -24,9 +24,9 @@ test "the owner hears of a drawing, the host of a dispute, and the artist of bot
     expect last_as_reply(since.outgoing_calls("MAIL Ann@example.com")).body.lines()[..2]
       == ["Moss, by Bo", "https://app.example/battles/{battle}/drawings/{id}"]
 
-    decide(ann, id, :dispute)
+    decide(ann, battle, id, :dispute)
     expect mail_counts(since) == [1, 1, 1]
-    decide(hana, id, :reclassify)
+    decide(hana, battle, id, :reclassify)
     expect mail_counts(since) == [1, 2, 1]
   })
 }
@@ -46,11 +46,11 @@ test "no email and no log has the text of a message" {
     Cast { battle, hana, ann, bo } = gather()
     since = checkpoint()
     id = draw(bo, invent(ann, battle, "Mossbeard"), :finished)
-    decide(ann, id, :dispute)
+    decide(ann, battle, id, :dispute)
     bo.send(Server.talk.send(id, "He is slouching"))
     expect player("Di", battle, :red).send(Server.talk.send(id, "He is slouching")) fails e
       and e.kind is :forbidden
-    decide(hana, id, :turn_down)
+    decide(hana, battle, id, :turn_down)
     wait(1m)
 
     expect since.places_reached("Mossbeard").size == 3
@@ -64,12 +64,12 @@ test "a disabled member gets no email, but keeps their points, and can still be 
     (di, di_id) = invited("Di")
     di.send(Server.teams.join(battle, :red))
     dusk = invent(di, battle, "Dusk")
-    decide(bo, draw(di, invent(bo, battle, "Pike"), :sketch), :acknowledge)
+    decide(bo, battle, draw(di, invent(bo, battle, "Pike"), :sketch), :acknowledge)
     is_disabled = each(false, true)
     if is_disabled { hana.send(Server.people.set_disabled(di_id, true)) }
 
     since = checkpoint()
-    decide(hana, draw(bo, dusk, :finished), :acknowledge)
+    decide(hana, battle, draw(bo, dusk, :finished), :acknowledge)
     wait(1m)
     expect since.outgoing_calls("MAIL di@example.com").size == if is_disabled { 0 } else { 1 }
     summary = bo.send(Server.battles.one(battle))

@@ -13,7 +13,7 @@ test "an owner follows a drawing to its artist's profile" with scenarios, test_t
     editor.click("Save profile")
 
     id = draw(bo, invent(ann, battle, "Moss"), :finished)
-    decide(ann, id, :acknowledge)
+    decide(ann, battle, id, :acknowledge)
     _ = draw(ann, invent(bo, battle, "Pike"), :sketch)
     tab = ann.open_tab("/battles/{battle}/drawings/{id}")
     tab.click("Bo")

@@ -46,7 +46,7 @@ test "of three artists who log at once, only one is paid as the first" {
     moss = invent(ann, battle, "Moss")
     artists = [bo, player("Cy", battle, :blue), player("Ed", battle, :blue)]
     for reply in race(artists.map(artist => artist.new_call(logging(moss)))) {
-      decide(ann, reply.text_at(""), :acknowledge)
+      decide(ann, battle, reply.text_at(""), :acknowledge)
     }
 
     expect ann.send(Server.gallery.in_battle(battle)).map(it => it.points) == [6, 8, 10]
@@ -63,7 +63,7 @@ test "when the owner, the artist and the host decide at once, just one of them s
       hana.new_call(deciding(id, :pending, :turn_down)),
     ]))
 
-    status = ann.send(Server.gallery.one(id)).piece.status
+    status = ann.send(Server.gallery.one(battle, id)).piece.status
     expect won.count(it => it) == 1
     expect won == [status == :acknowledged, status == :withdrawn, status == :turned_down]
     expect ann.send(Server.talk.about(id))?.size == 1
@@ -84,7 +84,8 @@ test "a drawing is logged as its artist changes sides and its character is remov
     logged_for = ann.send(Server.gallery.in_battle(battle)).map(it => it.artist_team)
     is_logged = logged_for.size == 1
     expect won == [is_logged, not logged_for.has(:blue), true]
-    expect ann.post_call(Server.characters.one(moss)).status() == if is_logged { 200 } else { 404 }
+    expect ann.post_call(Server.characters.one(battle, moss)).status()
+      == if is_logged { 200 } else { 404 }
   })
 }
 
@@ -109,7 +110,7 @@ test "neither a ruling nor a later date slips in under the announcement of the r
   play(() => {
     Cast { battle, hana, ann, bo } = gather()
     id = draw(bo, invent(ann, battle, "Moss"), :finished)
-    decide(ann, id, :acknowledge)
+    decide(ann, battle, id, :acknowledge)
     hana.send(Server.hosting.close_now(battle))
     reopening = Edit.of(hana.send(Server.battles.one(battle)).setup, spring_swap())
     won = successes(race([

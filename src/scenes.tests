@@ -63,8 +63,8 @@ pub fn draw(artist: TestClient, character: Str, kind: Kind, title: Str = "one") 
 }
 
 // Decides on a drawing as it now stands.
-pub fn decide(person: TestClient, id: Str, decision: Decision) {
-  piece = person.send(Server.gallery.one(id)).piece
+pub fn decide(person: TestClient, battle: Str, id: Str, decision: Decision) {
+  piece = person.send(Server.gallery.one(battle, id)).piece
   seen = Seen.of(Standing { id, kind: piece.kind, status: piece.status })
   person.send(Server.decisions.decide(seen, decision, "Because."))
 }

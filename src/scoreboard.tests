@@ -15,13 +15,13 @@ fn busy_battle() -> Cast {
   (pike, reed) = (invent(bo, battle, "Pike"), invent(cy, battle, "Reed"))
   (dusk, flint) = (invent(di, battle, "Dusk"), invent(flo, battle, "Flint"))
 
-  decide(ann, draw(bo, moss, :finished), :acknowledge)    // 10 for Bo
-  decide(ann, draw(cy, fern, :sketch), :acknowledge)      // 4 for Cy
-  decide(hana, draw(bo, fern, :finished), :reclassify)    // 3 for Bo
-  decide(bo, draw(di, pike, :sketch), :acknowledge)       // 5 for Di
-  decide(flo, draw(ann, flint, :finished), :acknowledge)  // a gift
-  decide(hana, draw(ann, reed, :finished), :turn_down)
-  decide(di, draw(cy, dusk, :finished), :dispute)
+  decide(ann, battle, draw(bo, moss, :finished), :acknowledge)    // 10 for Bo
+  decide(ann, battle, draw(cy, fern, :sketch), :acknowledge)      // 4 for Cy
+  decide(hana, battle, draw(bo, fern, :finished), :reclassify)    // 3 for Bo
+  decide(bo, battle, draw(di, pike, :sketch), :acknowledge)       // 5 for Di
+  decide(flo, battle, draw(ann, flint, :finished), :acknowledge)  // a gift
+  decide(hana, battle, draw(ann, reed, :finished), :turn_down)
+  decide(di, battle, draw(cy, dusk, :finished), :dispute)
   _ = draw(cy, moss, :finished)
   _ = draw(di, flint, :sketch)  // a gift, which isn't counted as on the way
   Cast { battle, hana, ann, bo }
@@ -72,7 +72,7 @@ test "an empty scoreboard says so, and follows the battle as it goes" with test_
     tab = hana.open_tab("/battles/{battle}")
     expect tab.texts(css(".score")) == ["0", "0"] and tab.is_visible("All square")
     expect tab.is_visible("A blank page")
-    decide(bo, draw(ann, invent(bo, battle, "Pike"), :sketch), :acknowledge)
+    decide(bo, battle, draw(ann, invent(bo, battle, "Pike"), :sketch), :acknowledge)
     expect becomes_true(5s, () => tab.is_visible("Foxes ahead by 5 points"))
   })
 }

@@ -53,14 +53,14 @@ test "each person has fifty messages for each drawing, and can still decide afte
     Cast { battle, ann, bo, .. } = gather()
     moss = invent(ann, battle, "Moss")
     id = draw(bo, moss, :finished)
-    decide(ann, id, :dispute)
+    decide(ann, battle, id, :dispute)
     replies = tasks.map_index(52, i => ann.post_call(Server.talk.send(id, "{i}")))
     expect replies.count(reply => reply.status() == 200) == 50
     expect replies.count(reply => reply.contains("You've sent 50 messages about this")) == 2
 
     bo.send(Server.talk.send(id, "May I answer?"))
     ann.send(Server.talk.send(draw(bo, moss, :sketch, title: "two"), "Another!"))
-    decide(ann, id, :acknowledge)
+    decide(ann, battle, id, :acknowledge)
     expect bo.send(Server.talk.about(id))?.size == 53
   })
 }

@@ -39,7 +39,7 @@ def open_every_screen(battle, host, owner, drawing):
         timed(person, "battles/lobby")
         timed(person, "scoreboard/of_battle", battle_id=battle)
         timed(person, "gallery/in_battle", battle_id=battle)
-        timed(person, "gallery/one", id=drawing)
+        timed(person, "gallery/one", battle_id=battle, id=drawing)
         timed(person, "talk/about", drawing_id=drawing)
 
 

@@ -65,7 +65,7 @@ view EditCharacterScreen(
   battle_id: Text,
   id: Text,
 ) at "/battles/{battle_id}/characters/{id}/edit" in BattleLayout {
-  live character = await Server.characters.one(id)
+  live character = await Server.characters.one(battle_id, id)
   var draft = Draft.of(@character.sheet)
 
   fn close() { router.push("/battles/{battle_id}/characters/{id}") }

@@ -19,7 +19,7 @@ view CharacterScreen(
   id: Text,
 ) at "/battles/{battle_id}/characters/{id}" in BattleLayout {
   live battle = await Server.battles.one(battle_id)
-  live character = await Server.characters.one(id)
+  live character = await Server.characters.one(battle_id, id)
   live pieces = await Server.gallery.of_character(id)
   live card = @character.card
 

@@ -16,7 +16,7 @@ view DrawingScreen(
   battle_id: Text,
   id: Text,
 ) at "/battles/{battle_id}/drawings/{id}" in BattleLayout {
-  live showing = await Server.gallery.one(id)
+  live showing = await Server.gallery.one(battle_id, id)
   live remarks = await Server.talk.about(id)
   live piece = @showing.piece
 
