@@ -1,6 +1,6 @@
 import calls { Seen }
 import test_tabs { css }
-import server/scenarios { becomes_true, wait }
+import server/scenarios { TestClient, becomes_true, wait }
 import ./account { joined }
 import ./characters
 import ./gallery
@@ -26,6 +26,24 @@ test "only another player logs a drawing, once, and before the battle closes" {
       and e.message.contains("team is settled")
     wait(48h)
     expect draw(bo, moss, :sketch, title: "late") fails e and e.message == "This battle has closed."
+  })
+}
+
+fn log_link(artist: TestClient, character: Str, link: Str) {
+  _ = artist.send(Server.drawings.log(character, :sketch, link, ""))
+}
+
+test "a link is the same with spaces around it, or capitals in its scheme or site" {
+  play(() => {
+    Cast { battle, ann, bo, .. } = gather()
+    moss = invent(ann, battle, "Moss")
+    log_link(bo, moss, "https://gallery.example/a")
+    for same in ["https://gallery.example/a ", "HTTPS://Gallery.Example/a"] {
+      expect log_link(bo, moss, same) fails e and e.message.contains("already logged that link")
+    }
+
+    log_link(bo, moss, "https://gallery.example/A")
+    log_link(bo, moss, "https://gallery.example/a#2")
   })
 }
 
