@@ -1,5 +1,7 @@
 import calls { Seen }
 import test_tabs { css }
+import server/backend { fake_user }
+import server/saved_state
 import server/scenarios { TestClient, becomes_true, wait }
 import ./account { joined }
 import ./characters
@@ -7,6 +9,7 @@ import ./gallery
 import ./hosting
 import ./main { play }
 import ./scenes { Cast, decide, draw, gather, invent, player, sheet_for }
+import ./state { closing_time, sample }
 import ./teams
 
 with scenarios
@@ -45,6 +48,66 @@ test "a link is the same with spaces around it, or capitals in its scheme or sit
     log_link(bo, moss, "https://gallery.example/A")
     log_link(bo, moss, "https://gallery.example/a#2")
   })
+}
+
+// No two of these are the same link. Each is its scheme and site, and the rest.
+const different_links: [(Str, Str)] = [
+  ("https://a.example", ""),
+  ("https://a.example", "/"),
+  ("http://a.example", "/"),
+  ("https://www.a.example", "/"),
+  ("https://a.example:443", "/"),
+  ("https://a.example.", "/"),
+  ("https://[::a]", "/"),
+  ("https://a.example", "?x"),
+  ("https://a.example", "?X"),
+  ("https://a.example", "#x"),
+  ("https://a.example", "#X"),
+  ("https://a.example", "/x"),
+  ("https://a.example", "/X"),
+  ("https://a.example", "/./x"),
+  ("https://a.example", "/x y"),
+  ("https://a.example", "/xy"),
+  ("https://a.example", "/x%20y"),
+  ("https://a.example", "/é"),
+  ("https://a.example", "/%C3%A9"),
+  ("https://a.example", "/%c3%a9"),
+  ("https://a.example", "/?to=https://b.example"),
+  ("https://a.example", "/?to=https://B.example"),
+]
+
+const spaces: [Str] = ["", " ", "  ", "\t", "\n"]
+
+// Each bit of `capitals` is for a letter of the scheme and the site.
+data Spelling { link: u8, capitals: u32, before: u8, after: u8 }
+
+fn Spelling.text(self) -> Text {
+  (start, rest) = different_links[@link % different_links.size]
+  var text = Text(spaces[@before % spaces.size])
+  for i in 0..start.size {
+    letter = start[i..i + 1]
+    text.add(if (@capitals >> i) & 1 == 1 { letter.upper_ascii() } else { Text(letter) })
+  }
+
+  "{text}{rest}{spaces[@after % spaces.size]}"
+}
+
+test "each link is taken once, however it's spelled" (spellings: List<Spelling>) {
+  var db = sample(), tx = saved_state.fake_tx("bo", closing_time() - 1h), logged = Set<Int>()
+  plain = List.filled_by(different_links.size, i => {
+    Spelling { link: u8(i), capitals: 0, before: 0, after: 0 }
+  })
+
+  for spelling in spellings + plain {
+    is_taken = {
+      _ = log(fake_user("bo"), edit db, edit tx, "moss", :sketch, spelling.text(), "")
+      true
+    } catch _ {
+      false
+    }
+
+    expect is_taken == logged.add(spelling.link % different_links.size)
+  }
 }
 
 test "a character that has been drawn is retired, which makes room for another" {
