@@ -68,7 +68,7 @@ None.
 - Disputing a drawing, turning it down and changing its kind each need a reason, which goes in its messages.
 - From the desk, the host can turn down all of one artist's pending and disputed drawings in the battle at once, after a question that names the artist and the count. The reason goes in each drawing's messages, and the artist gets one email. Each ruling can be reversed singly.
 - Each person can send 50 messages about one drawing. The note that goes with a decision isn't counted, and is always taken.
-- An artist can't log the same link twice for one character, unless they withdrew it. Links are compared as they're spelled, so it's for the owner to notice the same picture under another. A picture of several characters can be logged once for each.
+- An artist can't log the same link twice for one character, unless they withdrew it. Spaces around a link, and capitals in its scheme or site, make no difference. Any other difference makes another link, so it's for the owner to notice the same picture under that. A picture of several characters can be logged once for each.
 - Bringing back an old favorite asks before it replaces what has been typed.
 - The teams needn't be the same size. The smaller is suggested, and the higher total wins. Equal totals are a draw.
 - Someone who loses the role of host still hosts their battles, until those are handed over.

@@ -1,4 +1,5 @@
 // What's said about a drawing. The picture itself is shared somewhere else.
+import unicode
 import url
 
 // Drawings and messages are never deleted, so one person may add only so many.
@@ -51,6 +52,25 @@ expect site_of("https://WWW.Gallery.example/ann/1?size=2#top") == "gallery.examp
 expect site_of("https://gallery.example/@zoé/狐") == "gallery.example"
 expect site_of(each("", "gallery.example/1", "https://", "javascript:alert(1)")) is none
 expect site_of("https://gallery.example@elsewhere.example/") is none
+
+// Cuts a link after its scheme and site.
+fn cut_after_site(link: Str) -> (Str, Str) {
+  rest = link.cut_text("://").1 else ""
+  site_size = rest.find_in(ends_a_site) else rest.size
+  end = link.size - rest.size + site_size
+  (link[..end], link[end..])
+}
+
+const ends_a_site = ascii_set("/?#")
+
+// Two links are the same if their keys are. Only the spaces around a link, and the capitals in its
+// scheme and site, make no difference.
+pub fn link_key(link: Str) -> Text {
+  (start, rest) = cut_after_site(unicode.trim(link))
+  start.lower_ascii() + rest
+}
+
+expect link_key(" HTTPS://Gallery.Example/A?b=C\u{a0}") == "https://gallery.example/A?b=C"
 
 // What can be done with a logged drawing. To reclassify one is to acknowledge it as the other kind.
 pub type Decision = acknowledge | reclassify | dispute | turn_down | withdraw

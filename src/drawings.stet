@@ -1,7 +1,7 @@
 // Logging a drawing.
 import calls
 import server/backend { Tx, User }
-import ../share/artwork { Caption, Kind, Link }
+import ../share/artwork { Caption, Kind, Link, link_key }
 import ./access
 import ./notices
 import ./rows { Drawing }
@@ -52,12 +52,8 @@ export mutation log(
 // This only catches an honest slip. A picture can have many links, so it's for the owner to notice
 // one that they've seen before.
 fn check_is_new(db: State, drawing: Drawing) {
-  is_repeat = db.drawings
-    .all_with_key(it => it.artist, (drawing.battle_id, drawing.artist_id))
-    .values()
-    .any(other => other.character_id == drawing.character_id and other.link == drawing.link)
-
-  if is_repeat {
+  key = (drawing.character_id, drawing.artist_id, link_key(drawing.link))
+  if db.drawings.count_by(it => it.link, key) > 0 {
     fail calls.invalid("You've already logged that link for this character.", field: "link")
   }
 }

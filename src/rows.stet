@@ -1,6 +1,6 @@
 // The rows that the server saves, and the indexes that find them.
 import server/store
-import ../share/artwork { Caption, Decision, Kind, Link, Note, Status }
+import ../share/artwork { Caption, Decision, Kind, Link, Note, Status, link_key }
 import ../share/contest { Phase, Setup, Team }
 import ../share/profile { Profile }
 import ../share/sheet { Sheet }
@@ -63,12 +63,13 @@ pub fn Drawing.counts(self) -> Bool { @status == :acknowledged and not @is_gift(
 pub fn Drawing.may_yet_count(self) -> Bool { @status.is_unsettled() and not @is_gift() }
 
 // `logged` goes by the battle's id and the artist's. So does `artist`, which leaves out what
-// they've withdrawn.
+// they've withdrawn. `link` leaves that out too, and goes by the character, the artist and the link.
 pub data DrawingIndexes {
   battle: store.Index<Text>,
   character: store.Index<Text>,
   logged: store.Index<(Text, Text)>,
   artist: store.Index<(Text, Text)>,
+  link: store.Index<(Text, Text, Text)>,
   unsettled: store.Index<Text>,  // by battle id
 }
 
@@ -77,7 +78,11 @@ pub DrawingIndexes is store.Indexes<Text, Drawing> {
     @battle.add(drawing.battle_id)
     @character.add(drawing.character_id)
     @logged.add((drawing.battle_id, drawing.artist_id))
-    if drawing.status != :withdrawn { @artist.add((drawing.battle_id, drawing.artist_id)) }
+    if drawing.status != :withdrawn {
+      @artist.add((drawing.battle_id, drawing.artist_id))
+      @link.add((drawing.character_id, drawing.artist_id, link_key(drawing.link)))
+    }
+
     if drawing.status.is_unsettled() { @unsettled.add(drawing.battle_id) }
   }
 }
