@@ -178,6 +178,23 @@ test "a link that's too long is refused as that, whatever its alphabet" with tes
   })
 }
 
+test "a site's name with an accent is refused as that, and taken in its xn-- form" with test_tabs {
+  play(() => {
+    Cast { battle, ann, bo, .. } = gather()
+    tab = bo.open_tab("/battles/{battle}/characters/{invent(ann, battle, "Moss")}")
+    tab.click("Sketch")
+    tab.type("Link to the picture", "https://zoé.example/a")
+    tab.click("Log it")
+    expect tab.texts(css(".field-error")) == [
+      "A site's name can't have accents, or letters other than a to z. Use its form that starts with xn--.",
+    ]
+
+    tab.type("Link to the picture", "https://xn--zo-cja.example/a")
+    tab.click("Log it")
+    expect tab.texts(css(".pieces a")) == ["Moss, by Bo"]
+  })
+}
+
 test "a teammate is warned that it's a gift, and the owner and the host get no form"
     with test_tabs {
   play(() => {
