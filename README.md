@@ -10,6 +10,7 @@ Open http://127.0.0.1:8081, sign in as that admin and choose "Host a battle". Ot
 On the People screen, an admin makes people hosts, and can demote or disable any other admin. A host can see everyone's address, and invite or disable members. An admin can take over a battle that they aren't playing in, and can then read its messages.
 
 ## Limits
+- A link's site has to be named in plain ASCII, with no accents or other alphabets. So https://zoé.example/a is refused, and its other form, https://xn--zo-cja.example/a, is taken. That goes for a portfolio too.
 - Anyone can join, so one person with two addresses can play on both teams and acknowledge their own drawings.
 - A host or an admin keeps their powers while they play. A host can disable an opponent, and an admin can choose the host of a battle that they're playing in.
 - A drawn character that the host removes can still be read at its address, and an undrawn one is deleted for good. After the result, a bad link or caption can't be hidden.

@@ -34,6 +34,8 @@ pub fn Status.is_dropped(self) -> Bool { self is :turned_down | :withdrawn }
 
 pub type Link = Text
   where it.size <= 500, "That link is too long. Use a shorter one.",
+    site_of(it) is not none or not has_site_in_other_letters(it),
+    "A site's name can't have accents, or letters other than a to z. Use its xn-- form.",
     site_of(it) is not none, "Paste a full link, starting with https://."
 
 pub type Caption = Text where it.char_count() <= 200, "Keep the caption to 200 characters."
@@ -62,6 +64,17 @@ fn cut_after_site(link: Str) -> (Str, Str) {
 }
 
 const ends_a_site = ascii_set("/?#")
+
+// Whether a link has a site's name that isn't ASCII, but would do if it were.
+fn has_site_in_other_letters(link: Str) -> Bool {
+  (start, _) = cut_after_site(link)
+  var plain = ""
+  for byte in start.bytes {
+    plain.push(if byte < 128 { byte } else { 'x' })
+  }
+
+  plain != start and site_of(plain) is not none
+}
 
 // Two links are the same if their keys are. Only the spaces around a link, and the capitals in its
 // scheme and site, make no difference.

@@ -185,9 +185,8 @@ test "a site's name with an accent is refused as that, and taken in its xn-- for
     tab.click("Sketch")
     tab.type("Link to the picture", "https://zoé.example/a")
     tab.click("Log it")
-    expect tab.texts(css(".field-error")) == [
-      "A site's name can't have accents, or letters other than a to z. Use its form that starts with xn--.",
-    ]
+    expect tab.texts(css(".field-error"))
+      == ["A site's name can't have accents, or letters other than a to z. Use its xn-- form."]
 
     tab.type("Link to the picture", "https://xn--zo-cja.example/a")
     tab.click("Log it")
