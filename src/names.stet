@@ -1,0 +1,1 @@
+// The names of members and characters.

@@ -1,0 +1,41 @@
+#!/usr/bin/env python3
+"""Starts the built server on old_data.tgz, which the build at commit 1924a10 saved.
+
+It has rows that today's rules would refuse, so no scene could make them. Bo's name and that of Ann's
+character have line breaks. Cy has no character, and has had one link acknowledged twice.
+"""
+import pathlib
+import tarfile
+
+from built_server import PASSWORD, Person, inbox, running_server
+
+
+def signed_in(name):
+    person = Person()
+    person.call("account/sign_in", email=f"{name}@example.com", password=PASSWORD)
+    return person
+
+
+def check_line_breaks(battle, moss):
+    ann, bo = signed_in("ann"), signed_in("bo")
+    bo.call("drawings/log", character_id=moss, kind="sketch", link="https://gallery.example/b", caption="")
+    notice = inbox.get(timeout=60).decode().splitlines()
+    assert notice[0] == "Sir Moss, by Bo Sign in again", notice
+
+    # A name that's left as it was isn't a new one.
+    sheet = ann.call("characters/one", battle_id=battle, id=moss)["sheet"]
+    ann.call("characters/update", id=moss, change={"was": sheet, "now": sheet | {"looks": "A red dragon"}})
+
+
+def main():
+    with tarfile.open(pathlib.Path(__file__).with_name("old_data.tgz")) as saved:
+        saved.extractall()
+    with running_server() as host:
+        [battle] = host.call("battles/lobby")["battles"]
+        assert (battle["red"]["points"], battle["blue"]["points"]) == (0, 18), battle
+        drawings = host.call("gallery/in_battle", battle_id=battle["id"])
+        assert [it["points"] for it in drawings] == [8, 10], drawings
+        check_line_breaks(battle["id"], drawings[0]["character_id"])
+
+
+main()
