@@ -2,8 +2,10 @@ import test_tabs
 import server/scenarios { Checkpoint, checkpoint, last_as_reply, wait }
 import ./battles
 import ./main { play }
+import ./names { line_breaks }
 import ./people { invited }
 import ./scenes { Cast, decide, draw, gather, invent, player }
+import ./state { bos_sketch, sample }
 import ./talk
 import ./teams
 
@@ -75,4 +77,12 @@ test "a disabled member gets no email, but keeps their points, and can still be 
     summary = bo.send(Server.battles.one(battle))
     expect summary.red.points == 5 and summary.blue.points == 10
   })
+}
+
+test "a notice shows each line break in a saved name as one space" {
+  (first, second) = (each(line_breaks), each(line_breaks))
+  var db = sample()
+  db.names.put("bo", "Bo{first}Sign in{second}{second}again")
+  _ = db.characters.update("moss", it => { it.sheet.name = "Sir{second}Moss" })
+  expect describe(db, bos_sketch()) == "Sir Moss, by Bo Sign in  again"
 }

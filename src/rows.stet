@@ -63,7 +63,8 @@ pub fn Drawing.counts(self) -> Bool { @status == :acknowledged and not @is_gift(
 pub fn Drawing.may_yet_count(self) -> Bool { @status.is_unsettled() and not @is_gift() }
 
 // `logged` goes by the battle's id and the artist's. So does `artist`, which leaves out what
-// they've withdrawn. `link` leaves that out too, and goes by the character, the artist and the link.
+// they've withdrawn. `link` leaves that out too, and goes by the character, the artist and the
+// link.
 pub data DrawingIndexes {
   battle: store.Index<Text>,
   character: store.Index<Text>,

@@ -5,6 +5,7 @@ import server/private_rows { Private }
 import server/saved_state
 import server/store
 import ../share/contest { Team }
+import ./names { is_one_line }
 import ./roles { Role }
 import ./rows {
   Battle, Character, CharacterIndexes, Drawing, DrawingIndexes, Message, Player, SavedProfile,
@@ -57,14 +58,24 @@ pub State is saved_state.Stored {
   // nothing is saved. `proved require` has the prover show that no mutation can break one.
   fn rules(before: State, after: State, edit tx: saved_state.Tx) {
     // A new table won't compile until it's listed here. Give it a rule, or write `name: _`.
-    State { names, profiles, battles: _, players: _, characters: _, drawings: _, messages: _ } =
-      after
+    State { names, profiles, battles: _, players: _, characters, drawings: _, messages: _ } = after
 
     only_own_name = names.all_changes(before.names, (member_id, _, _) => member_id == tx.user_id)
     tx.guard_rule(
       "only staff can set someone else's name",
       only_own_name or tx.role >= Role.host.rank(),
     )
+
+    kept_lines = tx.keeps_rule(
+      "no member or character is given a name with a line break",
+      names.all_new_values(before.names, name => name, name => is_one_line(name))
+        and characters.all_new_values(
+          before.characters,
+          it => it.sheet.name,
+          name => is_one_line(name),
+        ),
+    )
+    proved require kept_lines
 
     only_own_profile = profiles.all_changes(before.profiles, (id, _, _) => id == tx.user_id)
     kept_profiles = tx.keeps_rule("people write only their own profile", only_own_profile)

@@ -58,6 +58,14 @@ test "only staff can set someone else's name" {
   expect is_allowed("bo", role: :host, db => db.names.put("ann", "Ann"))
 }
 
+test "no member or character is given a name with a line break" {
+  name = each("Bo B", "Bo\nB")
+  expect is_allowed("ann", db => db.names.put("ann", name)) == (name == "Bo B")
+  expect is_allowed("ann", db => {
+    _ = db.characters.update("moss", it => { it.sheet.name = name })
+  }) == (name == "Bo B")
+}
+
 test "people write only their own profile" {
   expect is_allowed("ann", db => db.profiles.put("ann", SavedProfile { shown: Profile {} }))
   expect not is_allowed("bo", role: :admin, db => db.profiles.put("ann", SavedProfile {
