@@ -14,6 +14,7 @@ None.
 - Names needn't be unique, so each message also says whether the artist, the owner or the host wrote it.
 - Only hosts and admins see email addresses.
 - People write only their own profile.
+- No member or character is given a name with a line break. One that was saved earlier stays until it's changed, and a notice shows each break as a space.
 
 ### Battles
 - Only someone whom an admin has made a host, or an admin, opens a battle. They are then its host.

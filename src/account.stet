@@ -3,6 +3,7 @@ import calls { Edit }
 import server/backend { Password, Session, User }
 import ../share/joining { anyone_may_join }
 import ./account_mail
+import ./names
 import ./roles { Role }
 import ./state { database, State }
 
@@ -17,7 +18,9 @@ fn own_name(db: State, user: User) -> UserName {
 export query my_name(user: User, db: State) -> UserName { own_name(db, user) }
 
 export mutation rename(user: User, edit db: State, change: Edit<UserName>) -> UserName {
-  name = change.over(own_name(db, user))
+  was = own_name(db, user)
+  name = change.over(was)
+  if name != was { names.check_new(name) }
   db.names.put(user.id, name)
   name
 }
@@ -39,6 +42,7 @@ export mutation join(
   safe to repeat
 
   if not anyone_may_join { fail calls.forbidden("You need an invitation to join.") }
+  names.check_new(name)
   account_mail.check_can_send()
   backend.sign_up_with_code(edit session, email, password, code, database, (draft, user) => {
     draft.state.names.insert(user.id, name)

@@ -6,6 +6,7 @@ import ../share/sheet { Palette, Sheet }
 import ./access
 import ./account
 import ./ledger { Ledger, Tally }
+import ./names
 import ./rows { Character }
 import ./rulebook
 import ./state { State }
@@ -116,10 +117,10 @@ export query one(user: User, db: State, now: Now, battle_id: Text, id: Text) -> 
 // The latest sheet of each character that the user has had in other battles, but not in this one.
 export query favorites(user: User, db: State, battle_id: Text) -> List<Sheet> {
   own = access.newest_own_characters(db, user)
-  var names = Set.of(own.filter(it => it.battle_id == battle_id).map(it => it.sheet.name))
+  var seen = Set.of(own.filter(it => it.battle_id == battle_id).map(it => it.sheet.name))
   var sheets = List<Sheet>()
   for character in own {
-    if names.add(character.sheet.name) { sheets.push(character.sheet) }
+    if seen.add(character.sheet.name) { sheets.push(character.sheet) }
   }
 
   sheets
@@ -133,6 +134,7 @@ export mutation add(
   sheet: Sheet,
 ) -> Text {
   access.check_may_add_character(db, user, tx.now, battle_id)
+  names.check_new(sheet.name)
   id = tx.new_id()
   db.characters.insert(id, Character { battle_id, owner_id: user.id, sheet })
   id
@@ -146,7 +148,9 @@ export mutation update(
   change: Edit<Sheet>,
 ) -> Sheet {
   var character = access.character_to(:update, db, user, now, id)
-  character.sheet = change.over(character.sheet)
+  sheet = change.over(character.sheet)
+  if sheet.name != character.sheet.name { names.check_new(sheet.name) }
+  character.sheet = sheet
   db.characters.put(id, character)
   character.sheet
 }

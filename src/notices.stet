@@ -8,6 +8,7 @@ import server/jobs
 import server/mail
 import ./account
 import ./mail_settings
+import ./names
 import ./rows { Drawing }
 import ./state { database, State }
 
@@ -62,5 +63,5 @@ fn send(notice: Notice) {
 
 fn describe(db: State, drawing: Drawing) -> Text {
   character = db.characters.get(drawing.character_id) else panic("a drawn character is kept")
-  "{character.sheet.name}, by {account.name_of(db, drawing.artist_id)}"
+  names.on_one_line("{character.sheet.name}, by {account.name_of(db, drawing.artist_id)}")
 }
