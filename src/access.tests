@@ -82,7 +82,7 @@ test "another player can't tell what a withdrawn drawing linked to" with scenari
 test "neither a player nor the last host can tell what was turned down, or why" with scenarios {
   set_time_limit(5m)
   two_worlds.run(play, worlds => {
-    Cast { battle, hana, ann, bo } = gather()
+    Cast { battle, hana, ann, bo, .. } = gather()
     (moss, di, (ivo, ivo_id)) =
       (invent(ann, battle, "Moss"), onlooker(battle), invited("Ivo", :host))
     hana.send(Server.hosting.hand_over(battle, ivo_id))
@@ -167,17 +167,21 @@ fn play_a_battle(name: Str, host: TestClient, owner: TestClient, artist: TestCli
   battle = host.send(Server.hosting.open(spring_swap()))
   owner.send(Server.teams.join(battle, :red))
   artist.send(Server.teams.join(battle, :blue))
+  moss = invent(owner, battle, "Moss of {name}")
+  _ = owner.send(
+    Server.characters.update(moss, Edit.of(sheet_for("Moss of {name}"), sheet_for("Sir {name}")))
+  )
   ruled_on = draw(owner, invent(artist, battle, "Pike of {name}"), :finished, title: name)
   decide(host, battle, ruled_on, :turn_down)
   decide(host, battle, ruled_on, :reclassify)
-  id = draw(artist, invent(owner, battle, "Moss of {name}"), :sketch, title: name)
+  id = draw(artist, moss, :sketch, title: name)
   seen = Seen.of(Standing { id, kind: :sketch, status: :pending })
   owner.send(Server.decisions.decide(seen, :dispute, "That's a toad, says {name}."))
   decide(owner, battle, draw(owner, invent(artist, battle, "Reed of {name}"), :sketch), :withdraw)
 
   // Each try of drawings/log first has `artist` add another character, so they need room for five.
   for card in artist.send(Server.desks.studio(battle)).characters {
-    artist.send(Server.characters.remove(card.id, Seen.of(sheet_for(card.name))))
+    host.send(Server.characters.remove(card.id, Seen.of(sheet_for(card.name))))
   }
 
   spare_battle = host.send(Server.hosting.open(spring_swap()))

@@ -11,7 +11,7 @@ with scenarios
 
 test "only someone on a team adds a character, and only its owner edits it" {
   play(() => {
-    Cast { battle, hana, ann, bo } = gather()
+    Cast { battle, hana, ann, bo, .. } = gather()
     (moss, sheet) = (invent(ann, battle, "Moss"), sheet_for("Moss"))
     expect invent(joined("Cy"), battle, "Fern") fails e and e.message == "Join a team first."
 
@@ -40,7 +40,7 @@ test "of seven characters that are sent at once, five are added" {
     replies =
       tasks.map_index(7, i => ann.post_call(Server.characters.add(battle, sheet_for("{i}"))))
     expect replies.count(reply => reply.contains("You already have five characters")) == 2
-    expect ann.send(Server.characters.in_play(battle)).size == 5
+    expect ann.send(Server.characters.in_play(battle)).count(it => it.relation == :own) == 5
   })
 }
 
@@ -102,7 +102,7 @@ test "an owner adds, edits and removes a character" with test_tabs {
 test "a player browses the other team's characters first, and can't change them" with test_tabs {
   play(() => {
     Cast { battle, ann, bo, .. } = gather()
-    _ = (invent(ann, battle, "Moss"), invent(bo, battle, "Pike"), invent(bo, battle, "Reed"))
+    _ = (invent(ann, battle, "Moss"), invent(bo, battle, "Reed"))
     tab = ann.open_tab("/battles/{battle}/characters")
     expect tab.texts(css(".character h3")) == ["Pike", "Reed"]
     tab.click("Foxes (1)")
@@ -119,8 +119,8 @@ test "a player browses the other team's characters first, and can't change them"
 
 test "an owner brings back their own character from an earlier battle" with test_tabs {
   play(() => {
-    Cast { battle, hana, ann, bo } = gather()
-    _ = (invent(ann, battle, "Moss"), invent(ann, battle, "Fern"), invent(bo, battle, "Pike"))
+    Cast { battle, hana, ann, bo, .. } = gather()
+    _ = (invent(ann, battle, "Moss"), invent(ann, battle, "Fern"))
     rematch = hana.send(Server.hosting.open(spring_swap()))
     ann.send(Server.teams.join(rematch, :blue))
     _ = invent(ann, rematch, "Fern")

@@ -14,7 +14,7 @@ fn deciding(id: Str, status: Status, decision: Decision) -> ExportCall<()> {
 
 test "neither the artist, nor a teammate, nor an admin can acknowledge a drawing" {
   play(() => {
-    Cast { battle, hana, ann, bo } = gather()
+    Cast { battle, hana, ann, bo, .. } = gather()
     id = draw(bo, invent(ann, battle, "Moss"), :finished)
     for outsider in [bo, player("Di", battle, :red), signed_in("admin")] {
       expect outsider.send(deciding(id, :pending, :acknowledge)) fails e
@@ -27,7 +27,7 @@ test "neither the artist, nor a teammate, nor an admin can acknowledge a drawing
 
 test "an owner can't turn a drawing down, or go back on acknowledging it" {
   play(() => {
-    Cast { battle, hana, ann, bo } = gather()
+    Cast { battle, hana, ann, bo, .. } = gather()
     id = draw(bo, invent(ann, battle, "Moss"), :finished)
     expect ann.send(deciding(id, :pending, :turn_down)) fails e and e.kind is :forbidden
     ann.send(deciding(id, :pending, :acknowledge))
@@ -39,7 +39,7 @@ test "an owner can't turn a drawing down, or go back on acknowledging it" {
 
 test "the host can't acknowledge a drawing without having seen that it's disputed" {
   play(() => {
-    Cast { battle, hana, ann, bo } = gather()
+    Cast { battle, hana, ann, bo, .. } = gather()
     id = draw(bo, invent(ann, battle, "Moss"), :finished)
     ann.send(deciding(id, :pending, :dispute))
     expect hana.send(deciding(id, :pending, :acknowledge)) fails e and e.code == "changed_elsewhere"
@@ -59,7 +59,7 @@ fn offered(tab: BrowserTab) -> List<Text> { tab.texts(css(".decisions button")) 
 
 test "an owner disputes a finished piece, and the host counts it as a sketch" with test_tabs {
   play(() => {
-    Cast { battle, hana, ann, bo } = gather()
+    Cast { battle, hana, ann, bo, .. } = gather()
     address = "/battles/{battle}/drawings/{draw(bo, invent(ann, battle, "Moss"), :finished)}"
     (owner, artist) = (ann.open_tab(address), bo.open_tab(address))
     expect offered(owner) == ["Acknowledge it", "Dispute it"] and offered(artist) == ["Withdraw it"]
@@ -91,10 +91,10 @@ test "an owner whose screen is behind is told that the drawing was withdrawn" wi
 
 test "a drawing's screen explains its value, and warns that it may fall" with test_tabs {
   play(() => {
-    Cast { battle, ann, bo, .. } = gather()
+    Cast { battle, ann, bo, pike, .. } = gather()
     moss = invent(ann, battle, "Moss")
     ann.send(deciding(draw(bo, moss, :finished), :pending, :acknowledge))
-    _ = (draw(bo, moss, :sketch, title: "two"), draw(ann, invent(bo, battle, "Pike"), :sketch))
+    _ = (draw(bo, moss, :sketch, title: "two"), draw(ann, pike, :sketch))
     third = draw(bo, moss, :finished, title: "three")
     _ = draw(bo, moss, :sketch, title: "four")
 

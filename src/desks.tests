@@ -1,16 +1,15 @@
 import test_tabs { css }
 import server/scenarios { wait }
 import ./main { play }
-import ./scenes { Cast, decide, draw, gather, invent, player }
+import ./scenes { Cast, artist, decide, draw, gather, invent }
 
 with scenarios
 
 test "a studio has what's waiting, what's theirs, and only their own messages" with test_tabs {
   play(() => {
-    Cast { battle, ann, bo, .. } = gather()
-    (cy, di) = (player("Cy", battle, :blue), player("Di", battle, :red))
-    (moss, fern, pike) =
-      (invent(ann, battle, "Moss"), invent(ann, battle, "Fern"), invent(bo, battle, "Pike"))
+    Cast { battle, ann, bo, pike, .. } = gather()
+    (cy, di) = (artist("Cy", battle, :blue), artist("Di", battle, :red))
+    (moss, fern) = (invent(ann, battle, "Moss"), invent(ann, battle, "Fern"))
     _ = (draw(bo, moss, :sketch), draw(cy, fern, :sketch))
     decide(ann, battle, draw(cy, moss, :sketch), :dispute)
     decide(bo, battle, draw(di, pike, :sketch), :dispute)
@@ -34,9 +33,9 @@ test "a studio has what's waiting, what's theirs, and only their own messages" w
 
 test "the host closes early, settles what's left and announces the result" with test_tabs {
   play(() => {
-    Cast { battle, hana, ann, bo } = gather()
+    Cast { battle, hana, ann, bo, pike } = gather()
     disputed = draw(bo, invent(ann, battle, "Moss"), :finished)
-    pending = draw(ann, invent(bo, battle, "Pike"), :sketch)
+    pending = draw(ann, pike, :sketch)
     decide(ann, battle, disputed, :dispute)
     expect not ann.open_tab("/battles/{battle}").is_visible("Host's desk")
     expect ann.send(Server.desks.host_desk(battle)) fails e and e.kind is :forbidden

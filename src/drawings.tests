@@ -8,7 +8,7 @@ import ./characters
 import ./gallery
 import ./hosting
 import ./main { play }
-import ./scenes { Cast, decide, draw, gather, invent, player, sheet_for }
+import ./scenes { Cast, artist, decide, draw, gather, invent, remove, sheet_for }
 import ./state { closing_time, sample }
 import ./teams
 
@@ -16,7 +16,7 @@ with scenarios
 
 test "only another player logs a drawing, once, and before the battle closes" {
   play(() => {
-    Cast { battle, hana, ann, bo } = gather()
+    Cast { battle, hana, ann, bo, pike } = gather()
     moss = invent(ann, battle, "Moss")
     expect draw(ann, moss, :sketch) fails e
       and e.message == "You can't log a drawing of your own character."
@@ -25,6 +25,7 @@ test "only another player logs a drawing, once, and before the battle closes" {
 
     _ = draw(bo, moss, :sketch)
     expect draw(bo, moss, :finished) fails e and e.message.contains("already logged that link")
+    remove(hana, pike, "Pike")
     expect bo.send(Server.teams.join(battle, :red)) fails e
       and e.message.contains("team is settled")
     wait(48h)
@@ -32,8 +33,8 @@ test "only another player logs a drawing, once, and before the battle closes" {
   })
 }
 
-fn log_link(artist: TestClient, character: Str, link: Str) {
-  _ = artist.send(Server.drawings.log(character, :sketch, link, ""))
+fn log_link(person: TestClient, character: Str, link: Str) {
+  _ = person.send(Server.drawings.log(character, :sketch, link, ""))
 }
 
 test "a link is the same with spaces around it, or capitals in its scheme or site" {
@@ -119,7 +120,7 @@ test "a character that has been drawn is retired, which makes room for another" 
     ann.send(Server.characters.remove(moss, Seen.of(sheet_for("Moss"))))
 
     expect bo.send(Server.characters.one(battle, moss)).is_retired
-    expect bo.send(Server.characters.in_play(battle)).size == 4
+    expect bo.send(Server.characters.in_play(battle)).count(it => it.owner == "Ann") == 4
     expect draw(bo, moss, :sketch, title: "two") fails e
       and e.message == "That character is no longer in play."
     _ = invent(ann, battle, "Fern")
@@ -140,8 +141,9 @@ test "a drawing is logged once, even if the server crashes or its disk fails" {
 
 test "someone who withdraws their only drawing may change teams again" {
   play(() => {
-    Cast { battle, ann, bo, .. } = gather()
+    Cast { battle, ann, bo, pike, .. } = gather()
     decide(bo, battle, draw(bo, invent(ann, battle, "Moss"), :sketch), :withdraw)
+    remove(bo, pike, "Pike")
     bo.send(Server.teams.join(battle, :red))
   })
 }
@@ -149,6 +151,7 @@ test "someone who withdraws their only drawing may change teams again" {
 // ## Through the page
 
 test "an artist is told of a bad link, and logs a drawing once over a bad network" with test_tabs {
+  set_time_limit(2m)
   play(() => {
     Cast { battle, ann, bo, .. } = gather()
     tab = bo.open_tab("/battles/{battle}/characters/{invent(ann, battle, "Moss")}")
@@ -168,6 +171,7 @@ test "an artist is told of a bad link, and logs a drawing once over a bad networ
 }
 
 test "a link that's too long is refused as that, whatever its alphabet" with test_tabs {
+  set_time_limit(2m)
   play(() => {
     Cast { battle, ann, bo, .. } = gather()
     tab = bo.open_tab("/battles/{battle}/characters/{invent(ann, battle, "Moss")}")
@@ -199,7 +203,7 @@ test "a teammate is warned that it's a gift, and the owner and the host get no f
   play(() => {
     Cast { battle, hana, ann, .. } = gather()
     moss = "/battles/{battle}/characters/{invent(ann, battle, "Moss")}"
-    expect player("Di", battle, :red).open_tab(moss).has_text(css("form"), "earns no points")
+    expect artist("Di", battle, :red).open_tab(moss).has_text(css("form"), "earns no points")
     expect not ann.open_tab(moss).is_visible("Log it")
     expect not hana.open_tab(moss).is_visible("Log it")
   })
@@ -207,7 +211,7 @@ test "a teammate is warned that it's a gift, and the owner and the host get no f
 
 test "an artist whose drawing arrives just after the close is told so" with test_tabs {
   play(() => {
-    Cast { battle, hana, ann, bo } = gather()
+    Cast { battle, hana, ann, bo, .. } = gather()
     tab = bo.open_tab("/battles/{battle}/characters/{invent(ann, battle, "Moss")}")
     tab.click("Sketch")
     tab.type("Link to the picture", "https://gallery.example/moss")

@@ -31,7 +31,7 @@ type Step =
   | be_answered
 
 // Each step is about Bo's latest character or drawing.
-data Flood { db: State, tx: Tx, character: Text = "", drawing: Text = "sketch" }
+data Flood { db: State, tx: Tx, character: Text = "pike", drawing: Text = "sketch" }
 
 fn Flood.new() -> Flood {
   Flood { db: sample(), tx: saved_state.fake_tx("", closing_time() - 1h) }
@@ -88,7 +88,7 @@ fn row_count(db: State) -> Int {
 test "whatever a member keeps on doing, the server stops adding rows for it" {
   set_time_limit(2m)
   steps: List<Step> = each(
-    [:write_profile, :withdraw, :leave, :join],
+    [:write_profile, :withdraw, :remove, :leave, :join],
     [:invent],
     [:invent, :be_drawn, :remove],
     [:draw],

@@ -5,13 +5,13 @@ import ./account { joined }
 import ./characters
 import ./hosting
 import ./main { play }
-import ./scenes { Cast, decide, draw, gather, invent, player, spring_swap }
+import ./scenes { Cast, artist, decide, draw, gather, invent, spring_swap }
 
 with scenarios
 
 test "points go by the order of logging and not of acknowledging, even after a restart" {
   play(() => {
-    Cast { battle, hana, ann, bo } = gather()
+    Cast { battle, hana, ann, bo, .. } = gather()
     first = draw(bo, invent(ann, battle, "Moss"), :sketch)
     kill()
     start([])
@@ -53,9 +53,9 @@ test "a drawing that's logged after the clock is set back still comes last" {
 test "the table has each drawing and its points, but an onlooker sees no withdrawn one"
     with test_tabs {
   play(() => {
-    Cast { battle, ann, bo, .. } = gather()
-    (moss, pike) = (invent(ann, battle, "Moss"), invent(bo, battle, "Pike"))
-    decide(ann, battle, draw(player("Di", battle, :red), moss, :finished), :acknowledge)
+    Cast { battle, ann, bo, pike, .. } = gather()
+    moss = invent(ann, battle, "Moss")
+    decide(ann, battle, draw(artist("Di", battle, :red), moss, :finished), :acknowledge)
     decide(ann, battle, draw(bo, moss, :sketch), :acknowledge)
     decide(ann, battle, draw(ann, pike, :sketch), :withdraw)
     _ = draw(ann, pike, :finished)
@@ -75,7 +75,7 @@ test "the table has each drawing and its points, but an onlooker sees no withdra
 
 test "a drawing and a character aren't found under another battle" with test_tabs {
   play(() => {
-    Cast { battle, hana, ann, bo } = gather()
+    Cast { battle, hana, ann, bo, .. } = gather()
     moss = invent(ann, battle, "Moss")
     path = each("drawings/{draw(bo, moss, :sketch)}", "characters/{moss}")
     autumn = hana.send(Server.hosting.open(Setup { ..spring_swap(), title: "Autumn Swap" }))
@@ -91,10 +91,10 @@ test "a drawing and a character aren't found under another battle" with test_tab
 test "no screen shows one battle's contents under another's id" with test_tabs {
   set_time_limit(2m)
   play(() => {
-    Cast { battle, hana, ann, bo } = gather()
+    Cast { battle, hana, ann, bo, .. } = gather()
     moss = invent(ann, battle, "Moss")
     id = draw(bo, moss, :sketch)
-    ann_id = ann.send(Server.characters.in_play(battle))[0].owner_id
+    ann_id = ann.send(Server.characters.one(battle, moss)).card.owner_id
     autumn = hana.send(Server.hosting.open(spring_swap()))
     screens: List<(TestClient, Text)> = [
       (bo, ""),

@@ -64,7 +64,7 @@ fn announcing(battle: Str, red: Int, blue: Int) -> ExportCall<()> {
 
 test "a drawing is settled after the closing date, and then the result is final" {
   play(() => {
-    Cast { battle, hana, ann, bo } = gather()
+    Cast { battle, hana, ann, bo, .. } = gather()
     id = draw(bo, invent(ann, battle, "Moss"), :finished)
     expect hana.send(announcing(battle, 0, 0)) fails e and e.message == "The battle is still open."
     wait(48h)
@@ -83,7 +83,7 @@ test "a drawing is settled after the closing date, and then the result is final"
 
 test "a battle is handed only to a host who isn't playing, and the old host loses their say" {
   play(() => {
-    Cast { battle, hana, ann, bo } = gather()
+    Cast { battle, hana, ann, bo, .. } = gather()
     id = draw(bo, invent(ann, battle, "Moss"), :finished)
     ((ivo, ivo_id), (jo, jo_id), (_, cy_id)) =
       (invited("Ivo", :host), invited("Jo", :host), invited("Cy"))

@@ -19,7 +19,7 @@ fn mail_counts(since: Checkpoint) -> List<Int> {
 
 test "the owner hears of a drawing, the host of a dispute, and the artist of both it and the ruling" {
   play(() => {
-    Cast { battle, hana, ann, bo } = gather()
+    Cast { battle, hana, ann, bo, .. } = gather()
     since = checkpoint()
     id = draw(bo, invent(ann, battle, "Moss"), :finished)
     expect mail_counts(since) == [1, 0, 0]
@@ -45,7 +45,7 @@ test "someone who turns email off gets none" with test_tabs {
 
 test "no email and no log has the text of a message" {
   play(() => {
-    Cast { battle, hana, ann, bo } = gather()
+    Cast { battle, hana, ann, bo, .. } = gather()
     since = checkpoint()
     id = draw(bo, invent(ann, battle, "Mossbeard"), :finished)
     decide(ann, battle, id, :dispute)
@@ -62,11 +62,11 @@ test "no email and no log has the text of a message" {
 
 test "a disabled member gets no email, but keeps their points, and can still be drawn for" {
   play(() => {
-    Cast { battle, hana, bo, .. } = gather()
+    Cast { battle, hana, bo, pike, .. } = gather()
     (di, di_id) = invited("Di")
     di.send(Server.teams.join(battle, :red))
     dusk = invent(di, battle, "Dusk")
-    decide(bo, battle, draw(di, invent(bo, battle, "Pike"), :sketch), :acknowledge)
+    decide(bo, battle, draw(di, pike, :sketch), :acknowledge)
     is_disabled = each(false, true)
     if is_disabled { hana.send(Server.people.set_disabled(di_id, true)) }
 

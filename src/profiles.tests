@@ -5,7 +5,7 @@ import ./scenes { Cast, decide, draw, gather, invent }
 
 test "an owner follows a drawing to its artist's profile" with scenarios, test_tabs {
   play(() => {
-    Cast { battle, ann, bo, .. } = gather()
+    Cast { battle, ann, bo, pike, .. } = gather()
     editor = bo.open_tab("/account")
     editor.type("About you", "I draw picture books.")
     editor.type("Portfolio", "https://bo.example/work")
@@ -14,7 +14,7 @@ test "an owner follows a drawing to its artist's profile" with scenarios, test_t
 
     id = draw(bo, invent(ann, battle, "Moss"), :finished)
     decide(ann, battle, id, :acknowledge)
-    _ = draw(ann, invent(bo, battle, "Pike"), :sketch)
+    _ = draw(ann, pike, :sketch)
     tab = ann.open_tab("/battles/{battle}/drawings/{id}")
     tab.click("Bo")
     expect tab.is_visible("I draw picture books.") and tab.is_visible("Open for commissions")

@@ -11,7 +11,7 @@ import ./gallery
 import ./hosting { Totals }
 import ./main { play }
 import ./people { invited }
-import ./scenes { Cast, decide, draw, gather, invent, player, sheet_for, spring_swap }
+import ./scenes { Cast, artist, decide, draw, gather, invent, remove, sheet_for, spring_swap }
 import ./talk
 import ./teams
 
@@ -44,8 +44,8 @@ test "of three artists who log at once, only one is paid as the first" {
   play(() => {
     Cast { battle, ann, bo, .. } = gather()
     moss = invent(ann, battle, "Moss")
-    artists = [bo, player("Cy", battle, :blue), player("Ed", battle, :blue)]
-    for reply in race(artists.map(artist => artist.new_call(logging(moss)))) {
+    artists = [bo, artist("Cy", battle, :blue), artist("Ed", battle, :blue)]
+    for reply in race(artists.map(it => it.new_call(logging(moss)))) {
       decide(ann, battle, reply.text_at(""), :acknowledge)
     }
 
@@ -55,7 +55,7 @@ test "of three artists who log at once, only one is paid as the first" {
 
 test "when the owner, the artist and the host decide at once, just one of them succeeds" {
   play(() => {
-    Cast { battle, hana, ann, bo } = gather()
+    Cast { battle, hana, ann, bo, .. } = gather()
     id = draw(bo, invent(ann, battle, "Moss"), :finished)
     won = successes(race([
       ann.new_call(deciding(id, :pending, :acknowledge)),
@@ -72,7 +72,8 @@ test "when the owner, the artist and the host decide at once, just one of them s
 
 test "a drawing is logged as its artist changes sides and its character is removed" {
   play(() => {
-    Cast { battle, ann, bo, .. } = gather()
+    Cast { battle, ann, bo, pike, .. } = gather()
+    remove(bo, pike, "Pike")
     moss = invent(ann, battle, "Moss")
     won = successes(race([
       bo.new_call(logging(moss)),
@@ -100,7 +101,7 @@ test "someone who joins a team as they're handed the battle ends up as a player 
     ]))
 
     part = ivo.send(Server.battles.one(battle)).you
-    has_character = ivo.send(Server.characters.in_play(battle)).size == 1
+    has_character = ivo.send(Server.characters.in_play(battle)).any(it => it.name == "Ivy")
     expect won == [part.team == :red, part.is_host, has_character]
     expect (won[0], won[1], won[2]) is (true, false, _) | (false, true, false)
   })
@@ -108,7 +109,7 @@ test "someone who joins a team as they're handed the battle ends up as a player 
 
 test "neither a ruling nor a later date slips in under the announcement of the result" {
   play(() => {
-    Cast { battle, hana, ann, bo } = gather()
+    Cast { battle, hana, ann, bo, .. } = gather()
     id = draw(bo, invent(ann, battle, "Moss"), :finished)
     decide(ann, battle, id, :acknowledge)
     hana.send(Server.hosting.close_now(battle))

@@ -27,19 +27,26 @@ pub fn spring_swap() -> Setup {
   }
 }
 
-// Hana hosts a battle in which Ann is a Fox and Bo is a Heron.
-pub data Cast { battle: Text, hana: TestClient, ann: TestClient, bo: TestClient }
+// Hana hosts a battle in which Ann is a Fox and Bo is a Heron. Bo has the character Pike.
+pub data Cast { battle: Text, hana: TestClient, ann: TestClient, bo: TestClient, pike: Text }
 
 pub fn gather() -> Cast {
   (hana, _) = invited("Hana", :host)
   battle = hana.send(Server.hosting.open(spring_swap()))
   (ann, bo) = (player("Ann", battle, :red), player("Bo", battle, :blue))
-  Cast { battle, hana, ann, bo }
+  Cast { battle, hana, ann, bo, pike: invent(bo, battle, "Pike") }
 }
 
 pub fn player(name: Str, battle: Str, team: Team) -> TestClient {
   member = joined(name)
   member.send(Server.teams.join(battle, team))
+  member
+}
+
+// A player who has a character of their own.
+pub fn artist(name: Str, battle: Str, team: Team) -> TestClient {
+  member = player(name, battle, team)
+  _ = invent(member, battle, "{name}'s own")
   member
 }
 
@@ -57,9 +64,13 @@ pub fn invent(owner: TestClient, battle: Str, name: Str) -> Text {
   owner.send(Server.characters.add(battle, sheet_for(name)))
 }
 
+pub fn remove(person: TestClient, character: Str, name: Str) {
+  person.send(Server.characters.remove(character, Seen.of(sheet_for(name))))
+}
+
 // Returns the drawing's id. Each picture of a character needs a title of its own.
-pub fn draw(artist: TestClient, character: Str, kind: Kind, title: Str = "one") -> Text {
-  artist.send(Server.drawings.log(character, kind, "https://gallery.example/{title}", title))
+pub fn draw(person: TestClient, character: Str, kind: Kind, title: Str = "one") -> Text {
+  person.send(Server.drawings.log(character, kind, "https://gallery.example/{title}", title))
 }
 
 // Decides on a drawing as it now stands.

@@ -8,11 +8,11 @@ with scenarios
 
 // Ann, Di and Flo are Foxes, and Bo, Cy and Ed are Herons. Ed has no character.
 fn busy_battle() -> Cast {
-  Cast { battle, hana, ann, bo } = gather()
+  Cast { battle, hana, ann, bo, pike } = gather()
   (cy, di) = (player("Cy", battle, :blue), player("Di", battle, :red))
   (_, flo) = (player("Ed", battle, :blue), player("Flo", battle, :red))
   (moss, fern) = (invent(ann, battle, "Moss"), invent(ann, battle, "Fern"))
-  (pike, reed) = (invent(bo, battle, "Pike"), invent(cy, battle, "Reed"))
+  reed = invent(cy, battle, "Reed")
   (dusk, flint) = (invent(di, battle, "Dusk"), invent(flo, battle, "Flint"))
 
   decide(ann, battle, draw(bo, moss, :finished), :acknowledge)    // 10 for Bo
@@ -24,7 +24,7 @@ fn busy_battle() -> Cast {
   decide(di, battle, draw(cy, dusk, :finished), :dispute)
   _ = draw(cy, moss, :finished)
   _ = draw(di, flint, :sketch)  // a gift, which isn't counted as on the way
-  Cast { battle, hana, ann, bo }
+  Cast { battle, hana, ann, bo, pike }
 }
 
 test "the scoreboard has the totals, the ranking and who is waiting" with test_tabs {
@@ -68,11 +68,12 @@ test "the neglected characters come first, each with what it would pay" with tes
 
 test "an empty scoreboard says so, and follows the battle as it goes" with test_tabs {
   play(() => {
-    Cast { battle, hana, ann, bo } = gather()
+    Cast { battle, hana, ann, bo, pike } = gather()
     tab = hana.open_tab("/battles/{battle}")
     expect tab.texts(css(".score")) == ["0", "0"] and tab.is_visible("All square")
     expect tab.is_visible("A blank page")
-    decide(bo, battle, draw(ann, invent(bo, battle, "Pike"), :sketch), :acknowledge)
+    _ = invent(ann, battle, "Moss")
+    decide(bo, battle, draw(ann, pike, :sketch), :acknowledge)
     expect becomes_true(5s, () => tab.is_visible("Foxes ahead by 5 points"))
   })
 }

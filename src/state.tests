@@ -4,13 +4,14 @@ import ../share/profile { Profile }
 import ./scenes { sheet_for, spring_swap }
 
 // Hana hosts the battle "spring". Ann and Di are on the red team, and Bo is on the blue. Ann has
-// the character "moss", which Bo has drawn in "sketch".
+// the character "moss", which Bo has drawn in "sketch". Bo has "pike".
 pub fn sample() -> State {
   var db = State {}
   db.battles.insert("spring", Battle { host_id: "hana", setup: spring_swap() })
   for id in ["ann", "di"] { db.players.insert(("spring", id), Player { team: :red }) }
   db.players.insert(("spring", "bo"), Player { team: :blue })
   db.characters.insert("moss", character_of("ann"))
+  db.characters.insert("pike", Character { ..character_of("bo"), sheet: sheet_for("Pike") })
   db.drawings.insert("sketch", bos_sketch())
   db
 }

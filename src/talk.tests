@@ -14,7 +14,7 @@ with scenarios
 
 test "a dispute needs a reason, which the artist and the host can read and answer" with test_tabs {
   play(() => {
-    Cast { battle, hana, ann, bo } = gather()
+    Cast { battle, hana, ann, bo, .. } = gather()
     address = "/battles/{battle}/drawings/{draw(bo, invent(ann, battle, "Moss"), :finished)}"
     owner = ann.open_tab(address)
     owner.click("Dispute it")
@@ -67,7 +67,7 @@ test "each person has fifty messages for each drawing, and can still decide afte
 
 test "an artist who takes the host's name can't pass as the host" with test_tabs {
   play(() => {
-    Cast { battle, hana, ann, bo } = gather()
+    Cast { battle, hana, ann, bo, .. } = gather()
     id = draw(bo, invent(ann, battle, "Moss"), :finished)
     _ = bo.send(Server.account.rename(Edit.of("Bo", "Hana")))
     for writer in [bo, hana] {

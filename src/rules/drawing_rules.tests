@@ -1,5 +1,5 @@
 import ../../share/artwork { Kind, Status }
-import ../state { bos_sketch, is_allowed, sample }
+import ../state { bos_sketch, character_of, is_allowed, sample }
 
 fn log(edit db: State, make_edit: fn(edit Drawing)) {
   var drawing = bos_sketch()
@@ -15,8 +15,14 @@ test "a player logs their own drawing, of a character in play, while the battle 
   expect is_allowed("bo", db => log(edit db, _ => {}))
   expect not is_allowed("bo", is_late: true, db => log(edit db, _ => {}))
   expect not is_allowed("di", db => log(edit db, _ => {}))
-  expect not is_allowed("ed", db => log(edit db, it => { it.artist_id = "ed" }))
-  expect not is_allowed("di", db => log(edit db, it => { it.artist_id = "di" }))
+  for not_a_heron in ["di", "ed"] {
+    var start = sample()
+    start.characters.put("theirs", character_of(not_a_heron))
+    expect not is_allowed(not_a_heron, starting_from: start, db => {
+      log(edit db, it => { it.artist_id = not_a_heron })
+    })
+  }
+
   expect not is_allowed("bo", db => log(edit db, it => { it.status = :acknowledged }))
   expect not is_allowed("bo", db => log(edit db, it => { it.owner_id = "di" }))
   expect not is_allowed("bo", db => log(edit db, it => { it.owner_team = :blue }))

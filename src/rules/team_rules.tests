@@ -1,5 +1,5 @@
 import ../rows { Player }
-import ../state { is_allowed }
+import ../state { is_allowed, sample }
 
 fn join_blue(edit db: State, user_id: Str) {
   db.players.put(("spring", user_id), Player { team: :blue })
@@ -23,5 +23,8 @@ test "someone who has a character or a drawing stays on their team" {
   expect is_allowed("di", db => join_blue(edit db, "di"))
   expect not is_allowed("ann", db => join_blue(edit db, "ann"))
   expect not is_allowed("ann", db => db.players.remove(("spring", "ann")))
-  expect not is_allowed("bo", db => db.players.remove(("spring", "bo")))
+
+  var start = sample()
+  start.characters.remove("pike")
+  expect not is_allowed("bo", starting_from: start, db => db.players.remove(("spring", "bo")))
 }
