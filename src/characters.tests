@@ -2,9 +2,10 @@ import tasks
 import test_tabs { BrowserTab, css }
 import server/scenarios { wait }
 import ./account { joined }
+import ./battles
 import ./hosting
 import ./main { play }
-import ./scenes { Cast, gather, invent, sheet_for, spring_swap }
+import ./scenes { Cast, decide, draw, gather, invent, player, sheet_for, spring_swap, take_out }
 import ./teams
 
 with scenarios
@@ -178,5 +179,55 @@ test "no single click on a new character's screen loses what was typed" with tes
       if tab.count(css("dialog[open]")) > 0 { tab.press("escape") }
       expect tab.value(field) == "An hour of writing."
     }
+  })
+}
+
+// ## An artist needs a character
+
+test "an artist needs a character in play, and can't remove their last once they've drawn"
+    with test_tabs {
+  set_time_limit(2m)
+  play(() => {
+    Cast { battle, hana, ann, pike, .. } = gather()
+    (moss, cy) = (invent(ann, battle, "Moss"), player("Cy", battle, :blue))
+    tab = cy.open_tab("/battles/{battle}/characters/{moss}")
+    expect tab.is_visible("Describe a character first") and tab.count(css("form")) == 0
+    for character in [moss, pike] {
+      expect draw(cy, character, :finished) fails e and e.message == "Describe a character first."
+    }
+
+    tab.click("Describe a character")
+    expect tab.address() == "/battles/{battle}/characters/new"
+    wren = invent(cy, battle, "Wren")
+    decide(ann, battle, draw(cy, moss, :finished), :acknowledge)
+    expect ann.send(Server.battles.one(battle)).blue.points == 10
+
+    expect take_out(cy, wren, "Wren") fails e and e.message.contains("last character")
+    tab.visit("/battles/{battle}/characters/{wren}")
+    expect tab.has_text(css("aside"), "Add another before you remove this one.")
+    expect not tab.is_visible("Remove")
+    lark = invent(cy, battle, "Lark")
+    take_out(cy, wren, "Wren")
+    take_out(hana, lark, "Lark")
+    expect ann.send(Server.battles.one(battle)).blue.points == 10
+    expect draw(cy, moss, :sketch, title: "two") fails e
+      and e.message == "Describe a character first."
+  })
+}
+
+test "a last character can go once the drawing is withdrawn, or the battle has closed" {
+  play(() => {
+    Cast { battle, hana, ann, bo, pike } = gather()
+    id = draw(bo, invent(ann, battle, "Moss"), :sketch)
+    expect take_out(bo, pike, "Pike") fails e and e.message.contains("last character")
+    if each(true, false) {
+      decide(bo, battle, id, :withdraw)
+    } else {
+      decide(hana, battle, id, :turn_down)
+      expect take_out(bo, pike, "Pike") fails e and e.message.contains("last character")
+      hana.send(Server.hosting.close_now(battle))
+    }
+
+    take_out(bo, pike, "Pike")
   })
 }

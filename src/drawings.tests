@@ -8,7 +8,7 @@ import ./characters
 import ./gallery
 import ./hosting
 import ./main { play }
-import ./scenes { Cast, artist, decide, draw, gather, invent, remove, sheet_for }
+import ./scenes { Cast, artist, decide, draw, gather, invent, sheet_for, take_out }
 import ./state { closing_time, sample }
 import ./teams
 
@@ -25,7 +25,7 @@ test "only another player logs a drawing, once, and before the battle closes" {
 
     _ = draw(bo, moss, :sketch)
     expect draw(bo, moss, :finished) fails e and e.message.contains("already logged that link")
-    remove(hana, pike, "Pike")
+    take_out(hana, pike, "Pike")
     expect bo.send(Server.teams.join(battle, :red)) fails e
       and e.message.contains("team is settled")
     wait(48h)
@@ -143,7 +143,7 @@ test "someone who withdraws their only drawing may change teams again" {
   play(() => {
     Cast { battle, ann, bo, pike, .. } = gather()
     decide(bo, battle, draw(bo, invent(ann, battle, "Moss"), :sketch), :withdraw)
-    remove(bo, pike, "Pike")
+    take_out(bo, pike, "Pike")
     bo.send(Server.teams.join(battle, :red))
   })
 }

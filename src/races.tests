@@ -11,7 +11,7 @@ import ./gallery
 import ./hosting { Totals }
 import ./main { play }
 import ./people { invited }
-import ./scenes { Cast, artist, decide, draw, gather, invent, remove, sheet_for, spring_swap }
+import ./scenes { Cast, artist, decide, draw, gather, invent, sheet_for, take_out, spring_swap }
 import ./talk
 import ./teams
 
@@ -73,7 +73,7 @@ test "when the owner, the artist and the host decide at once, just one of them s
 test "a drawing is logged as its artist changes sides and its character is removed" {
   play(() => {
     Cast { battle, ann, bo, pike, .. } = gather()
-    remove(bo, pike, "Pike")
+    take_out(bo, pike, "Pike")
     moss = invent(ann, battle, "Moss")
     won = successes(race([
       bo.new_call(logging(moss)),

@@ -64,7 +64,7 @@ pub fn invent(owner: TestClient, battle: Str, name: Str) -> Text {
   owner.send(Server.characters.add(battle, sheet_for(name)))
 }
 
-pub fn remove(person: TestClient, character: Str, name: Str) {
+pub fn take_out(person: TestClient, character: Str, name: Str) {
   person.send(Server.characters.remove(character, Seen.of(sheet_for(name))))
 }
 
