@@ -55,11 +55,17 @@ data Model {
 
 fn Model.owner_of(self, drawing: ModelDrawing) -> Text { @characters[drawing.character].owner }
 
+fn Model.in_play(self, who: Str) -> Int {
+  @characters.count(it => it.owner == who and it.is_in_play)
+}
+
+fn Model.has_drawing(self, who: Str) -> Bool {
+  @drawings.any(it => it.artist == who and it.status != :withdrawn)
+}
+
 fn Model.may_choose_team(self, who: Str) -> Bool {
-  has_character = @characters.any(it => it.owner == who and it.is_in_play)
-    or @drawings.any(it => @owner_of(it) == who)
-  has_drawing = @drawings.any(it => it.artist == who and it.status != :withdrawn)
-  @is_open and who != @host and not has_character and not has_drawing
+  has_character = @in_play(who) > 0 or @drawings.any(it => @owner_of(it) == who)
+  @is_open and who != @host and not has_character and not @has_drawing(who)
 }
 
 fn Model.may_decide(self, who: Str, drawing: ModelDrawing, decision: Decision) -> Bool {
@@ -80,14 +86,22 @@ fn Model.allows(self, who: Str, move: Move) -> Bool {
   match move {
     :join(team) => @teams.get(who) == team or @may_choose_team(who)
     :leave => @may_choose_team(who)
-    :invent => is_playing and @characters.count(it => it.owner == who and it.is_in_play) < 5
-    :remove(at) => @characters[at].is_in_play and (who == @characters[at].owner or who == @host)
+    :invent => is_playing and @in_play(who) < 5
+    :remove(at) => {
+      must_stay = @is_open and @has_drawing(who) and @in_play(who) == 1
+      @characters[at].is_in_play
+        and (who == @host or (who == @characters[at].owner and not must_stay))
+    }
     :draw(at, _, link) => {
       is_repeat = @drawings.any(it => {
         it.character == at and it.artist == who and it.link == link and it.status != :withdrawn
       })
 
-      is_playing and @characters[at].is_in_play and @characters[at].owner != who and not is_repeat
+      is_playing
+        and @in_play(who) > 0
+        and @characters[at].is_in_play
+        and @characters[at].owner != who
+        and not is_repeat
     }
     :decide(at, decision, has_reason) => @may_decide(who, @drawings[at], decision)
       and (has_reason or decision is :acknowledge | :withdraw)

@@ -156,11 +156,23 @@ pub State is saved_state.Stored {
     )
     proved require kept_drawn
 
+    kept_last = tx.keeps_rule(
+      "while the battle is open, only the host removes the last character of someone who has drawn",
+      character_rules.last_one_stays(before, after, tx),
+    )
+    proved require kept_last
+
     kept_logging = tx.keeps_rule(
       "a player logs their own drawing, of a character in play, while the battle is open",
       drawing_rules.logged_honestly(before, after, tx),
     )
     proved require kept_logging
+
+    kept_fair = tx.keeps_rule(
+      "nobody logs a drawing without a character in play",
+      drawing_rules.artist_has_a_character(before, after),
+    )
+    proved require kept_fair
 
     kept_bounded = tx.keeps_rule(
       "nobody logs more than 1,000 drawings in a battle",
@@ -296,17 +308,21 @@ pub fn State.is_committed(self, battle_id: Str, user_id: Str) -> Bool {
     @characters.row(id) is some(row) and row.battle_id == battle_id and row.owner_id == user_id
   }
 
-  spec has_drawing = any id: Text {
+  claim result == (has_character or @has_a_drawing(battle_id, user_id))
+
+  @characters.count_by(it => it.owner, (battle_id, user_id)) > 0
+    or @has_a_drawing(battle_id, user_id)
+}
+
+pub fn State.has_a_drawing(self, battle_id: Str, artist_id: Str) -> Bool {
+  claim result == any id: Text {
     @drawings.row(id) is some(row)
       and row.battle_id == battle_id
-      and row.artist_id == user_id
+      and row.artist_id == artist_id
       and row.status != :withdrawn
   }
 
-  claim result == (has_character or has_drawing)
-
-  @characters.count_by(it => it.owner, (battle_id, user_id)) > 0
-    or @drawings.count_by(it => it.artist, (battle_id, user_id)) > 0
+  @drawings.count_by(it => it.artist, (battle_id, artist_id)) > 0
 }
 
 pub fn State.has_been_drawn(self, character_id: Str) -> Bool {

@@ -33,6 +33,17 @@ pub fn only_a_few(before: State, after: State) -> Bool {
   })
 }
 
+// Otherwise an artist could take their character away again as soon as they'd logged a drawing.
+pub fn last_one_stays(before: State, after: State, tx: Tx) -> Bool {
+  after.characters.all_old_rows(before.characters, was => {
+    was.is_retired
+      or before.is_host(was.battle_id, tx.user_id)
+      or not before.is_open(was.battle_id, tx.now)
+      or not after.has_a_drawing(was.battle_id, was.owner_id)
+      or after.characters_in_play(was.battle_id, was.owner_id) > 0
+  })
+}
+
 pub fn kept_once_drawn(before: State, after: State) -> Bool {
   after.characters.all_changes(before.characters, (id, _, character) => {
     character is not none or not after.has_been_drawn(id)

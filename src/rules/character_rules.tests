@@ -32,3 +32,17 @@ test "nobody has more than five characters in play" {
 test "a character that has been drawn is never deleted" {
   expect not is_allowed(each("ann", "hana"), db => db.characters.remove("moss"))
 }
+
+test "while the battle is open, only the host removes the last character of someone who has drawn" {
+  expect not is_allowed("bo", db => db.characters.remove("pike"))
+  expect not is_allowed("bo", db => {
+    _ = db.characters.update("pike", it => { it.is_retired = true })
+  })
+
+  expect is_allowed("hana", db => db.characters.remove("pike"))
+  expect is_allowed("bo", is_late: true, db => db.characters.remove("pike"))
+  expect is_allowed("bo", db => {
+    db.characters.put("reed", character_of("bo"))
+    db.characters.remove("pike")
+  })
+}

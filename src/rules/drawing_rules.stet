@@ -25,6 +25,13 @@ fn matches_the_battle(db: State, drawing: Drawing) -> Bool {
     and db.team_of(drawing.battle_id, drawing.artist_id) == drawing.artist_team
 }
 
+pub fn artist_has_a_character(before: State, after: State) -> Bool {
+  after.drawings.all_changes(before.drawings, (_, old_drawing, new_drawing) => {
+    (none, some(drawing)) = (old_drawing, new_drawing) else return true
+    after.characters_in_play(drawing.battle_id, drawing.artist_id) > 0
+  })
+}
+
 pub fn only_so_many(before: State, after: State) -> Bool {
   after.drawings.all_changes(before.drawings, (_, old_drawing, new_drawing) => {
     (none, some(drawing)) = (old_drawing, new_drawing) else return true

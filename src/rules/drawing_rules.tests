@@ -30,6 +30,17 @@ test "a player logs their own drawing, of a character in play, while the battle 
   expect not is_allowed("bo", db => log(edit db, it => { it.logged_at = it.logged_at - 1s }))
 }
 
+test "nobody logs a drawing without a character in play" {
+  var start = sample()
+  match each("deleted", "retired", "in another battle") {
+    "deleted" => start.characters.remove("pike")
+    "retired" => _ = start.characters.update("pike", it => { it.is_retired = true })
+    else => _ = start.characters.update("pike", it => { it.battle_id = "autumn" })
+  }
+
+  expect not is_allowed("bo", starting_from: start, db => log(edit db, _ => {}))
+}
+
 test "nobody logs more than 1,000 drawings in a battle" {
   var start = sample()
   count = each(999, 1_000)
