@@ -17,6 +17,11 @@ import ./state { State }
 
 const closed = "This battle has closed."
 const no_team = "Join a team first."
+const no_character = "Describe a character first."
+
+const last_character =
+  "That's your last character in play, and you have a drawing. Add another first."
+
 const decided = "The result has been announced, so that can't change."
 
 fn forbid(refusal: Str?) {
@@ -158,10 +163,31 @@ pub fn character_refusal(
   match action {
     :draw if is_owner => "You can't log a drawing of your own character."
     :draw if db.team_of(saved.battle_id, user.id) is none => no_team
+    :draw if db.characters_in_play(saved.battle_id, user.id) == 0 => no_character
     :draw => none
     :remove if db.is_host(saved.battle_id, user.id) => none
-    :update | :remove => if is_owner { none } else { "That isn't your character." }
+    :update | :remove if not is_owner => "That isn't your character."
+    :remove if needs_their_last(db, now, saved.battle_id, user.id) => last_character
+    :update | :remove => none
   }
+}
+
+fn needs_their_last(db: State, now: Moment, battle_id: Str, user_id: Str) -> Bool {
+  db.is_open(battle_id, now)
+    and db.has_a_drawing(battle_id, user_id)
+    and db.characters_in_play(battle_id, user_id) <= 1
+}
+
+// Whether the user could draw or remove this character, if only they added one of their own.
+pub fn must_add_one_to(
+  action: CharacterAction,
+  db: State,
+  user: User,
+  now: Moment,
+  saved: Character,
+) -> Bool {
+  character_refusal(db, user, now, saved, action) is some(reason)
+    and (reason == no_character or reason == last_character)
 }
 
 pub fn character(db: State, _: User, id: Str) -> Character {

@@ -47,6 +47,8 @@ pub data Reference {
   may_draw: Bool,
   may_edit: Bool,
   may_remove: Bool,
+  must_add_one_to_draw: Bool,
+  must_add_one_to_remove: Bool,
 }
 
 fn card(db: State, user: User, ledger: Ledger, id: Str, character: Character) -> Card {
@@ -111,6 +113,8 @@ export query one(user: User, db: State, now: Now, battle_id: Text, id: Text) -> 
     may_draw: access.character_refusal(db, user, now, character, :draw) is none,
     may_edit: access.character_refusal(db, user, now, character, :update) is none,
     may_remove: access.character_refusal(db, user, now, character, :remove) is none,
+    must_add_one_to_draw: access.must_add_one_to(:draw, db, user, now, character),
+    must_add_one_to_remove: access.must_add_one_to(:remove, db, user, now, character),
   }
 }
 

@@ -11,7 +11,7 @@ import ./gallery
 import ./hosting { Totals }
 import ./main { play }
 import ./people { invited }
-import ./scenes { Cast, artist, decide, draw, gather, invent, sheet_for, take_out, spring_swap }
+import ./scenes { Cast, artist, decide, draw, gather, invent, sheet_for, spring_swap }
 import ./talk
 import ./teams
 
@@ -70,21 +70,41 @@ test "when the owner, the artist and the host decide at once, just one of them s
   })
 }
 
-test "a drawing is logged as its artist changes sides and its character is removed" {
+fn removing(character: Str, name: Str) -> ExportCall<()> {
+  Server.characters.remove(character, Seen.of(sheet_for(name)))
+}
+
+test "a drawing is logged as its artist removes their last character and changes sides" {
   play(() => {
     Cast { battle, ann, bo, pike, .. } = gather()
-    take_out(bo, pike, "Pike")
+    won = successes(race([
+      bo.new_call(logging(invent(ann, battle, "Moss"))),
+      bo.new_call(removing(pike, "Pike")),
+      bo.new_call(Server.teams.join(battle, :red)),
+    ]))
+
+    // If Bo logged it first, he and Pike both have to stay.
+    logged_for = ann.send(Server.gallery.in_battle(battle)).map(it => it.artist_team)
+    has_pike = ann.send(Server.characters.in_play(battle)).any(it => it.id == pike)
+    team = bo.send(Server.battles.one(battle)).you.team
+    expect won == [logged_for == [:blue], not has_pike, team == :red]
+    expect (won[0], won[1], won[2], logged_for.size) is (true, false, false, 1)
+      | (false, true, _, 0)
+  })
+}
+
+test "a drawing is logged as its artist tries to change sides and its character is removed" {
+  play(() => {
+    Cast { battle, ann, bo, .. } = gather()
     moss = invent(ann, battle, "Moss")
     won = successes(race([
       bo.new_call(logging(moss)),
       bo.new_call(Server.teams.join(battle, :red)),
-      ann.new_call(Server.characters.remove(moss, Seen.of(sheet_for("Moss")))),
+      ann.new_call(removing(moss, "Moss")),
     ]))
 
-    // If Bo changed sides first, it's a gift. If he logged it first, he has to stay.
-    logged_for = ann.send(Server.gallery.in_battle(battle)).map(it => it.artist_team)
-    is_logged = logged_for.size == 1
-    expect won == [is_logged, not logged_for.has(:blue), true]
+    is_logged = ann.send(Server.gallery.in_battle(battle)).size == 1
+    expect won == [is_logged, false, true]
     expect ann.post_call(Server.characters.one(battle, moss)).status()
       == if is_logged { 200 } else { 404 }
   })

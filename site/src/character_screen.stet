@@ -43,6 +43,14 @@ view CharacterScreen(
     <aside class="panels">
       if @character.may_draw {
         <LogForm card={@card}/>
+      } else if @character.must_add_one_to_draw {
+        <AddOne battle_id={battle_id} title="Describe a character first">
+          "To log a drawing, even a gift, you need one of your own in play for others to draw."
+        </AddOne>
+      } else if @character.must_add_one_to_remove {
+        <AddOne battle_id={battle_id} title="Your only character in play">
+          "You've logged a drawing, so others need someone to draw for you. Add another before you remove this one."
+        </AddOne>
       } else if @battle.you.team is none and @battle.you.may_choose_team {
         <a class="button primary" href="/battles/{battle_id}">"Join a team to draw them"</a>
       }
@@ -50,6 +58,13 @@ view CharacterScreen(
         <Empty title="Only words so far">"Nobody has drawn them yet."</Empty>
       </PiecePanel>
     </aside>
+  </div>
+}
+
+view AddOne(battle_id: Text, title: Str, children: view()) {
+  <div class="card prompt">
+    <hgroup><h2>{title}</h2><p>children()</p></hgroup>
+    <a class="button primary" href="/battles/{battle_id}/characters/new">"Describe a character"</a>
   </div>
 }
 

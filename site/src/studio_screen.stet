@@ -37,7 +37,9 @@ view StudioScreen(battle_id: Text) at "/battles/{battle_id}/studio" in BattleLay
         </div>
         <CharacterCards cards={@studio.characters} is_open={@battle.phase == :open}/>
         if @studio.characters.is_empty() {
-          <Empty title="None in play">"Nobody can draw for you without one."</Empty>
+          <Empty title="None in play">
+            "Without one, you can't log a drawing and nobody can draw for you."
+          </Empty>
         }
       </div>
       <PiecePanel id="drawn" title="Drawn by you" pieces={@studio.drawn}>
