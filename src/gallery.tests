@@ -1,11 +1,13 @@
+import calls { Edit }
 import test_tabs { css }
 import server/scenarios { TestClient, kill, move_clock, power_loss, start }
 import ../share/contest { Setup }
+import ../share/sheet { Sheet }
 import ./account { joined }
 import ./characters
 import ./hosting
 import ./main { play }
-import ./scenes { Cast, artist, decide, draw, gather, invent, spring_swap }
+import ./scenes { Cast, artist, decide, draw, gather, invent, sheet_for, spring_swap }
 
 with scenarios
 
@@ -70,6 +72,56 @@ test "the table has each drawing and its points, but an onlooker sees no withdra
     ]
     tab.visit("/battles/{battle}/characters/{moss}")
     expect tab.texts(css(".pieces a")) == ["Moss, by Bo", "Moss, by Di"]
+  })
+}
+
+fn rewrite(owner: TestClient, battle: Str, character: Str, looks: Str) {
+  was = owner.send(Server.characters.one(battle, character)).sheet
+  _ = owner.send(Server.characters.update(character, Edit.of(was, Sheet { ..was, looks })))
+}
+
+test "a drawing's artist, the owner and the host see the sheet that it was drawn from"
+    with test_tabs {
+  set_time_limit(2m)
+  play(() => {
+    Cast { battle, hana, ann, bo, .. } = gather()
+    cy = artist("Cy", battle, :blue)
+    moss = ann.send(Server.characters.add(battle, Sheet {
+      ..sheet_for("Moss"),
+      looks: "A green knight",
+    }))
+
+    bos = draw(bo, moss, :sketch)
+    expect not bo.open_tab("/battles/{battle}/drawings/{bos}").screen().contains("changed")
+    rewrite(ann, battle, moss, "A red dragon")
+    decide(ann, battle, bos, :dispute)
+    cys = draw(cy, moss, :sketch)
+    rewrite(ann, battle, moss, "A blue whale")
+    if each(false, true) {
+      kill()
+      start([])
+    }
+
+    for (person, id, looks) in [(bo, bos, "A green knight"), (cy, cys, "A red dragon")] {
+      for reader in [person, ann, hana] {
+        tab = reader.open_tab("/battles/{battle}/drawings/{id}")
+        expect tab.texts(css("#kept-sheet :is(h2, h3, hgroup p, dd)")) == [
+          "The sheet has changed",
+          "This is how it stood when the drawing was logged.",
+          "Moss",
+          "A small, damp knight",
+          looks,
+          "#4a7c3a",
+        ]
+        tab.close()
+      }
+    }
+
+    onlooker = cy.open_tab("/battles/{battle}/drawings/{bos}")
+    expect onlooker.is_visible("Disputed") and not onlooker.screen().contains("changed")
+    onlooker.click("Read the description")
+    expect onlooker.is_visible("A blue whale")
+    expect not onlooker.received_text().contains("A green knight")
   })
 }
 
