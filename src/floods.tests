@@ -75,7 +75,7 @@ fn Flood.repeat(edit self, steps: [Step], first_round: Int, rounds: Int) {
 
 // A new table won't compile until it's counted here. Give it a step above too.
 fn row_count(db: State) -> Int {
-  State { names, profiles: shown, battles, players, characters: cast, drawings: log, messages } = db
+  State { names, profiles: shown, battles, players, characters: cast, drawings: log, messages, kept_sheets } = db
   names.size()
     + shown.size()
     + battles.size()
@@ -83,6 +83,7 @@ fn row_count(db: State) -> Int {
     + cast.size()
     + log.size()
     + messages.size()
+    + kept_sheets.size()
 }
 
 test "whatever a member keeps on doing, the server stops adding rows for it" {

@@ -54,6 +54,7 @@ pub data Drawing {
   logged_at: Moment,
   kind: Kind,
   status: Status = :pending,
+  sheet_id: Text? = none,  // The oldest drawings have no kept sheet.
 } where artist_id != owner_id
 
 pub fn Drawing.is_gift(self) -> Bool { @artist_team == @owner_team }
@@ -87,6 +88,9 @@ pub DrawingIndexes is store.Indexes<Text, Drawing> {
     if drawing.status.is_unsettled() { @unsettled.add(drawing.battle_id) }
   }
 }
+
+// A character's sheet as it stood when a drawing was logged.
+pub data KeptSheet { sheet: Sheet }
 
 // Something that was said about a drawing, or decided, or both.
 pub data Message { author_id: Text, sent_at: Moment, decision: Decision?, text: Note }

@@ -8,7 +8,7 @@ import ../share/contest { Team }
 import ./names { is_one_line }
 import ./roles { Role }
 import ./rows {
-  Battle, Character, CharacterIndexes, Drawing, DrawingIndexes, Message, Player, SavedProfile,
+  Battle, Character, CharacterIndexes, Drawing, DrawingIndexes, KeptSheet, Message, Player, SavedProfile,
 }
 import ./rules/battle_rules
 import ./rules/character_rules
@@ -32,6 +32,10 @@ pub type State {
 
   // By the drawing's id and the message's. Each row's owner is the drawing that it's about.
   pub messages: store.Table<(Text, Text), Private<Message>> = store.Table(),
+
+  // By `Drawing.sheet_id`. Each row's owner is its character. These are large, and every screen
+  // reads all of a battle's drawings, so they aren't in the drawings' own rows.
+  pub kept_sheets: store.Table<Text, Private<KeptSheet>> = store.Table(),
 }
 
 pub State is store.Tables
@@ -58,7 +62,7 @@ pub State is saved_state.Stored {
   // nothing is saved. `proved require` has the prover show that no mutation can break one.
   fn rules(before: State, after: State, edit tx: saved_state.Tx) {
     // A new table won't compile until it's listed here. Give it a rule, or write `name: _`.
-    State { names, profiles, battles: _, players: _, characters, drawings: _, messages: _ } = after
+    State { names, profiles, battles: _, players: _, characters, drawings: _, messages: _, kept_sheets } = after
 
     only_own_name = names.all_changes(before.names, (member_id, _, _) => member_id == tx.user_id)
     tx.guard_rule(
@@ -191,6 +195,18 @@ pub State is saved_state.Stored {
       drawing_rules.log_is_kept(before, after),
     )
     proved require kept_log
+
+    kept_copies = tx.keeps_rule(
+      "a new drawing keeps its character's sheet as it stands",
+      drawing_rules.sheet_is_kept(before, after),
+    )
+    proved require kept_copies
+
+    kept_goalposts = tx.keeps_rule(
+      "a kept sheet is never changed or deleted",
+      kept_sheets.all_old_rows(before.kept_sheets, _ => false),
+    )
+    proved require kept_goalposts
 
     kept_acknowledging = tx.keeps_rule(
       "only the character's owner or the host acknowledges a drawing",

@@ -12,6 +12,7 @@ pub fn sample() -> State {
   db.players.insert(("spring", "bo"), Player { team: :blue })
   db.characters.insert("moss", character_of("ann"))
   db.characters.insert("pike", Character { ..character_of("bo"), sheet: sheet_for("Pike") })
+  db.kept_sheets.insert("first", Private("moss", KeptSheet { sheet: sheet_for("Moss") }))
   db.drawings.insert("sketch", bos_sketch())
   db
 }
@@ -32,6 +33,7 @@ pub fn bos_sketch() -> Drawing {
     caption: "",
     logged_at: closing_time() - 1h,
     kind: :sketch,
+    sheet_id: "first",
   }
 }
 

@@ -1,7 +1,8 @@
 // How a drawing may change. `State.rules` gives each of these its name.
+import server/private_rows { Private }
 import server/saved_state { Tx }
 import ../../share/artwork { max_drawings }
-import ../rows { Drawing }
+import ../rows { Drawing, KeptSheet }
 import ../state { State }
 
 pub fn logged_honestly(before: State, after: State, tx: Tx) -> Bool {
@@ -59,6 +60,16 @@ pub fn log_is_kept(before: State, after: State) -> Bool {
     was = old_drawing else return true
     drawing = new_drawing else return false
     drawing == Drawing { ..was, kind: drawing.kind, status: drawing.status }
+  })
+}
+
+pub fn sheet_is_kept(before: State, after: State) -> Bool {
+  after.drawings.all_changes(before.drawings, (_, old_drawing, new_drawing) => {
+    (none, some(drawing)) = (old_drawing, new_drawing) else return true
+    sheet_id = drawing.sheet_id else return false
+    character = before.characters.get(drawing.character_id) else return false
+    after.kept_sheets.get(sheet_id)
+      == Private(drawing.character_id, KeptSheet { sheet: character.sheet })
   })
 }
 

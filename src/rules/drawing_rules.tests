@@ -1,4 +1,5 @@
 import ../../share/artwork { Kind, Status }
+import ../scenes { sheet_for }
 import ../state { bos_sketch, character_of, is_allowed, sample }
 
 fn log(edit db: State, make_edit: fn(edit Drawing)) {
@@ -63,6 +64,25 @@ test "a drawing is never deleted, and only its kind and status change" {
   anyone = each("ann", "bo", "hana")
   expect not is_allowed(anyone, db => db.drawings.remove("sketch"))
   expect not is_allowed(anyone, db => change(edit db, it => { it.link = "https://b.example/" }))
+}
+
+test "a new drawing keeps its character's sheet as it stands" {
+  sheet_id: Text? = each(none, some("missing"))
+  expect not is_allowed("bo", db => log(edit db, it => { it.sheet_id = sheet_id }))
+
+  var start = sample()
+  _ = start.characters.update("moss", it => { it.sheet.please_avoid = "Fire." })
+  expect not is_allowed("bo", starting_from: start, db => log(edit db, _ => {}))
+}
+
+test "a kept sheet is never changed or deleted, or swapped for another" {
+  anyone = each("ann", "bo", "hana")
+  expect not is_allowed(anyone, db => db.kept_sheets.remove("first"))
+  expect not is_allowed(anyone, db => db.kept_sheets.put("first", Private("moss", KeptSheet {
+    sheet: sheet_for("Mud"),
+  })))
+
+  expect not is_allowed(anyone, db => change(edit db, it => { it.sheet_id = none }))
 }
 
 fn may_set(user_id: Str, was: Status, status: Status, kind: Kind = :sketch) -> Bool {
