@@ -9,9 +9,9 @@ import server/members { Member }
 import server/private_rows { Private }
 import server/store
 import ../share/artwork { Decision, Status, max_drawings, max_messages }
-import ../share/sheet { max_characters }
+import ../share/sheet { Sheet, max_characters }
 import ./roles { Role }
-import ./rows { Battle, Character, Drawing, Message, Player }
+import ./rows { Battle, Character, Drawing, KeptSheet, Message, Player }
 import ./rulebook
 import ./state { State }
 
@@ -288,6 +288,23 @@ pub fn drawing_in(db: State, user: User, battle_id: Str, id: Str) -> Drawing {
   }
 
   saved
+}
+
+// This is the only way to look inside a kept sheet, as main.stet claims.
+pub fn kept_sheet(db: State, user: User, drawing_id: Str) -> Sheet? {
+  claim if result is some(sheet) {
+    db.drawings.row(drawing_id) is some(about)
+      and (about.artist_id == user.id
+        or about.owner_id == user.id
+        or db.battles.row(about.battle_id)?.host_id == user.id)
+      and about.sheet_id is some(id)
+      and db.kept_sheets.row(id) == Private(about.character_id, KeptSheet { sheet })
+  }
+
+  saved = try db.drawings.get(drawing_id)
+  if not is_involved(db, user, saved) { return none }
+  stored = db.kept_sheets.get(try saved.sheet_id) else panic("a kept sheet is never deleted")
+  stored.read(private_rows.read_as(saved.character_id))?.sheet
 }
 
 pub fn decision_refusal(db: State, user: User, saved: Drawing, decision: Decision) -> Str? {

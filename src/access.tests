@@ -96,6 +96,29 @@ test "neither a player nor the last host can tell what was turned down, or why" 
   })
 }
 
+test "another player can't tell what a drawn character's sheet used to say" with scenarios {
+  set_time_limit(5m)
+  two_worlds.run(play, worlds => {
+    Cast { battle, ann, bo, .. } = gather()
+    (moss, di) = (invent(ann, battle, "Moss"), onlooker(battle))
+    logged = worlds.secretly_either(
+      owner: bo,
+      outsiders: [di],
+      () => post_drawn_as(ann, bo, moss, "Knight"),
+      () => post_drawn_as(ann, bo, moss, "Moss"),
+    )
+    look_for([di], battle, moss, logged.text_at(""))
+  })
+}
+
+// Moss has this name only while he's drawn.
+fn post_drawn_as(owner: TestClient, artist: TestClient, moss: Str, name: Str) -> Reply {
+  _ = owner.send(Server.characters.update(moss, Edit.of(sheet_for("Moss"), sheet_for(name))))
+  reply = artist.post_call(Server.drawings.log(moss, :sketch, "https://a.example/", ""))
+  _ = owner.send(Server.characters.update(moss, Edit.of(sheet_for(name), sheet_for("Moss"))))
+  reply
+}
+
 // These take two ids that have to agree, which makes too many pairs for two_worlds to try.
 fn look_for(outsiders: [TestClient], battle: Str, character: Str, drawing: Str) {
   players = outsiders[0].send(Server.scoreboard.of_battle(battle)).ranking

@@ -75,7 +75,17 @@ fn Flood.repeat(edit self, steps: [Step], first_round: Int, rounds: Int) {
 
 // A new table won't compile until it's counted here. Give it a step above too.
 fn row_count(db: State) -> Int {
-  State { names, profiles: shown, battles, players, characters: cast, drawings: log, messages, kept_sheets } = db
+  State {
+    names,
+    profiles: shown,
+    battles,
+    players,
+    characters: cast,
+    drawings: log,
+    messages,
+    kept_sheets,
+  } = db
+
   names.size()
     + shown.size()
     + battles.size()
@@ -113,6 +123,12 @@ test "an artist can log 1,000 drawings, and uses up nobody else's" {
 
   flood.take_step(:invent, 0)
   flood.take_step(:be_drawn, 0)
+}
+
+test "drawings of a sheet that hasn't changed share one copy of it" {
+  var flood = Flood()
+  flood.repeat([:draw], 0, 10)
+  expect flood.db.drawings.size() == 11 and flood.db.kept_sheets.size() == 1
 }
 
 test "a desk needs far less memory than all of its messages would" {

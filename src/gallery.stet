@@ -3,6 +3,7 @@ import fields
 import server/backend { User }
 import ../share/artwork { Decision, Kind, Status }
 import ../share/contest { Team }
+import ../share/sheet { Sheet }
 import ./access
 import ./account
 import ./ledger { Entry, Ledger }
@@ -95,7 +96,8 @@ export query of_character(user: User, db: State, character_id: Text) -> List<Pie
 }
 
 // `earlier` is how many drawings count against this one, and `unsettled_earlier` is how many more
-// may yet. `decisions` is what the user may do with it.
+// may yet. `decisions` is what the user may do with it. `old_sheet` is the one that it has kept, if
+// that differs from today's and the user may see it.
 pub data Showing {
   piece: Piece,
   link: Text,
@@ -103,6 +105,7 @@ pub data Showing {
   earlier: Int,
   unsettled_earlier: Int,
   decisions: List<Decision>,
+  old_sheet: Sheet?,
 }
 
 pub spec fn Showing.is_right(self, db: State) -> Bool {
@@ -118,6 +121,8 @@ export query one(user: User, db: State, battle_id: Text, id: Text) -> Showing {
   claim if succeeds { db.drawings.row(id)?.battle_id == battle_id }
 
   drawing = access.drawing_in(db, user, battle_id, id)
+  kept_sheet = access.kept_sheet(db, user, id)
+  is_rewritten = kept_sheet != access.character(db, user, drawing.character_id).sheet
   entries = Ledger(db, user, battle_id).entries
   place = entries.find_where(entry => entry.id == id) else panic("it's in its battle's log")
   proof ledger.unsettled_are_in_front(db, user.id, battle_id, entries, place, drawing.owner_id)
@@ -130,5 +135,6 @@ export query one(user: User, db: State, battle_id: Text, id: Text) -> Showing {
       entry.drawing.owner_id == drawing.owner_id and entry.drawing.may_yet_count()
     }),
     decisions: Decision.all.filter(it => access.decision_refusal(db, user, drawing, it) is none),
+    old_sheet: if is_rewritten { kept_sheet } else { none },
   }
 }

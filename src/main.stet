@@ -19,8 +19,10 @@ import ./routes
 import ./rules/message_rules
 import ./state { database }
 
-// Only access.read_message can show what's in a saved message. The rule just checks its signature.
+// Only access.kept_sheet can show what's in a kept sheet, and only access.read_message what's in a
+// saved message. The rule just checks a message's signature.
 claim never uses private_rows.read_as except [
+  access.kept_sheet,
   access.read_message,
   message_rules.signed_by_its_author,
 ]

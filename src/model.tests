@@ -6,6 +6,7 @@ import server/backend { fake_user }
 import server/saved_state { Tx }
 import ../share/artwork { Decision, Kind, Status }
 import ../share/contest { Team }
+import ../share/sheet { Sheet }
 import ./battles
 import ./characters
 import ./decisions { Standing }
@@ -25,6 +26,7 @@ type Move =
   | join(Team)
   | leave
   | invent
+  | rewrite(character: Int, sheet: Sheet)
   | remove(character: Int)
   | draw(character: Int, kind: Kind, link: Int)
   | decide(drawing: Int, decision: Decision, has_reason: Bool)
@@ -32,7 +34,7 @@ type Move =
   | reopen
   | announce
 
-data ModelCharacter { id: Text, owner: Text, is_in_play: Bool = true }
+data ModelCharacter { id: Text, owner: Text, sheet: Sheet, is_in_play: Bool = true }
 
 data ModelDrawing {
   id: Text,
@@ -40,6 +42,7 @@ data ModelDrawing {
   artist: Text,
   link: Int,
   kind: Kind,
+  sheet: Sheet,
   status: Status = :pending,
 }
 
@@ -87,6 +90,7 @@ fn Model.allows(self, who: Str, move: Move) -> Bool {
     :join(team) => @teams.get(who) == team or @may_choose_team(who)
     :leave => @may_choose_team(who)
     :invent => is_playing and @in_play(who) < 5
+    :rewrite(at, _) => @is_open and @characters[at].is_in_play and who == @characters[at].owner
     :remove(at) => {
       must_stay = @is_open and @has_drawing(who) and @in_play(who) == 1
       @characters[at].is_in_play
@@ -117,10 +121,13 @@ fn Model.apply(edit self, who: Str, move: Move, new_id: Str) {
   match move {
     :join(team) => @teams[who] = team
     :leave => _ = @teams.swap_remove(who)
-    :invent => @characters.push(ModelCharacter { id: new_id, owner: who })
+    :invent => @characters.push(ModelCharacter { id: new_id, owner: who, sheet: sheet_for("Moss") })
+    :rewrite(at, sheet) => @characters[at].sheet = sheet
     :remove(at) => @characters[at].is_in_play = false
-    :draw(character, kind, link) =>
-      @drawings.push(ModelDrawing { id: new_id, character, artist: who, link, kind })
+    :draw(character, kind, link) => {
+      sheet = @characters[character].sheet
+      @drawings.push(ModelDrawing { id: new_id, character, artist: who, link, kind, sheet })
+    }
     :decide(at, :acknowledge, _) => @drawings[at].status = :acknowledged
     :decide(at, :dispute, _) => @drawings[at].status = :disputed
     :decide(at, :turn_down, _) => @drawings[at].status = :turned_down
@@ -166,6 +173,11 @@ fn Model.shown_to(self, who: Str) -> List<ModelDrawing> {
   })
 }
 
+fn Model.old_sheet(self, who: Str, drawing: ModelDrawing) -> Sheet? {
+  if not [drawing.artist, @owner_of(drawing), @host].has(who) { return none }
+  if drawing.sheet == @characters[drawing.character].sheet { none } else { drawing.sheet }
+}
+
 // ## The real exports
 
 // Returns the id of the character or the drawing that was added, if any.
@@ -175,8 +187,14 @@ fn send(edit db: State, edit tx: Tx, model: Model, who: Str, move: Move) -> Text
     :join(team) => teams.join(user, edit db, now, battle, team)
     :leave => teams.leave(user, edit db, now, battle)
     :invent => return characters.add(user, edit db, edit tx, battle, sheet_for("Moss"))
-    :remove(at) =>
-      characters.remove(user, edit db, now, model.characters[at].id, Seen.of(sheet_for("Moss")))
+    :rewrite(at, sheet) => {
+      change = calls.Edit.of(model.characters[at].sheet, sheet)
+      _ = characters.update(user, edit db, now, model.characters[at].id, change)
+    }
+    :remove(at) => {
+      seen = Seen.of(model.characters[at].sheet)
+      characters.remove(user, edit db, now, model.characters[at].id, seen)
+    }
     :draw(at, kind, link) => {
       character = model.characters[at].id
       return drawings.log(user, edit db, edit tx, character, kind, "https://a.example/{link}", "")
@@ -207,6 +225,9 @@ fn compare(db: State, now: Moment, model: Model, who: Str) {
   expect (summary.red.points, summary.blue.points) == (model.total(:red), model.total(:blue))
   expect gallery.in_battle(user, db, model.id).map(it => (it.id, it.kind, it.status, it.points))
     == model.shown_to(who).reversed().map(it => (it.id, it.kind, it.status, model.points_for(it)))
+  for it in model.shown_to(who) {
+    expect gallery.one(user, db, model.id, it.id).old_sheet == model.old_sheet(who, it)
+  }
 
   (board, players) = (scoreboard.of_battle(user, db, model.id), model.teams.keys().sorted())
   expect board.ranking.sorted_by(it => it.id).map(it => (it.id, it.team, it.tally.points))
@@ -220,9 +241,23 @@ const people: [Str] = ["ann", "bo", "cy", "hana", "ivo"]
 
 fn pick<T: Copy>(edit rng: random.Rng, choices: [T]) -> T { choices[rng.below(choices.size)] }
 
+// Each differs from the first in one part.
+fn random_sheet(edit rng: random.Rng) -> Sheet {
+  moss = sheet_for("Moss")
+  pick(edit rng, [
+    moss,
+    Sheet { ..moss, name: "Mud" },
+    Sheet { ..moss, hook: "A dragon" },
+    Sheet { ..moss, looks: "Red." },
+    Sheet { ..moss, personality: "Shy." },
+    Sheet { ..moss, please_avoid: "Fire." },
+    Sheet { ..moss, palette: [] },
+  ])
+}
+
 fn random_move(edit rng: random.Rng, model: Model) -> Move {
   (character_count, drawing_count) = (model.characters.size, model.drawings.size)
-  match rng.below(40) {
+  match rng.below(46) {
     0 => :close
     1..=3 => :reopen
     4 if drawing_count > 5 => :announce
@@ -233,6 +268,7 @@ fn random_move(edit rng: random.Rng, model: Model) -> Move {
       :draw(rng.below(character_count), pick(edit rng, Kind.all), rng.below(2))
     22..=36 if drawing_count > 0 =>
       :decide(rng.below(drawing_count), pick(edit rng, Decision.all), rng.below(4) > 0)
+    37..=42 if character_count > 0 => :rewrite(rng.below(character_count), random_sheet(edit rng))
     else => :join(pick(edit rng, Team.all))
   }
 }

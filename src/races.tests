@@ -110,6 +110,26 @@ test "a drawing is logged as its artist tries to change sides and its character 
   })
 }
 
+test "a drawing that's logged as its character is rewritten keeps the sheet of that moment" {
+  play(() => {
+    Cast { battle, ann, bo, .. } = gather()
+    (moss, cy) = (invent(ann, battle, "Moss"), artist("Cy", battle, :blue))
+    replies = race([
+      bo.new_call(logging(moss)),
+      cy.new_call(logging(moss)),
+      ann.new_call(Server.characters.update(moss, Edit.of(sheet_for("Moss"), sheet_for("Mud")))),
+    ])
+    expect successes(replies) == [true, true, true]
+
+    // The later drawing never has the earlier sheet unless both do.
+    old_names = replies[..2]
+      .map(reply => reply.text_at(""))
+      .sorted()
+      .map(id => ann.send(Server.gallery.one(battle, id)).old_sheet?.name else "")
+    expect old_names is ["Moss", "Moss"] | ["Moss", ""] | ["", ""]
+  })
+}
+
 test "someone who joins a team as they're handed the battle ends up as a player or its host" {
   play(() => {
     Cast { battle, hana, .. } = gather()

@@ -8,7 +8,8 @@ import ../share/contest { Team }
 import ./names { is_one_line }
 import ./roles { Role }
 import ./rows {
-  Battle, Character, CharacterIndexes, Drawing, DrawingIndexes, KeptSheet, Message, Player, SavedProfile,
+  Battle, Character, CharacterIndexes, Drawing, DrawingIndexes, KeptSheet, Message, Player,
+  SavedProfile,
 }
 import ./rules/battle_rules
 import ./rules/character_rules
@@ -62,7 +63,16 @@ pub State is saved_state.Stored {
   // nothing is saved. `proved require` has the prover show that no mutation can break one.
   fn rules(before: State, after: State, edit tx: saved_state.Tx) {
     // A new table won't compile until it's listed here. Give it a rule, or write `name: _`.
-    State { names, profiles, battles: _, players: _, characters, drawings: _, messages: _, kept_sheets } = after
+    State {
+      names,
+      profiles,
+      battles: _,
+      players: _,
+      characters,
+      drawings: _,
+      messages: _,
+      kept_sheets,
+    } = after
 
     only_own_name = names.all_changes(before.names, (member_id, _, _) => member_id == tx.user_id)
     tx.guard_rule(
@@ -324,7 +334,14 @@ pub fn State.is_committed(self, battle_id: Str, user_id: Str) -> Bool {
     @characters.row(id) is some(row) and row.battle_id == battle_id and row.owner_id == user_id
   }
 
-  claim result == (has_character or @has_a_drawing(battle_id, user_id))
+  spec has_drawing = any id: Text {
+    @drawings.row(id) is some(row)
+      and row.battle_id == battle_id
+      and row.artist_id == user_id
+      and row.status != :withdrawn
+  }
+
+  claim result == (has_character or has_drawing)
 
   @characters.count_by(it => it.owner, (battle_id, user_id)) > 0
     or @has_a_drawing(battle_id, user_id)

@@ -37,5 +37,10 @@ def main():
         assert [it["points"] for it in drawings] == [8, 10], drawings
         check_line_breaks(battle["id"], drawings[0]["character_id"])
 
+        # Moss has now been rewritten, and only the new drawing has kept his sheet.
+        ids = [it["id"] for it in host.call("gallery/in_battle", battle_id=battle["id"])]
+        kept = [host.call("gallery/one", battle_id=battle["id"], id=it).get("old_sheet") for it in ids]
+        assert [sheet and sheet["looks"] for sheet in kept] == ["A green knight", None, None], kept
+
 
 main()

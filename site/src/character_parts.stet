@@ -1,6 +1,6 @@
 // The pieces of a character that several screens draw.
 import ../../share/points { value_of }
-import ../../share/sheet { Palette, rgb }
+import ../../share/sheet { Palette, Sheet, rgb }
 import ../../src/characters { Card }
 import ./battle_parts { Who }
 
@@ -47,5 +47,29 @@ view PriceTag(card: Card) {
     <span class="price" class.top={card.owner_tally.received == 0}>
       if most == 1 { "1 point" } else { "Up to {most} points" }
     </span>
+  }
+}
+
+pub view Description(sheet: Sheet) {
+  <dl class="stack">
+    <Passage heading="Looks" text={sheet.looks}/>
+    <Passage heading="Personality" text={sheet.personality}/>
+    <Passage heading="Please avoid" text={sheet.please_avoid}/>
+    if not sheet.palette.is_empty() {
+      <div>
+        <dt class="eyebrow">"Palette"</dt>
+        <dd class="row">
+          for i, color in sheet.palette key i {
+            <span class="swatch"><Dab color={color}/>{color}</span>
+          }
+        </dd>
+      </div>
+    }
+  </dl>
+}
+
+view Passage(heading: Str, text: Str) {
+  if not text.is_blank() {
+    <div><dt class="eyebrow">{heading}</dt><dd class="prose">{text}</dd></div>
   }
 }

@@ -3,13 +3,12 @@ import calls
 import icons { Icon }
 import router
 import widgets/dialog
-import ../../share/sheet { Sheet }
 import ../../src/battles
 import ../../src/characters { Reference }
 import ../../src/gallery
 import ./battle_layout { BattleLayout }
 import ./battle_parts { WhoLink }
-import ./character_parts { Dab, PaintDabs }
+import ./character_parts { Description, PaintDabs }
 import ./drawing_parts { PiecePanel }
 import ./layout { Empty }
 import ./log_form { LogForm }
@@ -66,30 +65,6 @@ view AddOne(battle_id: Text, title: Str, children: view()) {
     <hgroup><h2>{title}</h2><p>children()</p></hgroup>
     <a class="button primary" href="/battles/{battle_id}/characters/new">"Describe a character"</a>
   </div>
-}
-
-view Description(sheet: Sheet) {
-  <dl class="stack">
-    <Passage heading="Looks" text={sheet.looks}/>
-    <Passage heading="Personality" text={sheet.personality}/>
-    <Passage heading="Please avoid" text={sheet.please_avoid}/>
-    if not sheet.palette.is_empty() {
-      <div>
-        <dt class="eyebrow">"Palette"</dt>
-        <dd class="row">
-          for i, color in sheet.palette key i {
-            <span class="swatch"><Dab color={color}/>{color}</span>
-          }
-        </dd>
-      </div>
-    }
-  </dl>
-}
-
-view Passage(heading: Str, text: Str) {
-  if not text.is_blank() {
-    <div><dt class="eyebrow">{heading}</dt><dd class="prose">{text}</dd></div>
-  }
 }
 
 view Buttons(character: Reference) {

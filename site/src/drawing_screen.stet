@@ -3,10 +3,12 @@ import icons { Icon }
 import locale
 import ../../share/artwork { Kind, site_of }
 import ../../share/points { steps, value_of }
+import ../../share/sheet { Sheet }
 import ../../src/gallery { Showing }
 import ../../src/talk
 import ./battle_layout { BattleLayout }
 import ./battle_parts { WhoLink }
+import ./character_parts { Description }
 import ./conversation { Conversation }
 import ./decision_buttons { DecisionButtons }
 import ./drawing_parts { StatusBadge }
@@ -24,6 +26,7 @@ view DrawingScreen(
   <div class="with-aside">
     <div class="panels">
       <Label showing={@showing}/>
+      if @showing.old_sheet is some(sheet) { <OldSheet sheet={sheet}/> }
       if @remarks is some(remarks) { <Conversation drawing_id={id} remarks={remarks}/> }
     </div>
     <Worth showing={@showing}/>
@@ -67,6 +70,18 @@ view Label(showing: Showing) {
     </div>
     <DecisionButtons piece={@piece} offered={showing.decisions}/>
   </article>
+}
+
+view OldSheet(sheet: Sheet) {
+  <div id="kept-sheet" class="panel">
+    <hgroup>
+      <h2>"The sheet has changed"</h2><p>"This is how it stood when the drawing was logged."</p>
+    </hgroup>
+    <div class="card character">
+      <hgroup><h3>{sheet.name}</h3><p>{sheet.hook}</p></hgroup>
+      <Description sheet={sheet}/>
+    </div>
+  </div>
 }
 
 view Worth(showing: Showing) {
