@@ -95,16 +95,27 @@ def open_battle(host):
 
 
 def new_player(number, battle):
+    """Gives someone who has a character. Odd numbers are red, and every text is at its longest."""
     player = Person()
-    player.name = f"Player {number}"
+    player.name = f"Player {number} ".ljust(100, "🐸")
     details = {"name": player.name, "email": f"p{number}@example.com", "password": PASSWORD}
     player.call("account/join", **details)
     player.call("account/join", **details, code=inbox.get(timeout=60).split()[0].decode())
     player.team = "red" if number % 2 else "blue"
-    player.call("teams/join", battle_id=battle, team=player.team)
-    sheet = {"name": f"Character {number}", "hook": "A knight", "looks": "🐸" * 2_000}
-    player.character = player.call("characters/add", battle_id=battle, sheet=sheet)
+    enter(player, battle)
     return player
+
+
+def enter(player, battle):
+    player.call("teams/join", battle_id=battle, team=player.team)
+    lengths = {"name": 60, "hook": 120, "looks": 2_000, "personality": 1_000, "please_avoid": 1_000}
+    sheet = {part: "🐸" * length for part, length in lengths.items()} | {"palette": ["#4a7c3a"] * 5}
+    player.character = player.call("characters/add", battle_id=battle, sheet=sheet)
+
+
+def log_longest(artist, owner, number):
+    link = f"https://gallery.example/{number}/".ljust(500, "x")
+    return artist.call("drawings/log", character_id=owner.character, kind="sketch", link=link, caption="🐸" * 200)
 
 
 def timed(person, export, **arguments):

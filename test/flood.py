@@ -6,7 +6,7 @@ Everyone else's screens still have to load, and the host has to be able to finis
 import sys
 from concurrent.futures import ThreadPoolExecutor
 
-from built_server import Refused, new_player, open_battle, running_server, timed
+from built_server import Refused, log_longest, new_player, open_battle, running_server, timed
 
 # How many of the drawings are flooded with messages. slow/whole_flood.sh asks for all of them.
 DISCUSSED = int(sys.argv[1]) if len(sys.argv) > 1 else 20
@@ -21,11 +21,6 @@ def send_until_refused(send, most):
     except Refused as refusal:
         assert refusal.status == 403, refusal
     return replies
-
-
-def log_drawing(artist, owner, number):
-    link = f"https://gallery.example/{number}/".ljust(500, "x")
-    return artist.call("drawings/log", character_id=owner.character, kind="sketch", link=link, caption="🐸" * 200)
 
 
 def flood_with_messages(artist, drawing):
@@ -55,7 +50,7 @@ def main():
     with running_server() as host:
         battle = open_battle(host)
         artist, owner = new_player(0, battle), new_player(1, battle)
-        drawings = send_until_refused(lambda number: log_drawing(artist, owner, number), 5_000)
+        drawings = send_until_refused(lambda number: log_longest(artist, owner, number), 5_000)
         assert len(drawings) == 1_000, len(drawings)
         with ThreadPoolExecutor(8) as callers:
             list(callers.map(lambda drawing: flood_with_messages(artist, drawing), drawings[:DISCUSSED] * 2))
