@@ -6,6 +6,9 @@ import url
 pub const max_drawings = 1_000  // in one battle, counting those that they've withdrawn
 pub const max_messages = 50     // about one drawing
 
+// Each of a battle's screens reads all of its drawings, whatever became of them.
+pub const max_battle_drawings = 20_000
+
 pub table Kind | label: Str {
   sketch       | "Sketch"
   finished     | "Finished piece"

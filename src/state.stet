@@ -194,6 +194,12 @@ pub State is saved_state.Stored {
     )
     proved require kept_bounded
 
+    kept_small = tx.keeps_rule(
+      "no battle takes over 20,000 drawings",
+      drawing_rules.battle_has_room(before, after),
+    )
+    proved require kept_small
+
     // `tx.new_id` promises this in its documentation, but has no claim for a proof to rest on.
     tx.guard_rule(
       "a new drawing comes after every older one",
@@ -326,6 +332,14 @@ pub fn State.drawings_logged(self, battle_id: Str, artist_id: Str) -> Int {
   claim result == min(theirs.size(), most_counted)
 
   @drawings.count_by(it => it.logged, (battle_id, artist_id))
+}
+
+pub fn State.drawings_in(self, battle_id: Str) -> Int {
+  spec logged = @drawings.contents().filter((_, it) => it.battle_id == battle_id)
+
+  claim result == min(logged.size(), most_counted)
+
+  @drawings.count_by(it => it.battle, battle_id)
 }
 
 // Whether others may have come to rely on which team someone is on.

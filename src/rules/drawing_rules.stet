@@ -1,7 +1,7 @@
 // How a drawing may change. `State.rules` gives each of these its name.
 import server/private_rows { Private }
 import server/saved_state { Tx }
-import ../../share/artwork { max_drawings }
+import ../../share/artwork { max_battle_drawings, max_drawings }
 import ../rows { Drawing, KeptSheet }
 import ../state { State }
 
@@ -38,6 +38,14 @@ pub fn only_so_many(before: State, after: State) -> Bool {
     (none, some(drawing)) = (old_drawing, new_drawing) else return true
     after.drawings_logged(drawing.battle_id, drawing.artist_id) <= max_drawings
   })
+}
+
+pub fn battle_has_room(before: State, after: State) -> Bool {
+  after.drawings.all_new_values(
+    before.drawings,
+    drawing => drawing.battle_id,
+    battle_id => after.drawings_in(battle_id) <= max_battle_drawings,
+  )
 }
 
 // The scores go by the order of the ids, so a lower one would take points from an earlier drawing.

@@ -52,6 +52,23 @@ test "nobody logs more than 1,000 drawings in a battle" {
   expect is_allowed("bo", starting_from: start, db => log(edit db, _ => {})) == (count == 999)
 }
 
+test "no battle takes over 20,000 drawings, though one that has more can be settled" {
+  set_time_limit(2m)
+  var start = sample()
+  start.drawings.put("0", Drawing { ..bos_sketch(), battle_id: "autumn" })
+  for size in 1..=20_001 {
+    if size >= 19_999 {
+      expect is_allowed("bo", starting_from: copy start, db => log(edit db, _ => {}))
+        == (size < 20_000)
+      expect is_allowed("hana", starting_from: copy start, db => change(edit db, it => {
+        it.status = :turned_down
+      }))
+    }
+
+    start.drawings.put("{size}", Drawing { ..bos_sketch(), artist_id: "cy", status: :withdrawn })
+  }
+}
+
 test "a new drawing comes after every older one" {
   var start = sample()
   start.drawings.put("sketch-5", bos_sketch())
