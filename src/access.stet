@@ -8,7 +8,7 @@ import server/backend { User }
 import server/members { Member }
 import server/private_rows { Private }
 import server/store
-import ../share/artwork { Decision, Status, max_drawings, max_messages }
+import ../share/artwork { Decision, Status, max_battle_drawings, max_drawings, max_messages }
 import ../share/sheet { Sheet, max_characters }
 import ./roles { Role }
 import ./rows { Battle, Character, Drawing, KeptSheet, Message, Player }
@@ -218,8 +218,12 @@ pub fn character_to(
 
 // ## Drawings
 
-// The page still offers the form, so that an artist at the limit is told why.
+// The page still offers the form, so that an artist at a limit is told why.
 pub fn check_may_log_another(db: State, user: User, battle_id: Str) {
+  if db.drawings_in(battle_id) >= max_battle_drawings {
+    fail calls.forbidden("This battle is full. It has taken 20,000 drawings, which is the limit.")
+  }
+
   if db.drawings_logged(battle_id, user.id) >= max_drawings {
     fail calls.forbidden("You've logged 1,000 drawings in this battle, which is the limit.")
   }
