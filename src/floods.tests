@@ -4,15 +4,20 @@ import calls { Edit, Seen }
 import tasks
 import server/backend { fake_user }
 import server/saved_state { Tx }
-import ../share/artwork { Decision, max_messages }
+import ../share/artwork { Decision, Status, max_messages }
 import ../share/profile { Profile }
+import ../share/sheet { Sheet }
+import ./battles
 import ./characters
 import ./decisions { Standing }
 import ./desks
 import ./drawings
+import ./gallery
 import ./profiles
+import ./rows { Character, Drawing, Player }
 import ./scenes { sheet_for }
-import ./state { State, closing_time, sample }
+import ./scoreboard
+import ./state { State, bos_sketch, character_of, closing_time, sample }
 import ./talk
 import ./teams
 
@@ -78,7 +83,7 @@ fn row_count(db: State) -> Int {
   State {
     names,
     profiles: shown,
-    battles,
+    battles: all_battles,
     players,
     characters: cast,
     drawings: log,
@@ -88,7 +93,7 @@ fn row_count(db: State) -> Int {
 
   names.size()
     + shown.size()
-    + battles.size()
+    + all_battles.size()
     + players.size()
     + cast.size()
     + log.size()
@@ -145,6 +150,65 @@ test "a desk needs far less memory than all of its messages would" {
       + desks.studio(fake_user("ann"), db, "spring").news.size
       + desks.studio(fake_user("bo"), db, "spring").news.size
   }) == 16
+}
+
+// The sample battle, with 2,000 more drawings for Ann and every text at its longest.
+fn flooded(status: Status, is_one_character: Bool, is_one_artist: Bool) -> State {
+  long = "🐸".repeat(1_000)
+  sheet = Sheet {
+    name: "🐸".repeat(60),
+    hook: "🐸".repeat(120),
+    looks: long + long,
+    personality: long,
+    please_avoid: long,
+  }
+
+  (link, caption) = ("https://a.example/".pad_end(500, 'x'), "🐸".repeat(200))
+
+  var db = sample()
+  db.names.put("ann", "🐸".repeat(100))
+  db.characters.put("moss", Character { ..character_of("ann"), sheet })
+  for i in 0..2_000 {
+    artist_id = if is_one_artist { "bo" } else { "artist-{i % 100}" }
+    db.names.put(artist_id, "🐸".repeat(100))
+    db.players.put(("spring", artist_id), Player { team: :blue })
+    character_id = if is_one_character { "moss" } else { "retired-{i}" }
+    if not is_one_character {
+      db.characters.put(character_id, Character { ..character_of("ann"), sheet, is_retired: true })
+    }
+
+    db.drawings.put("{i}", Drawing {
+      ..bos_sketch(),
+      character_id,
+      artist_id,
+      link,
+      caption,
+      status,
+    })
+  }
+
+  db
+}
+
+// A tenth of a full battle gets a sixteenth of a request's memory. A new query of a battle belongs
+// in this list.
+test "every screen has memory to spare, whatever a battle was flooded with" {
+  set_time_limit(2m)
+  db = flooded(each(:pending, :disputed, :acknowledged), each(true, false), each(true, false))
+  (ann, hana, now) = (fake_user("ann"), fake_user("hana"), closing_time() - 1h)
+  expect tasks.isolated(limits: tasks.Limits { memory: 16 << 20 }, () => {
+    _ = battles.lobby(ann, db, now)
+    _ = characters.in_play(ann, db, "spring")
+    _ = characters.one(ann, db, now, "spring", "moss")
+    _ = characters.favorites(ann, db, "spring")
+    _ = desks.studio(ann, db, "spring")
+    _ = desks.host_desk(hana, db, "spring")
+    _ = gallery.of_character(ann, db, "moss")
+    _ = gallery.one(ann, db, "spring", "sketch")
+    _ = profiles.of_player(ann, db, "spring", "bo")
+    _ = scoreboard.of_battle(ann, db, "spring")
+    gallery.in_battle(ann, db, "spring").size
+  }) == 2_001
 }
 
 test "a desk has the last eight messages from others, whichever drawings they're about" (

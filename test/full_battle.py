@@ -3,6 +3,7 @@
 
 The next drawing has to be refused, and every screen has to load.
 """
+import json
 from concurrent.futures import ThreadPoolExecutor
 
 from built_server import Refused, enter, log_longest, new_player, open_battle, running_server, timed
@@ -26,18 +27,26 @@ def check_is_full(artist, owner):
         raise AssertionError("a full battle took another drawing")
 
 
+def small_reply(person, export, **arguments):
+    """A browser takes a minute to draw 20,000 rows, so only a data table may be sent them all."""
+    reply = timed(person, export, **arguments)
+    size = len(json.dumps(reply, ensure_ascii=False).encode())
+    assert size < 500_000, f"{export} sent {size} bytes"
+    return reply
+
+
 def open_every_screen(battle, host, owner, drawing):
-    piece = timed(owner, "gallery/one", battle_id=battle, id=drawing)["piece"]
-    timed(host, "battles/lobby")
-    timed(host, "battles/one", id=battle)
-    timed(host, "desks/host_desk", battle_id=battle)
-    timed(host, "talk/about", drawing_id=drawing)
-    timed(owner, "desks/studio", battle_id=battle)
-    timed(owner, "scoreboard/of_battle", battle_id=battle)
-    timed(owner, "characters/in_play", battle_id=battle)
-    timed(owner, "characters/one", battle_id=battle, id=owner.character)
-    timed(owner, "gallery/of_character", character_id=owner.character)
-    timed(owner, "profiles/of_player", battle_id=battle, id=piece["artist_id"])
+    piece = small_reply(owner, "gallery/one", battle_id=battle, id=drawing)["piece"]
+    small_reply(host, "battles/lobby")
+    small_reply(host, "battles/one", id=battle)
+    small_reply(host, "desks/host_desk", battle_id=battle)
+    small_reply(host, "talk/about", drawing_id=drawing)
+    small_reply(owner, "desks/studio", battle_id=battle)
+    small_reply(owner, "scoreboard/of_battle", battle_id=battle)
+    small_reply(owner, "characters/in_play", battle_id=battle)
+    small_reply(owner, "characters/one", battle_id=battle, id=owner.character)
+    small_reply(owner, "gallery/of_character", character_id=owner.character)
+    small_reply(owner, "profiles/of_player", battle_id=battle, id=piece["artist_id"])
     assert len(timed(owner, "gallery/in_battle", battle_id=battle)) == 20_000
 
 
