@@ -115,23 +115,21 @@ pub fn players(db: State, _: User, battle_id: Str) -> List<(Text, Player)> {
 // ## Characters
 // Everyone who is signed in may see every character.
 
-// A battle's characters by id, the oldest first.
-pub fn characters(db: State, _: User, battle_id: Str) -> List<(Text, Character)> {
-  claim every (id, saved) in result {
-    db.characters.row(id) == saved and saved.battle_id == battle_id
-  }
+// These two give ids, since a battle's sheets may not all fit in a request's memory.
 
+// The oldest comes first.
+pub fn character_ids_in_play(db: State, _: User, battle_id: Str) -> List<Text> {
+  claim every id in result { rulebook.is_in_play(db, battle_id, id) }
   claim every id: Text {
-    if db.characters.row(id) is some(saved) and saved.battle_id == battle_id {
-      result.has((id, saved))
-    }
+    if rulebook.is_in_play(db, battle_id, id) { result.has(id) }
   }
 
-  db.characters.all_with_key(it => it.battle, battle_id).to_list()
+  db.characters.all_with_key(it => it.all_in_play, battle_id).keys()
 }
 
-pub fn newest_own_characters(db: State, user: User) -> List<Character> {
-  db.characters.all_with_key(it => it.owner_in_any_battle, user.id).reversed().values()
+// The newest comes first.
+pub fn own_character_ids(db: State, user: User) -> List<Text> {
+  db.characters.all_with_key(it => it.owner_in_any_battle, user.id).reversed().keys()
 }
 
 pub fn new_character_refusal(db: State, user: User, now: Moment, battle_id: Str) -> Str? {

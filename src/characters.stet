@@ -89,9 +89,8 @@ pub fn cards_in_play(db: State, user: User, ledger: Ledger, battle_id: Str) -> L
     }
   }
 
-  access.characters(db, user, battle_id)
-    .filter(((_, character)) => not character.is_retired)
-    .map(((id, character)) => card(db, user, ledger, id, character))
+  access.character_ids_in_play(db, user, battle_id)
+    .map(id => card(db, user, ledger, id, db.characters.get(id) else panic("it's in play")))
     .sorted_by(it => (it.owner_tally.received, it.owner_tally.on_the_way))
 }
 
@@ -120,10 +119,15 @@ export query one(user: User, db: State, now: Now, battle_id: Text, id: Text) -> 
 
 // The latest sheet of each character that the user has had in other battles, but not in this one.
 export query favorites(user: User, db: State, battle_id: Text) -> List<Sheet> {
-  own = access.newest_own_characters(db, user)
-  var seen = Set.of(own.filter(it => it.battle_id == battle_id).map(it => it.sheet.name))
-  var sheets = List<Sheet>()
-  for character in own {
+  own = access.own_character_ids(db, user)
+  var seen = Set<Text>(), sheets = List<Sheet>()
+  for id in own {
+    character = access.character(db, user, id)
+    if character.battle_id == battle_id { _ = seen.add(character.sheet.name) }
+  }
+
+  for id in own {
+    character = access.character(db, user, id)
     if seen.add(character.sheet.name) { sheets.push(character.sheet) }
   }
 

@@ -23,20 +23,22 @@ pub data Player { team: Team }
 // sense.
 pub data Character { battle_id: Text, owner_id: Text, sheet: Sheet, is_retired: Bool = false }
 
-// `owner` and `in_play` go by the battle's id and the owner's.
+// `owner` and `in_play` go by the battle's id and the owner's, and `all_in_play` by the battle's.
 pub data CharacterIndexes {
-  battle: store.Index<Text>,
   owner: store.Index<(Text, Text)>,
   in_play: store.Index<(Text, Text)>,
+  all_in_play: store.Index<Text>,
   owner_in_any_battle: store.Index<Text>,
 }
 
 pub CharacterIndexes is store.Indexes<Text, Character> {
   fn add_keys(edit self, _id: Text, character: Character) {
-    @battle.add(character.battle_id)
     @owner.add((character.battle_id, character.owner_id))
     @owner_in_any_battle.add(character.owner_id)
-    if not character.is_retired { @in_play.add((character.battle_id, character.owner_id)) }
+    if not character.is_retired {
+      @in_play.add((character.battle_id, character.owner_id))
+      @all_in_play.add(character.battle_id)
+    }
   }
 }
 
