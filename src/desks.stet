@@ -2,7 +2,7 @@
 import server/backend { User }
 import ./access
 import ./characters { Card }
-import ./gallery { Piece, newest_pieces }
+import ./gallery { Listing, Piece, listing }
 import ./ledger { Entry, Ledger }
 import ./rows { Message }
 import ./state { State }
@@ -42,35 +42,51 @@ fn latest_news(db: State, user: User, ledger: Ledger) -> List<News> {
 
 // A player's own corner of a battle. What they have to acknowledge comes oldest first.
 pub data Studio {
-  to_acknowledge: List<Piece>,
+  to_acknowledge: Listing,
   characters: List<Card>,
-  drawn: List<Piece>,
-  received: List<Piece>,
+  drawn: Listing,
+  received: Listing,
   news: List<News>,
 }
 
-export query studio(user: User, db: State, battle_id: Text) -> Studio {
+export query studio(
+  user: User,
+  db: State,
+  battle_id: Text,
+  to_acknowledge_page: Int = 1,
+  drawn_page: Int = 1,
+  received_page: Int = 1,
+) -> Studio {
   ledger = Ledger(db, user, battle_id)
-  for_them = newest_pieces(db, ledger, drawing => drawing.owner_id == user.id)
   cards = characters.cards_in_play(db, user, ledger, battle_id)
   Studio {
-    to_acknowledge: for_them.filter(piece => piece.status == :pending).reversed(),
+    to_acknowledge: listing(db, ledger, :oldest_first, to_acknowledge_page, it => {
+      it.owner_id == user.id and it.status == :pending
+    }),
     characters: cards.filter(card => card.relation == :own),
-    drawn: newest_pieces(db, ledger, drawing => drawing.artist_id == user.id),
-    received: for_them.filter(piece => piece.status != :pending),
+    drawn: listing(db, ledger, :newest_first, drawn_page, it => it.artist_id == user.id),
+    received: listing(db, ledger, :newest_first, received_page, it => {
+      it.owner_id == user.id and it.status != :pending
+    }),
     news: latest_news(db, user, ledger),
   }
 }
 
 // What the host has to settle, and what they could. The oldest come first.
-pub data HostDesk { disputed: List<Piece>, pending: List<Piece>, news: List<News> }
+pub data HostDesk { disputed: Listing, pending: Listing, news: List<News> }
 
-export query host_desk(user: User, db: State, battle_id: Text) -> HostDesk {
+export query host_desk(
+  user: User,
+  db: State,
+  battle_id: Text,
+  disputed_page: Int = 1,
+  pending_page: Int = 1,
+) -> HostDesk {
   _ = access.hosted_battle(db, user, battle_id)
   ledger = Ledger(db, user, battle_id)
   HostDesk {
-    disputed: newest_pieces(db, ledger, drawing => drawing.status == :disputed).reversed(),
-    pending: newest_pieces(db, ledger, drawing => drawing.status == :pending).reversed(),
+    disputed: listing(db, ledger, :oldest_first, disputed_page, it => it.status == :disputed),
+    pending: listing(db, ledger, :oldest_first, pending_page, it => it.status == :pending),
     news: latest_news(db, user, ledger),
   }
 }

@@ -1,7 +1,8 @@
-import test_tabs { css }
-import server/scenarios { wait }
+import test_tabs { BrowserTab, css }
+import server/scenarios { TestClient, becomes_true, wait }
 import ./main { play }
 import ./scenes { Cast, artist, decide, draw, gather, invent }
+import ./hosting
 
 with scenarios
 
@@ -55,5 +56,54 @@ test "the host closes early, settles what's left and announces the result" with 
     expect tab.is_visible("Foxes 5, Herons 10. This can't be undone.")
     tab.click("Make it final")
     expect tab.is_visible("Herons won by 5 points")
+  })
+}
+
+// Returns the ids of a panel's first and last drawings, and how many it has.
+fn ends(tab: BrowserTab, panel: Str) -> (Text, Text, Int) {
+  (first, last) = (css("{panel} .pieces li:first-child a"), css("{panel} .pieces li:last-child a"))
+  [first_id, last_id] = [first, last].map(
+    it => Text((tab.attribute(it, "href") else "").cut_last('/').1 else "")
+  ) else panic("there are two")
+  (first_id, last_id, tab.count(css("{panel} .pieces li")))
+}
+
+test "each long list of drawings has fifty to a page, and leaves none out" with test_tabs {
+  set_time_limit(5m)
+  play(() => {
+    Cast { battle, hana, ann, bo, pike } = gather()
+    moss = invent(ann, battle, "Moss")
+    ids = List.filled_by(104, i => draw(bo, moss, :sketch, title: "{i}"))
+    for id in ids[..51] { decide(ann, battle, id, :dispute) }
+    bo_id = bo.send(Server.characters.one(battle, pike)).card.owner_id
+    lists: List<(TestClient, Text, Text, List<Text>)> = [
+      (hana, "desk", "#disputed", ids[..51]),
+      (hana, "desk", "#pending", ids[51..]),
+      (ann, "studio", "#to-acknowledge", ids[51..]),
+      (ann, "studio", "#received", ids[..51].reversed()),
+      (bo, "studio", "#drawn", ids.reversed()),
+      (ann, "characters/{moss}", "main", ids.reversed()),
+      (ann, "illustrators/{bo_id}", "main", ids.reversed()),
+    ]
+
+    for (person, path, panel, expected) in lists {
+      tab = person.open_tab("/battles/{battle}/{path}")
+      for number, page in expected.chunks(50) {
+        if number > 0 {
+          tab.click(css("{panel} .panel > nav button, {panel} > nav button", text: "{number + 1}"))
+        }
+
+        expect ends(tab, panel) == (page[0], page[page.size - 1], page.size)
+      }
+
+      tab.close()
+    }
+
+    // A page that has emptied gives way to the one before it.
+    hana.send(Server.hosting.close_now(battle))
+    desk = hana.open_tab("/battles/{battle}/desk?disputed_page=2")
+    expect desk.is_visible("Settle 104 more drawings first.")
+    decide(hana, battle, ids[0], :turn_down)
+    expect becomes_true(5s, () => ends(desk, "#disputed") == (ids[1], ids[50], 50))
   })
 }

@@ -70,15 +70,40 @@ pub fn Piece.new(db: State, entry: Entry) -> Piece {
   }
 }
 
-pub fn newest_pieces(db: State, ledger: Ledger, is_wanted: fn(Drawing) -> Bool) -> List<Piece> {
-  proved require every entry in ledger.entries { entry.is_saved_in(db) }
-  claim every piece in result { piece.is_right(db) }
-  claim result.map(piece => piece.id)
-    == ledger.entries.filter(entry => is_wanted(entry.drawing)).map(entry => entry.id).reversed()
+const pieces_per_page = 50
 
-  ledger.entries.filter(entry => is_wanted(entry.drawing)).reversed().map(entry => Piece(db, entry))
+// One page of a list of drawings, which has `total` in all. The first page is 1.
+pub data Listing { pieces: List<Piece>, total: Size, page: Size, page_count: Size }
+
+pub type Order = oldest_first | newest_first
+
+// A list can shrink while someone reads it, so if there's no such page, this gives the nearest.
+pub fn listing(
+  db: State,
+  ledger: Ledger,
+  order: Order,
+  asked_page: Int,
+  is_wanted: fn(Drawing) -> Bool,
+) -> Listing {
+  proved require every entry in ledger.entries { entry.is_saved_in(db) }
+
+  spec ids = ledger.entries.filter(entry => is_wanted(entry.drawing)).map(entry => entry.id)
+  spec ordered = if order == :oldest_first { ids } else { ids.reversed() }
+  claim every piece in result.pieces { piece.is_right(db) }
+  claim result.total == ids.size and ids.size <= result.page_count * pieces_per_page
+  claim if 1 <= asked_page <= result.page_count { result.page == asked_page }
+  claim result.pieces.map(piece => piece.id)
+    == ordered[(result.page - 1) * pieces_per_page..min(result.page * pieces_per_page, ids.size)]
+
+  var wanted = ledger.entries.filter(entry => is_wanted(entry.drawing))
+  if order == :newest_first { wanted.reverse() }
+  page_count = max(1, wanted.size.ceil_div(pieces_per_page))
+  page = asked_page.clamp(1, page_count)
+  shown = wanted[(page - 1) * pieces_per_page..min(page * pieces_per_page, wanted.size)]
+  Listing { pieces: shown.map(entry => Piece(db, entry)), total: wanted.size, page, page_count }
 }
 
+// The page's table sorts and searches these itself, and draws only a few at a time.
 export query in_battle(user: User, db: State, battle_id: Text) -> List<Piece> {
   claim succeeds and every piece in result { piece.is_right(db) }
   claim succeeds
@@ -87,12 +112,12 @@ export query in_battle(user: User, db: State, battle_id: Text) -> List<Piece> {
         .map(((id, _)) => id)
         .reversed()
 
-  newest_pieces(db, Ledger(db, user, battle_id), _ => true)
+  Ledger(db, user, battle_id).entries.reversed().map(entry => Piece(db, entry))
 }
 
-export query of_character(user: User, db: State, character_id: Text) -> List<Piece> {
+export query of_character(user: User, db: State, character_id: Text, page: Int = 1) -> Listing {
   battle_id = access.character(db, user, character_id).battle_id
-  newest_pieces(db, Ledger(db, user, battle_id), drawing => drawing.character_id == character_id)
+  listing(db, Ledger(db, user, battle_id), :newest_first, page, it => it.character_id == character_id)
 }
 
 // `earlier` is how many drawings count against this one, and `unsettled_earlier` is how many more

@@ -4,7 +4,7 @@ import server/backend { User }
 import ../share/profile { Profile }
 import ./account
 import ./characters { Card }
-import ./gallery { Piece }
+import ./gallery { Listing }
 import ./ledger { Ledger }
 import ./rows { SavedProfile }
 import ./scoreboard { Illustrator }
@@ -34,10 +34,10 @@ pub data Portrait {
   person: Illustrator,
   profile: Profile,
   characters: List<Card>,
-  drawn: List<Piece>,
+  drawn: Listing,
 }
 
-export query of_player(user: User, db: State, battle_id: Text, id: Text) -> Portrait {
+export query of_player(user: User, db: State, battle_id: Text, id: Text, page: Int = 1) -> Portrait {
   claim if succeeds {
     result.person.id == id and result.person.is_right(db, battle_id)
   }
@@ -49,6 +49,6 @@ export query of_player(user: User, db: State, battle_id: Text, id: Text) -> Port
     person: Illustrator { id, name: account.name_of(db, id), team, tally: ledger.tally(id) },
     profile: saved_for(db, id).shown,
     characters: cards.filter(card => card.owner_id == id),
-    drawn: gallery.newest_pieces(db, ledger, drawing => drawing.artist_id == id),
+    drawn: gallery.listing(db, ledger, :newest_first, page, it => it.artist_id == id),
   }
 }

@@ -16,10 +16,11 @@ import ./log_form { LogForm }
 view CharacterScreen(
   battle_id: Text,
   id: Text,
+  edit page: Int = 1,
 ) at "/battles/{battle_id}/characters/{id}" in BattleLayout {
   live battle = await Server.battles.one(battle_id)
   live character = await Server.characters.one(battle_id, id)
-  live pieces = await Server.gallery.of_character(id)
+  live drawings = await Server.gallery.of_character(id, page: @page)
   live card = @character.card
 
   <title>{@card.name}</title>
@@ -53,7 +54,7 @@ view CharacterScreen(
       } else if @battle.you.team is none and @battle.you.may_choose_team {
         <a class="button primary" href="/battles/{battle_id}">"Join a team to draw them"</a>
       }
-      <PiecePanel title="Drawn so far" pieces={@pieces}>
+      <PiecePanel title="Drawn so far" listing={@drawings} page={edit @page}>
         <Empty title="Only words so far">"Nobody has drawn them yet."</Empty>
       </PiecePanel>
     </aside>

@@ -1,18 +1,31 @@
 // The pieces of a drawing that several screens show.
 import icons { Icon }
+import extra/data_table/pagination { Pagination }
 import widgets/relative_time { RelativeTime }
 import ../../share/artwork { Status }
-import ../../src/gallery { Piece }
+import ../../src/gallery { Listing, Piece }
 
 // The children are drawn if there are no pieces.
-pub view PiecePanel(title: Str, pieces: [Piece], children: view(), ...div) {
+pub view PiecePanel(title: Str, listing: Listing, edit page: Int, children: view(), ...div) {
   <div class="panel" ...>
     <h2>{title}</h2>
-    <ul class="pieces">
-      for piece in pieces { <PieceRow piece={piece}/> }
-    </ul>
-    if pieces.is_empty() { children() }
+    if listing.page_count > 1 {
+      <Pagination
+        label="Pages of {title}"
+        page={listing.page}
+        page_count={listing.page_count}
+        on.change={@page = value}
+      />
+    }
+    <PieceList pieces={listing.pieces}>children()</PieceList>
   </div>
+}
+
+pub view PieceList(pieces: [Piece], children: view()) {
+  <ul class="pieces">
+    for piece in pieces { <PieceRow piece={piece}/> }
+  </ul>
+  if pieces.is_empty() { children() }
 }
 
 view PieceRow(piece: Piece) {

@@ -10,22 +10,22 @@ import ./conversation { LatestNews }
 import ./drawing_parts { PiecePanel }
 import ./layout { Empty }
 
-view HostScreen(battle_id: Text) at "/battles/{battle_id}/desk" in BattleLayout {
+view HostScreen(battle_id: Text, edit disputed_page: Int = 1, edit pending_page: Int = 1) at "/battles/{battle_id}/desk" in BattleLayout {
   live battle = await Server.battles.one(battle_id)
-  live desk = await Server.desks.host_desk(battle_id)
+  live desk = await Server.desks.host_desk(battle_id, disputed_page: @disputed_page, pending_page: @pending_page)
 
   <title>"Host's desk"</title>
   match @battle.phase {
     :open => <CloseEarly battle_id={battle_id}/>
-    :closed => <Announce battle={@battle} unsettled={@desk.disputed.size + @desk.pending.size}/>
+    :closed => <Announce battle={@battle} unsettled={@desk.disputed.total + @desk.pending.total}/>
     :decided => <p class="alert success">"The result is out. Thank you for hosting."</p>
   }
   <div class="with-aside">
     <div class="panels">
-      <PiecePanel id="disputed" title="Disputes to settle" pieces={@desk.disputed}>
+      <PiecePanel id="disputed" title="Disputes to settle" listing={@desk.disputed} page={edit @disputed_page}>
         <Empty title="No disagreements">"A drawing comes here if its owner disputes it."</Empty>
       </PiecePanel>
-      <PiecePanel id="pending" title="Waiting for an owner" pieces={@desk.pending}>
+      <PiecePanel id="pending" title="Waiting for an owner" listing={@desk.pending} page={edit @pending_page}>
         <Empty title="Nothing is pending">
           "If an owner is slow, you can acknowledge for them."
         </Empty>

@@ -11,9 +11,10 @@ import ./layout { Empty, OutsideLink }
 view IllustratorScreen(
   battle_id: Text,
   id: Text,
+  edit page: Int = 1,
 ) at "/battles/{battle_id}/illustrators/{id}" in BattleLayout {
   live battle = await Server.battles.one(battle_id)
-  live portrait = await Server.profiles.of_player(battle_id, id)
+  live portrait = await Server.profiles.of_player(battle_id, id, page: @page)
   live person = @portrait.person
   live profile = @portrait.profile
 
@@ -45,7 +46,7 @@ view IllustratorScreen(
       </div>
       <CharacterCards cards={@portrait.characters} is_open={@battle.phase == :open}/>
     </div>
-    <PiecePanel title="Their drawings" pieces={@portrait.drawn}>
+    <PiecePanel title="Their drawings" listing={@portrait.drawn} page={edit @page}>
       <Empty title="Still sharpening pencils">"They haven't logged a drawing yet."</Empty>
     </PiecePanel>
   </div>

@@ -5,7 +5,7 @@ import ../../src/scoreboard
 import ../../src/teams
 import ./battle_layout { BattleLayout }
 import ./battle_parts { Lead, Versus }
-import ./drawing_parts { PiecePanel }
+import ./drawing_parts { PieceList }
 import ./layout { Empty }
 import ./scoreboard_parts { HowPointsWork, Ranking, StillWaiting }
 
@@ -26,9 +26,12 @@ view ScoreboardScreen(battle_id: Text) at "/battles/{battle_id}" in BattleLayout
       <Ranking battle_id={battle_id} illustrators={@board.ranking}/>
     </div>
     <aside class="panels">
-      <PiecePanel title="Fresh ink" pieces={@board.latest}>
-        <Empty title="A blank page">"The latest drawings will be listed here."</Empty>
-      </PiecePanel>
+      <div class="panel">
+        <h2>"Fresh ink"</h2>
+        <PieceList pieces={@board.latest}>
+          <Empty title="A blank page">"The latest drawings will be listed here."</Empty>
+        </PieceList>
+      </div>
       <HowPointsWork/>
     </aside>
   </div>

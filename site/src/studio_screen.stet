@@ -9,18 +9,18 @@ import ./conversation { LatestNews }
 import ./drawing_parts { PiecePanel }
 import ./layout { Empty }
 
-view StudioScreen(battle_id: Text) at "/battles/{battle_id}/studio" in BattleLayout {
+view StudioScreen(battle_id: Text, edit to_acknowledge_page: Int = 1, edit drawn_page: Int = 1, edit received_page: Int = 1) at "/battles/{battle_id}/studio" in BattleLayout {
   live battle = await Server.battles.one(battle_id)
-  live studio = await Server.desks.studio(battle_id)
+  live studio = await Server.desks.studio(battle_id, to_acknowledge_page: @to_acknowledge_page, drawn_page: @drawn_page, received_page: @received_page)
 
   <title>"Your studio"</title>
   <div class="with-aside">
     <div class="panels">
-      if not @studio.to_acknowledge.is_empty() {
+      if @studio.to_acknowledge.total > 0 {
         <PiecePanel
           id="to-acknowledge"
           title="For you to acknowledge"
-          pieces={@studio.to_acknowledge}
+          listing={@studio.to_acknowledge} page={edit @to_acknowledge_page}
         />
       }
       <div class="panel">
@@ -42,13 +42,13 @@ view StudioScreen(battle_id: Text) at "/battles/{battle_id}/studio" in BattleLay
           </Empty>
         }
       </div>
-      <PiecePanel id="drawn" title="Drawn by you" pieces={@studio.drawn}>
+      <PiecePanel id="drawn" title="Drawn by you" listing={@studio.drawn} page={edit @drawn_page}>
         <Empty title="Nothing yet">
           <a href="/battles/{battle_id}/characters">"Find a character to draw"</a>
         </Empty>
       </PiecePanel>
-      if not @studio.received.is_empty() {
-        <PiecePanel id="received" title="Drawn for you" pieces={@studio.received}/>
+      if @studio.received.total > 0 {
+        <PiecePanel id="received" title="Drawn for you" listing={@studio.received} page={edit @received_page}/>
       }
     </div>
     <LatestNews news={@studio.news}/>
