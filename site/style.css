@@ -132,7 +132,7 @@ a.who:not(:hover) { text-decoration: none }
 .waiting li { --gap: .35rem; display: grid; gap: .25rem; margin-top: .8rem; overflow-wrap: anywhere }
 .name-tag { --dab: .9rem; display: flex; align-items: center; gap: .4rem; padding: .2rem .7rem; border: 1px solid var(--border); border-radius: 1rem; color: inherit; background: var(--card); text-decoration: none }
 .name-tag:hover { border-color: var(--foreground) }
-.ranking :is(th, td).wrap { min-width: 0; overflow-wrap: anywhere }
+:is(.ranking, .backlogs) :is(th, td).wrap { min-width: 0; overflow-wrap: anywhere }
 .how :is(th, td) { padding-inline: .3rem }
 .how :is(th, td):not(:first-child) { text-align: center }
 

@@ -346,6 +346,32 @@ pub fn check_may_decide(db: State, user: User, saved: Drawing, decision: Decisio
   forbid(decision_refusal(db, user, saved, decision))
 }
 
+pub spec fn is_in_backlog(saved: Drawing, battle_id: Str, artist_id: Str) -> Bool {
+  saved.battle_id == battle_id
+    and saved.artist_id == artist_id
+    and saved.status is :pending | :disputed
+}
+
+// The ids of an artist's pending and disputed drawings, the oldest first.
+pub fn ids_to_turn_down(db: State, user: User, battle_id: Str, artist_id: Str) -> List<Text> {
+  claim if succeeds {
+    db.is_host(battle_id, user.id) and not db.is_decided(battle_id)
+  }
+
+  claim if succeeds {
+    every id: Text {
+      result.has(id)
+        == (db.drawings.row(id) is some(saved) and is_in_backlog(saved, battle_id, artist_id))
+    }
+  }
+
+  _ = battle_to_run(db, user, battle_id)
+  db.drawings
+    .all_with_key(it => it.artist, (battle_id, artist_id))
+    .keys()
+    .filter(id => db.drawings.get(id) is some(saved) and saved.status.is_unsettled())
+}
+
 // ## Messages
 
 pub fn is_involved(db: State, user: User, saved: Drawing) -> Bool {

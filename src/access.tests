@@ -179,7 +179,10 @@ fn set_up_users(name: Str) -> Customer {
   Customer {
     people: [user, rival],
     staff: [copy admin, copy clerk],  // They may see every user's data.
-    staff_only: ["/_calls/people/*", "/_calls/hosting/*", "/_calls/desks/host_desk"],
+    staff_only: [
+      "/_calls/people/*", "/_calls/hosting/*", "/_calls/desks/host_desk",
+      "/_calls/decisions/turn_down_all",
+    ],
     refused: [(signed_out, "/_calls/account/my_name"), (clerk, only_for_admins)],
     leavers: [(leaver, admin.new_call(Server.people.set_disabled(leaver_id, true)))],
   }
@@ -200,7 +203,9 @@ fn play_a_battle(name: Str, host: TestClient, owner: TestClient, artist: TestCli
   id = draw(artist, moss, :sketch, title: name)
   seen = Seen.of(Standing { id, kind: :sketch, status: :pending })
   owner.send(Server.decisions.decide(seen, :dispute, "That's a toad, says {name}."))
-  decide(owner, battle, draw(owner, invent(artist, battle, "Reed of {name}"), :sketch), :withdraw)
+  reed = invent(artist, battle, "Reed of {name}")
+  decide(owner, battle, draw(owner, reed, :sketch), :withdraw)
+  _ = draw(owner, reed, :sketch, title: "spam-{name}")
 
   // Each try of drawings/log first has `artist` add another character, so they need room for five.
   for card in artist.send(Server.desks.studio(battle)).characters {
@@ -211,5 +216,9 @@ fn play_a_battle(name: Str, host: TestClient, owner: TestClient, artist: TestCli
   owner.send(Server.teams.join(spare_battle, :blue))
   owner.send(Server.teams.leave(spare_battle))
   host.send(Server.hosting.close_now(spare_battle))
+
+  // These two work only once, so the test needs them to come last.
+  backlog = host.send(Server.desks.host_desk(battle)).artists[0].backlog
   host.send(Server.hosting.announce(spare_battle, Seen.of(hosting.Totals { red: 0, blue: 0 })))
+  host.send(Server.decisions.turn_down_all(battle, Seen.of(backlog), "That's spam, says {name}."))
 }

@@ -1,9 +1,13 @@
 import calls { ExportCall }
 import test_tabs { BrowserTab, css }
-import server/scenarios { becomes_true }
+import server/scenarios { TestClient, becomes_true, checkpoint, last_as_reply, wait }
 import ./account { signed_in }
 import ./main { play }
-import ./scenes { Cast, draw, gather, invent, player }
+import ./scenes { Cast, artist, draw, gather, invent, player }
+import ./desks
+import ./gallery
+import ./battles
+import ./profiles
 
 with scenarios
 
@@ -105,5 +109,100 @@ test "a drawing's screen explains its value, and warns that it may fall" with te
       "8",
       "That may go down, with 1 earlier drawing still to be settled.",
     ]
+  })
+}
+
+// ## All of an artist's at once
+
+fn backlog_of(host: TestClient, battle: Str, name: Str) -> Seen<Backlog> {
+  artists = host.send(Server.desks.host_desk(battle)).artists
+  Seen.of((artists.first_where(it => it.artist == name) else panic("not listed")).backlog)
+}
+
+test "the host turns down all of an artist's unsettled drawings, and can reverse one"
+    with test_tabs {
+  set_time_limit(2m)
+  play(() => {
+    Cast { battle, hana, ann, bo, .. } = gather()
+    (moss, cy) = (invent(ann, battle, "Moss"), artist("Cy", battle, :blue))
+    bos = List.filled_by(4, i => draw(bo, moss, :finished, title: "{i}"))
+    cys = draw(cy, moss, :finished)
+    ann.send(deciding(bos[0], :pending, :acknowledge))
+    ann.send(deciding(bos[1], :pending, :dispute))
+    for outsider in [ann, bo, signed_in("admin")] {
+      expect outsider.send(
+        Server.decisions.turn_down_all(battle, backlog_of(hana, battle, "Bo"), "Traced")
+      ) fails e and e.kind is :forbidden
+    }
+
+    wait(1m)
+    (tab, since) = (hana.open_tab("/battles/{battle}/desk"), checkpoint())
+    expect tab.texts(css(".backlogs tbody tr > :not(:last-child)")) == ["Bo", "3", "Cy", "1"]
+    tab.click("Turn down all by Bo")
+    expect tab.is_visible("Turn down 3 drawings by Bo?")
+    tab.type("Why?", " ")
+    tab.click("Confirm")
+    expect tab.is_visible("Say why, so that the artist can answer.")
+    tab.type("Why?", "Traced")
+    tab.click("Confirm")
+    expect tab.count(css("dialog[open]")) == 0 and tab.texts(css(".backlogs tbody a")) == ["Cy"]
+
+    wait(1m)
+    expect since.outgoing_calls("MAIL").size == 1
+    expect last_as_reply(since.outgoing_calls("MAIL Bo@example.com")).body.lines()[..2] == [
+      "The reason is in each drawing's messages.",
+      "https://app.example/battles/{battle}/studio",
+    ]
+    expect since.places_reached("Traced").is_empty()
+    for id in bos[1..] {
+      said = (bo.send(Server.talk.about(id)) else []).map(it => (it.author, it.decision, it.text))
+      expect said.last() == ("Hana", some(Decision.turn_down), "Traced")
+    }
+
+    newest_first = Server.gallery.in_battle(battle)
+    expect ann.send(newest_first).map(it => "{it.status.name} {it.points}")
+      == ["pending 0", "turned_down 0", "turned_down 0", "turned_down 0", "acknowledged 10"]
+    ann.send(deciding(cys, :pending, :acknowledge))
+    expect ann.send(newest_first).map(it => it.points) == [8, 0, 0, 0, 10]
+    expect ann.send(Server.battles.one(battle)).blue.points == 18
+    hana.send(deciding(bos[1], :turned_down, :acknowledge))
+    expect ann.send(newest_first).map(it => it.points) == [6, 0, 0, 8, 10]
+    expect ann.send(Server.battles.one(battle)).blue.points == 24
+  })
+}
+
+test "the host turns down only the drawings that they were asked about" {
+  play(() => {
+    Cast { battle, hana, ann, bo, .. } = gather()
+    moss = invent(ann, battle, "Moss")
+    (first, _) = (draw(bo, moss, :finished), draw(bo, moss, :finished, title: "two"))
+    ruling = Server.decisions.turn_down_all(battle, backlog_of(hana, battle, "Bo"), "Traced")
+    (withdraws, logs) = each((true, false), (false, true), (true, true))
+    if withdraws { bo.send(deciding(first, :pending, :withdraw)) }
+    if logs { _ = draw(bo, moss, :finished, title: "three") }
+    expect hana.send(ruling) fails e and e.code == "changed_elsewhere"
+  })
+}
+
+test "the host's question follows the count, and an artist who turned email off gets none"
+    with test_tabs {
+  play(() => {
+    Cast { battle, hana, ann, bo, .. } = gather()
+    moss = invent(ann, battle, "Moss")
+    bo.send(Server.profiles.set_wants_mail(false))
+    _ = draw(bo, moss, :finished)
+    (tab, since) = (hana.open_tab("/battles/{battle}/desk"), checkpoint())
+    tab.click("Turn down all by Bo")
+    tab.type("Why?", "Traced")
+    _ = draw(bo, moss, :finished, title: "two")
+    expect becomes_true(5s, () => tab.is_visible("Turn down 2 drawings by Bo?"))
+
+    // The first press only points out the change.
+    tab.click("Confirm")
+    expect hana.send(Server.desks.host_desk(battle)).pending.total == 2
+    tab.click("Confirm")
+    expect tab.is_visible("Nothing is pending") and tab.count(css("dialog[open]")) == 0
+    wait(1m)
+    expect since.outgoing_calls("MAIL Bo@example.com").is_empty()
   })
 }

@@ -1,10 +1,14 @@
 // What needs the user's attention in a battle.
+import fields
 import server/backend { User }
+import ../share/contest { Team }
 import ./access
+import ./account
 import ./characters { Card }
+import ./decisions { Backlog }
 import ./gallery { Listing, Piece, listing }
 import ./ledger { Entry, Ledger }
-import ./rows { Message }
+import ./rows { Drawing, Message }
 import ./state { State }
 import ./talk { Remark }
 
@@ -72,8 +76,38 @@ export query studio(
   }
 }
 
+// An artist who has drawings that are pending or disputed.
+pub data Unsettled { artist: Text, team: Team, backlog: Backlog }
+
+pub Unsettled is fields.Fields
+
+fn unsettled_by_artist(db: State, ledger: Ledger) -> List<Unsettled> {
+  var found = Map<Text, Unsettled>()
+  for entry in reverse ledger.entries {
+    Drawing { artist_id, artist_team, status, .. } = entry.drawing
+    if not status.is_unsettled() { continue }
+    if not found.has(artist_id) {
+      backlog = Backlog { artist_id, count: 0, newest_id: entry.id }
+      found[artist_id] = Unsettled {
+        artist: account.name_of(db, artist_id),
+        team: artist_team,
+        backlog,
+      }
+    }
+
+    found[artist_id].backlog.count += 1
+  }
+
+  found.values()
+}
+
 // What the host has to settle, and what they could. The oldest come first.
-pub data HostDesk { disputed: Listing, pending: Listing, news: List<News> }
+pub data HostDesk {
+  disputed: Listing,
+  pending: Listing,
+  artists: List<Unsettled>,
+  news: List<News>,
+}
 
 export query host_desk(
   user: User,
@@ -87,6 +121,7 @@ export query host_desk(
   HostDesk {
     disputed: listing(db, ledger, :oldest_first, disputed_page, it => it.status == :disputed),
     pending: listing(db, ledger, :oldest_first, pending_page, it => it.status == :pending),
+    artists: unsettled_by_artist(db, ledger),
     news: latest_news(db, user, ledger),
   }
 }

@@ -117,7 +117,13 @@ export query in_battle(user: User, db: State, battle_id: Text) -> List<Piece> {
 
 export query of_character(user: User, db: State, character_id: Text, page: Int = 1) -> Listing {
   battle_id = access.character(db, user, character_id).battle_id
-  listing(db, Ledger(db, user, battle_id), :newest_first, page, it => it.character_id == character_id)
+  listing(
+    db,
+    Ledger(db, user, battle_id),
+    :newest_first,
+    page,
+    it => it.character_id == character_id,
+  )
 }
 
 // `earlier` is how many drawings count against this one, and `unsettled_earlier` is how many more

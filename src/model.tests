@@ -9,7 +9,7 @@ import ../share/contest { Team }
 import ../share/sheet { Sheet }
 import ./battles
 import ./characters
-import ./decisions { Standing }
+import ./decisions { Backlog, Standing }
 import ./drawings
 import ./gallery
 import ./hosting { Totals }
@@ -18,6 +18,7 @@ import ./scenes { sheet_for, spring_swap }
 import ./scoreboard
 import ./state { State, closing_time }
 import ./teams
+import ./desks
 
 // ## The model
 // Characters and drawings go by their places in its lists.
@@ -30,6 +31,7 @@ type Move =
   | remove(character: Int)
   | draw(character: Int, kind: Kind, link: Int)
   | decide(drawing: Int, decision: Decision, has_reason: Bool)
+  | turn_down_all(artist: Text, has_reason: Bool)
   | close
   | reopen
   | announce
@@ -84,6 +86,10 @@ fn Model.may_decide(self, who: Str, drawing: ModelDrawing, decision: Decision) -
   }
 }
 
+fn Model.backlog(self, artist: Str) -> List<ModelDrawing> {
+  @drawings.filter(it => it.artist == artist and it.status is :pending | :disputed)
+}
+
 fn Model.allows(self, who: Str, move: Move) -> Bool {
   is_playing = @is_open and @teams.has(who)
   match move {
@@ -109,6 +115,8 @@ fn Model.allows(self, who: Str, move: Move) -> Bool {
     }
     :decide(at, decision, has_reason) => @may_decide(who, @drawings[at], decision)
       and (has_reason or decision is :acknowledge | :withdraw)
+    :turn_down_all(artist, has_reason) =>
+      who == @host and has_reason and not @backlog(artist).is_empty()
     :close | :reopen => who == @host and not @is_decided
     :announce => who == @host
       and not @is_decided
@@ -135,6 +143,9 @@ fn Model.apply(edit self, who: Str, move: Move, new_id: Str) {
     :decide(at, :reclassify, _) => {
       @drawings[at].status = :acknowledged
       @drawings[at].kind = if @drawings[at].kind == :sketch { :finished } else { :sketch }
+    }
+    :turn_down_all(artist, _) => for edit it in @drawings {
+      if it.artist == artist and it.status is :pending | :disputed { it.status = :turned_down }
     }
     :close => @is_open = false
     :reopen => @is_open = true
@@ -205,6 +216,19 @@ fn send(edit db: State, edit tx: Tx, model: Model, who: Str, move: Move) -> Text
         (Seen.of(Standing { id, kind, status }), if has_reason { "Because." } else { " " })
       decisions.decide(user, edit db, edit tx, seen, decision, note)
     }
+    :turn_down_all(artist_id, has_reason) => {
+      theirs = model.backlog(artist_id)
+      seen =
+        Seen.of(Backlog { artist_id, count: theirs.size, newest_id: theirs.last()?.id else "" })
+      decisions.turn_down_all(
+        user,
+        edit db,
+        edit tx,
+        battle,
+        seen,
+        if has_reason { "Because." } else { " " },
+      )
+    }
     :close => hosting.close_now(user, edit db, now, battle)
     :reopen => {
       change = calls.Edit.of(battles.one(user, db, now, battle).setup, spring_swap())
@@ -228,6 +252,10 @@ fn compare(db: State, now: Moment, model: Model, who: Str) {
   for it in model.shown_to(who) {
     expect gallery.one(user, db, model.id, it.id).old_sheet == model.old_sheet(who, it)
   }
+
+  backlogs = desks.host_desk(fake_user(model.host), db, model.id).artists.map(it => it.backlog)
+  expect backlogs.map(it => (it.artist_id, Int(it.count))).sorted()
+    == people.map(id => (Text(id), model.backlog(id).size)).filter(((_, count)) => count > 0)
 
   (board, players) = (scoreboard.of_battle(user, db, model.id), model.teams.keys().sorted())
   expect board.ranking.sorted_by(it => it.id).map(it => (it.id, it.team, it.tally.points))
@@ -257,7 +285,7 @@ fn random_sheet(edit rng: random.Rng) -> Sheet {
 
 fn random_move(edit rng: random.Rng, model: Model) -> Move {
   (character_count, drawing_count) = (model.characters.size, model.drawings.size)
-  match rng.below(46) {
+  match rng.below(48) {
     0 => :close
     1..=3 => :reopen
     4 if drawing_count > 5 => :announce
@@ -269,6 +297,7 @@ fn random_move(edit rng: random.Rng, model: Model) -> Move {
     22..=36 if drawing_count > 0 =>
       :decide(rng.below(drawing_count), pick(edit rng, Decision.all), rng.below(4) > 0)
     37..=42 if character_count > 0 => :rewrite(rng.below(character_count), random_sheet(edit rng))
+    43..=44 => :turn_down_all(pick(edit rng, people), rng.below(4) > 0)
     else => :join(pick(edit rng, Team.all))
   }
 }

@@ -16,6 +16,7 @@ pub table Occasion | subject: Str {
   drawn            | "Someone has drawn your character"
   disputed         | "A drawing has been disputed"
   ruled_on         | "The host has ruled on your drawing"
+  all_turned_down  | "The host has turned down your unsettled drawings"
 }
 
 data Notice { user_id: Text, drawing_id: Text, occasion: Occasion }
@@ -47,7 +48,13 @@ fn send(notice: Notice) {
   if member.disabled or db.profiles.get(member.id)?.wants_mail == false { return }
 
   drawing = db.drawings.get(notice.drawing_id) else panic("a drawing is never deleted")
-  link: Href = "{site_url}/battles/{drawing.battle_id}/drawings/{notice.drawing_id}"
+  battle: Href = "{site_url}/battles/{drawing.battle_id}"
+  (about, link): (Text, Href) = if notice.occasion == :all_turned_down {
+    ("The reason is in each drawing's messages.", "{battle}/studio")
+  } else {
+    (describe(db, drawing), "{battle}/drawings/{notice.drawing_id}")
+  }
+
   settings: Href = "{site_url}/account"
   address =
     smtp.Address.parse_international(member.name) else fail jobs.give_up(error.other("bad address"))
@@ -55,7 +62,7 @@ fn send(notice: Notice) {
     sender: smtp.Mailbox { name: "Swap Battle", address: mailer.sender },
     to: [smtp.Mailbox { name: "", address }],
     subject: notice.occasion.subject,
-    text: "{describe(db, drawing)}\n{link}\n\nYou can turn these emails off at {settings}\n",
+    text: "{about}\n{link}\n\nYou can turn these emails off at {settings}\n",
   }
 
   jobs.require_sent(mail.try_send_smtp(mailer.relay, "", email))

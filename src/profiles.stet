@@ -30,14 +30,15 @@ export mutation set_wants_mail(user: User, edit db: State, is_wanted: Bool) {
 }
 
 // Someone's profile, with what they've done in one battle.
-pub data Portrait {
-  person: Illustrator,
-  profile: Profile,
-  characters: List<Card>,
-  drawn: Listing,
-}
+pub data Portrait { person: Illustrator, profile: Profile, characters: List<Card>, drawn: Listing }
 
-export query of_player(user: User, db: State, battle_id: Text, id: Text, page: Int = 1) -> Portrait {
+export query of_player(
+  user: User,
+  db: State,
+  battle_id: Text,
+  id: Text,
+  page: Int = 1,
+) -> Portrait {
   claim if succeeds {
     result.person.id == id and result.person.is_right(db, battle_id)
   }

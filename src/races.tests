@@ -14,6 +14,7 @@ import ./people { invited }
 import ./scenes { Cast, artist, decide, draw, gather, invent, sheet_for, spring_swap }
 import ./talk
 import ./teams
+import ./desks
 
 with scenarios
 
@@ -67,6 +68,25 @@ test "when the owner, the artist and the host decide at once, just one of them s
     expect won.count(it => it) == 1
     expect won == [status == :acknowledged, status == :withdrawn, status == :turned_down]
     expect ann.send(Server.talk.about(id))?.size == 1
+  })
+}
+
+test "the host turns down all of an artist's drawings as one is acknowledged and another logged" {
+  play(() => {
+    Cast { battle, hana, ann, bo, .. } = gather()
+    moss = invent(ann, battle, "Moss")
+    (_, id) = (draw(bo, moss, :finished, title: "a"), draw(bo, moss, :finished, title: "b"))
+    seen = Seen.of(hana.send(Server.desks.host_desk(battle)).artists[0].backlog)
+    won = successes(race([
+      hana.new_call(Server.decisions.turn_down_all(battle, seen, "Traced")),
+      ann.new_call(deciding(id, :pending, :acknowledge)),
+      bo.new_call(logging(moss)),
+    ]))
+
+    statuses = ann.send(Server.gallery.in_battle(battle)).map(it => it.status.name).join(" ")
+    expect won == [not won[1], won[1], true]
+    expect statuses
+      == if won[0] { "pending turned_down turned_down" } else { "pending acknowledged pending" }
   })
 }
 

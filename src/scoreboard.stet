@@ -57,7 +57,8 @@ export query of_battle(user: User, db: State, battle_id: Text) -> Board {
     Illustrator { id, name: account.name_of(db, id), team: player.team, tally: ledger.tally(id) }
   })
 
-  var latest = gallery.listing(db, ledger, :newest_first, 1, it => not it.status.is_dropped()).pieces
+  var latest =
+    gallery.listing(db, ledger, :newest_first, 1, it => not it.status.is_dropped()).pieces
   latest.truncate(latest_count)
   Board {
     ranking: illustrators.sorted_by(it => -it.tally.points),

@@ -1,7 +1,7 @@
 #!/usr/bin/env python3
 """Twenty members fill a battle on the built server, with every text as long as it can be.
 
-The next drawing has to be refused, and every screen has to load.
+The next drawing has to be refused, every screen has to load, and the host has to be able to finish.
 """
 import json
 from concurrent.futures import ThreadPoolExecutor
@@ -50,6 +50,13 @@ def open_every_screen(battle, host, owner, drawing):
     assert len(timed(owner, "gallery/in_battle", battle_id=battle)) == 20_000
 
 
+def clear(battle, host):
+    backlogs = [it["backlog"] for it in host.call("desks/host_desk", battle_id=battle)["artists"]]
+    assert [it["count"] for it in backlogs] == [1_000] * 20, backlogs
+    for backlog in backlogs:
+        timed(host, "decisions/turn_down_all", battle_id=battle, seen=backlog, note="🐸" * 1_000)
+
+
 def main():
     with running_server() as host:
         battle = open_battle(host)
@@ -59,6 +66,12 @@ def main():
         drawings = fill(herons, ann)
         check_is_full(bo, ann)
         open_every_screen(battle, host, ann, drawings[0])
+
+        clear(battle, host)
+        check_is_full(bo, ann)
+        open_every_screen(battle, host, ann, drawings[0])
+        host.call("hosting/close_now", id=battle)
+        timed(host, "hosting/announce", id=battle, seen={"red": 0, "blue": 0})
 
         another = open_battle(host)
         for player in [ann, bo]:

@@ -5,14 +5,23 @@ import widgets/dialog
 import ../../src/battles { Summary }
 import ../../src/desks
 import ../../src/hosting { Totals }
+import ./backlogs { Backlogs }
 import ./battle_layout { BattleLayout }
 import ./conversation { LatestNews }
 import ./drawing_parts { PiecePanel }
 import ./layout { Empty }
 
-view HostScreen(battle_id: Text, edit disputed_page: Int = 1, edit pending_page: Int = 1) at "/battles/{battle_id}/desk" in BattleLayout {
+view HostScreen(
+  battle_id: Text,
+  edit disputed_page: Int = 1,
+  edit pending_page: Int = 1,
+) at "/battles/{battle_id}/desk" in BattleLayout {
   live battle = await Server.battles.one(battle_id)
-  live desk = await Server.desks.host_desk(battle_id, disputed_page: @disputed_page, pending_page: @pending_page)
+  live desk = await Server.desks.host_desk(
+    battle_id,
+    disputed_page: @disputed_page,
+    pending_page: @pending_page,
+  )
 
   <title>"Host's desk"</title>
   match @battle.phase {
@@ -22,16 +31,31 @@ view HostScreen(battle_id: Text, edit disputed_page: Int = 1, edit pending_page:
   }
   <div class="with-aside">
     <div class="panels">
-      <PiecePanel id="disputed" title="Disputes to settle" listing={@desk.disputed} page={edit @disputed_page}>
+      <PiecePanel
+        id="disputed"
+        title="Disputes to settle"
+        listing={@desk.disputed}
+        page={edit @disputed_page}
+      >
         <Empty title="No disagreements">"A drawing comes here if its owner disputes it."</Empty>
       </PiecePanel>
-      <PiecePanel id="pending" title="Waiting for an owner" listing={@desk.pending} page={edit @pending_page}>
+      <PiecePanel
+        id="pending"
+        title="Waiting for an owner"
+        listing={@desk.pending}
+        page={edit @pending_page}
+      >
         <Empty title="Nothing is pending">
           "If an owner is slow, you can acknowledge for them."
         </Empty>
       </PiecePanel>
     </div>
-    <LatestNews news={@desk.news}/>
+    <div class="panels">
+      if not @desk.artists.is_empty() {
+        <Backlogs battle_id={battle_id} artists={@desk.artists}/>
+      }
+      <LatestNews news={@desk.news}/>
+    </div>
   </div>
 }
 

@@ -9,9 +9,19 @@ import ./conversation { LatestNews }
 import ./drawing_parts { PiecePanel }
 import ./layout { Empty }
 
-view StudioScreen(battle_id: Text, edit to_acknowledge_page: Int = 1, edit drawn_page: Int = 1, edit received_page: Int = 1) at "/battles/{battle_id}/studio" in BattleLayout {
+view StudioScreen(
+  battle_id: Text,
+  edit to_acknowledge_page: Int = 1,
+  edit drawn_page: Int = 1,
+  edit received_page: Int = 1,
+) at "/battles/{battle_id}/studio" in BattleLayout {
   live battle = await Server.battles.one(battle_id)
-  live studio = await Server.desks.studio(battle_id, to_acknowledge_page: @to_acknowledge_page, drawn_page: @drawn_page, received_page: @received_page)
+  live studio = await Server.desks.studio(
+    battle_id,
+    to_acknowledge_page: @to_acknowledge_page,
+    drawn_page: @drawn_page,
+    received_page: @received_page,
+  )
 
   <title>"Your studio"</title>
   <div class="with-aside">
@@ -20,7 +30,8 @@ view StudioScreen(battle_id: Text, edit to_acknowledge_page: Int = 1, edit drawn
         <PiecePanel
           id="to-acknowledge"
           title="For you to acknowledge"
-          listing={@studio.to_acknowledge} page={edit @to_acknowledge_page}
+          listing={@studio.to_acknowledge}
+          page={edit @to_acknowledge_page}
         />
       }
       <div class="panel">
@@ -48,7 +59,12 @@ view StudioScreen(battle_id: Text, edit to_acknowledge_page: Int = 1, edit drawn
         </Empty>
       </PiecePanel>
       if @studio.received.total > 0 {
-        <PiecePanel id="received" title="Drawn for you" listing={@studio.received} page={edit @received_page}/>
+        <PiecePanel
+          id="received"
+          title="Drawn for you"
+          listing={@studio.received}
+          page={edit @received_page}
+        />
       }
     </div>
     <LatestNews news={@studio.news}/>
