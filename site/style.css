@@ -75,7 +75,7 @@ h1, h2, h3, p, dd { overflow-wrap: anywhere }
 .sections + .with-aside { margin-top: 0 }
 .panels { display: grid; gap: 2rem; grid-template-columns: minmax(0, 1fr) }
 .panel { display: grid; gap: .75rem; grid-template-columns: minmax(0, 1fr) }
-.panels > *, .panel > * { margin-block: 0 }
+.panels > :not(dialog), .panel > * { margin-block: 0 }
 @media (min-width: 56rem) { .with-aside { grid-template-columns: minmax(0, 1fr) 23rem } }
 
 /* The teams' marks differ in shape too, for those who can't tell the colors apart. */

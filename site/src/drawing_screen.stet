@@ -77,7 +77,7 @@ view OldSheet(sheet: Sheet) {
     <hgroup>
       <h2>"The sheet has changed"</h2><p>"This is how it stood when the drawing was logged."</p>
     </hgroup>
-    <div class="card character">
+    <div class="card panel">
       <hgroup><h3>{sheet.name}</h3><p>{sheet.hook}</p></hgroup>
       <Description sheet={sheet}/>
     </div>
