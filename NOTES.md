@@ -68,6 +68,9 @@ None.
 - An owner is emailed when their character is drawn, the host when a drawing is disputed, and an artist when theirs is disputed or ruled on. Anyone can turn that off.
 - Disputing a drawing, turning it down and changing its kind each need a reason, which goes in its messages.
 - From the desk, the host can turn down all of one artist's pending and disputed drawings in the battle at once, after a question that names the artist and the count. The reason goes in each drawing's messages, and the artist gets one email. Each ruling can be reversed singly.
+- If an artist's unsettled drawings change while the host is being asked about them, nothing is turned down until the host confirms the new count.
+- The desk, the studio, and a character's or an illustrator's screen list drawings fifty to a page.
+- An artist in a full battle is still offered the form, and is told why when they send it.
 - Each person can send 50 messages about one drawing. The note that goes with a decision isn't counted, and is always taken.
 - An artist can't log the same link twice for one character, unless they withdrew it. Spaces around a link, and capitals in its scheme or site, make no difference. Any other difference makes another link, so it's for the owner to notice the same picture under that. A picture of several characters can be logged once for each.
 - Bringing back an old favorite asks before it replaces what has been typed.

@@ -10,6 +10,10 @@ Open http://127.0.0.1:8081, sign in as that admin and choose "Host a battle". Ot
 On the People screen, an admin makes people hosts, and can demote or disable any other admin. A host can see everyone's address, and invite or disable members. An admin can take over a battle that they aren't playing in, and can then read its messages.
 
 ## Limits
+- A battle takes 20,000 drawings, and an artist 1,000 of those, whatever becomes of them. So twenty accounts can fill a battle, and turning their drawings down makes no room. Each person can send 50 messages about a drawing.
+- The list of all drawings is sent whole. In a full battle with the longest names, that's 30 to 40 MB before compression.
+- Nothing limits how many people join. Each can store about 200 MB of messages in a battle, and a server whose memory is full refuses whatever adds data, even a ruling. A full battle with a different longest sheet for every drawing takes about 1 GB.
+- The form for a new character is sent all of its owner's old favorites, so it may not load for someone who has written many thousands.
 - A link's site has to be named in plain ASCII, with no accents or other alphabets. So https://zoé.example/a is refused, and its other form, https://xn--zo-cja.example/a, is taken. That goes for a portfolio too.
 - Anyone can join, so one person with two addresses can play on both teams and acknowledge their own drawings.
 - A host or an admin keeps their powers while they play. A host can disable an opponent, and an admin can choose the host of a battle that they're playing in.
@@ -25,12 +29,17 @@ The proofs are about the server's code, and take the store's word for how its ta
 **Proved of every mutation,** and checked again on every save (`State.rules` in src/state.stet). None can opt out.
 - Only a character's owner or the host acknowledges a drawing, and never its artist. Only the owner disputes one, and none goes back to pending.
 - Only the host turns a drawing down, changes its kind or reverses a decision. Only its artist withdraws it.
-- A drawing is logged in its artist's own name, with the true owner and teams, while the battle is open. It's never deleted, and its link never changes. Nobody logs over 1,000 in a battle.
+- A drawing is logged in its artist's own name, with the true owner and teams, while the battle is open. Its artist has a character in play. It's never deleted, and its link never changes. Nobody logs over 1,000 in a battle, and no battle takes over 20,000.
+- A new drawing keeps its character's whole sheet as it stands. That copy is never changed, deleted or swapped for another.
 - People choose only their own team and write only their own characters, while the battle is open. Nobody has over five characters in play.
+- While the battle is open, only the host can remove the last character in play of someone who has a drawing that they haven't withdrawn.
+- No member or character is given a name with a line break. Which characters count as one is only tested.
 - Nobody changes team while they have a character, or a drawing that they haven't withdrawn. So the teams that a drawing is scored by stay true.
 - The host never plays, and a battle is handed only to a host or an admin who can sign in.
 - A closing date is never set in the past. The result waits for every drawing to be settled, and then neither the battle nor its drawings change.
 - Only a drawing's artist, its owner and the host write messages about it, each from their own account. Nobody changes one.
+
+**Proved of turning down all of an artist's drawings:** it turns down each of their pending and disputed ones in that battle, and changes no other drawing. Its messages, its one email and its check of the count are only tested.
 
 **Proved of the scores,** for any saved drawings and whoever is asking. src/rulebook.stet says what each figure has to be, and the queries are proved to send that.
 - An acknowledged drawing for an opponent is paid the points in NOTES.md, by its kind and by how many like it have a lower id for that owner. It earns from 1 to 10, and any other drawing earns none.
@@ -42,7 +51,7 @@ The proofs are about the server's code, and take the store's word for how its ta
 
 **Proved of what's private:**
 - A withdrawn or turned-down drawing is in a battle's list of drawings only for its artist, its owner and the host. Anyone else who looks it up by its id is refused just as if it didn't exist.
-- The one function that can hand out a message does so only for those three. The only other that can open one is the rule that checks its author.
+- Only three functions can open a message or a kept sheet. One hands out a message, and one a drawing's own kept sheet, each only to the artist, the owner and the host. The third is the rule that checks a message's author. That a kept sheet is shown whenever it differs from today's is only tested.
 
 **Checked on every save, but not proved:**
 - A new drawing has a higher id than every older one, which is what "logged before it" goes by. A scene tests that across a restart with the clock set back.
@@ -50,20 +59,22 @@ The proofs are about the server's code, and take the store's word for how its ta
 
 **Only tested:**
 - That what should be allowed is, and that a dispute or a ruling needs a reason. src/model.tests plays random games against a plain model.
-- That no other reply, count or refusal gives away a message, an email address or what a hidden drawing was (src/access.tests).
+- That no other reply, count or refusal gives away a message, an email address, a kept sheet or what a hidden drawing was (src/access.tests).
 - The names beside each figure and message, and the mark that says whether the artist, the owner or the host wrote it.
-- The limit on messages, and that one member can't add rows without end or overload a desk (src/floods.tests). Many accounts together can.
+- The limit on messages, that one member can't add rows without end, and that every screen of a flooded battle has memory to spare (src/floods.tests).
+- Which links count as the same, and why a link is refused.
+- That a screen shows nothing from another battle. Only the queries for one drawing and one character are proved to refuse that.
 - The order of the waiting list and of the characters, and which drawings the other lists pick out.
 - Races, in src/races.tests, and stale screens, lost replies and crashes.
 - Email, accounts, and everything on the page.
-- The built server. test/big_battle.py plays 3,000 drawings with disputes and rulings, and compares each person's scoreboard and list of drawings with a plain model. test/flood.py has one member send all that the server will take, and slow/whole_flood.sh, which isn't in the command above, does so at full size.
+- The built server. test/big_battle.py plays 3,000 drawings with disputes and rulings, and compares each person's scoreboard and list of drawings with a plain model. test/flood.py has one member send all that the server will take, and slow/whole_flood.sh, which isn't in the command above, does so at full size. test/full_battle.py fills a battle with the longest texts, makes each screen's calls, and has the host finish it. test/old_data.py opens an earlier build's data.
 
 ## Finding your way
 - share/ has the terms that both sides use, and the point values.
 - src/ is the server. Start with rows.stet, state.stet and rules/, and then access.stet, which says who may see and do what. Points aren't saved: ledger.stet works them out from the log, and rulebook.stet says what they have to be. The longer proofs are in src/proofs/.
 - site/src/ is the page, which starts in app.stet.
 
-The page uses Stet's look, data tables, tabs, menus, dialogs, toasts, avatars, relative times and icons. The grid of point values is a plain table and not a data_table, since it's a fixed key with nothing to sort. A battle's sections are links and not tabs, since each has an address. A new host is chosen in a plain select and not a combobox, since there are only a few. There are no tooltips, since every control has its words beside it.
+The page uses Stet's look, data tables and their page buttons, tabs, menus, dialogs, toasts, avatars, relative times and icons. The grid of point values is a plain table and not a data_table, since it's a fixed key with nothing to sort. A battle's sections are links and not tabs, since each has an address. A new host is chosen in a plain select and not a combobox, since there are only a few. There are no tooltips, since every control has its words beside it.
 
 ## Putting it online
 Stet's pages are experimental, and `stet doc KNOWN.pages` lists their known bugs.
@@ -71,6 +82,6 @@ Stet's pages are experimental, and `stet doc KNOWN.pages` lists their known bugs
 For a hosting service, run `stet release --verify --target x86_64-linux-gnu` and then `stet deploy docker`, which adds a Dockerfile and out/backup. Ship everything in out/, and give it these settings. `stet doc DEPLOY BACKUPS` has the rest.
 - HOST=0.0.0.0 serves other machines, and PORT is 8080 by default. HOSTS lists the names that people call it by, separated by commas, such as notes.example.com or a router's nas.lan or nas.fritz.box. The server refuses any other, apart from an address or a local name such as localhost.
 - STET_BEHIND_PROXY=https says that a proxy in front of it handles TLS. With no proxy, as on a local network, set it to `none`. Passwords and cookies then travel unencrypted.
-- DATA is the folder that it saves in, which has to be on a disk that lasts. After the first start, set DATA_THERE=1, so that it won't start empty if that disk is missing. Back it up with `out/backup --from FOLDER --to NEW_FOLDER`, and never with cp.
+- DATA is the folder that it saves in, which has to be on a disk that lasts. After the first start, set DATA_THERE=1, so that it won't start empty if that disk is missing. Back it up with `out/backup --from FOLDER --to NEW_FOLDER`, and never with cp. Do that before an upgrade too, since a build from before drawings kept their sheets won't start once one has.
 - ADMIN_EMAIL and ADMIN_PASSWORD add an admin. Use an address that's yours, since its mail can reset the password. If no admin can sign in, a new address adds another.
 - SMTP is the mail relay's HOST:PORT, and SMTP_LOGIN is user:password@HOST if it needs a login. MAIL_FROM is the sender's address, and SITE_URL is where a mail's links lead.
