@@ -7,7 +7,7 @@ None.
 
 ### Who sees what
 - A visitor sees only the sign-in screen.
-- Anyone who is signed in sees every battle, with its teams, characters, drawings and scores.
+- Anyone who is signed in sees every battle, with its teams, characters, reservations, drawings and scores.
 - Only its artist, its character's owner and the battle's host see a drawing that was withdrawn or turned down.
 - Only those three read or write the messages about a drawing. A message bears its real author's name and time, and is never changed.
 - Only those three are shown the sheet that a drawing has kept, or told that it differs from today's.
@@ -46,6 +46,17 @@ None.
 - Nobody logs more than 1,000 drawings in a battle, counting those that they've withdrawn.
 - A logged drawing is never deleted, and its link and its place in the order never change.
 
+### Reservations
+- Only someone who could log a drawing of an opponent's character reserves it, in their own name.
+- In a battle, no artist and no owner ever has two reservations standing.
+- While a reservation stands, no other opponent logs a drawing for that owner, of any character. Gifts are still taken.
+- While it stands, the reserved character's sheet doesn't change, and only the host can remove it.
+- Its end is set when it's made: 72 hours later, or 24 hours before the closing date if that's sooner. An earlier closing date shortens it by the same rule, and nothing lengthens it.
+- No reservation stands for over 72 hours or in the last 24, and one that has ended never comes back.
+- It ends early when its artist logs a drawing for that owner, gives it up or is left with no character in play, and when the host ends it or removes the reserved character. Nobody else can end it.
+- An artist can't reserve for the same owner, in that battle, until 24 hours after their last one ended, however it ended.
+- A reservation earns nothing, and changes no drawing's place in the order.
+
 ### Points
 - Only an acknowledged drawing earns points.
 - A drawing for a teammate is a *gift*. It earns nothing, lowers nothing, and leaves its owner on the waiting list.
@@ -58,10 +69,16 @@ None.
 ## Other rules that you'd notice
 - Anyone with an email address may join.
 - A drawing keeps its points even if its artist is left with no character in play.
-- An owner may rewrite a character that has been drawn. A drawing that was logged before sheets were kept has none.
+- An owner may rewrite a character that has been drawn, unless it's reserved. A drawing that was logged before sheets were kept has none.
 - A drawing's points go down if one that was logged before it is acknowledged later, and up if the host turns an earlier one down.
 - A drawing or a character is found only at an address that has its own battle's id.
 - "Still waiting" lists everyone who has a character in play and no acknowledged drawing from an opponent.
+- "Still waiting", and the screens of all of a reserved owner's characters, say who holds the reservation and until when. Their cards are marked. In "Still waiting" and the list of characters, reserved owners come after the free ones.
+- "I'm drawing this" is offered wherever an opponent has the form and the owner is free. If it's refused, pressing it gives the reason. An artist who has reached a limit on drawings can't reserve.
+- If an earlier closing date ends a reservation at once, its artist's 24 hours of waiting begin then, and not 24 hours before the new date.
+- The studio shows an artist's reservation, with what each kind would pay now. The desk lists those that stand, the soonest to end first. Giving one up and ending one each ask first.
+- An artist gets one email if the host ends their reservation or removes the reserved character. They get none if it ends in another way, even by the host's closing early or removing the artist's own last character.
+- From 72 hours down to one, a battle's or a reservation's time left is given in whole hours, rounded down, by the server's clock.
 - Drawings that were logged in time can still be acknowledged, disputed and settled after the closing date.
 - A character can be removed even after the result, which changes who is listed as still waiting, but no score.
 - The host can reopen a closed battle by setting a later date, until the result is announced.
