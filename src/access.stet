@@ -9,15 +9,18 @@ import server/members { Member }
 import server/private_rows { Private }
 import server/store
 import ../share/artwork { Decision, Status, max_battle_drawings, max_drawings, max_messages }
+import ../share/reserving { last_day, rest }
 import ../share/sheet { Sheet, max_characters }
 import ./roles { Role }
-import ./rows { Battle, Character, Drawing, KeptSheet, Message, Player }
+import ./rows { Battle, Character, Drawing, KeptSheet, Message, Player, Reservation }
 import ./rulebook
 import ./state { State }
 
 const closed = "This battle has closed."
 const no_team = "Join a team first."
 const no_character = "Describe a character first."
+
+const owner_is_reserved = "One of this owner's characters is reserved."
 
 const last_character =
   "That's your last character in play, and you have a drawing. Add another first."
@@ -212,6 +215,43 @@ pub fn character_to(
   saved = character(db, user, id)
   forbid(character_refusal(db, user, now, saved, action))
   saved
+}
+
+// ## Reservations
+// Everyone who is signed in may see every reservation.
+
+// Each comes with its key.
+pub fn standing_reservations(
+  db: State,
+  _: User,
+  now: Moment,
+  battle_id: Str,
+) -> List<((Text, Text), Reservation)> {
+  db.reservations.all().under(battle_id).to_list().filter(((_, saved)) => saved.stands(now))
+}
+
+// The page still offers the button, so that an artist who can't reserve is told why. If the user's
+// or the owner's reservation has run out, it has to have been removed.
+pub fn check_may_reserve(db: State, user: User, now: Moment, saved: Character) {
+  Character { battle_id, owner_id, .. } = saved
+  if db.team_of(battle_id, user.id) == db.team_of(battle_id, owner_id) {
+    fail calls.forbidden("You can only reserve an opponent's character.")
+  }
+
+  forbid(character_refusal(db, user, now, saved, :draw))
+  check_may_log_another(db, user, battle_id)
+  if db.reservations.has((battle_id, owner_id)) { fail calls.forbidden(owner_is_reserved) }
+  if db.reservation_by(battle_id, user.id) is not none {
+    fail calls.forbidden("You already have a reservation in this battle.")
+  }
+
+  if now >= battle(db, user, battle_id).setup.closes_at - last_day {
+    fail calls.forbidden("Nothing can be reserved in a battle's last 24 hours.")
+  }
+
+  if db.last_ended.get((battle_id, user.id, owner_id)) is some(ended_at) and now < ended_at + rest {
+    fail calls.forbidden("Your last reservation for this owner ended less than 24 hours ago.")
+  }
 }
 
 // ## Drawings

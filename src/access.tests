@@ -29,7 +29,8 @@ test "each route keeps users apart" with scenarios {
     :shared_input("/_calls/teams/* /_calls/desks/studio", "battle_id"),
     :shared("/_calls/characters/in_play /_calls/characters/one /_calls/profiles/of_player"),
     :shared_input("/_calls/characters/add", "battle_id"),
-    :shared_input("/_calls/drawings/log", "character_id"),
+    :shared_input("/_calls/drawings/log /_calls/reservations/reserve", "character_id"),
+    :shared("/_calls/reservations/standing"),
     :shared_input("/_calls/talk/about", "drawing_id"),
   ])
 }

@@ -14,6 +14,7 @@ import ./desks
 import ./drawings
 import ./gallery
 import ./profiles
+import ./reservations
 import ./rows { Character, Drawing, Player }
 import ./scenes { sheet_for }
 import ./scoreboard
@@ -89,6 +90,8 @@ fn row_count(db: State) -> Int {
     drawings: log,
     messages,
     kept_sheets,
+    reservations: holds,
+    last_ended,
   } = db
 
   names.size()
@@ -99,6 +102,8 @@ fn row_count(db: State) -> Int {
     + log.size()
     + messages.size()
     + kept_sheets.size()
+    + holds.size()
+    + last_ended.size()
 }
 
 test "whatever a member keeps on doing, the server stops adding rows for it" {
@@ -206,6 +211,7 @@ test "every screen has memory to spare, whatever a battle was flooded with" {
     _ = gallery.of_character(ann, db, "moss")
     _ = gallery.one(ann, db, "spring", "sketch")
     _ = profiles.of_player(ann, db, "spring", "bo")
+    _ = reservations.standing(ann, db, now, "spring")
     _ = scoreboard.of_battle(ann, db, "spring")
     gallery.in_battle(ann, db, "spring").size
   }) == 2_001

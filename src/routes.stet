@@ -13,6 +13,7 @@ import ./hosting
 import ./notices
 import ./people
 import ./profiles
+import ./reservations
 import ./reset
 import ./scoreboard
 import ./state { database }
@@ -38,6 +39,7 @@ pub fn add(edit router: backend.Router) {
   hosting.add_routes(edit router)
   people.add_routes(edit router)
   profiles.add_routes(edit router)
+  reservations.add_routes(edit router)
   reset.add_routes(edit router)
   scoreboard.add_routes(edit router)
   talk.add_routes(edit router)
@@ -46,6 +48,7 @@ pub fn add(edit router: backend.Router) {
   router.background(() => account_mail.send_codes(database))
   router.background(() => account_mail.send_links(database))
   router.background(() => notices.send_all())
+  router.background(() => reservations.lapse_all())
 }
 
 // Says who sent each request.

@@ -91,6 +91,33 @@ pub DrawingIndexes is store.Indexes<Text, Drawing> {
   }
 }
 
+// An artist's hold on an owner, while they draw one of that owner's characters. Its row is removed
+// when it ends, which may be a little after its time is up.
+pub data Reservation {
+  id: Text,
+  character_id: Text,
+  artist_id: Text,
+  made_at: Moment,
+  ends_at: Moment,
+}
+
+pub fn Reservation.stands(self, now: Moment) -> Bool {
+  // The rules and the mutations both call this, so only this claim would notice a slip in it.
+  claim result == (now < @ends_at)
+
+  now < @ends_at
+}
+
+// `artist` goes by the battle's id and the artist's.
+pub data ReservationIndexes { artist: store.Index<(Text, Text)>, ends: store.Due }
+
+pub ReservationIndexes is store.Indexes<(Text, Text), Reservation> {
+  fn add_keys(edit self, key: (Text, Text), reservation: Reservation) {
+    @artist.add_unique((key.0, reservation.artist_id))
+    @ends.add(reservation.ends_at)
+  }
+}
+
 // A character's sheet as it stood when a drawing was logged.
 pub data KeptSheet { sheet: Sheet }
 

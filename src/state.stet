@@ -9,12 +9,13 @@ import ./names { is_one_line }
 import ./roles { Role }
 import ./rows {
   Battle, Character, CharacterIndexes, Drawing, DrawingIndexes, KeptSheet, Message, Player,
-  SavedProfile,
+  Reservation, ReservationIndexes, SavedProfile,
 }
 import ./rules/battle_rules
 import ./rules/character_rules
 import ./rules/drawing_rules
 import ./rules/message_rules
+import ./rules/reservation_rules
 import ./rules/team_rules
 
 // A form shows the message that follows each `where`.
@@ -37,6 +38,14 @@ pub type State {
   // By `Drawing.sheet_id`. Each row's owner is its character. These are large, and every screen
   // reads all of a battle's drawings, so they aren't in the drawings' own rows.
   pub kept_sheets: store.Table<Text, Private<KeptSheet>> = store.Table(),
+
+  // By the battle's id and the owner's.
+  pub reservations: store.Table<(Text, Text), Reservation, store.InMemory, ReservationIndexes> =
+    store.Table(),
+
+  // When an artist's last reservation for an owner ended, by the battle's id, the artist's and the
+  // owner's.
+  pub last_ended: store.Table<(Text, Text, Text), Moment> = store.Table(),
 }
 
 pub State is store.Tables
@@ -72,6 +81,8 @@ pub State is saved_state.Stored {
       drawings: _,
       messages: _,
       kept_sheets,
+      reservations: _,
+      last_ended: _,
     } = after
 
     only_own_name = names.all_changes(before.names, (member_id, _, _) => member_id == tx.user_id)
@@ -260,6 +271,48 @@ pub State is saved_state.Stored {
     )
     proved require kept_signatures
 
+    kept_reserving = tx.keeps_rule(
+      "an artist who has a character reserves an opponent's, in their own name",
+      reservation_rules.made_honestly(before, after, tx),
+    )
+    proved require kept_reserving
+
+    kept_terms = tx.keeps_rule(
+      "a new reservation ends in 72 hours, or 24 before the closing date if that's sooner",
+      reservation_rules.end_is_set(before, after, tx),
+    )
+    proved require kept_terms
+
+    kept_waits = tx.keeps_rule(
+      "an artist waits 24 hours to reserve for the same owner again",
+      reservation_rules.artist_has_waited(before, after, tx),
+    )
+    proved require kept_waits
+
+    kept_single = tx.keeps_rule(
+      "no artist has two reservations in a battle",
+      reservation_rules.one_for_each_artist(before, after),
+    )
+    proved require kept_single
+
+    kept_holds = tx.keeps_rule(
+      "a standing reservation is never replaced or lengthened",
+      reservation_rules.only_shortened(before, after, tx),
+    )
+    proved require kept_holds
+
+    kept_enders = tx.keeps_rule(
+      "only its artist or the host ends a reservation early",
+      reservation_rules.ended_by_artist_or_host(before, after, tx),
+    )
+    proved require kept_enders
+
+    kept_endings = tx.keeps_rule(
+      "the time at which a reservation ends is recorded, and nothing else changes that record",
+      reservation_rules.endings_are_recorded(before, after, tx),
+    )
+    proved require kept_endings
+
     // Only the tests that break a rule on purpose skip their proofs.
     if not tx.skips_proof {
       proved require if before.has_true_teams() { after.has_true_teams() }
@@ -386,4 +439,9 @@ pub fn State.unsettled_count(self, battle_id: Str) -> Int {
   claim result == min(unsettled.size(), most_counted)
 
   @drawings.count_by(it => it.unsettled, battle_id)
+}
+
+// Returns its key too. Its time may be up.
+pub fn State.reservation_by(self, battle_id: Str, artist_id: Str) -> ((Text, Text), Reservation)? {
+  @reservations.find(it => it.artist, (battle_id, artist_id))
 }

@@ -1,0 +1,95 @@
+// Reserving a character, which keeps other opponents from logging a drawing for its owner.
+import server/backend { Now, Tx, User }
+import server/jobs
+import server/saved_state
+import ../share/contest { Team }
+import ../share/reserving { last_day, longest }
+import ./access
+import ./account
+import ./rows { Reservation }
+import ./state { State, database }
+
+// A standing reservation, as everyone sees it.
+pub data Hold {
+  key id: Text,
+  battle_id: Text,
+  character_id: Text,
+  character: Text,
+  owner_id: Text,
+  owner: Text,
+  artist_id: Text,
+  artist: Text,
+  artist_team: Team,
+  ends_at: Moment,
+  is_yours: Bool,
+}
+
+fn Hold.new(db: State, user: User, key: (Text, Text), saved: Reservation) -> Hold {
+  (battle_id, owner_id) = key
+  Reservation { id, character_id, artist_id, ends_at, .. } = saved
+  character = db.characters.get(character_id) else panic("a reserved character is in play")
+  Hold {
+    id,
+    battle_id,
+    character_id,
+    character: character.sheet.name,
+    owner_id,
+    owner: account.name_of(db, owner_id),
+    artist_id,
+    artist: account.name_of(db, artist_id),
+    artist_team: db.team_of(battle_id, artist_id) else panic("its artist has a character"),
+    ends_at,
+    is_yours: artist_id == user.id,
+  }
+}
+
+// The soonest to end comes first. An open page asks for this every two seconds, since it goes by
+// the time. So it's kept apart from the queries that work out the scores.
+export query standing(user: User, db: State, now: Now, battle_id: Text) -> List<Hold> {
+  access.standing_reservations(db, user, now, battle_id)
+    .map(((key, saved)) => Hold(db, user, key, saved))
+    .sorted_by(it => it.ends_at)
+}
+
+// Returns the reservation's id.
+export mutation reserve(user: User, edit db: State, edit tx: Tx, character_id: Text) -> Text {
+  character = access.character(db, user, character_id)
+  (battle_id, now) = (character.battle_id, tx.now)
+
+  // The job may not have come to these two yet.
+  lapse(edit db, edit tx, (battle_id, character.owner_id))
+  if db.reservation_by(battle_id, user.id) is some((key, _)) { lapse(edit db, edit tx, key) }
+
+  access.check_may_reserve(db, user, now, character)
+  ends_at = min(now + longest, access.battle(db, user, battle_id).setup.closes_at - last_day)
+  id = tx.new_id()
+  db.reservations.insert((battle_id, character.owner_id), Reservation {
+    id,
+    character_id,
+    artist_id: user.id,
+    made_at: now,
+    ends_at,
+  })
+
+  id
+}
+
+// Every reservation ends here, so that its artist's wait always begins.
+fn finish(edit db: State, now: Moment, key: (Text, Text)) {
+  saved = db.reservations.get(key) else return
+  (battle_id, owner_id) = key
+  db.reservations.remove(key)
+  db.last_ended.put((battle_id, saved.artist_id, owner_id), min(now, saved.ends_at))
+}
+
+fn lapse(edit db: State, edit tx: saved_state.Tx, key: (Text, Text)) {
+  if db.reservations.get(key) is some(saved) and not saved.stands(tx.now) {
+    finish(edit db, tx.now, key)
+  }
+}
+
+// Removes each reservation when its time is up, so that setting the clock back can't revive it.
+// This runs until the server stops.
+pub fn lapse_all() {
+  jobs.when_due(database, db => db.reservations.times(it => it.ends), lapse)
+}

@@ -1,0 +1,136 @@
+import calls { Edit }
+import server/scenarios { TestClient, checkpoint, kill, move_clock, start, wait }
+import ../share/contest { Setup }
+import ./account { joined }
+import ./battles
+import ./hosting
+import ./main { play }
+import ./scenes { Cast, gather, invent, moment, player, spring_swap }
+import ./teams
+
+with scenarios
+
+// Hana's battle closes on 31 March at 09:00. Ann is a Fox with Moss and Fern, and Di is a Fox with
+// Dusk. Bo is a Heron with Pike, and Cy is a Heron with Wren.
+pub data March {
+  battle: Text,
+  hana: TestClient,
+  ann: TestClient,
+  di: TestClient,
+  bo: TestClient,
+  cy: TestClient,
+  moss: Text,
+  fern: Text,
+  dusk: Text,
+  pike: Text,
+  wren: Text,
+}
+
+pub fn march() -> March {
+  Cast { battle, hana, ann, bo, pike } = gather()
+  close_at(hana, battle, end_of_march())
+  (di, cy) = (player("Di", battle, :red), player("Cy", battle, :blue))
+  (moss, fern) = (invent(ann, battle, "Moss"), invent(ann, battle, "Fern"))
+  (dusk, wren) = (invent(di, battle, "Dusk"), invent(cy, battle, "Wren"))
+  March { battle, hana, ann, di, bo, cy, moss, fern, dusk, pike, wren }
+}
+
+pub fn end_of_march() -> Moment { moment("2027-03-31T09:00:00Z") }
+pub fn server_time() -> Moment { Moment.from_ms(checkpoint().at) }
+
+pub fn close_at(host: TestClient, battle: Str, closes_at: Moment) {
+  setup = host.send(Server.battles.one(battle)).setup
+  _ = host.send(Server.hosting.update(battle, Edit.of(setup, Setup { ..setup, closes_at })))
+}
+
+// Returns the reservation's id.
+pub fn book(artist: TestClient, character: Str) -> Text {
+  artist.send(Server.reservations.reserve(character))
+}
+
+pub fn holds(viewer: TestClient, battle: Str) -> List<Text> {
+  viewer.send(Server.reservations.standing(battle)).map(it => "{it.artist} has {it.character}")
+}
+
+fn refusal(artist: TestClient, character: Str) -> Text {
+  _ = book(artist, character) catch e { return e.message }
+  "It wasn't refused."
+}
+
+const too_soon = "Your last reservation for this owner ended less than 24 hours ago."
+
+test "only an opponent who could log a drawing reserves a character" {
+  play(() => {
+    March { battle, hana, ann, di, bo, moss, .. } = march()
+    for fox in [ann, di] {
+      expect refusal(fox, moss) == "You can only reserve an opponent's character."
+    }
+
+    for outsider in [hana, joined("Flo")] { expect refusal(outsider, moss) == "Join a team first." }
+    expect refusal(player("Ed", battle, :blue), moss) == "Describe a character first."
+    expect refusal(bo, "nobody") == "That character has been removed."
+    expect holds(ann, battle).is_empty()
+  })
+}
+
+test "an artist and an owner each have one reservation at a time, in each battle" {
+  play(() => {
+    March { battle, hana, ann, bo, cy, moss, fern, dusk, pike, .. } = march()
+    _ = book(bo, moss)
+    for character in [moss, fern] {
+      expect refusal(cy, character) == "One of this owner's characters is reserved."
+    }
+
+    expect refusal(bo, dusk) == "You already have a reservation in this battle."
+    wait(1h)
+    _ = book(ann, pike)
+    expect holds(joined("Flo"), battle) == ["Bo has Moss", "Ann has Pike"]
+
+    second = hana.send(Server.hosting.open(spring_swap()))
+    ann.send(Server.teams.join(second, :red))
+    bo.send(Server.teams.join(second, :blue))
+    _ = invent(bo, second, "Pike")
+    _ = book(bo, invent(ann, second, "Moss"))
+    expect holds(ann, second) == ["Bo has Moss"]
+  })
+}
+
+test "a reservation outlasts a restart and ends after 72 hours, and its artist then waits 24" {
+  play(() => {
+    March { battle, ann, bo, moss, fern, .. } = march()
+    _ = book(bo, moss)
+    kill()
+    start([])
+    wait(72h - 1m)
+    expect holds(ann, battle) == ["Bo has Moss"]
+    wait(1m)
+    expect holds(ann, battle).is_empty() and refusal(bo, fern) == too_soon
+    wait(24h - 1m)
+    expect refusal(bo, fern) == too_soon
+    wait(1m)
+    _ = book(bo, fern)
+  })
+}
+
+test "a reservation that has run out doesn't come back if the clock is set back" {
+  play(() => {
+    March { battle, ann, bo, moss, .. } = march()
+    _ = book(bo, moss)
+    wait(72h + 1m)
+    move_clock(-2h)
+    expect holds(ann, battle).is_empty()
+  })
+}
+
+test "a reservation leaves the last day free, and none is made then" {
+  play(() => {
+    March { battle, hana, bo, cy, moss, dusk, .. } = march()
+    now = server_time()
+    close_at(hana, battle, now + 30h)
+    _ = book(bo, moss)
+    expect bo.send(Server.reservations.standing(battle)).map(it => it.ends_at) == [now + 6h]
+    wait(6h)
+    expect holds(bo, battle).is_empty()
+    expect refusal(cy, dusk) == "Nothing can be reserved in a battle's last 24 hours."
+  })
+}

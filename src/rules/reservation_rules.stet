@@ -1,0 +1,88 @@
+// How a reservation may change. `State.rules` gives each of these its name. They spell out their
+// hours, so that a slip in share/reserving.stet would be noticed.
+import server/saved_state { Tx }
+import ../rows { Reservation }
+import ../state { State }
+
+// Any row that's saved for an owner who was free counts as a new reservation.
+pub fn made_honestly(before: State, after: State, tx: Tx) -> Bool {
+  all_new(before, after, tx, (battle_id, owner_id, made) => {
+    character = after.characters.get(made.character_id) else return false
+    team = after.team_of(battle_id, made.artist_id) else return false
+    made.artist_id == tx.user_id
+      and character.battle_id == battle_id
+      and character.owner_id == owner_id
+      and not character.is_retired
+      and after.team_of(battle_id, owner_id) != team
+      and after.characters_in_play(battle_id, made.artist_id) > 0
+  })
+}
+
+pub fn end_is_set(before: State, after: State, tx: Tx) -> Bool {
+  all_new(before, after, tx, (battle_id, _, made) => {
+    battle = after.battles.get(battle_id) else return false
+    made.made_at == tx.now
+      and made.ends_at == min(tx.now + 72h, battle.setup.closes_at - 24h)
+      and made.ends_at > tx.now
+  })
+}
+
+pub fn artist_has_waited(before: State, after: State, tx: Tx) -> Bool {
+  all_new(before, after, tx, (battle_id, owner_id, made) => {
+    ended_at = after.last_ended.get((battle_id, made.artist_id, owner_id)) else return true
+    ended_at + 24h <= tx.now
+  })
+}
+
+// `rule` is given the battle's id and the owner's.
+fn all_new(before: State, after: State, tx: Tx, rule: fn(Text, Text, Reservation) -> Bool) -> Bool {
+  after.reservations.all_changes(before.reservations, (key, old_row, new_row) => {
+    made = new_row else return true
+    old_row?.stands(tx.now) == true or rule(key.0, key.1, made)
+  })
+}
+
+pub fn one_for_each_artist(before: State, after: State) -> Bool {
+  after.reservations.all_changes(before.reservations, (key, _, new_row) => {
+    row = new_row else return true
+    after.reservations.count_by(it => it.artist, (key.0, row.artist_id)) <= 1
+  })
+}
+
+// An owner has room for just one, so this is also what keeps a second from taking its place.
+pub fn only_shortened(before: State, after: State, tx: Tx) -> Bool {
+  after.reservations.all_changes(before.reservations, (key, old_row, new_row) => {
+    (some(was), some(row)) = (old_row, new_row) else return true
+    if not was.stands(tx.now) { return true }
+    battle = after.battles.get(key.0) else return false
+    row == Reservation { ..was, ends_at: min(was.ends_at, battle.setup.closes_at - 24h) }
+  })
+}
+
+pub fn ended_by_artist_or_host(before: State, after: State, tx: Tx) -> Bool {
+  after.reservations.all_changes(before.reservations, (key, old_row, new_row) => {
+    (some(was), none) = (old_row, new_row) else return true
+    not was.stands(tx.now) or was.artist_id == tx.user_id or before.is_host(key.0, tx.user_id)
+  })
+}
+
+pub fn endings_are_recorded(before: State, after: State, tx: Tx) -> Bool {
+  none_is_missed = after.reservations.all_changes(before.reservations, (key, _, _) => {
+    was = ended(before, after, tx, key) else return true
+    after.last_ended.get((key.0, was.artist_id, key.1)) == min(tx.now, was.ends_at)
+  })
+
+  none_is_made_up = after.last_ended.all_changes(before.last_ended, (key, _, _) => {
+    (battle_id, artist_id, owner_id) = key
+    ended(before, after, tx, (battle_id, owner_id))?.artist_id == artist_id
+  })
+
+  none_is_missed and none_is_made_up
+}
+
+// Returns the reservation that this change has removed or replaced under that key, if any.
+fn ended(before: State, after: State, tx: Tx, key: (Text, Text)) -> Reservation? {
+  was = try before.reservations.get(key)
+  row = after.reservations.get(key) else return was
+  if row == was or was.stands(tx.now) { none } else { was }
+}
