@@ -22,6 +22,9 @@ const no_character = "Describe a character first."
 
 const owner_is_reserved = "One of this owner's characters is reserved."
 
+const being_drawn =
+  "This character is reserved, so it can't be rewritten or removed until that ends."
+
 const last_character =
   "That's your last character in play, and you have a drawing. Add another first."
 
@@ -155,22 +158,31 @@ pub fn character_refusal(
   db: State,
   user: User,
   now: Moment,
+  id: Str,
   saved: Character,
   action: CharacterAction,
 ) -> Str? {
   if saved.is_retired { return "That character is no longer in play." }
   if action is not :remove and not db.is_open(saved.battle_id, now) { return closed }
   is_owner = saved.owner_id == user.id
+  held = db.reservation_on(saved.battle_id, saved.owner_id, now)
   match action {
     :draw if is_owner => "You can't log a drawing of your own character."
     :draw if db.team_of(saved.battle_id, user.id) is none => no_team
     :draw if db.characters_in_play(saved.battle_id, user.id) == 0 => no_character
+    :draw if held is some(it) and it.artist_id != user.id and is_opponent(db, user, saved) =>
+      owner_is_reserved
     :draw => none
     :remove if db.is_host(saved.battle_id, user.id) => none
     :update | :remove if not is_owner => "That isn't your character."
+    :update | :remove if held?.character_id == id => being_drawn
     :remove if needs_their_last(db, now, saved.battle_id, user.id) => last_character
     :update | :remove => none
   }
+}
+
+fn is_opponent(db: State, user: User, saved: Character) -> Bool {
+  db.team_of(saved.battle_id, user.id) != db.team_of(saved.battle_id, saved.owner_id)
 }
 
 fn needs_their_last(db: State, now: Moment, battle_id: Str, user_id: Str) -> Bool {
@@ -185,9 +197,10 @@ pub fn must_add_one_to(
   db: State,
   user: User,
   now: Moment,
+  id: Str,
   saved: Character,
 ) -> Bool {
-  character_refusal(db, user, now, saved, action) is some(reason)
+  character_refusal(db, user, now, id, saved, action) is some(reason)
     and (reason == no_character or reason == last_character)
 }
 
@@ -213,7 +226,7 @@ pub fn character_to(
   id: Str,
 ) -> Character {
   saved = character(db, user, id)
-  forbid(character_refusal(db, user, now, saved, action))
+  forbid(character_refusal(db, user, now, id, saved, action))
   saved
 }
 
@@ -232,13 +245,13 @@ pub fn standing_reservations(
 
 // The page still offers the button, so that an artist who can't reserve is told why. If the user's
 // or the owner's reservation has run out, it has to have been removed.
-pub fn check_may_reserve(db: State, user: User, now: Moment, saved: Character) {
+pub fn check_may_reserve(db: State, user: User, now: Moment, id: Str, saved: Character) {
   Character { battle_id, owner_id, .. } = saved
-  if db.team_of(battle_id, user.id) == db.team_of(battle_id, owner_id) {
+  if not is_opponent(db, user, saved) {
     fail calls.forbidden("You can only reserve an opponent's character.")
   }
 
-  forbid(character_refusal(db, user, now, saved, :draw))
+  forbid(character_refusal(db, user, now, id, saved, :draw))
   check_may_log_another(db, user, battle_id)
   if db.reservations.has((battle_id, owner_id)) { fail calls.forbidden(owner_is_reserved) }
   if db.reservation_by(battle_id, user.id) is not none {

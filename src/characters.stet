@@ -7,6 +7,7 @@ import ./access
 import ./account
 import ./ledger { Ledger, Tally }
 import ./names
+import ./reservations
 import ./rows { Character }
 import ./rulebook
 import ./state { State }
@@ -109,11 +110,11 @@ export query one(user: User, db: State, now: Now, battle_id: Text, id: Text) -> 
     card: card(db, user, Ledger(db, user, battle_id), id, character),
     sheet: character.sheet,
     is_retired: character.is_retired,
-    may_draw: access.character_refusal(db, user, now, character, :draw) is none,
-    may_edit: access.character_refusal(db, user, now, character, :update) is none,
-    may_remove: access.character_refusal(db, user, now, character, :remove) is none,
-    must_add_one_to_draw: access.must_add_one_to(:draw, db, user, now, character),
-    must_add_one_to_remove: access.must_add_one_to(:remove, db, user, now, character),
+    may_draw: access.character_refusal(db, user, now, id, character, :draw) is none,
+    may_edit: access.character_refusal(db, user, now, id, character, :update) is none,
+    may_remove: access.character_refusal(db, user, now, id, character, :remove) is none,
+    must_add_one_to_draw: access.must_add_one_to(:draw, db, user, now, id, character),
+    must_add_one_to_remove: access.must_add_one_to(:remove, db, user, now, id, character),
   }
 }
 
@@ -163,12 +164,14 @@ export mutation update(
   character.sheet
 }
 
-export mutation remove(user: User, edit db: State, now: Now, id: Text, seen: Seen<Sheet>) {
-  character = access.character_to(:remove, db, user, now, id)
+export mutation remove(user: User, edit db: State, edit tx: Tx, id: Text, seen: Seen<Sheet>) {
+  character = access.character_to(:remove, db, user, tx.now, id)
   seen.check_unchanged(character.sheet)
   if db.has_been_drawn(id) {
     db.characters.put(id, Character { ..character, is_retired: true })
   } else {
     db.characters.remove(id)
   }
+
+  reservations.after_removal(edit db, edit tx, id, character)
 }

@@ -6,6 +6,7 @@ import ../share/artwork { Caption, Kind, Link, link_key }
 import ../share/sheet { Sheet }
 import ./access
 import ./notices
+import ./reservations
 import ./rows { Drawing, KeptSheet }
 import ./state { State }
 
@@ -49,6 +50,7 @@ export mutation log(
   }
 
   db.drawings.insert(id, drawing)
+  reservations.after_logging(edit db, tx.now, drawing)
   notices.tell(edit tx, drawing.owner_id, :drawn, id)
   id
 }

@@ -61,7 +61,7 @@ fn Flood.take_step(edit self, step: Step, round: Int) {
     :join => teams.join(user, edit @db, now, "spring", :blue)
     :leave => teams.leave(user, edit @db, now, "spring")
     :invent => @character = characters.add(user, edit @db, edit @tx, "spring", sheet_for("Pike"))
-    :remove => characters.remove(user, edit @db, now, @character, Seen.of(sheet_for("Pike")))
+    :remove => characters.remove(user, edit @db, edit @tx, @character, Seen.of(sheet_for("Pike")))
     :draw => @drawing = drawings.log(user, edit @db, edit @tx, "moss", :sketch, link, "")
     :be_drawn => _ = drawings.log(user, edit @db, edit @tx, @character, :sketch, link, "")
     :withdraw => @decide(:withdraw)

@@ -204,7 +204,7 @@ fn send(edit db: State, edit tx: Tx, model: Model, who: Str, move: Move) -> Text
     }
     :remove(at) => {
       seen = Seen.of(model.characters[at].sheet)
-      characters.remove(user, edit db, now, model.characters[at].id, seen)
+      characters.remove(user, edit db, edit tx, model.characters[at].id, seen)
     }
     :draw(at, kind, link) => {
       character = model.characters[at].id

@@ -6,7 +6,7 @@ import ../share/contest { Team }
 import ../share/reserving { last_day, longest }
 import ./access
 import ./account
-import ./rows { Reservation }
+import ./rows { Character, Drawing, Reservation }
 import ./state { State, database }
 
 // A standing reservation, as everyone sees it.
@@ -60,7 +60,7 @@ export mutation reserve(user: User, edit db: State, edit tx: Tx, character_id: T
   lapse(edit db, edit tx, (battle_id, character.owner_id))
   if db.reservation_by(battle_id, user.id) is some((key, _)) { lapse(edit db, edit tx, key) }
 
-  access.check_may_reserve(db, user, now, character)
+  access.check_may_reserve(db, user, now, character_id, character)
   ends_at = min(now + longest, access.battle(db, user, battle_id).setup.closes_at - last_day)
   id = tx.new_id()
   db.reservations.insert((battle_id, character.owner_id), Reservation {
@@ -72,6 +72,26 @@ export mutation reserve(user: User, edit db: State, edit tx: Tx, character_id: T
   })
 
   id
+}
+
+// ## What ends a reservation
+
+pub fn after_logging(edit db: State, now: Moment, drawing: Drawing) {
+  key = (drawing.battle_id, drawing.owner_id)
+  if db.reservations.get(key)?.artist_id == drawing.artist_id { finish(edit db, now, key) }
+}
+
+// This may end two: the one on that character, and the one that its owner holds.
+pub fn after_removal(edit db: State, edit tx: Tx, character_id: Str, character: Character) {
+  Character { battle_id, owner_id, .. } = character
+  if db.reservations.get((battle_id, owner_id))?.character_id == character_id {
+    finish(edit db, tx.now, (battle_id, owner_id))
+  }
+
+  if db.characters_in_play(battle_id, owner_id) == 0
+      and db.reservation_by(battle_id, owner_id) is some((key, _)) {
+    finish(edit db, tx.now, key)
+  }
 }
 
 // Every reservation ends here, so that its artist's wait always begins.

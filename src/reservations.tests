@@ -1,11 +1,16 @@
 import calls { Edit }
 import server/scenarios { TestClient, checkpoint, kill, move_clock, start, wait }
 import ../share/contest { Setup }
+import ../share/sheet { Sheet }
 import ./account { joined }
 import ./battles
+import ./characters
+import ./gallery
 import ./hosting
 import ./main { play }
-import ./scenes { Cast, gather, invent, moment, player, spring_swap }
+import ./scenes {
+  Cast, decide, draw, gather, invent, moment, player, sheet_for, spring_swap, take_out,
+}
 import ./teams
 
 with scenarios
@@ -52,11 +57,17 @@ pub fn holds(viewer: TestClient, battle: Str) -> List<Text> {
   viewer.send(Server.reservations.standing(battle)).map(it => "{it.artist} has {it.character}")
 }
 
+// In the order in which they were logged.
+fn earnings(viewer: TestClient, battle: Str) -> List<Text> {
+  viewer.send(Server.gallery.in_battle(battle)).reversed().map(it => "{it.artist} {it.points}")
+}
+
 fn refusal(artist: TestClient, character: Str) -> Text {
   _ = book(artist, character) catch e { return e.message }
   "It wasn't refused."
 }
 
+const reserved = "One of this owner's characters is reserved."
 const too_soon = "Your last reservation for this owner ended less than 24 hours ago."
 
 test "only an opponent who could log a drawing reserves a character" {
@@ -77,9 +88,7 @@ test "an artist and an owner each have one reservation at a time, in each battle
   play(() => {
     March { battle, hana, ann, bo, cy, moss, fern, dusk, pike, .. } = march()
     _ = book(bo, moss)
-    for character in [moss, fern] {
-      expect refusal(cy, character) == "One of this owner's characters is reserved."
-    }
+    for character in [moss, fern] { expect refusal(cy, character) == reserved }
 
     expect refusal(bo, dusk) == "You already have a reservation in this battle."
     wait(1h)
@@ -97,14 +106,20 @@ test "an artist and an owner each have one reservation at a time, in each battle
 
 test "a reservation outlasts a restart and ends after 72 hours, and its artist then waits 24" {
   play(() => {
-    March { battle, ann, bo, moss, fern, .. } = march()
+    March { battle, ann, bo, cy, moss, fern, .. } = march()
     _ = book(bo, moss)
     kill()
     start([])
     wait(72h - 1m)
     expect holds(ann, battle) == ["Bo has Moss"]
+    expect draw(cy, moss, :sketch) fails e and e.message == reserved
     wait(1m)
-    expect holds(ann, battle).is_empty() and refusal(bo, fern) == too_soon
+    expect holds(ann, battle).is_empty()
+    cys = draw(cy, moss, :sketch)
+    expect refusal(bo, fern) == too_soon
+    for id in [cys, draw(bo, moss, :finished)] { decide(ann, battle, id, :acknowledge) }
+    expect earnings(ann, battle) == ["Cy 5", "Bo 8"]
+
     wait(24h - 1m)
     expect refusal(bo, fern) == too_soon
     wait(1m)
@@ -132,5 +147,82 @@ test "a reservation leaves the last day free, and none is made then" {
     wait(6h)
     expect holds(bo, battle).is_empty()
     expect refusal(cy, dusk) == "Nothing can be reserved in a battle's last 24 hours."
+    _ = draw(cy, dusk, :sketch)
+  })
+}
+
+test "other opponents can't log for a reserved owner until its artist has, but gifts are taken" {
+  play(() => {
+    March { battle, ann, di, bo, cy, moss, fern, dusk, .. } = march()
+    _ = book(bo, moss)
+    for character in [moss, fern] {
+      expect draw(cy, character, :sketch) fails e and e.message == reserved
+    }
+
+    _ = (draw(di, fern, :sketch), draw(bo, dusk, :sketch))
+    wait(48h)
+    expect holds(ann, battle) == ["Bo has Moss"]
+    bos = draw(bo, moss, :finished)
+    expect holds(ann, battle).is_empty()
+    for id in [draw(cy, fern, :sketch), bos] { decide(ann, battle, id, :acknowledge) }
+    expect earnings(ann, battle) == ["Di 0", "Bo 0", "Bo 10", "Cy 4"]
+    expect ann.send(Server.battles.one(battle)).blue.points == 14
+  })
+}
+
+test "logging any of the owner's characters ends a reservation, even if it's then withdrawn" {
+  play(() => {
+    March { battle, ann, bo, cy, moss, fern, .. } = march()
+    _ = book(bo, fern)
+    decide(bo, battle, draw(bo, moss, :sketch), :withdraw)
+    expect holds(ann, battle).is_empty() and refusal(bo, fern) == too_soon
+    _ = book(cy, fern)
+  })
+}
+
+fn rewrite(owner: TestClient, character: Str, name: Str) {
+  change = Edit.of(sheet_for(name), Sheet { ..sheet_for(name), looks: "Red." })
+  _ = owner.send(Server.characters.update(character, change))
+}
+
+test "an owner can't rewrite or remove a reserved character, but can their others" {
+  play(() => {
+    March { battle, ann, bo, moss, fern, .. } = march()
+    _ = book(bo, moss)
+    why = "This character is reserved, so it can't be rewritten or removed until that ends."
+    expect rewrite(ann, moss, "Moss") fails e and e.message == why
+    expect take_out(ann, moss, "Moss") fails e and e.message == why
+    rewrite(ann, fern, "Fern")
+    take_out(ann, invent(ann, battle, "Ivy"), "Ivy")
+    expect holds(ann, battle) == ["Bo has Moss"]
+    wait(72h)
+    rewrite(ann, moss, "Moss")
+  })
+}
+
+test "a reservation ends when its artist is left with no character in play" {
+  play(() => {
+    March { battle, hana, ann, di, dusk, pike, .. } = march()
+    (remover, dawn) = (if each(true, false) { copy di } else { hana }, invent(di, battle, "Dawn"))
+    _ = book(di, pike)
+    take_out(remover, dawn, "Dawn")
+    expect holds(ann, battle) == ["Di has Pike"]
+    take_out(remover, dusk, "Dusk")
+    _ = invent(di, battle, "Dusk")
+    expect holds(ann, battle).is_empty() and refusal(di, pike) == too_soon
+    _ = book(ann, pike)
+  })
+}
+
+test "the host's removal of a character ends the reservation on it, and its owner's if it was their last" {
+  play(() => {
+    March { battle, hana, ann, bo, cy, moss, fern, pike, .. } = march()
+    if each(true, false) { _ = draw(ann, pike, :sketch) }  // He's then retired, and not deleted.
+    _ = (book(ann, pike), book(bo, moss))
+    take_out(hana, fern, "Fern")
+    expect holds(ann, battle).size == 2
+    take_out(hana, pike, "Pike")
+    expect holds(ann, battle).is_empty()
+    _ = draw(cy, moss, :sketch)
   })
 }

@@ -313,6 +313,24 @@ pub State is saved_state.Stored {
     )
     proved require kept_endings
 
+    kept_turns = tx.keeps_rule(
+      "while an owner is reserved, only its artist logs for them from the other team, which ends it",
+      reservation_rules.others_wait(before, after, tx),
+    )
+    proved require kept_turns
+
+    kept_models = tx.keeps_rule(
+      "a reserved character isn't rewritten, and only the host removes it",
+      reservation_rules.sheet_holds_still(before, after, tx),
+    )
+    proved require kept_models
+
+    kept_grounds = tx.keeps_rule(
+      "a reservation ends when its character, or its artist's last one, is removed",
+      reservation_rules.ends_with_its_characters(before, after),
+    )
+    proved require kept_grounds
+
     // Only the tests that break a rule on purpose skip their proofs.
     if not tx.skips_proof {
       proved require if before.has_true_teams() { after.has_true_teams() }
@@ -444,4 +462,12 @@ pub fn State.unsettled_count(self, battle_id: Str) -> Int {
 // Returns its key too. Its time may be up.
 pub fn State.reservation_by(self, battle_id: Str, artist_id: Str) -> ((Text, Text), Reservation)? {
   @reservations.find(it => it.artist, (battle_id, artist_id))
+}
+
+pub fn State.reservation_on(self, battle_id: Str, owner_id: Str, now: Moment) -> Reservation? {
+  spec row = @reservations.row((battle_id, owner_id))
+  claim result == if row is some(saved) and now < saved.ends_at { row } else { none }
+
+  saved = try @reservations.get((battle_id, owner_id))
+  if saved.stands(now) { saved } else { none }
 }

@@ -66,6 +66,38 @@ pub fn ended_by_artist_or_host(before: State, after: State, tx: Tx) -> Bool {
   })
 }
 
+pub fn others_wait(before: State, after: State, tx: Tx) -> Bool {
+  after.drawings.all_changes(before.drawings, (_, old_drawing, new_drawing) => {
+    (none, some(drawing)) = (old_drawing, new_drawing) else return true
+    if drawing.artist_team == drawing.owner_team { return true }
+    held = before.reservation_on(drawing.battle_id, drawing.owner_id, tx.now) else return true
+    held.artist_id == drawing.artist_id
+      and not after.reservations.has((drawing.battle_id, drawing.owner_id))
+  })
+}
+
+pub fn sheet_holds_still(before: State, after: State, tx: Tx) -> Bool {
+  after.characters.all_changes(before.characters, (id, old_character, new_character) => {
+    was = old_character else return true
+    if before.reservation_on(was.battle_id, was.owner_id, tx.now)?.character_id != id {
+      return true
+    }
+
+    keeps_sheet = new_character is none or new_character?.sheet == was.sheet
+    keeps_sheet and before.is_host(was.battle_id, tx.user_id)
+  })
+}
+
+pub fn ends_with_its_characters(before: State, after: State) -> Bool {
+  after.characters.all_changes(before.characters, (id, old_character, new_character) => {
+    was = old_character else return true
+    if new_character?.is_retired == false { return true }
+    after.reservations.get((was.battle_id, was.owner_id))?.character_id != id
+      and (after.characters_in_play(was.battle_id, was.owner_id) > 0
+        or after.reservations.count_by(it => it.artist, (was.battle_id, was.owner_id)) == 0)
+  })
+}
+
 pub fn endings_are_recorded(before: State, after: State, tx: Tx) -> Bool {
   none_is_missed = after.reservations.all_changes(before.reservations, (key, _, _) => {
     was = ended(before, after, tx, key) else return true

@@ -1,5 +1,5 @@
-import ../rows { Player }
-import ../state { character_of, closing_time, is_allowed, sample }
+import ../rows { Drawing, Player }
+import ../state { bos_sketch, character_of, closing_time, is_allowed, sample }
 
 // This is the time in `is_allowed`.
 fn now() -> Moment { closing_time() - 1h }
@@ -123,4 +123,42 @@ test "the time at which a reservation ends is recorded, and nothing else changes
     starting_from: start,
     db => db.last_ended.remove(("spring", "bo", "ann")),
   )
+}
+
+fn log(edit db: State, artist_id: Str) {
+  artist_team = db.team_of("spring", artist_id) else panic("they're playing")
+  db.drawings.put("sketch-2", Drawing { ..bos_sketch(), artist_id, artist_team })
+}
+
+test "while an owner is reserved, only its artist logs for them from the other team, which ends it" {
+  expect not is_allowed("cy", starting_from: reserved(), db => log(edit db, "cy"))
+  expect is_allowed("cy", starting_from: reserved(ago: 72h), db => log(edit db, "cy"))
+  expect is_allowed("di", starting_from: reserved(), db => log(edit db, "di"))
+  expect not is_allowed("bo", starting_from: reserved(), db => log(edit db, "bo"))
+  expect is_allowed("bo", starting_from: reserved(), db => {
+    log(edit db, "bo")
+    end(edit db, now())
+  })
+}
+
+fn rewrite(edit db: State) {
+  _ = db.characters.update("moss", it => { it.sheet.looks = "Red." })
+}
+
+fn retire(edit db: State, id: Str) {
+  _ = db.characters.update(id, it => { it.is_retired = true })
+}
+
+test "a reserved character isn't rewritten, and only the host removes it" {
+  expect not is_allowed("ann", starting_from: reserved(), rewrite)
+  expect is_allowed("ann", starting_from: reserved(ago: 72h), rewrite)
+  expect not is_allowed("ann", starting_from: reserved(), db => retire(edit db, "moss"))
+}
+
+test "a reservation ends when its character, or its artist's last one, is removed" {
+  (id, is_ended) = (each("moss", "pike"), each(true, false))
+  expect is_allowed("hana", starting_from: reserved(), db => {
+    retire(edit db, id)
+    if is_ended { end(edit db, now()) }
+  }) == is_ended
 }
