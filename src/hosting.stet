@@ -6,6 +6,7 @@ import ../share/contest { Setup }
 import ./access
 import ./account
 import ./ledger { Ledger }
+import ./reservations
 import ./rows { Battle }
 import ./rulebook
 import ./state { State, database }
@@ -30,7 +31,11 @@ export mutation update(
   battle = access.battle_to_run(db, user, id)
   setup = change.over(battle.setup)
   check_team_names(setup)
-  if setup.closes_at != battle.setup.closes_at { check_closing_date(setup, now) }
+  if setup.closes_at != battle.setup.closes_at {
+    check_closing_date(setup, now)
+    reservations.after_new_date(edit db, now, id, setup.closes_at)
+  }
+
   db.battles.put(id, Battle { ..battle, setup })
   setup
 }
@@ -40,6 +45,7 @@ export mutation close_now(user: User, edit db: State, now: Now, id: Text) {
   if battle.phase(now) != :open { return }
   battle.setup.closes_at = now
   db.battles.put(id, battle)
+  reservations.after_new_date(edit db, now, id, now)
 }
 
 pub data Totals { red: Int, blue: Int }

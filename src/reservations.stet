@@ -94,6 +94,20 @@ pub fn after_removal(edit db: State, edit tx: Tx, character_id: Str, character: 
   }
 }
 
+// One that this ends at once has ended now, however long ago the last day began.
+pub fn after_new_date(edit db: State, now: Moment, battle_id: Str, closes_at: Moment) {
+  latest = closes_at - last_day
+  for key in db.reservations.all().under(battle_id).keys() {
+    saved = db.reservations.get(key) else continue
+    shortened = Reservation { ..saved, ends_at: min(saved.ends_at, latest) }
+    if shortened.stands(now) {
+      db.reservations.put(key, shortened)
+    } else {
+      finish(edit db, now, key)
+    }
+  }
+}
+
 // Every reservation ends here, so that its artist's wait always begins.
 fn finish(edit db: State, now: Moment, key: (Text, Text)) {
   saved = db.reservations.get(key) else return

@@ -226,3 +226,35 @@ test "the host's removal of a character ends the reservation on it, and its owne
     _ = draw(cy, moss, :sketch)
   })
 }
+
+test "an earlier closing date shortens a reservation, and a later one doesn't lengthen it" {
+  play(() => {
+    March { battle, hana, bo, cy, moss, dusk, .. } = march()
+    _ = book(bo, moss)
+    for date in [moment("2027-03-03T09:00:00Z"), end_of_march()] {
+      close_at(hana, battle, date)
+      expect bo.send(Server.reservations.standing(battle)).map(it => it.ends_at)
+        == [moment("2027-03-02T09:00:00Z")]
+    }
+
+    _ = book(cy, dusk)
+    hana.send(Server.hosting.close_now(battle))
+    close_at(hana, battle, end_of_march())
+    expect holds(bo, battle).is_empty() and refusal(cy, dusk) == too_soon
+  })
+}
+
+test "if a new date ends a reservation at once, its artist still waits a full 24 hours" {
+  play(() => {
+    March { battle, hana, bo, moss, .. } = march()
+    _ = book(bo, moss)
+    wait(30h)
+    close_at(hana, battle, server_time() + 2h)
+    close_at(hana, battle, end_of_march())
+    expect holds(bo, battle).is_empty()
+    wait(24h - 1m)
+    expect refusal(bo, moss) == too_soon
+    wait(1m)
+    _ = book(bo, moss)
+  })
+}

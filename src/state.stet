@@ -301,6 +301,12 @@ pub State is saved_state.Stored {
     )
     proved require kept_holds
 
+    kept_last_day = tx.keeps_rule(
+      "a new closing date leaves no reservation in the last 24 hours",
+      reservation_rules.last_day_is_free(before, after),
+    )
+    proved require kept_last_day
+
     kept_enders = tx.keeps_rule(
       "only its artist or the host ends a reservation early",
       reservation_rules.ended_by_artist_or_host(before, after, tx),

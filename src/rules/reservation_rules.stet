@@ -59,6 +59,17 @@ pub fn only_shortened(before: State, after: State, tx: Tx) -> Bool {
   })
 }
 
+pub fn last_day_is_free(before: State, after: State) -> Bool {
+  after.battles.all_changes(before.battles, (id, old_battle, new_battle) => {
+    (some(was), some(battle)) = (old_battle, new_battle) else return true
+    was.setup.closes_at == battle.setup.closes_at
+      or after.reservations.all()
+        .under(id)
+        .values()
+        .all(it => it.ends_at <= battle.setup.closes_at - 24h)
+  })
+}
+
 pub fn ended_by_artist_or_host(before: State, after: State, tx: Tx) -> Bool {
   after.reservations.all_changes(before.reservations, (key, old_row, new_row) => {
     (some(was), none) = (old_row, new_row) else return true

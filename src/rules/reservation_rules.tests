@@ -162,3 +162,12 @@ test "a reservation ends when its character, or its artist's last one, is remove
     if is_ended { end(edit db, now()) }
   }) == is_ended
 }
+
+test "a new closing date leaves no reservation in the last 24 hours" {
+  expect is_allowed("hana", starting_from: reserved(), db => close_in(edit db, 95h))
+  expect not is_allowed("hana", starting_from: reserved(), db => close_in(edit db, 95h - 1ms))
+  expect is_allowed("hana", starting_from: reserved(), db => {
+    close_in(edit db, 30h)
+    _ = db.reservations.update(("spring", "ann"), it => { it.ends_at = now() + 6h })
+  })
+}
