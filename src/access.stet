@@ -22,6 +22,8 @@ const no_character = "Describe a character first."
 
 const owner_is_reserved = "One of this owner's characters is reserved."
 
+const already_ended = "That reservation has already ended."
+
 const being_drawn =
   "This character is reserved, so it can't be rewritten or removed until that ends."
 
@@ -265,6 +267,22 @@ pub fn check_may_reserve(db: State, user: User, now: Moment, id: Str, saved: Cha
   if db.last_ended.get((battle_id, user.id, owner_id)) is some(ended_at) and now < ended_at + rest {
     fail calls.forbidden("Your last reservation for this owner ended less than 24 hours ago.")
   }
+}
+
+// Returns its key too. An id is never used again, so a stale screen can't end a later reservation.
+pub fn reservation_to_end(
+  db: State,
+  user: User,
+  now: Moment,
+  id: Str,
+) -> ((Text, Text), Reservation) {
+  (key, saved) = db.reservations.find(it => it.id, id) else fail calls.not_found(already_ended)
+  if not saved.stands(now) { fail calls.not_found(already_ended) }
+  if saved.artist_id != user.id and not db.is_host(key.0, user.id) {
+    fail calls.forbidden("Only its artist or the host can end a reservation.")
+  }
+
+  (key, saved)
 }
 
 // ## Drawings

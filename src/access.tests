@@ -11,6 +11,7 @@ import ./hosting
 import ./main { play }
 import ./people { invited }
 import ./scenes { Cast, decide, draw, gather, invent, player, sheet_for, spring_swap }
+import ./reservations { book }
 import ./talk
 import ./teams
 import ./drawings
@@ -218,8 +219,13 @@ fn play_a_battle(name: Str, host: TestClient, owner: TestClient, artist: TestCli
   owner.send(Server.teams.leave(spare_battle))
   host.send(Server.hosting.close_now(spare_battle))
 
-  // These two work only once, so the test needs them to come last.
+  // These work only once, so the test needs them to come last.
   backlog = host.send(Server.desks.host_desk(battle)).artists[0].backlog
   host.send(Server.hosting.announce(spare_battle, Seen.of(hosting.Totals { red: 0, blue: 0 })))
   host.send(Server.decisions.turn_down_all(battle, Seen.of(backlog), "That's spam, says {name}."))
+  third_battle = host.send(Server.hosting.open(spring_swap()))
+  owner.send(Server.teams.join(third_battle, :red))
+  artist.send(Server.teams.join(third_battle, :blue))
+  _ = invent(owner, third_battle, "Fern of {name}")
+  _ = book(owner, invent(artist, third_battle, "Wren of {name}"))
 }

@@ -1,10 +1,13 @@
 import test_tabs
 import server/scenarios { Checkpoint, checkpoint, last_as_reply, wait }
 import ./battles
+import ./hosting
 import ./main { play }
 import ./names { line_breaks }
 import ./people { invited }
-import ./scenes { Cast, decide, draw, gather, invent, player }
+import ./profiles
+import ./reservations { March, book, march }
+import ./scenes { Cast, decide, draw, gather, invent, player, take_out }
 import ./state { bos_sketch, sample }
 import ./talk
 import ./teams
@@ -85,4 +88,36 @@ test "a notice shows each line break in a saved name as one space" {
   db.names.put("bo", "Bo{first}Sign in{second}{second}again")
   _ = db.characters.update("moss", it => { it.sheet.name = "Sir{second}Moss" })
   expect describe(db, bos_sketch()) == "Sir Moss, by Bo Sign in  again"
+}
+
+test "an artist gets one email if the host ends their reservation or removes its character" {
+  play(() => {
+    March { battle, hana, bo, moss, .. } = march()
+    (is_removal, wants_mail) = (each(true, false), each(true, false))
+    bo.send(Server.profiles.set_wants_mail(wants_mail))
+    (id, since) = (book(bo, moss), checkpoint())
+    if is_removal { take_out(hana, moss, "Moss") } else { hana.send(Server.reservations.end(id)) }
+    expect hana.send(Server.reservations.end(id)) fails e and e.kind is :not_found
+    expect mail_counts(since) == [0, if wants_mail { 1 } else { 0 }, 0]
+    if wants_mail {
+      expect last_as_reply(since.outgoing_calls("MAIL Bo@example.com")).body.lines()[..2]
+        == ["Your reservation of Moss has ended.", "https://app.example/battles/{battle}/studio"]
+    }
+  })
+}
+
+test "nobody is emailed when a reservation ends in any other way" {
+  play(() => {
+    March { battle, hana, bo, moss, pike, .. } = march()
+    (id, since) = (book(bo, moss), checkpoint())
+    match each("given up", "no character", "closed", "run out") {
+      "given up" => bo.send(Server.reservations.end(id))
+      "no character" => take_out(hana, pike, "Pike")
+      "closed" => hana.send(Server.hosting.close_now(battle))
+      else => wait(72h)
+    }
+
+    take_out(hana, moss, "Moss")
+    expect mail_counts(since) == [0, 0, 0]
+  })
 }

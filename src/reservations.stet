@@ -6,6 +6,7 @@ import ../share/contest { Team }
 import ../share/reserving { last_day, longest }
 import ./access
 import ./account
+import ./notices
 import ./rows { Character, Drawing, Reservation }
 import ./state { State, database }
 
@@ -76,6 +77,16 @@ export mutation reserve(user: User, edit db: State, edit tx: Tx, character_id: T
 
 // ## What ends a reservation
 
+// Its artist gives it up, or the host ends it.
+export mutation end(user: User, edit db: State, edit tx: Tx, id: Text) {
+  (key, saved) = access.reservation_to_end(db, user, tx.now, id)
+  finish(edit db, tx.now, key)
+  if saved.artist_id != user.id {
+    character = access.character(db, user, saved.character_id)
+    notices.tell_of_loss(edit tx, saved.artist_id, :ended, character)
+  }
+}
+
 pub fn after_logging(edit db: State, now: Moment, drawing: Drawing) {
   key = (drawing.battle_id, drawing.owner_id)
   if db.reservations.get(key)?.artist_id == drawing.artist_id { finish(edit db, now, key) }
@@ -84,7 +95,13 @@ pub fn after_logging(edit db: State, now: Moment, drawing: Drawing) {
 // This may end two: the one on that character, and the one that its owner holds.
 pub fn after_removal(edit db: State, edit tx: Tx, character_id: Str, character: Character) {
   Character { battle_id, owner_id, .. } = character
-  if db.reservations.get((battle_id, owner_id))?.character_id == character_id {
+  if db.reservations.get((battle_id, owner_id)) is some(saved)
+      and saved.character_id == character_id {
+    // While it stands, only the host can have removed the character.
+    if saved.stands(tx.now) {
+      notices.tell_of_loss(edit tx, saved.artist_id, :removed, character)
+    }
+
     finish(edit db, tx.now, (battle_id, owner_id))
   }
 

@@ -2,7 +2,7 @@ import calls { Edit }
 import server/scenarios { TestClient, checkpoint, kill, move_clock, start, wait }
 import ../share/contest { Setup }
 import ../share/sheet { Sheet }
-import ./account { joined }
+import ./account { joined, signed_in }
 import ./battles
 import ./characters
 import ./gallery
@@ -256,5 +256,31 @@ test "if a new date ends a reservation at once, its artist still waits a full 24
     expect refusal(bo, moss) == too_soon
     wait(1m)
     _ = book(bo, moss)
+  })
+}
+
+test "only its artist or the host ends a reservation, and the artist can then log but not reserve" {
+  play(() => {
+    March { battle, hana, ann, di, bo, cy, moss, fern, dusk, .. } = march()
+    ending = Server.reservations.end(book(bo, moss))
+    _ = book(cy, dusk)
+    for other in [ann, di, cy, signed_in("admin")] {
+      expect other.send(ending) fails e
+        and e.message == "Only its artist or the host can end a reservation."
+    }
+
+    (if each(true, false) { hana } else { copy bo }).send(ending)
+    expect holds(ann, battle) == ["Cy has Dusk"]
+    wait(24h - 1m)
+    for character in [moss, fern] {
+      expect refusal(bo, character) == too_soon
+      _ = draw(bo, character, :sketch)
+    }
+
+    // A screen that still shows the old reservation can't end the new one.
+    wait(1m)
+    _ = book(bo, moss)
+    expect bo.send(ending) fails e and e.message == "That reservation has already ended."
+    expect holds(ann, battle) == ["Cy has Dusk", "Bo has Moss"]
   })
 }

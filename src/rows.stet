@@ -109,10 +109,15 @@ pub fn Reservation.stands(self, now: Moment) -> Bool {
 }
 
 // `artist` goes by the battle's id and the artist's.
-pub data ReservationIndexes { artist: store.Index<(Text, Text)>, ends: store.Due }
+pub data ReservationIndexes {
+  id: store.Index<Text>,
+  artist: store.Index<(Text, Text)>,
+  ends: store.Due,
+}
 
 pub ReservationIndexes is store.Indexes<(Text, Text), Reservation> {
   fn add_keys(edit self, key: (Text, Text), reservation: Reservation) {
+    @id.add_unique(reservation.id)
     @artist.add_unique((key.0, reservation.artist_id))
     @ends.add(reservation.ends_at)
   }

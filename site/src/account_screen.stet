@@ -107,6 +107,8 @@ view MailSwitch(is_on: Bool) {
       />
       "Email me about drawings"
     </label>
-    <p class="muted">"You'll hear when your character is drawn, and of disputes and rulings."</p>
+    <p class="muted">
+      "You'll hear when your character is drawn, of disputes and rulings, and if the host ends your reservation."
+    </p>
   </div>
 }
