@@ -5,7 +5,7 @@ import random
 import server/backend { fake_user }
 import server/saved_state { Tx }
 import ../share/artwork { Decision, Kind, Status }
-import ../share/contest { Team }
+import ../share/contest { Setup, Team }
 import ../share/sheet { Sheet }
 import ./battles
 import ./characters
@@ -13,6 +13,7 @@ import ./decisions { Backlog, Standing }
 import ./drawings
 import ./gallery
 import ./hosting { Totals }
+import ./reservations
 import ./rows { Battle }
 import ./scenes { sheet_for, spring_swap }
 import ./scoreboard
@@ -21,7 +22,7 @@ import ./teams
 import ./desks
 
 // ## The model
-// Characters and drawings go by their places in its lists.
+// Characters, drawings and reservations go by their places in its lists.
 
 type Move =
   | join(Team)
@@ -32,8 +33,10 @@ type Move =
   | draw(character: Int, kind: Kind, link: Int)
   | decide(drawing: Int, decision: Decision, has_reason: Bool)
   | turn_down_all(artist: Text, has_reason: Bool)
+  | reserve(character: Int)
+  | end(reservation: Int)
   | close
-  | reopen
+  | close_at(Moment)
   | announce
 
 data ModelCharacter { id: Text, owner: Text, sheet: Sheet, is_in_play: Bool = true }
@@ -48,15 +51,22 @@ data ModelDrawing {
   status: Status = :pending,
 }
 
+// It stays in the list once it has ended.
+data ModelReservation { id: Text, character: Int, owner: Text, artist: Text, ends_at: Moment }
+
 data Model {
   id: Text,
   host: Text,
+  now: Moment,
+  closes_at: Moment,
   teams: Map<Text, Team> = Map(),
   characters: List<ModelCharacter> = [],
   drawings: List<ModelDrawing> = [],
-  is_open: Bool = true,
+  reservations: List<ModelReservation> = [],
   is_decided: Bool = false,
 }
+
+fn Model.is_open(self) -> Bool { @now < @closes_at }
 
 fn Model.owner_of(self, drawing: ModelDrawing) -> Text { @characters[drawing.character].owner }
 
@@ -70,7 +80,7 @@ fn Model.has_drawing(self, who: Str) -> Bool {
 
 fn Model.may_choose_team(self, who: Str) -> Bool {
   has_character = @in_play(who) > 0 or @drawings.any(it => @owner_of(it) == who)
-  @is_open and who != @host and not has_character and not @has_drawing(who)
+  @is_open() and who != @host and not has_character and not @has_drawing(who)
 }
 
 fn Model.may_decide(self, who: Str, drawing: ModelDrawing, decision: Decision) -> Bool {
@@ -90,39 +100,80 @@ fn Model.backlog(self, artist: Str) -> List<ModelDrawing> {
   @drawings.filter(it => it.artist == artist and it.status is :pending | :disputed)
 }
 
+fn Model.standing(self) -> List<ModelReservation> { @reservations.filter(it => @now < it.ends_at) }
+
+fn Model.is_reserved(self, character: Int) -> Bool {
+  @standing().any(it => it.character == character)
+}
+
+fn Model.may_draw(self, who: Str, character: Int) -> Bool {
+  owner = @characters[character].owner
+  is_gift = @teams.get(who) == @teams.get(owner)
+  @is_open()
+    and @in_play(who) > 0
+    and @characters[character].is_in_play
+    and owner != who
+    and (is_gift or not @standing().any(it => it.owner == owner and it.artist != who))
+}
+
+fn Model.may_reserve(self, who: Str, character: Int) -> Bool {
+  owner = @characters[character].owner
+  @may_draw(who, character)
+    and @teams.get(who) != @teams.get(owner)
+    and not @standing().any(it => it.owner == owner or it.artist == who)
+    and not @reservations.any(
+      it => it.owner == owner and it.artist == who and @now - it.ends_at < 24h
+    )
+    and @closes_at - @now > 24h
+}
+
 fn Model.allows(self, who: Str, move: Move) -> Bool {
-  is_playing = @is_open and @teams.has(who)
+  is_playing = @is_open() and @teams.has(who)
   match move {
     :join(team) => @teams.get(who) == team or @may_choose_team(who)
     :leave => @may_choose_team(who)
     :invent => is_playing and @in_play(who) < 5
-    :rewrite(at, _) => @is_open and @characters[at].is_in_play and who == @characters[at].owner
+    :rewrite(at, _) => @is_open()
+      and @characters[at].is_in_play
+      and who == @characters[at].owner
+      and not @is_reserved(at)
     :remove(at) => {
-      must_stay = @is_open and @has_drawing(who) and @in_play(who) == 1
+      must_stay = @is_open() and @has_drawing(who) and @in_play(who) == 1
       @characters[at].is_in_play
-        and (who == @host or (who == @characters[at].owner and not must_stay))
+        and (who == @host
+          or (who == @characters[at].owner and not must_stay and not @is_reserved(at)))
     }
     :draw(at, _, link) => {
       is_repeat = @drawings.any(it => {
         it.character == at and it.artist == who and it.link == link and it.status != :withdrawn
       })
 
-      is_playing
-        and @in_play(who) > 0
-        and @characters[at].is_in_play
-        and @characters[at].owner != who
-        and not is_repeat
+      is_playing and @may_draw(who, at) and not is_repeat
     }
     :decide(at, decision, has_reason) => @may_decide(who, @drawings[at], decision)
       and (has_reason or decision is :acknowledge | :withdraw)
     :turn_down_all(artist, has_reason) =>
       who == @host and has_reason and not @backlog(artist).is_empty()
-    :close | :reopen => who == @host and not @is_decided
+    :reserve(at) => @may_reserve(who, at)
+    :end(at) =>
+      @now < @reservations[at].ends_at and (who == @host or who == @reservations[at].artist)
+    :close | :close_at(_) => who == @host and not @is_decided
     :announce => who == @host
       and not @is_decided
-      and not @is_open
+      and not @is_open()
       and not @drawings.any(it => it.status is :pending | :disputed)
   }
+}
+
+fn Model.cut_short(edit self, is_meant: fn(ModelReservation) -> Bool) {
+  for edit it in @reservations {
+    if is_meant(it) { it.ends_at = min(it.ends_at, @now) }
+  }
+}
+
+fn Model.close_at(edit self, date: Moment) {
+  @closes_at = date
+  for edit it in @reservations { it.ends_at = min(it.ends_at, max(@now, date - 24h)) }
 }
 
 fn Model.apply(edit self, who: Str, move: Move, new_id: Str) {
@@ -131,10 +182,16 @@ fn Model.apply(edit self, who: Str, move: Move, new_id: Str) {
     :leave => _ = @teams.swap_remove(who)
     :invent => @characters.push(ModelCharacter { id: new_id, owner: who, sheet: sheet_for("Moss") })
     :rewrite(at, sheet) => @characters[at].sheet = sheet
-    :remove(at) => @characters[at].is_in_play = false
+    :remove(at) => {
+      @characters[at].is_in_play = false
+      left_with_none = @teams.keys().filter(id => @in_play(id) == 0)
+      @cut_short(it => it.character == at or left_with_none.has(it.artist))
+    }
     :draw(character, kind, link) => {
       sheet = @characters[character].sheet
       @drawings.push(ModelDrawing { id: new_id, character, artist: who, link, kind, sheet })
+      owner = copy @characters[character].owner
+      @cut_short(it => it.artist == who and it.owner == owner)
     }
     :decide(at, :acknowledge, _) => @drawings[at].status = :acknowledged
     :decide(at, :dispute, _) => @drawings[at].status = :disputed
@@ -147,8 +204,13 @@ fn Model.apply(edit self, who: Str, move: Move, new_id: Str) {
     :turn_down_all(artist, _) => for edit it in @drawings {
       if it.artist == artist and it.status is :pending | :disputed { it.status = :turned_down }
     }
-    :close => @is_open = false
-    :reopen => @is_open = true
+    :reserve(character) => {
+      (owner, ends_at) = (@characters[character].owner, min(@now + 72h, @closes_at - 24h))
+      @reservations.push(ModelReservation { id: new_id, character, owner, artist: who, ends_at })
+    }
+    :end(at) => @reservations[at].ends_at = @now
+    :close => @close_at(min(@now, @closes_at))
+    :close_at(date) => @close_at(date)
     :announce => @is_decided = true
   }
 }
@@ -191,7 +253,7 @@ fn Model.old_sheet(self, who: Str, drawing: ModelDrawing) -> Sheet? {
 
 // ## The real exports
 
-// Returns the id of the character or the drawing that was added, if any.
+// Returns the id of the character, the drawing or the reservation that was added, if any.
 fn send(edit db: State, edit tx: Tx, model: Model, who: Str, move: Move) -> Text {
   (user, now, battle) = (fake_user(who), tx.now, model.id)
   match move {
@@ -229,10 +291,15 @@ fn send(edit db: State, edit tx: Tx, model: Model, who: Str, move: Move) -> Text
         if has_reason { "Because." } else { " " },
       )
     }
+    :reserve(at) => return reservations.reserve(user, edit db, edit tx, model.characters[at].id)
+    :end(at) => reservations.end(user, edit db, edit tx, model.reservations[at].id)
     :close => hosting.close_now(user, edit db, now, battle)
-    :reopen => {
-      change = calls.Edit.of(battles.one(user, db, now, battle).setup, spring_swap())
-      _ = hosting.update(user, edit db, now, battle, change)
+    :close_at(closes_at) => {
+      setup = battles.one(user, db, now, battle).setup
+      _ = hosting.update(user, edit db, now, battle, calls.Edit.of(setup, Setup {
+        ..setup,
+        closes_at,
+      }))
     }
     :announce => {
       totals = Totals { red: model.total(:red), blue: model.total(:blue) }
@@ -263,6 +330,14 @@ fn compare(db: State, now: Moment, model: Model, who: Str) {
   expect board.waiting.map(it => it.owner.id).sorted() == players.filter(id => model.is_waiting(id))
 }
 
+fn compare_reservations(db: State, now: Moment, model: Model, who: Str) {
+  holds = reservations.standing(fake_user(who), db, now, model.id)
+  expect holds.map(it => (it.id, it.character_id, it.artist_id, it.ends_at, it.is_yours))
+    == model.standing().sorted_by(it => (it.ends_at, it.owner[..])).map(it => {
+      (it.id, model.characters[it.character].id, it.artist, it.ends_at, it.artist == who)
+    })
+}
+
 // ## Random games
 
 const people: [Str] = ["ann", "bo", "cy", "hana", "ivo"]
@@ -285,9 +360,9 @@ fn random_sheet(edit rng: random.Rng) -> Sheet {
 
 fn random_move(edit rng: random.Rng, model: Model) -> Move {
   (character_count, drawing_count) = (model.characters.size, model.drawings.size)
-  match rng.below(48) {
+  match rng.below(64) {
     0 => :close
-    1..=3 => :reopen
+    1..=3 => :close_at(model.now + pick(edit rng, [12h, 24h, 36h, 84h, 240h, 720h]))
     4 if drawing_count > 5 => :announce
     5..=6 => :leave
     7..=10 => :invent
@@ -298,6 +373,9 @@ fn random_move(edit rng: random.Rng, model: Model) -> Move {
       :decide(rng.below(drawing_count), pick(edit rng, Decision.all), rng.below(4) > 0)
     37..=42 if character_count > 0 => :rewrite(rng.below(character_count), random_sheet(edit rng))
     43..=44 => :turn_down_all(pick(edit rng, people), rng.below(4) > 0)
+    45..=57 if character_count > 0 => :reserve(rng.below(character_count))
+    58..=60 if not model.reservations.is_empty() =>
+      :end(max(0, model.reservations.size - 1 - rng.below(3)))
     else => :join(pick(edit rng, Team.all))
   }
 }
@@ -311,18 +389,27 @@ fn play_move(edit db: State, edit tx: Tx, edit model: Model, who: Str, move: Mov
 
   expect model.allows(who, move)
   model.apply(who, move, new_id)
+  compare_reservations(db, tx.now, model, who)
 }
 
 // Each battle's host may play in the other.
 test "two battles allow, refuse and score just as the model does" (seed: Int) {
   set_time_limit(2m)
-  var rng = random.new(seed), db = State {}, tx = saved_state.fake_tx("", closing_time() - 1h)
-  var models = [Model { id: "spring", host: "hana" }, Model { id: "spring-2", host: "ivo" }]
+  var rng = random.new(seed), db = State {}, tx = saved_state.fake_tx("", closing_time() - 240h)
+  spring = Model { id: "spring", host: "hana", now: tx.now, closes_at: closing_time() }
+  var models = [spring, Model { ..spring, id: "spring-2", host: "ivo" }]
   for model in models {
     db.battles.put(model.id, Battle { host_id: model.host, setup: spring_swap() })
   }
 
-  for turn in 0..1_000 {
+  for turn in 0..1_400 {
+    // Time goes in round steps, so that it often falls just on a limit. No job runs here, so the
+    // rows of reservations that have run out are left lying.
+    if turn % 40 == 39 {
+      tx = saved_state.fake_tx("", tx.now + 12h)
+      for edit it in models { it.now = tx.now }
+    }
+
     edit model = models[rng.below(2)]
     (who, move) = (pick(edit rng, people), random_move(edit rng, model))
     play_move(edit db, edit tx, edit model, who, move)
@@ -347,4 +434,52 @@ test "two battles allow, refuse and score just as the model does" (seed: Int) {
       compare(db, tx.now, model, who)
     }
   }
+}
+
+// Returns who makes it too.
+fn reserving_move(edit rng: random.Rng, model: Model) -> (Text, Move) {
+  who = pick(edit rng, people)
+  in_play = List
+    .filled_by(model.characters.size, at => Int(at))
+    .filter(at => model.characters[at].is_in_play)
+  if model.closes_at < model.now + 24h { return ("hana", :close_at(model.now + 240h)) }
+  if who != "hana" and model.in_play(who) == 0 and rng.below(2) == 0 { return (who, :invent) }
+  if in_play.is_empty() { return (who, :invent) }
+
+  (at, count) = (pick(edit rng, in_play), model.reservations.size)
+  owner = pick(edit rng, people.filter(it => it == model.characters[at].owner or it == "hana"))
+  match rng.below(40) {
+    0 => ("hana", :close)
+    1..=2 => ("hana", :close_at(model.now + pick(edit rng, [24h, 36h, 84h, 240h])))
+    3 => (who, :invent)
+    4..=6 => (owner, :remove(at))
+    7..=9 => (owner, :rewrite(at, random_sheet(edit rng)))
+    10..=14 => (who, :draw(at, :sketch, rng.below(9)))
+    15..=18 if count > 0 => (who, :end(max(0, count - 1 - rng.below(3))))
+    else => (who, :reserve(at))
+  }
+}
+
+// The games above make few reservations, so in these everyone has joined and keeps reserving.
+test "a battle with many reservations goes just as the model does" (seed: Int) {
+  set_time_limit(2m)
+  var rng = random.new(seed), db = State {}, tx = saved_state.fake_tx("", closing_time() - 240h)
+  var model = Model { id: "spring", host: "hana", now: tx.now, closes_at: closing_time() }
+  db.battles.put(model.id, Battle { host_id: model.host, setup: spring_swap() })
+  for (who, team) in [("ann", Team.red), ("bo", :blue), ("cy", :blue), ("ivo", :red)] {
+    for move in [Move.join(team), :invent] { play_move(edit db, edit tx, edit model, who, move) }
+  }
+
+  for turn in 0..1_000 {
+    if turn % 10 == 9 {
+      tx = saved_state.fake_tx("", tx.now + 12h)
+      model.now = tx.now
+    }
+
+    (who, move) = reserving_move(edit rng, model)
+    play_move(edit db, edit tx, edit model, who, move)
+  }
+
+  compare(db, tx.now, model, "ann")
+  expect model.reservations.size >= 20
 }

@@ -11,6 +11,7 @@ import ./gallery
 import ./hosting { Totals }
 import ./main { play }
 import ./people { invited }
+import ./reservations { March, book, holds, march }
 import ./scenes { Cast, artist, decide, draw, gather, invent, sheet_for, spring_swap }
 import ./talk
 import ./teams
@@ -183,5 +184,43 @@ test "neither a ruling nor a later date slips in under the announcement of the r
     summary = ann.send(Server.battles.one(battle))
     expect won == [true, false, false] or won == [false, true, true]
     expect (won[0], summary.phase, summary.blue.points) is (true, :decided, 10) | (false, :open, 0)
+  })
+}
+
+test "of reservations that are made at once, an owner gets just one, and so does an artist" {
+  play(() => {
+    March { battle, ann, bo, cy, moss, fern, dusk, .. } = march()
+    won = successes(race([
+      bo.new_call(Server.reservations.reserve(moss)),
+      cy.new_call(Server.reservations.reserve(fern)),
+      bo.new_call(Server.reservations.reserve(dusk)),
+    ]))
+
+    expect won == [true, false, false] or won == [false, true, true]
+    expect holds(ann, battle).sorted().join(", ")
+      == if won[0] { "Bo has Moss" } else { "Bo has Dusk, Cy has Fern" }
+  })
+}
+
+test "a character is reserved as its owner removes it and another artist logs a drawing" {
+  play(() => {
+    March { battle, ann, bo, cy, moss, fern, .. } = march()
+    won = successes(race([
+      bo.new_call(Server.reservations.reserve(moss)),
+      ann.new_call(removing(moss, "Moss")),
+      cy.new_call(logging(fern)),
+    ]))
+
+    expect (won[0], won[1], won[2]) is (true, false, _) | (false, true, true)
+    expect holds(ann, battle).size == if won[0] { 1 } else { 0 }
+  })
+}
+
+test "when the artist and the host end a reservation at once, just one of them succeeds" {
+  play(() => {
+    March { battle, hana, bo, moss, .. } = march()
+    ending = Server.reservations.end(book(bo, moss))
+    won = successes(race([bo.new_call(ending), hana.new_call(ending)]))
+    expect won[0] != won[1] and holds(bo, battle).is_empty()
   })
 }
