@@ -12,6 +12,15 @@ pub table Team.rival(self) -> Team {
 // decided once the host has announced the result.
 pub type Phase = open | closed | decided
 
+// From 72 hours down to one, the time that's left is given in whole hours. This is none otherwise.
+pub fn hours_left(until: Moment, now: Moment) -> Int? {
+  claim (result is not none) == (1h <= until - now <= 72h)
+  claim if result is some(hours) { 1h * hours <= until - now < 1h * (hours + 1) }
+
+  left = until - now
+  if 1h <= left <= 72h { left / 1h } else { none }
+}
+
 // A form shows the message that follows each `where`.
 pub type Title = Text
   where not it.is_blank() and it.char_count() <= 80, "Enter a title of up to 80 characters."

@@ -1,6 +1,6 @@
 // The battles, as everyone sees them.
 import server/backend { Now, User }
-import ../share/contest { Phase, Setup, Team }
+import ../share/contest { Phase, Setup, Team, hours_left }
 import ./access
 import ./account
 import ./ledger { Ledger }
@@ -25,6 +25,7 @@ pub data Summary {
   setup: Setup,
   host: Text,
   phase: Phase,
+  hours_left: Int?,
   red: Side,
   blue: Side,
   you: You,
@@ -62,6 +63,7 @@ fn summarize(db: State, user: User, now: Moment, id: Str, battle: Battle) -> Sum
     setup: battle.setup,
     host: account.name_of(db, battle.host_id),
     phase: battle.phase(now),
+    hours_left: hours_left(battle.setup.closes_at, now),
     red: Side { players: teams.count(team => team == :red), points: ledger.team_points(:red) },
     blue: Side { players: teams.count(team => team == :blue), points: ledger.team_points(:blue) },
     you: your_part(db, user, now, id, ledger),

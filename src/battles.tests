@@ -1,9 +1,9 @@
 import test_tabs { css }
-import server/scenarios
+import server/scenarios { becomes_true, move_clock, wait }
 import ./account { signed_in }
 import ./hosting
 import ./main { play }
-import ./scenes { spring_swap }
+import ./scenes { moment, spring_swap }
 
 test "the lobby lists the newest battles first, a page at a time" with scenarios, test_tabs {
   play(() => {
@@ -28,5 +28,38 @@ test "a click on a battle's score opens it" with scenarios, test_tabs {
     tab.pointer_down()
     tab.pointer_up()
     expect tab.address() == "/battles/{battle}"
+  })
+}
+
+test "from 72 hours down to one, the time left is in whole hours" with scenarios, test_tabs {
+  play(() => {
+    admin = signed_in("admin")
+    closes_at = moment("2027-03-04T09:30:00Z")
+    battle = admin.send(Server.hosting.open(Setup { ..spring_swap(), closes_at }))
+    steps = [
+      (0h, "in 3 days"),
+      (1h, "in 71 hours"),
+      (24h, "in 47 hours"),
+      (46h, "in 1 hour"),
+      (1h, "in 29 minutes"),
+    ]
+    for (time, words) in steps {
+      // A tab that's open while a scene's clock jumps floods the simulated server.
+      wait(time)
+      tab = admin.open_tab("/battles/{battle}")
+      expect tab.texts(css(".deadline strong")) == [words]
+      tab.close()
+    }
+  })
+}
+
+test "an open page counts down by the server's clock" with scenarios, test_tabs {
+  play(() => {
+    admin = signed_in("admin")
+    _ = admin.send(Server.hosting.open(spring_swap()))
+    tab = admin.open_tab("/")
+    expect tab.texts(css(".deadline strong")) == ["in 47 hours"]
+    move_clock(1h)
+    expect becomes_true(5s, () => tab.texts(css(".deadline strong")) == ["in 46 hours"])
   })
 }

@@ -14,7 +14,9 @@ pub view Deadline(battle: Summary) {
     match battle.phase {
       :open => {
         <span class="badge success">"Open"</span> <span>
-          "Closes " <strong><RelativeTime at={battle.setup.closes_at}/></strong> ", on {@date}"
+          "Closes "
+          <strong><TimeLeft until={battle.setup.closes_at} hours={battle.hours_left}/></strong>
+          ", on {@date}"
         </span>
       }
       :closed => {
@@ -26,6 +28,15 @@ pub view Deadline(battle: Summary) {
     }
     <span>"Hosted by {battle.host}"</span>
   </p>
+}
+
+// The server counts the hours, since its clock is the one that decides.
+pub view TimeLeft(until: Moment, hours: Int?) {
+  if hours is some(count) {
+    "in {count.with_noun("hour", "hours")}"
+  } else {
+    <RelativeTime at={until}/>
+  }
 }
 
 pub view SetupFields(edit setup: Draft<Setup>) {
