@@ -2,7 +2,7 @@
 import server/backend { Now, Tx, User }
 import server/jobs
 import server/saved_state
-import ../share/contest { Team }
+import ../share/contest { Team, hours_left }
 import ../share/reserving { last_day, longest }
 import ./access
 import ./account
@@ -22,10 +22,11 @@ pub data Hold {
   artist: Text,
   artist_team: Team,
   ends_at: Moment,
+  hours_left: Int?,
   is_yours: Bool,
 }
 
-fn Hold.new(db: State, user: User, key: (Text, Text), saved: Reservation) -> Hold {
+fn Hold.new(db: State, user: User, now: Moment, key: (Text, Text), saved: Reservation) -> Hold {
   (battle_id, owner_id) = key
   Reservation { id, character_id, artist_id, ends_at, .. } = saved
   character = db.characters.get(character_id) else panic("a reserved character is in play")
@@ -40,6 +41,7 @@ fn Hold.new(db: State, user: User, key: (Text, Text), saved: Reservation) -> Hol
     artist: account.name_of(db, artist_id),
     artist_team: db.team_of(battle_id, artist_id) else panic("its artist has a character"),
     ends_at,
+    hours_left: hours_left(ends_at, now),
     is_yours: artist_id == user.id,
   }
 }
@@ -48,7 +50,7 @@ fn Hold.new(db: State, user: User, key: (Text, Text), saved: Reservation) -> Hol
 // the time. So it's kept apart from the queries that work out the scores.
 export query standing(user: User, db: State, now: Now, battle_id: Text) -> List<Hold> {
   access.standing_reservations(db, user, now, battle_id)
-    .map(((key, saved)) => Hold(db, user, key, saved))
+    .map(((key, saved)) => Hold(db, user, now, key, saved))
     .sorted_by(it => it.ends_at)
 }
 

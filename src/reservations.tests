@@ -1,5 +1,6 @@
 import calls { Edit }
-import server/scenarios { TestClient, checkpoint, kill, move_clock, start, wait }
+import test_tabs { css }
+import server/scenarios { TestClient, becomes_true, checkpoint, kill, move_clock, start, wait }
 import ../share/contest { Setup }
 import ../share/sheet { Sheet }
 import ./account { joined, signed_in }
@@ -282,5 +283,80 @@ test "only its artist or the host ends a reservation, and the artist can then lo
     _ = book(bo, moss)
     expect bo.send(ending) fails e and e.message == "That reservation has already ended."
     expect holds(ann, battle) == ["Cy has Dusk", "Bo has Moss"]
+  })
+}
+
+// ## Through the page
+// A tab that's open while a scene's clock jumps floods the simulated server, so none is.
+
+const bo_has_moss = "Bo has reserved Moss until Mar 4, 2027, 9:00 AM. That ends in 71 hours."
+
+test "an opponent reserves a character, and all its owner's screens say who has it" with test_tabs {
+  set_time_limit(2m)
+  play(() => {
+    March { battle, hana, ann, di, bo, cy, moss, fern, .. } = march()
+    tab = bo.open_tab("/battles/{battle}/characters/{moss}")
+    tab.click("I'm drawing this")
+    wait(5s)
+    expect tab.texts(css("#reserved p"))
+      == [bo_has_moss, "Logging any of Ann's characters ends it."]
+    expect tab.is_visible("Log it") and not tab.is_visible("I'm drawing this")
+
+    for (person, has_form) in [(ann, false), (cy, false), (hana, false), (di, true)] {
+      for character in [moss, fern] {
+        other = person.open_tab("/battles/{battle}/characters/{character}")
+        expect other.texts(css("#reserved p"))[0] == bo_has_moss
+        expect other.is_visible("Log it") == has_form and not other.is_visible("I'm drawing this")
+        other.close()
+      }
+    }
+  })
+}
+
+test "only an opponent who could log is offered a reservation, and is told why it's refused"
+    with test_tabs {
+  play(() => {
+    March { battle, hana, ann, di, bo, moss, dusk, .. } = march()
+    for person in [hana, ann, di, player("Ed", battle, :blue), joined("Flo")] {
+      expect not person.open_tab("/battles/{battle}/characters/{dusk}")
+        .is_visible("I'm drawing this")
+    }
+
+    _ = book(bo, moss)
+    tab = bo.open_tab("/battles/{battle}/characters/{dusk}")
+    tab.click("I'm drawing this")
+    expect tab.has_text(css("#reserve"), "You already have a reservation in this battle.")
+  })
+}
+
+test "the form comes back to an open screen when the reservation runs out" with test_tabs {
+  play(() => {
+    March { battle, bo, cy, moss, .. } = march()
+    _ = book(bo, moss)
+    wait(72h - 20s)
+    tab = cy.open_tab("/battles/{battle}/characters/{moss}")
+    expect not tab.is_visible("Log it")
+    expect becomes_true(30s, () => tab.is_visible("Log it") and tab.is_visible("I'm drawing this"))
+  })
+}
+
+test "an owner is told why a character can't change, and keeps what they had typed" with test_tabs {
+  play(() => {
+    March { battle, ann, bo, moss, fern, .. } = march()
+    editor = ann.open_tab("/battles/{battle}/characters/{moss}/edit")
+    editor.type("Looks", "Red.")
+    id = book(bo, moss)
+    editor.click("Save")
+    expect editor.has_text(css("form"), "This character is reserved")
+
+    tab = ann.open_tab("/battles/{battle}/characters/{moss}")
+    expect tab.has_text(css("#reserved"), "you can't edit or remove Moss until then")
+    expect not tab.is_visible("Edit") and not tab.is_visible("Remove")
+    tab.visit("/battles/{battle}/characters/{fern}")
+    expect tab.is_visible("Edit") and tab.is_visible("Remove")
+
+    bo.send(Server.reservations.end(id))
+    editor.click("Save")
+    expect bo.send(Server.characters.one(battle, moss)).sheet.looks == "Red."
   })
 }

@@ -6,12 +6,14 @@ import widgets/dialog
 import ../../src/battles
 import ../../src/characters { Reference }
 import ../../src/gallery
+import ../../src/reservations
 import ./battle_layout { BattleLayout }
 import ./battle_parts { WhoLink }
 import ./character_parts { Description, PaintDabs }
 import ./drawing_parts { PiecePanel }
 import ./layout { Empty }
 import ./log_form { LogForm }
+import ./reservation_parts { ReserveForm, ReservedNotice }
 
 view CharacterScreen(
   battle_id: Text,
@@ -21,6 +23,7 @@ view CharacterScreen(
   live battle = await Server.battles.one(battle_id)
   live character = await Server.characters.one(battle_id, id)
   live drawings = await Server.gallery.of_character(id, page: @page)
+  live holds = await Server.reservations.standing(battle_id)
   live card = @character.card
 
   <title>{@card.name}</title>
@@ -41,6 +44,11 @@ view CharacterScreen(
       <Description sheet={@character.sheet}/>
     </article>
     <aside class="panels">
+      if @holds.first_where(it => it.owner_id == @card.owner_id) is some(hold) {
+        <ReservedNotice hold={hold} card={@card}/>
+      } else if @character.may_draw and @card.relation == :opponent {
+        <ReserveForm card={@card}/>
+      }
       if @character.may_draw {
         <LogForm card={@card}/>
       } else if @character.must_add_one_to_draw {
