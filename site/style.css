@@ -90,6 +90,7 @@ a.who:not(:hover) { text-decoration: none }
 .character > * { margin-block: 0 }
 .character h3 { font-size: 1.3rem }
 .character > p { flex: 1; margin-bottom: .4rem; color: var(--muted-foreground) }
+.reserved { align-self: start }
 .price { padding: .1rem .5rem; border-radius: 4px; background: var(--muted); font-size: .8rem; font-weight: 700; rotate: -2deg; pointer-events: none }
 .price.top { color: #2b2000; background: #ffd84d }
 .reference { --pad: clamp(1rem, 3vw, 1.75rem); --dab: clamp(4rem, 14vw, 6.5rem); gap: 1rem }
@@ -130,6 +131,7 @@ a.who:not(:hover) { text-decoration: none }
 .waiting h3 { margin: 0; color: var(--team-text); font-size: 1.2rem }
 .waiting ul { margin: 0; padding: 0; list-style: none }
 .waiting li { --gap: .35rem; display: grid; gap: .25rem; margin-top: .8rem; overflow-wrap: anywhere }
+.held { margin: 0; font-size: .85rem }
 .name-tag { --dab: .9rem; display: flex; align-items: center; gap: .4rem; padding: .2rem .7rem; border: 1px solid var(--border); border-radius: 1rem; color: inherit; background: var(--card); text-decoration: none }
 .name-tag:hover { border-color: var(--foreground) }
 :is(.ranking, .backlogs) :is(th, td).wrap { min-width: 0; overflow-wrap: anywhere }

@@ -1,5 +1,5 @@
 import calls { Edit }
-import test_tabs { css }
+import test_tabs { BrowserTab, css }
 import server/scenarios { TestClient, becomes_true, checkpoint, kill, move_clock, start, wait }
 import ../share/contest { Setup }
 import ../share/sheet { Sheet }
@@ -12,6 +12,7 @@ import ./main { play }
 import ./scenes {
   Cast, decide, draw, gather, invent, moment, player, sheet_for, spring_swap, take_out,
 }
+import ./people { invited }
 import ./teams
 
 with scenarios
@@ -358,5 +359,59 @@ test "an owner is told why a character can't change, and keeps what they had typ
     bo.send(Server.reservations.end(id))
     editor.click("Save")
     expect bo.send(Server.characters.one(battle, moss)).sheet.looks == "Red."
+  })
+}
+
+fn waiting_foxes(tab: BrowserTab) -> List<Text> { tab.texts(css(".waiting.team-red li strong")) }
+
+test "a reserved owner is still waiting, but is marked and listed after the free ones"
+    with test_tabs {
+  set_time_limit(2m)
+  play(() => {
+    March { battle, hana, ann, di, bo, cy, moss, dusk, .. } = march()
+    tab = cy.open_tab("/battles/{battle}")
+    expect waiting_foxes(tab) == ["Ann", "Di"] and tab.has_text(css(".how"), "for up to 72 hours")
+    _ = book(bo, moss)
+    wait(5s)
+    for each_tab in [ann.open_tab("/battles/{battle}"), hana.open_tab("/battles/{battle}"), tab] {
+      expect waiting_foxes(each_tab) == ["Di", "Ann"]
+        and each_tab.texts(css(".held")) == [bo_has_moss]
+    }
+
+    // Dusk comes first even once she pays less.
+    decide(di, battle, draw(cy, dusk, :sketch), :acknowledge)
+    ann_id = ann.send(Server.characters.one(battle, moss)).card.owner_id
+    marks = css(".character :is(h3, .reserved)")
+    tab.visit("/battles/{battle}/characters")
+    expect tab.texts(marks) == ["Dusk", "Moss", "Reserved", "Fern", "Reserved"]
+    for screen in ["studio", "illustrators/{ann_id}"] {
+      expect ann.open_tab("/battles/{battle}/{screen}").texts(marks)
+        == ["Moss", "Reserved", "Fern", "Reserved"]
+    }
+  })
+}
+
+test "ten Herons who each reserve the first Fox who is waiting earn all 100 points" with test_tabs {
+  set_time_limit(5m)
+  play(() => {
+    (hana, _) = invited("Hana", :host)
+    battle = hana.send(Server.hosting.open(Setup { ..spring_swap(), closes_at: end_of_march() }))
+    for i in 0..10 { _ = scenes.artist("Fox{i}", battle, :red) }
+    herons = List.filled_by(10, i => scenes.artist("Heron{i}", battle, :blue))
+    for heron in herons {
+      tab = heron.open_tab("/battles/{battle}")
+      tab.click(css(".waiting.team-red li:first-child .name-tag"))
+      tab.click("I'm drawing this")
+      tab.close()
+    }
+
+    for heron in herons {
+      [own] = heron.send(Server.reservations.standing(battle)).filter(it => it.is_yours)
+        else panic("they have one")
+      decide(hana, battle, draw(heron, own.character_id, :finished), :acknowledge)
+    }
+
+    tab = hana.open_tab("/battles/{battle}")
+    expect tab.texts(css(".score")) == ["0", "100"] and waiting_foxes(tab).is_empty()
   })
 }

@@ -2,22 +2,29 @@
 import ../../share/points { value_of }
 import ../../share/sheet { Palette, Sheet, rgb }
 import ../../src/characters { Card }
+import ../../src/reservations { Hold }
 import ./battle_parts { Who }
+import ./reservation_parts { by_owner }
 
 // The cards have prices while their battle is open.
-pub view CharacterCards(cards: [Card], is_open: Bool) {
+pub view CharacterCards(cards: [Card], holds: [Hold], is_open: Bool) {
+  live reserved = by_owner(holds)
+
   <ul class="tiles">
-    for card in cards { <CharacterCard card={card} is_open={is_open}/> }
+    for card in cards {
+      <CharacterCard card={card} is_reserved={@reserved.has(card.owner_id)} is_open={is_open}/>
+    }
   </ul>
 }
 
-view CharacterCard(card: Card, is_open: Bool) {
+view CharacterCard(card: Card, is_reserved: Bool, is_open: Bool) {
   <li class="card tile character">
     <PaintDabs palette={card.palette}/>
     <h3>
       <a class="tile-link" href="/battles/{card.battle_id}/characters/{card.id}">{card.name}</a>
     </h3>
     <p>{card.hook}</p>
+    if is_reserved { <span class="badge reserved">"Reserved"</span> }
     <div class="row spread">
       <Who name={card.owner} team={card.team}/>
       if is_open { <PriceTag card={card}/> }

@@ -5,9 +5,11 @@ import widgets/tabs
 import ../../share/contest { Team }
 import ../../src/battles
 import ../../src/characters { Card }
+import ../../src/reservations
 import ./battle_layout { BattleLayout }
 import ./character_parts { CharacterCards }
 import ./layout { Empty }
+import ./reservation_parts { by_owner }
 
 view CharactersScreen(
   battle_id: Text,
@@ -16,11 +18,14 @@ view CharactersScreen(
 ) at "/battles/{battle_id}/characters" in BattleLayout {
   live battle = await Server.battles.one(battle_id)
   live cards = await Server.characters.in_play(battle_id)
+  live holds = await Server.reservations.standing(battle_id)
+  live reserved = by_owner(@holds)
 
   // A player begins with the team that they score by drawing.
   live shown_team = @team else (@battle.you.team.map(own => own.rival()) else Team.red)
   live found = @cards.filter(card => matches(card, @search))
-  live shown = @found.filter(card => card.team == @shown_team)
+  live shown =
+    @found.filter(card => card.team == @shown_team).sorted_by(card => @reserved.has(card.owner_id))
 
   <title>"Characters · {@battle.setup.title}"</title>
   <div class="row">
@@ -49,7 +54,7 @@ view CharactersScreen(
     }
   </div>
   <tabs.Panel id="teams">
-    <CharacterCards cards={@shown} is_open={@battle.phase == :open}/>
+    <CharacterCards cards={@shown} holds={@holds} is_open={@battle.phase == :open}/>
     if @shown.is_empty() and @search.is_blank() {
       <Empty title="No characters yet">"This team hasn't described any."</Empty>
     } else if @shown.is_empty() {

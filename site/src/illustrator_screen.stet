@@ -3,6 +3,7 @@ import avatar { Avatar }
 import ../../share/artwork { site_of }
 import ../../src/battles
 import ../../src/profiles
+import ../../src/reservations
 import ./battle_layout { BattleLayout }
 import ./character_parts { CharacterCards }
 import ./drawing_parts { PiecePanel }
@@ -15,6 +16,7 @@ view IllustratorScreen(
 ) at "/battles/{battle_id}/illustrators/{id}" in BattleLayout {
   live battle = await Server.battles.one(battle_id)
   live portrait = await Server.profiles.of_player(battle_id, id, page: @page)
+  live holds = await Server.reservations.standing(battle_id)
   live person = @portrait.person
   live profile = @portrait.profile
 
@@ -44,7 +46,7 @@ view IllustratorScreen(
           <div><dt>"Received"</dt><dd>"{@person.tally.received}"</dd></div>
         </dl>
       </div>
-      <CharacterCards cards={@portrait.characters} is_open={@battle.phase == :open}/>
+      <CharacterCards cards={@portrait.characters} holds={@holds} is_open={@battle.phase == :open}/>
     </div>
     <PiecePanel title="Their drawings" listing={@portrait.drawn} page={edit @page}>
       <Empty title="Still sharpening pencils">"They haven't logged a drawing yet."</Empty>

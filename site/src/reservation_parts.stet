@@ -5,6 +5,8 @@ import ../../src/characters { Card }
 import ../../src/reservations { Hold }
 import ./battle_parts { TimeLeft, WhoLink }
 
+pub fn by_owner(holds: [Hold]) -> Map<Text, Hold> { Map.of(holds, it => (it.owner_id, it)) }
+
 // Who holds a reservation, and until when.
 pub view HeldBy(hold: Hold) {
   <WhoLink

@@ -4,11 +4,16 @@ import ../../share/artwork { Kind }
 import ../../share/contest { Team }
 import ../../share/points { steps, value_of }
 import ../../src/battles { Summary }
+import ../../src/reservations { Hold }
 import ../../src/scoreboard { Illustrator, Waiting }
 import ./battle_parts { WhoLink }
 import ./character_parts { Dab }
+import ./reservation_parts { HeldBy, by_owner }
 
-pub view StillWaiting(battle: Summary, waiting: [Waiting]) {
+pub view StillWaiting(battle: Summary, waiting: [Waiting], holds: [Hold]) {
+  live reserved = by_owner(holds)
+  live free_first = waiting.sorted_by(one => @reserved.has(one.owner.id))
+
   <div class="panel">
     <hgroup>
       <h2>"Still waiting"</h2>
@@ -22,8 +27,8 @@ pub view StillWaiting(battle: Summary, waiting: [Waiting]) {
         <div class="waiting team-{team.name}">
           <h3>{battle.setup.team_name(team)}</h3>
           <ul>
-            for one in waiting if one.owner.team == team key one.owner.id {
-              <WaitingRow waiting={one}/>
+            for one in @free_first if one.owner.team == team key one.owner.id {
+              <WaitingRow waiting={one} hold={@reserved.get(one.owner.id)}/>
             }
           </ul>
           if not waiting.any(one => one.owner.team == team) {
@@ -35,7 +40,7 @@ pub view StillWaiting(battle: Summary, waiting: [Waiting]) {
   </div>
 }
 
-view WaitingRow(waiting: Waiting) {
+view WaitingRow(waiting: Waiting, hold: Hold?) {
   live on_the_way = waiting.owner.tally.on_the_way
 
   <li>
@@ -51,6 +56,7 @@ view WaitingRow(waiting: Waiting) {
         </a>
       }
     </div>
+    if hold is some(standing) { <p class="held muted"><HeldBy hold={standing}/></p> }
   </li>
 }
 
@@ -115,6 +121,9 @@ pub view HowPointsWork() {
     </table>
     <p class="muted">
       "It counts once the owner or the host acknowledges it. A drawing for a teammate is a gift, which earns nothing and lowers nothing."
+    </p>
+    <p class="muted">
+      "Starting something slow? Reserve one opponent's character at a time, for up to 72 hours. Its sheet stays as it is, and none of your teammates can log a drawing for its owner meanwhile. Reserving earns nothing, and the last 24 hours are open to all."
     </p>
   </div>
 }

@@ -1,6 +1,7 @@
 // A battle's first screen.
 import ../../share/contest { Team }
 import ../../src/battles { Summary }
+import ../../src/reservations
 import ../../src/scoreboard
 import ../../src/teams
 import ./battle_layout { BattleLayout }
@@ -12,6 +13,7 @@ import ./scoreboard_parts { HowPointsWork, Ranking, StillWaiting }
 view ScoreboardScreen(battle_id: Text) at "/battles/{battle_id}" in BattleLayout {
   live battle = await Server.battles.one(battle_id)
   live board = await Server.scoreboard.of_battle(battle_id)
+  live holds = await Server.reservations.standing(battle_id)
 
   <div class="panel"><Versus battle={@battle}/><Lead battle={@battle}/></div>
   if @battle.you.may_choose_team { <TeamChoice battle={@battle}/> }
@@ -22,7 +24,7 @@ view ScoreboardScreen(battle_id: Text) at "/battles/{battle_id}" in BattleLayout
           <h2 class="eyebrow">"From the host"</h2><p class="prose">{@battle.setup.theme}</p>
         </div>
       }
-      <StillWaiting battle={@battle} waiting={@board.waiting}/>
+      <StillWaiting battle={@battle} waiting={@board.waiting} holds={@holds}/>
       <Ranking battle_id={battle_id} illustrators={@board.ranking}/>
     </div>
     <aside class="panels">

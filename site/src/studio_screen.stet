@@ -3,6 +3,7 @@ import icons { Icon }
 import ../../share/sheet { max_characters }
 import ../../src/battles
 import ../../src/desks
+import ../../src/reservations
 import ./battle_layout { BattleLayout }
 import ./character_parts { CharacterCards }
 import ./conversation { LatestNews }
@@ -16,6 +17,7 @@ view StudioScreen(
   edit received_page: Int = 1,
 ) at "/battles/{battle_id}/studio" in BattleLayout {
   live battle = await Server.battles.one(battle_id)
+  live holds = await Server.reservations.standing(battle_id)
   live studio = await Server.desks.studio(
     battle_id,
     to_acknowledge_page: @to_acknowledge_page,
@@ -46,7 +48,7 @@ view StudioScreen(
             </a>
           }
         </div>
-        <CharacterCards cards={@studio.characters} is_open={@battle.phase == :open}/>
+        <CharacterCards cards={@studio.characters} holds={@holds} is_open={@battle.phase == :open}/>
         if @studio.characters.is_empty() {
           <Empty title="None in play">
             "Without one, you can't log a drawing and nobody can draw for you."
