@@ -27,7 +27,7 @@ test "each route keeps users apart" with scenarios {
     :shared("/_calls/account/join"),
     :shared("/_calls/reset/*"),
     :shared("/_calls/battles/* /_calls/gallery/* /_calls/scoreboard/*"),
-    :shared_input("/_calls/teams/* /_calls/desks/studio", "battle_id"),
+    :shared_input("/_calls/teams/* /_calls/desks/studio /_calls/reservations/own", "battle_id"),
     :shared("/_calls/characters/in_play /_calls/characters/one /_calls/profiles/of_player"),
     :shared_input("/_calls/characters/add", "battle_id"),
     :shared_input("/_calls/drawings/log /_calls/reservations/reserve", "character_id"),

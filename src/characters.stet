@@ -52,7 +52,7 @@ pub data Reference {
   must_add_one_to_remove: Bool,
 }
 
-fn card(db: State, user: User, ledger: Ledger, id: Str, character: Character) -> Card {
+pub fn card(db: State, user: User, ledger: Ledger, id: Str, character: Character) -> Card {
   proved require db.characters.row(id) == character
   proved require ledger.is_right(rulebook.log_of(db, character.battle_id))
   claim result.id == id and result.is_right(db, user.id)

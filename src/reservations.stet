@@ -6,6 +6,8 @@ import ../share/contest { Team, hours_left }
 import ../share/reserving { last_day, longest }
 import ./access
 import ./account
+import ./characters { Card }
+import ./ledger { Ledger }
 import ./notices
 import ./rows { Character, Drawing, Reservation }
 import ./state { State, database }
@@ -52,6 +54,23 @@ export query standing(user: User, db: State, now: Now, battle_id: Text) -> List<
   access.standing_reservations(db, user, now, battle_id)
     .map(((key, saved)) => Hold(db, user, now, key, saved))
     .sorted_by(it => it.ends_at)
+}
+
+// The user's own reservation. The page works out what it would pay from its character's card.
+pub data Own { hold: Hold, card: Card }
+
+export query own(user: User, db: State, now: Now, battle_id: Text) -> Own? {
+  claim if succeeds and result is some(it) {
+    it.card.id == it.hold.character_id and it.card.is_right(db, user.id)
+  }
+
+  (key, saved) = try db.reservation_by(battle_id, user.id)
+  if not saved.stands(now) { return none }
+  character = access.character_in(db, user, battle_id, saved.character_id)
+  Own {
+    hold: Hold(db, user, now, key, saved),
+    card: characters.card(db, user, Ledger(db, user, battle_id), saved.character_id, character),
+  }
 }
 
 // Returns the reservation's id.

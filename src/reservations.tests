@@ -415,3 +415,56 @@ test "ten Herons who each reserve the first Fox who is waiting earn all 100 poin
     expect tab.texts(css(".score")) == ["0", "100"] and waiting_foxes(tab).is_empty()
   })
 }
+
+test "the studio has what a reservation would pay, and leads to the form" with test_tabs {
+  play(() => {
+    March { battle, ann, bo, cy, moss, fern, .. } = march()
+    cys = draw(cy, moss, :finished)
+    _ = book(bo, fern)
+    expect not cy.open_tab("/battles/{battle}/studio").is_visible("Your reservation")
+    (tab, shown) =
+      (bo.open_tab("/battles/{battle}/studio"), css("#your-reservation :is(dt, dd, small)"))
+    expect tab.texts(css("#your-reservation p"))
+      == ["You've reserved Fern until Mar 4, 2027, 9:00 AM. That ends in 71 hours."]
+    expect tab.texts(shown) == [
+      "Finished piece",
+      "10 points",
+      "Sketch",
+      "5 points",
+      "Ann has received 0 drawings. With 1 more on the way, yours may end up worth less.",
+    ]
+
+    decide(ann, battle, cys, :acknowledge)
+    wait(5s)
+    expect tab.texts(shown)
+      == ["Finished piece", "8 points", "Sketch", "4 points", "Ann has received 1 drawing."]
+    tab.click("Log your drawing")
+    expect tab.address() == "/battles/{battle}/characters/{fern}" and tab.is_visible("Log it")
+
+    decide(bo, battle, draw(bo, moss, :sketch), :withdraw)
+    tab.visit("/battles/{battle}/studio")
+    expect not tab.is_visible("Your reservation")
+    expect ann.send(Server.battles.one(battle)).blue.points == 10
+  })
+}
+
+test "an artist sees that their time has been cut short, and is asked before giving up"
+    with test_tabs {
+  play(() => {
+    March { battle, hana, bo, moss, .. } = march()
+    _ = book(bo, moss)
+    close_at(hana, battle, moment("2027-03-03T09:00:00Z"))
+    wait(1m)
+    tab = bo.open_tab("/battles/{battle}/studio")
+    expect tab.texts(css(".deadline strong")) == ["in 47 hours"]
+    expect tab.texts(css("#your-reservation p"))
+      == ["You've reserved Moss until Mar 2, 2027, 9:00 AM. That ends in 23 hours."]
+
+    tab.click("Give it up")
+    tab.click("Keep it")
+    expect holds(bo, battle) == ["Bo has Moss"]
+    tab.click("Give it up")
+    tab.click("Give up")
+    expect holds(bo, battle).is_empty() and not tab.is_visible("Your reservation")
+  })
+}

@@ -7,7 +7,6 @@ import ../../src/drawings
 import ./layout { Field }
 
 pub view LogForm(card: Card) {
-  live tally = card.owner_tally
   live is_gift = card.relation == :teammate
 
   <form
@@ -32,24 +31,28 @@ pub view LogForm(card: Card) {
         <label>
           <input type="radio" name="kind" value={kind.name} aria-label={kind.label} required/>
           {kind.label}
-          if not @is_gift {
-            <strong class="end">
-              {value_of(kind, @tally.received).with_noun("point", "points")}
-            </strong>
-          }
+          if not @is_gift { <strong class="end">{price(card, kind)}</strong> }
         </label>
       }
     </fieldset>
-    if not @is_gift {
-      <small class="muted">
-        "{card.owner} has received {@tally.received.with_noun("drawing", "drawings")}."
-        if @tally.on_the_way > 0 and @tally.received < steps {
-          " With {@tally.on_the_way} more on the way, yours may end up worth less."
-        }
-      </small>
-    }
+    if not @is_gift { <PriceNote card={card}/> }
     <Field label="Link to the picture" name="link" type="url" placeholder="https://" required/>
     <Field label="Caption (optional)" name="caption"/>
     <button class="primary">"Log it"</button>
   </form>
+}
+
+pub fn price(card: Card, kind: Kind) -> Text {
+  value_of(kind, card.owner_tally.received).with_noun("point", "points")
+}
+
+pub view PriceNote(card: Card) {
+  live tally = card.owner_tally
+
+  <small class="muted">
+    "{card.owner} has received {@tally.received.with_noun("drawing", "drawings")}."
+    if @tally.on_the_way > 0 and @tally.received < steps {
+      " With {@tally.on_the_way} more on the way, yours may end up worth less."
+    }
+  </small>
 }

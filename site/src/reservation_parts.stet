@@ -1,9 +1,12 @@
 // The pieces of a reservation that several screens draw.
 import icons { Icon }
 import locale
+import widgets/dialog
+import ../../share/artwork { Kind }
 import ../../src/characters { Card }
-import ../../src/reservations { Hold }
+import ../../src/reservations { Hold, Own }
 import ./battle_parts { TimeLeft, WhoLink }
+import ./log_form { PriceNote, price }
 
 pub fn by_owner(holds: [Hold]) -> Map<Text, Hold> { Map.of(holds, it => (it.owner_id, it)) }
 
@@ -50,4 +53,40 @@ pub view ReserveForm(card: Card) {
     </hgroup>
     <button><Icon name={icons.bookmark}/>"I'm drawing this"</button>
   </form>
+}
+
+pub view YourReservation(own: Own) {
+  live hold = own.hold
+
+  action give_up() {
+    skip if running
+
+    detail = "You won't be able to reserve any of {@hold.owner}'s characters for 24 hours, but can still log a drawing while they're free."
+    if await dialog.confirm(
+      "Give up {@hold.character}?",
+      detail: detail,
+      accept: "Give up",
+      decline: "Keep it",
+      is_destructive: true,
+    ) {
+      await Server.reservations.end(@hold.id)
+    }
+  }
+
+  <div id="your-reservation" class="card panel">
+    <h2>"Your reservation"</h2>
+    <p>"You've reserved {@hold.character} " <Until hold={@hold}/></p>
+    <dl class="stats">
+      for kind in Kind.all.reversed() {
+        <div><dt>{kind.label}</dt><dd>{price(own.card, kind)}</dd></div>
+      }
+    </dl>
+    <PriceNote card={own.card}/>
+    <div class="row">
+      <a class="button primary" href="/battles/{@hold.battle_id}/characters/{@hold.character_id}">
+        "Log your drawing"
+      </a>
+      <button class="ghost" on.click={give_up()}>"Give it up"</button>
+    </div>
+  </div>
 }

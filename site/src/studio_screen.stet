@@ -9,6 +9,7 @@ import ./character_parts { CharacterCards }
 import ./conversation { LatestNews }
 import ./drawing_parts { PiecePanel }
 import ./layout { Empty }
+import ./reservation_parts { YourReservation }
 
 view StudioScreen(
   battle_id: Text,
@@ -18,6 +19,7 @@ view StudioScreen(
 ) at "/battles/{battle_id}/studio" in BattleLayout {
   live battle = await Server.battles.one(battle_id)
   live holds = await Server.reservations.standing(battle_id)
+  live own = await Server.reservations.own(battle_id)
   live studio = await Server.desks.studio(
     battle_id,
     to_acknowledge_page: @to_acknowledge_page,
@@ -28,6 +30,7 @@ view StudioScreen(
   <title>"Your studio"</title>
   <div class="with-aside">
     <div class="panels">
+      if @own is some(own) { <YourReservation key={own.hold.id} own={own}/> }
       if @studio.to_acknowledge.total > 0 {
         <PiecePanel
           id="to-acknowledge"
