@@ -134,7 +134,8 @@ a.who:not(:hover) { text-decoration: none }
 .held { margin: 0; font-size: .85rem }
 .name-tag { --dab: .9rem; display: flex; align-items: center; gap: .4rem; padding: .2rem .7rem; border: 1px solid var(--border); border-radius: 1rem; color: inherit; background: var(--card); text-decoration: none }
 .name-tag:hover { border-color: var(--foreground) }
-:is(.ranking, .backlogs) :is(th, td).wrap { min-width: 0; overflow-wrap: anywhere }
+:is(.ranking, .backlogs, .reservations) :is(th, td).wrap { min-width: 0; overflow-wrap: anywhere }
+.reservations td small { display: block }
 .how :is(th, td) { padding-inline: .3rem }
 .how :is(th, td):not(:first-child) { text-align: center }
 

@@ -1,4 +1,5 @@
 // Reserving a character, which keeps other opponents from logging a drawing for its owner.
+import fields
 import server/backend { Now, Tx, User }
 import server/jobs
 import server/saved_state
@@ -27,6 +28,8 @@ pub data Hold {
   hours_left: Int?,
   is_yours: Bool,
 }
+
+pub Hold is fields.Fields
 
 fn Hold.new(db: State, user: User, now: Moment, key: (Text, Text), saved: Reservation) -> Hold {
   (battle_id, owner_id) = key

@@ -468,3 +468,42 @@ test "an artist sees that their time has been cut short, and is asked before giv
     expect holds(bo, battle).is_empty() and not tab.is_visible("Your reservation")
   })
 }
+
+test "the desk lists the soonest to end first, and the host is asked before ending one"
+    with test_tabs {
+  play(() => {
+    March { battle, hana, ann, di, bo, cy, moss, dusk, pike, .. } = march()
+    for (artist, character) in [(di, pike), (bo, moss), (cy, dusk)] {
+      wait(1h)
+      _ = book(artist, character)
+    }
+
+    wait(1m)
+    (tab, artists) = (hana.open_tab("/battles/{battle}/desk"), css(".reservations .who"))
+    expect tab.texts(artists) == ["Di", "Bo", "Cy"]
+    expect tab.texts(css(".reservations tbody tr:nth-child(2) td > div > *"))
+      == ["Moss", "for Ann", "in 70 hours", "Mar 4, 2027, 11:00 AM"]
+
+    tab.click("End it for Bo")
+    expect tab.is_visible("End Bo's reservation of Moss?") and holds(ann, battle).size == 3
+    tab.click("End the reservation")
+    expect tab.texts(artists) == ["Di", "Cy"]
+    tab.visit("/battles/{battle}")
+    expect tab.texts(css(".score")) == ["0", "0"]
+  })
+}
+
+test "the host's question goes when its reservation does, and doesn't pass to the next one"
+    with test_tabs {
+  play(() => {
+    March { battle, hana, bo, cy, moss, .. } = march()
+    id = book(bo, moss)
+    tab = hana.open_tab("/battles/{battle}/desk")
+    tab.click("End it for Bo")
+    bo.send(Server.reservations.end(id))
+    _ = book(cy, moss)
+    wait(5s)
+    expect not tab.is_visible("End the reservation") and tab.is_visible("End it for Cy")
+    expect holds(bo, battle) == ["Cy has Moss"]
+  })
+}

@@ -5,11 +5,13 @@ import widgets/dialog
 import ../../src/battles { Summary }
 import ../../src/desks
 import ../../src/hosting { Totals }
+import ../../src/reservations
 import ./backlogs { Backlogs }
 import ./battle_layout { BattleLayout }
 import ./conversation { LatestNews }
 import ./drawing_parts { PiecePanel }
 import ./layout { Empty }
+import ./reservation_table { ReservationTable }
 
 view HostScreen(
   battle_id: Text,
@@ -17,6 +19,7 @@ view HostScreen(
   edit pending_page: Int = 1,
 ) at "/battles/{battle_id}/desk" in BattleLayout {
   live battle = await Server.battles.one(battle_id)
+  live holds = await Server.reservations.standing(battle_id)
   live desk = await Server.desks.host_desk(
     battle_id,
     disputed_page: @disputed_page,
@@ -39,6 +42,7 @@ view HostScreen(
       >
         <Empty title="No disagreements">"A drawing comes here if its owner disputes it."</Empty>
       </PiecePanel>
+      if @battle.phase == :open { <ReservationTable holds={@holds}/> }
       <PiecePanel
         id="pending"
         title="Waiting for an owner"
