@@ -242,6 +242,16 @@ pub fn standing_reservations(
   now: Moment,
   battle_id: Str,
 ) -> List<((Text, Text), Reservation)> {
+  claim every (key, saved) in result {
+    key.0 == battle_id and db.reservations.row(key) == saved and now < saved.ends_at
+  }
+
+  claim every owner_id: Text {
+    if db.reservations.row((battle_id, owner_id)) is some(saved) and now < saved.ends_at {
+      result.has(((battle_id, owner_id), saved))
+    }
+  }
+
   db.reservations.all().under(battle_id).to_list().filter(((_, saved)) => saved.stands(now))
 }
 

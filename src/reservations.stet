@@ -31,6 +31,15 @@ pub data Hold {
 
 pub Hold is fields.Fields
 
+spec fn Hold.is_right(self, db: State, now: Moment) -> Bool {
+  saved = db.reservations.row((@battle_id, @owner_id)) else return false
+  @id == saved.id
+    and @character_id == saved.character_id
+    and @artist_id == saved.artist_id
+    and @ends_at == saved.ends_at
+    and now < @ends_at
+}
+
 fn Hold.new(db: State, user: User, now: Moment, key: (Text, Text), saved: Reservation) -> Hold {
   (battle_id, owner_id) = key
   Reservation { id, character_id, artist_id, ends_at, .. } = saved
@@ -54,6 +63,15 @@ fn Hold.new(db: State, user: User, now: Moment, key: (Text, Text), saved: Reserv
 // The soonest to end comes first. An open page asks for this every two seconds, since it goes by
 // the time. So it's kept apart from the queries that work out the scores.
 export query standing(user: User, db: State, now: Now, battle_id: Text) -> List<Hold> {
+  claim succeeds and every it in result { it.is_right(db, now) and it.battle_id == battle_id }
+  claim succeeds and every owner_id: Text {
+    if db.reservations.row((battle_id, owner_id)) is some(saved) and now < saved.ends_at {
+      any it in result { it.owner_id == owner_id }
+    }
+  }
+
+  claim succeeds and every i in 1..result.size { result[i - 1].ends_at <= result[i].ends_at }
+
   access.standing_reservations(db, user, now, battle_id)
     .map(((key, saved)) => Hold(db, user, now, key, saved))
     .sorted_by(it => it.ends_at)
@@ -78,6 +96,14 @@ export query own(user: User, db: State, now: Now, battle_id: Text) -> Own? {
 
 // Returns the reservation's id.
 export mutation reserve(user: User, edit db: State, edit tx: Tx, character_id: Text) -> Text {
+  // The rules can't see the request, so they wouldn't notice if another character were reserved.
+  claim if succeeds {
+    db.characters.row(character_id) is some(it)
+      and db.reservations.row((it.battle_id, it.owner_id)) is some(made)
+      and made.id == result
+      and made.character_id == character_id
+  }
+
   character = access.character(db, user, character_id)
   (battle_id, now) = (character.battle_id, tx.now)
 
@@ -86,6 +112,10 @@ export mutation reserve(user: User, edit db: State, edit tx: Tx, character_id: T
   if db.reservation_by(battle_id, user.id) is some((key, _)) { lapse(edit db, edit tx, key) }
 
   access.check_may_reserve(db, user, now, character_id, character)
+  prove every key: (Text, Text) {
+    key.0 != battle_id or db.reservations.row(key)?.artist_id != user.id
+  }
+
   ends_at = min(now + longest, access.battle(db, user, battle_id).setup.closes_at - last_day)
   id = tx.new_id()
   db.reservations.insert((battle_id, character.owner_id), Reservation {
@@ -137,14 +167,51 @@ pub fn after_removal(edit db: State, edit tx: Tx, character_id: Str, character: 
 
 // One that this ends at once has ended now, however long ago the last day began.
 pub fn after_new_date(edit db: State, now: Moment, battle_id: Str, closes_at: Moment) {
+  claim every key: (Text, Text) {
+    is_fitted(old db, db, now, closes_at, key, key.0 == battle_id)
+  }
+
   latest = closes_at - last_day
-  for key in db.reservations.all().under(battle_id).keys() {
+  keys = db.reservations.all().under(battle_id).keys()
+  for done, key in keys {
+    invariant every other: (Text, Text) {
+      is_fitted(old db, db, now, closes_at, other, keys[..done].has(other))
+    }
+
     saved = db.reservations.get(key) else continue
     shortened = Reservation { ..saved, ends_at: min(saved.ends_at, latest) }
     if shortened.stands(now) {
       db.reservations.put(key, shortened)
     } else {
       finish(edit db, now, key)
+    }
+  }
+}
+
+// What a new closing date does to the rows about one owner. They stay as they were unless
+// `applies`.
+spec fn is_fitted(
+  before: State,
+  after: State,
+  now: Moment,
+  closes_at: Moment,
+  key: (Text, Text),
+  applies: Bool,
+) -> Bool {
+  (was, row) = (before.reservations.row(key), after.reservations.row(key))
+  is_row_right = if applies and was is some(saved) {
+    ends_at = min(saved.ends_at, closes_at - 24h)
+    if now < ends_at { row == Reservation { ..saved, ends_at } } else { row is none }
+  } else {
+    row == was
+  }
+
+  is_row_right and every artist_id: Text {
+    pair = (key.0, artist_id, key.1)
+    if row is none and was is some(saved) and saved.artist_id == artist_id {
+      after.last_ended.row(pair) == min(now, saved.ends_at)
+    } else {
+      after.last_ended.row(pair) == before.last_ended.row(pair)
     }
   }
 }

@@ -101,12 +101,7 @@ pub data Reservation {
   ends_at: Moment,
 }
 
-pub fn Reservation.stands(self, now: Moment) -> Bool {
-  // The rules and the mutations both call this, so only this claim would notice a slip in it.
-  claim result == (now < @ends_at)
-
-  now < @ends_at
-}
+pub fn Reservation.stands(self, now: Moment) -> Bool { now < @ends_at }
 
 // `artist` goes by the battle's id and the artist's.
 pub data ReservationIndexes {

@@ -291,7 +291,7 @@ pub State is saved_state.Stored {
 
     kept_single = tx.keeps_rule(
       "no artist has two reservations in a battle",
-      reservation_rules.one_for_each_artist(before, after),
+      reservation_rules.one_for_each_artist(before, after, tx),
     )
     proved require kept_single
 
@@ -340,6 +340,8 @@ pub State is saved_state.Stored {
     // Only the tests that break a rule on purpose skip their proofs.
     if not tx.skips_proof {
       proved require if before.has_true_teams() { after.has_true_teams() }
+      proved require if before.frees_owners_in_time() { after.frees_owners_in_time() }
+      proved require if before.has_no_hoarder() { after.has_no_hoarder() }
     }
   }
 }
@@ -360,6 +362,33 @@ spec fn State.has_true_teams(self) -> Bool {
 }
 
 pub proof fn a_new_server_has_true_teams() { claim State {}.has_true_teams() }
+
+// These two are what would hurt the other players, whichever change led to it: an owner who is kept
+// from them for too long or on the last day, and one artist keeping several. Neither has a `now`,
+// so they hold even if the clock is set back.
+spec fn State.frees_owners_in_time(self) -> Bool {
+  every key: (Text, Text) {
+    if @reservations.row(key) is some(held) {
+      held.ends_at <= held.made_at + 72h
+        and @battles.row(key.0) is some(battle)
+        and held.ends_at <= battle.setup.closes_at - 24h
+    }
+  }
+}
+
+spec fn State.has_no_hoarder(self) -> Bool {
+  every key: (Text, Text) {
+    every other: (Text, Text) {
+      if @reservations.row(key) is some(first) and @reservations.row(other) is some(second) {
+        key == other or key.0 != other.0 or first.artist_id != second.artist_id
+      }
+    }
+  }
+}
+
+pub proof fn a_new_server_has_fair_reservations() {
+  claim State {}.frees_owners_in_time() and State {}.has_no_hoarder()
+}
 
 // ## Facts that the rules and the mutations both go by
 // A slip in one would change both alike, so the claims here say what each has to mean.
@@ -467,6 +496,14 @@ pub fn State.unsettled_count(self, battle_id: Str) -> Int {
 
 // Returns its key too. Its time may be up.
 pub fn State.reservation_by(self, battle_id: Str, artist_id: Str) -> ((Text, Text), Reservation)? {
+  claim if result is some((key, saved)) {
+    key.0 == battle_id and @reservations.row(key) == saved and saved.artist_id == artist_id
+  }
+
+  claim every key: (Text, Text) {
+    if key.0 == battle_id and @reservations.row(key)?.artist_id == artist_id { result is not none }
+  }
+
   @reservations.find(it => it.artist, (battle_id, artist_id))
 }
 

@@ -34,18 +34,17 @@ pub fn artist_has_waited(before: State, after: State, tx: Tx) -> Bool {
   })
 }
 
+pub fn one_for_each_artist(before: State, after: State, tx: Tx) -> Bool {
+  all_new(before, after, tx, (battle_id, _, made) => {
+    after.reservations.count_by(it => it.artist, (battle_id, made.artist_id)) <= 1
+  })
+}
+
 // `rule` is given the battle's id and the owner's.
 fn all_new(before: State, after: State, tx: Tx, rule: fn(Text, Text, Reservation) -> Bool) -> Bool {
   after.reservations.all_changes(before.reservations, (key, old_row, new_row) => {
     made = new_row else return true
     old_row?.stands(tx.now) == true or rule(key.0, key.1, made)
-  })
-}
-
-pub fn one_for_each_artist(before: State, after: State) -> Bool {
-  after.reservations.all_changes(before.reservations, (key, _, new_row) => {
-    row = new_row else return true
-    after.reservations.count_by(it => it.artist, (key.0, row.artist_id)) <= 1
   })
 }
 
