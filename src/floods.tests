@@ -15,7 +15,7 @@ import ./drawings
 import ./gallery
 import ./profiles
 import ./reservations
-import ./rows { Character, Drawing, Player }
+import ./rows { Character, Drawing, Player, Reservation }
 import ./scenes { sheet_for }
 import ./scoreboard
 import ./state { State, bos_sketch, character_of, closing_time, sample }
@@ -35,12 +35,15 @@ type Step =
   | be_disputed
   | send
   | be_answered
+  | reserve
+  | wait
 
 // Each step is about Bo's latest character or drawing.
 data Flood { db: State, tx: Tx, character: Text = "pike", drawing: Text = "sketch" }
 
 fn Flood.new() -> Flood {
-  Flood { db: sample(), tx: saved_state.fake_tx("", closing_time() - 1h) }
+  // There are years to go, so that Bo can keep on reserving.
+  Flood { db: sample(), tx: saved_state.fake_tx("", closing_time() - 96h * 2_000) }
 }
 
 fn Flood.decide(edit self, decision: Decision) {
@@ -67,6 +70,8 @@ fn Flood.take_step(edit self, step: Step, round: Int) {
     :withdraw => @decide(:withdraw)
     :be_disputed => @decide(:dispute)
     :send | :be_answered => talk.send(user, edit @db, edit @tx, @drawing, "🐸".repeat(1_000))
+    :reserve => _ = reservations.reserve(user, edit @db, edit @tx, "moss")
+    :wait => @tx = saved_state.fake_tx("", now + 96h)
   }
 }
 
@@ -116,6 +121,7 @@ test "whatever a member keeps on doing, the server stops adding rows for it" {
     [:draw, :be_disputed, :withdraw],
     [:send, :be_answered],
     [:be_disputed, :withdraw, :send],
+    [:reserve, :wait],
   )
 
   var flood = Flood()
@@ -130,6 +136,8 @@ test "an artist can log 1,000 drawings, and uses up nobody else's" {
   for round in 1..1_000 { flood.take_step(:draw, round) }  // The sample has the first.
   flood.take_step(:withdraw, 0)
   expect flood.take_step(:draw, 1_000) fails e and "{e}".contains("You've logged 1,000 drawings")
+
+  expect flood.take_step(:reserve, 0) fails e and "{e}".contains("You've logged 1,000 drawings")
 
   flood.take_step(:invent, 0)
   flood.take_step(:be_drawn, 0)
@@ -172,6 +180,14 @@ fn flooded(status: Status, is_one_character: Bool, is_one_artist: Bool) -> State
 
   var db = sample()
   db.names.put("ann", "🐸".repeat(100))
+  db.reservations.put(("spring", "bo"), Reservation {
+    id: "held",
+    character_id: "pike",
+    artist_id: "ann",
+    made_at: closing_time() - 96h,
+    ends_at: closing_time() - 24h,
+  })
+
   db.characters.put("moss", Character { ..character_of("ann"), sheet })
   for i in 0..2_000 {
     artist_id = if is_one_artist { "bo" } else { "artist-{i % 100}" }
@@ -200,7 +216,7 @@ fn flooded(status: Status, is_one_character: Bool, is_one_artist: Bool) -> State
 test "every screen has memory to spare, whatever a battle was flooded with" {
   set_time_limit(2m)
   db = flooded(each(:pending, :disputed, :acknowledged), each(true, false), each(true, false))
-  (ann, hana, now) = (fake_user("ann"), fake_user("hana"), closing_time() - 1h)
+  (ann, hana, now) = (fake_user("ann"), fake_user("hana"), closing_time() - 25h)
   expect tasks.isolated(limits: tasks.Limits { memory: 16 << 20 }, () => {
     _ = battles.lobby(ann, db, now)
     _ = characters.in_play(ann, db, "spring")
@@ -211,7 +227,8 @@ test "every screen has memory to spare, whatever a battle was flooded with" {
     _ = gallery.of_character(ann, db, "moss")
     _ = gallery.one(ann, db, "spring", "sketch")
     _ = profiles.of_player(ann, db, "spring", "bo")
-    _ = reservations.standing(ann, db, now, "spring")
+    expect reservations.standing(ann, db, now, "spring").size == 1
+    expect reservations.own(ann, db, now, "spring") is not none
     _ = scoreboard.of_battle(ann, db, "spring")
     gallery.in_battle(ann, db, "spring").size
   }) == 2_001

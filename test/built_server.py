@@ -89,7 +89,7 @@ def signed_in_admin():
 
 
 def open_battle(host):
-    closes_at = (datetime.now(timezone.utc) + timedelta(days=1)).isoformat(timespec="seconds")
+    closes_at = (datetime.now(timezone.utc) + timedelta(days=7)).isoformat(timespec="seconds")
     setup = {"title": "Big", "theme": "", "red_name": "A", "blue_name": "B", "closes_at": closes_at}
     return host.call("hosting/open", setup=setup)
 

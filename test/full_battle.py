@@ -18,13 +18,18 @@ def fill(artists, owner):
         return list(callers.map(log_all, artists))
 
 
+def reserve(artist, owner):
+    return artist.call("reservations/reserve", character_id=owner.character)
+
+
 def check_is_full(artist, owner):
-    try:
-        log_longest(artist, owner, 0)
-    except Refused as refusal:
-        assert refusal.status == 403 and "This battle is full" in str(refusal), refusal
-    else:
-        raise AssertionError("a full battle took another drawing")
+    for attempt in [lambda: log_longest(artist, owner, 0), lambda: reserve(artist, owner)]:
+        try:
+            attempt()
+        except Refused as refusal:
+            assert refusal.status == 403 and "This battle is full" in str(refusal), refusal
+        else:
+            raise AssertionError("a full battle took another drawing or reservation")
 
 
 def small_reply(person, export, **arguments):
@@ -42,6 +47,8 @@ def open_every_screen(battle, host, owner, drawing):
     small_reply(host, "desks/host_desk", battle_id=battle)
     small_reply(host, "talk/about", drawing_id=drawing)
     small_reply(owner, "desks/studio", battle_id=battle)
+    assert len(small_reply(host, "reservations/standing", battle_id=battle)) == 1
+    assert small_reply(owner, "reservations/own", battle_id=battle)["hold"]["hours_left"] == 71
     small_reply(owner, "scoreboard/of_battle", battle_id=battle)
     small_reply(owner, "characters/in_play", battle_id=battle)
     small_reply(owner, "characters/one", battle_id=battle, id=owner.character)
@@ -63,6 +70,7 @@ def main():
         ann, bo = new_player(1, battle), new_player(0, battle)
         herons = [new_player(2 * number, battle) for number in range(1, 21)]
         ann.call("profiles/set_wants_mail", is_wanted=False)  # The relay here is slower than the server.
+        reserve(ann, bo)
         drawings = fill(herons, ann)
         check_is_full(bo, ann)
         open_every_screen(battle, host, ann, drawings[0])
@@ -71,6 +79,7 @@ def main():
         check_is_full(bo, ann)
         open_every_screen(battle, host, ann, drawings[0])
         host.call("hosting/close_now", id=battle)
+        assert host.call("reservations/standing", battle_id=battle) == []
         timed(host, "hosting/announce", id=battle, seen={"red": 0, "blue": 0})
 
         another = open_battle(host)

@@ -35,6 +35,7 @@ def main():
         assert (battle["red"]["points"], battle["blue"]["points"]) == (0, 18), battle
         drawings = host.call("gallery/in_battle", battle_id=battle["id"])
         assert [it["points"] for it in drawings] == [8, 10], drawings
+        assert host.call("reservations/standing", battle_id=battle["id"]) == []
         check_line_breaks(battle["id"], drawings[0]["character_id"])
 
         # Moss has now been rewritten, and only the new drawing has kept his sheet.
