@@ -48,7 +48,7 @@ pub view ReserveForm(card: Card) {
     <hgroup>
       <h2>"Taking your time?"</h2>
       <p>
-        "Reserve {card.name} for up to 72 hours, and no teammate of yours can log a drawing for {card.owner} before you do."
+        "Reserve {card.name} for up to 72 hours, and no teammate of yours can log a drawing for {card.owner} meanwhile."
       </p>
     </hgroup>
     <button><Icon name={icons.bookmark}/>"I'm drawing this"</button>
