@@ -1,6 +1,6 @@
 # Swap Battle
 
-A team drawing contest for illustrators. Pick a side, describe a few characters in words, and score by drawing the other team's. The fewer drawings an owner has had, the more the next one pays, and the scoreboard lists who is still waiting. Pictures are posted elsewhere and logged here by their link. The owner acknowledges or disputes each one, and the host settles disputes and announces the result. NOTES.md has the rules.
+A team drawing contest for illustrators. Pick a side, describe a few characters in words, and score by drawing the other team's. The fewer drawings an owner has had, the more the next one pays, and the scoreboard lists who is still waiting. An artist can reserve a character for up to 72 hours while they draw it. Pictures are posted elsewhere and logged here by their link. The owner acknowledges or disputes each one, and the host settles disputes and announces the result. NOTES.md has the rules.
 
 ## Starting it
     ADMIN_EMAIL=you@example.com ADMIN_PASSWORD=a-long-password stet run --watch
@@ -19,6 +19,8 @@ On the People screen, an admin makes people hosts, and can demote or disable any
 - A host or an admin keeps their powers while they play. A host can disable an opponent, and an admin can choose the host of a battle that they're playing in.
 - A drawn character that the host removes can still be read at its address, and an undrawn one is deleted for good. After the result, a bad link or caption can't be hidden.
 - Closing goes by the server's clock. If that's set back by over a minute, to before the closing date, an undecided battle takes drawings again, even one that the host closed early.
+- Reservations go by that clock too. Setting it back gives a standing one more time, but doesn't bring back one that ran out while the server was up.
+- Nothing stops teammates from taking turns to reserve an owner and never drawing, until the last day. The host can end each reservation. A disabled member's stands until it runs out or the host ends it.
 - It's no secret that a withdrawn or turned-down drawing once existed. It was public until then, and its character is retired and not deleted.
 
 ## What's proved, and what's only tested
@@ -38,6 +40,17 @@ The proofs are about the server's code, and take the store's word for how its ta
 - The host never plays, and a battle is handed only to a host or an admin who can sign in.
 - A closing date is never set in the past. The result waits for every drawing to be settled, and then neither the battle nor its drawings change.
 - Only a drawing's artist, its owner and the host write messages about it, each from their own account. Nobody changes one.
+
+**Proved of reservations,** for every mutation and job, in the same way:
+- One is made only in its artist's own name, of an opponent's character that's in play, by someone who has one in play too. Their last one for that owner ended at least 24 hours before.
+- In a battle, no artist and no owner has two.
+- While one stands, no other opponent logs a drawing for that owner. The reserved character's sheet doesn't change, and only the host can remove it.
+- Its end is 72 hours after it's made, or 24 hours before the closing date if that's sooner. Only an earlier closing date moves that, and never to a later time. So none stands for over 72 hours or in the last 24.
+- Only its artist or the host ends one early. It does end when its artist logs for that owner, and when its character or its artist's last one is removed.
+- One that has ended early never comes back, and nor does one that has run out, unless the clock is set back before a job has removed it. That the job does so promptly is only tested.
+- The list that the screens are sent has just those that stand, each with its true artist, character and end, and the soonest to end first. The price in the studio is covered by what an artist is promised, below.
+
+That a reservation is taken whenever it should be, and that its artist's and the host's other actions leave it standing, are only tested. So is the email.
 
 **Proved of turning down all of an artist's drawings:** it turns down each of their pending and disputed ones in that battle, and changes no other drawing. Its messages, its one email and its check of the count are only tested.
 
@@ -64,7 +77,7 @@ The proofs are about the server's code, and take the store's word for how its ta
 - The limit on messages, that one member can't add rows without end, and that every screen of a flooded battle has memory to spare (src/floods.tests).
 - Which links count as the same, and why a link is refused.
 - That a screen shows nothing from another battle. Only the queries for one drawing and one character are proved to refuse that.
-- The order of the waiting list and of the characters, and which drawings the other lists pick out.
+- The order of the waiting list and of the characters, in which the page puts reserved owners last, and which drawings the other lists pick out.
 - Races, in src/races.tests, and stale screens, lost replies and crashes.
 - Email, accounts, and everything on the page.
 - The built server. test/big_battle.py plays 3,000 drawings with disputes and rulings, and compares each person's scoreboard and list of drawings with a plain model. test/flood.py has one member send all that the server will take, and slow/whole_flood.sh, which isn't in the command above, does so at full size. test/full_battle.py fills a battle with the longest texts, makes each screen's calls, and has the host finish it. test/old_data.py opens an earlier build's data.
@@ -74,7 +87,7 @@ The proofs are about the server's code, and take the store's word for how its ta
 - src/ is the server. Start with rows.stet, state.stet and rules/, and then access.stet, which says who may see and do what. Points aren't saved: ledger.stet works them out from the log, and rulebook.stet says what they have to be. The longer proofs are in src/proofs/.
 - site/src/ is the page, which starts in app.stet.
 
-The page uses Stet's look, data tables and their page buttons, tabs, menus, dialogs, toasts, avatars, relative times and icons. The grid of point values is a plain table and not a data_table, since it's a fixed key with nothing to sort. A battle's sections are links and not tabs, since each has an address. A new host is chosen in a plain select and not a combobox, since there are only a few. There are no tooltips, since every control has its words beside it.
+The page uses Stet's look, data tables and their page buttons, tabs, menus, dialogs, toasts, avatars, relative times and icons. The hours left are the server's count and not a relative time, which would round them to days. The grid of point values is a plain table and not a data_table, since it's a fixed key with nothing to sort. A battle's sections are links and not tabs, since each has an address. A new host is chosen in a plain select and not a combobox, since there are only a few. There are no tooltips, since every control has its words beside it.
 
 ## Putting it online
 Stet's pages are experimental, and `stet doc KNOWN.pages` lists their known bugs.
@@ -82,6 +95,6 @@ Stet's pages are experimental, and `stet doc KNOWN.pages` lists their known bugs
 For a hosting service, run `stet release --verify --target x86_64-linux-gnu` and then `stet deploy docker`, which adds a Dockerfile and out/backup. Ship everything in out/, and give it these settings. `stet doc DEPLOY BACKUPS` has the rest.
 - HOST=0.0.0.0 serves other machines, and PORT is 8080 by default. HOSTS lists the names that people call it by, separated by commas, such as notes.example.com or a router's nas.lan or nas.fritz.box. The server refuses any other, apart from an address or a local name such as localhost.
 - STET_BEHIND_PROXY=https says that a proxy in front of it handles TLS. With no proxy, as on a local network, set it to `none`. Passwords and cookies then travel unencrypted.
-- DATA is the folder that it saves in, which has to be on a disk that lasts. After the first start, set DATA_THERE=1, so that it won't start empty if that disk is missing. Back it up with `out/backup --from FOLDER --to NEW_FOLDER`, and never with cp. Do that before an upgrade too, since a build from before drawings kept their sheets won't start once one has.
+- DATA is the folder that it saves in, which has to be on a disk that lasts. After the first start, set DATA_THERE=1, so that it won't start empty if that disk is missing. Back it up with `out/backup --from FOLDER --to NEW_FOLDER`, and never with cp. Do that before an upgrade too, since a build from before reservations won't start once one has been made.
 - ADMIN_EMAIL and ADMIN_PASSWORD add an admin. Use an address that's yours, since its mail can reset the password. If no admin can sign in, a new address adds another.
 - SMTP is the mail relay's HOST:PORT, and SMTP_LOGIN is user:password@HOST if it needs a login. MAIL_FROM is the sender's address, and SITE_URL is where a mail's links lead.
