@@ -1,7 +1,7 @@
 # Notes
 
 ## Open questions for the owner
-None.
+- Should a withdrawn or turned-down drawing count in "Same link" for everyone? The ticket lists all of a battle's drawings with the link, but only three people may see such a drawing, and that rule was kept. For anyone else it's as if it had never been logged. So if Bo withdraws a drawing and logs its link again after Cy has, those who can't see the withdrawn one are told that Cy was first. The host always sees the true first.
 
 ## Rules that always hold
 
@@ -45,6 +45,11 @@ None.
 - A new drawing comes after every older one, even if the server's clock has been set back.
 - Nobody logs more than 1,000 drawings in a battle, counting those that they've withdrawn.
 - A logged drawing is never deleted, and its link and its place in the order never change.
+
+### The same link
+- A drawing that's listed under "Same link" is another one in the same battle, with the same link.
+- The list, its count of the rest and the warning go only by the drawings that the reader may see. None of them gives away a hidden one.
+- They change no score, and stop nothing from being logged or decided.
 
 ### Reservations
 - Only someone who could log a drawing of an opponent's character reserves it, in their own name.
@@ -90,6 +95,8 @@ None.
 - An artist in a full battle is still offered the form, and is told why when they send it.
 - Each person can send 50 messages about one drawing. The note that goes with a decision isn't counted, and is always taken.
 - An artist can't log the same link twice for one character, unless they withdrew it. Spaces around a link, and capitals in its scheme or site, make no difference. Any other difference makes another link, so it's for the owner to notice the same picture under that. A picture of several characters can be logged once for each.
+- A drawing's screen has a section, "Same link", if the battle has other drawings whose links are the same by that rule. It lists the first ten in the order of logging, with gifts and those of retired characters, and counts the rest. Each entry gives its character, artist, kind, status, date and time, and leads to that drawing.
+- If the first to log that link was another artist, the screen names them in a warning above the buttons, with the date and time. That goes by the person and not the name. It's shown to those who have no buttons too, and after the result.
 - Bringing back an old favorite asks before it replaces what has been typed.
 - The teams needn't be the same size. The smaller is suggested, and the higher total wins. Equal totals are a draw.
 - Someone who loses the role of host still hosts their battles, until those are handed over.
