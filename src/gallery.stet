@@ -1,7 +1,7 @@
 // The drawings that have been logged, as the page shows them.
 import fields
 import server/backend { User }
-import ../share/artwork { Decision, Kind, Status }
+import ../share/artwork { Decision, Kind, Status, link_key }
 import ../share/contest { Team }
 import ../share/sheet { Sheet }
 import ./access
@@ -126,6 +126,24 @@ export query of_character(user: User, db: State, character_id: Text, page: Int =
   )
 }
 
+const most_with_same_link = 10
+
+// The first few of a battle's other drawings with one drawing's link, and how many `more` there
+// are.
+pub data SameLink { pieces: List<Piece>, more: Size }
+
+// The entries are those that the user may see, so nothing here can give away a hidden drawing.
+fn same_link(db: State, entries: [Entry], id: Str, drawing: Drawing) -> SameLink {
+  key = link_key(drawing.link)
+  var pieces = List<Piece>(), more: Size = 0
+  for entry in entries {
+    if entry.id == id or link_key(entry.drawing.link) != key { continue }
+    if pieces.size < most_with_same_link { pieces.push(Piece(db, entry)) } else { more += 1 }
+  }
+
+  SameLink { pieces, more }
+}
+
 // `earlier` is how many drawings count against this one, and `unsettled_earlier` is how many more
 // may yet. `decisions` is what the user may do with it. `old_sheet` is the one that it has kept, if
 // that differs from today's and the user may see it.
@@ -137,6 +155,7 @@ pub data Showing {
   unsettled_earlier: Int,
   decisions: List<Decision>,
   old_sheet: Sheet?,
+  same_link: SameLink,
 }
 
 pub spec fn Showing.is_right(self, db: State) -> Bool {
@@ -167,5 +186,6 @@ export query one(user: User, db: State, battle_id: Text, id: Text) -> Showing {
     }),
     decisions: Decision.all.filter(it => access.decision_refusal(db, user, drawing, it) is none),
     old_sheet: if is_rewritten { kept_sheet } else { none },
+    same_link: same_link(db, entries, id, drawing),
   }
 }

@@ -30,24 +30,29 @@ pub view PieceList(pieces: [Piece], children: view()) {
 
 view PieceRow(piece: Piece) {
   <li class="tile">
-    <span class="medium tinted team-{piece.artist_team.name}">
-      <Icon name={if piece.kind == :sketch { icons.pencil } else { icons.brush }}/>
-    </span>
-    <div>
-      <a class="tile-link" href="/battles/{piece.battle_id}/drawings/{piece.id}">
-        "{piece.character}, by {piece.artist}"
-      </a>
-      <small>
-        "{piece.kind.label} for {piece.owner} · "
-        <RelativeTime at={piece.logged_at} is_past={true}/>
-      </small>
-    </div>
+    <PieceSummary piece={piece}>
+      "{piece.kind.label} for {piece.owner} · "
+      <RelativeTime at={piece.logged_at} is_past={true}/>
+    </PieceSummary>
     if piece.status == :acknowledged {
       <Points piece={piece}/>
     } else {
       <StatusBadge status={piece.status}/>
     }
   </li>
+}
+
+// Begins a tile, which then leads to the drawing. The children go in small print.
+pub view PieceSummary(piece: Piece, children: view()) {
+  <span class="medium tinted team-{piece.artist_team.name}">
+    <Icon name={if piece.kind == :sketch { icons.pencil } else { icons.brush }}/>
+  </span>
+  <div>
+    <a class="tile-link" href="/battles/{piece.battle_id}/drawings/{piece.id}">
+      "{piece.character}, by {piece.artist}"
+    </a>
+    <small>children()</small>
+  </div>
 }
 
 pub view Points(piece: Piece) {

@@ -13,6 +13,7 @@ import ./conversation { Conversation }
 import ./decision_buttons { DecisionButtons }
 import ./drawing_parts { StatusBadge }
 import ./layout { OutsideLink }
+import ./same_link_parts { SameLinkPanel }
 
 view DrawingScreen(
   battle_id: Text,
@@ -26,6 +27,7 @@ view DrawingScreen(
   <div class="with-aside">
     <div class="panels">
       <Label showing={@showing}/>
+      <SameLinkPanel same_link={@showing.same_link}/>
       if @showing.old_sheet is some(sheet) { <OldSheet sheet={sheet}/> }
       if @remarks is some(remarks) { <Conversation drawing_id={id} remarks={remarks}/> }
     </div>

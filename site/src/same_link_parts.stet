@@ -1,0 +1,25 @@
+// What a drawing's screen says if its link has been logged more than once.
+import locale
+import ../../src/gallery { SameLink }
+import ./drawing_parts { PieceSummary, StatusBadge }
+
+pub view SameLinkPanel(same_link: SameLink) {
+  if not same_link.pieces.is_empty() {
+    <div id="same-link" class="panel">
+      <h2>"Same link"</h2>
+      <ul class="pieces">
+        for piece in same_link.pieces {
+          <li class="tile">
+            <PieceSummary piece={piece}>
+              "{piece.kind.label} · {locale.date_time(piece.logged_at)}"
+            </PieceSummary>
+            <StatusBadge status={piece.status}/>
+          </li>
+        }
+      </ul>
+      if same_link.more > 0 {
+        <p class="muted">"and {same_link.more.with_commas()} more"</p>
+      }
+    </div>
+  }
+}

@@ -1,0 +1,172 @@
+// What a drawing's screen says of the others that have its link.
+import calls { Seen }
+import test_tabs { BrowserTab, css }
+import server/scenarios { TestClient, becomes_true, kill, start, wait }
+import ./account { joined }
+import ./battles
+import ./drawings
+import ./gallery
+import ./hosting { Totals }
+import ./main { play }
+import ./reservations { March, march }
+import ./scenes { artist, decide, invent, spring_swap, take_out }
+import ./teams
+
+with scenarios
+
+const knight = "https://art.example/knight"
+
+// Returns the drawing's id.
+fn post(person: TestClient, character: Str, link: Str = knight) -> Text {
+  person.send(Server.drawings.log(character, :finished, link, ""))
+}
+
+fn open(viewer: TestClient, battle: Str, id: Str) -> BrowserTab {
+  viewer.open_tab("/battles/{battle}/drawings/{id}")
+}
+
+// The section's entries, and then its count of the rest.
+fn lines(tab: BrowserTab) -> List<Text> {
+  found = tab.texts(css("#same-link :is(a, p)"))
+  expect tab.is_visible("Same link") == not found.is_empty()
+  found
+}
+
+fn statuses(tab: BrowserTab) -> List<Text> { tab.texts(css("#same-link .badge")) }
+
+fn shown(viewer: TestClient, battle: Str, id: Str) -> List<Text> {
+  tab = open(viewer, battle, id)
+  expect tab.count(css("article.label")) == 1
+  found = lines(tab)
+  tab.close()
+  found
+}
+
+test "an owner sees who else has logged a link, and can still acknowledge it" with test_tabs {
+  play(() => {
+    March { battle, ann, di, bo, cy, moss, dusk, .. } = march()
+    bos = post(bo, moss)
+    expect shown(bo, battle, bos) == []
+    wait(1h)
+    (cys_moss, cys_dusk) = (post(cy, moss), post(cy, dusk))
+
+    tab = open(di, battle, cys_dusk)
+    expect lines(tab) == ["Moss, by Bo", "Moss, by Cy"]
+    expect statuses(tab) == ["Pending", "Pending"]
+    expect tab.texts(css("#same-link small"))
+      == ["Finished piece · Mar 1, 2027, 9:00 AM", "Finished piece · Mar 1, 2027, 10:00 AM"]
+    tab.click("Acknowledge it")
+    tab.click("Confirm")
+
+    tab.click("Moss, by Bo")
+    expect tab.address() == "/battles/{battle}/drawings/{bos}"
+    expect lines(tab) == ["Moss, by Cy", "Dusk, by Cy"]
+    expect statuses(tab) == ["Pending", "Acknowledged"]
+    for id in [bos, cys_moss] { decide(ann, battle, id, :acknowledge) }
+    expect becomes_true(10s, () => statuses(tab) == ["Acknowledged", "Acknowledged"])
+    expect di.send(Server.battles.one(battle)).blue.points == 28
+  })
+}
+
+test "a picture of several characters is listed under each, and each is paid" with test_tabs {
+  play(() => {
+    March { battle, ann, di, bo, moss, fern, dusk, .. } = march()
+    ids = [post(bo, moss), post(bo, fern), post(bo, dusk)]
+    expect shown(ann, battle, ids[0]) == ["Fern, by Bo", "Dusk, by Bo"]
+    expect shown(ann, battle, ids[1]) == ["Moss, by Bo", "Dusk, by Bo"]
+    expect shown(di, battle, ids[2]) == ["Moss, by Bo", "Fern, by Bo"]
+    expect post(bo, moss) fails e
+      and e.message == "You've already logged that link for this character."
+
+    for i, owner in [ann, ann, di] { decide(owner, battle, ids[i], :acknowledge) }
+    expect bo.send(Server.gallery.in_battle(battle)).reversed().map(it => it.points) == [10, 8, 10]
+  })
+}
+
+test "only spaces around a link, and capitals in its scheme or site, leave it the same"
+    with test_tabs {
+  play(() => {
+    March { battle, ann, di, bo, cy, moss, fern, dusk, .. } = march()
+    bos = post(bo, moss)
+    cys = post(cy, fern, link: " HTTPS://Art.Example/knight ")
+    for link in ["https://art.example/Knight", "{knight}?x=1", "http://art.example/knight"] {
+      expect shown(di, battle, post(cy, dusk, link: link)) == []
+    }
+
+    expect shown(ann, battle, bos) == ["Fern, by Cy"]
+    expect shown(ann, battle, cys) == ["Moss, by Bo"]
+  })
+}
+
+test "gifts, disputed drawings and those of retired characters are listed for everyone"
+    with test_tabs {
+  play(() => {
+    March { battle, ann, di, bo, moss, fern, .. } = march()
+    (gift, bos) = (post(di, moss), post(bo, fern))
+    decide(ann, battle, bos, :dispute)
+    take_out(ann, moss, "Moss")
+
+    for viewer in [ann, joined("Flo")] {
+      expect shown(viewer, battle, bos) == ["Moss, by Di"]
+      tab = open(viewer, battle, gift)
+      expect lines(tab) == ["Fern, by Bo"] and statuses(tab) == ["Disputed"]
+    }
+  })
+}
+
+test "a link in another battle doesn't count" with test_tabs {
+  play(() => {
+    March { battle, hana, ann, bo, cy, moss, .. } = march()
+    bos = post(bo, moss)
+    second = hana.send(Server.hosting.open(spring_swap()))
+    ann.send(Server.teams.join(second, :red))
+    for (heron, character) in [(bo, "Pike"), (cy, "Wren")] {
+      heron.send(Server.teams.join(second, :blue))
+      _ = invent(heron, second, character)
+    }
+
+    cys = post(cy, invent(ann, second, "Moss"))
+    expect shown(ann, battle, bos) == [] and shown(ann, second, cys) == []
+  })
+}
+
+test "the first ten are listed, and the rest are counted" with test_tabs {
+  set_time_limit(2m)
+  play(() => {
+    March { battle, ann, bo, moss, .. } = march()
+    bos = post(bo, moss)
+    for n in 1..=10 { _ = post(artist("Heron{n}", battle, :blue), moss) }
+    ten = List.filled_by(10, i => "Moss, by Heron{i + 1}")
+    expect shown(ann, battle, bos) == ten
+
+    _ = post(artist("Heron11", battle, :blue), moss)
+    expect shown(ann, battle, bos) == ten + ["and 1 more"]
+    last = post(artist("Heron12", battle, :blue), moss)
+    expect shown(ann, battle, bos) == ten + ["and 2 more"]
+    expect shown(ann, battle, last) == ["Moss, by Bo"] + ten[..9] + ["and 2 more"]
+  })
+}
+
+test "the section appears on an open screen, and stays after the result and a restart"
+    with test_tabs {
+  play(() => {
+    March { battle, hana, ann, di, bo, cy, moss, dusk, .. } = march()
+    bos = post(bo, moss)
+    tab = open(ann, battle, bos)
+    expect lines(tab) == []
+
+    // Ann is in the middle of deciding, and isn't held up.
+    tab.click("Acknowledge it")
+    cys = post(cy, dusk)
+    expect becomes_true(10s, () => tab.texts(css("#same-link a")) == ["Dusk, by Cy"])
+    tab.click("Confirm")
+    decide(di, battle, cys, :acknowledge)
+    hana.send(Server.hosting.close_now(battle))
+    hana.send(Server.hosting.announce(battle, Seen.of(Totals { red: 0, blue: 20 })))
+
+    kill()
+    start([])
+    expect shown(ann, battle, bos) == ["Dusk, by Cy"]
+    expect shown(ann, battle, cys) == ["Moss, by Bo"]
+  })
+}
