@@ -129,8 +129,8 @@ export query of_character(user: User, db: State, character_id: Text, page: Int =
 const most_with_same_link = 10
 
 // The first few of a battle's other drawings with one drawing's link, and how many `more` there
-// are.
-pub data SameLink { pieces: List<Piece>, more: Size }
+// are. `forerunner` is the first that was logged with that link, if it's another artist's.
+pub data SameLink { pieces: List<Piece>, more: Size, forerunner: Piece? }
 
 // The entries are those that the user may see, so nothing here can give away a hidden drawing.
 fn same_link(db: State, entries: [Entry], id: Str, drawing: Drawing) -> SameLink {
@@ -141,7 +141,8 @@ fn same_link(db: State, entries: [Entry], id: Str, drawing: Drawing) -> SameLink
     if pieces.size < most_with_same_link { pieces.push(Piece(db, entry)) } else { more += 1 }
   }
 
-  SameLink { pieces, more }
+  is_beaten = pieces.first() is some(it) and it.id < id and it.artist_id != drawing.artist_id
+  SameLink { forerunner: if is_beaten { pieces[0] } else { none }, pieces, more }
 }
 
 // `earlier` is how many drawings count against this one, and `unsettled_earlier` is how many more

@@ -1,7 +1,7 @@
 // What a drawing's screen says of the others that have its link.
-import calls { Seen }
+import calls { Edit, Seen }
 import test_tabs { BrowserTab, css }
-import server/scenarios { TestClient, becomes_true, kill, start, wait }
+import server/scenarios { TestClient, becomes_true, kill, move_clock, start, wait }
 import ./account { joined }
 import ./battles
 import ./drawings
@@ -25,11 +25,15 @@ fn open(viewer: TestClient, battle: Str, id: Str) -> BrowserTab {
   viewer.open_tab("/battles/{battle}/drawings/{id}")
 }
 
-// The section's entries, and then its count of the rest.
+// The warning, the section's entries, and then its count of the rest.
 fn lines(tab: BrowserTab) -> List<Text> {
-  found = tab.texts(css("#same-link :is(a, p)"))
-  expect tab.is_visible("Same link") == not found.is_empty()
-  found
+  section = tab.texts(css("#same-link :is(a, p)"))
+  expect tab.is_visible("Same link") == not section.is_empty()
+  tab.texts(css("#logged-first")) + section
+}
+
+fn warning(name: Str, time: Str = "9:00 AM") -> Text {
+  "{name} logged this link first, on Mar 1, 2027, {time}."
 }
 
 fn statuses(tab: BrowserTab) -> List<Text> { tab.texts(css("#same-link .badge")) }
@@ -51,7 +55,8 @@ test "an owner sees who else has logged a link, and can still acknowledge it" wi
     (cys_moss, cys_dusk) = (post(cy, moss), post(cy, dusk))
 
     tab = open(di, battle, cys_dusk)
-    expect lines(tab) == ["Moss, by Bo", "Moss, by Cy"]
+    expect lines(tab) == [warning("Bo"), "Moss, by Bo", "Moss, by Cy"]
+    expect tab.count(css("#logged-first + .decisions")) == 1
     expect statuses(tab) == ["Pending", "Pending"]
     expect tab.texts(css("#same-link small"))
       == ["Finished piece · Mar 1, 2027, 9:00 AM", "Finished piece · Mar 1, 2027, 10:00 AM"]
@@ -94,7 +99,7 @@ test "only spaces around a link, and capitals in its scheme or site, leave it th
     }
 
     expect shown(ann, battle, bos) == ["Fern, by Cy"]
-    expect shown(ann, battle, cys) == ["Moss, by Bo"]
+    expect shown(ann, battle, cys) == [warning("Bo"), "Moss, by Bo"]
   })
 }
 
@@ -107,7 +112,7 @@ test "gifts, disputed drawings and those of retired characters are listed for ev
     take_out(ann, moss, "Moss")
 
     for viewer in [ann, joined("Flo")] {
-      expect shown(viewer, battle, bos) == ["Moss, by Di"]
+      expect shown(viewer, battle, bos) == [warning("Di"), "Moss, by Di"]
       tab = open(viewer, battle, gift)
       expect lines(tab) == ["Fern, by Bo"] and statuses(tab) == ["Disputed"]
     }
@@ -130,6 +135,30 @@ test "a link in another battle doesn't count" with test_tabs {
   })
 }
 
+test "the warning goes by the person and not the name" with test_tabs {
+  play(() => {
+    March { battle, ann, bo, cy, moss, fern, dusk, .. } = march()
+    _ = cy.send(Server.account.rename(Edit.of("Cy", "Bo")))
+    ids = [post(bo, moss), post(cy, fern), post(bo, dusk)]
+    expect shown(ann, battle, ids[0]) == ["Fern, by Bo", "Dusk, by Bo"]
+    expect shown(ann, battle, ids[1]) == [warning("Bo"), "Moss, by Bo", "Dusk, by Bo"]
+    expect shown(ann, battle, ids[2]) == ["Moss, by Bo", "Fern, by Bo"]
+  })
+}
+
+test "the first to log a link stays first if the clock is set back" with test_tabs {
+  play(() => {
+    March { battle, ann, bo, cy, moss, fern, dusk, .. } = march()
+    move_clock(2h)
+    bos = post(bo, moss)
+    move_clock(-1h)
+    (cys, _) = (post(cy, fern), post(cy, dusk))
+    expect shown(ann, battle, bos) == ["Fern, by Cy", "Dusk, by Cy"]
+    expect shown(ann, battle, cys)
+      == [warning("Bo", time: "11:00 AM"), "Moss, by Bo", "Dusk, by Cy"]
+  })
+}
+
 test "the first ten are listed, and the rest are counted" with test_tabs {
   set_time_limit(2m)
   play(() => {
@@ -143,7 +172,7 @@ test "the first ten are listed, and the rest are counted" with test_tabs {
     expect shown(ann, battle, bos) == ten + ["and 1 more"]
     last = post(artist("Heron12", battle, :blue), moss)
     expect shown(ann, battle, bos) == ten + ["and 2 more"]
-    expect shown(ann, battle, last) == ["Moss, by Bo"] + ten[..9] + ["and 2 more"]
+    expect shown(ann, battle, last) == [warning("Bo"), "Moss, by Bo"] + ten[..9] + ["and 2 more"]
   })
 }
 
@@ -167,6 +196,6 @@ test "the section appears on an open screen, and stays after the result and a re
     kill()
     start([])
     expect shown(ann, battle, bos) == ["Dusk, by Cy"]
-    expect shown(ann, battle, cys) == ["Moss, by Bo"]
+    expect shown(ann, battle, cys) == [warning("Bo"), "Moss, by Bo"]
   })
 }

@@ -13,7 +13,7 @@ import ./conversation { Conversation }
 import ./decision_buttons { DecisionButtons }
 import ./drawing_parts { StatusBadge }
 import ./layout { OutsideLink }
-import ./same_link_parts { SameLinkPanel }
+import ./same_link_parts { LoggedFirst, SameLinkPanel }
 
 view DrawingScreen(
   battle_id: Text,
@@ -70,6 +70,7 @@ view Label(showing: Showing) {
         <Icon name={icons.drama}/>"Read the description"
       </a>
     </div>
+    if showing.same_link.forerunner is some(first) { <LoggedFirst piece={first}/> }
     <DecisionButtons piece={@piece} offered={showing.decisions}/>
   </article>
 }

@@ -1,6 +1,6 @@
 // What a drawing's screen says if its link has been logged more than once.
 import locale
-import ../../src/gallery { SameLink }
+import ../../src/gallery { Piece, SameLink }
 import ./drawing_parts { PieceSummary, StatusBadge }
 
 pub view SameLinkPanel(same_link: SameLink) {
@@ -22,4 +22,10 @@ pub view SameLinkPanel(same_link: SameLink) {
       }
     </div>
   }
+}
+
+pub view LoggedFirst(piece: Piece) {
+  <p id="logged-first" class="alert warning">
+    "{piece.artist} logged this link first, on {locale.date_time(piece.logged_at)}."
+  </p>
 }
