@@ -10,7 +10,7 @@ import ./desks
 import ./hosting
 import ./main { play }
 import ./people { invited }
-import ./scenes { Cast, decide, draw, gather, invent, player, sheet_for, spring_swap }
+import ./scenes { Cast, artist, decide, draw, gather, invent, player, sheet_for, spring_swap }
 import ./reservations { book }
 import ./talk
 import ./teams
@@ -78,6 +78,26 @@ test "another player can't tell what a withdrawn drawing linked to" with scenari
       () => post_withdrawn(bo, moss, "other-try"),
     )
     look_for([di], battle, moss, logged.text_at(""))
+  })
+}
+
+test "another player can't tell that a hidden drawing was the first with a link" with scenarios {
+  set_time_limit(5m)
+  two_worlds.run(play, worlds => {
+    Cast { battle, hana, ann, bo, .. } = gather()
+    (moss, di, cy) = (invent(ann, battle, "Moss"), onlooker(battle), artist("Cy", battle, :blue))
+    fern = invent(ann, battle, "Fern")
+    _ = worlds.secretly_either(
+      owner: bo,
+      outsiders: [di],
+      () => post_both_hidden(bo, hana, moss, "knight"),
+      () => post_both_hidden(bo, hana, moss, "dragon"),
+    )
+
+    for heron in [cy, bo] {
+      id = heron.send(Server.drawings.log(fern, :sketch, "https://knight.example/", ""))
+      look_for([di], battle, fern, id)
+    }
   })
 }
 
@@ -152,6 +172,11 @@ fn post_withdrawn(artist: TestClient, character: Str, word: Str) -> Reply {
   seen = Seen.of(Standing { id: reply.text_at(""), kind: :sketch, status: :pending })
   artist.send(Server.decisions.decide(seen, :withdraw, ""))
   reply
+}
+
+fn post_both_hidden(artist: TestClient, host: TestClient, character: Str, word: Str) -> Reply {
+  _ = post_withdrawn(artist, character, word)
+  post_turned_down(artist, host, character, :sketch, word)
 }
 
 // A player who has made the calls that two_worlds can't make up by itself.

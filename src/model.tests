@@ -11,7 +11,7 @@ import ./battles
 import ./characters
 import ./decisions { Backlog, Standing }
 import ./drawings
-import ./gallery
+import ./gallery { Showing }
 import ./hosting { Totals }
 import ./reservations
 import ./rows { Battle }
@@ -251,6 +251,15 @@ fn Model.old_sheet(self, who: Str, drawing: ModelDrawing) -> Sheet? {
   if drawing.sheet == @characters[drawing.character].sheet { none } else { drawing.sheet }
 }
 
+// The ids of the first ten others with its link, the count of the rest, and the id of the one that
+// the warning is about.
+fn Model.same_link(self, who: Str, drawing: ModelDrawing) -> (List<Text>, Int, Text?) {
+  sharing = @shown_to(who).filter(it => it.link == drawing.link)
+  others = sharing.map(it => it.id).filter(id => id != drawing.id)
+  warning: Text? = if sharing[0].artist == drawing.artist { none } else { sharing[0].id }
+  (others[..min(others.size, 10)], max(0, others.size - 10), warning)
+}
+
 // ## The real exports
 
 // Returns the id of the character, the drawing or the reservation that was added, if any.
@@ -317,7 +326,10 @@ fn compare(db: State, now: Moment, model: Model, who: Str) {
   expect gallery.in_battle(user, db, model.id).map(it => (it.id, it.kind, it.status, it.points))
     == model.shown_to(who).reversed().map(it => (it.id, it.kind, it.status, model.points_for(it)))
   for it in model.shown_to(who) {
-    expect gallery.one(user, db, model.id, it.id).old_sheet == model.old_sheet(who, it)
+    Showing { old_sheet, same_link, .. } = gallery.one(user, db, model.id, it.id)
+    expect old_sheet == model.old_sheet(who, it)
+    expect (same_link.pieces.map(piece => piece.id), Int(same_link.more), same_link.forerunner?.id)
+      == model.same_link(who, it)
   }
 
   backlogs = desks.host_desk(fake_user(model.host), db, model.id).artists.map(it => it.backlog)

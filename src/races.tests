@@ -55,6 +55,20 @@ test "of three artists who log at once, only one is paid as the first" {
   })
 }
 
+test "of three artists who log one link at once, the other two are told of the same first" {
+  play(() => {
+    Cast { battle, ann, bo, .. } = gather()
+    moss = invent(ann, battle, "Moss")
+    artists = [bo, artist("Cy", battle, :blue), artist("Ed", battle, :blue)]
+    ids = race(artists.map(it => it.new_call(logging(moss)))).map(it => it.text_at("")).sorted()
+    for id in ids {
+      same_link = ann.send(Server.gallery.one(battle, id)).same_link
+      expect same_link.pieces.map(it => it.id) == ids.filter(it => it != id)
+      expect same_link.forerunner?.id == if id == ids[0] { none } else { some(ids[0]) }
+    }
+  })
+}
+
 test "when the owner, the artist and the host decide at once, just one of them succeeds" {
   play(() => {
     Cast { battle, hana, ann, bo, .. } = gather()

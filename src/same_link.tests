@@ -2,6 +2,7 @@
 import calls { Edit, Seen }
 import test_tabs { BrowserTab, css }
 import server/scenarios { TestClient, becomes_true, kill, move_clock, start, wait }
+import ../share/artwork { Decision }
 import ./account { joined }
 import ./battles
 import ./drawings
@@ -173,6 +174,30 @@ test "the first ten are listed, and the rest are counted" with test_tabs {
     last = post(artist("Heron12", battle, :blue), moss)
     expect shown(ann, battle, bos) == ten + ["and 2 more"]
     expect shown(ann, battle, last) == [warning("Bo"), "Moss, by Bo"] + ten[..9] + ["and 2 more"]
+  })
+}
+
+test "a withdrawn or turned-down drawing is listed, and is first, only for those who may see it"
+    with test_tabs {
+  set_time_limit(2m)
+  play(() => {
+    March { battle, hana, ann, di, bo, cy, moss, fern, dusk, .. } = march()
+    (bos, cys) = (post(bo, moss), post(cy, dusk))
+    tab = open(di, battle, cys)
+    expect lines(tab) == [warning("Bo"), "Moss, by Bo"]
+    (who, decision) = each((bo, Decision.withdraw), (hana, Decision.turn_down))
+    decide(who, battle, bos, decision)
+    expect becomes_true(10s, () => tab.count(css("#same-link, #logged-first")) == 0)
+    tab.close()
+    expect shown(cy, battle, cys) == []
+    for party in [bo, ann, hana] {
+      expect shown(party, battle, cys) == [warning("Bo"), "Moss, by Bo"]
+    }
+
+    // Di would learn of the hidden drawing if this one had no warning for her.
+    again = post(bo, fern)
+    expect shown(di, battle, again) == [warning("Cy"), "Dusk, by Cy"]
+    expect shown(ann, battle, again) == ["Moss, by Bo", "Dusk, by Cy"]
   })
 }
 
