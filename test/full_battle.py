@@ -57,6 +57,14 @@ def open_every_screen(battle, host, owner, drawing):
     assert len(timed(owner, "gallery/in_battle", battle_id=battle)) == 20_000
 
 
+def check_same_link(battle, owner, drawings):
+    """Each artist's last drawing has the same link."""
+    first, *others = sorted(drawings)
+    same_link = small_reply(owner, "gallery/one", battle_id=battle, id=others[-1])["same_link"]
+    assert [it["id"] for it in same_link["pieces"]] == [first, *others[:9]], same_link
+    assert (same_link["more"], same_link["forerunner"]["id"]) == (9, first), same_link
+
+
 def clear(battle, host):
     backlogs = [it["backlog"] for it in host.call("desks/host_desk", battle_id=battle)["artists"]]
     assert [it["count"] for it in backlogs] == [1_000] * 20, backlogs
@@ -74,6 +82,7 @@ def main():
         drawings = fill(herons, ann)
         check_is_full(bo, ann)
         open_every_screen(battle, host, ann, drawings[0])
+        check_same_link(battle, ann, drawings)
 
         clear(battle, host)
         check_is_full(bo, ann)

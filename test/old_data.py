@@ -27,6 +27,14 @@ def check_line_breaks(battle, moss):
     ann.call("characters/update", id=moss, change={"was": sheet, "now": sheet | {"looks": "A red dragon"}})
 
 
+def check_same_link(battle, host, drawings):
+    """Both are Cy's, so neither has a warning."""
+    for drawing, other in [drawings, reversed(drawings)]:
+        same_link = host.call("gallery/one", battle_id=battle, id=drawing["id"])["same_link"]
+        assert [it["id"] for it in same_link["pieces"]] == [other["id"]], same_link
+        assert same_link["more"] == 0 and same_link.get("forerunner") is None, same_link
+
+
 def main():
     with tarfile.open(pathlib.Path(__file__).with_name("old_data.tgz")) as saved:
         saved.extractall()
@@ -36,6 +44,7 @@ def main():
         drawings = host.call("gallery/in_battle", battle_id=battle["id"])
         assert [it["points"] for it in drawings] == [8, 10], drawings
         assert host.call("reservations/standing", battle_id=battle["id"]) == []
+        check_same_link(battle["id"], host, drawings)
         check_line_breaks(battle["id"], drawings[0]["character_id"])
 
         # Moss has now been rewritten, and only the new drawing has kept his sheet.
