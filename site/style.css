@@ -118,6 +118,7 @@ a.who:not(:hover) { text-decoration: none }
 .label h2 { font-size: 2.1rem }
 .label > :not(dialog), .worth > * { margin-block: 0 }
 .caption { font: italic 1.25rem / 1.4 var(--font-heading) }
+.label .alert { max-width: none }
 .decisions { padding-top: 1rem; border-top: 1px solid var(--border) }
 .worth h2 { color: var(--team-text) }
 .ladder { display: flex; gap: .3rem }
