@@ -1,4 +1,6 @@
 // The drawings that have been logged, as the page shows them.
+part proofs/gallery
+
 import fields
 import server/backend { User }
 import ../share/artwork { Decision, Kind, Status, link_key }
@@ -36,7 +38,10 @@ pub Piece is fields.Fields
 pub spec fn Piece.is_right(self, db: State) -> Bool {
   drawing = db.drawings.row(@id) else return false
   log = rulebook.log_of(db, drawing.battle_id)
-  @kind == drawing.kind
+  @character_id == drawing.character_id
+    and @artist_id == drawing.artist_id
+    and @logged_at == drawing.logged_at
+    and @kind == drawing.kind
     and @status == drawing.status
     and @is_gift != rulebook.is_for_an_opponent(drawing)
     and @worth == rulebook.worth(log, @id, drawing)
@@ -132,15 +137,50 @@ const most_with_same_link = 10
 // are. `forerunner` is the first that was logged with that link, if it's another artist's.
 pub data SameLink { pieces: List<Piece>, more: Size, forerunner: Piece? }
 
+// `seen` is the part of the battle's log that the reader may see.
+pub spec fn SameLink.is_right(self, seen: [(Text, Drawing)], id: Str, drawing: Drawing) -> Bool {
+  sharing = seen.filter(((_, it)) => link_key(it.link) == link_key(drawing.link))
+  others = sharing.filter(((other_id, _)) => other_id != id)
+  (first_id, first) = sharing.first() else return false
+  @pieces.map(piece => piece.id) == others[..min(others.size, 10)].map(((other_id, _)) => other_id)
+    and @pieces.size + @more == others.size
+    and @forerunner?.id == if first.artist_id == drawing.artist_id { none } else { some(first_id) }
+}
+
+spec fn Piece.has_link_of(self, seen: [(Text, Drawing)], id: Str, drawing: Drawing) -> Bool {
+  @id != id and any (other_id, other) in seen {
+    other_id == @id and link_key(other.link) == link_key(drawing.link)
+  }
+}
+
 // The entries are those that the user may see, so nothing here can give away a hidden drawing.
 fn same_link(db: State, entries: [Entry], id: Str, drawing: Drawing) -> SameLink {
+  spec seen = entries.map(entry => (entry.id, entry.drawing))
+  proved require every entry in entries { entry.is_saved_in(db) }
+  proved require rulebook.is_in_order(seen) and seen.has((id, drawing))
+  claim result.is_right(seen, id, drawing)
+  claim every piece in result.pieces { piece.is_right(db) and piece.has_link_of(seen, id, drawing) }
+  claim if result.forerunner is some(first) {
+    result.pieces.has(first) and first.id < id and first.artist_id != drawing.artist_id
+  }
+
   key = link_key(drawing.link)
   var pieces = List<Piece>(), more: Size = 0
-  for entry in entries {
+  for done, entry in entries {
+    spec others = seen[..done]
+      .filter(((_, it)) => link_key(it.link) == key)
+      .filter(((other_id, _)) => other_id != id)
+
+    invariant pieces.map(piece => piece.id)
+      == others[..min(others.size, 10)].map(((other_id, _)) => other_id)
+    invariant pieces.size + more == others.size
+    invariant every piece in pieces { piece.is_right(db) and piece.has_link_of(seen, id, drawing) }
+
     if entry.id == id or link_key(entry.drawing.link) != key { continue }
     if pieces.size < most_with_same_link { pieces.push(Piece(db, entry)) } else { more += 1 }
   }
 
+  proof first_is_own_or_earlier(seen.filter(((_, it)) => link_key(it.link) == key), id, drawing)
   is_beaten = pieces.first() is some(it) and it.id < id and it.artist_id != drawing.artist_id
   SameLink { forerunner: if is_beaten { pieces[0] } else { none }, pieces, more }
 }
@@ -170,6 +210,30 @@ pub spec fn Showing.is_right(self, db: State) -> Bool {
 export query one(user: User, db: State, battle_id: Text, id: Text) -> Showing {
   claim if succeeds { result.piece.id == id and result.is_right(db) }
   claim if succeeds { db.drawings.row(id)?.battle_id == battle_id }
+  claim if succeeds {
+    seen = access.visible_part(db, user.id, rulebook.log_of(db, battle_id))
+    db.drawings.row(id) is some(own) and result.same_link.is_right(seen, id, own)
+  }
+
+  // No drawing is tied to one that has nothing to do with it, and no hidden one is given away.
+  claim if succeeds {
+    every piece in result.same_link.pieces {
+      piece.id != id
+        and piece.is_right(db)
+        and db.drawings.row(id) is some(own)
+        and db.drawings.row(piece.id) is some(other)
+        and other.battle_id == battle_id
+        and link_key(other.link) == link_key(own.link)
+        and access.is_visible(db, user.id, other)
+    }
+  }
+
+  // No artist is said to have come after their own drawing, or a later one.
+  claim if succeeds and result.same_link.forerunner is some(first) {
+    result.same_link.pieces.has(first)
+      and first.id < id
+      and db.drawings.row(first.id)?.artist_id != db.drawings.row(id)?.artist_id
+  }
 
   drawing = access.drawing_in(db, user, battle_id, id)
   kept_sheet = access.kept_sheet(db, user, id)
@@ -177,6 +241,7 @@ export query one(user: User, db: State, battle_id: Text, id: Text) -> Showing {
   entries = Ledger(db, user, battle_id).entries
   place = entries.find_where(entry => entry.id == id) else panic("it's in its battle's log")
   proof ledger.unsettled_are_in_front(db, user.id, battle_id, entries, place, drawing.owner_id)
+  proof seen_drawings_are_saved(db, user.id, battle_id)
   Showing {
     piece: Piece(db, entries[place]),
     link: drawing.link,
