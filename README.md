@@ -1,6 +1,6 @@
 # Swap Battle
 
-A team drawing contest for illustrators. Pick a side, describe a few characters in words, and score by drawing the other team's. The fewer drawings an owner has had, the more the next one pays, and the scoreboard lists who is still waiting. An artist can reserve a character for up to 72 hours while they draw it. Pictures are posted elsewhere and logged here by their link. The owner acknowledges or disputes each one, and the host settles disputes and announces the result. NOTES.md has the rules.
+A team drawing contest for illustrators. Pick a side, describe a few characters in words, and score by drawing the other team's. The fewer drawings an owner has had, the more the next one pays, and the scoreboard lists who is still waiting. An artist can reserve a character for up to 72 hours while they draw it. Pictures are posted elsewhere and logged here by their link. A drawing's screen lists the battle's others with the same link, and warns if another artist logged it first. The owner acknowledges or disputes each one, and the host settles disputes and announces the result. NOTES.md has the rules.
 
 ## Starting it
     ADMIN_EMAIL=you@example.com ADMIN_PASSWORD=a-long-password stet run --watch
@@ -15,6 +15,8 @@ On the People screen, an admin makes people hosts, and can demote or disable any
 - Nothing limits how many people join. Each can store about 200 MB of messages in a battle, and a server whose memory is full refuses whatever adds data, even a ruling. A full battle with a different longest sheet for every drawing takes about 1 GB.
 - The form for a new character is sent all of its owner's old favorites, so it may not load for someone who has written many thousands.
 - A link's site has to be named in plain ASCII, with no accents or other alphabets. So https://zoé.example/a is refused, and its other form, https://xn--zo-cja.example/a, is taken. That goes for a portfolio too.
+- "Same link" compares links and not pictures, so the same picture at another address isn't noticed. Even http for https, or ?x=1 at the end, makes another link. Other battles aren't searched.
+- "Same link" and its warning leave out a withdrawn or turned-down drawing for anyone who may not see it. So an owner can be told of a different first artist than the host is, or of none.
 - Anyone can join, so one person with two addresses can play on both teams and acknowledge their own drawings.
 - A host or an admin keeps their powers while they play. A host can disable an opponent, and an admin can choose the host of a battle that they're playing in.
 - A drawn character that the host removes can still be read at its address, and an undrawn one is deleted for good. After the result, a bad link or caption can't be hidden.
@@ -62,6 +64,13 @@ That a reservation is taken whenever it should be, and that its artist's and the
 
 **Proved of what an artist is promised** (src/promises.stet). An acknowledged drawing is paid the price that its character had for that kind, or the worth that its own screen gave. If earlier drawings for that owner were still unsettled, it may fall by one step for each, but no further. That doesn't hold if someone else logs one for that owner first, or if the host reverses a decision on an earlier one or changes this one's kind. That the page prints those figures is only tested.
 
+**Proved of "Same link",** for any saved drawings and whoever is asking:
+- A drawing that's listed is another one in the same battle, with the same link, and one that the reader may see. It has its true character, artist, kind, status and time.
+- Of all such drawings, the ten with the lowest ids are listed, in that order, and the rest are counted exactly.
+- A warning is sent just when the first drawing with that link that the reader may see is another artist's, and it's about that drawing.
+
+Which links count as the same is only tested, as is what the page prints. It's all worked out in a query, which can't change a score or anything else that's saved.
+
 **Proved of what's private:**
 - A withdrawn or turned-down drawing is in a battle's list of drawings only for its artist, its owner and the host. Anyone else who looks it up by its id is refused just as if it didn't exist.
 - Only three functions can open a message or a kept sheet. One hands out a message, and one a drawing's own kept sheet, each only to the artist, the owner and the host. The third is the rule that checks a message's author. That a kept sheet is shown whenever it differs from today's is only tested.
@@ -87,7 +96,7 @@ That a reservation is taken whenever it should be, and that its artist's and the
 - src/ is the server. Start with rows.stet, state.stet and rules/, and then access.stet, which says who may see and do what. Points aren't saved: ledger.stet works them out from the log, and rulebook.stet says what they have to be. The longer proofs are in src/proofs/.
 - site/src/ is the page, which starts in app.stet.
 
-The page uses Stet's look, data tables and their page buttons, tabs, menus, dialogs, toasts, avatars, relative times and icons. The hours left are the server's count and not a relative time, which would round them to days. The grid of point values is a plain table and not a data_table, since it's a fixed key with nothing to sort. A battle's sections are links and not tabs, since each has an address. A new host is chosen in a plain select and not a combobox, since there are only a few. There are no tooltips, since every control has its words beside it.
+The page uses Stet's look, data tables and their page buttons, tabs, menus, dialogs, toasts, avatars, relative times and icons. The hours left are the server's count and not a relative time, which would round them to days. The grid of point values is a plain table and not a data_table, since it's a fixed key with nothing to sort. "Same link" is a list like the other short lists of drawings, and not a data_table, since it has at most ten entries in a fixed order. A battle's sections are links and not tabs, since each has an address. A new host is chosen in a plain select and not a combobox, since there are only a few. There are no tooltips, since every control has its words beside it.
 
 ## Putting it online
 Stet's pages are experimental, and `stet doc KNOWN.pages` lists their known bugs.
