@@ -226,6 +226,7 @@ test "every screen has memory to spare, whatever a battle was flooded with" {
     _ = desks.host_desk(hana, db, "spring")
     _ = gallery.of_character(ann, db, "moss")
     _ = gallery.one(ann, db, "spring", "sketch")
+    expect gallery.one(ann, db, "spring", "0").same_link.more == 1_989
     _ = profiles.of_player(ann, db, "spring", "bo")
     expect reservations.standing(ann, db, now, "spring").size == 1
     expect reservations.own(ann, db, now, "spring") is not none
