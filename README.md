@@ -28,65 +28,70 @@ On the People screen, an admin makes people hosts, and can demote or disable any
 ## What's proved, and what's only tested
     stet prove --thorough && stet test --thorough --scripts
 
-The proofs are about the server's code, and take the store's word for how its tables and indexes work. They cover the changes that this build makes, and not rows that another build saved.
+The proofs are about the server, and not the page. They trust Stet's store, and cover what this build saves, not what an earlier one did. Gaps that several rules share are under "Only tested", at the end.
 
-**Proved of every mutation,** and checked again on every save (`State.rules` in src/state.stet). None can opt out.
+**Proved of every change to the data** (`State.rules` in src/state.stet):
 - Only a character's owner or the host acknowledges a drawing, and never its artist. Only the owner disputes one, and none goes back to pending.
 - Only the host turns a drawing down, changes its kind or reverses a decision. Only its artist withdraws it.
-- A drawing is logged in its artist's own name, with the true owner and teams, while the battle is open. Its artist has a character in play. It's never deleted, and its link never changes. Nobody logs over 1,000 in a battle, and no battle takes over 20,000.
-- A new drawing keeps its character's whole sheet as it stands. That copy is never changed, deleted or swapped for another.
-- People choose only their own team and write only their own characters, while the battle is open. Nobody has over five characters in play.
-- While the battle is open, only the host can remove the last character in play of someone who has a drawing that they haven't withdrawn.
-- No member or character is given a name with a line break. Which characters count as one is only tested.
+- A drawing is logged in its artist's own name, with the true owner and teams, while the battle is open. Its artist has a character in play.
+- A drawing is never deleted, and its link never changes. Nobody logs over 1,000 in a battle, and no battle takes over 20,000.
+- A new drawing keeps a copy of its character's whole sheet as it stands. That copy is never changed, deleted or swapped for another.
+- People choose only their own team and write only their own characters, while the battle is open. Nobody has over five characters in play in a battle.
+- While the battle is open, someone with a drawing that they haven't withdrawn can't remove their last character in play. Only the host can.
+- No member or character is given a name with a line break. What counts as a break is only tested.
 - Nobody changes team while they have a character, or a drawing that they haven't withdrawn. So the teams that a drawing is scored by stay true.
-- The host never plays, and a battle is handed only to a host or an admin who can sign in.
+- A host never plays in their own battle. It's handed only to a host or an admin who can sign in.
 - A closing date is never set in the past. The result waits for every drawing to be settled, and then neither the battle nor its drawings change.
 - Only a drawing's artist, its owner and the host write messages about it, each from their own account. Nobody changes one.
 
-**Proved of reservations,** for every mutation and job, in the same way:
-- One is made only in its artist's own name, of an opponent's character that's in play, by someone who has one in play too. Their last one for that owner ended at least 24 hours before.
+**Proved of reservations:**
+- An artist reserves only in their own name, and only an opponent's character that's in play. They need a character in play too.
+- An artist waits at least 24 hours after a reservation ends before reserving for the same owner again.
 - In a battle, no artist and no owner has two.
 - While one stands, no other opponent logs a drawing for that owner. The reserved character's sheet doesn't change, and only the host can remove it.
-- Its end is 72 hours after it's made, or 24 hours before the closing date if that's sooner. Only an earlier closing date moves that, and never to a later time. So none stands for over 72 hours or in the last 24.
-- Only its artist or the host ends one early. It does end when its artist logs for that owner, and when its character or its artist's last one is removed.
-- One that has ended early never comes back, and nor does one that has run out, unless the clock is set back before a job has removed it. That the job does so promptly is only tested.
-- The list that the screens are sent has just those that stand, each with its true artist, character and end, and the soonest to end first. The price in the studio is covered by what an artist is promised, below.
+- It runs out after 72 hours, or 24 hours before the closing date if that's sooner. An earlier closing date can shorten it, and nothing lengthens it.
+- Only its artist or the host ends one early. It always ends when its artist logs a drawing for that owner or is left with no character in play, and when the reserved character is removed. That their other actions leave it standing is only tested.
+- One that has ended never comes back. The exception is one that has run out, if the clock is set back before the server has cleared it away. That the server clears it promptly is only tested.
+- A battle's list of reservations has just those that stand, each with its true artist, character and end, and the soonest to end first. That the studio shows an artist their own is only tested.
 
-That a reservation is taken whenever it should be, and that its artist's and the host's other actions leave it standing, are only tested. So is the email.
+**Proved of turning down all of an artist's drawings:** it turns down each of their pending and disputed ones in that battle, and changes no other drawing. Its messages, and that it stops if the count has changed, are only tested.
 
-**Proved of turning down all of an artist's drawings:** it turns down each of their pending and disputed ones in that battle, and changes no other drawing. Its messages, its one email and its check of the count are only tested.
+**Proved of the scores,** whoever is looking (src/rulebook.stet):
+- An acknowledged drawing for an opponent earns the points in NOTES.md, from 1 to 10. They go by its kind, and by how many acknowledged drawings from opponents were logged before it for that owner. Any other drawing earns none.
+- For the same kind of drawing, an owner who has had fewer never pays less. For the same place in the order, a finished piece never pays less than a sketch.
+- Each illustrator's points and each team's total add up from those drawings, so everyone gets the same figures. The host can announce only the true totals.
+- The ranking has each player once, with the most points first.
+- "Still waiting" has every player with a character in play and no acknowledged drawing from an opponent, and nobody else.
 
-**Proved of the scores,** for any saved drawings and whoever is asking. src/rulebook.stet says what each figure has to be, and the queries are proved to send that.
-- An acknowledged drawing for an opponent is paid the points in NOTES.md, by its kind and by how many like it have a lower id for that owner. It earns from 1 to 10, and any other drawing earns none.
-- An owner who has had fewer drawings never pays less, and a finished piece never pays less than a sketch.
-- Each illustrator's tally and each team's total add up from those drawings, so everyone gets the same figures. The host can announce only the true totals.
-- The ranking has each player once, with the most points first. "Still waiting" has every player with a character in play and no acknowledged drawing from an opponent, and nobody else.
+**Proved of what an artist is promised** (src/promises.stet). Once a drawing is acknowledged, it earns what was shown for it: its character's price before it was logged, or its worth on its own screen. It may fall by one step for each earlier drawing for that owner that was still unsettled, but no further. The promise doesn't hold if:
+- another drawing for that owner is logged between seeing the price and logging, even one by the same artist. Two of an owner's characters may each show 10, but drawing both earns 10 and 8;
+- the host reverses a decision on an earlier drawing for that owner, or changes this one's kind.
 
-**Proved of what an artist is promised** (src/promises.stet). An acknowledged drawing is paid the price that its character had for that kind, or the worth that its own screen gave. If earlier drawings for that owner were still unsettled, it may fall by one step for each, but no further. That doesn't hold if someone else logs one for that owner first, or if the host reverses a decision on an earlier one or changes this one's kind. That the page prints those figures is only tested.
-
-**Proved of "Same link",** for any saved drawings and whoever is asking:
-- A drawing that's listed is another one in the same battle, with the same link, and one that the reader may see. It has its true character, artist, kind, status and time.
-- Of all such drawings, the ten with the lowest ids are listed, in that order, and the rest are counted exactly.
-- A warning is sent just when the first drawing with that link that the reader may see is another artist's, and it's about that drawing.
-
-Which links count as the same is only tested, as is what the page prints. It's all worked out in a query, which can't change a score or anything else that's saved.
+**Proved of "Same link".** All of it goes only by the drawings that the reader may see.
+- A drawing that's listed is another one in the same battle, with the same link. It has its true character, artist, kind, status and time.
+- The first ten that were logged are listed, in that order, and the rest are counted exactly.
+- There's a warning just when the first drawing with that link is another artist's, and it's about that drawing.
+- It can't change a score, or anything else that's saved.
 
 **Proved of what's private:**
-- A withdrawn or turned-down drawing is in a battle's list of drawings only for its artist, its owner and the host. Anyone else who looks it up by its id is refused just as if it didn't exist.
-- Only three functions can open a message or a kept sheet. One hands out a message, and one a drawing's own kept sheet, each only to the artist, the owner and the host. The third is the rule that checks a message's author. That a kept sheet is shown whenever it differs from today's is only tested.
+- A withdrawn or turned-down drawing is in a battle's list of drawings, or under "Same link", only for its artist, its owner and the host.
+- The lookup of one drawing refuses it to anyone else, just as if it didn't exist. That every screen and action uses that lookup is only tested.
+- A drawing's messages and its kept sheet are handed out only to those three. That the kept sheet is shown whenever it differs from today's is only tested.
 
 **Checked on every save, but not proved:**
-- A new drawing has a higher id than every older one, which is what "logged before it" goes by. A scene tests that across a restart with the clock set back.
+- A new drawing takes its place after every older one, even if the clock has been set back. "Logged before" and "first", above, rest on this.
 - Only a host or an admin sets someone else's name.
 
 **Only tested:**
-- That what should be allowed is, and that a dispute or a ruling needs a reason. src/model.tests plays random games against a plain model.
+- That what should be allowed is, that each decision does what its button says, and that a dispute or a ruling needs a reason. src/model.tests plays random games against a plain model.
+- That the limits are 1,000 drawings, 20,000 drawings and five characters. The proofs read those numbers from the same place as the code does.
 - That no other reply, count or refusal gives away a message, an email address, a kept sheet or what a hidden drawing was (src/access.tests).
-- The names beside each figure and message, and the mark that says whether the artist, the owner or the host wrote it.
+- The names that are shown, even the one in the "Same link" warning, the link on a drawing's screen, and the mark that says whether the artist, the owner or the host wrote a message.
+- Figures other than the scores, such as the hours left and how many drawings are waiting for someone.
 - The limit on messages, that one member can't add rows without end, and that every screen of a flooded battle has memory to spare (src/floods.tests).
 - Which links count as the same, and why a link is refused.
-- That a screen shows nothing from another battle. Only the queries for one drawing and one character are proved to refuse that.
-- The order of the waiting list and of the characters, in which the page puts reserved owners last, and which drawings the other lists pick out.
+- That a screen shows nothing from another battle. It's proved only that a drawing or a character isn't found at another battle's address.
+- The order of "Still waiting" and of the characters, and which drawings go in the shorter lists, such as the studio's and the desk's.
 - Races, in src/races.tests, and stale screens, lost replies and crashes.
 - Email, accounts, and everything on the page.
 - The built server. test/big_battle.py plays 3,000 drawings with disputes and rulings, and compares each person's scoreboard and list of drawings with a plain model. test/flood.py has one member send all that the server will take, and slow/whole_flood.sh, which isn't in the command above, does so at full size. test/full_battle.py fills a battle with the longest texts, makes each screen's calls, and has the host finish it. test/old_data.py opens an earlier build's data.
