@@ -13,7 +13,7 @@ import ./main { play }
 import ./people { invited }
 import ./reservations { March, book, holds, march }
 import ./scenes { Cast, artist, decide, draw, gather, invent, sheet_for, spring_swap }
-import ./talk
+import ./talk { battle_limit, chatter }
 import ./teams
 import ./desks
 
@@ -236,5 +236,22 @@ test "when the artist and the host end a reservation at once, just one of them s
     ending = Server.reservations.end(book(bo, moss))
     won = successes(race([bo.new_call(ending), hana.new_call(ending)]))
     expect won[0] != won[1] and holds(bo, battle).is_empty()
+  })
+}
+
+test "of two messages that would each be the 500th, one is taken, and the host has no such limit" {
+  set_time_limit(5m)
+  play(() => {
+    Cast { battle, hana, ann, bo, .. } = gather()
+    moss = invent(ann, battle, "Moss")
+    ids = List.filled_by(12, i => draw(bo, moss, :sketch, title: "{i}"))
+    chatter(bo, ids, 499)
+    replies = race(ids[10..].map(id => bo.new_call(Server.talk.send(id, "The last"))))
+    expect successes(replies).count(it => it) == 1
+    expect replies.count(reply => reply.contains(battle_limit)) == 1
+
+    chatter(hana, ids, 550)
+    expect hana.send(Server.talk.send(ids[0], "One more")) fails e
+      and e.message == "You've sent 50 messages about this drawing, which is the limit."
   })
 }

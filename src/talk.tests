@@ -3,12 +3,14 @@ import tasks
 import test_tabs { css }
 import server/backend { fake_user }
 import server/saved_state
-import server/scenarios { becomes_true }
+import server/scenarios { TestClient, becomes_true, kill, start }
 import ./account { signed_in }
 import ./desks
+import ./hosting
 import ./main { play }
-import ./scenes { Cast, decide, draw, gather, invent, player }
+import ./scenes { Cast, decide, draw, gather, invent, player, spring_swap }
 import ./state { closing_time, sample }
+import ./teams
 
 with scenarios
 
@@ -62,6 +64,46 @@ test "each person has fifty messages for each drawing, and can still decide afte
     ann.send(Server.talk.send(draw(bo, moss, :sketch, title: "two"), "Another!"))
     decide(ann, battle, id, :acknowledge)
     expect bo.send(Server.talk.about(id))?.size == 53
+  })
+}
+
+// Sends fifty about each drawing in turn, until there are `count` in all.
+pub fn chatter(writer: TestClient, ids: [Text], count: Int) {
+  for i in 0..count { writer.send(Server.talk.send(ids[i / 50], "{i}")) }
+}
+
+pub const battle_limit = "You've sent 500 messages in this battle, which is the limit."
+
+test "someone who has sent 500 messages in a battle sends no more there, but can still decide"
+    with test_tabs {
+  set_time_limit(5m)
+  play(() => {
+    Cast { battle, hana, ann, bo, pike } = gather()
+    moss = invent(ann, battle, "Moss")
+    ids = List.filled_by(11, i => draw(bo, moss, :sketch, title: "{i}"))
+    chatter(bo, ids, 500)
+    tab = bo.open_tab("/battles/{battle}/drawings/{ids[10]}")
+    tab.type("Your message", "One more")
+    tab.click("Send")
+    expect tab.is_visible(battle_limit) and tab.value("Your message") == "One more"
+    tab.close()
+
+    decide(bo, battle, ids[0], :withdraw)
+    kill()
+    start([])
+    expect bo.send(Server.talk.send(ids[10], "Now?")) fails e and e.message == battle_limit
+    ann.send(Server.talk.send(ids[10], "I still can."))
+
+    anns = draw(ann, pike, :sketch)
+    expect bo.send(Server.talk.send(anns, "Hm.")) fails e and e.message == battle_limit
+    decide(bo, battle, anns, :dispute)
+    expect ann.send(Server.talk.about(anns))?.map(it => it.text) == some(["Because."])
+
+    second = hana.send(Server.hosting.open(spring_swap()))
+    ann.send(Server.teams.join(second, :red))
+    bo.send(Server.teams.join(second, :blue))
+    _ = invent(bo, second, "Pike")
+    bo.send(Server.talk.send(draw(bo, invent(ann, second, "Moss"), :sketch), "Hello again."))
   })
 }
 
