@@ -3,8 +3,9 @@ import unicode
 import url
 
 // Drawings and messages are never deleted, so one person may add only so many.
-pub const max_drawings = 1_000  // in one battle, counting those that they've withdrawn
-pub const max_messages = 50     // about one drawing
+pub const max_drawings = 1_000       // in one battle, counting those that they've withdrawn
+pub const max_messages = 50          // about one drawing
+pub const max_battle_messages = 500  // in one battle, unless they're its host
 
 // Each of a battle's screens reads all of its drawings, whatever became of them.
 pub const max_battle_drawings = 20_000

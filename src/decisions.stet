@@ -80,6 +80,9 @@ export mutation turn_down_all(
         or db.messages.row(key) == Private(key.0, ruling)
     }
 
+    invariant db.messages.rows_with(it => it.sender, tx.user_id).size()
+      == (old db).messages.rows_with(it => it.sender, tx.user_id).size()
+
     _ = db.drawings.update(id, drawing => { drawing.status = :turned_down })
     talk.record(edit db, edit tx, id, :turn_down, note)
   }

@@ -20,7 +20,7 @@ import ./rules/message_rules
 import ./state { database }
 
 // Only access.kept_sheet can show what's in a kept sheet, and only access.read_message what's in a
-// saved message. The rule just checks a message's signature.
+// saved message. The rule just checks a message's signature, and an index has who sent it.
 claim never uses private_rows.read_as except [
   access.kept_sheet,
   access.read_message,

@@ -1,4 +1,5 @@
 // The rows that the server saves, and the indexes that find them.
+import server/private_rows { Private }
 import server/store
 import ../share/artwork { Caption, Decision, Kind, Link, Note, Status, link_key }
 import ../share/contest { Phase, Setup, Team }
@@ -123,3 +124,13 @@ pub data KeptSheet { sheet: Sheet }
 
 // Something that was said about a drawing, or decided, or both.
 pub data Message { author_id: Text, sent_at: Moment, decision: Decision?, text: Note }
+
+// `sender` goes by the author's id, and leaves out decisions and their notes.
+pub data MessageIndexes { sender: store.Index<Text> }
+
+pub MessageIndexes is store.Indexes<(Text, Text), Private<Message>> {
+  fn add_keys(edit self, _key: (Text, Text), stored: Private<Message>) {
+    message = stored.read_for_index(@sender)
+    if message.decision is none { @sender.add(message.author_id) }
+  }
+}

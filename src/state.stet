@@ -8,8 +8,8 @@ import ../share/contest { Team }
 import ./names { is_one_line }
 import ./roles { Role }
 import ./rows {
-  Battle, Character, CharacterIndexes, Drawing, DrawingIndexes, KeptSheet, Message, Player,
-  Reservation, ReservationIndexes, SavedProfile,
+  Battle, Character, CharacterIndexes, Drawing, DrawingIndexes, KeptSheet, Message, MessageIndexes,
+  Player, Reservation, ReservationIndexes, SavedProfile,
 }
 import ./rules/battle_rules
 import ./rules/character_rules
@@ -33,7 +33,8 @@ pub type State {
   pub drawings: store.Table<Text, Drawing, store.InMemory, DrawingIndexes> = store.Table(),
 
   // By the drawing's id and the message's. Each row's owner is the drawing that it's about.
-  pub messages: store.Table<(Text, Text), Private<Message>> = store.Table(),
+  pub messages: store.Table<(Text, Text), Private<Message>, store.InMemory, MessageIndexes> =
+    store.Table(),
 
   // By `Drawing.sheet_id`. Each row's owner is its character. These are large, and every screen
   // reads all of a battle's drawings, so they aren't in the drawings' own rows.
@@ -271,6 +272,12 @@ pub State is saved_state.Stored {
     )
     proved require kept_signatures
 
+    kept_quiet = tx.keeps_rule(
+      "nobody but its host sends more than 500 messages in a battle",
+      message_rules.only_so_many(before, after, tx),
+    )
+    proved require kept_quiet
+
     kept_reserving = tx.keeps_rule(
       "an artist who has a character reserves an opponent's, in their own name",
       reservation_rules.made_honestly(before, after, tx),
@@ -446,6 +453,32 @@ pub fn State.drawings_in(self, battle_id: Str) -> Int {
   claim result == min(logged.size(), most_counted)
 
   @drawings.count_by(it => it.battle, battle_id)
+}
+
+// A message doesn't name its battle, so this goes through all that they've sent in any.
+pub fn State.messages_sent(self, battle_id: Str, author_id: Str) -> Int {
+  spec theirs = @messages.contents().filter((_, stored) => counts_against(author_id, stored)).keys()
+
+  claim result == theirs.count(key => @drawings.row(key.0)?.battle_id == battle_id)
+
+  keys = @keys_of_messages_sent(author_id)
+  prove is_permutation(keys, theirs)
+  keys.count(key => @drawings.get(key.0)?.battle_id == battle_id)
+}
+
+fn State.keys_of_messages_sent(self, author_id: Str) -> List<(Text, Text)> {
+  claim result.all_distinct(key => key)
+  claim every key: (Text, Text) {
+    result.has(key) == (@messages.row(key) is some(stored) and counts_against(author_id, stored))
+  }
+
+  @messages.all_with_key(it => it.sender, author_id).keys()
+}
+
+spec fn counts_against(author_id: Str, stored: Private<Message>) -> Bool {
+  stored.read(private_rows.read_as(stored.owner)) is some(message)
+    and message.author_id == author_id
+    and message.decision is none
 }
 
 // Whether others may have come to rely on which team someone is on.

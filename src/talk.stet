@@ -50,6 +50,11 @@ export mutation send(user: User, edit db: State, edit tx: Tx, drawing_id: Text, 
 }
 
 pub fn record(edit db: State, edit tx: Tx, drawing_id: Str, decision: Decision?, text: Note) {
+  claim if decision is not none {
+    db.messages.rows_with(it => it.sender, tx.user_id).size()
+      == (old db).messages.rows_with(it => it.sender, tx.user_id).size()
+  }
+
   message = Message { author_id: tx.user_id, sent_at: tx.now, decision, text }
   db.messages.insert((drawing_id, tx.new_id()), Private(drawing_id, message))
 }

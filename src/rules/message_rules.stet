@@ -1,6 +1,7 @@
 // How the messages about a drawing may change. `State.rules` gives each of these its name.
 import server/private_rows
 import server/saved_state { Tx }
+import ../../share/artwork { max_battle_messages }
 import ../state { State }
 
 pub fn added_by_those_involved(before: State, after: State, tx: Tx) -> Bool {
@@ -21,5 +22,16 @@ pub fn signed_by_its_author(before: State, after: State, tx: Tx) -> Bool {
     stored.read(private_rows.read_as(stored.owner)) is some(message)
       and message.author_id == tx.user_id
       and message.sent_at == tx.now
+  })
+}
+
+// A decision adds nothing to the count, so it's taken even from someone who is over the limit.
+pub fn only_so_many(before: State, after: State, tx: Tx) -> Bool {
+  added = after.messages.count_by(it => it.sender, tx.user_id)
+    - before.messages.count_by(it => it.sender, tx.user_id)
+  added <= 0 or after.messages.all_changes(before.messages, (key, _, _) => {
+    drawing = after.drawings.get(key.0) else return false
+    before.is_host(drawing.battle_id, tx.user_id)
+      or before.messages_sent(drawing.battle_id, tx.user_id) + added <= max_battle_messages
   })
 }

@@ -1,4 +1,5 @@
 import server/private_rows { Private }
+import ../../share/artwork { Decision }
 import ../rows { Message }
 import ../state { closing_time, is_allowed, sample }
 
@@ -28,4 +29,19 @@ test "a message bears its author's name, and the time that it was sent" {
 
   backdated = Message { ..message_by("ann"), sent_at: closing_time() - 2h }
   expect not is_allowed("ann", db => write(edit db, backdated))
+}
+
+test "nobody but the host adds a 501st message, and anyone can add a decision" {
+  (who, sent, adding) = (each("ann", "bo", "hana"), each(498, 499, 500, 600), each(1, 2))
+  var start = sample()
+  for i in 0..sent {
+    start.messages.put(("sketch", "old-{i}"), Private("sketch", message_by(who)))
+  }
+
+  message = Message { ..message_by(who), decision: each(none, some(Decision.acknowledge)) }
+  expect is_allowed(who, starting_from: start, db => {
+    for i in 0..adding {
+      db.messages.put(("sketch", "new-{i}"), Private("sketch", message))
+    }
+  }) == (who == "hana" or message.decision is not none or sent + adding <= 500)
 }
