@@ -10,6 +10,7 @@
 - Anyone who is signed in sees every battle, with its teams, characters, reservations, drawings and scores.
 - Only its artist, its character's owner and the battle's host see a drawing that was withdrawn or turned down.
 - Only those three read or write the messages about a drawing. A message bears its real author's name and time, and is never changed.
+- Nobody but its host sends a message in a battle once they've sent 500 there, and no limit on messages stops a decision.
 - Only those three are shown the sheet that a drawing has kept, or told that it differs from today's.
 - Names needn't be unique, so each message also says whether the artist, the owner or the host wrote it.
 - Only hosts and admins see email addresses.
@@ -93,7 +94,8 @@
 - If an artist's unsettled drawings change while the host is being asked about them, nothing is turned down until the host confirms the new count.
 - The desk, the studio, and a character's or an illustrator's screen list drawings fifty to a page.
 - An artist in a full battle is still offered the form, and is told why when they send it.
-- Each person can send 50 messages about one drawing. The note that goes with a decision isn't counted, and is always taken.
+- Each person, even the host, can send 50 messages about one drawing. The note that goes with a decision isn't counted, there or toward the 500, and is always taken.
+- The 500 count all of someone's messages in the battle, whatever became of the drawings, even those that they sent as its host before handing it over. Someone at that limit is still offered the form, and is told why when they send it.
 - An artist can't log the same link twice for one character, unless they withdrew it. Spaces around a link, and capitals in its scheme or site, make no difference. Any other difference makes another link, so it's for the owner to notice the same picture under that. A picture of several characters can be logged once for each.
 - A drawing's screen has a section, "Same link", if the battle has other drawings whose links are the same by that rule. It lists the first ten in the order of logging, with gifts and those of retired characters, and counts the rest. Each entry gives its character, artist, kind, status, date and time, and leads to that drawing.
 - If the first to log that link was another artist, the screen names them in a warning above the buttons, with the date and time. That goes by the person and not the name. It's shown to those who have no buttons too, and after the result.

@@ -10,9 +10,12 @@ Open http://127.0.0.1:8081, sign in as that admin and choose "Host a battle". Ot
 On the People screen, an admin makes people hosts, and can demote or disable any other admin. A host can see everyone's address, and invite or disable members. An admin can take over a battle that they aren't playing in, and can then read its messages.
 
 ## Limits
-- A battle takes 20,000 drawings, and an artist 1,000 of those, whatever becomes of them. So twenty accounts can fill a battle, and turning their drawings down makes no room. Each person can send 50 messages about a drawing.
+- A battle takes 20,000 drawings, and an artist 1,000 of those, whatever becomes of them. So twenty accounts can fill a battle, and turning their drawings down makes no room.
+- Each person can send 50 messages about a drawing, and everyone but the host 500 in a battle. A decision's note isn't counted.
 - The list of all drawings is sent whole. In a full battle with the longest names, that's 30 to 40 MB before compression.
-- Nothing limits how many people join. Each can store about 200 MB of messages in a battle, and a server whose memory is full refuses whatever adds data, even a ruling. A full battle with a different longest sheet for every drawing takes about 1 GB.
+- One member alone can still store about 11 MB in each battle: 500 of the longest messages, which are 2 MB, and 1,000 drawings with a note on withdrawing each. An owner can add about 45 KB for each drawing that they're given, with a new longest sheet and two notes. So two members who draw for each other can store about 100 MB in a battle, and a full battle of such drawings takes about 1 GB. Nothing limits a host's rulings and their notes.
+- The server also keeps its reply to each save for up to a day, so that a repeat isn't saved twice. A member who saved the longest sheet 10,000 times over held about 200 MB that way. Stet refuses such a member when memory is 70% full, a little before it refuses the others.
+- Nothing limits how many people join, and a server whose memory is full refuses whatever a member would add, even an owner's acknowledgment. A host's small changes still work.
 - The form for a new character is sent all of its owner's old favorites, so it may not load for someone who has written many thousands.
 - A link's site has to be named in plain ASCII, with no accents or other alphabets. So https://zoé.example/a is refused, and its other form, https://xn--zo-cja.example/a, is taken. That goes for a portfolio too.
 - "Same link" compares links and not pictures, so the same picture at another address isn't noticed. Even http for https, or ?x=1 at the end, makes another link. Other battles aren't searched.
@@ -43,6 +46,7 @@ The proofs are about the server, and not the page. They trust Stet's store, and 
 - A host never plays in their own battle. It's handed only to a host or an admin who can sign in.
 - A closing date is never set in the past. The result waits for every drawing to be settled, and then neither the battle nor its drawings change.
 - Only a drawing's artist, its owner and the host write messages about it, each from their own account. Nobody changes one.
+- Nobody but its host sends a message in a battle once they've sent 500 there. That count has all of theirs, whichever build saved them and whatever became of the drawings, and no decision's note. That a decision is still taken at the limit is only tested.
 
 **Proved of reservations:**
 - An artist reserves only in their own name, and only an opponent's character that's in play. They need a character in play too.
@@ -84,17 +88,17 @@ The proofs are about the server, and not the page. They trust Stet's store, and 
 
 **Only tested:**
 - That what should be allowed is, that each decision does what its button says, and that a dispute or a ruling needs a reason. src/model.tests plays random games against a plain model.
-- That the limits are 1,000 drawings, 20,000 drawings and five characters. The proofs read those numbers from the same place as the code does.
+- That the limits are 1,000 drawings, 20,000 drawings, 500 messages and five characters. The proofs read those numbers from the same place as the code does.
 - That no other reply, count or refusal gives away a message, an email address, a kept sheet or what a hidden drawing was (src/access.tests).
 - The names that are shown, even the one in the "Same link" warning, the link on a drawing's screen, and the mark that says whether the artist, the owner or the host wrote a message.
 - Figures other than the scores, such as the hours left and how many drawings are waiting for someone.
-- The limit on messages, that one member can't add rows without end, and that every screen of a flooded battle has memory to spare (src/floods.tests).
+- The limit of 50 messages about a drawing, that one member can't add rows without end, and that every screen of a flooded battle has memory to spare (src/floods.tests).
 - Which links count as the same, and why a link is refused.
 - That a screen shows nothing from another battle. It's proved only that a drawing or a character isn't found at another battle's address.
 - The order of "Still waiting" and of the characters, and which drawings go in the shorter lists, such as the studio's and the desk's.
 - Races, in src/races.tests, and stale screens, lost replies and crashes.
 - Email, accounts, and everything on the page.
-- The built server. test/big_battle.py plays 3,000 drawings with disputes and rulings, and compares each person's scoreboard and list of drawings with a plain model. test/flood.py has one member send all that the server will take, and slow/whole_flood.sh, which isn't in the command above, does so at full size. test/full_battle.py fills a battle with the longest texts, makes each screen's calls, and has the host finish it. test/old_data.py opens an earlier build's data.
+- The built server. test/big_battle.py plays 3,000 drawings with disputes and rulings, and compares each person's scoreboard and list of drawings with a plain model. test/flood.py has a member and the host send all that the server will take, and test/small_server.py has two members do so with 512 MB of memory. slow/whole_flood.sh, which isn't in the command above, runs both at full size. test/full_battle.py fills a battle with the longest texts, makes each screen's calls, and has the host finish it. test/old_data.py opens an earlier build's data.
 
 ## Finding your way
 - share/ has the terms that both sides use, and the point values.

@@ -1,5 +1,6 @@
 #!/bin/sh
-# Runs test/flood.py with the most messages on every drawing, which takes about a minute.
+# Runs test/flood.py with the most messages on every drawing, and test/small_server.py with all
+# 100,000 of its tries. Each takes about a minute.
 set -e
 cd "$(dirname "$0")/.."
 stet build
@@ -7,4 +8,6 @@ project=$PWD folder=$(mktemp -d)
 trap 'rm -rf "$folder"' EXIT
 cd "$folder"
 export PORT="${PORT:-8090}"
-PROGRAM="$project/tmp/main" URL="http://127.0.0.1:$PORT" "$project/test/flood.py" 1000
+export PROGRAM="$project/tmp/main" URL="http://127.0.0.1:$PORT"
+DATA=flood "$project/test/flood.py" 1000
+DATA=small "$project/test/small_server.py" --keep-trying

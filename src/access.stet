@@ -8,7 +8,9 @@ import server/backend { User }
 import server/members { Member }
 import server/private_rows { Private }
 import server/store
-import ../share/artwork { Decision, Status, max_battle_drawings, max_drawings, max_messages }
+import ../share/artwork {
+  Decision, Status, max_battle_drawings, max_battle_messages, max_drawings, max_messages,
+}
 import ../share/reserving { last_day, rest }
 import ../share/sheet { Sheet, max_characters }
 import ./roles { Role }
@@ -460,11 +462,19 @@ pub fn is_involved(db: State, user: User, saved: Drawing) -> Bool {
 }
 
 pub fn check_may_talk(db: State, user: User, drawing_id: Str) {
-  if not is_involved(db, user, drawing(db, user, drawing_id)) {
+  saved = drawing(db, user, drawing_id)
+  if not is_involved(db, user, saved) {
     fail calls.forbidden("That's between the artist, the character's owner and the host.")
   }
 
   // Decisions aren't counted, and aren't held up, so a drawing can always be settled.
+  if not db.is_host(saved.battle_id, user.id)
+      and db.messages_sent(saved.battle_id, user.id) >= max_battle_messages {
+    fail calls.forbidden(
+      "You've sent {max_battle_messages} messages in this battle, which is the limit."
+    )
+  }
+
   sent = messages(db, user, drawing_id).count(it => it.author_id == user.id and it.decision is none)
   if sent >= max_messages {
     fail calls.forbidden(

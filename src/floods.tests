@@ -153,7 +153,11 @@ test "a desk needs far less memory than all of its messages would" {
   var flood = Flood()
   for round in 0..40 {
     flood.repeat([:draw], round, 1)
-    flood.repeat([:send], 0, 40)
+
+    // An earlier build let Bo send this many.
+    for _ in 0..40 {
+      talk.record(edit flood.db, edit flood.tx, flood.drawing, none, "🐸".repeat(1_000))
+    }
   }
 
   // The messages take over 6 MB.

@@ -9,7 +9,7 @@ import ./desks
 import ./hosting
 import ./main { play }
 import ./scenes { Cast, decide, draw, gather, invent, player, spring_swap }
-import ./state { closing_time, sample }
+import ./state { bos_sketch, closing_time, sample }
 import ./teams
 
 with scenarios
@@ -136,4 +136,23 @@ test "whatever names they take, two people's messages never look the same" {
     news = desks.studio(fake_user(reader), db, "spring").news.map(it => it.remark)
     expect (Set.of(remarks).size, Set.of(news).size) == (3, 2)
   }
+}
+
+test "a host's messages count against them once they've handed the battle over" {
+  var db = sample(), tx = saved_state.fake_tx("hana", closing_time() - 1h)
+  sent = each(499, 500, 600)
+  for _ in 0..sent { record(edit db, edit tx, "sketch", none, "Play fair.") }
+  for _ in 0..5 {
+    record(edit db, edit tx, "sketch", :turn_down, "It's traced.")
+  }
+
+  _ = db.battles.update("spring", battle => { battle.host_id = "ivo" })
+  db.drawings.put("hers", Drawing { ..bos_sketch(), artist_id: "hana" })
+
+  if sent == 499 {
+    send(fake_user("hana"), edit db, edit tx, "hers", "My turn.")
+  }
+
+  expect send(fake_user("hana"), edit db, edit tx, "hers", "And again.") fails e
+    and "{e}".contains(battle_limit)
 }

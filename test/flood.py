@@ -1,5 +1,6 @@
 #!/usr/bin/env python3
 """One member sends the built server all that it will take, with every text as long as it can be.
+The host, who may send far more messages, does so too.
 
 Everyone else's screens still have to load, and the host has to be able to finish the battle.
 """
@@ -23,8 +24,9 @@ def send_until_refused(send, most):
     return replies
 
 
-def flood_with_messages(artist, drawing):
-    send_until_refused(lambda _: artist.call("talk/send", drawing_id=drawing, text="🐸" * 1_000), 5_000)
+def flood_with_messages(writers, drawing):
+    for writer in writers:
+        send_until_refused(lambda _: writer.call("talk/send", drawing_id=drawing, text="🐸" * 1_000), 5_000)
 
 
 def open_every_screen(battle, host, owner, drawing):
@@ -53,7 +55,7 @@ def main():
         drawings = send_until_refused(lambda number: log_longest(artist, owner, number), 5_000)
         assert len(drawings) == 1_000, len(drawings)
         with ThreadPoolExecutor(8) as callers:
-            list(callers.map(lambda drawing: flood_with_messages(artist, drawing), drawings[:DISCUSSED] * 2))
+            list(callers.map(lambda drawing: flood_with_messages([artist, host], drawing), drawings[:DISCUSSED] * 2))
         open_every_screen(battle, host, owner, drawings[0])
         finish(battle, host, drawings)
 
