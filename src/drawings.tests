@@ -1,5 +1,5 @@
 import calls { Seen }
-import test_tabs { css }
+import test_tabs { BrowserTab, css }
 import server/backend { fake_user }
 import server/saved_state
 import server/scenarios { TestClient, becomes_true, wait }
@@ -8,6 +8,7 @@ import ./characters
 import ./gallery
 import ./hosting
 import ./main { play }
+import ./reservations { March, march }
 import ./scenes { Cast, artist, decide, draw, gather, invent, sheet_for, take_out }
 import ./state { closing_time, sample }
 import ./teams
@@ -220,5 +221,45 @@ test "an artist whose drawing arrives just after the close is told so" with test
     hana.send(Server.hosting.close_now(battle))
     expect becomes_true(10s, () => tab.has_text(css("body"), "This battle has closed."))
     expect ann.send(Server.gallery.in_battle(battle)).is_empty()
+  })
+}
+
+const knight = "https://art.example/knight"
+
+fn log_in_form(person: TestClient, battle: Str, character: Str, link: Str) -> BrowserTab {
+  tab = person.open_tab("/battles/{battle}/characters/{character}")
+  tab.click("Sketch")
+  tab.type("Link to the picture", link)
+  tab.click("Log it")
+  tab
+}
+
+// Goes from a character's screen to that of the drawing that's just been logged.
+fn destination(tab: BrowserTab, drawing: Str) -> Text? {
+  expect tab.texts(css(".field-error, .form-error")) == []
+  tab.click(drawing)
+  tab.attribute("See it on art.example", "href")
+}
+
+test "a link that's pasted with a space around it is taken, and leads to the address alone"
+    with test_tabs {
+  set_time_limit(2m)
+  play(() => {
+    March { battle, bo, cy, moss, fern, dusk, .. } = march()
+    space = each("\u{a0}", "\u{202f}", "\u{3000}")
+    bos = log_in_form(bo, battle, moss, "{knight}{space}")
+    expect destination(bos, "Moss, by Bo") == knight
+    expect log_in_form(bo, battle, moss, knight).texts(css(".field-error"))
+      == ["You've already logged that link for this character."]
+
+    cys = log_in_form(cy, battle, dusk, "{space}{knight}")
+    expect destination(cys, "Dusk, by Cy") == knight
+    expect cys.texts(css("#same-link a")) == ["Moss, by Bo"]
+    expect becomes_true(10s, () => bos.texts(css("#same-link a")) == ["Dusk, by Cy"])
+
+    expect destination(log_in_form(bo, battle, fern, "https://art.example{space}"), "Fern, by Bo")
+      == "https://art.example"
+    expect log_in_form(cy, battle, fern, space + space).texts(css(".field-error"))
+      == ["Paste a full link, starting with https://."]
   })
 }

@@ -1,5 +1,6 @@
 import test_tabs { css }
 import server/scenarios
+import ./characters
 import ./main { play }
 import ./scenes { Cast, decide, draw, gather, invent }
 
@@ -21,5 +22,31 @@ test "an owner follows a drawing to its artist's profile" with scenarios, test_t
     expect tab.attribute("Portfolio on bo.example", "href") == "https://bo.example/work"
     expect tab.texts(css(".stats dd")) == ["10", "1", "0"]
     expect tab.texts(css(".character h3, .pieces a")) == ["Pike", "Moss, by Bo"]
+  })
+}
+
+test "a portfolio that's pasted with a space around it leads to the address alone"
+    with scenarios, test_tabs {
+  set_time_limit(2m)
+  play(() => {
+    Cast { battle, ann, bo, pike, .. } = gather()
+    bo_id = ann.send(Server.characters.one(battle, pike)).card.owner_id
+    (editor, space) = (bo.open_tab("/account"), each("\u{a0}", "\u{202f}", "\u{3000}"))
+    for (before, address, after) in [
+      ("", "https://bo.example/work", space),
+      (space, "https://bo.example/more", ""),
+      ("", "https://bo.example", space),
+    ] {
+      editor.type("Portfolio", "{before}{address}{after}")
+      editor.click("Save profile")
+      expect editor.texts(css(".field-error, .form-error")) == []
+      tab = ann.open_tab("/battles/{battle}/illustrators/{bo_id}")
+      expect tab.attribute("Portfolio on bo.example", "href") == address
+      tab.close()
+    }
+
+    editor.type("Portfolio", space)
+    editor.click("Save profile")
+    expect editor.texts(css(".field-error")) == ["Paste a full link, starting with https://."]
   })
 }
