@@ -44,12 +44,15 @@ pub type Link = Text
 
 pub type Caption = Text where it.char_count() <= 200, "Keep the caption to 200 characters."
 
+// Where a link leads.
+pub fn href_of(link: Str) -> Href? { safe_href(link) }
+
 // Returns the name of the site that a link leads to, or none if it isn't a link to a web page.
 pub fn site_of(link: Str) -> Text? {
   escaped = try url.repair(link)
   parts = try url.parse(escaped)
   scheme = try parts.normalized_scheme()
-  if scheme is not "http" | "https" or safe_href(link) is none { return none }
+  if scheme is not "http" | "https" or href_of(link) is none { return none }
   host = try parts.normalized_host()
   Text(host.strip_prefix("www.") else host)
 }

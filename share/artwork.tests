@@ -25,3 +25,47 @@ test "a link is refused for what's really wrong with it" {
     expect reason == ""
   }
 }
+
+// All that Unicode calls white space, and the two spaces that have no width.
+const spaces: List<Char> = (
+  "\t\n\u{b}\u{c}\r \u{85}\u{a0}\u{1680}\u{2000}\u{2001}\u{2002}\u{2003}"
+    + "\u{2004}\u{2005}\u{2006}\u{2007}\u{2008}\u{2009}\u{200a}\u{2028}\u{2029}\u{202f}\u{205f}"
+    + "\u{3000}\u{200b}\u{feff}"
+).chars.list()
+
+const good_links: [Str] = [
+  "https://a.example",
+  "HTTP://www.A.example:8080",
+  "https://a.example/",
+  "https://a.example/x\u{a0}y",
+  "https://a.example/狐?à#à",
+  "https://a.example/?%",
+]
+
+const bad_links: [Str] = [
+  "", "https://", "a.example/x", "https://zoé.example", "javascript:alert(1)",
+]
+
+fn expect_no_difference(before: Str, after: Str) {
+  for link in good_links {
+    expect refusal("{before}{link}{after}") == ""
+    expect href_of("{before}{link}{after}") is some(href) and href == link
+  }
+
+  for link in good_links + bad_links {
+    spaced = "{before}{link}{after}"
+    expect refusal(spaced) == refusal(link)
+    expect site_of(spaced) == site_of(link) and link_key(spaced) == link_key(link)
+  }
+}
+
+test "no kind of space around a link changes where it leads, or whether it's taken" {
+  space = "{spaces[each(0..spaces.size)]}"
+  expect_no_difference(space, "")
+  expect_no_difference("", space)
+}
+
+test "nor does any run of them" (before: [u8; 4], after: [u8; 4]) {
+  runs = [before, after].map(picks => picks.map(it => "{spaces[it % spaces.size]}").join(""))
+  expect_no_difference(runs[0], runs[1])
+}

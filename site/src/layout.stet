@@ -4,6 +4,7 @@ import icons { Icon }
 import widgets/dialog
 import widgets/menus
 import widgets/toasts
+import ../../share/artwork { href_of }
 import ../../src/account
 import ./sign_in { SignInAgain }
 
@@ -54,7 +55,7 @@ pub view Empty(title: Str, children: view()) {
 
 // A link that someone typed, which opens in a tab of its own.
 pub view OutsideLink(link: Str, children: view(), ...a) {
-  <a href={safe_href(link)} target="_blank" rel="noopener noreferrer" ...>
+  <a href={href_of(link)} target="_blank" rel="noopener noreferrer" ...>
     children() <Icon name={icons.external_link}/>
   </a>
 }
