@@ -47,6 +47,9 @@
 - Nobody logs more than 1,000 drawings in a battle, counting those that they've withdrawn.
 - A logged drawing is never deleted, and its link and its place in the order never change.
 
+### Links
+- Spaces around a link never change where it leads. That goes for a drawing's and a portfolio's, however long ago it was saved, and for every kind of space, even one with no width.
+
 ### The same link
 - A drawing that's listed under "Same link" is another one in the same battle, with the same link.
 - The list, its count of the rest and the warning go only by the drawings that the reader may see. None of them gives away a hidden one.
@@ -97,6 +100,7 @@
 - Each person, even the host, can send 50 messages about one drawing. The note that goes with a decision isn't counted, there or toward the 500, and is always taken.
 - The 500 count all of someone's messages in the battle, whatever became of the drawings, even those that they sent as its host before handing it over. Someone at that limit is still offered the form, and is told why when they send it.
 - An artist can't log the same link twice for one character, unless they withdrew it. Spaces around a link, and capitals in its scheme or site, make no difference. Any other difference makes another link, so it's for the owner to notice the same picture under that. A picture of several characters can be logged once for each.
+- A link can have 500 bytes, counting any spaces around it. One of nothing but spaces is refused, though a portfolio that's left empty, or with only plain spaces, is removed.
 - A drawing's screen has a section, "Same link", if the battle has other drawings whose links are the same by that rule. It lists the first ten in the order of logging, with gifts and those of retired characters, and counts the rest. Each entry gives its character, artist, kind, status, date and time, and leads to that drawing.
 - If the first to log that link was another artist, the screen names them in a warning above the buttons, with the date and time. That goes by the person and not the name. It's shown to those who have no buttons too, and after the result.
 - Bringing back an old favorite asks before it replaces what has been typed.

@@ -93,7 +93,7 @@ The proofs are about the server, and not the page. They trust Stet's store, and 
 - The names that are shown, even the one in the "Same link" warning, the link on a drawing's screen, and the mark that says whether the artist, the owner or the host wrote a message.
 - Figures other than the scores, such as the hours left and how many drawings are waiting for someone.
 - The limit of 50 messages about a drawing, that one member can't add rows without end, and that every screen of a flooded battle has memory to spare (src/floods.tests).
-- Which links count as the same, and why a link is refused.
+- Which links count as the same, that spaces around one never change where it leads, and why a link is refused.
 - That a screen shows nothing from another battle. It's proved only that a drawing or a character isn't found at another battle's address.
 - The order of "Still waiting" and of the characters, and which drawings go in the shorter lists, such as the studio's and the desk's.
 - Races, in src/races.tests, and stale screens, lost replies and crashes.
@@ -113,6 +113,6 @@ Stet's pages are experimental, and `stet doc KNOWN.pages` lists their known bugs
 For a hosting service, run `stet release --verify --target x86_64-linux-gnu` and then `stet deploy docker`, which adds a Dockerfile and out/backup. Ship everything in out/, and give it these settings. `stet doc DEPLOY BACKUPS` has the rest.
 - HOST=0.0.0.0 serves other machines, and PORT is 8080 by default. HOSTS lists the names that people call it by, separated by commas, such as notes.example.com or a router's nas.lan or nas.fritz.box. The server refuses any other, apart from an address or a local name such as localhost.
 - STET_BEHIND_PROXY=https says that a proxy in front of it handles TLS. With no proxy, as on a local network, set it to `none`. Passwords and cookies then travel unencrypted.
-- DATA is the folder that it saves in, which has to be on a disk that lasts. After the first start, set DATA_THERE=1, so that it won't start empty if that disk is missing. Back it up with `out/backup --from FOLDER --to NEW_FOLDER`, and never with cp. Do that before an upgrade too, since a build from before reservations won't start once one has been made.
+- DATA is the folder that it saves in, which has to be on a disk that lasts. After the first start, set DATA_THERE=1, so that it won't start empty if that disk is missing. Back it up with `out/backup --from FOLDER --to NEW_FOLDER`, and never with cp. Do that before an upgrade too, since an earlier build may not start on newer data, such as a reservation or a link with a no-break space in front.
 - ADMIN_EMAIL and ADMIN_PASSWORD add an admin. Use an address that's yours, since its mail can reset the password. If no admin can sign in, a new address adds another.
 - SMTP is the mail relay's HOST:PORT, and SMTP_LOGIN is user:password@HOST if it needs a login. MAIL_FROM is the sender's address, and SITE_URL is where a mail's links lead.

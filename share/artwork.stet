@@ -44,12 +44,18 @@ pub type Link = Text
 
 pub type Caption = Text where it.char_count() <= 200, "Keep the caption to 200 characters."
 
+// A link is saved as it was pasted, so whatever reads one drops the spaces around it first. The
+// last two here have no width.
+fn trimmed(link: Str) -> Str {
+  unicode.trim_where(link, c => c.is_space() or c is '\u{200b}' | '\u{feff}')
+}
+
 // Where a link leads.
-pub fn href_of(link: Str) -> Href? { safe_href(link) }
+pub fn href_of(link: Str) -> Href? { safe_href(trimmed(link)) }
 
 // Returns the name of the site that a link leads to, or none if it isn't a link to a web page.
 pub fn site_of(link: Str) -> Text? {
-  escaped = try url.repair(link)
+  escaped = try url.repair(trimmed(link))
   parts = try url.parse(escaped)
   scheme = try parts.normalized_scheme()
   if scheme is not "http" | "https" or href_of(link) is none { return none }
@@ -74,7 +80,7 @@ const ends_a_site = ascii_set("/?#")
 
 // Whether a link has a site's name that isn't ASCII, but would do if it were.
 fn has_site_in_other_letters(link: Str) -> Bool {
-  (start, _) = cut_after_site(link)
+  (start, _) = cut_after_site(trimmed(link))
   var plain = ""
   for byte in start.bytes {
     plain.push(if byte < 128 { byte } else { 'x' })
@@ -86,7 +92,7 @@ fn has_site_in_other_letters(link: Str) -> Bool {
 // Two links are the same if their keys are. Only the spaces around a link, and the capitals in its
 // scheme and site, make no difference.
 pub fn link_key(link: Str) -> Text {
-  (start, rest) = cut_after_site(unicode.trim(link))
+  (start, rest) = cut_after_site(trimmed(link))
   start.lower_ascii() + rest
 }
 

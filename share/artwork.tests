@@ -69,3 +69,27 @@ test "nor does any run of them" (before: [u8; 4], after: [u8; 4]) {
   runs = [before, after].map(picks => picks.map(it => "{spaces[it % spaces.size]}").join(""))
   expect_no_difference(runs[0], runs[1])
 }
+
+// Saved links are tested again when they're read, so one that failed would stop the server.
+fn was_taken_before_trimming(link: Str) -> Bool {
+  escaped = url.repair(link) else return false
+  parts = url.parse(escaped) else return false
+  parts.normalized_scheme() is some("http" | "https")
+    and parts.normalized_host() is not none
+    and safe_href(link) is not none
+}
+
+test "every link that an earlier build took is still taken" {
+  pieces: [Str] = ["", "/", "?", "#", "%", "%a", ":", ".", "@", "[", "\\", " ", "\t", "\u{a0}"]
+  start = each("https://a.example", " http://[::a]:80", "https://1.2.3.4", "https://", "https:")
+  for space in spaces {
+    for first in pieces {
+      for second in pieces {
+        for third in pieces {
+          link = "{start}{first}{second}{third}{space}"
+          if was_taken_before_trimming(link) { expect Link.of(link) is not none }
+        }
+      }
+    }
+  }
+}

@@ -48,5 +48,9 @@ test "a portfolio that's pasted with a space around it leads to the address alon
     editor.type("Portfolio", space)
     editor.click("Save profile")
     expect editor.texts(css(".field-error")) == ["Paste a full link, starting with https://."]
+    expect bo.send(Server.profiles.mine()).portfolio is not none
+    editor.type("Portfolio", "")
+    editor.click("Save profile")
+    expect bo.send(Server.profiles.mine()).portfolio is none
   })
 }

@@ -4,7 +4,7 @@ import widgets/toasts
 import ../../share/profile { Profile }
 import ../../src/account
 import ../../src/profiles
-import ./layout { Field, Shell, TextArea }
+import ./layout { Field, LinkField, Shell, TextArea }
 
 view AccountScreen() at "/account" in Shell {
   live name = await Server.account.my_name()
@@ -72,6 +72,10 @@ view NameEditor(name: account.UserName) {
 
 view ProfileEditor(saved: Profile) {
   var draft = Draft.of(saved)
+  live link = @draft.portfolio.text()
+
+  // The form would read this as no portfolio, and remove the one that's saved.
+  live is_only_odd_spaces = @link.is_blank() and @link.trim() != ""
 
   <form
     class="card"
@@ -86,7 +90,11 @@ view ProfileEditor(saved: Profile) {
       <h2>"Profile"</h2><p>"Once you've joined a battle, anyone who is signed in can see this."</p>
     </hgroup>
     <TextArea label="About you" value={edit @draft.about}/>
-    <Field label="Portfolio" type="url" placeholder="https://" value={edit @draft.portfolio}/>
+    <LinkField
+      label="Portfolio"
+      value={edit @draft.portfolio}
+      form-problem={if @is_only_odd_spaces { "Paste a full link, starting with https://." }}
+    />
     <label>
       <input type="checkbox" role="switch" checked={edit @draft.takes_commissions}/>
       "Open for commissions"

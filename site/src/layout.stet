@@ -64,6 +64,18 @@ pub view OutsideLink(link: Str, children: view(), ...a) {
 // the div.
 pub view Field(label: Str, ...input) {<div><label>{label} <input .../></label></div>}
 
+// This isn't `type="url"`, since a browser then refuses most kinds of space around the link.
+pub view LinkField(label: Str, ...input) {
+  <Field
+    label={label}
+    inputmode="url"
+    autocapitalize="none"
+    spellcheck="false"
+    placeholder="https://"
+    ...
+  />
+}
+
 pub view TextArea(label: Str, ...textarea) {
   <div><label>{label} <textarea ...></textarea></label></div>
 }

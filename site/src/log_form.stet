@@ -4,7 +4,7 @@ import ../../share/artwork { Kind }
 import ../../share/points { steps, value_of }
 import ../../src/characters { Card }
 import ../../src/drawings
-import ./layout { Field }
+import ./layout { Field, LinkField }
 
 pub view LogForm(card: Card) {
   live is_gift = card.relation == :teammate
@@ -36,7 +36,7 @@ pub view LogForm(card: Card) {
       }
     </fieldset>
     if not @is_gift { <PriceNote card={card}/> }
-    <Field label="Link to the picture" name="link" type="url" placeholder="https://" required/>
+    <LinkField label="Link to the picture" name="link" required/>
     <Field label="Caption (optional)" name="caption"/>
     <button class="primary">"Log it"</button>
   </form>
