@@ -3,12 +3,13 @@ import calls { Edit, Seen }
 import test_tabs { BrowserTab, css }
 import server/scenarios { TestClient, becomes_true, kill, move_clock, start, wait }
 import ../share/artwork { Decision }
-import ./account { joined }
+import ./account { joined, signed_in }
 import ./battles
 import ./drawings
 import ./gallery
 import ./hosting { Totals }
 import ./main { play }
+import ./people { invited }
 import ./reservations { March, march }
 import ./scenes { artist, decide, invent, spring_swap, take_out }
 import ./teams
@@ -34,6 +35,11 @@ fn lines(tab: BrowserTab) -> List<Text> {
 }
 
 fn warning(name: Str, time: Str = "9:00 AM") -> Text {
+  "Of the drawings that you can see, {hosts_warning(name, time: time)}"
+    + " The host can also see any that were withdrawn or turned down."
+}
+
+fn hosts_warning(name: Str, time: Str = "9:00 AM") -> Text {
   "{name} logged this link first, on Mar 1, 2027, {time}."
 }
 
@@ -190,14 +196,60 @@ test "a withdrawn or turned-down drawing is listed, and is first, only for those
     expect becomes_true(10s, () => tab.count(css("#same-link, #logged-first")) == 0)
     tab.close()
     expect shown(cy, battle, cys) == []
-    for party in [bo, ann, hana] {
+    for party in [bo, ann] {
       expect shown(party, battle, cys) == [warning("Bo"), "Moss, by Bo"]
     }
+
+    expect shown(hana, battle, cys) == [hosts_warning("Bo"), "Moss, by Bo"]
 
     // Di would learn of the hidden drawing if this one had no warning for her.
     again = post(bo, fern)
     expect shown(di, battle, again) == [warning("Cy"), "Dusk, by Cy"]
     expect shown(ann, battle, again) == ["Moss, by Bo", "Dusk, by Cy"]
+  })
+}
+
+test "an artist who withdraws a link and logs it again isn't flatly called its copier"
+    with test_tabs {
+  set_time_limit(2m)
+  play(() => {
+    March { battle, hana, ann, di, bo, cy, moss, dusk, .. } = march()
+    sketch = bo.send(Server.drawings.log(moss, :sketch, knight, ""))
+    wait(1h)
+    cys = post(cy, dusk)
+    wait(1h)
+    decide(bo, battle, sketch, :withdraw)
+    bos = post(bo, moss)
+
+    for viewer in [di, cy] {
+      expect shown(viewer, battle, bos) == [warning("Cy", time: "10:00 AM"), "Dusk, by Cy"]
+    }
+
+    for viewer in [ann, bo, hana] {
+      expect shown(viewer, battle, bos) == ["Moss, by Bo", "Dusk, by Cy"]
+    }
+
+    expect shown(hana, battle, cys) == [hosts_warning("Bo"), "Moss, by Bo", "Moss, by Bo"]
+    expect shown(ann, battle, cys) == [warning("Bo"), "Moss, by Bo", "Moss, by Bo"]
+    expect shown(di, battle, cys) == ["Moss, by Bo"]
+  })
+}
+
+test "only the battle's own host reads the shorter warning, even if nothing is hidden"
+    with test_tabs {
+  set_time_limit(2m)
+  play(() => {
+    March { battle, hana, di, bo, cy, moss, dusk, .. } = march()
+    (_, cys, (ivo, ivo_id)) = (post(bo, moss), post(cy, dusk), invited("Ivo", :host))
+    for viewer in [di, signed_in("admin"), ivo] {
+      expect shown(viewer, battle, cys) == [warning("Bo"), "Moss, by Bo"]
+    }
+
+    tab = open(hana, battle, cys)
+    expect lines(tab) == [hosts_warning("Bo"), "Moss, by Bo"]
+    hana.send(Server.hosting.hand_over(battle, ivo_id))
+    expect becomes_true(10s, () => lines(tab) == [warning("Bo"), "Moss, by Bo"])
+    expect shown(ivo, battle, cys) == [hosts_warning("Bo"), "Moss, by Bo"]
   })
 }
 
