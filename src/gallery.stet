@@ -187,7 +187,8 @@ fn same_link(db: State, entries: [Entry], id: Str, drawing: Drawing) -> SameLink
 
 // `earlier` is how many drawings count against this one, and `unsettled_earlier` is how many more
 // may yet. `decisions` is what the user may do with it. `old_sheet` is the one that it has kept, if
-// that differs from today's and the user may see it.
+// that differs from today's and the user may see it. `sees_all` is whether the user sees every
+// drawing in the battle, whatever becomes of it.
 pub data Showing {
   piece: Piece,
   link: Text,
@@ -197,6 +198,7 @@ pub data Showing {
   decisions: List<Decision>,
   old_sheet: Sheet?,
   same_link: SameLink,
+  sees_all: Bool,
 }
 
 pub spec fn Showing.is_right(self, db: State) -> Bool {
@@ -235,6 +237,12 @@ export query one(user: User, db: State, battle_id: Text, id: Text) -> Showing {
       and db.drawings.row(first.id)?.artist_id != db.drawings.row(id)?.artist_id
   }
 
+  // Nobody is told flatly that an artist was first unless that's true of all the battle's drawings.
+  claim if succeeds and result.sees_all {
+    db.drawings.row(id) is some(own)
+      and result.same_link.is_right(rulebook.log_of(db, battle_id), id, own)
+  }
+
   drawing = access.drawing_in(db, user, battle_id, id)
   kept_sheet = access.kept_sheet(db, user, id)
   is_rewritten = kept_sheet != access.character(db, user, drawing.character_id).sheet
@@ -253,5 +261,6 @@ export query one(user: User, db: State, battle_id: Text, id: Text) -> Showing {
     decisions: Decision.all.filter(it => access.decision_refusal(db, user, drawing, it) is none),
     old_sheet: if is_rewritten { kept_sheet } else { none },
     same_link: same_link(db, entries, id, drawing),
+    sees_all: true,
   }
 }

@@ -70,7 +70,9 @@ view Label(showing: Showing) {
         <Icon name={icons.drama}/>"Read the description"
       </a>
     </div>
-    if showing.same_link.forerunner is some(first) { <LoggedFirst piece={first}/> }
+    if showing.same_link.forerunner is some(first) {
+      <LoggedFirst piece={first} sees_all={showing.sees_all}/>
+    }
     <DecisionButtons piece={@piece} offered={showing.decisions}/>
   </article>
 }

@@ -24,8 +24,15 @@ pub view SameLinkPanel(same_link: SameLink) {
   }
 }
 
-pub view LoggedFirst(piece: Piece) {
+pub view LoggedFirst(piece: Piece, sees_all: Bool) {
+  live first = "{piece.artist} logged this link first, on {locale.date_time(piece.logged_at)}."
+
   <p id="logged-first" class="alert warning">
-    "{piece.artist} logged this link first, on {locale.date_time(piece.logged_at)}."
+    if sees_all {
+      {@first}
+    } else {
+      "Of the drawings that you can see, {@first}"
+      " The host can also see any that were withdrawn or turned down."
+    }
   </p>
 }
