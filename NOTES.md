@@ -1,7 +1,7 @@
 # Notes
 
 ## Open questions for the owner
-- Should a withdrawn or turned-down drawing count in "Same link" for everyone? The ticket lists all of a battle's drawings with the link, but only three people may see such a drawing, and that rule was kept. For anyone else it's as if it had never been logged. So if Bo withdraws a drawing and logs its link again after Cy has, those who can't see the withdrawn one are told that Cy was first. The host always sees the true first.
+None.
 
 ## Rules that always hold
 
@@ -53,6 +53,7 @@
 ### The same link
 - A drawing that's listed under "Same link" is another one in the same battle, with the same link.
 - The list, its count of the rest and the warning go only by the drawings that the reader may see. None of them gives away a hidden one.
+- Only the battle's host is told flatly who logged a link first. For everyone else, whether or not anything is hidden, the warning begins "Of the drawings that you can see", and adds that the host can also see any that were withdrawn or turned down.
 - They change no score, and stop nothing from being logged or decided.
 
 ### Reservations

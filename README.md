@@ -19,7 +19,7 @@ On the People screen, an admin makes people hosts, and can demote or disable any
 - The form for a new character is sent all of its owner's old favorites, so it may not load for someone who has written many thousands.
 - A link's site has to be named in plain ASCII, with no accents or other alphabets. So https://zoé.example/a is refused, and its other form, https://xn--zo-cja.example/a, is taken. That goes for a portfolio too.
 - "Same link" compares links and not pictures, so the same picture at another address isn't noticed. Even http for https, or ?x=1 at the end, makes another link. Other battles aren't searched.
-- "Same link" and its warning leave out a withdrawn or turned-down drawing for anyone who may not see it. So an owner can be told of a different first artist than the host is, or of none.
+- "Same link" and its warning leave out a withdrawn or turned-down drawing for anyone who may not see it. So an owner can be told of a different first artist than the host is, or of none. Their warning says what it goes by.
 - Anyone can join, so one person with two addresses can play on both teams and acknowledge their own drawings.
 - A host or an admin keeps their powers while they play. A host can disable an opponent, and an admin can choose the host of a battle that they're playing in.
 - A drawn character that the host removes can still be read at its address, and an undrawn one is deleted for good. After the result, a bad link or caption can't be hidden.
@@ -75,6 +75,7 @@ The proofs are about the server, and not the page. They trust Stet's store, and 
 - A drawing that's listed is another one in the same battle, with the same link. It has its true character, artist, kind, status and time.
 - The first ten that were logged are listed, in that order, and the rest are counted exactly.
 - There's a warning just when the first drawing with that link is another artist's, and it's about that drawing.
+- Only the battle's host is marked as seeing every drawing, and their list and warning do go by all of them. That the page gives everyone else the longer wording is only tested.
 - It can't change a score, or anything else that's saved.
 
 **Proved of what's private:**

@@ -342,6 +342,13 @@ pub fn may_see(db: State, user: User, saved: Drawing) -> Bool {
   not saved.status.is_dropped() or is_involved(db, user, saved)
 }
 
+pub fn sees_all_drawings(db: State, user: User, battle_id: Str) -> Bool {
+  spec log = rulebook.log_of(db, battle_id)
+  claim if result { identical(visible_part(db, user.id, log), log) }
+
+  db.is_host(battle_id, user.id)
+}
+
 // A battle's drawings by id, in the order in which they were logged.
 pub fn drawings(db: State, user: User, battle_id: Str) -> List<(Text, Drawing)> {
   claim result == visible_part(db, user.id, rulebook.log_of(db, battle_id))

@@ -243,6 +243,11 @@ export query one(user: User, db: State, battle_id: Text, id: Text) -> Showing {
       and result.same_link.is_right(rulebook.log_of(db, battle_id), id, own)
   }
 
+  // The warning's words don't depend on whether anything is hidden, which would give that away.
+  claim if succeeds {
+    result.sees_all == (db.battles.row(battle_id)?.host_id == user.id)
+  }
+
   drawing = access.drawing_in(db, user, battle_id, id)
   kept_sheet = access.kept_sheet(db, user, id)
   is_rewritten = kept_sheet != access.character(db, user, drawing.character_id).sheet
@@ -261,6 +266,6 @@ export query one(user: User, db: State, battle_id: Text, id: Text) -> Showing {
     decisions: Decision.all.filter(it => access.decision_refusal(db, user, drawing, it) is none),
     old_sheet: if is_rewritten { kept_sheet } else { none },
     same_link: same_link(db, entries, id, drawing),
-    sees_all: true,
+    sees_all: access.sees_all_drawings(db, user, battle_id),
   }
 }

@@ -326,8 +326,8 @@ fn compare(db: State, now: Moment, model: Model, who: Str) {
   expect gallery.in_battle(user, db, model.id).map(it => (it.id, it.kind, it.status, it.points))
     == model.shown_to(who).reversed().map(it => (it.id, it.kind, it.status, model.points_for(it)))
   for it in model.shown_to(who) {
-    Showing { old_sheet, same_link, .. } = gallery.one(user, db, model.id, it.id)
-    expect old_sheet == model.old_sheet(who, it)
+    Showing { old_sheet, same_link, sees_all, .. } = gallery.one(user, db, model.id, it.id)
+    expect old_sheet == model.old_sheet(who, it) and sees_all == (who == model.host)
     expect (same_link.pieces.map(piece => piece.id), Int(same_link.more), same_link.forerunner?.id)
       == model.same_link(who, it)
   }
