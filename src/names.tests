@@ -1,10 +1,13 @@
 import calls { Edit }
+import test_tabs { BrowserTab, css }
 import server/scenarios { anonymous }
+import ../share/contest { Setup }
 import ./account
 import ./characters
+import ./hosting
 import ./main { play }
 import ./people
-import ./scenes { Cast, gather, invent, sheet_for }
+import ./scenes { Cast, gather, invent, sheet_for, spring_swap }
 
 test "neither a member nor a character takes a name with a line break" with scenarios {
   play(() => {
@@ -51,5 +54,60 @@ test "every way to give a name refuses every kind of line break" with scenarios 
     }
 
     expect ann.send(Server.account.rename(Edit.of("Ann", "Zoé 狐\tÅ"))) == "Zoé 狐\tÅ"
+  })
+}
+
+// ## Marks that change the direction of the text after them
+
+const reason = "This has an invisible mark that can turn text backward. Delete it all, and type it"
+  + " again without pasting."
+
+fn errors(tab: BrowserTab) -> List<Text> { tab.texts(css(".field-error, .form-error")) }
+
+test "each form refuses a name that could turn the app's words backward, and says what to do"
+    with scenarios, test_tabs {
+  set_time_limit(2m)
+  play(() => {
+    Cast { battle, hana, bo, pike, .. } = gather()
+    name = each("Bo\u{202e}", "Bo\u{2067}")
+    tab = bo.open_tab("/account")
+    tab.type("The name that you sign your work with", name)
+    tab.click("Save name")
+    expect errors(tab) == [reason] and bo.send(Server.account.my_name()) == "Bo"
+
+    tab.visit("/battles/{battle}/characters/{pike}/edit")
+    tab.type("Name", name)
+    tab.click("Save")
+    expect errors(tab) == [reason]
+
+    settings = hana.open_tab("/battles/{battle}/settings")
+    for label in ["Title", "Red team", "Blue team"] {
+      was = settings.value(label)
+      settings.type(label, name)
+      settings.click("Save")
+      expect errors(settings) == [reason] and settings.attribute(label, "aria-invalid") == "true"
+      settings.type(label, was)
+    }
+  })
+}
+
+// Each has `name` in one place.
+pub fn setups_with(name: Str) -> List<Setup> {
+  [
+    Setup { ..spring_swap(), title: name },
+    Setup { ..spring_swap(), red_name: name },
+    Setup { ..spring_swap(), blue_name: name },
+  ]
+}
+
+test "names in Arabic, Hebrew or Persian, and those with emoji, are taken" with scenarios {
+  play(() => {
+    Cast { battle, hana, bo, .. } = gather()
+    name = each("نور", "נועה\u{200f}", "علی\u{200c}رضا", "Bo 👩\u{200d}🎨", "Bo\u{202f}B")
+    expect bo.send(Server.account.rename(Edit.of("Bo", name))) == name
+    hana.send(Server.people.invite(name, "new@example.com", :member))
+    anonymous().send(Server.account.join(name, "other@example.com", "a-long-password", none))
+    _ = invent(bo, battle, name)
+    for setup in setups_with(name) { _ = hana.send(Server.hosting.open(setup)) }
   })
 }
