@@ -1,6 +1,6 @@
 import calls { Edit }
 import test_tabs { BrowserTab, css }
-import server/scenarios { anonymous }
+import server/scenarios { Reply, TestClient, anonymous }
 import ../share/contest { Setup }
 import ./account
 import ./characters
@@ -33,6 +33,17 @@ pub const line_breaks: [Str] = [
   "\u{2029}",
 ]
 
+// Tries each way to name a member or a character.
+fn give_to_each(name: Str, battle: Str, hana: TestClient, ann: TestClient, moss: Str) -> List<Reply> {
+  [
+    anonymous().post_call(Server.account.join(name, "new@example.com", "a-password", none)),
+    hana.post_call(Server.people.invite(name, "new@example.com", :member)),
+    ann.post_call(Server.account.rename(Edit.of("Ann", name))),
+    ann.post_call(Server.characters.add(battle, sheet_for(name))),
+    ann.post_call(Server.characters.update(moss, Edit.of(sheet_for("Moss"), sheet_for(name)))),
+  ]
+}
+
 test "every way to give a name refuses every kind of line break" with scenarios {
   set_time_limit(2m)
   play(() => {
@@ -40,15 +51,7 @@ test "every way to give a name refuses every kind of line break" with scenarios 
     moss = invent(ann, battle, "Moss")
     for line_break in line_breaks {
       for name in ["{line_break}Bo", "B{line_break}o", "Bo{line_break}"] {
-        replies = [
-          anonymous().post_call(Server.account.join(name, "new@example.com", "a-password", none)),
-          hana.post_call(Server.people.invite(name, "new@example.com", :member)),
-          ann.post_call(Server.account.rename(Edit.of("Ann", name))),
-          ann.post_call(Server.characters.add(battle, sheet_for(name))),
-          ann.post_call(
-            Server.characters.update(moss, Edit.of(sheet_for("Moss"), sheet_for(name)))
-          ),
-        ]
+        replies = give_to_each(name, battle, hana, ann, moss)
         expect replies.all(reply => reply.contains("Keep the name to one line."))
       }
     }
@@ -98,6 +101,34 @@ pub fn setups_with(name: Str) -> List<Setup> {
     Setup { ..spring_swap(), red_name: name },
     Setup { ..spring_swap(), blue_name: name },
   ]
+}
+
+const marks = "\u{202a}\u{202b}\u{202c}\u{202d}\u{202e}\u{2066}\u{2067}\u{2068}\u{2069}"
+
+test "just those nine characters are direction marks" {
+  for code in 0..0x11_0000 {
+    c = Char.of(code) else continue
+    expect has_direction_mark("B{c}o") == marks.contains("{c}")
+  }
+}
+
+test "every way to give a name refuses every direction mark" with scenarios {
+  set_time_limit(2m)
+  play(() => {
+    Cast { battle, hana, ann, .. } = gather()
+    moss = invent(ann, battle, "Moss")
+    for mark in marks.chars {
+      for name in ["{mark}Bo", "B{mark}o", "Bo{mark}"] {
+        var replies = give_to_each(name, battle, hana, ann, moss)
+        for setup in setups_with(name) {
+          replies.push(hana.post_call(Server.hosting.open(setup)))
+          replies.push(hana.post_call(Server.hosting.update(battle, Edit.of(spring_swap(), setup))))
+        }
+
+        expect replies.all(reply => reply.contains(reason))
+      }
+    }
+  })
 }
 
 test "names in Arabic, Hebrew or Persian, and those with emoji, are taken" with scenarios {

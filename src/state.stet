@@ -15,6 +15,7 @@ import ./rules/battle_rules
 import ./rules/character_rules
 import ./rules/drawing_rules
 import ./rules/message_rules
+import ./rules/name_rules
 import ./rules/reservation_rules
 import ./rules/team_rules
 
@@ -102,6 +103,12 @@ pub State is saved_state.Stored {
         ),
     )
     proved require kept_lines
+
+    kept_direction = tx.keeps_rule(
+      "no member, character, team or battle is given a name with a direction mark",
+      name_rules.no_new_direction_marks(before, after),
+    )
+    proved require kept_direction
 
     only_own_profile = profiles.all_changes(before.profiles, (id, _, _) => id == tx.user_id)
     kept_profiles = tx.keeps_rule("people write only their own profile", only_own_profile)
