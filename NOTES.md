@@ -16,6 +16,7 @@ None.
 - Only hosts and admins see email addresses.
 - People write only their own profile.
 - No member or character is given a name with a line break. One that was saved earlier stays until it's changed, and a notice shows each break as a space.
+- No member, character, team or battle is given a name or a title with a mark from U+202A to U+202E or from U+2066 to U+2069, which can turn the words after it backward. One that was saved earlier stays until it's changed, and stops nothing else from being saved.
 
 ### Battles
 - Only someone whom an admin has made a host, or an admin, opens a battle. They are then its host.
@@ -104,7 +105,7 @@ None.
 - A link can have 500 bytes, counting any spaces around it. One of nothing but spaces is refused, though a portfolio that's left empty, or with only plain spaces, is removed.
 - A drawing's screen has a section, "Same link", if the battle has other drawings whose links are the same by that rule. It lists the first ten in the order of logging, with gifts and those of retired characters, and counts the rest. Each entry gives its character, artist, kind, status, date and time, and leads to that drawing.
 - If the first to log that link was another artist, the screen names them in a warning above the buttons, with the date and time. That goes by the person and not the name. It's shown to those who have no buttons too, and after the result.
-- Bringing back an old favorite asks before it replaces what has been typed.
+- Bringing back an old favorite asks before it replaces what has been typed. It makes a new character, so its name is checked as a new one.
 - The teams needn't be the same size. The smaller is suggested, and the higher total wins. Equal totals are a draw.
 - Someone who loses the role of host still hosts their battles, until those are handed over.
 - A disabled member's characters and points stay. The host can remove the characters, and acknowledge for them.

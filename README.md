@@ -18,6 +18,7 @@ On the People screen, an admin makes people hosts, and can demote or disable any
 - Nothing limits how many people join, and a server whose memory is full refuses whatever a member would add, even an owner's acknowledgment. A host's small changes still work.
 - The form for a new character is sent all of its owner's old favorites, so it may not load for someone who has written many thousands.
 - A link's site has to be named in plain ASCII, with no accents or other alphabets. So https://zoé.example/a is refused, and its other form, https://xn--zo-cja.example/a, is taken. That goes for a portfolio too.
+- A name that an earlier build saved with a mark that turns text backward still does that, until its owner changes it.
 - "Same link" compares links and not pictures, so the same picture at another address isn't noticed. Even http for https, or ?x=1 at the end, makes another link. Other battles aren't searched.
 - "Same link" and its warning leave out a withdrawn or turned-down drawing for anyone who may not see it. So an owner can be told of a different first artist than the host is, or of none. Their warning says what it goes by.
 - Anyone can join, so one person with two addresses can play on both teams and acknowledge their own drawings.
@@ -42,6 +43,7 @@ The proofs are about the server, and not the page. They trust Stet's store, and 
 - People choose only their own team and write only their own characters, while the battle is open. Nobody has over five characters in play in a battle.
 - While the battle is open, someone with a drawing that they haven't withdrawn can't remove their last character in play. Only the host can.
 - No member or character is given a name with a line break. What counts as a break is only tested.
+- No member, character, team or battle is given a name with a mark that turns text backward. Which marks those are, and that an old name stops nothing else from being saved, are only tested.
 - Nobody changes team while they have a character, or a drawing that they haven't withdrawn. So the teams that a drawing is scored by stay true.
 - A host never plays in their own battle. It's handed only to a host or an admin who can sign in.
 - A closing date is never set in the past. The result waits for every drawing to be settled, and then neither the battle nor its drawings change.

@@ -6,6 +6,7 @@ import ../share/contest { Setup }
 import ./access
 import ./account
 import ./ledger { Ledger }
+import ./names
 import ./reservations
 import ./rows { Battle }
 import ./rulebook
@@ -13,6 +14,7 @@ import ./state { State, database }
 
 export mutation open(user: User, edit db: State, edit tx: Tx, setup: Setup) -> Text {
   access.check_may_open_battles(user)
+  check_new_names(setup, none)
   check_team_names(setup)
   check_closing_date(setup, tx.now)
   id = tx.new_id()
@@ -30,6 +32,7 @@ export mutation update(
 ) -> Setup {
   battle = access.battle_to_run(db, user, id)
   setup = change.over(battle.setup)
+  check_new_names(setup, battle.setup)
   check_team_names(setup)
   if setup.closes_at != battle.setup.closes_at {
     check_closing_date(setup, now)
@@ -85,6 +88,13 @@ export mutation hand_over(user: User, edit db: State, edit tx: Tx, id: Text, hos
   }
 
   db.battles.put(id, Battle { ..battle, host_id })
+}
+
+// A name that's left as it was isn't a new one.
+fn check_new_names(setup: Setup, was: Setup?) {
+  if was?.title != setup.title { names.check_direction(setup.title, "title") }
+  if was?.red_name != setup.red_name { names.check_direction(setup.red_name, "red_name") }
+  if was?.blue_name != setup.blue_name { names.check_direction(setup.blue_name, "blue_name") }
 }
 
 fn check_team_names(setup: Setup) {

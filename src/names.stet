@@ -16,6 +16,15 @@ pub fn check_new(name: Str) {
   if not is_one_line(name) {
     fail calls.invalid("Keep the name to one line.", field: "name")
   }
+
+  check_direction(name, "name")
+}
+
+const retype_it = "This has an invisible mark that can turn text backward. Delete it all, and type"
+  + " it again without pasting."
+
+pub fn check_direction(name: Str, field: Str) {
+  if has_direction_mark(name) { fail calls.invalid(retype_it, field: field) }
 }
 
 pub fn on_one_line(text: Str) -> Text {

@@ -1,13 +1,18 @@
 import calls { Edit }
 import test_tabs { BrowserTab, css }
+import server/backend { fake_user }
+import server/saved_state
 import server/scenarios { Reply, TestClient, anonymous }
 import ../share/contest { Setup }
+import ../share/sheet { Sheet }
 import ./account
 import ./characters
+import ./drawings
 import ./hosting
 import ./main { play }
 import ./people
 import ./scenes { Cast, gather, invent, sheet_for, spring_swap }
+import ./state { closing_time, sample }
 
 test "neither a member nor a character takes a name with a line break" with scenarios {
   play(() => {
@@ -34,7 +39,13 @@ pub const line_breaks: [Str] = [
 ]
 
 // Tries each way to name a member or a character.
-fn give_to_each(name: Str, battle: Str, hana: TestClient, ann: TestClient, moss: Str) -> List<Reply> {
+fn give_to_each(
+  name: Str,
+  battle: Str,
+  hana: TestClient,
+  ann: TestClient,
+  moss: Str,
+) -> List<Reply> {
   [
     anonymous().post_call(Server.account.join(name, "new@example.com", "a-password", none)),
     hana.post_call(Server.people.invite(name, "new@example.com", :member)),
@@ -76,7 +87,7 @@ test "each form refuses a name that could turn the app's words backward, and say
     tab = bo.open_tab("/account")
     tab.type("The name that you sign your work with", name)
     tab.click("Save name")
-    expect errors(tab) == [reason] and bo.send(Server.account.my_name()) == "Bo"
+    expect errors(tab) == ["Name: {reason}"] and bo.send(Server.account.my_name()) == "Bo"
 
     tab.visit("/battles/{battle}/characters/{pike}/edit")
     tab.type("Name", name)
@@ -141,4 +152,40 @@ test "names in Arabic, Hebrew or Persian, and those with emoji, are taken" with 
     _ = invent(bo, battle, name)
     for setup in setups_with(name) { _ = hana.send(Server.hosting.open(setup)) }
   })
+}
+
+test "a name that was saved with a mark stays, and stops nothing else from being saved" {
+  var db = sample(), tx = saved_state.fake_tx("bo", closing_time() - 1h)
+  (moss, now) = (sheet_for("Moss\u{202e}"), tx.now)
+  was = Setup { ..spring_swap(), title: "A\u{202e}", red_name: "B\u{202e}", blue_name: "C\u{202e}" }
+  db.drawings.remove("sketch")  // Its made-up id would come after a new drawing's.
+  db.names.put("bo", "Bo\u{202e}")
+  _ = db.characters.update("moss", it => { it.sheet = moss })
+  _ = db.battles.update("spring", it => { it.setup = was })
+
+  before = copy db
+  match each("log", "keep name", "looks", "settings") {
+    "log" =>
+      _ = drawings.log(fake_user("bo"), edit db, edit tx, "moss", :sketch, "https://a.example", "")
+    "keep name" => _ = account.rename(fake_user("bo"), edit db, Edit.of("Bo\u{202e}", "Bo\u{202e}"))
+    "looks" => {
+      saved_state.act_as(edit tx, "ann")
+      dragon = Sheet { ..moss, looks: "A red dragon" }
+      expect characters.update(fake_user("ann"), edit db, now, "moss", Edit.of(moss, dragon))
+        == dragon
+    }
+    else => {
+      saved_state.act_as(edit tx, "hana")
+      setup = each(
+        Setup { ..was, theme: "Frogs", closes_at: closing_time() + 24h },
+        Setup { ..was, title: "A" },
+        Setup { ..was, red_name: "B" },
+        Setup { ..was, blue_name: "C" },
+      )
+      expect hosting.update(fake_user("hana"), edit db, now, "spring", Edit.of(was, setup)) == setup
+    }
+  }
+
+  saved_state.run_rules(before, db, edit tx)
+  expect tx.broken_rule is none
 }
