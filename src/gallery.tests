@@ -1,12 +1,13 @@
 import calls { Edit }
-import test_tabs { css }
-import server/scenarios { TestClient, kill, move_clock, power_loss, start }
+import test_tabs { BrowserTab, css }
+import server/scenarios { TestClient, kill, move_clock, power_loss, start, wait }
 import ../share/contest { Setup }
 import ../share/sheet { Sheet }
 import ./account { joined }
 import ./characters
 import ./hosting
 import ./main { play }
+import ./reservations { March, march }
 import ./scenes { Cast, artist, decide, draw, gather, invent, sheet_for, spring_swap }
 
 with scenarios
@@ -72,6 +73,32 @@ test "the table has each drawing and its points, but an onlooker sees no withdra
     ]
     tab.visit("/battles/{battle}/characters/{moss}")
     expect tab.texts(css(".pieces a")) == ["Moss, by Bo", "Moss, by Di"]
+  })
+}
+
+// Returns the artist of each row that's found, the newest first.
+fn search(tab: BrowserTab, words: Str) -> List<Text> {
+  tab.type(css("input[type=search]"), words)
+  wait(1s)
+  tab.texts(css("tbody tr > :nth-child(3)"))
+}
+
+test "the search finds a drawing by its kind, and a gift unless it's hidden" with test_tabs {
+  set_time_limit(2m)
+  play(() => {
+    March { battle, ann, di, bo, cy, moss, dusk, .. } = march()
+    (_, _, gift) = (draw(bo, moss, :finished), draw(cy, dusk, :sketch), draw(di, moss, :finished))
+    tab = cy.open_tab("/battles/{battle}/drawings")
+    expect search(tab, "Sketch") == ["Cy"]
+    for words in ["Finished piece", "piece", "FINISHED PIECE"] {
+      expect search(tab, words) == ["Di", "Bo"]
+    }
+
+    for words in ["Gift", "gift"] { expect search(tab, words) == ["Di"] }
+
+    decide(di, battle, gift, :withdraw)
+    expect search(ann.open_tab("/battles/{battle}/drawings"), "Gift") == ["Di"]
+    expect search(tab, "Gift") == [] and tab.screen().contains("No results")
   })
 }
 
