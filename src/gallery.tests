@@ -102,6 +102,37 @@ test "the search finds a drawing by its kind, and a gift unless it's hidden" wit
   })
 }
 
+fn table_rows(tab: BrowserTab) -> List<List<Text>> {
+  tab.texts(css("tbody tr > *")).chunks(7).map(cells => cells.list())
+}
+
+test "whatever a cell of the table says, a search for that finds its row" with test_tabs {
+  set_time_limit(2m)
+  play(() => {
+    March { battle, hana, ann, di, bo, cy, moss, fern, dusk, pike, .. } = march()
+    decide(ann, battle, draw(bo, moss, :finished), :acknowledge)
+    decide(ann, battle, draw(di, fern, :sketch), :acknowledge)
+    wait(5h)
+    decide(di, battle, draw(cy, dusk, :sketch), :dispute)
+    decide(hana, battle, draw(ann, pike, :finished), :turn_down)
+    decide(cy, battle, draw(cy, moss, :sketch), :withdraw)
+    _ = draw(di, pike, :finished)
+
+    tab = hana.open_tab("/battles/{battle}/drawings")
+    rows = table_rows(tab)
+    var missed = Set<Text>()
+    expect rows.size == 6
+    for row in rows {
+      for cell in row {
+        _ = search(tab, cell)
+        if not table_rows(tab).has(row) { _ = missed.add(cell) }
+      }
+    }
+
+    expect missed == Set<Text>()
+  })
+}
+
 fn rewrite(owner: TestClient, battle: Str, character: Str, looks: Str) {
   was = owner.send(Server.characters.one(battle, character)).sheet
   _ = owner.send(Server.characters.update(character, Edit.of(was, Sheet { ..was, looks })))
