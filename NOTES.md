@@ -97,6 +97,7 @@ None.
 - Disputing a drawing, turning it down and changing its kind each need a reason, which goes in its messages.
 - From the desk, the host can turn down all of one artist's pending and disputed drawings in the battle at once, after a question that names the artist and the count. The reason goes in each drawing's messages, and the artist gets one email. Each ruling can be reversed singly.
 - If an artist's unsettled drawings change while the host is being asked about them, nothing is turned down until the host confirms the new count.
+- The search in Drawings finds a row by any words that it shows, with or without capitals. It goes only through the drawings that the reader may see.
 - The desk, the studio, and a character's or an illustrator's screen list drawings fifty to a page.
 - An artist in a full battle is still offered the form, and is told why when they send it.
 - Each person, even the host, can send 50 messages about one drawing. The note that goes with a decision isn't counted, there or toward the 500, and is always taken.

@@ -56,13 +56,15 @@ pub view PieceSummary(piece: Piece, children: view()) {
 }
 
 pub view Points(piece: Piece) {
-  if piece.is_gift {
-    <span class="muted">"Gift"</span>
-  } else if piece.points > 0 {
-    <strong class="points team-{piece.artist_team.name}">"+{piece.points}"</strong>
+  if piece.points > 0 {
+    <strong class="points team-{piece.artist_team.name}">{points_text(piece)}</strong>
   } else {
-    <span class="muted">"–"</span>
+    <span class="muted">{points_text(piece)}</span>
   }
+}
+
+pub fn points_text(piece: Piece) -> Text {
+  if piece.is_gift { "Gift" } else if piece.points > 0 { "+{piece.points}" } else { "–" }
 }
 
 pub view StatusBadge(status: Status) { <span class="badge {tone(status)}">{status.label}</span> }
