@@ -101,7 +101,7 @@ The proofs are about the server, and not the page. They trust Stet's store, and 
 - The order of "Still waiting" and of the characters, and which drawings go in the shorter lists, such as the studio's and the desk's.
 - Races, in src/races.tests, and stale screens, lost replies and crashes.
 - Email, accounts, and everything on the page.
-- The built server. test/big_battle.py plays 3,000 drawings with disputes and rulings, and compares each person's scoreboard and list of drawings with a plain model. test/flood.py has a member and the host send all that the server will take, and test/small_server.py has two members do so with 512 MB of memory. slow/whole_flood.sh, which isn't in the command above, runs both at full size. test/full_battle.py fills a battle with the longest texts, makes each screen's calls, and has the host finish it. test/old_data.py opens an earlier build's data.
+- The built server. test/big_battle.py plays 3,000 drawings with disputes and rulings, and compares each person's scoreboard and list of drawings with a plain model. test/flood.py has a member and the host send all that the server will take, and test/small_server.py has two members do so with 512 MB of memory. slow/whole_flood.sh, which isn't in the command above, runs both at full size. test/full_battle.py fills a battle with the longest texts, makes each screen's calls, and has the host finish it. test/old_data.py and test/old_texts.py open earlier builds' data.
 
 ## Finding your way
 - share/ has the terms that both sides use, and the point values.

@@ -88,6 +88,12 @@ def signed_in_admin():
     raise SystemExit("the server didn't start")
 
 
+def signed_in(name):
+    person = Person()
+    person.call("account/sign_in", email=f"{name}@example.com", password=PASSWORD)
+    return person
+
+
 def open_battle(host):
     closes_at = (datetime.now(timezone.utc) + timedelta(days=7)).isoformat(timespec="seconds")
     setup = {"title": "Big", "theme": "", "red_name": "A", "blue_name": "B", "closes_at": closes_at}

@@ -7,13 +7,7 @@ character have line breaks. Cy has no character, and has had one link acknowledg
 import pathlib
 import tarfile
 
-from built_server import PASSWORD, Person, inbox, running_server
-
-
-def signed_in(name):
-    person = Person()
-    person.call("account/sign_in", email=f"{name}@example.com", password=PASSWORD)
-    return person
+from built_server import inbox, running_server, signed_in
 
 
 def check_line_breaks(battle, moss):
