@@ -1,7 +1,7 @@
 # Notes
 
 ## Open questions for the owner
-None.
+- Should anything else that members store be limited? Only messages were asked for. Two members who draw for each other can still store about 100 MB in each open battle, and one who saves a long sheet over and over can hold about 200 MB for a day. README.md has the figures, under "Limits".
 
 ## Rules that always hold
 

@@ -50,6 +50,7 @@ export mutation send(user: User, edit db: State, edit tx: Tx, drawing_id: Text, 
 }
 
 pub fn record(edit db: State, edit tx: Tx, drawing_id: Str, decision: Decision?, text: Note) {
+  // A decision never counts toward its author's limit.
   claim if decision is not none {
     db.messages.rows_with(it => it.sender, tx.user_id).size()
       == (old db).messages.rows_with(it => it.sender, tx.user_id).size()
