@@ -1,9 +1,9 @@
 import calls { Edit }
-import test_tabs { BrowserTab, css }
+import test_tabs { BrowserTab, css, role }
 import server/scenarios { TestClient, kill, move_clock, power_loss, start, wait }
 import ../share/contest { Setup }
 import ../share/sheet { Sheet }
-import ./account { joined }
+import ./account { joined, signed_in }
 import ./characters
 import ./hosting
 import ./main { play }
@@ -228,5 +228,43 @@ test "no screen shows one battle's contents under another's id" with test_tabs {
     }
 
     expect astray == []
+  })
+}
+
+test "the table is sorted by points, and filtered by status" with test_tabs {
+  play(() => {
+    March { battle, ann, di, bo, cy, moss, fern, pike, wren, .. } = march()
+    decide(ann, battle, draw(bo, moss, :finished), :acknowledge)
+    decide(ann, battle, draw(cy, fern, :sketch), :acknowledge)
+    decide(cy, battle, draw(di, wren, :sketch), :acknowledge)
+    _ = draw(ann, pike, :sketch)
+
+    (tab, points) = (bo.open_tab("/battles/{battle}/drawings"), css("tbody tr > :last-child"))
+    expect tab.texts(points) == ["–", "+5", "+4", "+10"]
+    tab.click(css("th button", text: "Points"))
+    expect tab.texts(points) == ["–", "+4", "+5", "+10"]
+    tab.click(css("th button", text: "Points"))
+    expect tab.texts(points) == ["+10", "+5", "+4", "–"]
+    tab.click("Filter by Status")
+    tab.click(role(:checkbox, name: "Pending"))
+    expect table_rows(tab).map(cells => cells[2]) == ["Ann"]
+  })
+}
+
+test "a drawing's screen says why it earns nothing, and a hidden one isn't found" with test_tabs {
+  play(() => {
+    March { battle, hana, ann, di, bo, cy, moss, .. } = march()
+    gift = draw(di, moss, :finished)
+    decide(ann, battle, gift, :acknowledge)
+    expect di.open_tab("/battles/{battle}/drawings/{gift}").texts(css(".worth :is(h2, p)"))
+      == ["A gift", "Di and Ann are teammates, so it earns no points."]
+
+    bos = draw(bo, moss, :finished)
+    decide(hana, battle, bos, :turn_down)
+    address = "/battles/{battle}/drawings/{bos}"
+    expect ann.open_tab(address).texts(css(".worth h2")) == ["No points"]
+    for onlooker in [cy, signed_in("admin")] {
+      expect onlooker.open_tab(address).has_text(css("h1"), "There's no such drawing.")
+    }
   })
 }

@@ -4,7 +4,8 @@ import server/scenarios { anonymous, wait }
 import ./account { joined, signed_in }
 import ./battles
 import ./main { play }
-import ./people { invited }
+import ./people { id_of, invited }
+import ./reservations { March, march }
 import ./scenes { Cast, decide, draw, gather, invent, moment, spring_swap }
 import ./teams
 
@@ -121,5 +122,25 @@ test "the host renames a closed battle, reopens it and hands it over" with test_
     tab.click("Hand over")
     expect tab.address() == "/battles/{battle}"
     expect tab.is_visible("Hosted by Admin") and not tab.is_visible("Settings")
+  })
+}
+
+test "a host who is made a plain member still settles their battle, but opens no other"
+    with test_tabs {
+  play(() => {
+    March { battle, hana, ann, bo, moss, .. } = march()
+    (id, admin) = (draw(bo, moss, :sketch), signed_in("admin"))
+    decide(ann, battle, id, :dispute)
+    admin.send(Server.people.set_role(id_of(admin, "hana"), :member))
+
+    tab = hana.open_tab("/")
+    expect tab.is_visible("1 to settle") and not tab.is_visible("Host a battle")
+    expect hana.send(Server.hosting.open(spring_swap())) fails e
+      and e.message == "Only a host can open a battle. An admin can make you one."
+    tab.visit("/battles/{battle}/drawings/{id}")
+    tab.click("Count it as a finished piece")
+    tab.type("Why?", "It's fully colored.")
+    tab.click("Confirm")
+    expect tab.is_visible("Earns 10 points")
   })
 }

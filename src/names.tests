@@ -13,6 +13,7 @@ import ./main { play }
 import ./people
 import ./scenes { Cast, gather, invent, sheet_for, spring_swap }
 import ./state { closing_time, sample }
+import ./battles
 
 test "neither a member nor a character takes a name with a line break" with scenarios {
   play(() => {
@@ -188,4 +189,19 @@ test "a name that was saved with a mark stays, and stops nothing else from being
 
   saved_state.run_rules(before, db, edit tx)
   expect tx.broken_rule is none
+}
+
+test "a line break is refused before a mark is, but a title or a team's name may have one"
+    with scenarios {
+  play(() => {
+    Cast { battle, hana, bo, .. } = gather()
+    name = "Bo\u{202e}\nB"
+    expect bo.send(Server.account.rename(Edit.of("Bo", name))) fails e
+      and e.message == "Keep the name to one line."
+    expect invent(bo, battle, name) fails e and e.message == "Keep the name to one line."
+
+    setup = Setup { ..spring_swap(), title: "Autumn\nSwap", red_name: "Red\nFoxes" }
+    autumn = hana.send(Server.hosting.open(setup))
+    expect hana.send(Server.battles.one(autumn)).setup == setup
+  })
 }

@@ -507,3 +507,26 @@ test "the host's question goes when its reservation does, and doesn't pass to th
     expect holds(bo, battle) == ["Cy has Moss"]
   })
 }
+
+test "someone who is refused for two reasons is given the first, and is asked for a character only if that's it"
+    with test_tabs {
+  play(() => {
+    March { battle, di, bo, cy, moss, fern, dusk, pike, .. } = march()
+    _ = (book(bo, moss), book(cy, dusk))
+    for character in [dusk, fern] { expect refusal(bo, character) == reserved }
+
+    ed = player("Ed", battle, :blue)
+    expect refusal(ed, moss) == "Describe a character first."
+    eds = ed.open_tab("/battles/{battle}/characters/{moss}")
+    expect eds.is_visible("Reserved") and eds.is_visible("Describe a character first")
+    cys = cy.open_tab("/battles/{battle}/characters/{moss}")
+    expect cys.is_visible("Until then, no other opponent can log a drawing for Ann.")
+    expect not cys.is_visible("Describe a character first")
+
+    _ = draw(di, pike, :sketch)
+    expect take_out(di, dusk, "Dusk") fails e
+      and e.message.starts_with("This character is reserved")
+    dis = di.open_tab("/battles/{battle}/characters/{dusk}")
+    expect dis.is_visible("Reserved") and not dis.is_visible("Your only character in play")
+  })
+}

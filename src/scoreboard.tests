@@ -2,7 +2,8 @@ import test_tabs { css }
 import server/scenarios { becomes_true }
 import ./hosting
 import ./main { play }
-import ./scenes { Cast, decide, draw, gather, invent, player }
+import ./reservations { March, march }
+import ./scenes { Cast, decide, draw, gather, invent, player, take_out }
 
 with scenarios
 
@@ -83,5 +84,48 @@ test "nothing breaks when a player or the host clicks around at random" with tes
   play(() => {
     Cast { battle, hana, ann, .. } = busy_battle()
     (if each(true, false) { ann } else { hana }).open_tab("/battles/{battle}").run_random_steps(40)
+  })
+}
+
+test "a battle can end in a draw, and a character that's then removed changes only who is waiting"
+    with test_tabs {
+  play(() => {
+    March { battle, hana, ann, di, bo, moss, dusk, pike, .. } = march()
+    decide(ann, battle, draw(bo, moss, :finished), :acknowledge)
+    decide(bo, battle, draw(di, pike, :finished), :acknowledge)
+    tab = hana.open_tab("/battles/{battle}/desk")
+    tab.click("Close early")
+    tab.click("Close it")
+    expect tab.is_visible("Every drawing is settled.")
+    tab.click("Announce the result")
+    tab.click("Make it final")
+    expect tab.is_visible("Final") and tab.is_visible("It ended in a draw")
+    waiting = css(".waiting li strong")
+    expect tab.texts(css(".score")) == ["10", "10"] and tab.texts(waiting) == ["Di", "Cy"]
+
+    take_out(di, dusk, "Dusk")
+    expect becomes_true(5s, () => tab.texts(waiting) == ["Cy"])
+    expect tab.texts(css(".score")) == ["10", "10"]
+  })
+}
+
+test "after five drawings for an owner, each of their characters shows and pays one point"
+    with test_tabs {
+  play(() => {
+    March { battle, ann, bo, cy, moss, fern, .. } = march()
+    for i in 0..5 {
+      decide(ann, battle, draw(bo, moss, :finished, title: "{i}"), :acknowledge)
+    }
+
+    tab = cy.open_tab("/battles/{battle}/characters")
+    expect tab.texts(css(".character h3")) == ["Dusk", "Moss", "Fern"]
+    expect tab.texts(css(".price")) == ["Up to 10 points", "1 point", "1 point"]
+
+    id = draw(cy, fern, :finished)
+    decide(ann, battle, id, :acknowledge)
+    tab.visit("/battles/{battle}/drawings/{id}")
+    expect tab.is_visible("Earns 1 point")
+    tab.click("Scoreboard")
+    expect tab.texts(css(".score")) == ["0", "31"]
   })
 }

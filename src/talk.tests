@@ -8,6 +8,8 @@ import ./account { signed_in }
 import ./desks
 import ./hosting
 import ./main { play }
+import ./people { invited }
+import ./reservations { March, march }
 import ./scenes { Cast, decide, draw, gather, invent, player, spring_swap }
 import ./state { bos_sketch, closing_time, sample }
 import ./teams
@@ -155,4 +157,23 @@ test "a host's messages count against them once they've handed the battle over" 
 
   expect send(fake_user("hana"), edit db, edit tx, "hers", "And again.") fails e
     and "{e}".contains(battle_limit)
+}
+
+test "a host's message is still marked as the host's once they've handed the battle over"
+    with test_tabs {
+  play(() => {
+    March { battle, hana, ann, bo, moss, .. } = march()
+    (id, (ivo, ivo_id)) = (draw(bo, moss, :sketch), invited("Ivo", :host))
+    hana.send(Server.talk.send(id, "Looks fine"))
+    hana.send(Server.hosting.hand_over(battle, ivo_id))
+
+    address = "/battles/{battle}/drawings/{id}"
+    for reader in [ivo, ann] {
+      expect reader.open_tab(address).texts(css(".remark :is(.badge, strong, p)"))
+        == ["Host", "Hana", "Looks fine"]
+    }
+
+    tab = hana.open_tab(address)
+    expect tab.texts(css("article h2")) == ["Moss"] and not tab.is_visible("Messages")
+  })
 }
