@@ -10,11 +10,11 @@ import ./desks
 import ./hosting
 import ./main { play }
 import ./people { invited }
-import ./scenes { Cast, artist, decide, draw, gather, invent, player, sheet_for, spring_swap }
-import ./reservations { book }
+import ./scenes {
+  Cast, artist, book, decide, draw, gather, invent, knight, logging, player, sheet_for, spring_swap,
+}
 import ./talk
 import ./teams
-import ./drawings
 import ./gallery
 import ./scoreboard
 import ./profiles
@@ -95,7 +95,7 @@ test "another player can't tell that a hidden drawing was the first with a link"
     )
 
     for heron in [cy, bo] {
-      id = heron.send(Server.drawings.log(fern, :sketch, "https://knight.example/", ""))
+      id = draw(heron, fern, :sketch, link: "https://knight.example/")
       look_for([di], battle, fern, id)
     }
   })
@@ -136,16 +136,16 @@ test "another player can't tell what a drawn character's sheet used to say" with
 // Moss has this name only while he's drawn.
 fn post_drawn_as(owner: TestClient, artist: TestClient, moss: Str, name: Str) -> Reply {
   _ = owner.send(Server.characters.update(moss, Edit.of(sheet_for("Moss"), sheet_for(name))))
-  reply = artist.post_call(Server.drawings.log(moss, :sketch, "https://a.example/", ""))
+  reply = artist.post_call(logging(moss, :sketch))
   _ = owner.send(Server.characters.update(moss, Edit.of(sheet_for(name), sheet_for("Moss"))))
   reply
 }
 
 // These take two ids that have to agree, which makes too many pairs for two_worlds to try.
-fn look_for(outsiders: [TestClient], battle: Str, character: Str, drawing: Str) {
+fn look_for(outsiders: [TestClient], battle: Str, character: Str, id: Str) {
   players = outsiders[0].send(Server.scoreboard.of_battle(battle)).ranking
   for outsider in outsiders {
-    _ = outsider.post_call(Server.gallery.one(battle, drawing))
+    _ = outsider.post_call(Server.gallery.one(battle, id))
     _ = outsider.post_call(Server.characters.one(battle, character))
     for it in players {
       _ = outsider.post_call(Server.profiles.of_player(battle, it.id))
@@ -161,14 +161,15 @@ fn post_turned_down(
   kind: Kind,
   word: Str,
 ) -> Reply {
-  reply = artist.post_call(Server.drawings.log(character, kind, "https://{word}.example/", word))
+  reply = artist.post_call(logging(character, kind, link: "https://{word}.example/", caption: word))
   seen = Seen.of(Standing { id: reply.text_at(""), kind, status: :pending })
   host.send(Server.decisions.decide(seen, :turn_down, "It's {word}."))
   reply
 }
 
 fn post_withdrawn(artist: TestClient, character: Str, word: Str) -> Reply {
-  reply = artist.post_call(Server.drawings.log(character, :sketch, "https://{word}.example/", word))
+  reply =
+    artist.post_call(logging(character, :sketch, link: "https://{word}.example/", caption: word))
   seen = Seen.of(Standing { id: reply.text_at(""), kind: :sketch, status: :pending })
   artist.send(Server.decisions.decide(seen, :withdraw, ""))
   reply
@@ -224,15 +225,21 @@ fn play_a_battle(name: Str, host: TestClient, owner: TestClient, artist: TestCli
   _ = owner.send(
     Server.characters.update(moss, Edit.of(sheet_for("Moss of {name}"), sheet_for("Sir {name}")))
   )
-  ruled_on = draw(owner, invent(artist, battle, "Pike of {name}"), :finished, title: name)
+  ruled_on = draw(
+    owner,
+    invent(artist, battle, "Pike of {name}"),
+    :finished,
+    link: "{knight}/{name}",
+    caption: name,
+  )
   decide(host, battle, ruled_on, :turn_down)
   decide(host, battle, ruled_on, :reclassify)
-  id = draw(artist, moss, :sketch, title: name)
+  id = draw(artist, moss, :sketch, link: "{knight}/{name}", caption: name)
   seen = Seen.of(Standing { id, kind: :sketch, status: :pending })
   owner.send(Server.decisions.decide(seen, :dispute, "That's a toad, says {name}."))
   reed = invent(artist, battle, "Reed of {name}")
   decide(owner, battle, draw(owner, reed, :sketch), :withdraw)
-  _ = draw(owner, reed, :sketch, title: "spam-{name}")
+  _ = draw(owner, reed, :sketch, link: "{knight}/spam-{name}", caption: "spam-{name}")
 
   // Each try of drawings/log first has `artist` add another character, so they need room for five.
   for card in artist.send(Server.desks.studio(battle)).characters {

@@ -5,7 +5,9 @@ import ./account { joined }
 import ./battles
 import ./hosting
 import ./main { play }
-import ./scenes { Cast, decide, draw, gather, invent, player, sheet_for, spring_swap, take_out }
+import ./scenes {
+  Cast, decide, draw, gather, invent, knight, player, sheet_for, spring_swap, take_out,
+}
 import ./teams
 
 with scenarios
@@ -210,7 +212,7 @@ test "an artist needs a character in play, and can't remove their last once they
     take_out(cy, wren, "Wren")
     take_out(hana, lark, "Lark")
     expect ann.send(Server.battles.one(battle)).blue.points == 10
-    expect draw(cy, moss, :sketch, title: "two") fails e
+    expect draw(cy, moss, :sketch, link: "{knight}/two") fails e
       and e.message == "Describe a character first."
   })
 }

@@ -1,20 +1,14 @@
-import calls { ExportCall }
 import test_tabs { BrowserTab, css }
 import server/scenarios { TestClient, becomes_true, checkpoint, last_as_reply, wait }
 import ./account { signed_in }
 import ./main { play }
-import ./scenes { Cast, artist, draw, gather, invent, player }
+import ./scenes { Cast, artist, deciding, draw, gather, invent, knight, player }
 import ./desks
 import ./gallery
 import ./battles
 import ./profiles
 
 with scenarios
-
-// A decision on a finished piece that was last seen with this status.
-fn deciding(id: Str, status: Status, decision: Decision) -> ExportCall<()> {
-  Server.decisions.decide(Seen.of(Standing { id, kind: :finished, status }), decision, "Because.")
-}
 
 test "neither the artist, nor a teammate, nor an admin can acknowledge a drawing" {
   play(() => {
@@ -68,7 +62,7 @@ test "an owner disputes a finished piece, and the host counts it as a sketch" wi
     (owner, artist) = (ann.open_tab(address), bo.open_tab(address))
     expect offered(owner) == ["Acknowledge it", "Dispute it"] and offered(artist) == ["Withdraw it"]
     expect offered(player("Di", battle, :red).open_tab(address)).is_empty()
-    expect owner.attribute("See it on gallery.example", "href") == "https://gallery.example/one"
+    expect owner.attribute("See it on art.example", "href") == knight
     expect artist.is_visible("Worth 10 points, once acknowledged")
     choose(owner, "Dispute it")
     expect owner.is_visible("Disputed") and offered(owner) == ["Acknowledge it"]
@@ -98,9 +92,9 @@ test "a drawing's screen explains its value, and warns that it may fall" with te
     Cast { battle, ann, bo, pike, .. } = gather()
     moss = invent(ann, battle, "Moss")
     ann.send(deciding(draw(bo, moss, :finished), :pending, :acknowledge))
-    _ = (draw(bo, moss, :sketch, title: "two"), draw(ann, pike, :sketch))
-    third = draw(bo, moss, :finished, title: "three")
-    _ = draw(bo, moss, :sketch, title: "four")
+    _ = (draw(bo, moss, :sketch, link: "{knight}/two"), draw(ann, pike, :sketch))
+    third = draw(bo, moss, :finished, link: "{knight}/three")
+    _ = draw(bo, moss, :sketch, link: "{knight}/four")
 
     tab = bo.open_tab("/battles/{battle}/drawings/{third}")
     expect tab.texts(css(".worth h2, .worth p, .ladder .filled")) == [
@@ -125,7 +119,7 @@ test "the host turns down all of an artist's unsettled drawings, and can reverse
   play(() => {
     Cast { battle, hana, ann, bo, .. } = gather()
     (moss, cy) = (invent(ann, battle, "Moss"), artist("Cy", battle, :blue))
-    bos = List.filled_by(4, i => draw(bo, moss, :finished, title: "{i}"))
+    bos = List.filled_by(4, i => draw(bo, moss, :finished, link: "{knight}/{i}"))
     cys = draw(cy, moss, :finished)
     ann.send(deciding(bos[0], :pending, :acknowledge))
     ann.send(deciding(bos[1], :pending, :dispute))
@@ -175,11 +169,11 @@ test "the host turns down only the drawings that they were asked about" {
   play(() => {
     Cast { battle, hana, ann, bo, .. } = gather()
     moss = invent(ann, battle, "Moss")
-    (first, _) = (draw(bo, moss, :finished), draw(bo, moss, :finished, title: "two"))
+    (first, _) = (draw(bo, moss, :finished), draw(bo, moss, :finished, link: "{knight}/two"))
     ruling = Server.decisions.turn_down_all(battle, backlog_of(hana, battle, "Bo"), "Traced")
     (withdraws, logs) = each((true, false), (false, true), (true, true))
     if withdraws { bo.send(deciding(first, :pending, :withdraw)) }
-    if logs { _ = draw(bo, moss, :finished, title: "three") }
+    if logs { _ = draw(bo, moss, :finished, link: "{knight}/three") }
     expect hana.send(ruling) fails e and e.code == "changed_elsewhere"
   })
 }
@@ -194,7 +188,7 @@ test "the host's question follows the count, and an artist who turned email off 
     (tab, since) = (hana.open_tab("/battles/{battle}/desk"), checkpoint())
     tab.click("Turn down all by Bo")
     tab.type("Why?", "Traced")
-    _ = draw(bo, moss, :finished, title: "two")
+    _ = draw(bo, moss, :finished, link: "{knight}/two")
     expect becomes_true(5s, () => tab.is_visible("Turn down 2 drawings by Bo?"))
 
     // The first press only points out the change.

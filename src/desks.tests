@@ -1,7 +1,7 @@
 import test_tabs { BrowserTab, css }
 import server/scenarios { TestClient, becomes_true, wait }
 import ./main { play }
-import ./scenes { Cast, artist, decide, draw, gather, invent }
+import ./scenes { Cast, artist, decide, draw, gather, invent, knight }
 import ./hosting
 
 with scenarios
@@ -73,7 +73,7 @@ test "each long list of drawings has fifty to a page, and leaves none out" with 
   play(() => {
     Cast { battle, hana, ann, bo, pike } = gather()
     moss = invent(ann, battle, "Moss")
-    ids = List.filled_by(104, i => draw(bo, moss, :sketch, title: "{i}"))
+    ids = List.filled_by(104, i => draw(bo, moss, :sketch, link: "{knight}/{i}"))
     for id in ids[..51] { decide(ann, battle, id, :dispute) }
     bo_id = bo.send(Server.characters.one(battle, pike)).card.owner_id
     lists: List<(TestClient, Text, Text, List<Text>)> = [

@@ -9,7 +9,7 @@ import ./gallery
 import ./hosting
 import ./main { play }
 import ./reservations { March, march }
-import ./scenes { Cast, artist, decide, draw, gather, invent, sheet_for, take_out }
+import ./scenes { Cast, artist, decide, draw, gather, invent, knight, logging, take_out }
 import ./state { closing_time, sample }
 import ./teams
 
@@ -30,25 +30,23 @@ test "only another player logs a drawing, once, and before the battle closes" {
     expect bo.send(Server.teams.join(battle, :red)) fails e
       and e.message.contains("team is settled")
     wait(48h)
-    expect draw(bo, moss, :sketch, title: "late") fails e and e.message == "This battle has closed."
+    expect draw(bo, moss, :sketch, link: "{knight}/late") fails e
+      and e.message == "This battle has closed."
   })
-}
-
-fn log_link(person: TestClient, character: Str, link: Str) {
-  _ = person.send(Server.drawings.log(character, :sketch, link, ""))
 }
 
 test "a link is the same with spaces around it, or capitals in its scheme or site" {
   play(() => {
     Cast { battle, ann, bo, .. } = gather()
     moss = invent(ann, battle, "Moss")
-    log_link(bo, moss, "https://gallery.example/a")
+    _ = draw(bo, moss, :sketch, link: "https://gallery.example/a")
     for same in ["https://gallery.example/a ", "HTTPS://Gallery.Example/a"] {
-      expect log_link(bo, moss, same) fails e and e.message.contains("already logged that link")
+      expect draw(bo, moss, :sketch, link: same) fails e
+        and e.message.contains("already logged that link")
     }
 
-    log_link(bo, moss, "https://gallery.example/A")
-    log_link(bo, moss, "https://gallery.example/a#2")
+    _ = draw(bo, moss, :sketch, link: "https://gallery.example/A")
+    _ = draw(bo, moss, :sketch, link: "https://gallery.example/a#2")
   })
 }
 
@@ -118,11 +116,11 @@ test "a character that has been drawn is retired, which makes room for another" 
     moss = invent(ann, battle, "Moss")
     for i in 0..4 { _ = invent(ann, battle, "{i}") }
     _ = draw(bo, moss, :sketch)
-    ann.send(Server.characters.remove(moss, Seen.of(sheet_for("Moss"))))
+    take_out(ann, moss, "Moss")
 
     expect bo.send(Server.characters.one(battle, moss)).is_retired
     expect bo.send(Server.characters.in_play(battle)).count(it => it.owner == "Ann") == 4
-    expect draw(bo, moss, :sketch, title: "two") fails e
+    expect draw(bo, moss, :sketch, link: "{knight}/two") fails e
       and e.message == "That character is no longer in play."
     _ = invent(ann, battle, "Fern")
   })
@@ -132,10 +130,10 @@ test "a drawing is logged once, even if the server crashes or its disk fails" {
   set_time_limit(5m)
   play(() => {
     Cast { battle, ann, bo, .. } = gather()
-    logging = Server.drawings.log(invent(ann, battle, "Moss"), :sketch, "https://a.example/", "")
+    call = logging(invent(ann, battle, "Moss"), :sketch)
     same_call = bo.with_header("idempotency-key", "first")
-    _ = simulate(() => same_call.post_call(logging))
-    _ = same_call.send(logging)
+    _ = simulate(() => same_call.post_call(call))
+    _ = same_call.send(call)
     expect ann.send(Server.gallery.in_battle(battle)).size == 1
   })
 }
@@ -224,8 +222,6 @@ test "an artist whose drawing arrives just after the close is told so" with test
   })
 }
 
-const knight = "https://art.example/knight"
-
 fn log_in_form(person: TestClient, battle: Str, character: Str, link: Str) -> BrowserTab {
   tab = person.open_tab("/battles/{battle}/characters/{character}")
   tab.click("Sketch")
@@ -235,9 +231,9 @@ fn log_in_form(person: TestClient, battle: Str, character: Str, link: Str) -> Br
 }
 
 // Goes from a character's screen to that of the drawing that's just been logged.
-fn destination(tab: BrowserTab, drawing: Str) -> Text? {
+fn destination(tab: BrowserTab, label: Str) -> Text? {
   expect tab.texts(css(".field-error, .form-error")) == []
-  tab.click(drawing)
+  tab.click(label)
   tab.attribute("See it on art.example", "href")
 }
 

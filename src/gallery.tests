@@ -8,7 +8,9 @@ import ./characters
 import ./hosting
 import ./main { play }
 import ./reservations { March, march }
-import ./scenes { Cast, artist, decide, draw, gather, invent, sheet_for, spring_swap }
+import ./scenes {
+  Cast, artist, decide, draw, gather, invent, knight, rewrite, sheet_for, spring_swap,
+}
 
 with scenarios
 
@@ -45,7 +47,7 @@ test "a drawing that's logged after the clock is set back still comes last" {
       }
     }
 
-    second = draw(bo, moss, :finished, title: "two")
+    second = draw(bo, moss, :finished, link: "{knight}/two")
     for id in [second, first] { decide(ann, battle, id, :acknowledge) }
     pieces = bo.send(Server.gallery.in_battle(battle))
     expect pieces.map(it => it.id) == [second, first] and pieces.map(it => it.points) == [8, 5]
@@ -131,11 +133,6 @@ test "whatever a cell of the table says, a search for that finds its row" with t
 
     expect missed == Set<Text>()
   })
-}
-
-fn rewrite(owner: TestClient, battle: Str, character: Str, looks: Str) {
-  was = owner.send(Server.characters.one(battle, character)).sheet
-  _ = owner.send(Server.characters.update(character, Edit.of(was, Sheet { ..was, looks })))
 }
 
 test "a drawing's artist, the owner and the host see the sheet that it was drawn from"
@@ -254,10 +251,11 @@ test "the table is sorted by points, and filtered by status" with test_tabs {
 test "a drawing's screen says why it earns nothing, and a hidden one isn't found" with test_tabs {
   play(() => {
     March { battle, hana, ann, di, bo, cy, moss, .. } = march()
-    gift = draw(di, moss, :finished)
+    gift = draw(di, moss, :finished, caption: "For you")
     decide(ann, battle, gift, :acknowledge)
-    expect di.open_tab("/battles/{battle}/drawings/{gift}").texts(css(".worth :is(h2, p)"))
-      == ["A gift", "Di and Ann are teammates, so it earns no points."]
+    expect di.open_tab("/battles/{battle}/drawings/{gift}")
+        .texts(css(".caption, .worth :is(h2, p)"))
+      == ["“For you”", "A gift", "Di and Ann are teammates, so it earns no points."]
 
     bos = draw(bo, moss, :finished)
     decide(hana, battle, bos, :turn_down)

@@ -6,8 +6,8 @@ import ./main { play }
 import ./names { line_breaks }
 import ./people { invited }
 import ./profiles
-import ./reservations { March, book, march }
-import ./scenes { Cast, decide, draw, gather, invent, player, take_out }
+import ./reservations { March, march }
+import ./scenes { Cast, book, decide, draw, gather, invent, player, take_out }
 import ./state { bos_sketch, sample }
 import ./talk
 import ./teams

@@ -2,18 +2,19 @@
 import calls { Edit, ExportCall, Seen }
 import tasks
 import server/scenarios { Call, Reply }
-import ../share/artwork { Decision, Status }
 import ./battles
 import ./characters
 import ./decisions { Standing }
-import ./drawings
 import ./gallery
 import ./hosting { Totals }
 import ./main { play }
 import ./people { invited }
-import ./reservations { March, book, holds, march }
-import ./scenes { Cast, artist, decide, draw, gather, invent, sheet_for, spring_swap }
-import ./talk { battle_limit, chatter }
+import ./reservations { March, march }
+import ./scenes {
+  Cast, artist, battle_limit, book, chatter, decide, deciding, draw, gather, holds, invent, knight,
+  logging, sheet_for, spring_swap, taking_out,
+}
+import ./talk
 import ./teams
 import ./desks
 
@@ -34,20 +35,12 @@ fn race(racers: [Call]) -> List<Reply> {
 
 fn successes(replies: [Reply]) -> List<Bool> { replies.map(reply => reply.status() == 200) }
 
-fn logging(character: Str) -> ExportCall<Text> {
-  Server.drawings.log(character, :finished, "https://gallery.example/one", "")
-}
-
-fn deciding(id: Str, status: Status, decision: Decision) -> ExportCall<()> {
-  Server.decisions.decide(Seen.of(Standing { id, kind: :finished, status }), decision, "Because.")
-}
-
 test "of three artists who log at once, only one is paid as the first" {
   play(() => {
     Cast { battle, ann, bo, .. } = gather()
     moss = invent(ann, battle, "Moss")
     artists = [bo, artist("Cy", battle, :blue), artist("Ed", battle, :blue)]
-    for reply in race(artists.map(it => it.new_call(logging(moss)))) {
+    for reply in race(artists.map(it => it.new_call(logging(moss, :finished)))) {
       decide(ann, battle, reply.text_at(""), :acknowledge)
     }
 
@@ -60,7 +53,9 @@ test "of three artists who log one link at once, the other two are told of the s
     Cast { battle, ann, bo, .. } = gather()
     moss = invent(ann, battle, "Moss")
     artists = [bo, artist("Cy", battle, :blue), artist("Ed", battle, :blue)]
-    ids = race(artists.map(it => it.new_call(logging(moss)))).map(it => it.text_at("")).sorted()
+    ids = race(artists.map(it => it.new_call(logging(moss, :finished))))
+      .map(it => it.text_at(""))
+      .sorted()
     for id in ids {
       same_link = ann.send(Server.gallery.one(battle, id)).same_link
       expect same_link.pieces.map(it => it.id) == ids.filter(it => it != id)
@@ -90,12 +85,13 @@ test "the host turns down all of an artist's drawings as one is acknowledged and
   play(() => {
     Cast { battle, hana, ann, bo, .. } = gather()
     moss = invent(ann, battle, "Moss")
-    (_, id) = (draw(bo, moss, :finished, title: "a"), draw(bo, moss, :finished, title: "b"))
+    (_, id) =
+      (draw(bo, moss, :finished, link: "{knight}/a"), draw(bo, moss, :finished, link: "{knight}/b"))
     seen = Seen.of(hana.send(Server.desks.host_desk(battle)).artists[0].backlog)
     won = successes(race([
       hana.new_call(Server.decisions.turn_down_all(battle, seen, "Traced")),
       ann.new_call(deciding(id, :pending, :acknowledge)),
-      bo.new_call(logging(moss)),
+      bo.new_call(logging(moss, :finished)),
     ]))
 
     statuses = ann.send(Server.gallery.in_battle(battle)).map(it => it.status.name).join(" ")
@@ -105,16 +101,12 @@ test "the host turns down all of an artist's drawings as one is acknowledged and
   })
 }
 
-fn removing(character: Str, name: Str) -> ExportCall<()> {
-  Server.characters.remove(character, Seen.of(sheet_for(name)))
-}
-
 test "a drawing is logged as its artist removes their last character and changes sides" {
   play(() => {
     Cast { battle, ann, bo, pike, .. } = gather()
     won = successes(race([
-      bo.new_call(logging(invent(ann, battle, "Moss"))),
-      bo.new_call(removing(pike, "Pike")),
+      bo.new_call(logging(invent(ann, battle, "Moss"), :finished)),
+      bo.new_call(taking_out(pike, "Pike")),
       bo.new_call(Server.teams.join(battle, :red)),
     ]))
 
@@ -133,9 +125,9 @@ test "a drawing is logged as its artist tries to change sides and its character 
     Cast { battle, ann, bo, .. } = gather()
     moss = invent(ann, battle, "Moss")
     won = successes(race([
-      bo.new_call(logging(moss)),
+      bo.new_call(logging(moss, :finished)),
       bo.new_call(Server.teams.join(battle, :red)),
-      ann.new_call(removing(moss, "Moss")),
+      ann.new_call(taking_out(moss, "Moss")),
     ]))
 
     is_logged = ann.send(Server.gallery.in_battle(battle)).size == 1
@@ -150,8 +142,8 @@ test "a drawing that's logged as its character is rewritten keeps the sheet of t
     Cast { battle, ann, bo, .. } = gather()
     (moss, cy) = (invent(ann, battle, "Moss"), artist("Cy", battle, :blue))
     replies = race([
-      bo.new_call(logging(moss)),
-      cy.new_call(logging(moss)),
+      bo.new_call(logging(moss, :finished)),
+      cy.new_call(logging(moss, :finished)),
       ann.new_call(Server.characters.update(moss, Edit.of(sheet_for("Moss"), sheet_for("Mud")))),
     ])
     expect successes(replies) == [true, true, true]
@@ -221,8 +213,8 @@ test "a character is reserved as its owner removes it and another artist logs a 
     March { battle, ann, bo, cy, moss, fern, .. } = march()
     won = successes(race([
       bo.new_call(Server.reservations.reserve(moss)),
-      ann.new_call(removing(moss, "Moss")),
-      cy.new_call(logging(fern)),
+      ann.new_call(taking_out(moss, "Moss")),
+      cy.new_call(logging(fern, :finished)),
     ]))
 
     expect (won[0], won[1], won[2]) is (true, false, _) | (false, true, true)
@@ -244,7 +236,7 @@ test "of two messages that would each be the 500th, one is taken, and the host h
   play(() => {
     Cast { battle, hana, ann, bo, .. } = gather()
     moss = invent(ann, battle, "Moss")
-    ids = List.filled_by(12, i => draw(bo, moss, :sketch, title: "{i}"))
+    ids = List.filled_by(12, i => draw(bo, moss, :sketch, link: "{knight}/{i}"))
     chatter(bo, ids, 499)
     replies = race(ids[10..].map(id => bo.new_call(Server.talk.send(id, "The last"))))
     expect successes(replies).count(it => it) == 1

@@ -2,7 +2,6 @@ import calls { Edit }
 import test_tabs { BrowserTab, css }
 import server/scenarios { TestClient, becomes_true, checkpoint, kill, move_clock, start, wait }
 import ../share/contest { Setup }
-import ../share/sheet { Sheet }
 import ./account { joined, signed_in }
 import ./battles
 import ./characters
@@ -10,7 +9,8 @@ import ./gallery
 import ./hosting
 import ./main { play }
 import ./scenes {
-  Cast, decide, draw, gather, invent, moment, player, sheet_for, spring_swap, take_out,
+  Cast, book, close_at, decide, draw, gather, holds, invent, moment, player, rewrite, server_time,
+  spring_swap, take_out,
 }
 import ./people { invited }
 import ./teams
@@ -43,21 +43,6 @@ pub fn march() -> March {
 }
 
 pub fn end_of_march() -> Moment { moment("2027-03-31T09:00:00Z") }
-pub fn server_time() -> Moment { Moment.from_ms(checkpoint().at) }
-
-pub fn close_at(host: TestClient, battle: Str, closes_at: Moment) {
-  setup = host.send(Server.battles.one(battle)).setup
-  _ = host.send(Server.hosting.update(battle, Edit.of(setup, Setup { ..setup, closes_at })))
-}
-
-// Returns the reservation's id.
-pub fn book(artist: TestClient, character: Str) -> Text {
-  artist.send(Server.reservations.reserve(character))
-}
-
-pub fn holds(viewer: TestClient, battle: Str) -> List<Text> {
-  viewer.send(Server.reservations.standing(battle)).map(it => "{it.artist} has {it.character}")
-}
 
 // In the order in which they were logged.
 fn earnings(viewer: TestClient, battle: Str) -> List<Text> {
@@ -182,23 +167,18 @@ test "logging any of the owner's characters ends a reservation, even if it's the
   })
 }
 
-fn rewrite(owner: TestClient, character: Str, name: Str) {
-  change = Edit.of(sheet_for(name), Sheet { ..sheet_for(name), looks: "Red." })
-  _ = owner.send(Server.characters.update(character, change))
-}
-
 test "an owner can't rewrite or remove a reserved character, but can their others" {
   play(() => {
     March { battle, ann, bo, moss, fern, .. } = march()
     _ = book(bo, moss)
     why = "This character is reserved, so it can't be rewritten or removed until that ends."
-    expect rewrite(ann, moss, "Moss") fails e and e.message == why
+    expect rewrite(ann, battle, moss, "Red.") fails e and e.message == why
     expect take_out(ann, moss, "Moss") fails e and e.message == why
-    rewrite(ann, fern, "Fern")
+    rewrite(ann, battle, fern, "Red.")
     take_out(ann, invent(ann, battle, "Ivy"), "Ivy")
     expect holds(ann, battle) == ["Bo has Moss"]
     wait(72h)
-    rewrite(ann, moss, "Moss")
+    rewrite(ann, battle, moss, "Red.")
   })
 }
 

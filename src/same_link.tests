@@ -5,23 +5,15 @@ import server/scenarios { TestClient, becomes_true, kill, move_clock, start, wai
 import ../share/artwork { Decision }
 import ./account { joined, signed_in }
 import ./battles
-import ./drawings
 import ./gallery
 import ./hosting { Totals }
 import ./main { play }
 import ./people { invited }
 import ./reservations { March, march }
-import ./scenes { artist, decide, invent, spring_swap, take_out }
+import ./scenes { artist, decide, draw, invent, knight, spring_swap, take_out }
 import ./teams
 
 with scenarios
-
-const knight = "https://art.example/knight"
-
-// Returns the drawing's id.
-fn post(person: TestClient, character: Str, link: Str = knight) -> Text {
-  person.send(Server.drawings.log(character, :finished, link, ""))
-}
 
 fn open(viewer: TestClient, battle: Str, id: Str) -> BrowserTab {
   viewer.open_tab("/battles/{battle}/drawings/{id}")
@@ -56,10 +48,10 @@ fn shown(viewer: TestClient, battle: Str, id: Str) -> List<Text> {
 test "an owner sees who else has logged a link, and can still acknowledge it" with test_tabs {
   play(() => {
     March { battle, ann, di, bo, cy, moss, dusk, .. } = march()
-    bos = post(bo, moss)
+    bos = draw(bo, moss, :finished)
     expect shown(bo, battle, bos) == []
     wait(1h)
-    (cys_moss, cys_dusk) = (post(cy, moss), post(cy, dusk))
+    (cys_moss, cys_dusk) = (draw(cy, moss, :finished), draw(cy, dusk, :finished))
 
     tab = open(di, battle, cys_dusk)
     expect lines(tab) == [warning("Bo"), "Moss, by Bo", "Moss, by Cy"]
@@ -83,11 +75,11 @@ test "an owner sees who else has logged a link, and can still acknowledge it" wi
 test "a picture of several characters is listed under each, and each is paid" with test_tabs {
   play(() => {
     March { battle, ann, di, bo, moss, fern, dusk, .. } = march()
-    ids = [post(bo, moss), post(bo, fern), post(bo, dusk)]
+    ids = [draw(bo, moss, :finished), draw(bo, fern, :finished), draw(bo, dusk, :finished)]
     expect shown(ann, battle, ids[0]) == ["Fern, by Bo", "Dusk, by Bo"]
     expect shown(ann, battle, ids[1]) == ["Moss, by Bo", "Dusk, by Bo"]
     expect shown(di, battle, ids[2]) == ["Moss, by Bo", "Fern, by Bo"]
-    expect post(bo, moss) fails e
+    expect draw(bo, moss, :finished) fails e
       and e.message == "You've already logged that link for this character."
 
     for i, owner in [ann, ann, di] { decide(owner, battle, ids[i], :acknowledge) }
@@ -99,10 +91,10 @@ test "only spaces around a link, and capitals in its scheme or site, leave it th
     with test_tabs {
   play(() => {
     March { battle, ann, di, bo, cy, moss, fern, dusk, .. } = march()
-    bos = post(bo, moss)
-    cys = post(cy, fern, link: " HTTPS://Art.Example/knight ")
+    bos = draw(bo, moss, :finished)
+    cys = draw(cy, fern, :finished, link: " HTTPS://Art.Example/knight ")
     for link in ["https://art.example/Knight", "{knight}?x=1", "http://art.example/knight"] {
-      expect shown(di, battle, post(cy, dusk, link: link)) == []
+      expect shown(di, battle, draw(cy, dusk, :finished, link: link)) == []
     }
 
     expect shown(ann, battle, bos) == ["Fern, by Cy"]
@@ -114,7 +106,7 @@ test "gifts, disputed drawings and those of retired characters are listed for ev
     with test_tabs {
   play(() => {
     March { battle, ann, di, bo, moss, fern, .. } = march()
-    (gift, bos) = (post(di, moss), post(bo, fern))
+    (gift, bos) = (draw(di, moss, :finished), draw(bo, fern, :finished))
     decide(ann, battle, bos, :dispute)
     take_out(ann, moss, "Moss")
 
@@ -129,7 +121,7 @@ test "gifts, disputed drawings and those of retired characters are listed for ev
 test "a link in another battle doesn't count" with test_tabs {
   play(() => {
     March { battle, hana, ann, bo, cy, moss, .. } = march()
-    bos = post(bo, moss)
+    bos = draw(bo, moss, :finished)
     second = hana.send(Server.hosting.open(spring_swap()))
     ann.send(Server.teams.join(second, :red))
     for (heron, character) in [(bo, "Pike"), (cy, "Wren")] {
@@ -137,7 +129,7 @@ test "a link in another battle doesn't count" with test_tabs {
       _ = invent(heron, second, character)
     }
 
-    cys = post(cy, invent(ann, second, "Moss"))
+    cys = draw(cy, invent(ann, second, "Moss"), :finished)
     expect shown(ann, battle, bos) == [] and shown(ann, second, cys) == []
   })
 }
@@ -146,7 +138,7 @@ test "the warning goes by the person and not the name" with test_tabs {
   play(() => {
     March { battle, ann, bo, cy, moss, fern, dusk, .. } = march()
     _ = cy.send(Server.account.rename(Edit.of("Cy", "Bo")))
-    ids = [post(bo, moss), post(cy, fern), post(bo, dusk)]
+    ids = [draw(bo, moss, :finished), draw(cy, fern, :finished), draw(bo, dusk, :finished)]
     expect shown(ann, battle, ids[0]) == ["Fern, by Bo", "Dusk, by Bo"]
     expect shown(ann, battle, ids[1]) == [warning("Bo"), "Moss, by Bo", "Dusk, by Bo"]
     expect shown(ann, battle, ids[2]) == ["Moss, by Bo", "Fern, by Bo"]
@@ -157,9 +149,9 @@ test "the first to log a link stays first if the clock is set back" with test_ta
   play(() => {
     March { battle, ann, bo, cy, moss, fern, dusk, .. } = march()
     move_clock(2h)
-    bos = post(bo, moss)
+    bos = draw(bo, moss, :finished)
     move_clock(-1h)
-    (cys, _) = (post(cy, fern), post(cy, dusk))
+    (cys, _) = (draw(cy, fern, :finished), draw(cy, dusk, :finished))
     expect shown(ann, battle, bos) == ["Fern, by Cy", "Dusk, by Cy"]
     expect shown(ann, battle, cys)
       == [warning("Bo", time: "11:00 AM"), "Moss, by Bo", "Dusk, by Cy"]
@@ -170,14 +162,14 @@ test "the first ten are listed, and the rest are counted" with test_tabs {
   set_time_limit(2m)
   play(() => {
     March { battle, ann, bo, moss, .. } = march()
-    bos = post(bo, moss)
-    for n in 1..=10 { _ = post(artist("Heron{n}", battle, :blue), moss) }
+    bos = draw(bo, moss, :finished)
+    for n in 1..=10 { _ = draw(artist("Heron{n}", battle, :blue), moss, :finished) }
     ten = List.filled_by(10, i => "Moss, by Heron{i + 1}")
     expect shown(ann, battle, bos) == ten
 
-    _ = post(artist("Heron11", battle, :blue), moss)
+    _ = draw(artist("Heron11", battle, :blue), moss, :finished)
     expect shown(ann, battle, bos) == ten + ["and 1 more"]
-    last = post(artist("Heron12", battle, :blue), moss)
+    last = draw(artist("Heron12", battle, :blue), moss, :finished)
     expect shown(ann, battle, bos) == ten + ["and 2 more"]
     expect shown(ann, battle, last) == [warning("Bo"), "Moss, by Bo"] + ten[..9] + ["and 2 more"]
   })
@@ -188,7 +180,7 @@ test "a withdrawn or turned-down drawing is listed, and is first, only for those
   set_time_limit(2m)
   play(() => {
     March { battle, hana, ann, di, bo, cy, moss, fern, dusk, .. } = march()
-    (bos, cys) = (post(bo, moss), post(cy, dusk))
+    (bos, cys) = (draw(bo, moss, :finished), draw(cy, dusk, :finished))
     tab = open(di, battle, cys)
     expect lines(tab) == [warning("Bo"), "Moss, by Bo"]
     (who, decision) = each((bo, Decision.withdraw), (hana, Decision.turn_down))
@@ -203,7 +195,7 @@ test "a withdrawn or turned-down drawing is listed, and is first, only for those
     expect shown(hana, battle, cys) == [hosts_warning("Bo"), "Moss, by Bo"]
 
     // Di would learn of the hidden drawing if this one had no warning for her.
-    again = post(bo, fern)
+    again = draw(bo, fern, :finished)
     expect shown(di, battle, again) == [warning("Cy"), "Dusk, by Cy"]
     expect shown(ann, battle, again) == ["Moss, by Bo", "Dusk, by Cy"]
   })
@@ -214,12 +206,12 @@ test "an artist who withdraws a link and logs it again isn't flatly called its c
   set_time_limit(2m)
   play(() => {
     March { battle, hana, ann, di, bo, cy, moss, dusk, .. } = march()
-    sketch = bo.send(Server.drawings.log(moss, :sketch, knight, ""))
+    sketch = draw(bo, moss, :sketch)
     wait(1h)
-    cys = post(cy, dusk)
+    cys = draw(cy, dusk, :finished)
     wait(1h)
     decide(bo, battle, sketch, :withdraw)
-    bos = post(bo, moss)
+    bos = draw(bo, moss, :finished)
 
     for viewer in [di, cy] {
       expect shown(viewer, battle, bos) == [warning("Cy", time: "10:00 AM"), "Dusk, by Cy"]
@@ -240,7 +232,8 @@ test "only the battle's own host reads the shorter warning, even if nothing is h
   set_time_limit(2m)
   play(() => {
     March { battle, hana, di, bo, cy, moss, dusk, .. } = march()
-    (_, cys, (ivo, ivo_id)) = (post(bo, moss), post(cy, dusk), invited("Ivo", :host))
+    (_, cys, (ivo, ivo_id)) =
+      (draw(bo, moss, :finished), draw(cy, dusk, :finished), invited("Ivo", :host))
     for viewer in [di, signed_in("admin"), ivo] {
       expect shown(viewer, battle, cys) == [warning("Bo"), "Moss, by Bo"]
     }
@@ -257,13 +250,13 @@ test "the section appears on an open screen, and stays after the result and a re
     with test_tabs {
   play(() => {
     March { battle, hana, ann, di, bo, cy, moss, dusk, .. } = march()
-    bos = post(bo, moss)
+    bos = draw(bo, moss, :finished)
     tab = open(ann, battle, bos)
     expect lines(tab) == []
 
     // Ann is in the middle of deciding, and isn't held up.
     tab.click("Acknowledge it")
-    cys = post(cy, dusk)
+    cys = draw(cy, dusk, :finished)
     expect becomes_true(10s, () => tab.texts(css("#same-link a")) == ["Dusk, by Cy"])
     tab.click("Confirm")
     decide(di, battle, cys, :acknowledge)

@@ -3,7 +3,7 @@ import server/scenarios { becomes_true }
 import ./hosting
 import ./main { play }
 import ./reservations { March, march }
-import ./scenes { Cast, decide, draw, gather, invent, player, take_out }
+import ./scenes { Cast, decide, draw, gather, invent, knight, player, take_out }
 
 with scenarios
 
@@ -114,7 +114,7 @@ test "after five drawings for an owner, each of their characters shows and pays 
   play(() => {
     March { battle, ann, bo, cy, moss, fern, .. } = march()
     for i in 0..5 {
-      decide(ann, battle, draw(bo, moss, :finished, title: "{i}"), :acknowledge)
+      decide(ann, battle, draw(bo, moss, :finished, link: "{knight}/{i}"), :acknowledge)
     }
 
     tab = cy.open_tab("/battles/{battle}/characters")

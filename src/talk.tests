@@ -10,7 +10,9 @@ import ./hosting
 import ./main { play }
 import ./people { invited }
 import ./reservations { March, march }
-import ./scenes { Cast, decide, draw, gather, invent, player, spring_swap }
+import ./scenes {
+  Cast, battle_limit, chatter, decide, draw, gather, invent, knight, player, spring_swap,
+}
 import ./state { bos_sketch, closing_time, sample }
 import ./teams
 
@@ -63,18 +65,11 @@ test "each person has fifty messages for each drawing, and can still decide afte
     expect replies.count(reply => reply.contains("You've sent 50 messages about this")) == 2
 
     bo.send(Server.talk.send(id, "May I answer?"))
-    ann.send(Server.talk.send(draw(bo, moss, :sketch, title: "two"), "Another!"))
+    ann.send(Server.talk.send(draw(bo, moss, :sketch, link: "{knight}/two"), "Another!"))
     decide(ann, battle, id, :acknowledge)
     expect bo.send(Server.talk.about(id))?.size == 53
   })
 }
-
-// Sends fifty about each drawing in turn, until there are `count` in all.
-pub fn chatter(writer: TestClient, ids: [Text], count: Int) {
-  for i in 0..count { writer.send(Server.talk.send(ids[i / 50], "{i}")) }
-}
-
-pub const battle_limit = "You've sent 500 messages in this battle, which is the limit."
 
 test "someone who has sent 500 messages in a battle sends no more there, but can still decide"
     with test_tabs {
@@ -82,7 +77,7 @@ test "someone who has sent 500 messages in a battle sends no more there, but can
   play(() => {
     Cast { battle, hana, ann, bo, pike } = gather()
     moss = invent(ann, battle, "Moss")
-    ids = List.filled_by(11, i => draw(bo, moss, :sketch, title: "{i}"))
+    ids = List.filled_by(11, i => draw(bo, moss, :sketch, link: "{knight}/{i}"))
     chatter(bo, ids, 500)
     tab = bo.open_tab("/battles/{battle}/drawings/{ids[10]}")
     tab.type("Your message", "One more")

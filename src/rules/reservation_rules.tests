@@ -141,7 +141,7 @@ test "while an owner is reserved, only its artist logs for them from the other t
   })
 }
 
-fn rewrite(edit db: State) {
+fn change_looks(edit db: State) {
   _ = db.characters.update("moss", it => { it.sheet.looks = "Red." })
 }
 
@@ -150,8 +150,8 @@ fn retire(edit db: State, id: Str) {
 }
 
 test "a reserved character isn't rewritten, and only the host removes it" {
-  expect not is_allowed("ann", starting_from: reserved(), rewrite)
-  expect is_allowed("ann", starting_from: reserved(ago: 72h), rewrite)
+  expect not is_allowed("ann", starting_from: reserved(), change_looks)
+  expect is_allowed("ann", starting_from: reserved(ago: 72h), change_looks)
   expect not is_allowed("ann", starting_from: reserved(), db => retire(edit db, "moss"))
 }
 
