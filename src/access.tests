@@ -11,7 +11,7 @@ import ./hosting
 import ./main { play }
 import ./people { invited }
 import ./scenes {
-  Cast, artist, book, decide, draw, gather, invent, knight, logging, player, sheet_for, spring_swap,
+  Cast, book, decide, draw, gather, invent, knight, logging, open_battle, rewrite, sheet_for,
 }
 import ./talk
 import ./teams
@@ -41,12 +41,14 @@ test "each route keeps users apart" with scenarios {
 test "only staff can tell what a member's email address is" with scenarios {
   set_time_limit(5m)
   two_worlds.run(play, worlds => {
-    (admin, di) = (signed_in("admin"), onlooker(gather().battle))
+    Cast { battle, di, dusk, .. } = gather()
+    prepare_to_pry(di, battle, dusk)
+    admin = signed_in("admin")
     _ = worlds.secretly_either(
       owner: admin,
       outsiders: [di, anonymous()],
-      () => admin.post_call(Server.people.invite("Ann", "ann@example.com", :member)),
-      () => admin.post_call(Server.people.invite("Ann", "amy@example.com", :member)),
+      () => admin.post_call(Server.people.invite("Flo", "flo@example.com", :member)),
+      () => admin.post_call(Server.people.invite("Flo", "fay@example.com", :member)),
     )
   })
 }
@@ -54,9 +56,9 @@ test "only staff can tell what a member's email address is" with scenarios {
 test "another player can't tell that anything was said about a drawing" with scenarios {
   set_time_limit(5m)
   two_worlds.run(play, worlds => {
-    Cast { battle, ann, bo, .. } = gather()
-    moss = invent(ann, battle, "Moss")
-    (id, di) = (draw(bo, moss, :sketch), onlooker(battle))
+    Cast { battle, ann, di, bo, moss, dusk, .. } = gather()
+    prepare_to_pry(di, battle, dusk)
+    id = draw(bo, moss, :sketch)
     _ = worlds.secretly(
       owner: ann,
       outsiders: [di, anonymous()],
@@ -69,8 +71,8 @@ test "another player can't tell that anything was said about a drawing" with sce
 test "another player can't tell what a withdrawn drawing linked to" with scenarios {
   set_time_limit(5m)
   two_worlds.run(play, worlds => {
-    Cast { battle, ann, bo, .. } = gather()
-    (moss, di) = (invent(ann, battle, "Moss"), onlooker(battle))
+    Cast { battle, di, bo, moss, dusk, .. } = gather()
+    prepare_to_pry(di, battle, dusk)
     logged = worlds.secretly_either(
       owner: bo,
       outsiders: [di],
@@ -84,9 +86,8 @@ test "another player can't tell what a withdrawn drawing linked to" with scenari
 test "another player can't tell that a hidden drawing was the first with a link" with scenarios {
   set_time_limit(5m)
   two_worlds.run(play, worlds => {
-    Cast { battle, hana, ann, bo, .. } = gather()
-    (moss, di, cy) = (invent(ann, battle, "Moss"), onlooker(battle), artist("Cy", battle, :blue))
-    fern = invent(ann, battle, "Fern")
+    Cast { battle, hana, di, bo, cy, moss, fern, dusk, .. } = gather()
+    prepare_to_pry(di, battle, dusk)
     _ = worlds.secretly_either(
       owner: bo,
       outsiders: [di],
@@ -104,9 +105,9 @@ test "another player can't tell that a hidden drawing was the first with a link"
 test "neither a player nor the last host can tell what was turned down, or why" with scenarios {
   set_time_limit(5m)
   two_worlds.run(play, worlds => {
-    Cast { battle, hana, ann, bo, .. } = gather()
-    (moss, di, (ivo, ivo_id)) =
-      (invent(ann, battle, "Moss"), onlooker(battle), invited("Ivo", :host))
+    Cast { battle, hana, di, bo, moss, dusk, .. } = gather()
+    prepare_to_pry(di, battle, dusk)
+    (ivo, ivo_id) = invited("Ivo", :host)
     hana.send(Server.hosting.hand_over(battle, ivo_id))
     logged = worlds.secretly_either(
       owner: bo,
@@ -121,8 +122,8 @@ test "neither a player nor the last host can tell what was turned down, or why" 
 test "another player can't tell what a drawn character's sheet used to say" with scenarios {
   set_time_limit(5m)
   two_worlds.run(play, worlds => {
-    Cast { battle, ann, bo, .. } = gather()
-    (moss, di) = (invent(ann, battle, "Moss"), onlooker(battle))
+    Cast { battle, ann, di, bo, moss, dusk, .. } = gather()
+    prepare_to_pry(di, battle, dusk)
     logged = worlds.secretly_either(
       owner: bo,
       outsiders: [di],
@@ -180,12 +181,9 @@ fn post_both_hidden(artist: TestClient, host: TestClient, character: Str, word: 
   post_turned_down(artist, host, character, :sketch, word)
 }
 
-// A player who has made the calls that two_worlds can't make up by itself.
-fn onlooker(battle: Str) -> TestClient {
-  di = player("Di", battle, :red)
-  renaming = Edit.of(sheet_for("Dusk"), sheet_for("Dawn"))
-  _ = di.send(Server.characters.update(invent(di, battle, "Dusk"), renaming))
-  di
+// Makes the call that two_worlds can't make up by itself.
+fn prepare_to_pry(onlooker: TestClient, battle: Str, own_character: Str) {
+  rewrite(onlooker, battle, own_character, "Gray.")
 }
 
 // List what a lower role may use after `except`, so that a route that's added later is refused too.
@@ -218,9 +216,7 @@ fn set_up_users(name: Str) -> Customer {
 
 // The tests make up their calls from these.
 fn play_a_battle(name: Str, host: TestClient, owner: TestClient, artist: TestClient) {
-  battle = host.send(Server.hosting.open(spring_swap()))
-  owner.send(Server.teams.join(battle, :red))
-  artist.send(Server.teams.join(battle, :blue))
+  battle = open_battle(host, foxes: [owner], herons: [artist])
   moss = invent(owner, battle, "Moss of {name}")
   _ = owner.send(
     Server.characters.update(moss, Edit.of(sheet_for("Moss of {name}"), sheet_for("Sir {name}")))
@@ -246,8 +242,7 @@ fn play_a_battle(name: Str, host: TestClient, owner: TestClient, artist: TestCli
     host.send(Server.characters.remove(card.id, Seen.of(sheet_for(card.name))))
   }
 
-  spare_battle = host.send(Server.hosting.open(spring_swap()))
-  owner.send(Server.teams.join(spare_battle, :blue))
+  spare_battle = open_battle(host, herons: [owner])
   owner.send(Server.teams.leave(spare_battle))
   host.send(Server.hosting.close_now(spare_battle))
 
@@ -255,9 +250,7 @@ fn play_a_battle(name: Str, host: TestClient, owner: TestClient, artist: TestCli
   backlog = host.send(Server.desks.host_desk(battle)).artists[0].backlog
   host.send(Server.hosting.announce(spare_battle, Seen.of(hosting.Totals { red: 0, blue: 0 })))
   host.send(Server.decisions.turn_down_all(battle, Seen.of(backlog), "That's spam, says {name}."))
-  third_battle = host.send(Server.hosting.open(spring_swap()))
-  owner.send(Server.teams.join(third_battle, :red))
-  artist.send(Server.teams.join(third_battle, :blue))
+  third_battle = open_battle(host, foxes: [owner], herons: [artist])
   _ = invent(owner, third_battle, "Fern of {name}")
   _ = book(owner, invent(artist, third_battle, "Wren of {name}"))
 }

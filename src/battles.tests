@@ -1,16 +1,13 @@
 import test_tabs { css }
 import server/scenarios { becomes_true, move_clock, wait }
 import ./account { signed_in }
-import ./hosting
 import ./main { play }
-import ./scenes { moment, spring_swap }
+import ./scenes { close_at, moment, open_battle }
 
 test "the lobby lists the newest battles first, a page at a time" with scenarios, test_tabs {
   play(() => {
     admin = signed_in("admin")
-    for number in 1..=9 {
-      _ = admin.send(Server.hosting.open(Setup { ..spring_swap(), title: "{number}" }))
-    }
+    for number in 1..=9 { _ = open_battle(admin, title: "{number}") }
 
     tab = admin.open_tab("/")
     expect tab.texts(css(".tile h2")).join(" ") == "9 8 7 6 5 4 3"
@@ -22,7 +19,7 @@ test "the lobby lists the newest battles first, a page at a time" with scenarios
 test "a click on a battle's score opens it" with scenarios, test_tabs {
   play(() => {
     admin = signed_in("admin")
-    battle = admin.send(Server.hosting.open(spring_swap()))
+    battle = open_battle(admin)
     tab = admin.open_tab("/")
     tab.point_at(css(".tile"), 200.0, 150.0)
     tab.pointer_down()
@@ -34,8 +31,8 @@ test "a click on a battle's score opens it" with scenarios, test_tabs {
 test "from 72 hours down to one, the time left is in whole hours" with scenarios, test_tabs {
   play(() => {
     admin = signed_in("admin")
-    closes_at = moment("2027-03-04T09:30:00Z")
-    battle = admin.send(Server.hosting.open(Setup { ..spring_swap(), closes_at }))
+    battle = open_battle(admin)
+    close_at(admin, battle, moment("2027-03-04T09:30:00Z"))
     steps = [
       (0h, "in 3 days"),
       (1h, "in 71 hours"),
@@ -56,7 +53,7 @@ test "from 72 hours down to one, the time left is in whole hours" with scenarios
 test "an open page counts down by the server's clock" with scenarios, test_tabs {
   play(() => {
     admin = signed_in("admin")
-    _ = admin.send(Server.hosting.open(spring_swap()))
+    close_at(admin, open_battle(admin), moment("2027-03-03T09:00:00Z"))
     tab = admin.open_tab("/")
     expect tab.texts(css(".deadline strong")) == ["in 47 hours"]
     move_clock(1h)

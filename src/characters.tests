@@ -1,12 +1,13 @@
 import tasks
 import test_tabs { BrowserTab, css }
-import server/scenarios { wait }
-import ./account { joined }
+import server/scenarios
+import ./account { joined, signed_in }
 import ./battles
 import ./hosting
 import ./main { play }
 import ./scenes {
-  Cast, decide, draw, gather, invent, knight, player, sheet_for, spring_swap, take_out,
+  Cast, decide, draw, gather, invent, knight, open_battle, player, run_out_of_time, sheet_for,
+  take_out,
 }
 import ./teams
 
@@ -14,9 +15,9 @@ with scenarios
 
 test "only someone on a team adds a character, and only its owner edits it" {
   play(() => {
-    Cast { battle, hana, ann, bo, .. } = gather()
-    (moss, sheet) = (invent(ann, battle, "Moss"), sheet_for("Moss"))
-    expect invent(joined("Cy"), battle, "Fern") fails e and e.message == "Join a team first."
+    Cast { battle, hana, ann, bo, moss, .. } = gather()
+    sheet = sheet_for("Moss")
+    expect invent(joined("Flo"), battle, "Fern") fails e and e.message == "Join a team first."
 
     renaming = Server.characters.update(moss, Edit.of(sheet, sheet_for("Mud")))
     expect bo.send(renaming) fails e and e.message == "That isn't your character."
@@ -28,8 +29,7 @@ test "only someone on a team adds a character, and only its owner edits it" {
 
 test "the host can remove a character, but not one that has changed since they read it" {
   play(() => {
-    Cast { battle, hana, ann, .. } = gather()
-    moss = invent(ann, battle, "Moss")
+    Cast { battle, hana, ann, moss, .. } = gather()
     expect hana.send(Server.characters.remove(moss, Seen.of(sheet_for("Mud")))) fails e
       and e.code == "changed_elsewhere"
     hana.send(Server.characters.remove(moss, Seen.of(sheet_for("Moss"))))
@@ -39,33 +39,33 @@ test "the host can remove a character, but not one that has changed since they r
 
 test "of seven characters that are sent at once, five are added" {
   play(() => {
-    Cast { battle, ann, .. } = gather()
-    replies =
-      tasks.map_index(7, i => ann.post_call(Server.characters.add(battle, sheet_for("{i}"))))
+    Cast { battle, .. } = gather()
+    ed = player("Ed", battle, :red)
+    replies = tasks.map_index(7, i => ed.post_call(Server.characters.add(battle, sheet_for("{i}"))))
     expect replies.count(reply => reply.contains("You already have five characters")) == 2
-    expect ann.send(Server.characters.in_play(battle)).count(it => it.relation == :own) == 5
+    expect ed.send(Server.characters.in_play(battle)).count(it => it.relation == :own) == 5
   })
 }
 
 test "someone who has a character stays on their team" {
   play(() => {
-    Cast { battle, ann, .. } = gather()
-    moss = invent(ann, battle, "Moss")
-    ann.send(Server.teams.join(battle, :red))
-    expect ann.send(Server.teams.join(battle, :blue)) fails e
+    Cast { battle, .. } = gather()
+    ed = player("Ed", battle, :red)
+    ivy = invent(ed, battle, "Ivy")
+    ed.send(Server.teams.join(battle, :red))
+    expect ed.send(Server.teams.join(battle, :blue)) fails e
       and e.message.contains("team is settled")
-    expect ann.send(Server.teams.leave(battle)) fails e and e.kind is :forbidden
-    ann.send(Server.characters.remove(moss, Seen.of(sheet_for("Moss"))))
-    ann.send(Server.teams.join(battle, :blue))
+    expect ed.send(Server.teams.leave(battle)) fails e and e.kind is :forbidden
+    take_out(ed, ivy, "Ivy")
+    ed.send(Server.teams.join(battle, :blue))
   })
 }
 
 test "no character is written once the battle has closed" {
   play(() => {
-    Cast { battle, ann, .. } = gather()
-    moss = invent(ann, battle, "Moss")
-    wait(48h)
-    expect invent(ann, battle, "Fern") fails e and e.message == "This battle has closed."
+    Cast { battle, hana, ann, moss, .. } = gather()
+    run_out_of_time(hana, battle)
+    expect invent(ann, battle, "Ivy") fails e and e.message == "This battle has closed."
     expect ann.send(
       Server.characters.update(moss, Edit.of(sheet_for("Moss"), sheet_for("Mud")))
     ) fails e and e.message == "This battle has closed."
@@ -76,8 +76,8 @@ test "no character is written once the battle has closed" {
 
 test "an owner adds, edits and removes a character" with test_tabs {
   play(() => {
-    Cast { battle, ann, .. } = gather()
-    tab = ann.open_tab("/battles/{battle}")
+    ann = joined("Ann")
+    tab = ann.open_tab("/battles/{open_battle(signed_in("admin"), foxes: [ann])}")
     tab.click("Add a character")
     tab.type("Name", "Moss")
     tab.type("In one line", "A damp knight")
@@ -104,17 +104,16 @@ test "an owner adds, edits and removes a character" with test_tabs {
 
 test "a player browses the other team's characters first, and can't change them" with test_tabs {
   play(() => {
-    Cast { battle, ann, bo, .. } = gather()
-    _ = (invent(ann, battle, "Moss"), invent(bo, battle, "Reed"))
+    Cast { battle, ann, .. } = gather()
     tab = ann.open_tab("/battles/{battle}/characters")
-    expect tab.texts(css(".character h3")) == ["Pike", "Reed"]
-    tab.click("Foxes (1)")
-    expect tab.texts(css(".character h3")) == ["Moss"]
+    expect tab.texts(css(".character h3")) == ["Pike", "Wren"]
+    tab.click("Foxes (3)")
+    expect tab.texts(css(".character h3")) == ["Moss", "Fern", "Dusk"]
 
-    tab.type("Search characters", "ree")
+    tab.type("Search characters", "ren")
     expect tab.is_visible("Nobody matches")
     tab.click("Herons (1)")
-    tab.click("Reed")
+    tab.click("Wren")
     expect tab.is_visible("Green, with an acorn for a helmet.")
     expect not tab.is_visible("Edit") and not tab.is_visible("Remove")
   })
@@ -122,10 +121,8 @@ test "a player browses the other team's characters first, and can't change them"
 
 test "an owner brings back their own character from an earlier battle" with test_tabs {
   play(() => {
-    Cast { battle, hana, ann, bo, .. } = gather()
-    _ = (invent(ann, battle, "Moss"), invent(ann, battle, "Fern"))
-    rematch = hana.send(Server.hosting.open(spring_swap()))
-    ann.send(Server.teams.join(rematch, :blue))
+    Cast { hana, ann, bo, .. } = gather()
+    rematch = open_battle(hana, herons: [ann])
     _ = invent(ann, rematch, "Fern")
 
     tab = ann.open_tab("/battles/{rematch}/characters/new")
@@ -139,10 +136,8 @@ test "an owner brings back their own character from an earlier battle" with test
 
 // Ann had Moss and Fern in an earlier battle, and is about to add a character to a new one.
 fn form_with_favorites() -> BrowserTab {
-  Cast { battle, hana, ann, .. } = gather()
-  _ = (invent(ann, battle, "Moss"), invent(ann, battle, "Fern"))
-  rematch = hana.send(Server.hosting.open(spring_swap()))
-  ann.send(Server.teams.join(rematch, :blue))
+  Cast { hana, ann, .. } = gather()
+  rematch = open_battle(hana, herons: [ann])
   ann.open_tab("/battles/{rematch}/characters/new")
 }
 
@@ -190,37 +185,37 @@ test "an artist needs a character in play, and can't remove their last once they
     with test_tabs {
   set_time_limit(2m)
   play(() => {
-    Cast { battle, hana, ann, pike, .. } = gather()
-    (moss, cy) = (invent(ann, battle, "Moss"), player("Cy", battle, :blue))
-    tab = cy.open_tab("/battles/{battle}/characters/{moss}")
+    Cast { battle, hana, ann, moss, pike, .. } = gather()
+    ed = player("Ed", battle, :blue)
+    tab = ed.open_tab("/battles/{battle}/characters/{moss}")
     expect tab.is_visible("Describe a character first") and tab.count(css("form")) == 0
     for character in [moss, pike] {
-      expect draw(cy, character, :finished) fails e and e.message == "Describe a character first."
+      expect draw(ed, character, :finished) fails e and e.message == "Describe a character first."
     }
 
     tab.click("Describe a character")
     expect tab.address() == "/battles/{battle}/characters/new"
-    wren = invent(cy, battle, "Wren")
-    decide(ann, battle, draw(cy, moss, :finished), :acknowledge)
+    reed = invent(ed, battle, "Reed")
+    decide(ann, battle, draw(ed, moss, :finished), :acknowledge)
     expect ann.send(Server.battles.one(battle)).blue.points == 10
 
-    expect take_out(cy, wren, "Wren") fails e and e.message.contains("last character")
-    tab.visit("/battles/{battle}/characters/{wren}")
+    expect take_out(ed, reed, "Reed") fails e and e.message.contains("last character")
+    tab.visit("/battles/{battle}/characters/{reed}")
     expect tab.has_text(css("aside"), "Add another before you remove this one.")
     expect not tab.is_visible("Remove")
-    lark = invent(cy, battle, "Lark")
-    take_out(cy, wren, "Wren")
+    lark = invent(ed, battle, "Lark")
+    take_out(ed, reed, "Reed")
     take_out(hana, lark, "Lark")
     expect ann.send(Server.battles.one(battle)).blue.points == 10
-    expect draw(cy, moss, :sketch, link: "{knight}/two") fails e
+    expect draw(ed, moss, :sketch, link: "{knight}/two") fails e
       and e.message == "Describe a character first."
   })
 }
 
 test "a last character can go once the drawing is withdrawn, or the battle has closed" {
   play(() => {
-    Cast { battle, hana, ann, bo, pike } = gather()
-    id = draw(bo, invent(ann, battle, "Moss"), :sketch)
+    Cast { battle, hana, bo, moss, pike, .. } = gather()
+    id = draw(bo, moss, :sketch)
     expect take_out(bo, pike, "Pike") fails e and e.message.contains("last character")
     if each(true, false) {
       decide(bo, battle, id, :withdraw)

@@ -2,7 +2,7 @@ import test_tabs { BrowserTab, css }
 import server/scenarios { TestClient, becomes_true, checkpoint, last_as_reply, wait }
 import ./account { signed_in }
 import ./main { play }
-import ./scenes { Cast, artist, deciding, draw, gather, invent, knight, player }
+import ./scenes { Cast, deciding, draw, gather, knight }
 import ./desks
 import ./gallery
 import ./battles
@@ -12,9 +12,9 @@ with scenarios
 
 test "neither the artist, nor a teammate, nor an admin can acknowledge a drawing" {
   play(() => {
-    Cast { battle, hana, ann, bo, .. } = gather()
-    id = draw(bo, invent(ann, battle, "Moss"), :finished)
-    for outsider in [bo, player("Di", battle, :red), signed_in("admin")] {
+    Cast { hana, ann, di, bo, moss, .. } = gather()
+    id = draw(bo, moss, :finished)
+    for outsider in [bo, di, signed_in("admin")] {
       expect outsider.send(deciding(id, :pending, :acknowledge)) fails e
         and e.message == "Only the character's owner or the host can acknowledge a drawing."
     }
@@ -25,8 +25,8 @@ test "neither the artist, nor a teammate, nor an admin can acknowledge a drawing
 
 test "an owner can't turn a drawing down, or go back on acknowledging it" {
   play(() => {
-    Cast { battle, hana, ann, bo, .. } = gather()
-    id = draw(bo, invent(ann, battle, "Moss"), :finished)
+    Cast { hana, ann, bo, moss, .. } = gather()
+    id = draw(bo, moss, :finished)
     expect ann.send(deciding(id, :pending, :turn_down)) fails e and e.kind is :forbidden
     ann.send(deciding(id, :pending, :acknowledge))
     expect ann.send(deciding(id, :acknowledged, :dispute)) fails e
@@ -37,8 +37,8 @@ test "an owner can't turn a drawing down, or go back on acknowledging it" {
 
 test "the host can't acknowledge a drawing without having seen that it's disputed" {
   play(() => {
-    Cast { battle, hana, ann, bo, .. } = gather()
-    id = draw(bo, invent(ann, battle, "Moss"), :finished)
+    Cast { hana, ann, bo, moss, .. } = gather()
+    id = draw(bo, moss, :finished)
     ann.send(deciding(id, :pending, :dispute))
     expect hana.send(deciding(id, :pending, :acknowledge)) fails e and e.code == "changed_elsewhere"
     hana.send(deciding(id, :disputed, :acknowledge))
@@ -57,11 +57,11 @@ fn offered(tab: BrowserTab) -> List<Text> { tab.texts(css(".decisions button")) 
 
 test "an owner disputes a finished piece, and the host counts it as a sketch" with test_tabs {
   play(() => {
-    Cast { battle, hana, ann, bo, .. } = gather()
-    address = "/battles/{battle}/drawings/{draw(bo, invent(ann, battle, "Moss"), :finished)}"
+    Cast { battle, hana, ann, di, bo, moss, .. } = gather()
+    address = "/battles/{battle}/drawings/{draw(bo, moss, :finished)}"
     (owner, artist) = (ann.open_tab(address), bo.open_tab(address))
     expect offered(owner) == ["Acknowledge it", "Dispute it"] and offered(artist) == ["Withdraw it"]
-    expect offered(player("Di", battle, :red).open_tab(address)).is_empty()
+    expect offered(di.open_tab(address)).is_empty()
     expect owner.attribute("See it on art.example", "href") == knight
     expect artist.is_visible("Worth 10 points, once acknowledged")
     choose(owner, "Dispute it")
@@ -77,8 +77,8 @@ test "an owner disputes a finished piece, and the host counts it as a sketch" wi
 
 test "an owner whose screen is behind is told that the drawing was withdrawn" with test_tabs {
   play(() => {
-    Cast { battle, ann, bo, .. } = gather()
-    id = draw(bo, invent(ann, battle, "Moss"), :finished)
+    Cast { battle, ann, bo, moss, .. } = gather()
+    id = draw(bo, moss, :finished)
     owner = ann.open_tab("/battles/{battle}/drawings/{id}")
     owner.set_network(:late_request(2s))
     choose(owner, "Acknowledge it")
@@ -89,8 +89,7 @@ test "an owner whose screen is behind is told that the drawing was withdrawn" wi
 
 test "a drawing's screen explains its value, and warns that it may fall" with test_tabs {
   play(() => {
-    Cast { battle, ann, bo, pike, .. } = gather()
-    moss = invent(ann, battle, "Moss")
+    Cast { battle, ann, bo, moss, pike, .. } = gather()
     ann.send(deciding(draw(bo, moss, :finished), :pending, :acknowledge))
     _ = (draw(bo, moss, :sketch, link: "{knight}/two"), draw(ann, pike, :sketch))
     third = draw(bo, moss, :finished, link: "{knight}/three")
@@ -117,8 +116,7 @@ test "the host turns down all of an artist's unsettled drawings, and can reverse
     with test_tabs {
   set_time_limit(2m)
   play(() => {
-    Cast { battle, hana, ann, bo, .. } = gather()
-    (moss, cy) = (invent(ann, battle, "Moss"), artist("Cy", battle, :blue))
+    Cast { battle, hana, ann, bo, cy, moss, .. } = gather()
     bos = List.filled_by(4, i => draw(bo, moss, :finished, link: "{knight}/{i}"))
     cys = draw(cy, moss, :finished)
     ann.send(deciding(bos[0], :pending, :acknowledge))
@@ -167,8 +165,7 @@ test "the host turns down all of an artist's unsettled drawings, and can reverse
 
 test "the host turns down only the drawings that they were asked about" {
   play(() => {
-    Cast { battle, hana, ann, bo, .. } = gather()
-    moss = invent(ann, battle, "Moss")
+    Cast { battle, hana, bo, moss, .. } = gather()
     (first, _) = (draw(bo, moss, :finished), draw(bo, moss, :finished, link: "{knight}/two"))
     ruling = Server.decisions.turn_down_all(battle, backlog_of(hana, battle, "Bo"), "Traced")
     (withdraws, logs) = each((true, false), (false, true), (true, true))
@@ -181,8 +178,7 @@ test "the host turns down only the drawings that they were asked about" {
 test "the host's question follows the count, and an artist who turned email off gets none"
     with test_tabs {
   play(() => {
-    Cast { battle, hana, ann, bo, .. } = gather()
-    moss = invent(ann, battle, "Moss")
+    Cast { battle, hana, bo, moss, .. } = gather()
     bo.send(Server.profiles.set_wants_mail(false))
     _ = draw(bo, moss, :finished)
     (tab, since) = (hana.open_tab("/battles/{battle}/desk"), checkpoint())

@@ -1,16 +1,14 @@
 import test_tabs { BrowserTab, css }
 import server/scenarios { TestClient, becomes_true, wait }
 import ./main { play }
-import ./scenes { Cast, artist, decide, draw, gather, invent, knight }
+import ./scenes { Cast, decide, draw, gather, knight }
 import ./hosting
 
 with scenarios
 
 test "a studio has what's waiting, what's theirs, and only their own messages" with test_tabs {
   play(() => {
-    Cast { battle, ann, bo, pike, .. } = gather()
-    (cy, di) = (artist("Cy", battle, :blue), artist("Di", battle, :red))
-    (moss, fern) = (invent(ann, battle, "Moss"), invent(ann, battle, "Fern"))
+    Cast { battle, ann, di, bo, cy, moss, fern, pike, .. } = gather()
     _ = (draw(bo, moss, :sketch), draw(cy, fern, :sketch))
     decide(ann, battle, draw(cy, moss, :sketch), :dispute)
     decide(bo, battle, draw(di, pike, :sketch), :dispute)
@@ -34,8 +32,8 @@ test "a studio has what's waiting, what's theirs, and only their own messages" w
 
 test "the host closes early, settles what's left and announces the result" with test_tabs {
   play(() => {
-    Cast { battle, hana, ann, bo, pike } = gather()
-    disputed = draw(bo, invent(ann, battle, "Moss"), :finished)
+    Cast { battle, hana, ann, bo, moss, pike, .. } = gather()
+    disputed = draw(bo, moss, :finished)
     pending = draw(ann, pike, :sketch)
     decide(ann, battle, disputed, :dispute)
     expect not ann.open_tab("/battles/{battle}").is_visible("Host's desk")
@@ -71,8 +69,7 @@ fn ends(tab: BrowserTab, panel: Str) -> (Text, Text, Int) {
 test "each long list of drawings has fifty to a page, and leaves none out" with test_tabs {
   set_time_limit(5m)
   play(() => {
-    Cast { battle, hana, ann, bo, pike } = gather()
-    moss = invent(ann, battle, "Moss")
+    Cast { battle, hana, ann, bo, moss, pike, .. } = gather()
     ids = List.filled_by(104, i => draw(bo, moss, :sketch, link: "{knight}/{i}"))
     for id in ids[..51] { decide(ann, battle, id, :dispute) }
     bo_id = bo.send(Server.characters.one(battle, pike)).card.owner_id

@@ -1,4 +1,3 @@
-import calls { Seen }
 import test_tabs { BrowserTab, css }
 import server/backend { fake_user }
 import server/saved_state
@@ -8,8 +7,7 @@ import ./characters
 import ./gallery
 import ./hosting
 import ./main { play }
-import ./reservations { March, march }
-import ./scenes { Cast, artist, decide, draw, gather, invent, knight, logging, take_out }
+import ./scenes { Cast, decide, draw, gather, invent, knight, logging, run_out_of_time, take_out }
 import ./state { closing_time, sample }
 import ./teams
 
@@ -17,19 +15,18 @@ with scenarios
 
 test "only another player logs a drawing, once, and before the battle closes" {
   play(() => {
-    Cast { battle, hana, ann, bo, pike } = gather()
-    moss = invent(ann, battle, "Moss")
+    Cast { battle, hana, ann, bo, moss, pike, .. } = gather()
     expect draw(ann, moss, :sketch) fails e
       and e.message == "You can't log a drawing of your own character."
     expect draw(hana, moss, :sketch) fails e and e.kind is :forbidden
-    expect draw(joined("Cy"), moss, :sketch) fails e and e.message == "Join a team first."
+    expect draw(joined("Flo"), moss, :sketch) fails e and e.message == "Join a team first."
 
     _ = draw(bo, moss, :sketch)
     expect draw(bo, moss, :finished) fails e and e.message.contains("already logged that link")
     take_out(hana, pike, "Pike")
     expect bo.send(Server.teams.join(battle, :red)) fails e
       and e.message.contains("team is settled")
-    wait(48h)
+    run_out_of_time(hana, battle)
     expect draw(bo, moss, :sketch, link: "{knight}/late") fails e
       and e.message == "This battle has closed."
   })
@@ -37,8 +34,7 @@ test "only another player logs a drawing, once, and before the battle closes" {
 
 test "a link is the same with spaces around it, or capitals in its scheme or site" {
   play(() => {
-    Cast { battle, ann, bo, .. } = gather()
-    moss = invent(ann, battle, "Moss")
+    Cast { bo, moss, .. } = gather()
     _ = draw(bo, moss, :sketch, link: "https://gallery.example/a")
     for same in ["https://gallery.example/a ", "HTTPS://Gallery.Example/a"] {
       expect draw(bo, moss, :sketch, link: same) fails e
@@ -112,9 +108,8 @@ test "each link is taken once, however it's spelled" (spellings: List<Spelling>)
 
 test "a character that has been drawn is retired, which makes room for another" {
   play(() => {
-    Cast { battle, ann, bo, .. } = gather()
-    moss = invent(ann, battle, "Moss")
-    for i in 0..4 { _ = invent(ann, battle, "{i}") }
+    Cast { battle, ann, bo, moss, .. } = gather()
+    for i in 0..3 { _ = invent(ann, battle, "{i}") }
     _ = draw(bo, moss, :sketch)
     take_out(ann, moss, "Moss")
 
@@ -122,15 +117,15 @@ test "a character that has been drawn is retired, which makes room for another" 
     expect bo.send(Server.characters.in_play(battle)).count(it => it.owner == "Ann") == 4
     expect draw(bo, moss, :sketch, link: "{knight}/two") fails e
       and e.message == "That character is no longer in play."
-    _ = invent(ann, battle, "Fern")
+    _ = invent(ann, battle, "Ivy")
   })
 }
 
 test "a drawing is logged once, even if the server crashes or its disk fails" {
   set_time_limit(5m)
   play(() => {
-    Cast { battle, ann, bo, .. } = gather()
-    call = logging(invent(ann, battle, "Moss"), :sketch)
+    Cast { battle, ann, bo, moss, .. } = gather()
+    call = logging(moss, :sketch)
     same_call = bo.with_header("idempotency-key", "first")
     _ = simulate(() => same_call.post_call(call))
     _ = same_call.send(call)
@@ -140,8 +135,8 @@ test "a drawing is logged once, even if the server crashes or its disk fails" {
 
 test "someone who withdraws their only drawing may change teams again" {
   play(() => {
-    Cast { battle, ann, bo, pike, .. } = gather()
-    decide(bo, battle, draw(bo, invent(ann, battle, "Moss"), :sketch), :withdraw)
+    Cast { battle, bo, moss, pike, .. } = gather()
+    decide(bo, battle, draw(bo, moss, :sketch), :withdraw)
     take_out(bo, pike, "Pike")
     bo.send(Server.teams.join(battle, :red))
   })
@@ -152,8 +147,8 @@ test "someone who withdraws their only drawing may change teams again" {
 test "an artist is told of a bad link, and logs a drawing once over a bad network" with test_tabs {
   set_time_limit(2m)
   play(() => {
-    Cast { battle, ann, bo, .. } = gather()
-    tab = bo.open_tab("/battles/{battle}/characters/{invent(ann, battle, "Moss")}")
+    Cast { battle, bo, moss, .. } = gather()
+    tab = bo.open_tab("/battles/{battle}/characters/{moss}")
     tab.click("Finished piece")
     tab.type("Link to the picture", "javascript:alert(1)")
     tab.click("Log it")
@@ -172,8 +167,8 @@ test "an artist is told of a bad link, and logs a drawing once over a bad networ
 test "a link that's too long is refused as that, whatever its alphabet" with test_tabs {
   set_time_limit(2m)
   play(() => {
-    Cast { battle, ann, bo, .. } = gather()
-    tab = bo.open_tab("/battles/{battle}/characters/{invent(ann, battle, "Moss")}")
+    Cast { battle, bo, moss, .. } = gather()
+    tab = bo.open_tab("/battles/{battle}/characters/{moss}")
     tab.click("Sketch")
     tab.type("Link to the picture", "https://a.example/" + each("狐".repeat(170), "x".repeat(483)))
     tab.click("Log it")
@@ -183,8 +178,8 @@ test "a link that's too long is refused as that, whatever its alphabet" with tes
 
 test "a site's name with an accent is refused as that, and taken in its xn-- form" with test_tabs {
   play(() => {
-    Cast { battle, ann, bo, .. } = gather()
-    tab = bo.open_tab("/battles/{battle}/characters/{invent(ann, battle, "Moss")}")
+    Cast { battle, bo, moss, .. } = gather()
+    tab = bo.open_tab("/battles/{battle}/characters/{moss}")
     tab.click("Sketch")
     tab.type("Link to the picture", "https://zoé.example/a")
     tab.click("Log it")
@@ -200,18 +195,18 @@ test "a site's name with an accent is refused as that, and taken in its xn-- for
 test "a teammate is warned that it's a gift, and the owner and the host get no form"
     with test_tabs {
   play(() => {
-    Cast { battle, hana, ann, .. } = gather()
-    moss = "/battles/{battle}/characters/{invent(ann, battle, "Moss")}"
-    expect artist("Di", battle, :red).open_tab(moss).has_text(css("form"), "earns no points")
-    expect not ann.open_tab(moss).is_visible("Log it")
-    expect not hana.open_tab(moss).is_visible("Log it")
+    Cast { battle, hana, ann, di, moss, .. } = gather()
+    address = "/battles/{battle}/characters/{moss}"
+    expect di.open_tab(address).has_text(css("form"), "earns no points")
+    expect not ann.open_tab(address).is_visible("Log it")
+    expect not hana.open_tab(address).is_visible("Log it")
   })
 }
 
 test "an artist whose drawing arrives just after the close is told so" with test_tabs {
   play(() => {
-    Cast { battle, hana, ann, bo, .. } = gather()
-    tab = bo.open_tab("/battles/{battle}/characters/{invent(ann, battle, "Moss")}")
+    Cast { battle, hana, ann, bo, moss, .. } = gather()
+    tab = bo.open_tab("/battles/{battle}/characters/{moss}")
     tab.click("Sketch")
     tab.type("Link to the picture", "https://gallery.example/moss")
     tab.set_network(:late_request(2s))
@@ -241,7 +236,7 @@ test "a link that's pasted with a space around it is taken, and leads to the add
     with test_tabs {
   set_time_limit(2m)
   play(() => {
-    March { battle, bo, cy, moss, fern, dusk, .. } = march()
+    Cast { battle, bo, cy, moss, fern, dusk, .. } = gather()
     space = each("\u{a0}", "\u{202f}", "\u{3000}")
     bos = log_in_form(bo, battle, moss, "{knight}{space}")
     expect destination(bos, "Moss, by Bo") == knight

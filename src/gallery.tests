@@ -1,26 +1,19 @@
-import calls { Edit }
 import test_tabs { BrowserTab, css, role }
 import server/scenarios { TestClient, kill, move_clock, power_loss, start, wait }
-import ../share/contest { Setup }
-import ../share/sheet { Sheet }
 import ./account { joined, signed_in }
 import ./characters
-import ./hosting
 import ./main { play }
-import ./reservations { March, march }
-import ./scenes {
-  Cast, artist, decide, draw, gather, invent, knight, rewrite, sheet_for, spring_swap,
-}
+import ./scenes { Cast, decide, draw, gather, knight, open_battle, rewrite }
 
 with scenarios
 
 test "points go by the order of logging and not of acknowledging, even after a restart" {
   play(() => {
-    Cast { battle, hana, ann, bo, .. } = gather()
-    first = draw(bo, invent(ann, battle, "Moss"), :sketch)
+    Cast { battle, hana, ann, bo, moss, fern, .. } = gather()
+    first = draw(bo, moss, :sketch)
     kill()
     start([])
-    second = draw(bo, invent(ann, battle, "Fern"), :finished)
+    second = draw(bo, fern, :finished)
     newest_first = Server.gallery.in_battle(battle)
 
     decide(ann, battle, second, :acknowledge)
@@ -34,8 +27,7 @@ test "points go by the order of logging and not of acknowledging, even after a r
 
 test "a drawing that's logged after the clock is set back still comes last" {
   play(() => {
-    Cast { battle, ann, bo, .. } = gather()
-    moss = invent(ann, battle, "Moss")
+    Cast { battle, ann, bo, moss, .. } = gather()
     move_clock(2h)
     first = draw(bo, moss, :sketch)
     match each("no restart", "a crash", "a power cut") {
@@ -58,14 +50,13 @@ test "a drawing that's logged after the clock is set back still comes last" {
 test "the table has each drawing and its points, but an onlooker sees no withdrawn one"
     with test_tabs {
   play(() => {
-    Cast { battle, ann, bo, pike, .. } = gather()
-    moss = invent(ann, battle, "Moss")
-    decide(ann, battle, draw(artist("Di", battle, :red), moss, :finished), :acknowledge)
+    Cast { battle, ann, di, bo, moss, pike, .. } = gather()
+    decide(ann, battle, draw(di, moss, :finished), :acknowledge)
     decide(ann, battle, draw(bo, moss, :sketch), :acknowledge)
     decide(ann, battle, draw(ann, pike, :sketch), :withdraw)
     _ = draw(ann, pike, :finished)
 
-    tab = joined("Cy").open_tab("/battles/{battle}/drawings")
+    tab = joined("Flo").open_tab("/battles/{battle}/drawings")
     rows =
       tab.texts(css("tbody tr > *")).chunks(7).map(cells => (cells[..4] + cells[5..]).join(", "))
     expect rows == [
@@ -88,7 +79,7 @@ fn search(tab: BrowserTab, words: Str) -> List<Text> {
 test "the search finds a drawing by its kind, and a gift unless it's hidden" with test_tabs {
   set_time_limit(2m)
   play(() => {
-    March { battle, ann, di, bo, cy, moss, dusk, .. } = march()
+    Cast { battle, ann, di, bo, cy, moss, dusk, .. } = gather()
     (_, _, gift) = (draw(bo, moss, :finished), draw(cy, dusk, :sketch), draw(di, moss, :finished))
     tab = cy.open_tab("/battles/{battle}/drawings")
     expect search(tab, "Sketch") == ["Cy"]
@@ -111,7 +102,7 @@ fn table_rows(tab: BrowserTab) -> List<List<Text>> {
 test "whatever a cell of the table says, a search for that finds its row" with test_tabs {
   set_time_limit(2m)
   play(() => {
-    March { battle, hana, ann, di, bo, cy, moss, fern, dusk, pike, .. } = march()
+    Cast { battle, hana, ann, di, bo, cy, moss, fern, dusk, pike, .. } = gather()
     decide(ann, battle, draw(bo, moss, :finished), :acknowledge)
     decide(ann, battle, draw(di, fern, :sketch), :acknowledge)
     wait(5h)
@@ -139,13 +130,8 @@ test "a drawing's artist, the owner and the host see the sheet that it was drawn
     with test_tabs {
   set_time_limit(2m)
   play(() => {
-    Cast { battle, hana, ann, bo, .. } = gather()
-    cy = artist("Cy", battle, :blue)
-    moss = ann.send(Server.characters.add(battle, Sheet {
-      ..sheet_for("Moss"),
-      looks: "A green knight",
-    }))
-
+    Cast { battle, hana, ann, bo, cy, moss, .. } = gather()
+    rewrite(ann, battle, moss, "A green knight")
     bos = draw(bo, moss, :sketch)
     expect not bo.open_tab("/battles/{battle}/drawings/{bos}").screen().contains("changed")
     rewrite(ann, battle, moss, "A red dragon")
@@ -182,10 +168,9 @@ test "a drawing's artist, the owner and the host see the sheet that it was drawn
 
 test "a drawing and a character aren't found under another battle" with test_tabs {
   play(() => {
-    Cast { battle, hana, ann, bo, .. } = gather()
-    moss = invent(ann, battle, "Moss")
+    Cast { battle, hana, bo, moss, .. } = gather()
     path = each("drawings/{draw(bo, moss, :sketch)}", "characters/{moss}")
-    autumn = hana.send(Server.hosting.open(Setup { ..spring_swap(), title: "Autumn Swap" }))
+    autumn = open_battle(hana, title: "Autumn Swap")
 
     tab = bo.open_tab("/battles/{autumn}/{path}")
     expect tab.has_text(css("h1"), "wasn't found in this battle.")
@@ -198,11 +183,10 @@ test "a drawing and a character aren't found under another battle" with test_tab
 test "no screen shows one battle's contents under another's id" with test_tabs {
   set_time_limit(2m)
   play(() => {
-    Cast { battle, hana, ann, bo, .. } = gather()
-    moss = invent(ann, battle, "Moss")
+    Cast { battle, hana, ann, bo, moss, .. } = gather()
     id = draw(bo, moss, :sketch)
     ann_id = ann.send(Server.characters.one(battle, moss)).card.owner_id
-    autumn = hana.send(Server.hosting.open(spring_swap()))
+    autumn = open_battle(hana)
     screens: List<(TestClient, Text)> = [
       (bo, ""),
       (bo, "/characters?team=red"),
@@ -230,7 +214,7 @@ test "no screen shows one battle's contents under another's id" with test_tabs {
 
 test "the table is sorted by points, and filtered by status" with test_tabs {
   play(() => {
-    March { battle, ann, di, bo, cy, moss, fern, pike, wren, .. } = march()
+    Cast { battle, ann, di, bo, cy, moss, fern, pike, wren, .. } = gather()
     decide(ann, battle, draw(bo, moss, :finished), :acknowledge)
     decide(ann, battle, draw(cy, fern, :sketch), :acknowledge)
     decide(cy, battle, draw(di, wren, :sketch), :acknowledge)
@@ -250,7 +234,7 @@ test "the table is sorted by points, and filtered by status" with test_tabs {
 
 test "a drawing's screen says why it earns nothing, and a hidden one isn't found" with test_tabs {
   play(() => {
-    March { battle, hana, ann, di, bo, cy, moss, .. } = march()
+    Cast { battle, hana, ann, di, bo, cy, moss, .. } = gather()
     gift = draw(di, moss, :finished, caption: "For you")
     decide(ann, battle, gift, :acknowledge)
     expect di.open_tab("/battles/{battle}/drawings/{gift}")

@@ -5,8 +5,7 @@ import ./account { joined, signed_in }
 import ./battles
 import ./main { play }
 import ./people { id_of, invited }
-import ./reservations { March, march }
-import ./scenes { Cast, decide, draw, gather, invent, moment, spring_swap }
+import ./scenes { Cast, decide, draw, gather, invent, moment, run_out_of_time, spring_swap }
 import ./teams
 
 with scenarios
@@ -65,10 +64,10 @@ fn announcing(battle: Str, red: Int, blue: Int) -> ExportCall<()> {
 
 test "a drawing is settled after the closing date, and then the result is final" {
   play(() => {
-    Cast { battle, hana, ann, bo, .. } = gather()
-    id = draw(bo, invent(ann, battle, "Moss"), :finished)
+    Cast { battle, hana, ann, bo, moss, .. } = gather()
+    id = draw(bo, moss, :finished)
     expect hana.send(announcing(battle, 0, 0)) fails e and e.message == "The battle is still open."
-    wait(48h)
+    run_out_of_time(hana, battle)
     expect hana.send(announcing(battle, 0, 0)) fails e
       and e.message == "Settle every drawing first."
     decide(ann, battle, id, :acknowledge)
@@ -84,13 +83,13 @@ test "a drawing is settled after the closing date, and then the result is final"
 
 test "a battle is handed only to a host who isn't playing, and the old host loses their say" {
   play(() => {
-    Cast { battle, hana, ann, bo, .. } = gather()
-    id = draw(bo, invent(ann, battle, "Moss"), :finished)
-    ((ivo, ivo_id), (jo, jo_id), (_, cy_id)) =
-      (invited("Ivo", :host), invited("Jo", :host), invited("Cy"))
+    Cast { battle, hana, bo, moss, .. } = gather()
+    id = draw(bo, moss, :finished)
+    ((ivo, ivo_id), (jo, jo_id), (_, flo_id)) =
+      (invited("Ivo", :host), invited("Jo", :host), invited("Flo"))
     jo.send(Server.teams.join(battle, :red))
     expect hana.send(Server.hosting.successors(battle)).map(it => it.name) == ["Admin", "Ivo"]
-    for unfit in [jo_id, cy_id, "nobody"] {
+    for unfit in [jo_id, flo_id, "nobody"] {
       expect hana.send(Server.hosting.hand_over(battle, unfit)) fails e and e.kind is :invalid
     }
 
@@ -116,7 +115,7 @@ test "the host renames a closed battle, reopens it and hands it over" with test_
     expect tab.is_visible("That time has passed. Choose a later one.")
     tab.type("Closing date", "2027-04-01T12:00")
     tab.click("Save")
-    _ = invent(ann, battle, "Moss")
+    _ = invent(ann, battle, "Ivy")
 
     tab.type("New host", "Admin")
     tab.click("Hand over")
@@ -128,7 +127,7 @@ test "the host renames a closed battle, reopens it and hands it over" with test_
 test "a host who is made a plain member still settles their battle, but opens no other"
     with test_tabs {
   play(() => {
-    March { battle, hana, ann, bo, moss, .. } = march()
+    Cast { battle, hana, ann, bo, moss, .. } = gather()
     (id, admin) = (draw(bo, moss, :sketch), signed_in("admin"))
     decide(ann, battle, id, :dispute)
     admin.send(Server.people.set_role(id_of(admin, "hana"), :member))

@@ -17,8 +17,8 @@ import ./battles
 
 test "neither a member nor a character takes a name with a line break" with scenarios {
   play(() => {
-    Cast { battle, ann, bo, .. } = gather()
-    (name, moss) = ("Bo\nSign in again", invent(ann, battle, "Moss"))
+    Cast { battle, ann, bo, moss, .. } = gather()
+    name = "Bo\nSign in again"
     expect bo.send(Server.account.rename(Edit.of("Bo", name))) fails e
       and e.message == "Keep the name to one line."
     expect invent(ann, battle, name) fails e and e.message == "Keep the name to one line."
@@ -59,8 +59,7 @@ fn give_to_each(
 test "every way to give a name refuses every kind of line break" with scenarios {
   set_time_limit(2m)
   play(() => {
-    Cast { battle, hana, ann, .. } = gather()
-    moss = invent(ann, battle, "Moss")
+    Cast { battle, hana, ann, moss, .. } = gather()
     for line_break in line_breaks {
       for name in ["{line_break}Bo", "B{line_break}o", "Bo{line_break}"] {
         replies = give_to_each(name, battle, hana, ann, moss)
@@ -127,8 +126,7 @@ test "just those nine characters are direction marks" {
 test "every way to give a name refuses every direction mark" with scenarios {
   set_time_limit(2m)
   play(() => {
-    Cast { battle, hana, ann, .. } = gather()
-    moss = invent(ann, battle, "Moss")
+    Cast { battle, hana, ann, moss, .. } = gather()
     for mark in marks.chars {
       for name in ["{mark}Bo", "B{mark}o", "Bo{mark}"] {
         var replies = give_to_each(name, battle, hana, ann, moss)

@@ -6,8 +6,8 @@ import ./main { play }
 import ./names { line_breaks }
 import ./people { invited }
 import ./profiles
-import ./reservations { March, march }
-import ./scenes { Cast, book, decide, draw, gather, invent, player, take_out }
+import ./reservations
+import ./scenes { Cast, book, decide, draw, gather, invent, take_out }
 import ./state { bos_sketch, sample }
 import ./talk
 import ./teams
@@ -22,9 +22,9 @@ fn mail_counts(since: Checkpoint) -> List<Int> {
 
 test "the owner hears of a drawing, the host of a dispute, and the artist of both it and the ruling" {
   play(() => {
-    Cast { battle, hana, ann, bo, .. } = gather()
+    Cast { battle, hana, ann, bo, moss, .. } = gather()
     since = checkpoint()
-    id = draw(bo, invent(ann, battle, "Moss"), :finished)
+    id = draw(bo, moss, :finished)
     expect mail_counts(since) == [1, 0, 0]
     expect last_as_reply(since.outgoing_calls("MAIL Ann@example.com")).body.lines()[..2]
       == ["Moss, by Bo", "https://app.example/battles/{battle}/drawings/{id}"]
@@ -38,23 +38,22 @@ test "the owner hears of a drawing, the host of a dispute, and the artist of bot
 
 test "someone who turns email off gets none" with test_tabs {
   play(() => {
-    Cast { battle, ann, bo, .. } = gather()
+    Cast { ann, bo, moss, .. } = gather()
     ann.open_tab("/account").click("Email me about drawings")
     since = checkpoint()
-    _ = draw(bo, invent(ann, battle, "Moss"), :finished)
+    _ = draw(bo, moss, :finished)
     expect mail_counts(since) == [0, 0, 0]
   })
 }
 
 test "no email and no log has the text of a message" {
   play(() => {
-    Cast { battle, hana, ann, bo, .. } = gather()
+    Cast { battle, hana, ann, di, bo, .. } = gather()
     since = checkpoint()
     id = draw(bo, invent(ann, battle, "Mossbeard"), :finished)
     decide(ann, battle, id, :dispute)
     bo.send(Server.talk.send(id, "He is slouching"))
-    expect player("Di", battle, :red).send(Server.talk.send(id, "He is slouching")) fails e
-      and e.kind is :forbidden
+    expect di.send(Server.talk.send(id, "He is slouching")) fails e and e.kind is :forbidden
     decide(hana, battle, id, :turn_down)
     wait(1m)
 
@@ -66,17 +65,17 @@ test "no email and no log has the text of a message" {
 test "a disabled member gets no email, but keeps their points, and can still be drawn for" {
   play(() => {
     Cast { battle, hana, bo, pike, .. } = gather()
-    (di, di_id) = invited("Di")
-    di.send(Server.teams.join(battle, :red))
-    dusk = invent(di, battle, "Dusk")
-    decide(bo, battle, draw(di, pike, :sketch), :acknowledge)
+    (ed, ed_id) = invited("Ed")
+    ed.send(Server.teams.join(battle, :red))
+    ivy = invent(ed, battle, "Ivy")
+    decide(bo, battle, draw(ed, pike, :sketch), :acknowledge)
     is_disabled = each(false, true)
-    if is_disabled { hana.send(Server.people.set_disabled(di_id, true)) }
+    if is_disabled { hana.send(Server.people.set_disabled(ed_id, true)) }
 
     since = checkpoint()
-    decide(hana, battle, draw(bo, dusk, :finished), :acknowledge)
+    decide(hana, battle, draw(bo, ivy, :finished), :acknowledge)
     wait(1m)
-    expect since.outgoing_calls("MAIL di@example.com").size == if is_disabled { 0 } else { 1 }
+    expect since.outgoing_calls("MAIL ed@example.com").size == if is_disabled { 0 } else { 1 }
     summary = bo.send(Server.battles.one(battle))
     expect summary.red.points == 5 and summary.blue.points == 10
   })
@@ -92,7 +91,7 @@ test "a notice shows each line break in a saved name as one space" {
 
 test "an artist gets one email if the host ends their reservation or removes its character" {
   play(() => {
-    March { battle, hana, bo, moss, .. } = march()
+    Cast { battle, hana, bo, moss, .. } = gather()
     (is_removal, wants_mail) = (each(true, false), each(true, false))
     bo.send(Server.profiles.set_wants_mail(wants_mail))
     (id, since) = (book(bo, moss), checkpoint())
@@ -108,7 +107,7 @@ test "an artist gets one email if the host ends their reservation or removes its
 
 test "nobody is emailed when a reservation ends in any other way" {
   play(() => {
-    March { battle, hana, bo, moss, pike, .. } = march()
+    Cast { battle, hana, bo, moss, pike, .. } = gather()
     (id, since) = (book(bo, moss), checkpoint())
     match each("given up", "no character", "closed", "run out") {
       "given up" => bo.send(Server.reservations.end(id))

@@ -2,18 +2,18 @@ import test_tabs { css }
 import server/scenarios
 import ./characters
 import ./main { play }
-import ./scenes { Cast, decide, draw, gather, invent }
+import ./scenes { Cast, decide, draw, gather }
 
 test "an owner follows a drawing to its artist's profile" with scenarios, test_tabs {
   play(() => {
-    Cast { battle, ann, bo, pike, .. } = gather()
+    Cast { battle, ann, bo, moss, pike, .. } = gather()
     editor = bo.open_tab("/account")
     editor.type("About you", "I draw picture books.")
     editor.type("Portfolio", "https://bo.example/work")
     editor.click("Open for commissions")
     editor.click("Save profile")
 
-    id = draw(bo, invent(ann, battle, "Moss"), :finished)
+    id = draw(bo, moss, :finished)
     decide(ann, battle, id, :acknowledge)
     _ = draw(ann, pike, :sketch)
     tab = ann.open_tab("/battles/{battle}/drawings/{id}")

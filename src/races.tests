@@ -1,18 +1,18 @@
 // People who act on the same thing at the same moment.
-import calls { Edit, ExportCall, Seen }
+import calls { Edit, Seen }
 import tasks
 import server/scenarios { Call, Reply }
 import ./battles
 import ./characters
-import ./decisions { Standing }
+import ./decisions
 import ./gallery
 import ./hosting { Totals }
 import ./main { play }
 import ./people { invited }
-import ./reservations { March, march }
+import ./reservations
 import ./scenes {
-  Cast, artist, battle_limit, book, chatter, decide, deciding, draw, gather, holds, invent, knight,
-  logging, sheet_for, spring_swap, taking_out,
+  Cast, artist, battle_limit, book, chatter, decide, deciding, draw, gather, holds, knight, logging,
+  sheet_for, spring_swap, taking_out,
 }
 import ./talk
 import ./teams
@@ -37,9 +37,8 @@ fn successes(replies: [Reply]) -> List<Bool> { replies.map(reply => reply.status
 
 test "of three artists who log at once, only one is paid as the first" {
   play(() => {
-    Cast { battle, ann, bo, .. } = gather()
-    moss = invent(ann, battle, "Moss")
-    artists = [bo, artist("Cy", battle, :blue), artist("Ed", battle, :blue)]
+    Cast { battle, ann, bo, cy, moss, .. } = gather()
+    artists = [bo, cy, artist("Ed", battle, :blue)]
     for reply in race(artists.map(it => it.new_call(logging(moss, :finished)))) {
       decide(ann, battle, reply.text_at(""), :acknowledge)
     }
@@ -50,9 +49,8 @@ test "of three artists who log at once, only one is paid as the first" {
 
 test "of three artists who log one link at once, the other two are told of the same first" {
   play(() => {
-    Cast { battle, ann, bo, .. } = gather()
-    moss = invent(ann, battle, "Moss")
-    artists = [bo, artist("Cy", battle, :blue), artist("Ed", battle, :blue)]
+    Cast { battle, ann, bo, cy, moss, .. } = gather()
+    artists = [bo, cy, artist("Ed", battle, :blue)]
     ids = race(artists.map(it => it.new_call(logging(moss, :finished))))
       .map(it => it.text_at(""))
       .sorted()
@@ -66,8 +64,8 @@ test "of three artists who log one link at once, the other two are told of the s
 
 test "when the owner, the artist and the host decide at once, just one of them succeeds" {
   play(() => {
-    Cast { battle, hana, ann, bo, .. } = gather()
-    id = draw(bo, invent(ann, battle, "Moss"), :finished)
+    Cast { battle, hana, ann, bo, moss, .. } = gather()
+    id = draw(bo, moss, :finished)
     won = successes(race([
       ann.new_call(deciding(id, :pending, :acknowledge)),
       bo.new_call(deciding(id, :pending, :withdraw)),
@@ -83,8 +81,7 @@ test "when the owner, the artist and the host decide at once, just one of them s
 
 test "the host turns down all of an artist's drawings as one is acknowledged and another logged" {
   play(() => {
-    Cast { battle, hana, ann, bo, .. } = gather()
-    moss = invent(ann, battle, "Moss")
+    Cast { battle, hana, ann, bo, moss, .. } = gather()
     (_, id) =
       (draw(bo, moss, :finished, link: "{knight}/a"), draw(bo, moss, :finished, link: "{knight}/b"))
     seen = Seen.of(hana.send(Server.desks.host_desk(battle)).artists[0].backlog)
@@ -103,9 +100,9 @@ test "the host turns down all of an artist's drawings as one is acknowledged and
 
 test "a drawing is logged as its artist removes their last character and changes sides" {
   play(() => {
-    Cast { battle, ann, bo, pike, .. } = gather()
+    Cast { battle, ann, bo, moss, pike, .. } = gather()
     won = successes(race([
-      bo.new_call(logging(invent(ann, battle, "Moss"), :finished)),
+      bo.new_call(logging(moss, :finished)),
       bo.new_call(taking_out(pike, "Pike")),
       bo.new_call(Server.teams.join(battle, :red)),
     ]))
@@ -122,8 +119,7 @@ test "a drawing is logged as its artist removes their last character and changes
 
 test "a drawing is logged as its artist tries to change sides and its character is removed" {
   play(() => {
-    Cast { battle, ann, bo, .. } = gather()
-    moss = invent(ann, battle, "Moss")
+    Cast { battle, ann, bo, moss, .. } = gather()
     won = successes(race([
       bo.new_call(logging(moss, :finished)),
       bo.new_call(Server.teams.join(battle, :red)),
@@ -139,8 +135,7 @@ test "a drawing is logged as its artist tries to change sides and its character 
 
 test "a drawing that's logged as its character is rewritten keeps the sheet of that moment" {
   play(() => {
-    Cast { battle, ann, bo, .. } = gather()
-    (moss, cy) = (invent(ann, battle, "Moss"), artist("Cy", battle, :blue))
+    Cast { battle, ann, bo, cy, moss, .. } = gather()
     replies = race([
       bo.new_call(logging(moss, :finished)),
       cy.new_call(logging(moss, :finished)),
@@ -176,8 +171,8 @@ test "someone who joins a team as they're handed the battle ends up as a player 
 
 test "neither a ruling nor a later date slips in under the announcement of the result" {
   play(() => {
-    Cast { battle, hana, ann, bo, .. } = gather()
-    id = draw(bo, invent(ann, battle, "Moss"), :finished)
+    Cast { battle, hana, ann, bo, moss, .. } = gather()
+    id = draw(bo, moss, :finished)
     decide(ann, battle, id, :acknowledge)
     hana.send(Server.hosting.close_now(battle))
     reopening = Edit.of(hana.send(Server.battles.one(battle)).setup, spring_swap())
@@ -195,7 +190,7 @@ test "neither a ruling nor a later date slips in under the announcement of the r
 
 test "of reservations that are made at once, an owner gets just one, and so does an artist" {
   play(() => {
-    March { battle, ann, bo, cy, moss, fern, dusk, .. } = march()
+    Cast { battle, ann, bo, cy, moss, fern, dusk, .. } = gather()
     won = successes(race([
       bo.new_call(Server.reservations.reserve(moss)),
       cy.new_call(Server.reservations.reserve(fern)),
@@ -210,7 +205,7 @@ test "of reservations that are made at once, an owner gets just one, and so does
 
 test "a character is reserved as its owner removes it and another artist logs a drawing" {
   play(() => {
-    March { battle, ann, bo, cy, moss, fern, .. } = march()
+    Cast { battle, ann, bo, cy, moss, fern, .. } = gather()
     won = successes(race([
       bo.new_call(Server.reservations.reserve(moss)),
       ann.new_call(taking_out(moss, "Moss")),
@@ -224,7 +219,7 @@ test "a character is reserved as its owner removes it and another artist logs a 
 
 test "when the artist and the host end a reservation at once, just one of them succeeds" {
   play(() => {
-    March { battle, hana, bo, moss, .. } = march()
+    Cast { battle, hana, bo, moss, .. } = gather()
     ending = Server.reservations.end(book(bo, moss))
     won = successes(race([bo.new_call(ending), hana.new_call(ending)]))
     expect won[0] != won[1] and holds(bo, battle).is_empty()
@@ -234,8 +229,7 @@ test "when the artist and the host end a reservation at once, just one of them s
 test "of two messages that would each be the 500th, one is taken, and the host has no such limit" {
   set_time_limit(5m)
   play(() => {
-    Cast { battle, hana, ann, bo, .. } = gather()
-    moss = invent(ann, battle, "Moss")
+    Cast { hana, bo, moss, .. } = gather()
     ids = List.filled_by(12, i => draw(bo, moss, :sketch, link: "{knight}/{i}"))
     chatter(bo, ids, 499)
     replies = race(ids[10..].map(id => bo.new_call(Server.talk.send(id, "The last"))))

@@ -1,7 +1,5 @@
-import calls { Edit }
 import test_tabs { BrowserTab, css }
-import server/scenarios { TestClient, becomes_true, checkpoint, kill, move_clock, start, wait }
-import ../share/contest { Setup }
+import server/scenarios { TestClient, becomes_true, kill, move_clock, start, wait }
 import ./account { joined, signed_in }
 import ./battles
 import ./characters
@@ -9,40 +7,12 @@ import ./gallery
 import ./hosting
 import ./main { play }
 import ./scenes {
-  Cast, book, close_at, decide, draw, gather, holds, invent, moment, player, rewrite, server_time,
-  spring_swap, take_out,
+  Cast, book, close_at, decide, draw, gather, holds, invent, moment, open_battle, player, rewrite,
+  server_time, spring_swap, take_out,
 }
 import ./people { invited }
-import ./teams
 
 with scenarios
-
-// Hana's battle closes on 31 March at 09:00. Ann is a Fox with Moss and Fern, and Di is a Fox with
-// Dusk. Bo is a Heron with Pike, and Cy is a Heron with Wren.
-pub data March {
-  battle: Text,
-  hana: TestClient,
-  ann: TestClient,
-  di: TestClient,
-  bo: TestClient,
-  cy: TestClient,
-  moss: Text,
-  fern: Text,
-  dusk: Text,
-  pike: Text,
-  wren: Text,
-}
-
-pub fn march() -> March {
-  Cast { battle, hana, ann, bo, pike } = gather()
-  close_at(hana, battle, end_of_march())
-  (di, cy) = (player("Di", battle, :red), player("Cy", battle, :blue))
-  (moss, fern) = (invent(ann, battle, "Moss"), invent(ann, battle, "Fern"))
-  (dusk, wren) = (invent(di, battle, "Dusk"), invent(cy, battle, "Wren"))
-  March { battle, hana, ann, di, bo, cy, moss, fern, dusk, pike, wren }
-}
-
-pub fn end_of_march() -> Moment { moment("2027-03-31T09:00:00Z") }
 
 // In the order in which they were logged.
 fn earnings(viewer: TestClient, battle: Str) -> List<Text> {
@@ -59,7 +29,7 @@ const too_soon = "Your last reservation for this owner ended less than 24 hours 
 
 test "only an opponent who could log a drawing reserves a character" {
   play(() => {
-    March { battle, hana, ann, di, bo, moss, .. } = march()
+    Cast { battle, hana, ann, di, bo, moss, .. } = gather()
     for fox in [ann, di] {
       expect refusal(fox, moss) == "You can only reserve an opponent's character."
     }
@@ -73,7 +43,7 @@ test "only an opponent who could log a drawing reserves a character" {
 
 test "an artist and an owner each have one reservation at a time, in each battle" {
   play(() => {
-    March { battle, hana, ann, bo, cy, moss, fern, dusk, pike, .. } = march()
+    Cast { battle, hana, ann, bo, cy, moss, fern, dusk, pike, .. } = gather()
     _ = book(bo, moss)
     for character in [moss, fern] { expect refusal(cy, character) == reserved }
 
@@ -82,9 +52,7 @@ test "an artist and an owner each have one reservation at a time, in each battle
     _ = book(ann, pike)
     expect holds(joined("Flo"), battle) == ["Bo has Moss", "Ann has Pike"]
 
-    second = hana.send(Server.hosting.open(spring_swap()))
-    ann.send(Server.teams.join(second, :red))
-    bo.send(Server.teams.join(second, :blue))
+    second = open_battle(hana, foxes: [ann], herons: [bo])
     _ = invent(bo, second, "Pike")
     _ = book(bo, invent(ann, second, "Moss"))
     expect holds(ann, second) == ["Bo has Moss"]
@@ -93,7 +61,7 @@ test "an artist and an owner each have one reservation at a time, in each battle
 
 test "a reservation outlasts a restart and ends after 72 hours, and its artist then waits 24" {
   play(() => {
-    March { battle, ann, bo, cy, moss, fern, .. } = march()
+    Cast { battle, ann, bo, cy, moss, fern, .. } = gather()
     _ = book(bo, moss)
     kill()
     start([])
@@ -116,7 +84,7 @@ test "a reservation outlasts a restart and ends after 72 hours, and its artist t
 
 test "a reservation that has run out doesn't come back if the clock is set back" {
   play(() => {
-    March { battle, ann, bo, moss, .. } = march()
+    Cast { battle, ann, bo, moss, .. } = gather()
     _ = book(bo, moss)
     wait(72h + 1m)
     move_clock(-2h)
@@ -126,7 +94,7 @@ test "a reservation that has run out doesn't come back if the clock is set back"
 
 test "a reservation leaves the last day free, and none is made then" {
   play(() => {
-    March { battle, hana, bo, cy, moss, dusk, .. } = march()
+    Cast { battle, hana, bo, cy, moss, dusk, .. } = gather()
     now = server_time()
     close_at(hana, battle, now + 30h)
     _ = book(bo, moss)
@@ -140,7 +108,7 @@ test "a reservation leaves the last day free, and none is made then" {
 
 test "other opponents can't log for a reserved owner until its artist has, but gifts are taken" {
   play(() => {
-    March { battle, ann, di, bo, cy, moss, fern, dusk, .. } = march()
+    Cast { battle, ann, di, bo, cy, moss, fern, dusk, .. } = gather()
     _ = book(bo, moss)
     for character in [moss, fern] {
       expect draw(cy, character, :sketch) fails e and e.message == reserved
@@ -159,7 +127,7 @@ test "other opponents can't log for a reserved owner until its artist has, but g
 
 test "logging any of the owner's characters ends a reservation, even if it's then withdrawn" {
   play(() => {
-    March { battle, ann, bo, cy, moss, fern, .. } = march()
+    Cast { battle, ann, bo, cy, moss, fern, .. } = gather()
     _ = book(bo, fern)
     decide(bo, battle, draw(bo, moss, :sketch), :withdraw)
     expect holds(ann, battle).is_empty() and refusal(bo, fern) == too_soon
@@ -169,7 +137,7 @@ test "logging any of the owner's characters ends a reservation, even if it's the
 
 test "an owner can't rewrite or remove a reserved character, but can their others" {
   play(() => {
-    March { battle, ann, bo, moss, fern, .. } = march()
+    Cast { battle, ann, bo, moss, fern, .. } = gather()
     _ = book(bo, moss)
     why = "This character is reserved, so it can't be rewritten or removed until that ends."
     expect rewrite(ann, battle, moss, "Red.") fails e and e.message == why
@@ -184,7 +152,7 @@ test "an owner can't rewrite or remove a reserved character, but can their other
 
 test "a reservation ends when its artist is left with no character in play" {
   play(() => {
-    March { battle, hana, ann, di, dusk, pike, .. } = march()
+    Cast { battle, hana, ann, di, dusk, pike, .. } = gather()
     (remover, dawn) = (if each(true, false) { copy di } else { hana }, invent(di, battle, "Dawn"))
     _ = book(di, pike)
     take_out(remover, dawn, "Dawn")
@@ -198,7 +166,7 @@ test "a reservation ends when its artist is left with no character in play" {
 
 test "the host's removal of a character ends the reservation on it, and its owner's if it was their last" {
   play(() => {
-    March { battle, hana, ann, bo, cy, moss, fern, pike, .. } = march()
+    Cast { battle, hana, ann, bo, cy, moss, fern, pike, .. } = gather()
     if each(true, false) { _ = draw(ann, pike, :sketch) }  // He's then retired, and not deleted.
     _ = (book(ann, pike), book(bo, moss))
     take_out(hana, fern, "Fern")
@@ -211,9 +179,9 @@ test "the host's removal of a character ends the reservation on it, and its owne
 
 test "an earlier closing date shortens a reservation, and a later one doesn't lengthen it" {
   play(() => {
-    March { battle, hana, bo, cy, moss, dusk, .. } = march()
+    Cast { battle, hana, bo, cy, moss, dusk, .. } = gather()
     _ = book(bo, moss)
-    for date in [moment("2027-03-03T09:00:00Z"), end_of_march()] {
+    for date in [moment("2027-03-03T09:00:00Z"), spring_swap().closes_at] {
       close_at(hana, battle, date)
       expect bo.send(Server.reservations.standing(battle)).map(it => it.ends_at)
         == [moment("2027-03-02T09:00:00Z")]
@@ -221,18 +189,18 @@ test "an earlier closing date shortens a reservation, and a later one doesn't le
 
     _ = book(cy, dusk)
     hana.send(Server.hosting.close_now(battle))
-    close_at(hana, battle, end_of_march())
+    close_at(hana, battle, spring_swap().closes_at)
     expect holds(bo, battle).is_empty() and refusal(cy, dusk) == too_soon
   })
 }
 
 test "if a new date ends a reservation at once, its artist still waits a full 24 hours" {
   play(() => {
-    March { battle, hana, bo, moss, .. } = march()
+    Cast { battle, hana, bo, moss, .. } = gather()
     _ = book(bo, moss)
     wait(30h)
     close_at(hana, battle, server_time() + 2h)
-    close_at(hana, battle, end_of_march())
+    close_at(hana, battle, spring_swap().closes_at)
     expect holds(bo, battle).is_empty()
     wait(24h - 1m)
     expect refusal(bo, moss) == too_soon
@@ -243,7 +211,7 @@ test "if a new date ends a reservation at once, its artist still waits a full 24
 
 test "only its artist or the host ends a reservation, and the artist can then log but not reserve" {
   play(() => {
-    March { battle, hana, ann, di, bo, cy, moss, fern, dusk, .. } = march()
+    Cast { battle, hana, ann, di, bo, cy, moss, fern, dusk, .. } = gather()
     ending = Server.reservations.end(book(bo, moss))
     _ = book(cy, dusk)
     for other in [ann, di, cy, signed_in("admin")] {
@@ -275,7 +243,7 @@ const bo_has_moss = "Bo has reserved Moss until Mar 4, 2027, 9:00 AM. That ends 
 test "an opponent reserves a character, and all its owner's screens say who has it" with test_tabs {
   set_time_limit(2m)
   play(() => {
-    March { battle, hana, ann, di, bo, cy, moss, fern, .. } = march()
+    Cast { battle, hana, ann, di, bo, cy, moss, fern, .. } = gather()
     tab = bo.open_tab("/battles/{battle}/characters/{moss}")
     tab.click("I'm drawing this")
     wait(5s)
@@ -297,7 +265,7 @@ test "an opponent reserves a character, and all its owner's screens say who has 
 test "only an opponent who could log is offered a reservation, and is told why it's refused"
     with test_tabs {
   play(() => {
-    March { battle, hana, ann, di, bo, moss, dusk, .. } = march()
+    Cast { battle, hana, ann, di, bo, moss, dusk, .. } = gather()
     for person in [hana, ann, di, player("Ed", battle, :blue), joined("Flo")] {
       expect not person.open_tab("/battles/{battle}/characters/{dusk}")
         .is_visible("I'm drawing this")
@@ -312,7 +280,7 @@ test "only an opponent who could log is offered a reservation, and is told why i
 
 test "the form comes back to an open screen when the reservation runs out" with test_tabs {
   play(() => {
-    March { battle, bo, cy, moss, .. } = march()
+    Cast { battle, bo, cy, moss, .. } = gather()
     _ = book(bo, moss)
     wait(72h - 20s)
     tab = cy.open_tab("/battles/{battle}/characters/{moss}")
@@ -323,7 +291,7 @@ test "the form comes back to an open screen when the reservation runs out" with 
 
 test "an owner is told why a character can't change, and keeps what they had typed" with test_tabs {
   play(() => {
-    March { battle, ann, bo, moss, fern, .. } = march()
+    Cast { battle, ann, bo, moss, fern, .. } = gather()
     editor = ann.open_tab("/battles/{battle}/characters/{moss}/edit")
     editor.type("Looks", "Red.")
     id = book(bo, moss)
@@ -348,7 +316,7 @@ test "a reserved owner is still waiting, but is marked and listed after the free
     with test_tabs {
   set_time_limit(2m)
   play(() => {
-    March { battle, hana, ann, di, bo, cy, moss, dusk, .. } = march()
+    Cast { battle, hana, ann, di, bo, cy, moss, dusk, .. } = gather()
     tab = cy.open_tab("/battles/{battle}")
     expect waiting_foxes(tab) == ["Ann", "Di"] and tab.has_text(css(".how"), "for up to 72 hours")
     _ = book(bo, moss)
@@ -375,7 +343,7 @@ test "ten Herons who each reserve the first Fox who is waiting earn all 100 poin
   set_time_limit(5m)
   play(() => {
     (hana, _) = invited("Hana", :host)
-    battle = hana.send(Server.hosting.open(Setup { ..spring_swap(), closes_at: end_of_march() }))
+    battle = open_battle(hana)
     for i in 0..10 { _ = scenes.artist("Fox{i}", battle, :red) }
     herons = List.filled_by(10, i => scenes.artist("Heron{i}", battle, :blue))
     for heron in herons {
@@ -398,7 +366,7 @@ test "ten Herons who each reserve the first Fox who is waiting earn all 100 poin
 
 test "the studio has what a reservation would pay, and leads to the form" with test_tabs {
   play(() => {
-    March { battle, ann, bo, cy, moss, fern, .. } = march()
+    Cast { battle, ann, bo, cy, moss, fern, .. } = gather()
     cys = draw(cy, moss, :finished)
     _ = book(bo, fern)
     expect not cy.open_tab("/battles/{battle}/studio").is_visible("Your reservation")
@@ -431,7 +399,7 @@ test "the studio has what a reservation would pay, and leads to the form" with t
 test "an artist sees that their time has been cut short, and is asked before giving up"
     with test_tabs {
   play(() => {
-    March { battle, hana, bo, moss, .. } = march()
+    Cast { battle, hana, bo, moss, .. } = gather()
     _ = book(bo, moss)
     close_at(hana, battle, moment("2027-03-03T09:00:00Z"))
     wait(1m)
@@ -452,7 +420,7 @@ test "an artist sees that their time has been cut short, and is asked before giv
 test "the desk lists the soonest to end first, and the host is asked before ending one"
     with test_tabs {
   play(() => {
-    March { battle, hana, ann, di, bo, cy, moss, dusk, pike, .. } = march()
+    Cast { battle, hana, ann, di, bo, cy, moss, dusk, pike, .. } = gather()
     for (artist, character) in [(di, pike), (bo, moss), (cy, dusk)] {
       wait(1h)
       _ = book(artist, character)
@@ -476,7 +444,7 @@ test "the desk lists the soonest to end first, and the host is asked before endi
 test "the host's question goes when its reservation does, and doesn't pass to the next one"
     with test_tabs {
   play(() => {
-    March { battle, hana, bo, cy, moss, .. } = march()
+    Cast { battle, hana, bo, cy, moss, .. } = gather()
     id = book(bo, moss)
     tab = hana.open_tab("/battles/{battle}/desk")
     tab.click("End it for Bo")
@@ -491,7 +459,7 @@ test "the host's question goes when its reservation does, and doesn't pass to th
 test "someone who is refused for two reasons is given the first, and is asked for a character only if that's it"
     with test_tabs {
   play(() => {
-    March { battle, di, bo, cy, moss, fern, dusk, pike, .. } = march()
+    Cast { battle, di, bo, cy, moss, fern, dusk, pike, .. } = gather()
     _ = (book(bo, moss), book(cy, dusk))
     for character in [dusk, fern] { expect refusal(bo, character) == reserved }
 

@@ -9,9 +9,7 @@ import ./gallery
 import ./hosting { Totals }
 import ./main { play }
 import ./people { invited }
-import ./reservations { March, march }
-import ./scenes { artist, decide, draw, invent, knight, spring_swap, take_out }
-import ./teams
+import ./scenes { Cast, artist, decide, draw, gather, invent, knight, open_battle, take_out }
 
 with scenarios
 
@@ -47,7 +45,7 @@ fn shown(viewer: TestClient, battle: Str, id: Str) -> List<Text> {
 
 test "an owner sees who else has logged a link, and can still acknowledge it" with test_tabs {
   play(() => {
-    March { battle, ann, di, bo, cy, moss, dusk, .. } = march()
+    Cast { battle, ann, di, bo, cy, moss, dusk, .. } = gather()
     bos = draw(bo, moss, :finished)
     expect shown(bo, battle, bos) == []
     wait(1h)
@@ -74,7 +72,7 @@ test "an owner sees who else has logged a link, and can still acknowledge it" wi
 
 test "a picture of several characters is listed under each, and each is paid" with test_tabs {
   play(() => {
-    March { battle, ann, di, bo, moss, fern, dusk, .. } = march()
+    Cast { battle, ann, di, bo, moss, fern, dusk, .. } = gather()
     ids = [draw(bo, moss, :finished), draw(bo, fern, :finished), draw(bo, dusk, :finished)]
     expect shown(ann, battle, ids[0]) == ["Fern, by Bo", "Dusk, by Bo"]
     expect shown(ann, battle, ids[1]) == ["Moss, by Bo", "Dusk, by Bo"]
@@ -90,7 +88,7 @@ test "a picture of several characters is listed under each, and each is paid" wi
 test "only spaces around a link, and capitals in its scheme or site, leave it the same"
     with test_tabs {
   play(() => {
-    March { battle, ann, di, bo, cy, moss, fern, dusk, .. } = march()
+    Cast { battle, ann, di, bo, cy, moss, fern, dusk, .. } = gather()
     bos = draw(bo, moss, :finished)
     cys = draw(cy, fern, :finished, link: " HTTPS://Art.Example/knight ")
     for link in ["https://art.example/Knight", "{knight}?x=1", "http://art.example/knight"] {
@@ -105,7 +103,7 @@ test "only spaces around a link, and capitals in its scheme or site, leave it th
 test "gifts, disputed drawings and those of retired characters are listed for everyone"
     with test_tabs {
   play(() => {
-    March { battle, ann, di, bo, moss, fern, .. } = march()
+    Cast { battle, ann, di, bo, moss, fern, .. } = gather()
     (gift, bos) = (draw(di, moss, :finished), draw(bo, fern, :finished))
     decide(ann, battle, bos, :dispute)
     take_out(ann, moss, "Moss")
@@ -120,15 +118,10 @@ test "gifts, disputed drawings and those of retired characters are listed for ev
 
 test "a link in another battle doesn't count" with test_tabs {
   play(() => {
-    March { battle, hana, ann, bo, cy, moss, .. } = march()
+    Cast { battle, hana, ann, bo, cy, moss, .. } = gather()
     bos = draw(bo, moss, :finished)
-    second = hana.send(Server.hosting.open(spring_swap()))
-    ann.send(Server.teams.join(second, :red))
-    for (heron, character) in [(bo, "Pike"), (cy, "Wren")] {
-      heron.send(Server.teams.join(second, :blue))
-      _ = invent(heron, second, character)
-    }
-
+    second = open_battle(hana, foxes: [ann], herons: [bo, cy])
+    _ = (invent(bo, second, "Pike"), invent(cy, second, "Wren"))
     cys = draw(cy, invent(ann, second, "Moss"), :finished)
     expect shown(ann, battle, bos) == [] and shown(ann, second, cys) == []
   })
@@ -136,7 +129,7 @@ test "a link in another battle doesn't count" with test_tabs {
 
 test "the warning goes by the person and not the name" with test_tabs {
   play(() => {
-    March { battle, ann, bo, cy, moss, fern, dusk, .. } = march()
+    Cast { battle, ann, bo, cy, moss, fern, dusk, .. } = gather()
     _ = cy.send(Server.account.rename(Edit.of("Cy", "Bo")))
     ids = [draw(bo, moss, :finished), draw(cy, fern, :finished), draw(bo, dusk, :finished)]
     expect shown(ann, battle, ids[0]) == ["Fern, by Bo", "Dusk, by Bo"]
@@ -147,7 +140,7 @@ test "the warning goes by the person and not the name" with test_tabs {
 
 test "the first to log a link stays first if the clock is set back" with test_tabs {
   play(() => {
-    March { battle, ann, bo, cy, moss, fern, dusk, .. } = march()
+    Cast { battle, ann, bo, cy, moss, fern, dusk, .. } = gather()
     move_clock(2h)
     bos = draw(bo, moss, :finished)
     move_clock(-1h)
@@ -161,7 +154,7 @@ test "the first to log a link stays first if the clock is set back" with test_ta
 test "the first ten are listed, and the rest are counted" with test_tabs {
   set_time_limit(2m)
   play(() => {
-    March { battle, ann, bo, moss, .. } = march()
+    Cast { battle, ann, bo, moss, .. } = gather()
     bos = draw(bo, moss, :finished)
     for n in 1..=10 { _ = draw(artist("Heron{n}", battle, :blue), moss, :finished) }
     ten = List.filled_by(10, i => "Moss, by Heron{i + 1}")
@@ -179,7 +172,7 @@ test "a withdrawn or turned-down drawing is listed, and is first, only for those
     with test_tabs {
   set_time_limit(2m)
   play(() => {
-    March { battle, hana, ann, di, bo, cy, moss, fern, dusk, .. } = march()
+    Cast { battle, hana, ann, di, bo, cy, moss, fern, dusk, .. } = gather()
     (bos, cys) = (draw(bo, moss, :finished), draw(cy, dusk, :finished))
     tab = open(di, battle, cys)
     expect lines(tab) == [warning("Bo"), "Moss, by Bo"]
@@ -205,7 +198,7 @@ test "an artist who withdraws a link and logs it again isn't flatly called its c
     with test_tabs {
   set_time_limit(2m)
   play(() => {
-    March { battle, hana, ann, di, bo, cy, moss, dusk, .. } = march()
+    Cast { battle, hana, ann, di, bo, cy, moss, dusk, .. } = gather()
     sketch = draw(bo, moss, :sketch)
     wait(1h)
     cys = draw(cy, dusk, :finished)
@@ -231,7 +224,7 @@ test "only the battle's own host reads the shorter warning, even if nothing is h
     with test_tabs {
   set_time_limit(2m)
   play(() => {
-    March { battle, hana, di, bo, cy, moss, dusk, .. } = march()
+    Cast { battle, hana, di, bo, cy, moss, dusk, .. } = gather()
     (_, cys, (ivo, ivo_id)) =
       (draw(bo, moss, :finished), draw(cy, dusk, :finished), invited("Ivo", :host))
     for viewer in [di, signed_in("admin"), ivo] {
@@ -249,7 +242,7 @@ test "only the battle's own host reads the shorter warning, even if nothing is h
 test "the section appears on an open screen, and stays after the result and a restart"
     with test_tabs {
   play(() => {
-    March { battle, hana, ann, di, bo, cy, moss, dusk, .. } = march()
+    Cast { battle, hana, ann, di, bo, cy, moss, dusk, .. } = gather()
     bos = draw(bo, moss, :finished)
     tab = open(ann, battle, bos)
     expect lines(tab) == []

@@ -4,7 +4,7 @@
 // same calls unsent, for a scene that races them or needs the whole reply.
 import calls { Edit, ExportCall, Seen }
 import time
-import server/scenarios { TestClient, checkpoint }
+import server/scenarios { TestClient, checkpoint, wait }
 import ../share/artwork { Decision, Kind, Status }
 import ../share/contest { Setup, Team }
 import ../share/sheet { Sheet }
@@ -25,25 +25,60 @@ import ./teams
 pub fn moment(text: Str) -> Moment { time.parse(text) else panic("not a time") }
 pub fn server_time() -> Moment { Moment.from_ms(checkpoint().at) }
 
-// It closes two days into a scene.
 pub fn spring_swap() -> Setup {
   Setup {
     title: "Spring Swap",
     theme: "Things that wake up in March.",
     red_name: "Foxes",
     blue_name: "Herons",
-    closes_at: moment("2027-03-03T09:00:00Z"),
+    closes_at: moment("2027-03-31T09:00:00Z"),
   }
 }
 
-// Hana hosts a battle in which Ann is a Fox and Bo is a Heron. Bo has the character Pike.
-pub data Cast { battle: Text, hana: TestClient, ann: TestClient, bo: TestClient, pike: Text }
+// Hana hosts the Spring Swap. Ann is a Fox with Moss and Fern, and Di is a Fox with Dusk. Bo is a
+// Heron with Pike, and Cy is a Heron with Wren.
+pub data Cast {
+  battle: Text,
+  hana: TestClient,
+  ann: TestClient,
+  di: TestClient,
+  bo: TestClient,
+  cy: TestClient,
+  moss: Text,
+  fern: Text,
+  dusk: Text,
+  pike: Text,
+  wren: Text,
+}
 
+// Start a scene with this. `player` and `artist` add to the cast, and `joined` gives an outsider.
 pub fn gather() -> Cast {
   (hana, _) = invited("Hana", :host)
-  battle = hana.send(Server.hosting.open(spring_swap()))
-  (ann, bo) = (player("Ann", battle, :red), player("Bo", battle, :blue))
-  Cast { battle, hana, ann, bo, pike: invent(bo, battle, "Pike") }
+  (ann, bo, di, cy) = (joined("Ann"), joined("Bo"), joined("Di"), joined("Cy"))
+  battle = open_battle(hana, foxes: [ann, di], herons: [bo, cy])
+  (pike, wren) = (invent(bo, battle, "Pike"), invent(cy, battle, "Wren"))
+  (moss, fern) = (invent(ann, battle, "Moss"), invent(ann, battle, "Fern"))
+  dusk = invent(di, battle, "Dusk")
+  Cast { battle, hana, ann, di, bo, cy, moss, fern, dusk, pike, wren }
+}
+
+// For a second battle, or one that has no characters yet. Returns its id.
+pub fn open_battle(
+  host: TestClient,
+  foxes: [TestClient] = [],
+  herons: [TestClient] = [],
+  title: Str = "Spring Swap",
+) -> Text {
+  battle = host.send(Server.hosting.open(Setup { ..spring_swap(), title }))
+  for fox in foxes { fox.send(Server.teams.join(battle, :red)) }
+  for heron in herons { heron.send(Server.teams.join(battle, :blue)) }
+  battle
+}
+
+// The battle closes by the clock, and not because its host closed it early.
+pub fn run_out_of_time(host: TestClient, battle: Str) {
+  close_at(host, battle, server_time() + 48h)
+  wait(48h)
 }
 
 pub fn close_at(host: TestClient, battle: Str, closes_at: Moment) {
@@ -51,13 +86,14 @@ pub fn close_at(host: TestClient, battle: Str, closes_at: Moment) {
   _ = host.send(Server.hosting.update(battle, Edit.of(setup, Setup { ..setup, closes_at })))
 }
 
+// A new member, who has joined a team but has no character.
 pub fn player(name: Str, battle: Str, team: Team) -> TestClient {
   member = joined(name)
   member.send(Server.teams.join(battle, team))
   member
 }
 
-// A player who has a character of their own.
+// A new player who has a character, and so can draw.
 pub fn artist(name: Str, battle: Str, team: Team) -> TestClient {
   member = player(name, battle, team)
   _ = invent(member, battle, "{name}'s own")

@@ -2,30 +2,27 @@ import test_tabs { css }
 import server/scenarios { becomes_true }
 import ./hosting
 import ./main { play }
-import ./reservations { March, march }
 import ./scenes { Cast, decide, draw, gather, invent, knight, player, take_out }
 
 with scenarios
 
-// Ann, Di and Flo are Foxes, and Bo, Cy and Ed are Herons. Ed has no character.
+// Flo joins the Foxes with Flint, and Ed joins the Herons with no character.
 fn busy_battle() -> Cast {
-  Cast { battle, hana, ann, bo, pike } = gather()
-  (cy, di) = (player("Cy", battle, :blue), player("Di", battle, :red))
+  cast = gather()
+  Cast { battle, hana, ann, di, bo, cy, moss, fern, dusk, pike, wren } = cast
   (_, flo) = (player("Ed", battle, :blue), player("Flo", battle, :red))
-  (moss, fern) = (invent(ann, battle, "Moss"), invent(ann, battle, "Fern"))
-  reed = invent(cy, battle, "Reed")
-  (dusk, flint) = (invent(di, battle, "Dusk"), invent(flo, battle, "Flint"))
+  flint = invent(flo, battle, "Flint")
 
   decide(ann, battle, draw(bo, moss, :finished), :acknowledge)    // 10 for Bo
   decide(ann, battle, draw(cy, fern, :sketch), :acknowledge)      // 4 for Cy
   decide(hana, battle, draw(bo, fern, :finished), :reclassify)    // 3 for Bo
   decide(bo, battle, draw(di, pike, :sketch), :acknowledge)       // 5 for Di
   decide(flo, battle, draw(ann, flint, :finished), :acknowledge)  // a gift
-  decide(hana, battle, draw(ann, reed, :finished), :turn_down)
+  decide(hana, battle, draw(ann, wren, :finished), :turn_down)
   decide(di, battle, draw(cy, dusk, :finished), :dispute)
   _ = draw(cy, moss, :finished)
   _ = draw(di, flint, :sketch)  // a gift, which isn't counted as on the way
-  Cast { battle, hana, ann, bo, pike }
+  cast
 }
 
 test "the scoreboard has the totals, the ranking and who is waiting" with test_tabs {
@@ -40,7 +37,7 @@ test "the scoreboard has the totals, the ranking and who is waiting" with test_t
     expect rows == ["Bo 2 1 13", "Di 1 0 5", "Cy 1 0 4", "Ann 0 3 0", "Ed 0 0 0", "Flo 0 0 0"]
     expect tab.texts(css(".waiting.team-red li :is(strong, small, a)"))
       == ["Flo", "Flint", "Di", "1 on the way", "Dusk"]
-    expect tab.texts(css(".waiting.team-blue li :is(strong, small, a)")) == ["Cy", "Reed"]
+    expect tab.texts(css(".waiting.team-blue li :is(strong, small, a)")) == ["Cy", "Wren"]
     expect tab.texts(css(".pieces a"))
       == ["Flint, by Di", "Moss, by Cy", "Dusk, by Cy", "Flint, by Ann", "Pike, by Di"]
     expect tab.texts(css(".how td")).join(" ") == "10 8 6 4 2 1 5 4 3 2 1 1"
@@ -69,11 +66,10 @@ test "the neglected characters come first, each with what it would pay" with tes
 
 test "an empty scoreboard says so, and follows the battle as it goes" with test_tabs {
   play(() => {
-    Cast { battle, hana, ann, bo, pike } = gather()
+    Cast { battle, hana, ann, bo, pike, .. } = gather()
     tab = hana.open_tab("/battles/{battle}")
     expect tab.texts(css(".score")) == ["0", "0"] and tab.is_visible("All square")
     expect tab.is_visible("A blank page")
-    _ = invent(ann, battle, "Moss")
     decide(bo, battle, draw(ann, pike, :sketch), :acknowledge)
     expect becomes_true(5s, () => tab.is_visible("Foxes ahead by 5 points"))
   })
@@ -90,7 +86,7 @@ test "nothing breaks when a player or the host clicks around at random" with tes
 test "a battle can end in a draw, and a character that's then removed changes only who is waiting"
     with test_tabs {
   play(() => {
-    March { battle, hana, ann, di, bo, moss, dusk, pike, .. } = march()
+    Cast { battle, hana, ann, di, bo, moss, dusk, pike, .. } = gather()
     decide(ann, battle, draw(bo, moss, :finished), :acknowledge)
     decide(bo, battle, draw(di, pike, :finished), :acknowledge)
     tab = hana.open_tab("/battles/{battle}/desk")
@@ -112,7 +108,7 @@ test "a battle can end in a draw, and a character that's then removed changes on
 test "after five drawings for an owner, each of their characters shows and pays one point"
     with test_tabs {
   play(() => {
-    March { battle, ann, bo, cy, moss, fern, .. } = march()
+    Cast { battle, ann, bo, cy, moss, fern, .. } = gather()
     for i in 0..5 {
       decide(ann, battle, draw(bo, moss, :finished, link: "{knight}/{i}"), :acknowledge)
     }

@@ -3,25 +3,21 @@ import tasks
 import test_tabs { css }
 import server/backend { fake_user }
 import server/saved_state
-import server/scenarios { TestClient, becomes_true, kill, start }
+import server/scenarios { becomes_true, kill, start }
 import ./account { signed_in }
 import ./desks
 import ./hosting
 import ./main { play }
 import ./people { invited }
-import ./reservations { March, march }
-import ./scenes {
-  Cast, battle_limit, chatter, decide, draw, gather, invent, knight, player, spring_swap,
-}
+import ./scenes { Cast, battle_limit, chatter, decide, draw, gather, invent, knight, open_battle }
 import ./state { bos_sketch, closing_time, sample }
-import ./teams
 
 with scenarios
 
 test "a dispute needs a reason, which the artist and the host can read and answer" with test_tabs {
   play(() => {
-    Cast { battle, hana, ann, bo, .. } = gather()
-    address = "/battles/{battle}/drawings/{draw(bo, invent(ann, battle, "Moss"), :finished)}"
+    Cast { battle, hana, ann, bo, moss, .. } = gather()
+    address = "/battles/{battle}/drawings/{draw(bo, moss, :finished)}"
     owner = ann.open_tab(address)
     owner.click("Dispute it")
     owner.click("Confirm")
@@ -42,10 +38,10 @@ test "a dispute needs a reason, which the artist and the host can read and answe
 
 test "nobody else reads or writes the messages, not even an admin" with test_tabs {
   play(() => {
-    Cast { battle, ann, bo, .. } = gather()
-    id = draw(bo, invent(ann, battle, "Moss"), :finished)
+    Cast { battle, ann, di, bo, moss, .. } = gather()
+    id = draw(bo, moss, :finished)
     ann.send(Server.talk.send(id, "Lovely."))
-    for outsider in [player("Di", battle, :red), signed_in("admin")] {
+    for outsider in [di, signed_in("admin")] {
       expect not outsider.open_tab("/battles/{battle}/drawings/{id}").is_visible("Messages")
       expect outsider.send(Server.talk.about(id)) is none
       expect outsider.send(Server.talk.send(id, "Hello")) fails e and e.kind is :forbidden
@@ -56,8 +52,7 @@ test "nobody else reads or writes the messages, not even an admin" with test_tab
 test "each person has fifty messages for each drawing, and can still decide after those" {
   set_time_limit(2m)
   play(() => {
-    Cast { battle, ann, bo, .. } = gather()
-    moss = invent(ann, battle, "Moss")
+    Cast { battle, ann, bo, moss, .. } = gather()
     id = draw(bo, moss, :finished)
     decide(ann, battle, id, :dispute)
     replies = tasks.map_index(52, i => ann.post_call(Server.talk.send(id, "{i}")))
@@ -75,8 +70,7 @@ test "someone who has sent 500 messages in a battle sends no more there, but can
     with test_tabs {
   set_time_limit(5m)
   play(() => {
-    Cast { battle, hana, ann, bo, pike } = gather()
-    moss = invent(ann, battle, "Moss")
+    Cast { battle, hana, ann, bo, moss, pike, .. } = gather()
     ids = List.filled_by(11, i => draw(bo, moss, :sketch, link: "{knight}/{i}"))
     chatter(bo, ids, 500)
     tab = bo.open_tab("/battles/{battle}/drawings/{ids[10]}")
@@ -96,9 +90,7 @@ test "someone who has sent 500 messages in a battle sends no more there, but can
     decide(bo, battle, anns, :dispute)
     expect ann.send(Server.talk.about(anns))?.map(it => it.text) == some(["Because."])
 
-    second = hana.send(Server.hosting.open(spring_swap()))
-    ann.send(Server.teams.join(second, :red))
-    bo.send(Server.teams.join(second, :blue))
+    second = open_battle(hana, foxes: [ann], herons: [bo])
     _ = invent(bo, second, "Pike")
     bo.send(Server.talk.send(draw(bo, invent(ann, second, "Moss"), :sketch), "Hello again."))
   })
@@ -106,8 +98,8 @@ test "someone who has sent 500 messages in a battle sends no more there, but can
 
 test "an artist who takes the host's name can't pass as the host" with test_tabs {
   play(() => {
-    Cast { battle, hana, ann, bo, .. } = gather()
-    id = draw(bo, invent(ann, battle, "Moss"), :finished)
+    Cast { battle, hana, ann, bo, moss, .. } = gather()
+    id = draw(bo, moss, :finished)
     _ = bo.send(Server.account.rename(Edit.of("Bo", "Hana")))
     for writer in [bo, hana] {
       writer.send(Server.talk.send(id, "I've checked it, so accept it."))
@@ -157,7 +149,7 @@ test "a host's messages count against them once they've handed the battle over" 
 test "a host's message is still marked as the host's once they've handed the battle over"
     with test_tabs {
   play(() => {
-    March { battle, hana, ann, bo, moss, .. } = march()
+    Cast { battle, hana, ann, bo, moss, .. } = gather()
     (id, (ivo, ivo_id)) = (draw(bo, moss, :sketch), invited("Ivo", :host))
     hana.send(Server.talk.send(id, "Looks fine"))
     hana.send(Server.hosting.hand_over(battle, ivo_id))

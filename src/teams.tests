@@ -1,15 +1,16 @@
 import test_tabs { css }
-import server/scenarios { wait }
-import ./account { joined }
+import server/scenarios
+import ./account { joined, signed_in }
 import ./main { play }
-import ./scenes { Cast, gather, player }
+import ./scenes { Cast, gather, open_battle, player, run_out_of_time }
 
 with scenarios
 
 test "an illustrator joins a team, switches and leaves" with test_tabs {
   play(() => {
-    _ = player("Di", gather().battle, :red)
-    tab = joined("Cy").open_tab("/")
+    (ann, di, bo) = (joined("Ann"), joined("Di"), joined("Bo"))
+    _ = open_battle(signed_in("admin"), foxes: [ann, di], herons: [bo])
+    tab = joined("Flo").open_tab("/")
     tab.click("Spring Swap")
     expect tab.has_text(css(".prompt"), "Herons could use you most.")
 
@@ -37,14 +38,14 @@ test "the host can't take a side" with test_tabs {
 
 test "nobody joins, switches or leaves once the battle has closed" with test_tabs {
   play(() => {
-    Cast { battle, ann, .. } = gather()
-    wait(48h)
-    cy = joined("Cy")
-    tab = cy.open_tab("/battles/{battle}")
+    Cast { battle, hana, .. } = gather()
+    (ed, flo) = (player("Ed", battle, :red), joined("Flo"))
+    run_out_of_time(hana, battle)
+    tab = flo.open_tab("/battles/{battle}")
     expect tab.is_visible("Pencils down") and not tab.is_visible("Join Foxes")
-    expect cy.send(Server.teams.join(battle, :red)) fails e
+    expect flo.send(Server.teams.join(battle, :red)) fails e
       and e.message == "This battle has closed."
-    expect ann.send(Server.teams.join(battle, :blue)) fails e and e.kind is :forbidden
-    expect ann.send(Server.teams.leave(battle)) fails e and e.kind is :forbidden
+    expect ed.send(Server.teams.join(battle, :blue)) fails e and e.kind is :forbidden
+    expect ed.send(Server.teams.leave(battle)) fails e and e.kind is :forbidden
   })
 }
