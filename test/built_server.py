@@ -129,3 +129,29 @@ def timed(person, export, **arguments):
     result = person.call(export, **arguments)
     print(f"{export} took {(time.monotonic() - started) * 1000:.0f} ms")
     return result
+
+
+def open_every_screen(battle, host, owner, drawing):
+    """Makes each call of a battle's screens, as the host and as the drawing's owner. Returns a
+    list of replies for each export. A new query of a battle belongs here."""
+    piece = owner.call("gallery/one", battle_id=battle, id=drawing)["piece"]
+    both, in_battle = [host, owner], {"battle_id": battle}
+    calls = [
+        (both, "battles/lobby", {}),
+        (both, "battles/one", {"id": battle}),
+        (both, "scoreboard/of_battle", in_battle),
+        (both, "characters/in_play", in_battle),
+        (both, "characters/one", in_battle | {"id": piece["character_id"]}),
+        (both, "gallery/in_battle", in_battle),
+        (both, "gallery/of_character", {"character_id": piece["character_id"]}),
+        (both, "gallery/one", in_battle | {"id": drawing}),
+        (both, "talk/about", {"drawing_id": drawing}),
+        (both, "profiles/of_player", in_battle | {"id": piece["artist_id"]}),
+        (both, "reservations/standing", in_battle),
+        ([owner], "reservations/own", in_battle),
+        ([owner], "characters/favorites", in_battle),
+        ([owner], "desks/studio", in_battle),
+        ([host], "desks/host_desk", in_battle),
+        ([host], "hosting/successors", {"id": battle}),
+    ]
+    return {export: [timed(it, export, **arguments) for it in people] for people, export, arguments in calls}

@@ -7,7 +7,7 @@ Everyone else's screens still have to load, and the host has to be able to finis
 import sys
 from concurrent.futures import ThreadPoolExecutor
 
-from built_server import Refused, log_longest, new_player, open_battle, running_server, timed
+from built_server import Refused, log_longest, new_player, open_battle, open_every_screen, running_server
 
 # How many of the drawings are flooded with messages. slow/whole_flood.sh asks for all of them.
 DISCUSSED = int(sys.argv[1]) if len(sys.argv) > 1 else 20
@@ -27,17 +27,6 @@ def send_until_refused(send, most):
 def flood_with_messages(writers, drawing):
     for writer in writers:
         send_until_refused(lambda _: writer.call("talk/send", drawing_id=drawing, text="🐸" * 1_000), 5_000)
-
-
-def open_every_screen(battle, host, owner, drawing):
-    timed(host, "desks/host_desk", battle_id=battle)
-    timed(owner, "desks/studio", battle_id=battle)
-    for person in [host, owner]:
-        timed(person, "battles/lobby")
-        timed(person, "scoreboard/of_battle", battle_id=battle)
-        timed(person, "gallery/in_battle", battle_id=battle)
-        timed(person, "gallery/one", battle_id=battle, id=drawing)
-        timed(person, "talk/about", drawing_id=drawing)
 
 
 def finish(battle, host, drawings):

@@ -6,7 +6,7 @@ The next drawing has to be refused, every screen has to load, and the host has t
 import json
 from concurrent.futures import ThreadPoolExecutor
 
-from built_server import Refused, enter, log_longest, new_player, open_battle, running_server, timed
+from built_server import Refused, enter, log_longest, new_player, open_battle, open_every_screen, running_server, timed
 
 
 def fill(artists, owner):
@@ -32,35 +32,28 @@ def check_is_full(artist, owner):
             raise AssertionError("a full battle took another drawing or reservation")
 
 
-def small_reply(person, export, **arguments):
+def check_is_small(export, reply):
     """A browser takes a minute to draw 20,000 rows, so only a data table may be sent them all."""
-    reply = timed(person, export, **arguments)
     size = len(json.dumps(reply, ensure_ascii=False).encode())
     assert size < 500_000, f"{export} sent {size} bytes"
-    return reply
 
 
-def open_every_screen(battle, host, owner, drawing):
-    piece = small_reply(owner, "gallery/one", battle_id=battle, id=drawing)["piece"]
-    small_reply(host, "battles/lobby")
-    small_reply(host, "battles/one", id=battle)
-    small_reply(host, "desks/host_desk", battle_id=battle)
-    small_reply(host, "talk/about", drawing_id=drawing)
-    small_reply(owner, "desks/studio", battle_id=battle)
-    assert len(small_reply(host, "reservations/standing", battle_id=battle)) == 1
-    assert small_reply(owner, "reservations/own", battle_id=battle)["hold"]["hours_left"] == 71
-    small_reply(owner, "scoreboard/of_battle", battle_id=battle)
-    small_reply(owner, "characters/in_play", battle_id=battle)
-    small_reply(owner, "characters/one", battle_id=battle, id=owner.character)
-    small_reply(owner, "gallery/of_character", character_id=owner.character)
-    small_reply(owner, "profiles/of_player", battle_id=battle, id=piece["artist_id"])
-    assert len(timed(owner, "gallery/in_battle", battle_id=battle)) == 20_000
+def check_screens(battle, host, owner, drawing):
+    replies = open_every_screen(battle, host, owner, drawing)
+    assert [len(it) for it in replies.pop("gallery/in_battle")] == [20_000, 20_000]
+    assert [len(it) for it in replies["reservations/standing"]] == [1, 1]
+    assert replies["reservations/own"][0]["hold"]["hours_left"] == 71
+    for export in replies:
+        for reply in replies[export]:
+            check_is_small(export, reply)
 
 
 def check_same_link(battle, owner, drawings):
     """Each artist's last drawing has the same link."""
     first, *others = sorted(drawings)
-    same_link = small_reply(owner, "gallery/one", battle_id=battle, id=others[-1])["same_link"]
+    showing = timed(owner, "gallery/one", battle_id=battle, id=others[-1])
+    check_is_small("gallery/one", showing)
+    same_link = showing["same_link"]
     assert [it["id"] for it in same_link["pieces"]] == [first, *others[:9]], same_link
     assert (same_link["more"], same_link["forerunner"]["id"]) == (9, first), same_link
 
@@ -81,12 +74,12 @@ def main():
         reserve(ann, bo)
         drawings = fill(herons, ann)
         check_is_full(bo, ann)
-        open_every_screen(battle, host, ann, drawings[0])
+        check_screens(battle, host, ann, drawings[0])
         check_same_link(battle, ann, drawings)
 
         clear(battle, host)
         check_is_full(bo, ann)
-        open_every_screen(battle, host, ann, drawings[0])
+        check_screens(battle, host, ann, drawings[0])
         host.call("hosting/close_now", id=battle)
         assert host.call("reservations/standing", battle_id=battle) == []
         timed(host, "hosting/announce", id=battle, seen={"red": 0, "blue": 0})
