@@ -5,7 +5,6 @@ import server/private_rows { Private }
 import server/saved_state
 import server/store
 import ../share/contest { Team }
-import ./names { is_one_line }
 import ./roles { Role }
 import ./rows {
   Battle, Character, CharacterIndexes, Drawing, DrawingIndexes, KeptSheet, Message, MessageIndexes,
@@ -16,6 +15,7 @@ import ./rules/character_rules
 import ./rules/drawing_rules
 import ./rules/message_rules
 import ./rules/name_rules
+import ./rules/profile_rules
 import ./rules/reservation_rules
 import ./rules/team_rules
 
@@ -71,285 +71,80 @@ pub State is saved_state.Stored {
   staff_role = Role.host.rank()  // The lowest rank for an export that takes `Staff`.
 
   // This runs after every change, whichever mutation, job or sign-up made it. If a rule is broken,
-  // nothing is saved. `proved require` has the prover show that no mutation can break one.
+  // nothing is saved. Each is in rules/, where its `proved require` has the prover show that no
+  // mutation can break it.
   fn rules(before: State, after: State, edit tx: saved_state.Tx) {
-    // A new table won't compile until it's listed here. Give it a rule, or write `name: _`.
+    // A new table won't compile until it's listed here. Give it its rules below.
     State {
-      names,
-      profiles,
+      names: _,
+      profiles: _,
       battles: _,
       players: _,
-      characters,
+      characters: _,
       drawings: _,
       messages: _,
-      kept_sheets,
+      kept_sheets: _,
       reservations: _,
       last_ended: _,
     } = after
 
-    only_own_name = names.all_changes(before.names, (member_id, _, _) => member_id == tx.user_id)
-    tx.guard_rule(
-      "only staff can set someone else's name",
-      only_own_name or tx.role >= Role.host.rank(),
-    )
+    // Names and profiles
+    name_rules.set_by_self_or_staff(before, after, edit tx)
+    name_rules.no_new_line_breaks(before, after, edit tx)
+    name_rules.no_new_direction_marks(before, after, edit tx)
+    profile_rules.written_by_its_owner(before, after, edit tx)
 
-    kept_lines = tx.keeps_rule(
-      "no member or character is given a name with a line break",
-      names.all_new_values(before.names, name => name, name => is_one_line(name))
-        and characters.all_new_values(
-          before.characters,
-          it => it.sheet.name,
-          name => is_one_line(name),
-        ),
-    )
-    proved require kept_lines
+    // Battles
+    battle_rules.opened_by_a_host(before, after, edit tx)
+    battle_rules.never_backdated(before, after, edit tx)
+    battle_rules.changed_by_its_host(before, after, edit tx)
+    battle_rules.handed_to_a_host(before, after, edit tx)
+    battle_rules.decided_when_settled(before, after, edit tx)
+    battle_rules.result_is_final(before, after, edit tx)
 
-    kept_direction = tx.keeps_rule(
-      "no member, character, team or battle is given a name with a direction mark",
-      name_rules.no_new_direction_marks(before, after),
-    )
-    proved require kept_direction
+    // Teams
+    team_rules.chosen_in_time(before, after, edit tx)
+    team_rules.host_never_plays(before, after, edit tx)
+    team_rules.committed_players_stay(before, after, edit tx)
 
-    only_own_profile = profiles.all_changes(before.profiles, (id, _, _) => id == tx.user_id)
-    kept_profiles = tx.keeps_rule("people write only their own profile", only_own_profile)
-    proved require kept_profiles
+    // Characters
+    character_rules.written_by_its_owner(before, after, edit tx)
+    character_rules.removed_by_owner_or_host(before, after, edit tx)
+    character_rules.at_most_five_in_play(before, after, edit tx)
+    character_rules.last_one_stays(before, after, edit tx)
+    character_rules.not_deleted_once_drawn(before, after, edit tx)
 
-    kept_hosts = tx.keeps_rule(
-      "only a host opens a battle, in their own name",
-      battle_rules.opened_by_a_host(before, after, tx),
-    )
-    proved require kept_hosts
+    // Drawings
+    drawing_rules.logged_honestly(before, after, edit tx)
+    drawing_rules.artist_has_a_character(before, after, edit tx)
+    drawing_rules.artist_is_within_limit(before, after, edit tx)
+    drawing_rules.battle_is_within_limit(before, after, edit tx)
+    drawing_rules.logged_at_the_end(before, after, edit tx)
+    drawing_rules.only_kind_and_status_change(before, after, edit tx)
+    drawing_rules.sheet_is_kept(before, after, edit tx)
+    drawing_rules.kept_sheets_never_change(before, after, edit tx)
+    drawing_rules.acknowledged_by_owner_or_host(before, after, edit tx)
+    drawing_rules.disputed_by_its_owner(before, after, edit tx)
+    drawing_rules.host_has_the_last_word(before, after, edit tx)
+    drawing_rules.withdrawn_by_its_artist(before, after, edit tx)
 
-    kept_dates = tx.keeps_rule(
-      "a closing date is never set in the past",
-      battle_rules.never_backdated(before, after, tx),
-    )
-    proved require kept_dates
+    // Messages
+    message_rules.added_by_those_involved(before, after, edit tx)
+    message_rules.signed_by_its_author(before, after, edit tx)
+    message_rules.author_is_within_limit(before, after, edit tx)
 
-    kept_changes = tx.keeps_rule(
-      "only its host changes a battle, though an admin can hand it over",
-      battle_rules.changed_by_its_host(before, after, tx),
-    )
-    proved require kept_changes
-
-    kept_successors = tx.keeps_rule(
-      "a battle is handed only to a host who can sign in",
-      battle_rules.handed_to_a_host(before, after, tx),
-    )
-    proved require kept_successors
-
-    kept_settled = tx.keeps_rule(
-      "the result waits until the battle has closed and every drawing is settled",
-      battle_rules.decided_when_settled(before, after, tx),
-    )
-    proved require kept_settled
-
-    kept_final = tx.keeps_rule(
-      "a battle and its drawings never change once the result is out",
-      battle_rules.result_is_final(before, after),
-    )
-    proved require kept_final
-
-    kept_teams = tx.keeps_rule(
-      "people choose their own team, while the battle is open",
-      team_rules.chosen_in_time(before, after, tx),
-    )
-    proved require kept_teams
-
-    kept_neutral = tx.keeps_rule("the host never plays", team_rules.host_never_plays(before, after))
-    proved require kept_neutral
-
-    kept_loyal = tx.keeps_rule(
-      "someone who has a character or a drawing stays on their team",
-      team_rules.committed_players_stay(before, after),
-    )
-    proved require kept_loyal
-
-    kept_authors = tx.keeps_rule(
-      "only its owner writes a character, while they play in an open battle",
-      character_rules.written_by_its_owner(before, after, tx),
-    )
-    proved require kept_authors
-
-    kept_removals = tx.keeps_rule(
-      "only its owner or the host takes a character out of play",
-      character_rules.removed_by_owner_or_host(before, after, tx),
-    )
-    proved require kept_removals
-
-    kept_few = tx.keeps_rule(
-      "nobody has more than five characters in play",
-      character_rules.only_a_few(before, after),
-    )
-    proved require kept_few
-
-    kept_drawn = tx.keeps_rule(
-      "a character that has been drawn is never deleted",
-      character_rules.kept_once_drawn(before, after),
-    )
-    proved require kept_drawn
-
-    kept_last = tx.keeps_rule(
-      "while the battle is open, only the host removes the last character of someone who has drawn",
-      character_rules.last_one_stays(before, after, tx),
-    )
-    proved require kept_last
-
-    kept_logging = tx.keeps_rule(
-      "a player logs their own drawing, of a character in play, while the battle is open",
-      drawing_rules.logged_honestly(before, after, tx),
-    )
-    proved require kept_logging
-
-    kept_fair = tx.keeps_rule(
-      "nobody logs a drawing without a character in play",
-      drawing_rules.artist_has_a_character(before, after),
-    )
-    proved require kept_fair
-
-    kept_bounded = tx.keeps_rule(
-      "nobody logs more than 1,000 drawings in a battle",
-      drawing_rules.only_so_many(before, after),
-    )
-    proved require kept_bounded
-
-    kept_small = tx.keeps_rule(
-      "no battle takes over 20,000 drawings",
-      drawing_rules.battle_has_room(before, after),
-    )
-    proved require kept_small
-
-    // `tx.new_id` promises this in its documentation, but has no claim for a proof to rest on.
-    tx.guard_rule(
-      "a new drawing comes after every older one",
-      drawing_rules.logged_at_the_end(before, after),
-    )
-
-    kept_log = tx.keeps_rule(
-      "a drawing is never deleted, and only its kind and status change",
-      drawing_rules.log_is_kept(before, after),
-    )
-    proved require kept_log
-
-    kept_copies = tx.keeps_rule(
-      "a new drawing keeps its character's sheet as it stands",
-      drawing_rules.sheet_is_kept(before, after),
-    )
-    proved require kept_copies
-
-    kept_goalposts = tx.keeps_rule(
-      "a kept sheet is never changed or deleted",
-      kept_sheets.all_old_rows(before.kept_sheets, _ => false),
-    )
-    proved require kept_goalposts
-
-    kept_acknowledging = tx.keeps_rule(
-      "only the character's owner or the host acknowledges a drawing",
-      drawing_rules.acknowledged_by_owner_or_host(before, after, tx),
-    )
-    proved require kept_acknowledging
-
-    kept_disputes = tx.keeps_rule(
-      "only the character's owner disputes a drawing, and none goes back to pending",
-      drawing_rules.disputed_by_its_owner(before, after, tx),
-    )
-    proved require kept_disputes
-
-    kept_rulings = tx.keeps_rule(
-      "only the host turns a drawing down, changes its kind or reverses a decision",
-      drawing_rules.host_has_the_last_word(before, after, tx),
-    )
-    proved require kept_rulings
-
-    kept_withdrawals = tx.keeps_rule(
-      "only its artist withdraws a drawing, before it's settled, and for good",
-      drawing_rules.withdrawn_by_its_artist(before, after, tx),
-    )
-    proved require kept_withdrawals
-
-    kept_messages = tx.keeps_rule(
-      "only the artist, the owner and the host add messages, and nobody changes one",
-      message_rules.added_by_those_involved(before, after, tx),
-    )
-    proved require kept_messages
-
-    kept_signatures = tx.keeps_rule(
-      "a message bears its author's name, and the time that it was sent",
-      message_rules.signed_by_its_author(before, after, tx),
-    )
-    proved require kept_signatures
-
-    kept_quiet = tx.keeps_rule(
-      "nobody but its host sends more than 500 messages in a battle",
-      message_rules.only_so_many(before, after, tx),
-    )
-    proved require kept_quiet
-
-    kept_reserving = tx.keeps_rule(
-      "an artist who has a character reserves an opponent's, in their own name",
-      reservation_rules.made_honestly(before, after, tx),
-    )
-    proved require kept_reserving
-
-    kept_terms = tx.keeps_rule(
-      "a new reservation ends in 72 hours, or 24 before the closing date if that's sooner",
-      reservation_rules.end_is_set(before, after, tx),
-    )
-    proved require kept_terms
-
-    kept_waits = tx.keeps_rule(
-      "an artist waits 24 hours to reserve for the same owner again",
-      reservation_rules.artist_has_waited(before, after, tx),
-    )
-    proved require kept_waits
-
-    kept_single = tx.keeps_rule(
-      "no artist has two reservations in a battle",
-      reservation_rules.one_for_each_artist(before, after, tx),
-    )
-    proved require kept_single
-
-    kept_holds = tx.keeps_rule(
-      "a standing reservation is never replaced or lengthened",
-      reservation_rules.only_shortened(before, after, tx),
-    )
-    proved require kept_holds
-
-    kept_last_day = tx.keeps_rule(
-      "a new closing date leaves no reservation in the last 24 hours",
-      reservation_rules.last_day_is_free(before, after),
-    )
-    proved require kept_last_day
-
-    kept_enders = tx.keeps_rule(
-      "only its artist or the host ends a reservation early",
-      reservation_rules.ended_by_artist_or_host(before, after, tx),
-    )
-    proved require kept_enders
-
-    kept_endings = tx.keeps_rule(
-      "the time at which a reservation ends is recorded, and nothing else changes that record",
-      reservation_rules.endings_are_recorded(before, after, tx),
-    )
-    proved require kept_endings
-
-    kept_turns = tx.keeps_rule(
-      "while an owner is reserved, only its artist logs for them from the other team, which ends it",
-      reservation_rules.others_wait(before, after, tx),
-    )
-    proved require kept_turns
-
-    kept_models = tx.keeps_rule(
-      "a reserved character isn't rewritten, and only the host removes it",
-      reservation_rules.sheet_holds_still(before, after, tx),
-    )
-    proved require kept_models
-
-    kept_grounds = tx.keeps_rule(
-      "a reservation ends when its character, or its artist's last one, is removed",
-      reservation_rules.ends_with_its_characters(before, after),
-    )
-    proved require kept_grounds
+    // Reservations
+    reservation_rules.made_honestly(before, after, edit tx)
+    reservation_rules.ends_in_time(before, after, edit tx)
+    reservation_rules.artist_has_waited(before, after, edit tx)
+    reservation_rules.one_for_each_artist(before, after, edit tx)
+    reservation_rules.only_shortened(before, after, edit tx)
+    reservation_rules.last_day_is_free(before, after, edit tx)
+    reservation_rules.ended_by_artist_or_host(before, after, edit tx)
+    reservation_rules.other_opponents_wait(before, after, edit tx)
+    reservation_rules.sheet_holds_still(before, after, edit tx)
+    reservation_rules.ends_with_its_characters(before, after, edit tx)
+    reservation_rules.endings_are_recorded(before, after, edit tx)
 
     // Only the tests that break a rule on purpose skip their proofs.
     if not tx.skips_proof {

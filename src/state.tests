@@ -1,6 +1,5 @@
 // The tests in rules/ break each rule on purpose, with these helpers. The mutations never do, so
 // nothing else would notice if a rule were weakened or removed.
-import ../share/profile { Profile }
 import ./scenes { sheet_for, spring_swap }
 
 // Hana hosts the battle "spring". Ann and Di are on the red team, and Bo is on the blue. Ann has
@@ -53,25 +52,4 @@ pub fn is_allowed(
   make_edit(edit after)
   saved_state.run_rules(before, after, edit tx)
   tx.broken_rule is none
-}
-
-test "only staff can set someone else's name" {
-  expect is_allowed("ann", db => db.names.put("ann", "Ann"))
-  expect not is_allowed("bo", db => db.names.put("ann", "Ann"))
-  expect is_allowed("bo", role: :host, db => db.names.put("ann", "Ann"))
-}
-
-test "no member or character is given a name with a line break" {
-  name = each("Bo B", "Bo\nB")
-  expect is_allowed("ann", db => db.names.put("ann", name)) == (name == "Bo B")
-  expect is_allowed("ann", db => {
-    _ = db.characters.update("moss", it => { it.sheet.name = name })
-  }) == (name == "Bo B")
-}
-
-test "people write only their own profile" {
-  expect is_allowed("ann", db => db.profiles.put("ann", SavedProfile { shown: Profile {} }))
-  expect not is_allowed("bo", role: :admin, db => db.profiles.put("ann", SavedProfile {
-    shown: Profile {},
-  }))
 }
