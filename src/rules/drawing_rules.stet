@@ -5,9 +5,15 @@ import ../../share/artwork { max_battle_drawings, max_drawings }
 import ../rows { Drawing, KeptSheet }
 import ../state { State }
 
-pub fn logged_honestly(before: State, after: State, edit tx: Tx) {
-  holds = after.drawings.all_changes(before.drawings, (_, old_drawing, new_drawing) => {
+pub fn all_new(before: State, after: State, rule: fn(Drawing) -> Bool) -> Bool {
+  after.drawings.all_changes(before.drawings, (_, old_drawing, new_drawing) => {
     (none, some(drawing)) = (old_drawing, new_drawing) else return true
+    rule(drawing)
+  })
+}
+
+pub fn logged_honestly(before: State, after: State, edit tx: Tx) {
+  holds = all_new(before, after, drawing => {
     drawing.artist_id == tx.user_id
       and drawing.status == :pending
       and drawing.logged_at == tx.now
@@ -33,8 +39,7 @@ fn matches_the_battle(db: State, drawing: Drawing) -> Bool {
 }
 
 pub fn artist_has_a_character(before: State, after: State, edit tx: Tx) {
-  holds = after.drawings.all_changes(before.drawings, (_, old_drawing, new_drawing) => {
-    (none, some(drawing)) = (old_drawing, new_drawing) else return true
+  holds = all_new(before, after, drawing => {
     after.characters_in_play(drawing.battle_id, drawing.artist_id) > 0
   })
 
@@ -43,8 +48,7 @@ pub fn artist_has_a_character(before: State, after: State, edit tx: Tx) {
 }
 
 pub fn artist_is_within_limit(before: State, after: State, edit tx: Tx) {
-  holds = after.drawings.all_changes(before.drawings, (_, old_drawing, new_drawing) => {
-    (none, some(drawing)) = (old_drawing, new_drawing) else return true
+  holds = all_new(before, after, drawing => {
     after.drawings_logged(drawing.battle_id, drawing.artist_id) <= max_drawings
   })
 
@@ -93,8 +97,7 @@ pub fn only_kind_and_status_change(before: State, after: State, edit tx: Tx) {
 }
 
 pub fn sheet_is_kept(before: State, after: State, edit tx: Tx) {
-  holds = after.drawings.all_changes(before.drawings, (_, old_drawing, new_drawing) => {
-    (none, some(drawing)) = (old_drawing, new_drawing) else return true
+  holds = all_new(before, after, drawing => {
     sheet_id = drawing.sheet_id else return false
     character = before.characters.get(drawing.character_id) else return false
     after.kept_sheets.get(sheet_id)

@@ -3,6 +3,7 @@
 import server/saved_state { Tx }
 import ../rows { Reservation }
 import ../state { State }
+import ./drawing_rules
 
 // Any row that's saved for an owner who was free counts as a new reservation.
 pub fn made_honestly(before: State, after: State, edit tx: Tx) {
@@ -102,8 +103,7 @@ pub fn ended_by_artist_or_host(before: State, after: State, edit tx: Tx) {
 }
 
 pub fn other_opponents_wait(before: State, after: State, edit tx: Tx) {
-  holds = after.drawings.all_changes(before.drawings, (_, old_drawing, new_drawing) => {
-    (none, some(drawing)) = (old_drawing, new_drawing) else return true
+  holds = drawing_rules.all_new(before, after, drawing => {
     if drawing.artist_team == drawing.owner_team { return true }
     held = before.reservation_on(drawing.battle_id, drawing.owner_id, tx.now) else return true
     held.artist_id == drawing.artist_id
