@@ -1,5 +1,5 @@
-// What's true of all the rows together. A new server starts out so, and `State.rules` has the prover
-// show that every change keeps it so.
+// What's true of all the rows together. A new server starts out so, and `State.rules` has the
+// prover show that every change keeps it so.
 part of state
 
 // The scores go by a drawing's own copy of its owner and of both teams. If that went stale, someone
