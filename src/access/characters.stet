@@ -1,16 +1,6 @@
 // Who may add, draw, change and remove a character. Everyone who is signed in may see every one.
 part of access
 
-const no_character = "Describe a character first."
-
-const owner_is_reserved = "One of this owner's characters is reserved."
-
-const being_drawn =
-  "This character is reserved, so it can't be rewritten or removed until that ends."
-
-const last_character =
-  "That's your last character in play, and you have a drawing. Add another first."
-
 // These two give ids, since a battle's sheets may not all fit in a request's memory.
 
 // The oldest comes first.
@@ -44,6 +34,19 @@ pub fn check_may_add_character(db: State, user: User, now: Moment, battle_id: St
 
 pub type CharacterAction = draw | update | remove
 
+pub table CharacterRefusal | reason: Str {
+  retired | "That character is no longer in play."
+  battle_closed | closed
+  own_character | "You can't log a drawing of your own character."
+  not_playing | no_team
+  no_character | "Describe a character first."
+  owner_reserved | "One of this owner's characters is reserved."
+  not_owner | "That isn't your character."
+  being_drawn | "This character is reserved, so it can't be rewritten or removed until that ends."
+  last_character | "That's your last character in play, and you have a drawing. Add another first."
+}
+
+// If there are several reasons, this gives the first.
 pub fn character_refusal(
   db: State,
   user: User,
@@ -51,22 +54,22 @@ pub fn character_refusal(
   id: Str,
   saved: Character,
   action: CharacterAction,
-) -> Str? {
-  if saved.is_retired { return "That character is no longer in play." }
-  if action is not :remove and not db.is_open(saved.battle_id, now) { return closed }
+) -> CharacterRefusal? {
+  if saved.is_retired { return :retired }
+  if action is not :remove and not db.is_open(saved.battle_id, now) { return :battle_closed }
   is_owner = saved.owner_id == user.id
   held = db.reservation_on(saved.battle_id, saved.owner_id, now)
   match action {
-    :draw if is_owner => "You can't log a drawing of your own character."
-    :draw if db.team_of(saved.battle_id, user.id) is none => no_team
-    :draw if db.characters_in_play(saved.battle_id, user.id) == 0 => no_character
+    :draw if is_owner => :own_character
+    :draw if db.team_of(saved.battle_id, user.id) is none => :not_playing
+    :draw if db.characters_in_play(saved.battle_id, user.id) == 0 => :no_character
     :draw if held is some(it) and it.artist_id != user.id and is_opponent(db, user, saved) =>
-      owner_is_reserved
+      :owner_reserved
     :draw => none
     :remove if db.is_host(saved.battle_id, user.id) => none
-    :update | :remove if not is_owner => "That isn't your character."
-    :update | :remove if held?.character_id == id => being_drawn
-    :remove if needs_their_last(db, now, saved.battle_id, user.id) => last_character
+    :update | :remove if not is_owner => :not_owner
+    :update | :remove if held?.character_id == id => :being_drawn
+    :remove if needs_their_last(db, now, saved.battle_id, user.id) => :last_character
     :update | :remove => none
   }
 }
@@ -90,8 +93,7 @@ pub fn must_add_one_to(
   id: Str,
   saved: Character,
 ) -> Bool {
-  character_refusal(db, user, now, id, saved, action) is some(reason)
-    and (reason == no_character or reason == last_character)
+  character_refusal(db, user, now, id, saved, action) is some(:no_character | :last_character)
 }
 
 pub fn character(db: State, _: User, id: Str) -> Character {
@@ -116,6 +118,6 @@ pub fn character_to(
   id: Str,
 ) -> Character {
   saved = character(db, user, id)
-  forbid(character_refusal(db, user, now, id, saved, action))
+  forbid(character_refusal(db, user, now, id, saved, action)?.reason)
   saved
 }

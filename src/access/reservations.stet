@@ -31,9 +31,9 @@ pub fn check_may_reserve(db: State, user: User, now: Moment, id: Str, saved: Cha
     fail calls.forbidden("You can only reserve an opponent's character.")
   }
 
-  forbid(character_refusal(db, user, now, id, saved, :draw))
+  forbid(character_refusal(db, user, now, id, saved, :draw)?.reason)
   check_may_log_another(db, user, battle_id)
-  if db.reservations.has((battle_id, owner_id)) { fail calls.forbidden(owner_is_reserved) }
+  if db.reservations.has((battle_id, owner_id)) { fail calls.forbidden(CharacterRefusal.owner_reserved.reason) }
   if db.reservation_by(battle_id, user.id) is not none {
     fail calls.forbidden("You already have a reservation in this battle.")
   }
