@@ -106,12 +106,11 @@ export mutation reserve(user: User, edit db: State, edit tx: Tx, character_id: T
 
   character = access.character(db, user, character_id)
   (battle_id, now) = (character.battle_id, tx.now)
+  access.check_may_reserve(db, user, now, character_id, character)
 
-  // The job may not have come to these two yet.
+  // The owner's and the user's may have run out, and still be in the new one's way.
   lapse(edit db, edit tx, (battle_id, character.owner_id))
   if db.reservation_by(battle_id, user.id) is some((key, _)) { lapse(edit db, edit tx, key) }
-
-  access.check_may_reserve(db, user, now, character_id, character)
   prove every key: (Text, Text) {
     key.0 != battle_id or db.reservations.row(key)?.artist_id != user.id
   }

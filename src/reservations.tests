@@ -1,4 +1,5 @@
 import test_tabs { BrowserTab, css }
+import server/backend { fake_user }
 import server/scenarios { TestClient, becomes_true, kill, move_clock, start, wait }
 import ./account { joined, signed_in }
 import ./battles
@@ -11,6 +12,8 @@ import ./scenes {
   server_time, spring_swap, take_out,
 }
 import ./people { invited }
+import ./rows { Player }
+import ./state { character_of, closing_time, sample }
 
 with scenarios
 
@@ -80,6 +83,31 @@ test "a reservation outlasts a restart and ends after 72 hours, and its artist t
     wait(1m)
     _ = book(bo, fern)
   })
+}
+
+test "a reservation that has run out counts as ended, even before its row is removed" {
+  var db = sample(), tx = saved_state.fake_tx("bo", closing_time() - 240h)
+  db.players.put(("spring", "cy"), Player { team: :blue })
+  db.characters.put("wren", character_of("cy"))
+  db.characters.put("dusk", character_of("di"))
+  _ = reserve(fake_user("bo"), edit db, edit tx, "moss")
+
+  (who, id, elapsed, why) = each(
+    ("cy", "moss", 72h - 1ms, reserved),
+    ("cy", "moss", 72h, ""),
+    ("bo", "dusk", 72h - 1ms, "You already have a reservation in this battle."),
+    ("bo", "dusk", 72h, ""),
+    ("bo", "moss", 96h - 1ms, too_soon),
+    ("bo", "moss", 96h, ""),
+  )
+
+  (user, now) = (fake_user(who), tx.now + elapsed)
+  character = access.character(db, user, id)
+  if why == "" {
+    expect access.check_may_reserve(db, user, now, id, character) succeeds
+  } else {
+    expect access.check_may_reserve(db, user, now, id, character) fails e and "{e}".contains(why)
+  }
 }
 
 test "a reservation that has run out doesn't come back if the clock is set back" {

@@ -23,8 +23,7 @@ pub fn standing_reservations(
   db.reservations.all().under(battle_id).to_list().filter(((_, saved)) => saved.stands(now))
 }
 
-// The page still offers the button, so that an artist who can't reserve is told why. If the user's
-// or the owner's reservation has run out, it has to have been removed.
+// The page still offers the button, so that an artist who can't reserve is told why.
 pub fn check_may_reserve(db: State, user: User, now: Moment, id: Str, saved: Character) {
   Character { battle_id, owner_id, .. } = saved
   if not is_opponent(db, user, saved) {
@@ -33,8 +32,8 @@ pub fn check_may_reserve(db: State, user: User, now: Moment, id: Str, saved: Cha
 
   forbid(character_refusal(db, user, now, id, saved, :draw)?.reason)
   check_may_log_another(db, user, battle_id)
-  if db.reservations.has((battle_id, owner_id)) { fail calls.forbidden(CharacterRefusal.owner_reserved.reason) }
-  if db.reservation_by(battle_id, user.id) is not none {
+  if db.reservation_on(battle_id, owner_id, now) is not none { fail calls.forbidden(CharacterRefusal.owner_reserved.reason) }
+  if db.reservation_by(battle_id, user.id) is some((_, held)) and held.stands(now) {
     fail calls.forbidden("You already have a reservation in this battle.")
   }
 
@@ -42,9 +41,19 @@ pub fn check_may_reserve(db: State, user: User, now: Moment, id: Str, saved: Cha
     fail calls.forbidden("Nothing can be reserved in a battle's last 24 hours.")
   }
 
-  if db.last_ended.get((battle_id, user.id, owner_id)) is some(ended_at) and now < ended_at + rest {
+  if latest_end(db, battle_id, user.id, owner_id) is some(ended_at) and now < ended_at + rest {
     fail calls.forbidden("Your last reservation for this owner ended less than 24 hours ago.")
   }
+}
+
+// The end of an artist's latest reservation for an owner. One that has just run out may still have
+// its row, and isn't in `last_ended` until that's removed.
+fn latest_end(db: State, battle_id: Str, artist_id: Str, owner_id: Str) -> Moment? {
+  if db.reservations.get((battle_id, owner_id)) is some(held) and held.artist_id == artist_id {
+    return held.ends_at
+  }
+
+  db.last_ended.get((battle_id, artist_id, owner_id))
 }
 
 // Returns its key too. An id is never used again, so a stale screen can't end a later reservation.
