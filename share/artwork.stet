@@ -104,7 +104,7 @@ pub type Decision = acknowledge | reclassify | dispute | turn_down | withdraw
 // An artist is always told why their drawing isn't taken as they logged it.
 pub fn Decision.needs_reason(self) -> Bool { self is :reclassify | :dispute | :turn_down }
 
-// The part that a message's author has in a drawing. Anyone can take any name, but not a part.
+// What someone is to a drawing. Anyone can take any name, but not a part, so a message shows both.
 pub table Part | label: Str {
   artist       | "Artist"
   owner        | "Owner"

@@ -1,7 +1,7 @@
 // The rows that the server saves, and the indexes that find them.
 import server/private_rows { Private }
 import server/store
-import ../share/artwork { Caption, Decision, Kind, Link, Note, Status, link_key }
+import ../share/artwork { Caption, Decision, Kind, Link, Note, Part, Status, link_key }
 import ../share/contest { Phase, Setup, Team }
 import ../share/profile { Profile }
 import ../share/sheet { Sheet }
@@ -61,6 +61,12 @@ pub data Drawing {
 } where artist_id != owner_id
 
 pub fn Drawing.is_gift(self) -> Bool { @artist_team == @owner_team }
+
+// For someone who is known to have a part in the drawing, or to have had one. Only the host can
+// change, so whoever is neither the artist nor the owner is or was the host.
+pub fn Drawing.part_of(self, person_id: Str) -> Part {
+  if person_id == @artist_id { :artist } else if person_id == @owner_id { :owner } else { :host }
+}
 
 // Whether a drawing earns points, and lowers the value of later ones.
 pub fn Drawing.counts(self) -> Bool { @status == :acknowledged and not @is_gift() }

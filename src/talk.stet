@@ -16,17 +16,10 @@ pub data Remark {
   text: Text,
 }
 
-// `State.rules` lets only three people write, so anyone else was the host at the time.
+// `State.rules` lets only those who have a part in a drawing write about it.
 pub fn Remark.new(db: State, drawing: Drawing, message: Message) -> Remark {
   Message { author_id, sent_at, decision, text } = message
-  author_part: Part = if author_id == drawing.artist_id {
-    :artist
-  } else if author_id == drawing.owner_id {
-    :owner
-  } else {
-    :host
-  }
-
+  author_part = drawing.part_of(author_id)
   Remark { author: account.name_of(db, author_id), author_part, sent_at, decision, text }
 }
 

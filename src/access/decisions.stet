@@ -3,17 +3,17 @@ part of access
 
 // Whether a drawing is waiting for this user's decision.
 pub fn is_their_turn(db: State, user: User, saved: Drawing) -> Bool {
-  (saved.status, party(db, user, saved)) is (:pending, :owner) | (:disputed, :host)
+  (saved.status, part_in(db, user, saved)) is (:pending, some(:owner)) | (:disputed, some(:host))
 }
 
 pub fn decision_refusal(db: State, user: User, saved: Drawing, decision: Decision) -> Str? {
-  asker = party(db, user, saved)
+  asker = part_in(db, user, saved) else return who_decides(decision)
   if not is_up_to(decision, asker) { return who_decides(decision) }
   if db.is_decided(saved.battle_id) { return decided }
   too_late(saved.status, asker, decision)
 }
 
-table is_up_to(decision: Decision, asker: Party) -> Bool {
+table is_up_to(decision: Decision, asker: Part) -> Bool {
   :acknowledge              | :owner or :host => true
   :reclassify or :turn_down | :host           => true
   :dispute                  | :owner          => true
@@ -29,7 +29,7 @@ table who_decides(decision: Decision) -> Str {
 }
 
 // The first row that matches wins.
-table too_late(status: Status, asker: Party, decision: Decision) -> Str? {
+table too_late(status: Status, asker: Part, decision: Decision) -> Str? {
   :disputed             | _     | :dispute                    => "It's already disputed."
   :pending or :disputed | _     | _                           => none
   :acknowledged         | :host | :reclassify or :turn_down   => none

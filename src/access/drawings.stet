@@ -12,17 +12,14 @@ pub fn check_may_log_another(db: State, user: User, battle_id: Str) {
   }
 }
 
-// What the user is to a drawing.
-pub type Party = artist | owner | host | onlooker
-
-pub fn party(db: State, user: User, saved: Drawing) -> Party {
-  if saved.artist_id == user.id { return :artist }
-  if saved.owner_id == user.id { return :owner }
-  if db.is_host(saved.battle_id, user.id) { :host } else { :onlooker }
+// An onlooker has none.
+fn part_in(db: State, user: User, saved: Drawing) -> Part? {
+  part = saved.part_of(user.id)
+  if part == :host and not db.is_host(saved.battle_id, user.id) { none } else { part }
 }
 
 pub fn is_involved(db: State, user: User, saved: Drawing) -> Bool {
-  party(db, user, saved) != :onlooker
+  part_in(db, user, saved) is not none
 }
 
 pub spec fn is_visible(db: State, user_id: Str, saved: Drawing) -> Bool {
