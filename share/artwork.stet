@@ -2,13 +2,13 @@
 import unicode
 import url
 
-// Drawings and messages are never deleted, so one person may add only so many.
-pub const max_drawings = 1_000       // in one battle, counting those that they've withdrawn
-pub const max_messages = 50          // about one drawing
-pub const max_battle_messages = 500  // in one battle, unless they're its host
+// What one person may add to a battle, since drawings and messages are never deleted.
+pub const max_own_drawings = 1_000  // counting those that they've withdrawn
+pub const max_own_messages = 500    // unless they're its host
+pub const max_own_messages_per_drawing = 50
 
-// Each of a battle's screens reads all of its drawings, whatever became of them.
-pub const max_battle_drawings = 20_000
+// What everyone together may add, since each of a battle's screens reads all of its drawings.
+pub const max_total_drawings = 20_000
 
 pub table Kind | label: Str {
   sketch       | "Sketch"

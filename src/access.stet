@@ -17,7 +17,8 @@ import server/members { Member }
 import server/private_rows { Private }
 import server/store
 import ../share/artwork {
-  Decision, Part, Status, max_battle_drawings, max_battle_messages, max_drawings, max_messages,
+  Decision, Part, Status, max_total_drawings, max_own_messages, max_own_drawings,
+  max_own_messages_per_drawing,
 }
 import ../share/reserving { last_day, rest }
 import ../share/sheet { Sheet, max_characters }

@@ -4,7 +4,7 @@ import calls { Edit, Seen }
 import tasks
 import server/backend { fake_user }
 import server/saved_state { Tx }
-import ../share/artwork { Decision, Status, max_messages }
+import ../share/artwork { Decision, Status, max_own_messages_per_drawing }
 import ../share/profile { Profile }
 import ../share/sheet { Sheet }
 import ./battles
@@ -248,7 +248,7 @@ test "a desk has the last eight messages from others, whichever drawings they're
     ids.push(flood.drawing)
   }
 
-  for i, (choice, is_from_bo) in sent[..min(sent.size, max_messages)] {
+  for i, (choice, is_from_bo) in sent[..min(sent.size, max_own_messages_per_drawing)] {
     (who, id) = (if is_from_bo { "bo" } else { "ann" }, ids[choice % 4])
     saved_state.act_as(edit flood.tx, who)
     talk.send(fake_user(who), edit flood.db, edit flood.tx, id, "{i}")

@@ -27,7 +27,8 @@ def check_is_full(artist, owner):
         try:
             attempt()
         except Refused as refusal:
-            assert refusal.status == 403 and "This battle is full" in str(refusal), refusal
+            reason = "This battle is full. It has taken 20,000 drawings, which is the limit."
+            assert refusal.status == 403 and reason in str(refusal), refusal
         else:
             raise AssertionError("a full battle took another drawing or reservation")
 

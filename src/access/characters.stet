@@ -35,15 +35,15 @@ pub fn check_may_add_character(db: State, user: User, now: Moment, battle_id: St
 pub type CharacterAction = draw | update | remove
 
 pub table CharacterRefusal | reason: Str {
-  retired | "That character is no longer in play."
-  battle_closed | closed
-  own_character | "You can't log a drawing of your own character."
-  not_playing | no_team
-  no_character | "Describe a character first."
-  owner_reserved | "One of this owner's characters is reserved."
-  not_owner | "That isn't your character."
-  being_drawn | "This character is reserved, so it can't be rewritten or removed until that ends."
-  last_character | "That's your last character in play, and you have a drawing. Add another first."
+  retired                  | "That character is no longer in play."
+  battle_closed            | closed
+  own_character            | "You can't log a drawing of your own character."
+  not_playing              | no_team
+  no_character             | "Describe a character first."
+  owner_reserved           | "One of this owner's characters is reserved."
+  not_owner                | "That isn't your character."
+  being_drawn              | "This character is reserved, so it can't be rewritten or removed until that ends."
+  last_character           | "That's your last character in play, and you have a drawing. Add another first."
 }
 
 // If there are several reasons, this gives the first.

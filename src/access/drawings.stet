@@ -3,12 +3,14 @@ part of access
 
 // The page still offers the form, so that an artist at a limit is told why.
 pub fn check_may_log_another(db: State, user: User, battle_id: Str) {
-  if db.drawings_in(battle_id) >= max_battle_drawings {
-    fail calls.forbidden("This battle is full. It has taken 20,000 drawings, which is the limit.")
+  if db.drawings_in(battle_id) >= max_total_drawings {
+    limit = max_total_drawings.with_commas()
+    fail calls.forbidden("This battle is full. It has taken {limit} drawings, which is the limit.")
   }
 
-  if db.drawings_logged(battle_id, user.id) >= max_drawings {
-    fail calls.forbidden("You've logged 1,000 drawings in this battle, which is the limit.")
+  if db.drawings_logged(battle_id, user.id) >= max_own_drawings {
+    limit = max_own_drawings.with_commas()
+    fail calls.forbidden("You've logged {limit} drawings in this battle, which is the limit.")
   }
 }
 

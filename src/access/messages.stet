@@ -9,16 +9,16 @@ pub fn check_may_talk(db: State, user: User, drawing_id: Str) {
 
   // Decisions aren't counted, and aren't held up, so a drawing can always be settled.
   if not db.is_host(saved.battle_id, user.id)
-      and db.messages_sent(saved.battle_id, user.id) >= max_battle_messages {
+      and db.messages_sent(saved.battle_id, user.id) >= max_own_messages {
     fail calls.forbidden(
-      "You've sent {max_battle_messages} messages in this battle, which is the limit."
+      "You've sent {max_own_messages} messages in this battle, which is the limit."
     )
   }
 
   sent = messages(db, user, drawing_id).count(it => it.author_id == user.id and it.decision is none)
-  if sent >= max_messages {
+  if sent >= max_own_messages_per_drawing {
     fail calls.forbidden(
-      "You've sent {max_messages} messages about this drawing, which is the limit."
+      "You've sent {max_own_messages_per_drawing} messages about this drawing, which is the limit."
     )
   }
 }

@@ -32,7 +32,10 @@ pub fn check_may_reserve(db: State, user: User, now: Moment, id: Str, saved: Cha
 
   forbid(character_refusal(db, user, now, id, saved, :draw)?.reason)
   check_may_log_another(db, user, battle_id)
-  if db.reservation_on(battle_id, owner_id, now) is not none { fail calls.forbidden(CharacterRefusal.owner_reserved.reason) }
+  if db.reservation_on(battle_id, owner_id, now) is not none {
+    fail calls.forbidden(CharacterRefusal.owner_reserved.reason)
+  }
+
   if db.reservation_by(battle_id, user.id) is some((_, held)) and held.stands(now) {
     fail calls.forbidden("You already have a reservation in this battle.")
   }

@@ -1,7 +1,7 @@
 // How a drawing may change. `State.rules` lists each of these.
 import server/private_rows { Private }
 import server/saved_state { Tx }
-import ../../share/artwork { max_battle_drawings, max_drawings }
+import ../../share/artwork { max_total_drawings, max_own_drawings }
 import ../rows { Drawing, KeptSheet }
 import ../state { State }
 
@@ -49,7 +49,7 @@ pub fn artist_has_a_character(before: State, after: State, edit tx: Tx) {
 
 pub fn artist_is_within_limit(before: State, after: State, edit tx: Tx) {
   holds = all_new(before, after, drawing => {
-    after.drawings_logged(drawing.battle_id, drawing.artist_id) <= max_drawings
+    after.drawings_logged(drawing.battle_id, drawing.artist_id) <= max_own_drawings
   })
 
   kept = tx.keeps_rule("nobody logs more than 1,000 drawings in a battle", holds)
@@ -60,7 +60,7 @@ pub fn battle_is_within_limit(before: State, after: State, edit tx: Tx) {
   holds = after.drawings.all_new_values(
     before.drawings,
     drawing => drawing.battle_id,
-    battle_id => after.drawings_in(battle_id) <= max_battle_drawings,
+    battle_id => after.drawings_in(battle_id) <= max_total_drawings,
   )
 
   kept = tx.keeps_rule("no battle takes over 20,000 drawings", holds)

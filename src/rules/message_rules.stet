@@ -1,7 +1,7 @@
 // How the messages about a drawing may change. `State.rules` lists each of these.
 import server/private_rows
 import server/saved_state { Tx }
-import ../../share/artwork { max_battle_messages }
+import ../../share/artwork { max_own_messages }
 import ../state { State }
 
 pub fn added_by_those_involved(before: State, after: State, edit tx: Tx) {
@@ -41,7 +41,7 @@ pub fn author_is_within_limit(before: State, after: State, edit tx: Tx) {
   holds = added <= 0 or after.messages.all_changes(before.messages, (key, _, _) => {
     drawing = after.drawings.get(key.0) else return false
     before.is_host(drawing.battle_id, tx.user_id)
-      or before.messages_sent(drawing.battle_id, tx.user_id) + added <= max_battle_messages
+      or before.messages_sent(drawing.battle_id, tx.user_id) + added <= max_own_messages
   })
 
   kept = tx.keeps_rule("nobody but its host sends more than 500 messages in a battle", holds)
