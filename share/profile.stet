@@ -1,5 +1,5 @@
 // What an illustrator tells the others about themselves.
-import ./artwork { Link }
+import ./links { Link }
 
 pub type About = Text where it.char_count() <= 500, "Keep this to 500 characters."
 

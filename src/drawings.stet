@@ -2,7 +2,8 @@
 import calls
 import server/backend { Tx, User }
 import server/private_rows { Private }
-import ../share/artwork { Caption, Kind, Link, link_key }
+import ../share/artwork { Caption, Kind }
+import ../share/links { Link, link_key }
 import ../share/sheet { Sheet }
 import ./access
 import ./notices

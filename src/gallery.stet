@@ -3,8 +3,9 @@ part proofs/gallery
 
 import fields
 import server/backend { User }
-import ../share/artwork { Decision, Kind, Status, link_key }
+import ../share/artwork { Decision, Kind, Status }
 import ../share/contest { Team }
+import ../share/links { link_key }
 import ../share/sheet { Sheet }
 import ./access
 import ./account

@@ -1,8 +1,9 @@
 // The rows that the server saves, and the indexes that find them.
 import server/private_rows { Private }
 import server/store
-import ../share/artwork { Caption, Decision, Kind, Link, Note, Part, Status, link_key }
+import ../share/artwork { Caption, Decision, Kind, Note, Part, Status }
 import ../share/contest { Phase, Setup, Team }
+import ../share/links { Link, link_key }
 import ../share/profile { Profile }
 import ../share/sheet { Sheet }
 

@@ -1,7 +1,8 @@
 // One drawing: where to see it, what it's worth, and what's to be done about it.
 import icons { Icon }
 import locale
-import ../../share/artwork { Kind, site_of }
+import ../../share/artwork { Kind }
+import ../../share/links { site_of }
 import ../../share/points { steps, value_of }
 import ../../share/sheet { Sheet }
 import ../../src/gallery { Showing }

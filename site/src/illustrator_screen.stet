@@ -1,6 +1,6 @@
 // One illustrator's profile, characters and drawings.
 import avatar { Avatar }
-import ../../share/artwork { site_of }
+import ../../share/links { site_of }
 import ../../src/battles
 import ../../src/profiles
 import ../../src/reservations

@@ -4,7 +4,7 @@ import icons { Icon }
 import widgets/dialog
 import widgets/menus
 import widgets/toasts
-import ../../share/artwork { href_of }
+import ../../share/links { href_of }
 import ../../src/account
 import ./sign_in { SignInAgain }
 
