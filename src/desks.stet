@@ -6,8 +6,9 @@ import ./access
 import ./account
 import ./characters { Card }
 import ./decisions { Backlog }
-import ./gallery { Listing, Piece, listing }
-import ./ledger { Entry, Ledger }
+import ./ledger { Ledger }
+import ./paging { Listing, listing }
+import ./pieces { Piece }
 import ./rows { Drawing, Message }
 import ./state { State }
 import ./talk { Remark }

@@ -4,8 +4,8 @@ import server/backend { User }
 import ../share/profile { Profile }
 import ./account
 import ./characters { Card }
-import ./gallery { Listing }
 import ./ledger { Ledger }
+import ./paging { Listing, listing }
 import ./rows { SavedProfile }
 import ./scoreboard { Illustrator }
 import ./state { State }
@@ -50,6 +50,6 @@ export query of_player(
     person: Illustrator { id, name: account.name_of(db, id), team, tally: ledger.tally(id) },
     profile: saved_for(db, id).shown,
     characters: cards.filter(card => card.owner_id == id),
-    drawn: gallery.listing(db, ledger, :newest_first, page, it => it.artist_id == id),
+    drawn: listing(db, ledger, :newest_first, page, it => it.artist_id == id),
   }
 }

@@ -7,7 +7,8 @@ part proofs/promises
 import ../share/artwork { Status }
 import ../share/points { value_of }
 import ./characters { Card }
-import ./gallery { Piece, Showing }
+import ./gallery { Showing }
+import ./pieces { Piece }
 import ./rows { Drawing }
 import ./rulebook { price }
 import ./state { State }

@@ -1,4 +1,3 @@
-// What a drawing's screen says of the others that have its link.
 import calls { Edit, Seen }
 import test_tabs { BrowserTab, css }
 import server/scenarios { TestClient, becomes_true, kill, move_clock, start, wait }

@@ -5,8 +5,9 @@ import ../share/contest { Team }
 import ./access
 import ./account
 import ./characters { Card }
-import ./gallery { Piece }
 import ./ledger { Ledger, Tally }
+import ./paging { listing }
+import ./pieces { Piece }
 import ./rulebook
 import ./state { State }
 
@@ -57,8 +58,7 @@ export query of_battle(user: User, db: State, battle_id: Text) -> Board {
     Illustrator { id, name: account.name_of(db, id), team: player.team, tally: ledger.tally(id) }
   })
 
-  var latest =
-    gallery.listing(db, ledger, :newest_first, 1, it => not it.status.is_dropped()).pieces
+  var latest = listing(db, ledger, :newest_first, 1, it => not it.status.is_dropped()).pieces
   latest.truncate(latest_count)
   Board {
     ranking: illustrators.sorted_by(it => -it.tally.points),

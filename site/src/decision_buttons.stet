@@ -3,7 +3,7 @@ import calls
 import widgets/dialog
 import ../../share/artwork { Decision }
 import ../../src/decisions { Standing }
-import ../../src/gallery { Piece }
+import ../../src/pieces { Piece }
 import ./layout { TextArea }
 
 pub view DecisionButtons(piece: Piece, offered: [Decision]) {

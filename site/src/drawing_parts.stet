@@ -3,7 +3,8 @@ import icons { Icon }
 import extra/data_table/pagination { Pagination }
 import widgets/relative_time { RelativeTime }
 import ../../share/artwork { Status }
-import ../../src/gallery { Listing, Piece }
+import ../../src/paging { Listing }
+import ../../src/pieces { Piece }
 
 // The children are drawn if there are no pieces.
 pub view PiecePanel(title: Str, listing: Listing, edit page: Int, children: view(), ...div) {

@@ -3,7 +3,8 @@ import fields
 import locale
 import extra/data_table { DataTable, FilterOption }
 import ../../share/artwork { Status }
-import ../../src/gallery { Piece }
+import ../../src/gallery
+import ../../src/pieces { Piece }
 import ./battle_layout { BattleLayout }
 import ./battle_parts { Who }
 import ./drawing_parts { Points, StatusBadge, points_text }

@@ -1,6 +1,7 @@
 // What a drawing's screen says if its link has been logged more than once.
 import locale
-import ../../src/gallery { Piece, SameLink }
+import ../../src/pieces { Piece }
+import ../../src/same_link { SameLink }
 import ./drawing_parts { PieceSummary, StatusBadge }
 
 pub view SameLinkPanel(same_link: SameLink) {

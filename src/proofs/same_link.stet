@@ -1,5 +1,5 @@
 // Why the drawings that are listed as having the same link are the right ones.
-part of gallery
+part of same_link
 
 // The first of some drawings is the one with `id`, unless the first of the others has a lower id.
 proof fn first_is_own_or_earlier(sharing: [(Text, Drawing)], id: Str, drawing: Drawing) {
@@ -10,7 +10,7 @@ proof fn first_is_own_or_earlier(sharing: [(Text, Drawing)], id: Str, drawing: D
   claim sharing[0] == if others.size > 0 and others[0].0 < id { others[0] } else { (id, drawing) }
 }
 
-proof fn seen_drawings_are_saved(db: State, viewer_id: Str, battle_id: Str) {
+pub proof fn seen_drawings_are_saved(db: State, viewer_id: Str, battle_id: Str) {
   claim every (id, it) in access.visible_part(db, viewer_id, rulebook.log_of(db, battle_id)) {
     db.drawings.row(id) == it and it.battle_id == battle_id and access.is_visible(db, viewer_id, it)
   }
