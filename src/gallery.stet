@@ -3,14 +3,13 @@ part showing
 
 import server/backend { User }
 import ../share/artwork { Decision }
-import ../share/links { link_key }
 import ../share/sheet { Sheet }
 import ./access
 import ./ledger { Ledger }
 import ./paging { Listing, listing }
 import ./pieces { Piece }
 import ./rulebook
-import ./same_link { SameLink }
+import ./same_link { SameLink, seen_by }
 import ./state { State }
 
 // The page's table sorts and searches these itself, and draws only a few at a time.

@@ -26,37 +26,14 @@ pub spec fn Showing.is_right(self, db: State) -> Bool {
 }
 
 export query one(user: User, db: State, battle_id: Text, id: Text) -> Showing {
-  claim if succeeds { result.piece.id == id and result.is_right(db) }
-  claim if succeeds { db.drawings.row(id)?.battle_id == battle_id }
+  // It's the drawing that was asked for, with its true figures.
   claim if succeeds {
-    seen = access.visible_part(db, user.id, rulebook.log_of(db, battle_id))
-    db.drawings.row(id) is some(own) and result.same_link.is_right(seen, id, own)
+    result.piece.id == id and db.drawings.row(id)?.battle_id == battle_id and result.is_right(db)
   }
 
-  // No drawing is tied to one that has nothing to do with it, and no hidden one is given away.
+  // "Same link" goes by just what the user may see. same_link.stet proves what follows from that.
   claim if succeeds {
-    every piece in result.same_link.pieces {
-      piece.id != id
-        and piece.is_right(db)
-        and db.drawings.row(id) is some(own)
-        and db.drawings.row(piece.id) is some(other)
-        and other.battle_id == battle_id
-        and link_key(other.link) == link_key(own.link)
-        and access.is_visible(db, user.id, other)
-    }
-  }
-
-  // No artist is said to have come after their own drawing, or a later one.
-  claim if succeeds and result.same_link.forerunner is some(first) {
-    result.same_link.pieces.has(first)
-      and first.id < id
-      and db.drawings.row(first.id)?.artist_id != db.drawings.row(id)?.artist_id
-  }
-
-  // Nobody is told flatly that an artist was first unless that's true of all the battle's drawings.
-  claim if succeeds and result.sees_all {
-    db.drawings.row(id) is some(own)
-      and result.same_link.is_right(rulebook.log_of(db, battle_id), id, own)
+    result.same_link.is_right(db, seen_by(db, user.id, battle_id), id)
   }
 
   // The warning's words don't depend on whether anything is hidden, which would give that away.
@@ -70,7 +47,6 @@ export query one(user: User, db: State, battle_id: Text, id: Text) -> Showing {
   entries = Ledger(db, user, battle_id).entries
   place = entries.find_where(entry => entry.id == id) else panic("it's in its battle's log")
   proof ledger.unsettled_are_in_front(db, user.id, battle_id, entries, place, drawing.owner_id)
-  proof same_link.seen_drawings_are_saved(db, user.id, battle_id)
   Showing {
     piece: Piece(db, entries[place]),
     link: drawing.link,

@@ -10,8 +10,8 @@ proof fn first_is_own_or_earlier(sharing: [(Text, Drawing)], id: Str, drawing: D
   claim sharing[0] == if others.size > 0 and others[0].0 < id { others[0] } else { (id, drawing) }
 }
 
-pub proof fn seen_drawings_are_saved(db: State, viewer_id: Str, battle_id: Str) {
-  claim every (id, it) in access.visible_part(db, viewer_id, rulebook.log_of(db, battle_id)) {
-    db.drawings.row(id) == it and it.battle_id == battle_id and access.is_visible(db, viewer_id, it)
+proof fn seen_drawings_are_saved(db: State, reader_id: Str, battle_id: Str) {
+  claim every (id, it) in seen_by(db, reader_id, battle_id) {
+    db.drawings.row(id) == it and it.battle_id == battle_id and access.is_visible(db, reader_id, it)
   }
 }
