@@ -1,6 +1,9 @@
+import calls { Seen }
 import test_tabs
 import server/scenarios { Checkpoint, checkpoint, last_as_reply, wait }
 import ./battles
+import ./decisions
+import ./desks
 import ./hosting
 import ./main { play }
 import ./names { line_breaks }
@@ -33,6 +36,36 @@ test "the owner hears of a drawing, the host of a dispute, and the artist of bot
     expect mail_counts(since) == [1, 1, 1]
     decide(hana, battle, id, :reclassify)
     expect mail_counts(since) == [1, 2, 1]
+  })
+}
+
+fn subjects(since: Checkpoint, name: Str) -> List<Text> {
+  wait(1m)
+  since.outgoing_calls("MAIL {name}@example.com").map(it => it.header("subject"))
+}
+
+test "each email's subject says what has happened" {
+  play(() => {
+    Cast { battle, hana, ann, bo, moss, dusk, .. } = gather()
+    since = checkpoint()
+    id = draw(bo, moss, :finished)
+    expect subjects(since, "Ann") == ["Someone has drawn your character"]
+    decide(ann, battle, id, :dispute)
+    expect subjects(since, "hana") == ["A drawing has been disputed"]
+
+    backlog = hana.send(Server.desks.host_desk(battle)).artists[0].backlog
+    hana.send(Server.decisions.turn_down_all(battle, Seen.of(backlog), "Traced"))
+    decide(hana, battle, id, :acknowledge)
+    hana.send(Server.reservations.end(book(bo, moss)))
+    _ = book(bo, dusk)
+    take_out(hana, dusk, "Dusk")
+    expect subjects(since, "Bo") == [
+      "A drawing has been disputed",
+      "The host has turned down your unsettled drawings",
+      "The host has ruled on your drawing",
+      "The host has ended your reservation",
+      "The host has removed the character that you reserved",
+    ]
   })
 }
 

@@ -11,9 +11,17 @@ import time
 import urllib.error
 import urllib.request
 from datetime import datetime, timedelta, timezone
+from email.utils import parseaddr
+from types import SimpleNamespace
 
 URL, PASSWORD = os.environ["URL"].rstrip("/"), "a-long-password"
 inbox = queue.Queue()
+
+
+def parse_email(data):
+    message = email.message_from_bytes(data)
+    to, text = parseaddr(message["To"])[1], message.get_payload(decode=True).decode()
+    return SimpleNamespace(to=to, subject=message["Subject"], text=text)
 
 
 class MailRelay(socketserver.StreamRequestHandler):
@@ -30,7 +38,7 @@ class MailRelay(socketserver.StreamRequestHandler):
         message = b""
         for line in self.rfile:
             if line == b".\r\n":
-                return inbox.put(email.message_from_bytes(message).get_payload(decode=True))
+                return inbox.put(parse_email(message))
             message += line
 
 
@@ -106,7 +114,7 @@ def new_player(number, battle):
     player.name = f"Player {number} ".ljust(100, "🐸")
     details = {"name": player.name, "email": f"p{number}@example.com", "password": PASSWORD}
     player.call("account/join", **details)
-    player.call("account/join", **details, code=inbox.get(timeout=60).split()[0].decode())
+    player.call("account/join", **details, code=inbox.get(timeout=60).text.split()[0])
     player.team = "red" if number % 2 else "blue"
     enter(player, battle)
     return player

@@ -13,7 +13,7 @@ from built_server import inbox, running_server, signed_in
 def check_line_breaks(battle, moss):
     ann, bo = signed_in("ann"), signed_in("bo")
     bo.call("drawings/log", character_id=moss, kind="sketch", link="https://gallery.example/b", caption="")
-    notice = inbox.get(timeout=60).decode().splitlines()
+    notice = inbox.get(timeout=60).text.splitlines()
     assert notice[0] == "Sir Moss, by Bo Sign in again", notice
 
     # A name that's left as it was isn't a new one.
