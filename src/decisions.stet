@@ -34,10 +34,10 @@ export mutation decide(
 
   host_id = access.battle(db, user, drawing.battle_id).host_id
   if decision == :dispute {
-    notices.tell(edit tx, host_id, :disputed, id)
-    notices.tell(edit tx, drawing.artist_id, :disputed, id)
+    notices.tell(edit tx, host_id, :disputed(id))
+    notices.tell(edit tx, drawing.artist_id, :disputed(id))
   } else if user.id == host_id {
-    notices.tell(edit tx, drawing.artist_id, :ruled_on, id)
+    notices.tell(edit tx, drawing.artist_id, :ruled_on(id))
   }
 }
 
@@ -87,7 +87,7 @@ export mutation turn_down_all(
     talk.record(edit db, edit tx, id, :turn_down, note)
   }
 
-  notices.tell(edit tx, artist_id, :all_turned_down, newest_id)
+  notices.tell(edit tx, artist_id, :all_turned_down(battle_id))
 }
 
 fn check_reason(decision: Decision, note: Str) {

@@ -52,7 +52,7 @@ export mutation log(
 
   db.drawings.insert(id, drawing)
   reservations.after_logging(edit db, tx.now, drawing)
-  notices.tell(edit tx, drawing.owner_id, :drawn, id)
+  notices.tell(edit tx, drawing.owner_id, :drawn(id))
   id
 }
 

@@ -9,103 +9,86 @@ import server/mail
 import ./account
 import ./mail_settings
 import ./names
-import ./rows { Character, Drawing }
+import ./rows { Drawing }
 import ./state { database, State }
 
-pub table Occasion | subject: Str {
-  drawn            | "Someone has drawn your character"
-  disputed         | "A drawing has been disputed"
-  ruled_on         | "The host has ruled on your drawing"
-  all_turned_down  | "The host has turned down your unsettled drawings"
+// The last two have the character's name, since the character may have been deleted.
+pub type Event =
+  | drawn(drawing_id: Text)
+  | disputed(drawing_id: Text)
+  | ruled_on(drawing_id: Text)
+  | all_turned_down(battle_id: Text)
+  | reservation_ended(battle_id: Text, character: Text)
+  | character_removed(battle_id: Text, character: Text)
+
+table Event.subject(self) -> Str {
+  :drawn(_)                => "Someone has drawn your character"
+  :disputed(_)             => "A drawing has been disputed"
+  :ruled_on(_)             => "The host has ruled on your drawing"
+  :all_turned_down(_)      => "The host has turned down your unsettled drawings"
+  :reservation_ended(_, _) => "The host has ended your reservation"
+  :character_removed(_, _) => "The host has removed the character that you reserved"
 }
 
-data Notice { user_id: Text, drawing_id: Text, occasion: Occasion }
-
-Notice is Json { is_saved = true }
-
-data Notices {}
-
-Notices is jobs.Queue {
-  name = "notices"
-  Value = Notice
-}
-
-pub fn tell(edit tx: Tx, user_id: Str, occasion: Occasion, drawing_id: Str) {
-  Notices {}.add(edit tx, user_id, Notice { user_id, drawing_id, occasion })
-}
-
-// Sends the notices until the server stops.
-pub fn send_all() {
-  Notices {}.run_calls(database, :one_peer, job => send(job.value))
-}
-
-fn send(notice: Notice) {
-  db = database.state()
-  drawing = db.drawings.get(notice.drawing_id) else panic("a drawing is never deleted")
-  (about, drawing_id): (Text, Text?) = if notice.occasion == :all_turned_down {
-    ("The reason is in each drawing's messages.", none)
-  } else {
-    (describe(db, drawing), notice.drawing_id)
+// What the email says, and where its link leads.
+fn Event.body(self, db: State, site_url: Href) -> (Text, Href) {
+  match self {
+    :drawn(id) | :disputed(id) | :ruled_on(id) => {
+      drawing = db.drawings.get(id) else panic("a drawing is never deleted")
+      (describe(db, drawing), "{site_url}/battles/{drawing.battle_id}/drawings/{id}")
+    }
+    :all_turned_down(battle_id) =>
+      ("The reason is in each drawing's messages.", "{site_url}/battles/{battle_id}/studio")
+    :reservation_ended(battle_id, character) | :character_removed(battle_id, character) => (
+      "Your reservation of {names.on_one_line(character)} has ended.",
+      "{site_url}/battles/{battle_id}/studio",
+    )
   }
-
-  deliver(notice.user_id, notice.occasion.subject, about, drawing.battle_id, drawing_id)
 }
 
-// How the host has ended a reservation.
-pub table Cause | subject: Str {
-  ended         | "The host has ended your reservation"
-  removed       | "The host has removed the character that you reserved"
+fn describe(db: State, drawing: Drawing) -> Text {
+  character = db.characters.get(drawing.character_id) else panic("a drawn character is kept")
+  names.on_one_line("{character.sheet.name}, by {account.name_of(db, drawing.artist_id)}")
 }
 
-// This has the character's name, since the character may have been deleted.
-data Loss { user_id: Text, battle_id: Text, character: Text, cause: Cause }
+// A letter may wait through an upgrade, so later builds have to be able to read it.
+data Letter { user_id: Text, event: Event }
 
-Loss is Json { is_saved = true }
+Letter is Json { is_saved = true }
 
-data Losses {}
+data Outbox {}
 
-Losses is jobs.Queue {
-  name = "lost_reservations"
-  Value = Loss
+Outbox is jobs.Queue {
+  name = "outbox"
+  Value = Letter
 }
 
-pub fn tell_of_loss(edit tx: Tx, user_id: Str, cause: Cause, character: Character) {
-  loss = Loss { user_id, battle_id: character.battle_id, character: character.sheet.name, cause }
-  Losses {}.add(edit tx, user_id, loss)
+pub fn tell(edit tx: Tx, user_id: Str, event: Event) {
+  Outbox {}.add(edit tx, user_id, Letter { user_id, event })
 }
 
-// Tells artists of their lost reservations until the server stops.
-pub fn send_losses() {
-  Losses {}.run_calls(database, :one_peer, job => {
-    Loss { user_id, battle_id, character, cause } = job.value
-    about = "Your reservation of {names.on_one_line(character)} has ended."
-    deliver(user_id, cause.subject, about, battle_id, none)
-  })
+// Sends the letters until the server stops.
+pub fn send_outbox() {
+  Outbox {}.run_calls(database, :one_peer, job => send(job.value.user_id, job.value.event))
 }
 
-// The email links to that drawing, or else to the studio. If this fails, it's called again later.
-fn deliver(user_id: Str, subject: Str, about: Str, battle_id: Str, drawing_id: Text?) {
+// If this fails, it's called again later.
+pub fn send(user_id: Str, event: Event) {
   // A server can run without mail, which account_mail logs once at the start.
   (mailer, site_url) = (mail_settings.mailer(), mail_settings.site_url()) catch _ { return }
   member = database.members().get(user_id) else return
   if member.disabled or database.state().profiles.get(member.id)?.wants_mail == false { return }
 
-  battle: Href = "{site_url}/battles/{battle_id}"
-  link: Href = if drawing_id is some(id) { "{battle}/drawings/{id}" } else { "{battle}/studio" }
+  (about, link) = event.body(database.state(), site_url)
   settings: Href = "{site_url}/account"
   address =
     smtp.Address.parse_international(member.name) else fail jobs.give_up(error.other("bad address"))
   email = smtp.Mail {
     sender: smtp.Mailbox { name: "Swap Battle", address: mailer.sender },
     to: [smtp.Mailbox { name: "", address }],
-    subject,
+    subject: event.subject(),
     text: "{about}\n{link}\n\nYou can turn these emails off at {settings}\n",
   }
 
   jobs.require_sent(mail.try_send_smtp(mailer.relay, "", email))
-}
-
-fn describe(db: State, drawing: Drawing) -> Text {
-  character = db.characters.get(drawing.character_id) else panic("a drawn character is kept")
-  names.on_one_line("{character.sheet.name}, by {account.name_of(db, drawing.artist_id)}")
 }

@@ -136,7 +136,7 @@ export mutation end(user: User, edit db: State, edit tx: Tx, id: Text) {
   finish(edit db, tx.now, key)
   if saved.artist_id != user.id {
     character = access.character(db, user, saved.character_id)
-    notices.tell_of_loss(edit tx, saved.artist_id, :ended, character)
+    notices.tell(edit tx, saved.artist_id, :reservation_ended(key.0, character.sheet.name))
   }
 }
 
@@ -152,7 +152,7 @@ pub fn after_removal(edit db: State, edit tx: Tx, character_id: Str, character: 
       and saved.character_id == character_id {
     // While it stands, only the host can have removed the character.
     if saved.stands(tx.now) {
-      notices.tell_of_loss(edit tx, saved.artist_id, :removed, character)
+      notices.tell(edit tx, saved.artist_id, :character_removed(battle_id, character.sheet.name))
     }
 
     finish(edit db, tx.now, (battle_id, owner_id))

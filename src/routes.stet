@@ -11,6 +11,7 @@ import ./drawings
 import ./gallery
 import ./hosting
 import ./notices
+import ./old_notices
 import ./people
 import ./profiles
 import ./reservations
@@ -47,8 +48,8 @@ pub fn add(edit router: backend.Router) {
   backend.add_sign_out(edit router, database)
   router.background(() => account_mail.send_codes(database))
   router.background(() => account_mail.send_links(database))
-  router.background(() => notices.send_all())
-  router.background(() => notices.send_losses())
+  router.background(() => notices.send_outbox())
+  router.background(() => old_notices.drain())
   router.background(() => reservations.lapse_all())
 }
 
