@@ -83,7 +83,7 @@
 ### Reservations
 - "I'm drawing this" is offered wherever an opponent has the form and the owner is free. If it's refused, pressing it gives the reason.
 - "Still waiting", and the screens of all of a reserved owner's characters, say who holds the reservation and until when. Their cards are marked. In "Still waiting" and the list of characters, reserved owners come after the free ones.
-- The studio shows an artist's reservation, with what each kind would pay now, and the desk lists those that stand. Giving one up and ending one each ask first.
+- The studio shows an artist's reservation, with what each kind would pay now, and the desk lists those that stand, the soonest to end first. Giving one up and ending one each ask first.
 
 ### Email
 - An owner is emailed when their character is drawn, the host when a drawing is disputed, and an artist when theirs is disputed or ruled on. Turning down all of an artist's drawings sends just one. Anyone can turn these emails off.

@@ -1,112 +1,107 @@
 # Swap Battle
 
-A team drawing contest for illustrators. Pick a side, describe a few characters in words, and score by drawing the other team's. The fewer drawings an owner has had, the more the next one pays, and the scoreboard lists who is still waiting. An artist can reserve a character for up to 72 hours while they draw it. Pictures are posted elsewhere and logged here by their link. A drawing's screen lists the battle's others with the same link, and warns if another artist logged it first. The owner acknowledges or disputes each one, and the host settles disputes and announces the result. NOTES.md has the rules.
+Swap Battle is a team drawing contest for illustrators. Each player joins one of two teams, describes a few invented characters in words, and scores by drawing the other team's. Pictures are posted elsewhere, and logged here by their link. The fewer drawings an owner has had, the more the next one pays, so that nobody is left out. A host sets the closing date, settles disagreements and announces the result.
 
-## Starting it
-    ADMIN_EMAIL=you@example.com ADMIN_PASSWORD=a-long-password stet run --watch
+## Running a battle
 
-Open http://127.0.0.1:8081, sign in as that admin and choose "Host a battle". Others create their own accounts, with a code that's mailed to them, which `stet run` prints instead. It needs Node 22.15 or later. The server also starts with no settings, but then nobody can host.
+### An example
+You need Stet, and Node 22.15 or later. Start the server from this folder:
 
-On the People screen, an admin makes people hosts, and can demote or disable any other admin. A host can see everyone's address, and invite or disable members. An admin can take over a battle that they aren't playing in, and can then read its messages.
+    ADMIN_EMAIL=admin@example.com ADMIN_PASSWORD=a-long-password stet run --watch
+
+When it's ready, open http://127.0.0.1:8081. You'll play three people. To change from one to the next, click your name at the top and choose "Sign out".
+
+1. Sign in as admin@example.com, with that password, and choose "Host a battle". Call it Spring Swap, name the red team Foxes and the blue team Herons, pick a closing date next week, and press "Open the battle".
+2. Sign out, and choose "Create an account". Enter ann@example.com, the name Ann and a password, and press "Join". No mail is sent in this example, so copy her code from the terminal, where it's under "Your code to join", and press "Join" again.
+3. Open Spring Swap, press "Join Foxes", and then "Add a character". Name him Moss, fill in "In one line" and "Looks", and press "Put them in play".
+4. Sign out, and do the same for Bo, at bo@example.com. He joins the Herons, with a character called Pike.
+5. As Bo, open "Characters", where Moss is worth "Up to 10 points", and click Moss. Choose "Finished piece", give the link https://art.example/moss, and press "Log it".
+6. Sign in as Ann, and open Spring Swap and then "Your studio". Click "Moss, by Bo", and press "Acknowledge it" and "Confirm". The drawing says "Earns 10 points", and "Scoreboard" has the Foxes at 0 and the Herons at 10.
+7. Sign in as the admin, and open Spring Swap and then "Host's desk". Press "Close early" and "Close it", and then "Announce the result" and "Make it final". The scoreboard says "Herons won by 10 points".
+
+### While it's on
+Anyone with an email address may join. A drawing earns points once its character's owner acknowledges it. In the order of logging, an owner's first five acknowledged drawings from opponents pay 10, 8, 6, 4 and 2 points as finished pieces, or half of that as sketches. Each later one pays 1. A drawing for a teammate is a gift, and earns nothing. The scoreboard's "Still waiting" lists everyone who has a character in play and no acknowledged drawing from an opponent.
+
+An artist who needs time can reserve a character for up to 72 hours, and their teammates then can't log a drawing for its owner. If a link has been logged more than once, a drawing's screen lists the first ten others that were logged, under "Same link", and counts the rest, with a warning if another artist was first.
+
+### Being the host
+An owner who disagrees with a drawing disputes it, and it comes to the host's desk. The host can acknowledge it, count it as the other kind or turn it down. A dispute and those last two rulings each need a reason. The host can also acknowledge for a slow owner, reverse a decision, end a reservation or remove a character.
+
+Drawings that were logged in time can still be acknowledged, disputed and settled after the closing date. Once all are settled, the host announces the result. The higher total wins, and equal totals are a draw. Until then, a later date under "Settings" reopens the battle. The host can hand the battle to another host there too.
+
+On the People screen, an admin makes people hosts, and can demote or disable any other admin. A host can see everyone's address, and invite or disable members. An admin can take over a battle that they aren't playing in, and can then read its messages. A server that has never been given an admin still starts, but nobody can host.
 
 ## Limits
+
+### Size
 - A battle takes 20,000 drawings, and an artist 1,000 of those, whatever becomes of them. So twenty accounts can fill a battle, and turning their drawings down makes no room.
 - Each person can send 50 messages about a drawing, and everyone but the host 500 in a battle. A decision's note isn't counted.
 - The list of all drawings is sent whole. In a full battle with the longest names, that's 30 to 40 MB before compression.
-- One member alone can still store about 11 MB in each battle: 500 of the longest messages, which are 2 MB, and 1,000 drawings with a note on withdrawing each. An owner can add about 45 KB for each drawing that they're given, with a new longest sheet and two notes. So two members who draw for each other can store about 100 MB in a battle, and a full battle of such drawings takes about 1 GB. Nothing limits a host's rulings and their notes.
+- One member alone can store about 11 MB in each battle: 500 of the longest messages, which are 2 MB, and 1,000 drawings with a note on withdrawing each. An owner can add about 45 KB for each drawing that they're given, with a new longest sheet and two notes. So two members who draw for each other can store about 100 MB in a battle, and a full battle of such drawings takes about 1 GB. Nothing limits a host's rulings and their notes.
 - The server also keeps its reply to each save for up to a day, so that a repeat isn't saved twice. A member who saved the longest sheet 10,000 times over held about 200 MB that way. Stet refuses such a member when memory is 70% full, a little before it refuses the others.
 - Nothing limits how many people join, and a server whose memory is full refuses whatever a member would add, even an owner's acknowledgment. A host's small changes still work.
 - The form for a new character is sent all of its owner's old favorites, so it may not load for someone who has written many thousands.
-- A link's site has to be named in plain ASCII, with no accents or other alphabets. So https://zoé.example/a is refused, and its other form, https://xn--zo-cja.example/a, is taken. That goes for a portfolio too.
-- A name that an earlier build saved with a mark that turns text backward still does that, until its owner changes it.
-- "Same link" compares links and not pictures, so the same picture at another address isn't noticed. Even http for https, or ?x=1 at the end, makes another link. Other battles aren't searched.
-- "Same link" and its warning leave out a withdrawn or turned-down drawing for anyone who may not see it. So an owner can be told of a different first artist than the host is, or of none. Their warning says what it goes by.
+
+### Fair play
 - Anyone can join, so one person with two addresses can play on both teams and acknowledge their own drawings.
 - A host or an admin keeps their powers while they play. A host can disable an opponent, and an admin can choose the host of a battle that they're playing in.
-- A drawn character that the host removes can still be read at its address, and an undrawn one is deleted for good. After the result, a bad link or caption can't be hidden.
-- Closing goes by the server's clock. If that's set back by over a minute, to before the closing date, an undecided battle takes drawings again, even one that the host closed early.
-- Reservations go by that clock too. Setting it back gives a standing one more time, but doesn't bring back one that ran out while the server was up.
+- A host can let back in a member whom an admin disabled.
+- An owner can rewrite an unreserved character just before its drawing is logged. The drawing then keeps the new sheet.
 - Nothing stops teammates from taking turns to reserve an owner and never drawing, until the last day. The host can end each reservation. A disabled member's stands until it runs out or the host ends it.
+- Each drawing that's logged emails its owner, even if it's withdrawn and logged again. The owner can only turn all such email off.
+- A drawn character that the host removes can still be read at its address, and an undrawn one is deleted for good. After the result, a bad link or caption can't be hidden.
 - It's no secret that a withdrawn or turned-down drawing once existed. It was public until then, and its character is retired and not deleted.
 
+### Links and names
+- A link's site has to be named in plain ASCII, with no accents or other alphabets. So https://zoé.example/a is refused, and its other form, https://xn--zo-cja.example/a, is taken. That goes for a portfolio too.
+- "Same link" compares links and not pictures, so the same picture at another address isn't noticed. Even http for https, or ?x=1 at the end, makes another link. Other battles aren't searched.
+- "Same link" and its warning leave out a withdrawn or turned-down drawing for anyone who may not see it. So an owner can be told of a different first artist than the host is, or of none. Their warning says what it goes by.
+- A name can look blank, such as one that's only U+3164.
+- A name that an earlier build saved with a mark that turns text backward still does that, until its owner changes it.
+
+### Screens and the clock
+- "New host" shows names alone, and two may match.
+- A long site's name, or an old favorite's, runs off a phone's screen.
+- Drawings forgets its search and its page after Back.
+- Closing goes by the server's clock. If that's set back by over a minute, to before the closing date, an undecided battle takes drawings again, even one that the host closed early.
+- Reservations go by that clock too. Setting it back gives a standing one more time, but doesn't bring back one that ran out while the server was up.
+
 ## What's proved, and what's only tested
+This runs the proofs and the tests:
+
     stet prove --thorough && stet test --thorough --scripts
 
-The proofs are about the server, and not the page. They trust Stet's store, and cover what this build saves, not what an earlier one did. Gaps that several rules share are under "Only tested", at the end.
+The proofs are about the server, and not the page. They trust Stet's store, and cover what this build saves, not what an earlier one did.
 
-**Proved of every change to the data** (`State.rules` in src/state.stet):
-- Only a character's owner or the host acknowledges a drawing, and never its artist. Only the owner disputes one, and none goes back to pending.
-- Only the host turns a drawing down, changes its kind or reverses a decision. Only its artist withdraws it.
-- A drawing is logged in its artist's own name, with the true owner and teams, while the battle is open. Its artist has a character in play.
-- A drawing is never deleted, and its link never changes. Nobody logs over 1,000 in a battle, and no battle takes over 20,000.
-- A new drawing keeps a copy of its character's whole sheet as it stands. That copy is never changed, deleted or swapped for another.
-- People choose only their own team and write only their own characters, while the battle is open. Nobody has over five characters in play in a battle.
-- While the battle is open, someone with a drawing that they haven't withdrawn can't remove their last character in play. Only the host can.
-- No member or character is given a name with a line break. What counts as a break is only tested.
-- No member, character, team or battle is given a name with a mark that turns text backward. Which marks those are, and that an old name stops nothing else from being saved, are only tested.
-- Nobody changes team while they have a character, or a drawing that they haven't withdrawn. So the teams that a drawing is scored by stay true.
-- A host never plays in their own battle. It's handed only to a host or an admin who can sign in.
-- A closing date is never set in the past. The result waits for every drawing to be settled, and then neither the battle nor its drawings change.
-- Only a drawing's artist, its owner and the host write messages about it, each from their own account. Nobody changes one.
-- Nobody but its host sends a message in a battle once they've sent 500 there. That count has all of theirs, whichever build saved them and whatever became of the drawings, and no decision's note. That a decision is still taken at the limit is only tested.
+### Proved
+**Scores.** Each drawing earns the points that are given above, and the illustrators' and the teams' totals add up from those, whoever is looking. The ranking has each player once, with the most points first, and "Still waiting" has everyone it should and nobody else. The host can announce only the true totals, once every drawing is settled, and then neither the battle nor its drawings change.
 
-**Proved of reservations:**
-- An artist reserves only in their own name, and only an opponent's character that's in play. They need a character in play too.
-- An artist waits at least 24 hours after a reservation ends before reserving for the same owner again.
-- In a battle, no artist and no owner has two.
-- While one stands, no other opponent logs a drawing for that owner. The reserved character's sheet doesn't change, and only the host can remove it.
-- It runs out after 72 hours, or 24 hours before the closing date if that's sooner. An earlier closing date can shorten it, and nothing lengthens it.
-- Only its artist or the host ends one early. It always ends when its artist logs a drawing for that owner or is left with no character in play, and when the reserved character is removed. That their other actions leave it standing is only tested.
-- One that has ended never comes back. The exception is one that has run out, if the clock is set back before the server has cleared it away. That the server clears it promptly is only tested.
-- A battle's list of reservations has just those that stand, each with its true artist, character and end, and the soonest to end first. That the studio shows an artist their own is only tested.
+**Prices.** An acknowledged drawing earns the price that its artist was shown, or at worst one step less for each earlier drawing for that owner that was still unsettled. That doesn't hold if the host changes its kind or reverses a decision on an earlier one, or if another is logged for that owner between seeing the price and logging.
 
-**Proved of turning down all of an artist's drawings:** it turns down each of their pending and disputed ones in that battle, and changes no other drawing. Its messages, and that it stops if the count has changed, are only tested.
+**Playing.** People choose only their own team, write only their own characters and log only their own drawings, while the battle is open and within the limits. An artist needs a character in play. Nobody changes team while they have a character, or a drawing that isn't withdrawn. A host never plays in their own battle. No member, character, team or battle is given a name with a mark that turns text backward, and no member or character one with a line break.
 
-**Proved of the scores,** whoever is looking (src/rulebook.stet):
-- An acknowledged drawing for an opponent earns the points in NOTES.md, from 1 to 10. They go by its kind, and by how many acknowledged drawings from opponents were logged before it for that owner. Any other drawing earns none.
-- For the same kind of drawing, an owner who has had fewer never pays less. For the same place in the order, a finished piece never pays less than a sketch.
-- Each illustrator's points and each team's total add up from those drawings, so everyone gets the same figures. The host can announce only the true totals.
-- The ranking has each player once, with the most points first.
-- "Still waiting" has every player with a character in play and no acknowledged drawing from an opponent, and nobody else.
+**Deciding.** Only the owner or the host acknowledges a drawing, and never its artist. Only the owner disputes it, and only the artist withdraws it. Only the host turns it down, changes its kind or reverses a decision. A drawing is never deleted, and neither its link nor its copy of the character's sheet ever changes.
 
-**Proved of what an artist is promised** (src/promises.stet). Once a drawing is acknowledged, it earns what was shown for it: its character's price before it was logged, or its worth on its own screen. It may fall by one step for each earlier drawing for that owner that was still unsettled, but no further. The promise doesn't hold if:
-- another drawing for that owner is logged between seeing the price and logging, even one by the same artist. Two of an owner's characters may each show 10, but drawing both earns 10 and 8;
-- the host reverses a decision on an earlier drawing for that owner, or changes this one's kind.
+**Privacy.** Only a drawing's artist, its owner and the host write its messages, which nobody changes, or are handed those or its copy of the sheet. If it was withdrawn or turned down, it's in the battle's list only for them, and the lookup of one drawing refuses it to anyone else as if it didn't exist.
 
-**Proved of "Same link".** All of it goes only by the drawings that the reader may see.
-- A drawing that's listed is another one in the same battle, with the same link. It has its true character, artist, kind, status and time.
-- The first ten that were logged are listed, in that order, and the rest are counted exactly.
-- There's a warning just when the first drawing with that link is another artist's, and it's about that drawing.
-- Only the battle's host is marked as seeing every drawing, and their list and warning do go by all of them. That the page gives everyone else the longer wording is only tested.
-- It can't change a score, or anything else that's saved.
+**Reservations.** An artist reserves only an opponent's character, and waits 24 hours between reservations for one owner. No artist or owner has two in a battle. While one stands, no other opponent logs a drawing for that owner, and the character's sheet doesn't change. Each is set to run out within 72 hours, and before the battle's last 24, and only its artist or the host ends one early. One that has ended never comes back, unless it ran out and the clock is set back before the server clears it away.
 
-**Proved of what's private:**
-- A withdrawn or turned-down drawing is in a battle's list of drawings, or under "Same link", only for its artist, its owner and the host.
-- The lookup of one drawing refuses it to anyone else, just as if it didn't exist. That every screen and action uses that lookup is only tested.
-- A drawing's messages and its kept sheet are handed out only to those three. That the kept sheet is shown whenever it differs from today's is only tested.
+**"Same link".** Of the drawings that the reader may see, it lists the first ten others in that battle with the same link, and counts the rest exactly. There's a warning just when the first with that link is another artist's. For the host, that goes by every drawing in the battle.
 
-**Checked on every save, but not proved:**
-- A new drawing takes its place after every older one, even if the clock has been set back. "Logged before" and "first", above, rest on this.
-- Only a host or an admin sets someone else's name.
+NOTES.md has these rules in full, along with others that aren't proved. src/rules/ and src/rulebook.stet have most of the exact claims.
 
-**Only tested:**
-- That what should be allowed is, that each decision does what its button says, and that a dispute or a ruling needs a reason. src/model.tests plays random games against a plain model.
-- That the limits are 1,000 drawings, 20,000 drawings, 500 messages and five characters. The proofs read those numbers from the same place as the code does.
-- That no other reply, count or refusal gives away a message, an email address, a kept sheet or what a hidden drawing was (src/access.tests).
-- The names that are shown, even the one in the "Same link" warning, the link on a drawing's screen, and the mark that says whether the artist, the owner or the host wrote a message.
-- Figures other than the scores, such as the hours left and how many drawings are waiting for someone.
-- The limit of 50 messages about a drawing, that one member can't add rows without end, and that every screen of a flooded battle has memory to spare (src/floods.tests).
-- Which links count as the same, that spaces around one never change where it leads, and why a link is refused.
-- That a screen shows nothing from another battle. It's proved only that a drawing or a character isn't found at another battle's address.
-- The order of "Still waiting" and of the characters, and which drawings go in the shorter lists, such as the studio's and the desk's.
-- Races, in src/races.tests, and stale screens, lost replies and crashes.
-- Email, accounts, and everything on the page.
-- The built server. test/big_battle.py plays 3,000 drawings with disputes and rulings, and compares each person's scoreboard and list of drawings with a plain model. test/flood.py has a member and the host send all that the server will take, and test/small_server.py has two members do so with 512 MB of memory. slow/whole_flood.sh, which isn't in the command above, runs both at full size. test/full_battle.py fills a battle with the longest texts, makes each screen's calls, and has the host finish it. test/old_data.py and test/old_texts.py open earlier builds' data.
+### Checked on every save, but not proved
+A new drawing takes its place after every older one, even if the clock has been set back. The order of logging, above, rests on this. The same kind of check lets only a host or an admin set someone else's name.
+
+### Only tested
+Take everything else as only tested, including email, accounts, races, crashes and all of the page. In particular, no proof shows that what should be allowed is, that each decision does what its button says, or that an artist's or the host's other actions leave a reservation standing. For those, src/model.tests plays random games against a plain model.
+
+Some of what the proofs go by is only tested too. They read the limits on drawings, messages and characters from the same place as the code does. Tests alone say what counts as a line break, a backward mark or the same link, and that each screen uses the proved lookups and shows nothing from another battle. Tests alone cover the limit of 50 messages, the names and the figures other than scores that are shown, and that no other reply gives away something private (src/access.tests).
+
+The scripts in test/ run the built server. They play 3,000 drawings against a plain model, flood a battle, fill one, and open data and mail that earlier builds saved. slow/whole_flood.sh, which isn't in the command above, runs the floods at full size. src/readme.tests follows the example above.
 
 ## Finding your way
-- share/ has the terms that both sides use, and the point values.
-- src/ is the server. Start with rows.stet, state.stet and rules/, and then access.stet, which says who may see and do what. Points aren't saved: ledger.stet works them out from the log, and rulebook.stet says what they have to be. The longer proofs are in src/proofs/.
-- site/src/ is the page, which starts in app.stet.
+NOTES.md has the rules, and AGENTS.md says where each kind of code goes. The terms and the point values that both sides use are in share/. The server is in src/, where you should start with rows.stet, state.stet and rules/, and then read access/, which says who may see and do what. Points aren't saved: ledger.stet works them out from the log, and rulebook.stet says what they have to be. The page is in site/src/, and starts in app.stet.
 
 The page uses Stet's look, data tables and their page buttons, tabs, menus, dialogs, toasts, avatars, relative times and icons. The hours left are the server's count and not a relative time, which would round them to days. The grid of point values is a plain table and not a data_table, since it's a fixed key with nothing to sort. "Same link" is a list like the other short lists of drawings, and not a data_table, since it has at most ten entries in a fixed order. A battle's sections are links and not tabs, since each has an address. A new host is chosen in a plain select and not a combobox, since there are only a few. There are no tooltips, since every control has its words beside it.
 
@@ -116,6 +111,6 @@ Stet's pages are experimental, and `stet doc KNOWN.pages` lists their known bugs
 For a hosting service, run `stet release --verify --target x86_64-linux-gnu` and then `stet deploy docker`, which adds a Dockerfile and out/backup. Ship everything in out/, and give it these settings. `stet doc DEPLOY BACKUPS` has the rest.
 - HOST=0.0.0.0 serves other machines, and PORT is 8080 by default. HOSTS lists the names that people call it by, separated by commas, such as notes.example.com or a router's nas.lan or nas.fritz.box. The server refuses any other, apart from an address or a local name such as localhost.
 - STET_BEHIND_PROXY=https says that a proxy in front of it handles TLS. With no proxy, as on a local network, set it to `none`. Passwords and cookies then travel unencrypted.
-- DATA is the folder that it saves in, which has to be on a disk that lasts. After the first start, set DATA_THERE=1, so that it won't start empty if that disk is missing. Back it up with `out/backup --from FOLDER --to NEW_FOLDER`, and never with cp. Do that before an upgrade too, since an earlier build may not start on newer data, such as a reservation or a link with a no-break space in front.
+- DATA is the folder that it saves in, which has to be on a disk that lasts. After the first start, set DATA_THERE=1, so that it won't start empty if that disk is missing. Back it up with `out/backup --from FOLDER --to NEW_FOLDER`, and never with cp. Do that before an upgrade too, since an earlier build may not start on newer data, such as a reservation or a link with a no-break space in front, and won't send mail that this one has left waiting.
 - ADMIN_EMAIL and ADMIN_PASSWORD add an admin. Use an address that's yours, since its mail can reset the password. If no admin can sign in, a new address adds another.
 - SMTP is the mail relay's HOST:PORT, and SMTP_LOGIN is user:password@HOST if it needs a login. MAIL_FROM is the sender's address, and SITE_URL is where a mail's links lead.
