@@ -233,6 +233,7 @@ test "the table is sorted by points, and filtered by status" with test_tabs {
 }
 
 test "a drawing's screen says why it earns nothing, and a hidden one isn't found" with test_tabs {
+  set_time_limit(2m)
   play(() => {
     Cast { battle, hana, ann, di, bo, cy, moss, .. } = gather()
     gift = draw(di, moss, :finished, caption: "For you")

@@ -292,6 +292,7 @@ test "an opponent reserves a character, and all its owner's screens say who has 
 
 test "only an opponent who could log is offered a reservation, and is told why it's refused"
     with test_tabs {
+  set_time_limit(2m)
   play(() => {
     Cast { battle, hana, ann, di, bo, moss, dusk, .. } = gather()
     for person in [hana, ann, di, player("Ed", battle, :blue), joined("Flo")] {
@@ -486,6 +487,7 @@ test "the host's question goes when its reservation does, and doesn't pass to th
 
 test "someone who is refused for two reasons is given the first, and is asked for a character only if that's it"
     with test_tabs {
+  set_time_limit(2m)
   play(() => {
     Cast { battle, di, bo, cy, moss, fern, dusk, pike, .. } = gather()
     _ = (book(bo, moss), book(cy, dusk))

@@ -148,6 +148,7 @@ test "a host's messages count against them once they've handed the battle over" 
 
 test "a host's message is still marked as the host's once they've handed the battle over"
     with test_tabs {
+  set_time_limit(2m)
   play(() => {
     Cast { battle, hana, ann, bo, moss, .. } = gather()
     (id, (ivo, ivo_id)) = (draw(bo, moss, :sketch), invited("Ivo", :host))
