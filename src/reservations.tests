@@ -207,9 +207,11 @@ test "the host's removal of a character ends the reservation on it, and its owne
 
 test "an earlier closing date shortens a reservation, and a later one doesn't lengthen it" {
   play(() => {
-    Cast { battle, hana, bo, cy, moss, dusk, .. } = gather()
+    Cast { battle, hana, ann, bo, cy, moss, dusk, .. } = gather()
     _ = book(bo, moss)
     for date in [moment("2027-03-03T09:00:00Z"), spring_swap().closes_at] {
+      expect close_at(ann, battle, date) fails e
+        and e.message == "Only this battle's host can do that."
       close_at(hana, battle, date)
       expect bo.send(Server.reservations.standing(battle)).map(it => it.ends_at)
         == [moment("2027-03-02T09:00:00Z")]
